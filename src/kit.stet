@@ -1,0 +1,101 @@
+// The kit of struts. Each lies along one of an icosahedron's 31 axes of symmetry, points either way
+// along it, and comes in four sizes, each phi times as long as the last.
+import ./golden { Golden }
+import ./space { Vector }
+
+// `fold` is how many turns about an axis of this color leave an icosahedron looking the same.
+pub table Color | letter: Str | fold: Int {
+  blue          | "b"         | 2
+  yellow        | "y"         | 3
+  red           | "r"         | 5
+}
+
+pub const axis_count = 31
+pub const size_count = 4
+pub const piece_count = 2 * axis_count * size_count
+
+// `number` counts from 1 within each color, and `unit` is the strut of size 1 that points forward.
+pub data Axis { color: Color, number: Int, unit: Vector }
+
+pub type AxisIndex = Int where 0 <= it < axis_count
+
+// A strut of the kit, with the way that it points.
+pub data Piece { size: Int where 1 <= it <= size_count, axis: AxisIndex, is_backward: Bool }
+
+pub const axes: List<Axis> = make_axes()
+
+// The shorter ones come first.
+pub const pieces: List<Piece> = List.filled_by(piece_count, index => Piece {
+  size: index / (2 * axis_count) + 1,
+  axis: index / 2 % axis_count,
+  is_backward: index % 2 == 1,
+})
+
+const piece_vectors: List<Vector> = pieces.map(piece => make_vector(piece))
+const piece_by_vector: Map<Vector, Piece> = Map.of(pieces, piece => (make_vector(piece), piece))
+const piece_by_name: Map<Text, Piece> = Map.of(pieces, piece => ("{piece}", piece))
+
+// The icosahedron has its corners at (0, ±1, ±phi), with the coordinates shifted around in a cycle.
+// The other axes are made from a few seeds in the same way. Saved sculptures name axes by their
+// numbers, so this order can't change.
+fn make_axes() -> List<Axis> {
+  (zero, one, phi, inverse) = (golden.zero, golden.one, golden.phi, Golden(-1, 1))
+  axes_of(:blue, [Vector(Golden(2, 0), zero, zero), Vector(phi, one, inverse)])
+    + axes_of(:yellow, [Vector(one, one, one), Vector(zero, phi, inverse)])
+    + axes_of(:red, [Vector(zero, one, phi)])
+}
+
+fn axes_of(color: Color, seeds: [Vector]) -> List<Axis> {
+  var units = List<Vector>()
+  for seed in seeds {
+    var shifted = seed
+    for _ in 0..3 {
+      for y in [shifted.y, shifted.y.negated()] {
+        for z in [shifted.z, shifted.z.negated()] {
+          unit = Vector(shifted.x, y, z)
+          if not units.has(unit.negated()) { units.push_unique(unit) }
+        }
+      }
+
+      shifted = Vector(shifted.z, shifted.x, shifted.y)
+    }
+  }
+
+  List.filled_by(units.size, index => Axis { color, number: index + 1, unit: units[index] })
+}
+
+fn make_vector(piece: Piece) -> Vector {
+  var vector = axes[piece.axis].unit
+  for _ in 1..piece.size { vector = vector.scaled(golden.phi) }
+  if piece.is_backward { vector.negated() } else { vector }
+}
+
+// An axis is written as its color and its number, as in r3.
+pub Axis is Shown {
+  fn text(self) -> Text { "{@color.letter}{@number}" }
+}
+
+pub fn Axis.parse(word: Str) -> Axis? { axes.first_where(axis => "{axis}" == word) }
+
+// A piece is written as its color, size, direction and axis, so r2-3 is a red strut of size 2 that
+// points backward along r3.
+pub Piece is Shown {
+  fn text(self) -> Text {
+    direction = if @is_backward { "-" } else { "+" }
+    "{@color().letter}{@size}{direction}{axes[@axis].number}"
+  }
+}
+
+pub fn Piece.parse(word: Str) -> Piece? { piece_by_name.get(word) }
+
+// Returns the piece that spans exactly this vector, if the kit has one.
+pub fn Piece.spanning(vector: Vector) -> Piece? { piece_by_vector.get(vector) }
+
+// Its position in `pieces`.
+pub fn Piece.index(self) -> Int { ((@size - 1) * axis_count + @axis) * 2 + Int(@is_backward) }
+
+pub fn Piece.vector(self) -> Vector { piece_vectors[@index()] }
+
+pub fn Piece.color(self) -> Color { axes[@axis].color }
+
+pub fn Piece.reversed(self) -> Piece { Piece { ..self, is_backward: not @is_backward } }
