@@ -1,0 +1,65 @@
+// Ways to make sculptures, for the tests of several modules.
+import ./golden { Golden }
+import ./kit { Piece }
+import ./sculpture { Ball, Name, Sculpture, Strut }
+import ./space { Point, Vector }
+
+// Reads three coordinates, as in "0 1 phi".
+pub fn point(text: Str) -> Point {
+  parts = text.words().map(word => Golden.parse(word))
+  Vector(parts[0], parts[1], parts[2]).to_point()
+}
+
+pub fn piece(name: Str) -> Piece { Piece.parse(name) else panic("the kit has no {name}") }
+
+// Adds a strut with a ball at each end, and returns the ball at its tip.
+pub fn add_seated(edit model: Sculpture, start: Point, strut: Piece) -> Ball {
+  from = model.place_ball(start)
+  to = model.place_ball(start.plus(strut.vector()).to_point())
+  model.add_strut(Strut { from, to, piece: strut })
+  to
+}
+
+// A ball is picked by counting around those that there are.
+pub type Edit =
+  | grow(ball: u8, Piece)
+  | aim(from: u8, to: u8, Piece)
+  | name(ball: u8, is_first: Bool)
+  | remove_ball(u8)
+  | remove_struts(u8, u8)
+
+pub fn apply(edit model: Sculpture, step: Edit) {
+  if model.ball_count() == 0 { _ = model.place_ball(space.origin) }
+  balls = model.balls()
+  match step {
+    :grow(ball, strut) => _ = add_seated(edit model, model.point(pick(balls, ball)), strut)
+    :aim(from, to, strut) => if pick(balls, from) != pick(balls, to) {
+      model.add_strut(Strut { from: pick(balls, from), to: pick(balls, to), piece: strut })
+    }
+    :name(ball, is_first) => {
+      name: Name = if is_first { "first" } else { "second" }
+      model.rename(pick(balls, ball), name) catch _ {}
+    }
+    :remove_ball(ball) => model.remove_ball(pick(balls, ball))
+    :remove_struts(a, b) => _ = model.remove_struts(pick(balls, a), pick(balls, b))
+  }
+}
+
+fn pick(balls: [Ball], choice: u8) -> Ball { balls[Int(choice) % balls.size] }
+
+pub fn built(steps: [Edit]) -> Sculpture {
+  var model = Sculpture.new()
+  for step in steps { apply(edit model, step) }
+  model
+}
+
+// All that a builder could find out about a sculpture.
+pub fn contents(model: Sculpture) -> Text {
+  balls = model.balls().map(ball => {
+    found = model.ball_at(model.point(ball)) else panic("a ball is found at its point")
+    "{ball} {model.label(ball)} {model.point(ball)} {found}"
+  })
+
+  owners = ["first", "second"].map(name => model.ball_named(name) else 0)
+  "{model.points.size} {model.ball_count()} {balls} {owners} {model.struts()}"
+}
