@@ -63,3 +63,12 @@ pub fn contents(model: Sculpture) -> Text {
   owners = ["first", "second"].map(name => model.ball_named(name) else 0)
   "{model.points.size} {model.ball_count()} {balls} {owners} {model.struts()}"
 }
+
+// A chain of struts from the origin, whose last strut is meant to end back there.
+pub fn ring(names: Str) -> Sculpture {
+  struts = names.words().map(name => piece(name))
+  var model = Sculpture.new(), ball = model.place_ball(space.origin)
+  for strut in struts[..struts.size - 1] { ball = add_seated(edit model, model.point(ball), strut) }
+  model.add_strut(Strut { from: ball, to: 1, piece: struts[struts.size - 1] })
+  model
+}

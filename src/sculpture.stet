@@ -27,7 +27,7 @@ pub type Sculpture {
   ball_by_point: Map<Point, Ball> = Map(),
   names: Map<Ball, Name> = Map(),
   ball_by_name: Map<Text, Ball> = Map(),
-  strut_set: Set<Strut> = Set(),
+  pub readonly strut_set: Set<Strut> = Set(),
   journal: List<Change> = [],
 }
   // The index finds each ball at its own point, so no two balls share one.

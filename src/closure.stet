@@ -1,0 +1,102 @@
+// Whether a sculpture's loops close.
+//
+// Every ball has one position. So if each strut spans exactly the difference between its balls,
+// the struts around any loop add up to nothing, and there's no need to list the loops.
+import ./sculpture { Sculpture, Strut }
+import ./space { Vector }
+
+// `offset` leads from the strut's tip to the ball that it's meant to end in.
+pub data Gap { strut: Strut, offset: Vector }
+
+// A strut in a walk, which may be followed against the way that it points.
+pub data Step { strut: Strut, is_backward: Bool }
+
+// A vector's six integers, so that the claims here don't depend on the code's vector arithmetic.
+pub type Part = x_ones | x_phis | y_ones | y_phis | z_ones | z_phis
+
+spec fn part_of(vector: Vector, part: Part) -> Int {
+  match part {
+    :x_ones => vector.x.ones
+    :x_phis => vector.x.phis
+    :y_ones => vector.y.ones
+    :y_phis => vector.y.phis
+    :z_ones => vector.z.ones
+    :z_phis => vector.z.phis
+  }
+}
+
+spec fn position(model: Sculpture, ball: Int, part: Part) -> Int {
+  if model.points.get(ball - 1) is some(some(point)) { part_of(point, part) } else { 0 }
+}
+
+spec fn shortfall(model: Sculpture, strut: Strut, part: Part) -> Int {
+  position(model, strut.to, part)
+    - position(model, strut.from, part)
+    - part_of(strut.piece.vector(), part)
+}
+
+spec fn lands(model: Sculpture, strut: Strut) -> Bool {
+  every part: Part { shortfall(model, strut, part) == 0 }
+}
+
+spec fn is_listed(found: [Gap], strut: Strut) -> Bool { found.any(gap => gap.strut == strut) }
+
+// Returns the struts that miss their balls.
+pub fn gaps(model: Sculpture) -> List<Gap> {
+  // Each gap is a real one, and is exact.
+  claim every gap in result { gap.offset != space.origin }
+  claim every gap in result {
+    every part: Part {
+      part_of(gap.offset, part) == shortfall(model, gap.strut, part)
+    }
+  }
+
+  // None is left out.
+  claim every strut in model.strut_set { lands(model, strut) or is_listed(result, strut) }
+
+  var found = List<Gap>()
+  struts = model.struts()
+  for at, strut in struts {
+    invariant every done in struts[..at] { lands(model, done) or is_listed(found, done) }
+
+    offset = model.point(strut.to).minus(model.tip(strut))
+    if offset != space.origin { found.push(Gap { strut, offset }) }
+  }
+
+  found
+}
+
+spec fn start(step: Step) -> Int {
+  if step.is_backward { step.strut.to } else { step.strut.from }
+}
+
+spec fn end(step: Step) -> Int {
+  if step.is_backward { step.strut.from } else { step.strut.to }
+}
+
+spec fn travel(step: Step, part: Part) -> Int {
+  forward = part_of(step.strut.piece.vector(), part)
+  if step.is_backward { -forward } else { forward }
+}
+
+spec fn is_walk(steps: [Step]) -> Bool {
+  steps.size > 0 and every i in 1..steps.size { end(steps[i - 1]) == start(steps[i]) }
+}
+
+// If there are no gaps, the struts around any loop add up to exactly zero.
+pub proof fn every_loop_closes(model: Sculpture, steps: [Step], part: Part) {
+  require gaps(model).is_empty()
+  require every step in steps { model.strut_set.has(step.strut) }
+  require is_walk(steps), end(steps[steps.size - 1]) == start(steps[0])
+  claim steps.sum(step => travel(step, part)) == 0
+
+  walk_spans_its_ends(model, steps, part)
+}
+
+proof fn walk_spans_its_ends(model: Sculpture, steps: [Step], part: Part) {
+  require is_walk(steps), every step in steps { shortfall(model, step.strut, part) == 0 }
+  claim steps.sum(step => travel(step, part))
+    == position(model, end(steps[steps.size - 1]), part) - position(model, start(steps[0]), part)
+
+  if steps.size > 1 { walk_spans_its_ends(model, steps[..steps.size - 1], part) }
+}
