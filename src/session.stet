@@ -1,0 +1,135 @@
+// Carries out a builder's commands on a sculpture.
+import ./command { Command, Ending, Refusal }
+import ./kit { Piece }
+import ./report
+import ./sculpture { Ball, Name, NameTaken, Sculpture, Strut }
+import ./space { Overflow, Point }
+
+pub type Session {
+  pub readonly model: Sculpture = Sculpture.new(),
+  pub readonly has_quit: Bool = false,
+  undo_marks: List<Size> = [],  // Where the journal stood before each command that changed it.
+}
+
+pub fn Session.new() -> Session { Session {} }
+
+// Runs one line, and returns what to print. A command that's refused changes nothing.
+pub fn Session.run(edit self, line: Str) -> Text {
+  {
+    @perform(Command.parse(line) else return "")
+  } catch error {
+    fail match error {
+      Refusal(refusal) => refusal
+      NameTaken(taken) => Refusal("ball {taken.owner} is already named {taken.name}")
+      Overflow(_) => Refusal(
+        "overflow: each part of a coordinate has to be within ±{space.max_part.with_commas()}"
+      )
+    }
+  }
+}
+
+fn Session.perform(edit self, order: Command) -> Text {
+  match order {
+    :ball(point, name) => @change((edit model) => place_ball(edit model, point, name))
+    :strut(from, pieces, ending) => @change((edit model) => {
+      build_chain(edit model, find_ball(model, from), pieces, ending)
+    })
+    :name(label, name) => @change((edit model) => name_ball(edit model, label, name))
+    :remove_ball(label) => @change((edit model) => remove_ball(edit model, label))
+    :remove_struts(first, second) =>
+      @change((edit model) => remove_struts(edit model, first, second))
+    :undo => @undo()
+    :list => report.listing(@model)
+    :kit => report.kit_guide()
+    :help => command.help()
+    :quit => {
+      @has_quit = true
+      ""
+    }
+  }
+}
+
+// Makes a change as one step to undo. If it fails partway, what it did is taken back.
+fn Session.change<E>(edit self, make: fn(edit Sculpture) -> Text fails E) -> Text fails E {
+  mark = @model.mark()
+  reply = make(edit @model) catch error {
+    @model.rewind(mark)
+    fail error
+  }
+
+  if @model.mark() > mark { @undo_marks.push(mark) }
+  reply
+}
+
+fn Session.undo(edit self) -> Text {
+  @model.rewind(@undo_marks.pop() else fail Refusal("there's nothing to undo"))
+  "Undone, leaving {report.totals(@model)}.\n"
+}
+
+fn find_ball(model: Sculpture, label: Str) -> Ball {
+  if label.to_int() is some(number) and model.has_ball(number) { return number }
+  model.ball_named(label) else fail Refusal("there's no ball {label}")
+}
+
+fn place_ball(edit model: Sculpture, point: Point, name: Name?) -> Text {
+  already = if model.ball_at(point) is none { "" } else { "already " }
+  ball = model.place_ball(point)
+  if name is some(given) { model.rename(ball, given) }
+  "Ball {model.label(ball)} is {already}at {point}.\n"
+}
+
+// Puts a ball at the tip of each strut, unless one is there or the strut is aimed at another.
+fn build_chain(edit model: Sculpture, start: Ball, pieces: [Piece], ending: Ending) -> Text {
+  target: Ball? = if ending is :aimed(label) { find_ball(model, label) } else { none }
+  var from = start, reply = ""
+  for index, piece in pieces {
+    is_last = index == pieces.size - 1
+    ball_count = model.ball_count()
+    to = if is_last and target is some(ball) {
+      ball
+    } else {
+      model.place_ball(model.point(from).plus(piece.vector()).to_point())
+    }
+
+    if from == to {
+      fail Refusal("{piece} can't begin and end in ball {model.label(to)}")
+    }
+
+    if is_last and ending is :named(name) { model.rename(to, name) }
+    strut = Strut { from, to, piece }
+    outcome = if not model.add_strut(strut) {
+      "is already there"
+    } else if model.ball_count() > ball_count {
+      "ends in a new ball at {model.point(to)}"
+    } else if model.is_seated(strut) {
+      "lands exactly"
+    } else {
+      "misses by {report.offset_text(model.point(to).minus(model.tip(strut)))}"
+    }
+
+    reply.add("{report.strut_text(model, strut)} {outcome}.\n")
+    from = to
+  }
+
+  reply
+}
+
+fn name_ball(edit model: Sculpture, label: Str, name: Name) -> Text {
+  ball = find_ball(model, label)
+  model.rename(ball, name)
+  "Ball {ball} is named {name}.\n"
+}
+
+fn remove_ball(edit model: Sculpture, label: Str) -> Text {
+  model.remove_ball(find_ball(model, label))
+  "Removed, leaving {report.totals(model)}.\n"
+}
+
+fn remove_struts(edit model: Sculpture, first: Str, second: Str) -> Text {
+  count = model.remove_struts(find_ball(model, first), find_ball(model, second))
+  if count == 0 {
+    fail Refusal("there's no strut between {first} and {second}")
+  }
+
+  "Removed, leaving {report.totals(model)}.\n"
+}

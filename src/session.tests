@@ -1,0 +1,82 @@
+import ./helpers { contents }
+
+// Runs commands that are separated by semicolons, and returns the last one's reply.
+fn Session.run_all(edit self, lines: Str) -> Text {
+  var reply = ""
+  for line in lines.split(';') { reply = @run(line) }
+  reply
+}
+
+fn reply_to(lines: Str) -> Text {
+  var toy = Session.new()
+  toy.run_all(lines) catch Refusal(refusal) { "refused: {refusal.message}" }
+}
+
+test "a chain says where each strut ends" {
+  expect reply_to("ball 0 0 0 as hub; strut hub b1+1; strut hub b2+1 b1+2 b1-1 to 2; list")
+    .contains("strut b1-1 from 4 to 2 (misses)\n")
+  expect reply_to("ball 0 0 0 as hub; strut hub r1+1 r1-1 r2+1 as top") == """
+    r1+1 from hub to 2 ends in a new ball at (0, 1, phi).
+    r1-1 from 2 to hub is already there.
+    r2+1 from hub to top ends in a new ball at (0, phi, 1+phi).
+
+    """
+  expect reply_to("ball 0 0 0; ball 2 0 0; strut 1 b1+1") == "b1+1 from 1 to 2 lands exactly.\n"
+  expect reply_to("ball 0 0 0; ball 7-3phi 0 0; strut 1 b1+1 to 2")
+    == "b1+1 from 1 to 2 misses by (5-3phi, 0, 0), about 0.146.\n"
+}
+
+test "balls can be named, removed and listed" {
+  expect reply_to(
+    "ball 0 0 0; strut 1 b1+1 b1+2 b1+3; name 2 elbow; remove 4; remove 1 elbow; list"
+  ) == """
+    ball 1 at (0, 0, 0)
+    ball 2 (elbow) at (2, 0, 0)
+    ball 3 at (2, 2, 0)
+    strut b1+2 from elbow to 3
+    3 balls and 1 strut.
+
+    """
+}
+
+test "undo takes back a whole command, and passes over those that changed nothing" {
+  expect reply_to("ball 0 0 0; strut 1 b1+1 b1+2; ball 0 0 0; list; undo")
+    == "Undone, leaving 1 ball and 0 struts.\n"
+  expect reply_to("ball 0 0 0; undo; undo") == "refused: there's nothing to undo"
+}
+
+test "overflow is reported" {
+  expect reply_to(
+    each(
+      "ball 1000000000001 0 0",
+      "ball 0 0 -99999999999999999999phi",
+      "ball 0 1000000000000phi 0; strut 1 r2+1",
+    )
+  ) == "refused: overflow: each part of a coordinate has to be within ±1,000,000,000,000"
+}
+
+test "a command that's refused changes nothing" {
+  var toy = Session.new()
+  _ = toy.run_all("ball 999999999996 0 0 as edge; strut edge b1+2")
+  before = contents(toy.model)
+  line = each(
+    "strut edge b1+1 b1+1 b1+1",
+    "strut 2 b1+3 b1+3 as edge",
+    "strut edge b1+3 b1-3 b1+2 to edge",
+    "strut edge b1+3 b1+3 to 3",
+    "strut edge to 2",
+    "ball 1 1 1 as edge",
+    "ball 1 1 1 as 7",
+    "ball 1 1.5 1",
+    "ball 1 1",
+    "remove 0",
+    "remove edge edge",
+    "polish",
+  )
+  expect toy.run(line) fails Refusal { .. }
+  expect contents(toy.model) == before
+  expect toy.run("undo") == "Undone, leaving 1 ball and 0 struts.\n"
+}
+
+expect reply_to("kit").contains("red, on the 5-fold axes, in lengths 1.902, 3.078, 4.980, 8.057\n")
+expect reply_to("help").contains("ball X Y Z [as NAME]")
