@@ -23,6 +23,7 @@ pub type Command =
   | remove_ball(Label)
   | remove_struts(Label, Label)
   | undo
+  | check(is_full: Bool)
   | list
   | kit
   | help
@@ -34,6 +35,7 @@ table Verb | operands: Str                       | purpose: Str {
   name     | "BALL NAME"                         | "name a ball"
   remove   | "BALL [BALL]"                       | "remove a ball, or the struts between two"
   undo     | ""                                  | "take back the last change"
+  check    | "[all]"                             | "prove that every loop closes, or show the gaps"
   list     | ""                                  | "list the balls and struts"
   kit      | ""                                  | "list the struts that you can build with"
   help     | ""                                  | "show this"
@@ -60,6 +62,8 @@ pub fn Command.parse(line: Str) -> Command? {
     (:remove, [ball]) => :remove_ball(ball)
     (:remove, [a, b]) => :remove_struts(a, b)
     (:undo, []) => :undo
+    (:check, []) => :check(false)
+    (:check, ["all"]) => :check(true)
     (:list, []) => :list
     (:kit, []) => :kit
     (:help, _) => :help

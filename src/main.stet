@@ -1,6 +1,7 @@
 // struts [SCRIPT]
 //
-// Reads commands a line at a time, from a person at a terminal or from a script.
+// Reads commands a line at a time, from a person at a terminal or from a script. A script exits
+// with 1 if its last check found a gap, and with 2 after a mistake.
 import cli
 import io
 import system
@@ -45,7 +46,7 @@ fn run_script(edit input: io.Reader) -> u8 {
     io.with_stdout(add => add(reply))
   }
 
-  0
+  if toy.is_last_check_open { 1 } else { 0 }
 }
 
 fn run(options: Options) -> u8 {

@@ -37,3 +37,11 @@ test "a person can go on after a mistake" with scenarios {
     expect toy.wait_for_exit(1s) == 0
   })
 }
+
+test "a script's exit code says whether its last check found a gap" with scenarios {
+  with_tool(() => {
+    open = "ball 0 0 0\nstrut 1 b1+1 b2-1 to 1\ncheck\n"
+    expect run_command("", input: open).exit_code == 1
+    expect run_command("", input: open + "undo\ncheck all\n").exit_code == 0
+  })
+}

@@ -1,5 +1,6 @@
 // Carries out a builder's commands on a sculpture.
 import ./command { Command, Ending, Refusal }
+import ./inspection
 import ./kit { Piece }
 import ./report
 import ./sculpture { Ball, Name, NameTaken, Sculpture, Strut }
@@ -8,6 +9,7 @@ import ./space { Overflow, Point }
 pub type Session {
   pub readonly model: Sculpture = Sculpture.new(),
   pub readonly has_quit: Bool = false,
+  pub readonly is_last_check_open: Bool = false,
   undo_marks: List<Size> = [],  // Where the journal stood before each command that changed it.
 }
 
@@ -39,6 +41,11 @@ fn Session.perform(edit self, order: Command) -> Text {
     :remove_struts(first, second) =>
       @change((edit model) => remove_struts(edit model, first, second))
     :undo => @undo()
+    :check(is_full) => {
+      findings = inspection.inspect(@model, is_full)
+      @is_last_check_open = not findings.closes
+      findings.text
+    }
     :list => report.listing(@model)
     :kit => report.kit_guide()
     :help => command.help()

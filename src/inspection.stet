@@ -1,0 +1,58 @@
+// The report that `check` prints.
+import ./closure { Gap }
+import ./network { Joints }
+import ./report
+import ./sculpture { Sculpture }
+
+// How many findings of each kind a brief report shows. Tracing a gap's loop can visit the whole
+// sculpture, so even a full report traces only this many.
+const brief_count = 5
+
+// A longer loop is shown by its ends.
+const max_balls_shown = 12
+
+pub data Inspection { text: Text, closes: Bool }
+
+pub fn inspect(model: Sculpture, is_full: Bool) -> Inspection {
+  claim result.closes == closure.gaps(model).is_empty()
+
+  shown = if is_full { Int.max_value() } else { brief_count }
+  gaps = closure.gaps(model)
+  parts = network.part_count(model).with_noun("part", "parts")
+  loops = network.loop_count(model).with_noun("independent loop", "independent loops")
+  var text = "{report.totals(model)} in {parts}, with {loops}.\n"
+  text.add(gaps_text(model, gaps, shown))
+  Inspection { text, closes: gaps.is_empty() }
+}
+
+fn gaps_text(model: Sculpture, gaps: [Gap], shown: Int) -> Text {
+  if gaps.is_empty() {
+    return "CLOSED: every strut lands exactly, so every loop closes.\n"
+  }
+
+  joints = Joints(model)
+  var text = "OPEN: {gaps.size.with_noun("strut misses its ball", "struts miss their balls")}.\n"
+  for index, gap in gaps[..min(shown, gaps.size)] {
+    text.add("  {report.strut_text(model, gap.strut)} misses by {report.offset_text(gap.offset)}\n")
+    if index < brief_count { text.add("    {loop_text(model, joints, gap)}\n") }
+  }
+
+  text + omitted_text(gaps.size, shown)
+}
+
+fn loop_text(model: Sculpture, joints: Joints, gap: Gap) -> Text {
+  route = joints.route(gap.strut.to, gap.strut.from) else return "no seated struts link those balls"
+  labels = route.map(ball => model.label(ball))
+  balls = if labels.size <= max_balls_shown {
+    labels.join(" ")
+  } else {
+    half = max_balls_shown / 2
+    "{labels.first_items(half).join(" ")} ... {labels.last_items(half).join(" ")}"
+  }
+
+  "in the loop of {route.size} struts through {balls}"
+}
+
+fn omitted_text(count: Int, shown: Int) -> Text {
+  if count > shown { "  and {count - shown} more, which `check all` lists\n" } else { "" }
+}

@@ -1,0 +1,39 @@
+import ./helpers { piece, point, ring }
+import ./sculpture { Strut }
+
+test "a square closes" {
+  expect inspect(ring("b1+1 b1+2 b1-1 b1-2"), false).text == """
+    4 balls and 4 struts in 1 part, with 1 independent loop.
+    CLOSED: every strut lands exactly, so every loop closes.
+
+    """
+}
+
+test "a gap is shown with its loop" {
+  expect inspect(ring("b2+1 b1+2 b1-1 b1-2"), false).text == """
+    4 balls and 4 struts in 1 part, with 1 independent loop.
+    OPEN: 1 strut misses its ball.
+      b1-2 from 4 to 1 misses by (2-2phi, 0, 0), about 1.24
+        in the loop of 4 struts through 1 2 3 4
+
+    """
+  expect inspect(ring("b1+1 ".repeat(20)), false).text
+    .contains("in the loop of 20 struts through 1 2 3 4 5 6 ... 15 16 17 18 19 20\n")
+}
+
+test "a brief report counts the gaps that it leaves out" {
+  var model = Sculpture.new()
+  from = model.place_ball(point("0 0 0"))
+  for i in 1..=7 {
+    model.add_strut(Strut {
+      from,
+      to: model.place_ball(point("0 0 {10 * i}")),
+      piece: piece("b1+1"),
+    })
+  }
+
+  brief = inspect(model, false).text
+  expect brief.count("misses by") == 5 and brief.contains("and 2 more, which `check all` lists")
+  expect brief.contains("no seated struts link those balls")
+  expect inspect(model, true).text.count("misses by") == 7
+}
