@@ -1,9 +1,10 @@
 // The commands that a builder types, and how they're read.
 import unicode
 import ./golden { Golden }
-import ./kit { Piece }
+import ./kit { Axis, Piece }
 import ./sculpture { Name }
 import ./space { Overflow, Point, Vector }
+import ./symmetry { BlueAxis, Group }
 
 // Why a command wasn't carried out, in words for the builder.
 pub data Refusal { message: Text }
@@ -22,6 +23,8 @@ pub type Command =
   | name(Label, Name)
   | remove_ball(Label)
   | remove_struts(Label, Label)
+  | repeat(Group, center: Label?)
+  | repeat_along(Piece, copies: Int)
   | undo
   | check(is_full: Bool)
   | list
@@ -29,24 +32,28 @@ pub type Command =
   | help
   | quit
 
-table Verb | operands: Str                       | purpose: Str {
-  ball     | "X Y Z [as NAME]"                   | "place a ball, as in: ball 0 1 -1+2phi"
-  strut    | "BALL STRUT... [as NAME | to BALL]" | "build a chain; `to` says where it's meant to end"
-  name     | "BALL NAME"                         | "name a ball"
-  remove   | "BALL [BALL]"                       | "remove a ball, or the struts between two"
-  undo     | ""                                  | "take back the last change"
-  check    | "[all]"                             | "prove that every loop closes, or show the gaps"
-  list     | ""                                  | "list the balls and struts"
-  kit      | ""                                  | "list the struts that you can build with"
-  help     | ""                                  | "show this"
-  quit     | ""                                  | "leave, without saving"
+table Verb | operands: Str                            | purpose: Str {
+  ball     | "X Y Z [as NAME]"                        | "place a ball, as in: ball 0 1 -1+2phi"
+  strut    | "BALL STRUT... [as NAME | to BALL]"      | "build a chain; `to` says where it's meant to end"
+  name     | "BALL NAME"                              | "name a ball"
+  remove   | "BALL [BALL]"                            | "remove a ball, or the struts between two"
+  repeat   | "GROUP [about BALL] | along STRUT COUNT" | "copy everything by symmetry, or in a row"
+  undo     | ""                                       | "take back the last change"
+  check    | "[all]"                                  | "prove that every loop closes, or show the gaps"
+  list     | ""                                       | "list the balls and struts"
+  kit      | ""                                       | "list the struts that you can build with"
+  help     | ""                                       | "show this"
+  quit     | ""                                       | "leave, without saving"
 }
+
+const group_choices = "icosahedral, full (with mirrors), around AXIS, mirror AXIS or inversion"
 
 fn Verb.usage(self) -> Text { "{@name} {@operands}".trim() }
 
 pub fn help() -> Text {
   unicode.format_table(Verb.all.map(verb => [verb.usage(), copy verb.purpose]), [])
     + "A BALL is a number or a name. A STRUT is like r2+3, and an AXIS is like r3: see `kit`.\n"
+    + "A GROUP is {group_choices}.\n"
 }
 
 // Returns none for a line that's blank or only a comment.
@@ -61,6 +68,9 @@ pub fn Command.parse(line: Str) -> Command? {
     (:name, [ball, name]) => :name(ball, parse_name(name))
     (:remove, [ball]) => :remove_ball(ball)
     (:remove, [a, b]) => :remove_struts(a, b)
+    (:repeat, ["along", piece, count]) => :repeat_along(parse_piece(piece), parse_count(count))
+    (:repeat, [_, .., "about", ball]) => :repeat(parse_group(words[1..words.size - 2]), ball)
+    (:repeat, [_, ..]) if words[1] != "along" => :repeat(parse_group(words[1..]), none)
     (:undo, []) => :undo
     (:check, []) => :check(false)
     (:check, ["all"]) => :check(true)
@@ -83,6 +93,19 @@ fn parse_chain(from: Str, words: [Str]) -> Command {
   :strut(from, struts.map(word => parse_piece(word)), ending)
 }
 
+fn parse_group(words: [Str]) -> Group {
+  match words {
+    ["icosahedral"] => :icosahedral
+    ["full"] => :full
+    ["around", axis] => :around(parse_axis(axis))
+    ["mirror", axis] => :mirror(
+      BlueAxis.of(parse_axis(axis)) else fail Refusal("only a blue axis has a mirror across it")
+    )
+    ["inversion"] => :inversion
+    else => fail Refusal("a group is {group_choices}")
+  }
+}
+
 fn parse_point(x: Str, y: Str, z: Str) -> Point {
   Vector(parse_number(x), parse_number(y), parse_number(z)).to_point()
 }
@@ -102,4 +125,13 @@ fn parse_piece(word: Str) -> Piece {
 
 fn parse_name(word: Str) -> Name {
   Name.of(word) else fail Refusal("a name is a letter, and then letters, digits or underscores")
+}
+
+fn parse_axis(word: Str) -> Axis {
+  Axis.parse(word) else fail Refusal("`{word}` isn't an axis like r3: see `kit`")
+}
+
+fn parse_count(word: Str) -> Int {
+  if word.to_int() is some(count) and count >= 1 { return count }
+  fail Refusal("`{word}` isn't a count from 1 up")
 }

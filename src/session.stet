@@ -5,6 +5,7 @@ import ./kit { Piece }
 import ./report
 import ./sculpture { Ball, Name, NameTaken, Sculpture, Strut }
 import ./space { Overflow, Point }
+import ./symmetry { Group, OffLattice }
 
 pub type Session {
   pub readonly model: Sculpture = Sculpture.new(),
@@ -23,6 +24,9 @@ pub fn Session.run(edit self, line: Str) -> Text {
     fail match error {
       Refusal(refusal) => refusal
       NameTaken(taken) => Refusal("ball {taken.owner} is already named {taken.name}")
+      OffLattice(off) => Refusal(
+        "no struts could join ball {@model.label(off.ball)} to the center, so its copies would need halves"
+      )
       Overflow(_) => Refusal(
         "overflow: each part of a coordinate has to be within ±{space.max_part.with_commas()}"
       )
@@ -40,6 +44,11 @@ fn Session.perform(edit self, order: Command) -> Text {
     :remove_ball(label) => @change((edit model) => remove_ball(edit model, label))
     :remove_struts(first, second) =>
       @change((edit model) => remove_struts(edit model, first, second))
+    :repeat(group, center) => @change((edit model) => repeat(edit model, group, center))
+    :repeat_along(step, copies) => @change((edit model) => {
+      symmetry.repeat_along(edit model, step, copies)
+      "Repeated, making {report.totals(model)}.\n"
+    })
     :undo => @undo()
     :check(is_full) => {
       findings = inspection.inspect(@model, is_full)
@@ -139,4 +148,10 @@ fn remove_struts(edit model: Sculpture, first: Str, second: Str) -> Text {
   }
 
   "Removed, leaving {report.totals(model)}.\n"
+}
+
+fn repeat(edit model: Sculpture, group: Group, center: Text?) -> Text {
+  point = if center is some(label) { model.point(find_ball(model, label)) } else { space.origin }
+  symmetry.repeat(edit model, group, point)
+  "Repeated, making {report.totals(model)}.\n"
 }

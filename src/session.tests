@@ -45,6 +45,16 @@ test "undo takes back a whole command, and passes over those that changed nothin
   expect reply_to("ball 0 0 0; undo; undo") == "refused: there's nothing to undo"
 }
 
+test "a sculpture is repeated about the origin or a ball" {
+  expect reply_to("ball 0 1 phi; strut 1 b1-2; repeat icosahedral")
+    == "Repeated, making 12 balls and 30 struts.\n"
+  expect reply_to("ball 1 0 0; strut 1 y1+1; repeat around r1 about 1")
+    == "Repeated, making 6 balls and 5 struts.\n"
+  expect reply_to("ball 1 0 0; repeat along y1+1 9") == "Repeated, making 10 balls and 0 struts.\n"
+  expect reply_to("ball 1 0 0; repeat full")
+    .contains("ball 1 to the center, so its copies would need halves")
+}
+
 test "overflow is reported" {
   expect reply_to(
     each(
@@ -57,7 +67,7 @@ test "overflow is reported" {
 
 test "a command that's refused changes nothing" {
   var toy = Session.new()
-  _ = toy.run_all("ball 999999999996 0 0 as edge; strut edge b1+2")
+  _ = toy.run_all("ball 999999999997 0 0 as edge; strut edge b1+2")
   before = contents(toy.model)
   line = each(
     "strut edge b1+1 b1+1 b1+1",
@@ -72,6 +82,13 @@ test "a command that's refused changes nothing" {
     "remove 0",
     "remove edge edge",
     "polish",
+    "repeat full",
+    "repeat mirror r1",
+    "repeat around r7",
+    "repeat about edge",
+    "repeat along b1+1 3",
+    "repeat along b1+1 0",
+    "repeat along b1+1",
   )
   expect toy.run(line) fails Refusal { .. }
   expect contents(toy.model) == before

@@ -1,0 +1,82 @@
+import ./closure
+import ./helpers { Edit, add_seated, built, contents, piece, point, ring }
+
+fn axis(name: Str) -> Axis { Axis.parse(name) else panic("the kit has no {name}") }
+
+fn counts(model: Sculpture) -> (Int, Int) { (model.ball_count(), model.strut_count()) }
+
+test "the groups have the right sizes" {
+  expect Group.full.symmetries().size == 120 and Group.icosahedral.symmetries().size == 60
+  for line in kit.axes {
+    expect Group.around(line).symmetries().size == line.color.fold
+  }
+
+  expect Group.inversion.symmetries().all(motion => all_symmetries.has(motion))
+}
+
+test "every symmetry keeps each strut's color and size, and the angles between them" {
+  fixed = piece("r1+1")
+  for motion in all_symmetries {
+    for strut in kit.pieces {
+      image = motion.apply_to_piece(strut)
+      expect image.color() == strut.color() and image.size == strut.size
+      expect image.vector().dot(motion.apply_to_piece(fixed).vector())
+        == strut.vector().dot(fixed.vector())
+    }
+  }
+}
+
+test "one edge makes an icosahedron, about any center" {
+  center = point(each("0 0 0", "1 phi 100"))
+  var model = Sculpture.new()
+  _ = add_seated(edit model, center.plus(point("0 1 phi")).to_point(), piece("b1-2"))
+  repeat(edit model, each(Group.icosahedral, Group.full), center)
+  expect counts(model) == (12, 30) and closure.gaps(model).is_empty()
+}
+
+test "a mirror reverses what's along its axis, and inversion reverses everything" {
+  var model = Sculpture.new()
+  _ = model.place_ball(point("1 2 3"))
+  repeat(edit model, :mirror(axis("b2")), space.origin)
+  repeat(edit model, :inversion, space.origin)
+  expect model.balls().map(ball => model.point(ball))
+    == ["1 2 3", "1 -2 3", "-1 -2 -3", "-1 2 -3"].map(text => point(text))
+}
+
+test "a gap is repeated with the rest" {
+  var model = ring("b2+1 b1+2 b1-1 b1-2")
+  repeat(edit model, :around(axis("r1")), space.origin)
+  expect counts(model) == (16, 20) and closure.gaps(model).size == 5
+}
+
+test "repeating keeps a sculpture closed or open, and a second time adds nothing" (
+  steps: List<Edit>,
+) {
+  var model = built(steps.first_items(8))
+  was_closed = closure.gaps(model).is_empty()
+  repeat(edit model, :around(axis("r4")), space.origin)
+  expect closure.gaps(model).is_empty() == was_closed
+  once = contents(model)
+  repeat(edit model, :around(axis("r4")), space.origin)
+  expect contents(model) == once
+}
+
+test "an image that has halves or is too large is refused" {
+  var model = Sculpture.new()
+  _ = model.place_ball(point("1 0 0"))
+  expect repeat(edit model, :icosahedral, space.origin) fails OffLattice { ball: 1 }
+  model = Sculpture.new()
+  _ = model.place_ball(point("1000000000000+1000000000000phi 1000000000000+1000000000000phi 0"))
+  expect repeat(edit model, :icosahedral, space.origin) fails Overflow {}
+  expect repeat_along(
+    edit model,
+    piece("b4+3"),
+    each(500_000_000_000, Int.max_value()),
+  ) fails Overflow {}
+}
+
+test "squares in a row share their sides" {
+  var model = ring("b1+1 b1+2 b1-1 b1-2")
+  repeat_along(edit model, piece("b1+1"), 2)
+  expect counts(model) == (8, 10) and closure.gaps(model).is_empty()
+}
