@@ -72,3 +72,18 @@ pub fn ring(names: Str) -> Sculpture {
   model.add_strut(Strut { from: ball, to: 1, piece: struts[struts.size - 1] })
   model
 }
+
+// The plain search, which was written from the spec. It gives the fewest struts for each position.
+pub fn plain_distances(radius: Int) -> Map<Vector, Int> {
+  var distances = Map.of_pairs([(Vector { ..space.origin }, 0)])
+  for depth in 0..radius {
+    for position, distance in copy distances {
+      if distance != depth { continue }
+      for strut in kit.pieces {
+        _ = distances.get_or_insert(position.plus(strut.vector()), depth + 1)
+      }
+    }
+  }
+
+  distances
+}
