@@ -1,5 +1,6 @@
 // The commands that a builder types, and how they're read.
 import unicode
+import ./bridge { Limit }
 import ./golden { Golden }
 import ./kit { Axis, Piece }
 import ./sculpture { Name }
@@ -17,6 +18,8 @@ pub type Label = Text
 // What the last strut of a chain ends in.
 pub type Ending = free | named(Name) | aimed(Label)
 
+pub data Span { from: Label, to: Label, limit: Limit }
+
 pub type Command =
   | ball(Point, Name?)
   | strut(from: Label, List<Piece>, Ending)
@@ -27,6 +30,8 @@ pub type Command =
   | repeat_along(Piece, copies: Int)
   | undo
   | check(is_full: Bool)
+  | bridge(Span)
+  | join(Span)
   | list
   | kit
   | help
@@ -40,6 +45,8 @@ table Verb | operands: Str                            | purpose: Str {
   repeat   | "GROUP [about BALL] | along STRUT COUNT" | "copy everything by symmetry, or in a row"
   undo     | ""                                       | "take back the last change"
   check    | "[all]"                                  | "prove that every loop closes, or show the gaps"
+  bridge   | "BALL BALL [LIMIT]"                      | "suggest the fewest struts between two balls"
+  join     | "BALL BALL [LIMIT]"                      | "find that bridge, and build it"
   list     | ""                                       | "list the balls and struts"
   kit      | ""                                       | "list the struts that you can build with"
   help     | ""                                       | "show this"
@@ -54,6 +61,7 @@ pub fn help() -> Text {
   unicode.format_table(Verb.all.map(verb => [verb.usage(), copy verb.purpose]), [])
     + "A BALL is a number or a name. A STRUT is like r2+3, and an AXIS is like r3: see `kit`.\n"
     + "A GROUP is {group_choices}.\n"
+    + "A LIMIT is up to {bridge.max_limit} struts, and is {bridge.default_limit} if you leave it out.\n"
 }
 
 // Returns none for a line that's blank or only a comment.
@@ -74,6 +82,10 @@ pub fn Command.parse(line: Str) -> Command? {
     (:undo, []) => :undo
     (:check, []) => :check(false)
     (:check, ["all"]) => :check(true)
+    (:bridge, [from, to]) => :bridge(Span { from, to, limit: bridge.default_limit })
+    (:bridge, [from, to, limit]) => :bridge(Span { from, to, limit: parse_limit(limit) })
+    (:join, [from, to]) => :join(Span { from, to, limit: bridge.default_limit })
+    (:join, [from, to, limit]) => :join(Span { from, to, limit: parse_limit(limit) })
     (:list, []) => :list
     (:kit, []) => :kit
     (:help, _) => :help
@@ -134,4 +146,9 @@ fn parse_axis(word: Str) -> Axis {
 fn parse_count(word: Str) -> Int {
   if word.to_int() is some(count) and count >= 1 { return count }
   fail Refusal("`{word}` isn't a count from 1 up")
+}
+
+fn parse_limit(word: Str) -> Limit {
+  if word.to_int() is some(number) and Limit.of(number) is some(limit) { return limit }
+  fail Refusal("a search limit is from 1 to {bridge.max_limit} struts")
 }

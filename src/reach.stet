@@ -10,7 +10,8 @@ import ./golden { Golden }
 import ./kit { Piece }
 import ./space { Vector }
 
-// At this radius the bits take 154 MB. The time grows as about its fifth power.
+// At this radius the box takes 154 MB, though little of it is touched. Soon after it, a cell's
+// number wouldn't fit in a u32.
 pub const max_radius = 8
 
 pub type Radius = Int where 1 <= it <= max_radius

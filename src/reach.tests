@@ -40,3 +40,10 @@ test "the layers hold just the positions that the plain search finds" {
 
   for depth, count in counts { expect reach.position_count(depth) == count }
 }
+
+// These come from a plain breadth-first search, which takes too long to run here.
+test "the number of positions that take each count of struts" {
+  reach = Reach(5)
+  expect List.filled_by(6, depth => reach.position_count(depth))
+    == [1, 248, 7828, 72_268, 348_928, 1_167_180]
+}

@@ -1,5 +1,6 @@
 // Carries out a builder's commands on a sculpture.
-import ./command { Command, Ending, Refusal }
+import ./bridge { Outcome }
+import ./command { Command, Ending, Refusal, Span }
 import ./inspection
 import ./kit { Piece }
 import ./report
@@ -55,6 +56,8 @@ fn Session.perform(edit self, order: Command) -> Text {
       @is_last_check_open = not findings.closes
       findings.text
     }
+    :bridge(span) => suggest_bridge(@model, span)
+    :join(span) => @change((edit model) => build_bridge(edit model, span))
     :list => report.listing(@model)
     :kit => report.kit_guide()
     :help => command.help()
@@ -154,4 +157,36 @@ fn repeat(edit model: Sculpture, group: Group, center: Text?) -> Text {
   point = if center is some(label) { model.point(find_ball(model, label)) } else { space.origin }
   symmetry.repeat(edit model, group, point)
   "Repeated, making {report.totals(model)}.\n"
+}
+
+fn find_bridge(model: Sculpture, span: Span) -> Outcome {
+  (from, to) = (find_ball(model, span.from), find_ball(model, span.to))
+  if from == to { fail Refusal("a bridge needs two different balls") }
+  bridge.find(model.point(from), model.point(to), span.limit)
+}
+
+fn suggest_bridge(model: Sculpture, span: Span) -> Text {
+  outcome = find_bridge(model, span)
+  offset = model.point(find_ball(model, span.to)).minus(model.point(find_ball(model, span.from)))
+  heading = "From {span.from} to {span.to} is {report.offset_text(offset)}.\n"
+  :found(pieces) = outcome else return heading + "There's {no_bridge(outcome, span)}.\n"
+  heading + """
+    The shortest bridge has {pieces.size.with_noun("strut", "struts")}:
+      strut {span.from} {pieces.map(piece => "{piece}").join(" ")} to {span.to}
+
+    """
+}
+
+fn build_bridge(edit model: Sculpture, span: Span) -> Text {
+  outcome = find_bridge(model, span)
+  :found(pieces) = outcome else fail Refusal("there's {no_bridge(outcome, span)}")
+  build_chain(edit model, find_ball(model, span.from), pieces, :aimed(span.to))
+}
+
+fn no_bridge(outcome: Outcome, span: Span) -> Text {
+  if outcome is :impossible {
+    return "no bridge of any length: struts never add up to that"
+  }
+
+  "no bridge within the limit of {span.limit.with_noun("strut", "struts")}"
 }

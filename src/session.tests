@@ -55,6 +55,24 @@ test "a sculpture is repeated about the origin or a ball" {
     .contains("ball 1 to the center, so its copies would need halves")
 }
 
+test "a suggested bridge is a command, which builds what join does" {
+  ends = "ball 0 0 0 as a; ball 9+2phi 1 3+4phi as b"
+  suggestion = reply_to("{ends}; bridge a b").lines().map(line => copy line)
+  expect suggestion[0] == "From a to b is (9+2phi, 1, 3+4phi), about 15.51."
+  expect suggestion[1] == "The shortest bridge has 6 struts:"
+  expect reply_to("{ends}; {suggestion[2]}") == reply_to("{ends}; join a b")
+  expect reply_to("{ends}; join a b; check").contains("7 balls and 6 struts in 1 part")
+  expect reply_to("{ends}; join a b").ends_with("to b lands exactly.\n")
+}
+
+test "finding no bridge is an answer, but building none is a mistake" {
+  ends = "ball 0 0 0; ball 100 0 0; ball 1 0 0"
+  expect reply_to("{ends}; bridge 1 2 3")
+    .ends_with("There's no bridge within the limit of 3 struts.\n")
+  expect reply_to("{ends}; join 1 2") == "refused: there's no bridge within the limit of 12 struts"
+  expect reply_to("{ends}; bridge 1 3").contains("no bridge of any length")
+}
+
 test "overflow is reported" {
   expect reply_to(
     each(
@@ -82,6 +100,9 @@ test "a command that's refused changes nothing" {
     "remove 0",
     "remove edge edge",
     "polish",
+    "join edge edge",
+    "join 1 2 0",
+    "bridge 1 2 17",
     "repeat full",
     "repeat mirror r1",
     "repeat around r7",

@@ -1,0 +1,63 @@
+import random
+import ./helpers { piece, plain_distances, point }
+
+fn length_of(target: Vector, limit: Limit) -> Int? {
+  :found(struts) = find(space.origin, target.to_point(), limit) else return none
+  struts.size
+}
+
+// The plain search from both ends, which is right for up to twice the radius of `distances`.
+fn plain_length(distances: Map<Vector, Int>, target: Vector) -> Int? {
+  var best: Int? = none
+  for position, near in distances {
+    far = distances.get(target.minus(position)) else continue
+    best = min(near + far, best else near + far)
+  }
+
+  best
+}
+
+test "it agrees with the plain search, at every limit up to six" {
+  set_time_limit(120s)
+  distances = plain_distances(3)
+  var rng = random.new(1), lengths = Set<Int?>()
+  for round in 0..60 {
+    struts = List.filled_by(round % 30, _ => kit.pieces[rng.below(kit.piece_count)])
+    target = end_of(space.origin, struts)
+    expected = plain_length(distances, target)
+    lengths.add(expected)
+    for limit in 1..=6 {
+      expect length_of(target, limit) == if expected is some(n) and n <= limit { n } else { none }
+    }
+  }
+
+  expect lengths.size == 8  // It met each length from 0 to 6, and a target that's out of reach.
+}
+
+test "a chain that exists is never missed or beaten by its limit" (
+  chain: List<Piece>,
+  start: Point,
+) {
+  struts = chain.first_items(5)
+  end = Point.of(end_of(start, struts)) else return
+  :found(bridge) = find(start, end, max(struts.size, 1)) else panic("the chain is a bridge")
+  expect bridge.size <= struts.size and end_of(start, bridge) == end
+}
+
+// Nothing is longer than a blue 4, so a straight row of them can't be beaten. These run along the
+// very edge of the search's box.
+test "a row of the longest struts needs them all" {
+  count = each(2..=8)
+  target = piece(each("b4+1", "b4-3", "b4+9")).vector().scaled(Golden(count, 0))
+  expect length_of(target, count) == count and length_of(target, count - 1) is none
+}
+
+test "half of a blue strut can never be bridged" {
+  expect kit.pieces.all(strut => has_strut_parity(strut.vector()))
+  expect find(space.origin, point("1 0 0"), max_limit) == :impossible
+}
+
+test "opposite corners of space are out of reach" {
+  expect find(point("1000000000000 0 0"), point("-1000000000000 0 0"), max_limit)
+    == :none_within_limit
+}
