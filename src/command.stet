@@ -33,6 +33,8 @@ pub type Command =
   | bridge(Span)
   | join(Span)
   | list
+  | save(Text)
+  | load(Text)
   | kit
   | help
   | quit
@@ -48,6 +50,8 @@ table Verb | operands: Str                            | purpose: Str {
   bridge   | "BALL BALL [LIMIT]"                      | "suggest the fewest struts between two balls"
   join     | "BALL BALL [LIMIT]"                      | "find that bridge, and build it"
   list     | ""                                       | "list the balls and struts"
+  save     | "FILE"                                   | "save the sculpture as FILE.struts"
+  load     | "FILE"                                   | "replace it with a saved one"
   kit      | ""                                       | "list the struts that you can build with"
   help     | ""                                       | "show this"
   quit     | ""                                       | "leave, without saving"
@@ -87,6 +91,8 @@ pub fn Command.parse(line: Str) -> Command? {
     (:join, [from, to]) => :join(Span { from, to, limit: bridge.default_limit })
     (:join, [from, to, limit]) => :join(Span { from, to, limit: parse_limit(limit) })
     (:list, []) => :list
+    (:save, [file]) => :save(file)
+    (:load, [file]) => :load(file)
     (:kit, []) => :kit
     (:help, _) => :help
     (:quit, []) => :quit

@@ -1,5 +1,8 @@
 // These tests run the real main on a simulated machine.
-import server/scenarios { CommandResult, becomes_true, run_command, start_command }
+import server/scenarios {
+  CommandResult, becomes_true, check_all_or_nothing, check_concurrent, run_command, start_command,
+  write_file,
+}
 
 fn with_tool(scene: fn()) {
   scenarios.run(
@@ -43,5 +46,28 @@ test "a script's exit code says whether its last check found a gap" with scenari
     open = "ball 0 0 0\nstrut 1 b1+1 b2-1 to 1\ncheck\n"
     expect run_command("", input: open).exit_code == 1
     expect run_command("", input: open + "undo\ncheck all\n").exit_code == 0
+  })
+}
+
+// Saves a sculpture, and writes scripts that replace it and list it.
+fn prepare_saves() {
+  expect run_command("", input: "ball 0 0 0\nsave work").exit_code == 0
+  write_file("red.txt", "ball 0 0 0\nstrut 1 r1+1\nsave work")
+  write_file("blue.txt", "ball 0 0 0\nstrut 1 b1+1 b1+2\nsave work")
+  write_file("show.txt", "load work\nlist")
+}
+
+test "whatever fails during a save, the file is the old sculpture or the new one" with scenarios {
+  with_tool(() => {
+    prepare_saves()
+    check_all_or_nothing("red.txt", reads: ["show.txt"])
+  })
+}
+
+test "two runs that share a file act as if one ran after the other" with scenarios {
+  other = each("blue.txt", "show.txt")
+  with_tool(() => {
+    prepare_saves()
+    check_concurrent("red.txt", other)
   })
 }

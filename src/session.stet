@@ -4,15 +4,20 @@ import ./command { Command, Ending, Refusal, Span }
 import ./inspection
 import ./kit { Piece }
 import ./report
+import ./saved
 import ./sculpture { Ball, Name, NameTaken, Sculpture, Strut }
 import ./space { Overflow, Point }
+import ./storage
 import ./symmetry { Group, OffLattice }
+
+// How to take back one command.
+type Undo = rewind(mark: Size) | restore(Sculpture)
 
 pub type Session {
   pub readonly model: Sculpture = Sculpture.new(),
   pub readonly has_quit: Bool = false,
   pub readonly is_last_check_open: Bool = false,
-  undo_marks: List<Size> = [],  // Where the journal stood before each command that changed it.
+  history: List<Undo> = [],
 }
 
 pub fn Session.new() -> Session { Session {} }
@@ -59,6 +64,12 @@ fn Session.perform(edit self, order: Command) -> Text {
     :bridge(span) => suggest_bridge(@model, span)
     :join(span) => @change((edit model) => build_bridge(edit model, span))
     :list => report.listing(@model)
+    :save(name) => {
+      file = storage.sculpture_file(name)
+      storage.write(file, saved.encode(@model))
+      "Saved {report.totals(@model)} in {file}.\n"
+    }
+    :load(name) => @start_over(storage.load(storage.sculpture_file(name)))
     :kit => report.kit_guide()
     :help => command.help()
     :quit => {
@@ -76,12 +87,21 @@ fn Session.change<E>(edit self, make: fn(edit Sculpture) -> Text fails E) -> Tex
     fail error
   }
 
-  if @model.mark() > mark { @undo_marks.push(mark) }
+  if @model.mark() > mark { @history.push(:rewind(mark)) }
   reply
 }
 
+fn Session.start_over(edit self, take model: Sculpture) -> Text {
+  @history.push(:restore(replace(edit @model, model)))
+  "Loaded {report.totals(@model)}.\n"
+}
+
 fn Session.undo(edit self) -> Text {
-  @model.rewind(@undo_marks.pop() else fail Refusal("there's nothing to undo"))
+  match @history.pop() else fail Refusal("there's nothing to undo") {
+    :rewind(mark) => @model.rewind(mark)
+    :restore(earlier) => @model = earlier
+  }
+
   "Undone, leaving {report.totals(@model)}.\n"
 }
 

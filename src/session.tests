@@ -1,4 +1,7 @@
+import system { FakeDisk }
 import ./helpers { contents }
+
+with Fs, Disk, FileInfo, FileControl = FakeDisk.new()
 
 // Runs commands that are separated by semicolons, and returns the last one's reply.
 fn Session.run_all(edit self, lines: Str) -> Text {
@@ -73,6 +76,14 @@ test "finding no bridge is an answer, but building none is a mistake" {
   expect reply_to("{ends}; bridge 1 3").contains("no bridge of any length")
 }
 
+test "loading can be undone, and so can what came before it" {
+  steps = "ball 0 0 0; save one; strut 1 b1+1; load one.struts"
+  expect reply_to(steps) == "Loaded 1 ball and 0 struts.\n"
+  expect reply_to("{steps}; undo") == "Undone, leaving 2 balls and 1 strut.\n"
+  expect reply_to("{steps}; undo; undo") == "Undone, leaving 1 ball and 0 struts.\n"
+  expect reply_to("{steps}; undo; undo; undo") == "Undone, leaving 0 balls and 0 struts.\n"
+}
+
 test "overflow is reported" {
   expect reply_to(
     each(
@@ -100,6 +111,9 @@ test "a command that's refused changes nothing" {
     "remove 0",
     "remove edge edge",
     "polish",
+    "load missing",
+    "save ../outside",
+    "save missing/folder",
     "join edge edge",
     "join 1 2 0",
     "bridge 1 2 17",

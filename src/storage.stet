@@ -1,0 +1,22 @@
+// The files that commands name. They're all in or below the working folder, and each kind has its
+// own extension, so that a slip can't overwrite some other kind of file.
+import io
+import ./command { Refusal }
+import ./saved
+import ./sculpture { Sculpture }
+
+pub fn sculpture_file(name: Str) -> Text { "{name.trim_suffix(".struts")}.struts" }
+
+pub fn write(file: Str, contents: Str) {
+  io.save(path_of(file), contents) catch error { fail Refusal("can't save {error}") }
+}
+
+pub fn load(file: Str) -> Sculpture {
+  contents = io.read(path_of(file)) catch error { fail Refusal("can't load {error}") }
+  saved.decode(contents) catch damage { fail Refusal("{file} is damaged: {damage.reason}") }
+}
+
+fn path_of(file: Str) -> Path {
+  here: Path = "."
+  here.inside(file) else fail Refusal("{file} isn't inside the working folder")
+}
