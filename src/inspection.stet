@@ -1,5 +1,6 @@
 // The report that `check` prints.
 import ./closure { Gap }
+import ./crossings { Findings }
 import ./network { Joints }
 import ./report
 import ./sculpture { Sculpture }
@@ -22,6 +23,7 @@ pub fn inspect(model: Sculpture, is_full: Bool) -> Inspection {
   loops = network.loop_count(model).with_noun("independent loop", "independent loops")
   var text = "{report.totals(model)} in {parts}, with {loops}.\n"
   text.add(gaps_text(model, gaps, shown))
+  text.add(warnings_text(model, shown))
   Inspection { text, closes: gaps.is_empty() }
 }
 
@@ -51,6 +53,25 @@ fn loop_text(model: Sculpture, joints: Joints, gap: Gap) -> Text {
   }
 
   "in the loop of {route.size} struts through {balls}"
+}
+
+fn warnings_text(model: Sculpture, shown: Int) -> Text {
+  crossed = warning("struts that cross", crossings.crossings(model, shown), pair => {
+    "{report.strut_text(model, pair.first)} crosses {report.strut_text(model, pair.second)}"
+  })
+
+  pierced = warning("struts that run through a ball", crossings.piercings(model, shown), hit => {
+    "{report.strut_text(model, hit.strut)} runs through {model.label(hit.ball)}"
+  })
+
+  crossed + pierced
+}
+
+fn warning<T>(title: Str, found: Findings<T>, describe: fn(T) -> Text) -> Text {
+  if found.count == 0 { return "" }
+  var text = "Warning: {title}: {found.count}\n"
+  for example in found.examples { text.add("  {describe(example)}\n") }
+  text + omitted_text(found.count, found.examples.size)
 }
 
 fn omitted_text(count: Int, shown: Int) -> Text {

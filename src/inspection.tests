@@ -1,4 +1,4 @@
-import ./helpers { piece, point, ring }
+import ./helpers { add_seated, piece, point, ring }
 import ./sculpture { Strut }
 
 test "a square closes" {
@@ -36,4 +36,20 @@ test "a brief report counts the gaps that it leaves out" {
   expect brief.count("misses by") == 5 and brief.contains("and 2 more, which `check all` lists")
   expect brief.contains("no seated struts link those balls")
   expect inspect(model, true).text.count("misses by") == 7
+}
+
+test "crossings are warnings, and the sculpture still closes" {
+  var model = Sculpture.new()
+  _ = add_seated(edit model, point("-1 0 0"), piece("b1+1"))
+  _ = add_seated(edit model, point("0 -1 0"), piece("b2+2"))
+  _ = model.place_ball(point("0 1 0"))
+  expect inspect(model, false).text == """
+    5 balls and 2 struts in 3 parts, with 0 independent loops.
+    CLOSED: every strut lands exactly, so every loop closes.
+    Warning: struts that cross: 1
+      b1+1 from 1 to 2 crosses b2+2 from 3 to 4
+    Warning: struts that run through a ball: 1
+      b2+2 from 3 to 4 runs through 5
+
+    """
 }
