@@ -1,6 +1,7 @@
 // The report that `check` prints.
 import ./closure { Gap }
 import ./crossings { Findings }
+import ./near_misses
 import ./network { Joints }
 import ./report
 import ./sculpture { Sculpture }
@@ -64,7 +65,12 @@ fn warnings_text(model: Sculpture, shown: Int) -> Text {
     "{report.strut_text(model, hit.strut)} runs through {model.label(hit.ball)}"
   })
 
-  crossed + pierced
+  near = warning("balls that nearly coincide", near_misses.find(model, shown), miss => {
+    offset = report.offset_text(model.point(miss.earlier).minus(model.point(miss.ball)))
+    "ball {model.label(miss.ball)} misses ball {model.label(miss.earlier)} by {offset}"
+  })
+
+  near + crossed + pierced
 }
 
 fn warning<T>(title: Str, found: Findings<T>, describe: fn(T) -> Text) -> Text {

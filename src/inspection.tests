@@ -53,3 +53,13 @@ test "crossings are warnings, and the sculpture still closes" {
 
     """
 }
+
+test "two balls that nearly coincide are shown with their exact distance" {
+  var model = Sculpture.new()
+  for x in ["0", "1597-987phi", "-1+phi"] { _ = model.place_ball(point("{x} 0 0")) }
+  expect inspect(model, false).text.ends_with("""
+    Warning: balls that nearly coincide: 1
+      ball 2 misses ball 1 by (-1597+987phi, 0, 0), about 0.000453
+
+    """)
+}
