@@ -32,6 +32,7 @@ pub type Command =
   | check(is_full: Bool)
   | bridge(Span)
   | join(Span)
+  | view(Axis?)
   | list
   | save(Text)
   | load(Text)
@@ -49,6 +50,7 @@ table Verb | operands: Str                            | purpose: Str {
   check    | "[all]"                                  | "prove that every loop closes, or show the gaps"
   bridge   | "BALL BALL [LIMIT]"                      | "suggest the fewest struts between two balls"
   join     | "BALL BALL [LIMIT]"                      | "find that bridge, and build it"
+  view     | "[AXIS]"                                 | "show a projection, from an angle or along an axis"
   list     | ""                                       | "list the balls and struts"
   save     | "FILE"                                   | "save the sculpture as FILE.struts"
   load     | "FILE"                                   | "replace it with a saved one"
@@ -90,6 +92,8 @@ pub fn Command.parse(line: Str) -> Command? {
     (:bridge, [from, to, limit]) => :bridge(Span { from, to, limit: parse_limit(limit) })
     (:join, [from, to]) => :join(Span { from, to, limit: bridge.default_limit })
     (:join, [from, to, limit]) => :join(Span { from, to, limit: parse_limit(limit) })
+    (:view, []) => :view(none)
+    (:view, [axis]) => :view(parse_axis(axis))
     (:list, []) => :list
     (:save, [file]) => :save(file)
     (:load, [file]) => :load(file)

@@ -5,9 +5,11 @@
 import cli
 import io
 import system
+import terminal
 import unix { Terminal }
 import ./command { Refusal }
 import ./session { Session }
+import ./sketch { Screen }
 
 // An exact ball-and-strut construction toy. Start it, and type `help`.
 data Options {
@@ -16,6 +18,22 @@ data Options {
 
 Options is cli.Cli { script as "SCRIPT" }
 
+// The terminal is measured for each command, since it may have been resized.
+fn run_line(edit toy: Session, line: [u8]) -> Text {
+  has_color = terminal.palette(:output) is not :plain | :no_color
+  toy.screen = match Terminal.size(:output) {
+    // Two rows are left for the command and the next prompt.
+    :ok(columns, rows) if columns >= 1 and rows >= 3 => Screen {
+      columns,
+      rows: rows - 2,
+      has_color,
+    }
+    else => Screen { has_color }
+  }
+
+  toy.run(line.utf8_lossy())
+}
+
 // A person can try again after a mistake.
 fn converse(edit input: io.Reader) -> u8 {
   var toy = Session.new()
@@ -23,7 +41,7 @@ fn converse(edit input: io.Reader) -> u8 {
   while not toy.has_quit {
     io.write_stdout("> ")
     line = input.read_line() else break
-    reply = toy.run(line.utf8_lossy()) catch Refusal(refusal) {
+    reply = run_line(edit toy, line) catch Refusal(refusal) {
       _ = io.report(2, "{system.unquoted_line(refusal.message)}")
       continue
     }
@@ -39,7 +57,7 @@ fn run_script(edit input: io.Reader) -> u8 {
   var toy = Session.new(), line_number = 0
   while not toy.has_quit and input.read_line() is some(line) {
     line_number += 1
-    reply = toy.run(line.utf8_lossy()) catch Refusal(refusal) {
+    reply = run_line(edit toy, line) catch Refusal(refusal) {
       return io.report(2, "struts: line {line_number}: {system.unquoted_line(refusal.message)}")
     }
 

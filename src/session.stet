@@ -2,10 +2,12 @@
 import ./bridge { Outcome }
 import ./command { Command, Ending, Refusal, Span }
 import ./inspection
-import ./kit { Piece }
+import ./kit { Axis, Piece }
+import ./projection { Scene }
 import ./report
 import ./saved
 import ./sculpture { Ball, Name, NameTaken, Sculpture, Strut }
+import ./sketch { Screen }
 import ./space { Overflow, Point }
 import ./storage
 import ./symmetry { Group, OffLattice }
@@ -17,6 +19,7 @@ pub type Session {
   pub readonly model: Sculpture = Sculpture.new(),
   pub readonly has_quit: Bool = false,
   pub readonly is_last_check_open: Bool = false,
+  pub screen: Screen = Screen {},
   history: List<Undo> = [],
 }
 
@@ -63,6 +66,7 @@ fn Session.perform(edit self, order: Command) -> Text {
     }
     :bridge(span) => suggest_bridge(@model, span)
     :join(span) => @change((edit model) => build_bridge(edit model, span))
+    :view(axis) => sketch.draw(scene_of(@model, axis), @screen)
     :list => report.listing(@model)
     :save(name) => {
       file = storage.sculpture_file(name)
@@ -209,4 +213,8 @@ fn no_bridge(outcome: Outcome, span: Span) -> Text {
   }
 
   "no bridge within the limit of {span.limit.with_noun("strut", "struts")}"
+}
+
+fn scene_of(model: Sculpture, axis: Axis?) -> Scene {
+  Scene.of(model, axis) else fail Refusal("there's nothing to see yet")
 }

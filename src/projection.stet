@@ -1,0 +1,80 @@
+// A sculpture as it's seen from far away. Pictures are approximate, and decide nothing.
+import vectors { Vec3, vec3 }
+import ./golden
+import ./kit { Axis, Color }
+import ./sculpture { Sculpture }
+import ./space { Vector }
+
+// In a scene, x is to the right, y is down and z is toward the viewer.
+pub type Spot = Vec3<F64>
+
+pub data Dot { at: Spot, label: Text }
+
+// `meant_for` is the ball that a strut misses, if it does.
+pub data Line { from: Spot, tip: Spot, color: Color, meant_for: Spot? }
+
+// Everything is between (0, 0, 0) and `size`.
+pub data Scene { dots: List<Dot>, lines: List<Line>, size: Spot }
+
+// Room around the edge, which also gives a flat sculpture some size.
+const margin = 0.5
+
+data Camera { right: Spot, down: Spot, toward: Spot }
+
+// With no axis, the view is from a little above and to one side, so that few balls hide others.
+fn Camera.new(axis: Axis?) -> Camera {
+  (toward, right) = match axis {
+    some(line) => (line.unit.to_floats(), level_with(line).unit.to_floats())
+    none => (vec3(0.3, 0.2, 1.0), vec3(1.0, 0.0, -0.3))
+  }
+
+  Camera { right: unit(right), down: unit(right.cross(toward)), toward: unit(toward) }
+}
+
+// Putting a blue axis across the picture makes a symmetrical sculpture stand upright.
+fn level_with(axis: Axis) -> Axis {
+  kit.axes.first_where(other => other.color == :blue and other.unit.dot(axis.unit) == golden.zero)
+    else panic("every axis is in some mirror")
+}
+
+fn unit(direction: Spot) -> Spot { direction / direction.length() }
+
+fn Camera.project(self, vector: Vector) -> Spot {
+  floats = vector.to_floats()
+  vec3(floats.dot(@right), floats.dot(@down), floats.dot(@toward))
+}
+
+// Returns none if there's nothing to see.
+pub fn Scene.of(model: Sculpture, axis: Axis?) -> Scene? {
+  camera = Camera(axis)
+  (balls, struts) = (model.balls(), model.struts())
+
+  // Measuring from a ball keeps the picture sharp far from the origin.
+  anchor = model.point(try balls.first())
+  centers = balls.map(ball => camera.project(model.point(ball).minus(anchor)))
+  tips = struts.map(strut => camera.project(model.tip(strut).minus(anchor)))
+  var low = centers[0], high = centers[0]
+  for spot in centers + tips { (low, high) = (low.min(spot), high.max(spot)) }
+
+  corner = low - margin
+  Scene {
+    dots: List.filled_by(balls.size, i => Dot {
+      at: centers[i] - corner,
+      label: model.label(balls[i]),
+    }),
+    lines: List.filled_by(struts.size, i => {
+      strut = struts[i]
+      end = camera.project(model.point(strut.to).minus(anchor)) - corner
+      Line {
+        from: camera.project(model.point(strut.from).minus(anchor)) - corner,
+        tip: tips[i] - corner,
+        color: strut.piece.color(),
+        meant_for: if model.is_seated(strut) { none } else { end },
+      }
+    }),
+    size: high + margin - corner,
+  }
+}
+
+// How near the viewer a spot is, from 0 at the back to 1 at the front.
+pub fn Scene.nearness(self, spot: Spot) -> F64 { spot.z / @size.z }
