@@ -33,6 +33,7 @@ pub type Command =
   | bridge(Span)
   | join(Span)
   | view(Axis?)
+  | draw(Text, Axis?)
   | list
   | save(Text)
   | load(Text)
@@ -51,6 +52,7 @@ table Verb | operands: Str                            | purpose: Str {
   bridge   | "BALL BALL [LIMIT]"                      | "suggest the fewest struts between two balls"
   join     | "BALL BALL [LIMIT]"                      | "find that bridge, and build it"
   view     | "[AXIS]"                                 | "show a projection, from an angle or along an axis"
+  draw     | "FILE [AXIS]"                            | "save that projection as FILE.svg"
   list     | ""                                       | "list the balls and struts"
   save     | "FILE"                                   | "save the sculpture as FILE.struts"
   load     | "FILE"                                   | "replace it with a saved one"
@@ -94,6 +96,8 @@ pub fn Command.parse(line: Str) -> Command? {
     (:join, [from, to, limit]) => :join(Span { from, to, limit: parse_limit(limit) })
     (:view, []) => :view(none)
     (:view, [axis]) => :view(parse_axis(axis))
+    (:draw, [file]) => :draw(file, none)
+    (:draw, [file, axis]) => :draw(file, parse_axis(axis))
     (:list, []) => :list
     (:save, [file]) => :save(file)
     (:load, [file]) => :load(file)

@@ -1,6 +1,7 @@
 // Carries out a builder's commands on a sculpture.
 import ./bridge { Outcome }
 import ./command { Command, Ending, Refusal, Span }
+import ./drawing
 import ./inspection
 import ./kit { Axis, Piece }
 import ./projection { Scene }
@@ -67,6 +68,11 @@ fn Session.perform(edit self, order: Command) -> Text {
     :bridge(span) => suggest_bridge(@model, span)
     :join(span) => @change((edit model) => build_bridge(edit model, span))
     :view(axis) => sketch.draw(scene_of(@model, axis), @screen)
+    :draw(name, axis) => {
+      file = storage.picture_file(name)
+      storage.write(file, drawing.svg(scene_of(@model, axis)))
+      "Drew {report.totals(@model)} in {file}.\n"
+    }
     :list => report.listing(@model)
     :save(name) => {
       file = storage.sculpture_file(name)

@@ -84,6 +84,13 @@ test "loading can be undone, and so can what came before it" {
   expect reply_to("{steps}; undo; undo; undo") == "Undone, leaving 0 balls and 0 struts.\n"
 }
 
+test "a picture needs something to show" {
+  expect reply_to(each("view", "draw empty r1")) == "refused: there's nothing to see yet"
+  expect reply_to("ball 0 0 0 as hub; view y1").trim() == "hub"
+  expect reply_to("ball 0 0 0; draw dot") == "Drew 1 ball and 0 struts in dot.svg.\n"
+  expect Fs.files.get("dot.svg")?.starts_with("<svg ") == true
+}
+
 test "overflow is reported" {
   expect reply_to(
     each(

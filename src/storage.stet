@@ -7,6 +7,8 @@ import ./sculpture { Sculpture }
 
 pub fn sculpture_file(name: Str) -> Text { "{name.trim_suffix(".struts")}.struts" }
 
+pub fn picture_file(name: Str) -> Text { "{name.trim_suffix(".svg")}.svg" }
+
 pub fn write(file: Str, contents: Str) {
   io.save(path_of(file), contents) catch error { fail Refusal("can't save {error}") }
 }
