@@ -37,6 +37,8 @@ pub type Command =
   | list
   | save(Text)
   | load(Text)
+  | sample(Text?)
+  | clear
   | kit
   | help
   | quit
@@ -56,6 +58,8 @@ table Verb | operands: Str                            | purpose: Str {
   list     | ""                                       | "list the balls and struts"
   save     | "FILE"                                   | "save the sculpture as FILE.struts"
   load     | "FILE"                                   | "replace it with a saved one"
+  sample   | "[NAME]"                                 | "replace it with a sample, or list the samples"
+  clear    | ""                                       | "start again with nothing"
   kit      | ""                                       | "list the struts that you can build with"
   help     | ""                                       | "show this"
   quit     | ""                                       | "leave, without saving"
@@ -101,6 +105,9 @@ pub fn Command.parse(line: Str) -> Command? {
     (:list, []) => :list
     (:save, [file]) => :save(file)
     (:load, [file]) => :load(file)
+    (:sample, []) => :sample(none)
+    (:sample, [name]) => :sample(name)
+    (:clear, []) => :clear
     (:kit, []) => :kit
     (:help, _) => :help
     (:quit, []) => :quit

@@ -6,6 +6,7 @@ import ./inspection
 import ./kit { Axis, Piece }
 import ./projection { Scene }
 import ./report
+import ./samples
 import ./saved
 import ./sculpture { Ball, Name, NameTaken, Sculpture, Strut }
 import ./sketch { Screen }
@@ -80,6 +81,9 @@ fn Session.perform(edit self, order: Command) -> Text {
       "Saved {report.totals(@model)} in {file}.\n"
     }
     :load(name) => @start_over(storage.load(storage.sculpture_file(name)))
+    :sample(none) => samples.catalog()
+    :sample(some(name)) => @start_over(build_sample(name))
+    :clear => @start_over(Sculpture.new())
     :kit => report.kit_guide()
     :help => command.help()
     :quit => {
@@ -103,7 +107,7 @@ fn Session.change<E>(edit self, make: fn(edit Sculpture) -> Text fails E) -> Tex
 
 fn Session.start_over(edit self, take model: Sculpture) -> Text {
   @history.push(:restore(replace(edit @model, model)))
-  "Loaded {report.totals(@model)}.\n"
+  "Starting from {report.totals(@model)}.\n"
 }
 
 fn Session.undo(edit self) -> Text {
@@ -223,4 +227,11 @@ fn no_bridge(outcome: Outcome, span: Span) -> Text {
 
 fn scene_of(model: Sculpture, axis: Axis?) -> Scene {
   Scene.of(model, axis) else fail Refusal("there's nothing to see yet")
+}
+
+fn build_sample(name: Str) -> Sculpture {
+  script = samples.script(name) else fail Refusal("there's no sample {name}: try `sample`")
+  var scratch = Session.new()
+  for line in script.lines() { _ = scratch.run(line) }
+  scratch.model
 }

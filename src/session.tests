@@ -78,7 +78,7 @@ test "finding no bridge is an answer, but building none is a mistake" {
 
 test "loading can be undone, and so can what came before it" {
   steps = "ball 0 0 0; save one; strut 1 b1+1; load one.struts"
-  expect reply_to(steps) == "Loaded 1 ball and 0 struts.\n"
+  expect reply_to(steps) == "Starting from 1 ball and 0 struts.\n"
   expect reply_to("{steps}; undo") == "Undone, leaving 2 balls and 1 strut.\n"
   expect reply_to("{steps}; undo; undo") == "Undone, leaving 1 ball and 0 struts.\n"
   expect reply_to("{steps}; undo; undo; undo") == "Undone, leaving 0 balls and 0 struts.\n"
@@ -89,6 +89,30 @@ test "a picture needs something to show" {
   expect reply_to("ball 0 0 0 as hub; view y1").trim() == "hub"
   expect reply_to("ball 0 0 0; draw dot") == "Drew 1 ball and 0 struts in dot.svg.\n"
   expect Fs.files.get("dot.svg")?.starts_with("<svg ") == true
+}
+
+test "each sample has the counts that its solid should, and only two have faults" {
+  (name, counts, fault) = each(
+    ("buckyball", "60 balls and 90 struts", none),
+    ("dodecahedron", "20 balls and 30 struts", none),
+    ("hyperdodecahedron", "330 balls and 620 struts", none),
+    ("starburst", "33 balls and 102 struts", none),
+    ("triacontahedron", "32 balls and 60 struts", none),
+    ("pentagram", "5 balls and 10 struts", some("Warning: struts that cross: 5\n")),
+    ("spire", "15 balls and 29 struts", some("OPEN: 5 struts miss their balls.\n")),
+  )
+  findings = reply_to("sample {name}; check")
+  expect findings.starts_with("{counts} in 1 part,") and reply_to("sample").contains(name)
+  if fault is some(text) {
+    expect findings.contains(text)
+  } else {
+    expect findings.ends_with("every loop closes.\n")
+  }
+}
+
+test "clearing can be undone" {
+  expect reply_to("sample spire; clear") == "Starting from 0 balls and 0 struts.\n"
+  expect reply_to("sample spire; clear; undo") == "Undone, leaving 15 balls and 29 struts.\n"
 }
 
 test "overflow is reported" {
@@ -118,6 +142,7 @@ test "a command that's refused changes nothing" {
     "remove 0",
     "remove edge edge",
     "polish",
+    "sample teapot",
     "load missing",
     "save ../outside",
     "save missing/folder",
