@@ -1,0 +1,71 @@
+#!/bin/sh
+# Runs the built program, $PROGRAM, on the sizes that SPEC.md speaks of. Each run takes a second or
+# two, and the time limit is there to catch work that has become quadratic.
+set -eu
+
+# Runs the commands on standard input, and checks that the output has each of the arguments.
+expect_output() {
+  timeout 40 "$PROGRAM" > out
+  for text in "$@"; do
+    grep -qF -- "$text" out || { echo "expected '$text', but got: $(tail -n 30 out)"; exit 1; }
+  done
+}
+
+# A cubic frame has 33 * 33 * 33 corners, with three struts from each.
+expect_output '107,811 struts in 1 part' 'CLOSED' <<'END'
+ball 0 0 0
+strut 1 b1+1
+strut 1 b1+2
+strut 1 b1+3
+repeat along b1+1 32
+repeat along b1+2 32
+repeat along b1+3 32
+check
+save frame
+load frame
+save again
+view
+draw frame
+END
+cmp frame.struts again.struts
+
+# One wrong strut among them is found.
+expect_output 'OPEN: 1 strut misses' 'misses by (2-2phi, 0, 0)' 'in the loop of 4 struts' <<'END'
+load frame
+remove 1 2
+strut 1 b2+1 to 2
+check
+undo
+check
+END
+
+# Every strut lies in one plane, and the rungs all overlap along it.
+expect_output '120,004 struts' 'CLOSED' <<'END'
+ball 0 0 0
+strut 1 b1+1 b1+2 b1-1 b1-2
+repeat along b1+2 40000
+check
+END
+
+# These struts are crowded into a small space, where millions of pairs cross.
+{
+  echo 'ball 0 0 0'
+  for first in b4+1 b3+1 b2+1 b1+1 y4+1 y3+1 y2+1 y1+1 r4+1 r3+1 r2+1 r1+1; do
+    for size in 1 2 3 4; do
+      for axis in 1 2 3 4 5 6 7 8 9 10 11 12 13 14 15; do
+        echo "strut 1 $first b$size+$axis b$size-1"
+        echo "strut 1 $first b$size-$axis y$size+2"
+      done
+    done
+  done
+  printf 'repeat full\ncheck\n'
+} | expect_output 'CLOSED' 'Warning: struts that cross'
+
+# The largest limit, with a bridge that needs all of it, and then with none to find.
+expect_output 'The shortest bridge has 16 struts' 'no bridge within the limit of 16' <<'END'
+ball 0 0 0
+ball 32+64phi 0 0
+bridge 1 2 16
+ball 32+64phi 2 0
+bridge 1 3 16
+END
