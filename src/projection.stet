@@ -21,11 +21,12 @@ const margin = 0.5
 
 data Camera { right: Spot, down: Spot, toward: Spot }
 
-// With no axis, the view is from a little above and to one side, so that few balls hide others.
+// With no axis, the view is from a little above and to one side, where no mirror or pentagon is
+// edge on, so that few balls hide others.
 fn Camera.new(axis: Axis?) -> Camera {
   (toward, right) = match axis {
     some(line) => (line.unit.to_floats(), level_with(line).unit.to_floats())
-    none => (vec3(0.3, 0.2, 1.0), vec3(1.0, 0.0, -0.3))
+    none => (vec3(0.32, 0.34, 1.0), vec3(1.0, 0.0, -0.32))
   }
 
   Camera { right: unit(right), down: unit(right.cross(toward)), toward: unit(toward) }
