@@ -115,6 +115,11 @@ test "clearing can be undone" {
   expect reply_to("sample spire; clear; undo") == "Undone, leaving 15 balls and 29 struts.\n"
 }
 
+test "a file has to be inside the working folder" {
+  (verb, name) = (each("save", "load"), each("../up", "/top"))
+  expect reply_to("{verb} {name}") == "refused: {name}.struts isn't inside the working folder"
+}
+
 test "overflow is reported" {
   expect reply_to(
     each(

@@ -10,11 +10,13 @@ pub fn sculpture_file(name: Str) -> Text { "{name.trim_suffix(".struts")}.struts
 pub fn picture_file(name: Str) -> Text { "{name.trim_suffix(".svg")}.svg" }
 
 pub fn write(file: Str, contents: Str) {
-  io.save(path_of(file), contents) catch error { fail Refusal("can't save {error}") }
+  path = path_of(file)
+  io.save(path, contents) catch error { fail Refusal("can't save {error}") }
 }
 
 pub fn load(file: Str) -> Sculpture {
-  contents = io.read(path_of(file)) catch error { fail Refusal("can't load {error}") }
+  path = path_of(file)
+  contents = io.read(path) catch error { fail Refusal("can't load {error}") }
   saved.decode(contents) catch damage { fail Refusal("{file} is damaged: {damage.reason}") }
 }
 
