@@ -20,7 +20,7 @@ pub fn find(from: Point, to: Point, limit: Limit) -> Outcome {
 
   target = to.minus(from)
   if not has_strut_parity(target) { return :impossible }
-  struts = search(target, limit) else return :none_within_limit
+  struts = untangled(search(target, limit) else return :none_within_limit)
 
   // The search works on packed numbers, so its answer is checked in exact ones.
   if struts.size > limit or end_of(from, struts) != to { panic("the bridge doesn't land") }
@@ -58,4 +58,15 @@ fn search(target: Vector, limit: Limit) -> List<Piece>? {
   }
 
   none
+}
+
+// Struts reach the same point in any order. But one that doubles straight back would overlap the
+// last, so those that go both ways along an axis are put at opposite ends of the bridge.
+fn untangled(struts: [Piece]) -> List<Piece> {
+  struts.sorted_by(strut => {
+    is_opposed =
+      struts.any(other => other.axis == strut.axis and other.is_backward != strut.is_backward)
+    place = if not is_opposed { 1 } else if strut.is_backward { 2 } else { 0 }
+    (place, strut.axis)
+  })
 }

@@ -1,5 +1,6 @@
 import random
 import ./helpers { piece, plain_distances, point }
+import ./kit { AxisIndex }
 
 fn length_of(target: Vector, limit: Limit) -> Int? {
   :found(struts) = find(space.origin, target.to_point(), limit) else return none
@@ -60,4 +61,15 @@ test "half of a blue strut can never be bridged" {
 test "opposite corners of space are out of reach" {
   expect find(point("1000000000000 0 0"), point("-1000000000000 0 0"), max_limit)
     == :none_within_limit
+}
+
+test "a bridge doubles straight back only if it all lies along one axis" (
+  picks: List<(AxisIndex, Bool)>,
+) {
+  struts = picks.map(((axis, is_backward)) => Piece { size: 1, axis: axis % 3, is_backward })
+  ordered = untangled(struts)
+  expect end_of(space.origin, ordered) == end_of(space.origin, struts)
+    and ordered.size == struts.size
+  if struts.all(strut => strut.axis == struts[0].axis) { return }
+  for i in 1..ordered.size { expect ordered[i] != ordered[i - 1].reversed() }
 }
