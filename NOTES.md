@@ -16,3 +16,22 @@
 5. No bridge has fewer struts than the one suggested, and "none" means none within the limit.
 6. A saved sculpture reloads unchanged.
 7. Undo puts back exactly what was there, and a command that's refused changes nothing.
+
+## Other rules
+- Balls are numbered as they're placed, and a removed ball's number isn't used again. A ball has at
+  most one name, so a new one replaces the old. Copies made by `repeat` have no names.
+- A chain's struts end in whatever balls are exactly at their tips. The ball after `to` has to exist
+  before the chain is built.
+- Removing a ball removes its struts.
+- A ball may be placed where no struts could lead from the center, such as (1, 0, 0) from the
+  origin. A `repeat` that would give it a coordinate with a half is refused.
+- `repeat` copies the whole sculpture, gaps included, about the origin unless a ball is named. Only
+  memory limits a sculpture's size, and running out of it ends the program.
+- `join` reuses any balls and struts that lie on its bridge. If the bridge would pass outside the
+  limit on coordinates, that's an overflow, and no other is tried.
+- `check` shows five findings of each kind, and `check all` shows them all. Either traces the loops
+  of only the first five gaps.
+- The warnings treat a strut as a line, and leave out any strut that misses its ball.
+- `load`, `sample` and `clear` can be undone. The undo history isn't saved.
+- `save` and `draw` replace a file without asking, and `quit` doesn't save. Files have to be in or
+  below the working folder.

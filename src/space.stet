@@ -21,7 +21,7 @@ pub fn fits(number: Golden) -> Bool {
 
 pub fn Vector.new(x: Golden, y: Golden, z: Golden) -> Vector { Vector { x, y, z } }
 
-// Every position that's stored comes through here.
+// Only a Point can be stored, so this is where a position that's too large is caught.
 pub fn Vector.to_point(self) -> Point {
   claim fails == [@x.ones, @x.phis, @y.ones, @y.phis, @z.ones, @z.phis].any(part => {
     part < -1_000_000_000_000 or part > 1_000_000_000_000
