@@ -1,10 +1,11 @@
 // Finds the fewest struts that lead from one point to another, by searching from both ends.
 import ./golden { Golden }
+import ./hull
 import ./kit { Piece }
-import ./reach { Reach }
+import ./search
 import ./space { Point, Vector }
 
-pub const max_limit = 2 * reach.max_radius
+pub const max_limit = hull.max_struts
 pub const default_limit = 12
 
 // The most struts that a bridge may have.
@@ -20,9 +21,9 @@ pub fn find(from: Point, to: Point, limit: Limit) -> Outcome {
 
   target = to.minus(from)
   if not has_strut_parity(target) { return :impossible }
-  struts = untangled(search(target, limit) else return :none_within_limit)
+  struts = untangled(search.shortest(target, limit) else return :none_within_limit)
 
-  // The search works on packed numbers, so its answer is checked in exact ones.
+  // The search works on narrow numbers, so its answer is checked in exact ones.
   if struts.size > limit or end_of(from, struts) != to { panic("the bridge doesn't land") }
   :found(struts)
 }
@@ -36,28 +37,6 @@ pub fn end_of(start: Vector, struts: [Piece]) -> Vector {
 // For every strut, both parts of phi^2 x + phi y + z are even. So that's true of any sum of them.
 fn has_strut_parity(vector: Vector) -> Bool {
   vector.dot(Vector(Golden(1, 1), golden.phi, golden.one)).halved() is not none
-}
-
-// Tries each length in turn, so the first bridge that's found is a shortest one.
-fn search(target: Vector, limit: Limit) -> List<Piece>? {
-  if target == space.origin { return List<Piece>() }
-
-  // Each radius gets a new table, whose box is no larger than it needs, so a short bridge is cheap.
-  for radius in 1..=limit.ceil_div(2) {
-    longest = min(2 * radius, limit)
-    if not reach.may_span(target, longest) { continue }
-
-    nearby = Reach(radius)
-    for length in 2 * radius - 1..=longest {
-      near_count = length - radius
-      middle = nearby.meeting_point(target, near_count) else continue
-
-      // The far half takes the whole radius, or a shorter bridge would have been found.
-      return nearby.struts_to(middle, near_count) + nearby.struts_to(target.minus(middle), radius)
-    }
-  }
-
-  none
 }
 
 // Struts reach the same point in any order. But one that doubles straight back would overlap the

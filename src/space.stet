@@ -21,6 +21,13 @@ pub fn fits(number: Golden) -> Bool {
 
 pub fn Vector.new(x: Golden, y: Golden, z: Golden) -> Vector { Vector { x, y, z } }
 
+// Its six integers: the ones and the phis of x, and then those of y and of z.
+pub fn Vector.parts(self) -> [Int; 6] { [@x.ones, @x.phis, @y.ones, @y.phis, @z.ones, @z.phis] }
+
+pub fn Vector.of_parts(parts: [Int; 6]) -> Vector {
+  Vector(Golden(parts[0], parts[1]), Golden(parts[2], parts[3]), Golden(parts[4], parts[5]))
+}
+
 // Only a Point can be stored, so this is where a position that's too large is caught.
 pub fn Vector.to_point(self) -> Point {
   claim fails == [@x.ones, @x.phis, @y.ones, @y.phis, @z.ones, @z.phis].any(part => {
