@@ -26,7 +26,7 @@ spec fn part_of(vector: Vector, part: Part) -> Int {
 }
 
 spec fn position(model: Sculpture, ball: Int, part: Part) -> Int {
-  if model.points.get(ball - 1) is some(some(point)) { part_of(point, part) } else { 0 }
+  if model.has_ball(ball) { part_of(model.sites.point(ball), part) } else { 0 }
 }
 
 spec fn shortfall(model: Sculpture, strut: Strut, part: Part) -> Int {

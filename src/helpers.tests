@@ -55,13 +55,14 @@ pub fn built(steps: [Edit]) -> Sculpture {
 
 // All that a builder could find out about a sculpture.
 pub fn contents(model: Sculpture) -> Text {
+  var sites = copy model.sites
   balls = model.balls().map(ball => {
-    found = model.ball_at(model.point(ball)) else panic("a ball is found at its point")
+    found = sites.place(model.point(ball))
     "{ball} {model.label(ball)} {model.point(ball)} {found}"
   })
 
   owners = ["first", "second"].map(name => model.ball_named(name) else 0)
-  "{model.points.size} {model.ball_count()} {balls} {owners} {model.struts()}"
+  "{model.sites.end()} {model.ball_count()} {balls} {owners} {model.struts()}"
 }
 
 // A chain of struts from the origin, whose last strut is meant to end back there.

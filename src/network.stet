@@ -21,7 +21,7 @@ pub fn loop_count(model: Sculpture) -> Int {
 pub type Joints { neighbors: List<List<Ball>> }
 
 pub fn Joints.new(model: Sculpture) -> Joints {
-  var neighbors = List.filled(model.points.size + 1, List<Ball>())
+  var neighbors = List.filled(model.sites.end(), List<Ball>())
   for strut in model.struts() {
     if not model.is_seated(strut) { continue }
     neighbors[strut.from].push(strut.to)

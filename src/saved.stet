@@ -20,16 +20,23 @@ claim every document: Document { json.try_decode<Document>(json.encode(document)
 pub data Damaged { reason: Text }
 
 pub fn encode(model: Sculpture) -> Text {
-  balls = List.filled_by(model.points.size, index => model.points[index].map(point => SavedBall {
-    x: [point.x.ones, point.x.phis],
-    y: [point.y.ones, point.y.phis],
-    z: [point.z.ones, point.z.phis],
-    name: model.name(index + 1),
-  }))
+  balls = List.filled_by(
+    model.sites.end() - 1,
+    index => point_of(model, index + 1).map(point => SavedBall {
+      x: [point.x.ones, point.x.phis],
+      y: [point.y.ones, point.y.phis],
+      z: [point.z.ones, point.z.phis],
+      name: model.name(index + 1),
+    }),
+  )
 
   struts = model.struts()
     .map(strut => SavedStrut { from: strut.from, to: strut.to, strut: "{strut.piece}" })
   json.encode(Document { balls, struts }) + "\n"
+}
+
+fn point_of(model: Sculpture, ball: Ball) -> Point? {
+  if model.has_ball(ball) { model.point(ball) } else { none }
 }
 
 // Nothing is merged or dropped to make a file fit: it's loaded as it is, or not at all.
@@ -48,7 +55,7 @@ pub fn decode(contents: [u8]) -> Sculpture {
 }
 
 fn add_ball(edit model: Sculpture, saved: SavedBall) {
-  number = model.points.size + 1
+  number = model.sites.end()
   position = Vector(
     Golden(saved.x[0], saved.x[1]),
     Golden(saved.y[0], saved.y[1]),

@@ -1,5 +1,6 @@
 // A sculpture's balls and struts, with a journal of its changes so that they can be taken back.
 import ./kit { Piece }
+import ./sites { Sites }
 import ./space { Point, Vector }
 
 // Balls are numbered in the order they were placed. A removed ball's number isn't used again.
@@ -14,8 +15,7 @@ pub data Strut { from: Ball, to: Ball, piece: Piece } where from != to
 // Each holds what's needed to reverse it.
 type Change =
   | used_number
-  | added_ball(Ball)
-  | removed_ball(Ball, Point)
+  | removed_ball(Ball)
   | renamed(Ball, previous: Name?)
   | added_strut(Strut)
   | removed_strut(Strut)
@@ -23,18 +23,12 @@ type Change =
 pub data NameTaken { name: Name, owner: Ball }
 
 pub type Sculpture {
-  pub readonly points: List<Point?> = [],  // Ball n is at index n - 1, and is none once removed.
-  ball_by_point: Map<Point, Ball> = Map(),
+  pub readonly sites: Sites = Sites(),
   names: Map<Ball, Name> = Map(),
   ball_by_name: Map<Text, Ball> = Map(),
   pub readonly strut_set: Set<Strut> = Set(),
   journal: List<Change> = [],
 }
-  // The index finds each ball at its own point, so no two balls share one.
-  claim every i, slot in @points {
-    if slot is some(point) { @ball_by_point.get(point) == i + 1 }
-  }
-  claim every point, ball in @ball_by_point { ball <= @points.size and @points[ball - 1] == point }
 
 pub fn is_name(word: Str) -> Bool {
   word.bytes.first() is some(first)
@@ -44,19 +38,17 @@ pub fn is_name(word: Str) -> Bool {
 
 pub fn Sculpture.new() -> Sculpture { Sculpture {} }
 
-pub fn Sculpture.ball_count(self) -> Size { @ball_by_point.size }
+pub fn Sculpture.ball_count(self) -> Size { @sites.count }
 
 pub fn Sculpture.strut_count(self) -> Size { @strut_set.size }
 
-pub fn Sculpture.has_ball(self, number: Int) -> Bool {
-  1 <= number <= @points.size and @points[number - 1] is not none
-}
+pub fn Sculpture.has_ball(self, number: Int) -> Bool { @sites.has(number) }
 
 pub fn Sculpture.point(self, ball: Ball) -> Point {
-  @points[ball - 1] else panic("the ball hasn't been removed")
-}
+  require @has_ball(ball)
 
-pub fn Sculpture.ball_at(self, point: Point) -> Ball? { @ball_by_point.get(point) }
+  @sites.point(ball)
+}
 
 pub fn Sculpture.ball_named(self, name: Str) -> Ball? { @ball_by_name.get(name) }
 
@@ -68,10 +60,7 @@ pub fn Sculpture.label(self, ball: Ball) -> Text { @names.get(ball) else "{ball}
 // The balls, in order.
 pub fn Sculpture.balls(self) -> List<Ball> {
   var balls = List<Ball>()
-  for index, slot in @points {
-    if slot is not none { balls.push(index + 1) }
-  }
-
+  @sites.each(ball => balls.push(ball))
   balls
 }
 
@@ -91,20 +80,15 @@ pub fn Sculpture.is_seated(self, strut: Strut) -> Bool { @tip(strut) == @point(s
 
 // Returns the ball at this point, which is a new one unless one is exactly there already.
 pub fn Sculpture.place_ball(edit self, point: Point) -> Ball {
-  claim result <= @points.size and @points[result - 1] == point
-  claim @points == if (old @points).has(point) { old @points } else { old @points + [point] }
-
-  if @ball_at(point) is some(ball) { return ball }
-  @skip_number()
-  ball = @points.size
-  @fill_slot(ball, point)
-  @journal.push(:added_ball(ball))
+  next = @sites.end()
+  ball = @sites.place(point)
+  if ball == next { @journal.push(:used_number) }
   ball
 }
 
 // Uses up the next number, as a ball that was placed and then removed would.
 pub fn Sculpture.skip_number(edit self) {
-  @points.push(none)
+  @sites.skip_number()
   @journal.push(:used_number)
 }
 
@@ -115,7 +99,8 @@ pub fn Sculpture.remove_ball(edit self, ball: Ball) {
   }
 
   @journal.push(:renamed(ball, @swap_name(ball, none)))
-  @journal.push(:removed_ball(ball, @empty_slot(ball)))
+  @sites.remove(ball)
+  @journal.push(:removed_ball(ball))
 }
 
 // Gives a ball a name, in place of any that it had.
@@ -164,9 +149,8 @@ pub fn Sculpture.mark(self) -> Size { @journal.size }
 pub fn Sculpture.rewind(edit self, mark: Size) {
   while @journal.size > mark and @journal.pop() is some(change) {
     match change {
-      :used_number => if @points.pop() is some(some(_)) { panic("its ball was taken back first") }
-      :added_ball(ball) => _ = @empty_slot(ball)
-      :removed_ball(ball, point) => @fill_slot(ball, point)
+      :used_number => @sites.truncate(@sites.end() - 1)
+      :removed_ball(ball) => @sites.restore(ball)
       :renamed(ball, previous) => _ = @swap_name(ball, previous)
       :added_strut(strut) => @strut_set.swap_remove(strut)
       :removed_strut(strut) => @strut_set.add(strut)
@@ -176,20 +160,6 @@ pub fn Sculpture.rewind(edit self, mark: Size) {
 
 fn Sculpture.remove_strut(edit self, strut: Strut) {
   if @strut_set.swap_remove(strut) { @journal.push(:removed_strut(strut)) }
-}
-
-fn Sculpture.fill_slot(edit self, ball: Ball, point: Point) {
-  require ball <= @points.size, @points[ball - 1] is none, not @ball_by_point.has(point)
-
-  @points[ball - 1] = point
-  @ball_by_point[point] = ball
-}
-
-fn Sculpture.empty_slot(edit self, ball: Ball) -> Point {
-  point = @point(ball)
-  @points[ball - 1] = none
-  _ = @ball_by_point.swap_remove(point)
-  point
 }
 
 // Returns the name that the ball had.
@@ -202,9 +172,4 @@ fn Sculpture.swap_name(edit self, ball: Ball, name: Name?) -> Name? {
   }
 
   previous
-}
-
-pub proof fn no_two_balls_share_a_point(sculpture: Sculpture, first: Ball, second: Ball) {
-  require sculpture.has_ball(first), sculpture.has_ball(second)
-  claim (sculpture.point(first) == sculpture.point(second)) == (first == second)
 }

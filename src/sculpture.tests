@@ -54,3 +54,8 @@ test "every strut has both of its balls" (steps: List<Edit>) {
   model = built(steps)
   expect model.struts().all(strut => model.has_ball(strut.from) and model.has_ball(strut.to))
 }
+
+test "no two balls share a point" (steps: List<Edit>) {
+  model = built(steps)
+  expect Set.of(model.balls().map(ball => model.point(ball))).size == model.ball_count()
+}

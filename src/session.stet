@@ -125,8 +125,9 @@ fn find_ball(model: Sculpture, label: Str) -> Ball {
 }
 
 fn place_ball(edit model: Sculpture, point: Point, name: Name?) -> Text {
-  already = if model.ball_at(point) is none { "" } else { "already " }
+  ball_count = model.ball_count()
   ball = model.place_ball(point)
+  already = if model.ball_count() > ball_count { "" } else { "already " }
   if name is some(given) { model.rename(ball, given) }
   "Ball {model.label(ball)} is {already}at {point}.\n"
 }

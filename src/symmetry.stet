@@ -2,6 +2,7 @@
 import ./golden { Golden }
 import ./kit { Axis, Piece }
 import ./sculpture { Ball, Sculpture, Strut }
+import ./sites { Sites }
 import ./space { Overflow, Point, Vector }
 
 // Where a symmetry takes (2, 0, 0), (0, 2, 0) and (0, 0, 2). It would take unit vectors to halves.
@@ -111,13 +112,13 @@ pub fn repeat_along(edit model: Sculpture, step: Piece, copies: Int) {
 }
 
 // What was there before any copies were added.
-type Original { points: List<Point?>, balls: List<Ball>, struts: List<Strut> }
+type Original { sites: Sites, balls: List<Ball>, struts: List<Strut> }
 
 fn Original.new(model: Sculpture) -> Original {
-  Original { points: model.points, balls: model.balls(), struts: model.struts() }
+  Original { sites: model.sites, balls: model.balls(), struts: model.struts() }
 }
 
-fn Original.point(self, ball: Ball) -> Point { @points[ball - 1] else panic("it's in `balls`") }
+fn Original.point(self, ball: Ball) -> Point { @sites.point(ball) }
 
 // `turned` has the image of each of the kit's pieces.
 fn Original.add_copy<E>(
@@ -126,7 +127,7 @@ fn Original.add_copy<E>(
   move: fn(Ball) -> Vector fails E,
   turned: [Piece],
 ) {
-  var images: List<Ball?> = List.filled(@points.size + 1, none)
+  var images: List<Ball?> = List.filled(@sites.end(), none)
   for ball in @balls { images[ball] = model.place_ball(move(ball).to_point()) }
   for strut in @struts {
     (some(from), some(to)) =

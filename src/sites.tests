@@ -1,0 +1,54 @@
+import random
+
+// Few points, so that they're often used again. Some are the same modulo 2^16.
+fn any_point(edit rng: random.Rng, is_far: Bool) -> Vector {
+  far = if is_far { [0, 65_536, -32_769, space.max_part - 9][rng.below(4)] } else { 0 }
+  Vector.of_parts([rng.below(5), 0, far, rng.below(5) - 2, 0, -rng.below(5)])
+}
+
+test "it agrees with a plain list of points" {
+  var rng = random.new(each(0..4)), sites = Sites(), plain: List<Vector?> = [none]
+  for round in 0..1500 {
+    ball = 1 + rng.below(plain.size)
+    match rng.below(40) {
+      0 => sites.drop_index()
+      1 => {
+        end = if rng.below(8) == 0 { ball } else { max(1, plain.size - 2) }
+        sites.truncate(end)
+        plain.truncate(end)
+      }
+      2..=12 if sites.has(ball) => {
+        sites.remove(ball)
+        plain[ball] = none
+      }
+      13..=20 if ball < plain.size and not plain.has(sites.point(ball)) => {
+        sites.restore(ball)
+        plain[ball] = sites.point(ball)
+      }
+      else => {
+        point = any_point(edit rng, round > 500)
+        plain.push_unique(point)
+        expect sites.place(point) == plain.find(point)
+      }
+    }
+  }
+
+  expect plain == List.filled_by(sites.end(), n => if sites.has(n) { sites.point(n) } else { none })
+  expect sites.count == plain.count(slot => slot is not none)
+}
+
+test "an index that's built in shares finds every ball, and any two that share a point" {
+  var sites = Sites()
+  for n in 1..=2 * job_size {
+    sites.push(Vector.of_parts([n % 200, n / 200, 0, 0, 0, 0]), true)
+  }
+
+  expect sites.build_index()
+  sites.each(ball => {
+    point = sites.point(ball)
+    expect ball_in(sites.slots[sites.probe(hash_of(point), point)], sites.index_bits) == ball
+  })
+
+  sites.push(sites.point(77), true)
+  expect not sites.build_index()
+}
