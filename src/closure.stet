@@ -26,7 +26,7 @@ spec fn part_of(vector: Vector, part: Part) -> Int {
 }
 
 spec fn position(model: Sculpture, ball: Int, part: Part) -> Int {
-  if model.has_ball(ball) { part_of(model.sites.point(ball), part) } else { 0 }
+  if model.has_ball(ball) { part_of(model.frame.sites.point(ball), part) } else { 0 }
 }
 
 spec fn shortfall(model: Sculpture, strut: Strut, part: Part) -> Int {
@@ -51,11 +51,11 @@ pub fn gaps(model: Sculpture) -> List<Gap> {
     }
   }
 
-  // None is left out.
-  claim every strut in model.strut_set { lands(model, strut) or is_listed(result, strut) }
+  // None is left out. The others were tested as they were added, and balls never move.
+  claim every strut in model.misses { lands(model, strut) or is_listed(result, strut) }
 
   var found = List<Gap>()
-  struts = model.struts()
+  struts = model.sorted_misses()
   for at, strut in struts {
     invariant every done in struts[..at] { lands(model, done) or is_listed(found, done) }
 
@@ -83,10 +83,9 @@ spec fn is_walk(steps: [Step]) -> Bool {
   steps.size > 0 and every i in 1..steps.size { end(steps[i - 1]) == start(steps[i]) }
 }
 
-// If there are no gaps, the struts around any loop add up to exactly zero.
+// If they all land, the struts around any loop add up to exactly zero.
 pub proof fn every_loop_closes(model: Sculpture, steps: [Step], part: Part) {
-  require gaps(model).is_empty()
-  require every step in steps { model.strut_set.has(step.strut) }
+  require every step in steps { lands(model, step.strut) }
   require is_walk(steps), end(steps[steps.size - 1]) == start(steps[0])
   claim steps.sum(step => travel(step, part)) == 0
 

@@ -1,4 +1,4 @@
-import ./helpers { piece, point, ring }
+import ./helpers { Edit, built, piece, point, ring }
 
 test "a square closes, and a square with one long side shows by how much it doesn't" {
   expect gaps(ring("b1+1 b1+2 b1-1 b1-2")).is_empty()
@@ -24,4 +24,10 @@ test "a gap from one corner of space to the other is exact" {
   to = model.place_ball(point("-1000000000000 0 0"))
   model.add_strut(Strut { from, to, piece: piece("b1+1") })
   expect gaps(model).map(gap => "{gap.offset}") == ["(-2000000000002, 0, 0)"]
+}
+
+test "the gaps are those of all the struts that miss" (steps: List<Edit>) {
+  model = built(steps)
+  expect gaps(model).map(gap => gap.strut)
+    == model.struts().filter(strut => not model.is_seated(strut))
 }

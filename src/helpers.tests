@@ -55,14 +55,14 @@ pub fn built(steps: [Edit]) -> Sculpture {
 
 // All that a builder could find out about a sculpture.
 pub fn contents(model: Sculpture) -> Text {
-  var sites = copy model.sites
+  var sites = copy model.frame.sites
   balls = model.balls().map(ball => {
     found = sites.place(model.point(ball))
     "{ball} {model.label(ball)} {model.point(ball)} {found}"
   })
 
   owners = ["first", "second"].map(name => model.ball_named(name) else 0)
-  "{model.sites.end()} {model.ball_count()} {balls} {owners} {model.struts()}"
+  "{model.frame.sites.end()} {model.ball_count()} {balls} {owners} {model.struts()}"
 }
 
 // A chain of struts from the origin, whose last strut is meant to end back there.

@@ -18,6 +18,7 @@ pub const piece_count = 2 * axis_count * size_count
 pub data Axis { color: Color, number: Int, unit: Vector }
 
 pub type AxisIndex = Int where 0 <= it < axis_count
+pub type PieceIndex = Int where 0 <= it < piece_count
 
 // A strut of the kit, with the way that it points.
 pub data Piece { size: Int where 1 <= it <= size_count, axis: AxisIndex, is_backward: Bool }
@@ -32,7 +33,9 @@ pub const pieces: List<Piece> = List.filled_by(piece_count, index => Piece {
 })
 
 const piece_vectors: List<Vector> = pieces.map(piece => make_vector(piece))
-const piece_by_vector: Map<Vector, Piece> = Map.of(pieces, piece => (make_vector(piece), piece))
+
+// Each piece's index is at its `code_of`, and the other items are beyond the kit.
+const index_by_code: List<u8> = make_index_by_code()
 const piece_by_name: Map<Text, Piece> = Map.of(pieces, piece => ("{piece}", piece))
 
 // The icosahedron has its corners at (0, ±1, ±phi), with the coordinates shifted around in a cycle.
@@ -89,10 +92,35 @@ pub Piece is Shown {
 pub fn Piece.parse(word: Str) -> Piece? { piece_by_name.get(word) }
 
 // Returns the piece that spans exactly this vector, if the kit has one.
-pub fn Piece.spanning(vector: Vector) -> Piece? { piece_by_vector.get(vector) }
+pub fn Piece.spanning(vector: Vector) -> Piece? {
+  if not vector.parts().all(part => -4 <= part <= 4) { return none }
+  index = try PieceIndex.of(try index_by_code.get(code_of(vector.parts())))
+  if piece_vectors[index] == vector { pieces[index] } else { none }
+}
+
+// Takes two points modulo 2^16, which have to be one strut apart.
+pub inline fn index_of_difference(from: [i16; 6], to: [i16; 6]) -> PieceIndex {
+  var parts = [0; 6]
+  for i in 0..6 { parts[i] = to[i] -% from[i] }
+  Int(index_by_code[code_of(parts)])
+}
+
+// In each a + b phi of a strut, both a and b - a are from -2 to 2, so they make digits in base 5.
+inline fn code_of(parts: [Int; 6]) -> Int {
+  (x, y, z) = (4 * parts[0] + parts[1], 4 * parts[2] + parts[3], 4 * parts[4] + parts[5])
+  625 * (x + 12) + 25 * (y + 12) + z + 12
+}
+
+fn make_index_by_code() -> List<u8> {
+  var indexes = List.filled(625 * 25, u8.max_value())
+  for index, vector in piece_vectors { indexes[code_of(vector.parts())] = u8(index) }
+  indexes
+}
 
 // Its position in `pieces`.
-pub fn Piece.index(self) -> Int { ((@size - 1) * axis_count + @axis) * 2 + Int(@is_backward) }
+pub fn Piece.index(self) -> PieceIndex {
+  ((@size - 1) * axis_count + @axis) * 2 + Int(@is_backward)
+}
 
 pub fn Piece.vector(self) -> Vector { piece_vectors[@index()] }
 

@@ -5,7 +5,7 @@ import ./sculpture { Ball, Sculpture }
 // Returns how many separate parts the sculpture is in, going by where struts are meant to end.
 pub fn part_count(model: Sculpture) -> Int {
   var sets = UnionFind.new(), parts: Int = model.ball_count()
-  for strut in model.strut_set {
+  for strut in model.struts() {
     if sets.union(strut.from, strut.to) { parts -= 1 }
   }
 
@@ -21,7 +21,7 @@ pub fn loop_count(model: Sculpture) -> Int {
 pub type Joints { neighbors: List<List<Ball>> }
 
 pub fn Joints.new(model: Sculpture) -> Joints {
-  var neighbors = List.filled(model.sites.end(), List<Ball>())
+  var neighbors = List.filled(model.frame.sites.end(), List<Ball>())
   for strut in model.struts() {
     if not model.is_seated(strut) { continue }
     neighbors[strut.from].push(strut.to)

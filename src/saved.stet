@@ -21,7 +21,7 @@ pub data Damaged { reason: Text }
 
 pub fn encode(model: Sculpture) -> Text {
   balls = List.filled_by(
-    model.sites.end() - 1,
+    model.frame.sites.end() - 1,
     index => point_of(model, index + 1).map(point => SavedBall {
       x: [point.x.ones, point.x.phis],
       y: [point.y.ones, point.y.phis],
@@ -55,7 +55,7 @@ pub fn decode(contents: [u8]) -> Sculpture {
 }
 
 fn add_ball(edit model: Sculpture, saved: SavedBall) {
-  number = model.sites.end()
+  number = model.frame.sites.end()
   position = Vector(
     Golden(saved.x[0], saved.x[1]),
     Golden(saved.y[0], saved.y[1]),

@@ -1,6 +1,8 @@
 // A sculpture's balls and struts, with a journal of its changes so that they can be taken back.
-import ./kit { Piece }
-import ./sites { Sites }
+import ./frame { Frame }
+import ./golden { Golden }
+import ./kit { Piece, PieceIndex }
+import ./links { Links }
 import ./space { Point, Vector }
 
 // Balls are numbered in the order they were placed. A removed ball's number isn't used again.
@@ -12,22 +14,25 @@ pub type Name = Text where is_name(it)
 // A strut is held by the ball `from`, and is meant to end in the ball `to`. It may miss.
 pub data Strut { from: Ball, to: Ball, piece: Piece } where from != to
 
-// Each holds what's needed to reverse it.
-type Change =
-  | used_number
-  | removed_ball(Ball)
+// Each holds what's needed to reverse it. There's one for each ball and strut, so they're small.
+type Change = used_number | removed_ball(u32) | linked(u32, u32) | unlinked(u32, u32) | rare
+
+// What doesn't fit in a Change.
+type RareChange =
   | renamed(Ball, previous: Name?)
-  | added_strut(Strut)
-  | removed_strut(Strut)
+  | added_miss(Strut)
+  | removed_miss(Strut)
+  | repeated(end: Ball, Links, misses: Set<Strut>)
 
 pub data NameTaken { name: Name, owner: Ball }
 
 pub type Sculpture {
-  pub readonly sites: Sites = Sites(),
+  pub readonly frame: Frame = Frame {},
+  pub readonly misses: Set<Strut> = Set(),  // The struts that aren't in the frame.
   names: Map<Ball, Name> = Map(),
   ball_by_name: Map<Text, Ball> = Map(),
-  pub readonly strut_set: Set<Strut> = Set(),
   journal: List<Change> = [],
+  rare_changes: List<RareChange> = [],  // One for each `rare` in the journal.
 }
 
 pub fn is_name(word: Str) -> Bool {
@@ -38,16 +43,16 @@ pub fn is_name(word: Str) -> Bool {
 
 pub fn Sculpture.new() -> Sculpture { Sculpture {} }
 
-pub fn Sculpture.ball_count(self) -> Size { @sites.count }
+pub fn Sculpture.ball_count(self) -> Size { @frame.sites.count }
 
-pub fn Sculpture.strut_count(self) -> Size { @strut_set.size }
+pub fn Sculpture.strut_count(self) -> Size { @frame.links.size + @misses.size }
 
-pub fn Sculpture.has_ball(self, number: Int) -> Bool { @sites.has(number) }
+pub fn Sculpture.has_ball(self, number: Int) -> Bool { @frame.sites.has(number) }
 
 pub fn Sculpture.point(self, ball: Ball) -> Point {
   require @has_ball(ball)
 
-  @sites.point(ball)
+  @frame.sites.point(ball)
 }
 
 pub fn Sculpture.ball_named(self, name: Str) -> Ball? { @ball_by_name.get(name) }
@@ -60,17 +65,56 @@ pub fn Sculpture.label(self, ball: Ball) -> Text { @names.get(ball) else "{ball}
 // The balls, in order.
 pub fn Sculpture.balls(self) -> List<Ball> {
   var balls = List<Ball>()
-  @sites.each(ball => balls.push(ball))
+  @frame.sites.each(ball => balls.push(ball))
   balls
 }
 
 // The struts, in an order that doesn't depend on how the sculpture was built.
 pub fn Sculpture.struts(self) -> List<Strut> {
-  claim every strut in @strut_set { result.has(strut) }
+  var struts = List<Strut>()
+  @each_strut(1, @frame.sites.end(), @sorted_misses(), (from, to, piece, _) => {
+    struts.push(Strut { from, to, piece: kit.pieces[piece] })
+  })
 
-  var struts = @strut_set.keys()
+  struts
+}
+
+pub fn Sculpture.sorted_misses(self) -> List<Strut> {
+  claim every strut in @misses { result.has(strut) }
+
+  var struts = @misses.keys()
   struts.sort_by(strut => (strut.from, strut.to, strut.piece.index()))
   struts
+}
+
+// Visits the struts that the balls in `first..end` hold, in order, and says whether each is seated.
+pub inline fn Sculpture.each_strut(
+  self,
+  first: Ball,
+  end: Int,
+  sorted_misses: [Strut],
+  visit: fn(Ball, Ball, PieceIndex, Bool),
+) {
+  var next = sorted_misses.partition_point(miss => miss.from < first)
+  for from in first..end {
+    for item in @frame.links.row(from) {
+      to = Int(item)
+      piece = @frame.piece_between(from, to)
+      while sorted_misses.get(next) is some(miss)
+          and miss.from <= from
+          and (miss.from, miss.to, miss.piece.index()) < (from, to, piece) {
+        visit(miss.from, miss.to, miss.piece.index(), false)
+        next += 1
+      }
+
+      visit(from, to, piece, true)
+    }
+  }
+
+  for miss in sorted_misses[next..] {
+    if miss.from >= end { break }
+    visit(miss.from, miss.to, miss.piece.index(), false)
+  }
 }
 
 // Where a strut really ends.
@@ -80,27 +124,32 @@ pub fn Sculpture.is_seated(self, strut: Strut) -> Bool { @tip(strut) == @point(s
 
 // Returns the ball at this point, which is a new one unless one is exactly there already.
 pub fn Sculpture.place_ball(edit self, point: Point) -> Ball {
-  next = @sites.end()
-  ball = @sites.place(point)
+  next = @frame.sites.end()
+  ball = @frame.sites.place(point)
   if ball == next { @journal.push(:used_number) }
   ball
 }
 
 // Uses up the next number, as a ball that was placed and then removed would.
 pub fn Sculpture.skip_number(edit self) {
-  @sites.skip_number()
+  @frame.sites.skip_number()
   @journal.push(:used_number)
 }
 
 // Removes a ball, with the struts that it holds and those that are meant to end in it.
 pub fn Sculpture.remove_ball(edit self, ball: Ball) {
-  for strut in @strut_set.filter(strut => strut.from == ball or strut.to == ball) {
-    @remove_strut(strut)
+  for strut in @misses.filter(strut => strut.from == ball or strut.to == ball) {
+    @remove_miss(strut)
   }
 
-  @journal.push(:renamed(ball, @swap_name(ball, none)))
-  @sites.remove(ball)
-  @journal.push(:removed_ball(ball))
+  point = @point(ball)
+  for piece in kit.pieces {
+    if @frame.sites.find(point.plus(piece.vector())) is some(other) { @unlink(ball, other) }
+  }
+
+  @record(:renamed(ball, @swap_name(ball, none)))
+  @frame.sites.remove(ball)
+  @journal.push(:removed_ball(u32(ball)))
 }
 
 // Gives a ball a name, in place of any that it had.
@@ -112,32 +161,52 @@ pub fn Sculpture.rename(edit self, ball: Ball, name: Name) {
     fail NameTaken { name, owner }
   }
 
-  @journal.push(:renamed(ball, @swap_name(ball, name)))
+  @record(:renamed(ball, @swap_name(ball, name)))
 }
 
 // Returns false if the strut is there already.
 pub fn Sculpture.add_strut(edit self, strut: Strut) -> ignorable Bool {
   require @has_ball(strut.from), @has_ball(strut.to)
 
-  // A seated strut is the same from either end, so it's always stored from the lower number.
-  stored = if strut.from > strut.to and @is_seated(strut) {
-    Strut { from: strut.to, to: strut.from, piece: strut.piece.reversed() }
-  } else {
-    strut
+  if not @is_seated(strut) {
+    is_new = @misses.add(strut)
+    if is_new { @record(:added_miss(strut)) }
+    return is_new
   }
 
-  is_new = @strut_set.add(stored)
-  if is_new { @journal.push(:added_strut(stored)) }
+  // A seated strut is the same from either end, so it's always stored from the lower number.
+  (low, high) = (min(strut.from, strut.to), max(strut.from, strut.to))
+  is_new = @frame.links.add(low, high)
+  if is_new { @journal.push(:linked(u32(low), u32(high))) }
   is_new
+}
+
+// Adds copies in a row, each one step on from the last. They all have to be within the limit.
+pub fn Sculpture.repeat_along(edit self, step: Vector, copies: Size) {
+  misses = @misses.keys()
+  @record(:repeated(@frame.sites.end(), @frame.links, @misses))
+  @frame.repeat_along(step, copies)
+  for miss in misses {
+    for count in 1..=copies {
+      shift = step.scaled(Golden(count, 0))
+      (from, to) = (@image_of(miss.from, shift), @image_of(miss.to, shift))
+      @misses.add(Strut { from, to, piece: miss.piece })
+    }
+  }
+}
+
+fn Sculpture.image_of(edit self, ball: Ball, shift: Vector) -> Ball {
+  @frame.sites.find(@point(ball).plus(shift)) else panic("every ball was copied")
 }
 
 // Removes the struts between two balls, whether or not they're seated, and returns how many.
 pub fn Sculpture.remove_struts(edit self, first: Ball, second: Ball) -> Int {
   if first == second { return 0 }
   before = @strut_count()
+  @unlink(first, second)
   for piece in kit.pieces {
-    @remove_strut(Strut { from: first, to: second, piece })
-    @remove_strut(Strut { from: second, to: first, piece })
+    @remove_miss(Strut { from: first, to: second, piece })
+    @remove_miss(Strut { from: second, to: first, piece })
   }
 
   before - @strut_count()
@@ -149,17 +218,40 @@ pub fn Sculpture.mark(self) -> Size { @journal.size }
 pub fn Sculpture.rewind(edit self, mark: Size) {
   while @journal.size > mark and @journal.pop() is some(change) {
     match change {
-      :used_number => @sites.truncate(@sites.end() - 1)
-      :removed_ball(ball) => @sites.restore(ball)
-      :renamed(ball, previous) => _ = @swap_name(ball, previous)
-      :added_strut(strut) => @strut_set.swap_remove(strut)
-      :removed_strut(strut) => @strut_set.add(strut)
+      :used_number => @frame.sites.truncate(@frame.sites.end() - 1)
+      :removed_ball(ball) => @frame.sites.restore(Int(ball))
+      :linked(low, high) => @frame.links.remove(low, high)
+      :unlinked(low, high) => @frame.links.add(low, high)
+      :rare => @reverse(@rare_changes.pop() else panic("it was recorded"))
     }
   }
 }
 
-fn Sculpture.remove_strut(edit self, strut: Strut) {
-  if @strut_set.swap_remove(strut) { @journal.push(:removed_strut(strut)) }
+fn Sculpture.reverse(edit self, take change: RareChange) {
+  match take change {
+    :renamed(ball, previous) => _ = @swap_name(ball, previous)
+    :added_miss(strut) => @misses.swap_remove(strut)
+    :removed_miss(strut) => @misses.add(strut)
+    :repeated(end, earlier_links, misses) => {
+      @frame.sites.truncate(end)
+      @frame.links = earlier_links
+      @misses = misses
+    }
+  }
+}
+
+fn Sculpture.record(edit self, take change: RareChange) {
+  @journal.push(:rare)
+  @rare_changes.push(change)
+}
+
+fn Sculpture.unlink(edit self, first: Ball, second: Ball) {
+  (low, high) = (min(first, second), max(first, second))
+  if @frame.links.remove(low, high) { @journal.push(:unlinked(u32(low), u32(high))) }
+}
+
+fn Sculpture.remove_miss(edit self, strut: Strut) {
+  if @misses.swap_remove(strut) { @record(:removed_miss(strut)) }
 }
 
 // Returns the name that the ball had.

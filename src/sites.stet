@@ -1,6 +1,7 @@
 // Where each ball is, and which ball is at a point.
 import arrays
 import parallel
+import ./golden { Golden }
 import ./sculpture { Ball }
 import ./space { Vector }
 
@@ -49,7 +50,7 @@ pub inline fn Sites.each<E>(self, visit: fn(Ball) fails E) {
 
 // Returns the ball at this point, which is a new one unless one is exactly there already.
 pub fn Sites.place(edit self, point: Vector) -> Ball {
-  if 4 * @end() > 3 * @slots.size { _ = @build_index() }
+  @prepare_index()
   hash = hash_of(point)
   at = @probe(hash, point)
   if @slots[at] != 0 { return ball_in(@slots[at], @index_bits) }
@@ -60,13 +61,58 @@ pub fn Sites.place(edit self, point: Vector) -> Ball {
   ball
 }
 
+pub fn Sites.find(edit self, point: Vector) -> Ball? {
+  @prepare_index()
+  Ball.of(ball_in(@slots[@probe(hash_of(point), point)], @index_bits))
+}
+
+// The least and the most that each of a point's integers is, among the balls.
+pub fn Sites.bounds(self) -> ([Int; 6], [Int; 6]) {
+  var least = [space.max_part; 6], most = [-space.max_part; 6]
+  @each(ball => {
+    for i, part in @point(ball).parts() {
+      (least[i], most[i]) = (min(least[i], part), max(most[i], part))
+    }
+  })
+
+  (least, most)
+}
+
+// Adds copies of the last `period` balls, each one step on from the copy before. None of those can
+// have been removed, and no new ball can be at another's point.
+pub fn Sites.continue_row(edit self, period: Size, step: Vector, copies: Size) {
+  @drop_index()
+  (first, added) = (@end(), period * copies)
+  shift = step.scaled(Golden(copies, 0))
+  var fits_low = @highs.is_empty()
+  for ball in first - period..first {
+    if not is_low(@point(ball).plus(shift)) { fits_low = false }
+  }
+
+  if not fits_low {
+    for ball in first..first + added { @push(@point(ball - period).plus(step), true) }
+    return
+  }
+
+  low_step = low_of(step)
+  @lows.reserve(added + added / 8)  // The next edits shouldn't have to move it.
+  for ball in first..first + added {
+    var low = @lows[ball - period]
+    for i in 0..6 { low[i] += low_step[i] }
+    @lows.push(low)
+  }
+
+  @is_present.grow_by(added, true)
+  @count += added
+}
+
 // Uses up the next number, as a ball that was placed and then removed would.
 pub fn Sites.skip_number(edit self) { @push(space.origin, false) }
 
 inline fn Sites.push(edit self, point: Vector, is_present: Bool) {
   parts = point.parts()
-  low = arrays.map(parts, part => i16.wrap(part))
-  if not @highs.is_empty() or arrays.map(low, part => Int(part)) != parts {
+  low = low_of(point)
+  if not @highs.is_empty() or not is_low(point) {
     var high = [i32(0); 6]
     for i in 0..6 { high[i] = i32((parts[i] - low[i]) / 65_536) }
     @highs.grow_to(@end(), [0; 6])
@@ -109,6 +155,22 @@ pub fn Sites.truncate(edit self, end: Ball) {
 
 // Frees the index's memory until it's needed again.
 pub fn Sites.drop_index(edit self) { @slots = [] }
+
+pub fn Sites.without_index(self) -> Sites {
+  Sites { lows: @lows, highs: @highs, is_present: @is_present, count: @count }
+}
+
+inline fn Sites.prepare_index(edit self) {
+  if 4 * @end() > 3 * @slots.size { _ = @build_index() }
+}
+
+pub inline fn low_of(point: Vector) -> Low { arrays.map(point.parts(), part => i16.wrap(part)) }
+
+inline fn is_low(point: Vector) -> Bool {
+  var spread = 0
+  for part in point.parts() { spread |= part + 32_768 }
+  0 <= spread < 65_536
+}
 
 inline fn hash_of(point: Vector) -> u32 {
   sum = u64.wrap(point.x.ones) *% 0x9e37_79b9_7f4a_7c15

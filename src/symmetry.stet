@@ -2,7 +2,6 @@
 import ./golden { Golden }
 import ./kit { Axis, Piece }
 import ./sculpture { Ball, Sculpture, Strut }
-import ./sites { Sites }
 import ./space { Overflow, Point, Vector }
 
 // Where a symmetry takes (2, 0, 0), (0, 2, 0) and (0, 0, 2). It would take unit vectors to halves.
@@ -83,55 +82,30 @@ pub fn Group.symmetries(self) -> List<Symmetry> {
 
 // Adds the sculpture's image under each of the group's symmetries.
 pub fn repeat(edit model: Sculpture, group: Group, center: Point) {
-  original = Original(model)
+  (balls, struts) = (model.balls(), model.struts())
+  used = Set.of(struts.map(strut => strut.piece))
+  var images = List.filled(model.frame.sites.end(), 0), turned = copy kit.pieces
   for motion in group.symmetries() {
-    original.add_copy(
-      edit model,
-      ball => center.plus(motion.apply(original.point(ball).minus(center))
-        else fail OffLattice { ball }),
-      kit.pieces.map(piece => motion.apply_to_piece(piece)),
-    )
+    for ball in balls {
+      offset = motion.apply(model.point(ball).minus(center)) else fail OffLattice { ball }
+      images[ball] = model.place_ball(center.plus(offset).to_point())
+    }
+
+    for piece in used { turned[piece.index()] = motion.apply_to_piece(piece) }
+    for strut in struts {
+      piece = turned[strut.piece.index()]
+      model.add_strut(Strut { from: images[strut.from], to: images[strut.to], piece })
+    }
   }
 }
 
 // Adds copies of the sculpture in a row, each one strut's length on from the last.
 pub fn repeat_along(edit model: Sculpture, step: Piece, copies: Int) {
-  original = Original(model)
-  if original.balls.is_empty() { return }
+  if model.ball_count() == 0 { return }
 
-  // An overflow is reported now, and not after the copies that fit have filled the memory.
+  // If the last copy fits, so do those before it.
   if copies > 2 * space.max_part { fail Overflow {} }
-  for ball in original.balls {
-    _ = original.point(ball).plus(step.vector().scaled(Golden(copies, 0))).to_point()
-  }
-
-  for count in 1..=copies {
-    shift = step.vector().scaled(Golden(count, 0))
-    original.add_copy(edit model, ball => original.point(ball).plus(shift), kit.pieces)
-  }
-}
-
-// What was there before any copies were added.
-type Original { sites: Sites, balls: List<Ball>, struts: List<Strut> }
-
-fn Original.new(model: Sculpture) -> Original {
-  Original { sites: model.sites, balls: model.balls(), struts: model.struts() }
-}
-
-fn Original.point(self, ball: Ball) -> Point { @sites.point(ball) }
-
-// `turned` has the image of each of the kit's pieces.
-fn Original.add_copy<E>(
-  self,
-  edit model: Sculpture,
-  move: fn(Ball) -> Vector fails E,
-  turned: [Piece],
-) {
-  var images: List<Ball?> = List.filled(@sites.end(), none)
-  for ball in @balls { images[ball] = model.place_ball(move(ball).to_point()) }
-  for strut in @struts {
-    (some(from), some(to)) =
-      (images[strut.from], images[strut.to]) else panic("a strut has its balls")
-    model.add_strut(Strut { from, to, piece: turned[strut.piece.index()] })
-  }
+  shift = step.vector().scaled(Golden(copies, 0))
+  model.frame.sites.each(ball => { _ = model.point(ball).plus(shift).to_point() })
+  model.repeat_along(step.vector(), copies)
 }

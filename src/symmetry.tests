@@ -80,3 +80,51 @@ test "squares in a row share their sides" {
   repeat_along(edit model, piece("b1+1"), 2)
   expect counts(model) == (8, 10) and closure.gaps(model).is_empty()
 }
+
+// The plain way, which places each copy's balls and struts one at a time.
+fn plain_repeat_along(edit model: Sculpture, step: Piece, copies: Int) {
+  original = copy model
+  for count in 1..=copies {
+    var images = Map<Ball, Ball>()
+    for ball in original.balls() {
+      moved = original.point(ball).plus(step.vector().scaled(Golden(count, 0)))
+      images[ball] = model.place_ball(moved.to_point())
+    }
+
+    for strut in original.struts() {
+      (some(from), some(to)) = (images.get(strut.from), images.get(strut.to)) else panic("both")
+      model.add_strut(Strut { from, to, piece: strut.piece })
+    }
+  }
+}
+
+test "a stretched row is the same as one that's built a copy at a time" (
+  steps: List<Edit>,
+  step: Piece,
+  strides: [u8; 3],
+  copies: u8,
+) {
+  // Struts whose balls are a few steps from others make the copies overlap.
+  var model = built(steps.first_items(10))
+  for index, stride in strides {
+    start = step.vector().scaled(Golden(Int(stride % 5), 0))
+    _ = add_seated(edit model, start.to_point(), [step, piece("r1+1"), piece("r1+1")][index])
+  }
+
+  var plain = copy model
+  (mark, before) = (model.mark(), contents(model))
+  repeat_along(edit model, step, 1 + Int(copies % 14))
+  plain_repeat_along(edit plain, step, 1 + Int(copies % 14))
+  expect contents(model) == contents(plain)
+  model.rewind(mark)
+  expect contents(model) == before
+}
+
+test "a row may go past what 16 bits can hold" {
+  var model = Sculpture.new()
+  _ = add_seated(edit model, point(each("32750 0 0", "32790 0 0", "-32780 0 0")), piece("y1+1"))
+  var plain = copy model
+  repeat_along(edit model, piece("b1+1"), 20)
+  plain_repeat_along(edit plain, piece("b1+1"), 20)
+  expect contents(model) == contents(plain)
+}

@@ -1,0 +1,80 @@
+// A sculpture's balls, and the struts that land exactly.
+//
+// Such a strut is kept as just its two balls, in the row of the one with the lower number. Its
+// piece follows from where they are.
+import ./golden { Golden }
+import ./kit { Piece, PieceIndex }
+import ./links { Links }
+import ./sculpture { Ball, Strut }
+import ./sites { Sites }
+import ./space { Vector }
+
+pub data Frame { sites: Sites = Sites(), links: Links = Links() }
+
+// The piece that leads from one ball to another, which have to be linked.
+pub inline fn Frame.piece_between(self, from: Int, to: Int) -> PieceIndex {
+  kit.index_of_difference(@sites.lows[from], @sites.lows[to])
+}
+
+pub fn Frame.strut(self, from: Ball, to: Ball) -> Strut {
+  Strut { from, to, piece: kit.pieces[@piece_between(from, to)] }
+}
+
+// Calls `visit` on the balls of each strut, in order.
+pub inline fn Frame.each_link<E>(self, visit: fn(Ball, Ball) fails E) {
+  for from in 1..@sites.end() {
+    for to in @links.row(from) { visit(from, Int(to)) }
+  }
+}
+
+// Adds copies in a row, each one step on from the last. They all have to be within the limit.
+//
+// Once a copy is far enough from both ends of the row, it shares the same balls and struts with its
+// neighbors as the last one did. So only a short row is built, and its middle is then stretched.
+pub fn Frame.repeat_along(edit self, step: Vector, copies: Size) {
+  overlap = @overlap(step, copies)
+  steady = max(overlap, 1)
+  built = min(copies, steady + overlap)
+  original = Frame { sites: @sites.without_index(), links: @links }
+  var first = 0, period = 0
+  for count in 1..=built {
+    end = @sites.end()
+    @add_copy(original, step.scaled(Golden(count, 0)))
+    if count == steady { (first, period) = (end, @sites.end() - end) }
+  }
+
+  if copies == built { return }
+  @sites.continue_row(period, step, copies - built)
+  @links.stretch(first, period, copies - built)
+}
+
+// Returns the most steps that lead from one ball to another, up to a limit.
+fn Frame.overlap(edit self, step: Vector, limit: Size) -> Size {
+  var furthest: Int = limit
+  (least, most) = @sites.bounds()
+  for i, part in step.parts() {
+    if part != 0 { furthest = min(furthest, (most[i] - least[i]) / part.abs()) }
+  }
+
+  for count in reverse 1..=furthest {
+    shift = step.scaled(Golden(count, 0))
+    for ball in 1..@sites.end() {
+      if @sites.has(ball) and @sites.find(@sites.point(ball).plus(shift)) is not none {
+        return count
+      }
+    }
+  }
+
+  0
+}
+
+fn Frame.add_copy(edit self, original: Frame, shift: Vector) {
+  var images = List.filled(original.sites.end(), 0)
+  original.sites.each(ball => {
+    images[ball] = @sites.place(original.sites.point(ball).plus(shift))
+  })
+
+  original.each_link((from, to) => {
+    @links.add(min(images[from], images[to]), max(images[from], images[to]))
+  })
+}

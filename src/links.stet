@@ -1,0 +1,104 @@
+// For each ball, a sorted row of other balls.
+//
+// The rows are kept end to end in one list. A row that grows moves to the end of it, and the holes
+// are closed when they outweigh the rest. A row fits its count in a byte, because a ball has room
+// for only one seated strut of each of the kit's pieces.
+
+pub type Links {
+  starts: List<u32> = [],
+  counts: List<u8> = [],
+  items: List<u32> = [],
+  pub readonly size: Size = 0,
+}
+
+pub fn Links.new() -> Links { Links {} }
+
+pub inline fn Links.row(self, ball: Int) -> [u32] {
+  if ball >= @starts.size { return @items[..0] }
+  start = Int(@starts[ball])
+  @items[start..start + @counts[ball]]
+}
+
+// Returns false if it's there already.
+pub fn Links.add(edit self, ball: Int, other: Int) -> ignorable Bool {
+  @add_rows(ball + 1)
+  (start, count) = (Int(@starts[ball]), Int(@counts[ball]))
+  var place = count
+  while place > 0 and @items[start + place - 1] >= other {
+    if @items[start + place - 1] == other { return false }
+    place -= 1
+  }
+
+  if start + count != @items.size {
+    @starts[ball] = u32(@items.size)
+    for at in start..start + count { @items.push(@items[at]) }
+  }
+
+  @items.push(u32(other))
+  for at in reverse @items.size - (count - place)..@items.size { @items.swap(at - 1, at) }
+  @counts[ball] += 1
+  @size += 1
+  if @items.size > 2 * (@size + @starts.size) { @close_holes() }
+  true
+}
+
+// Returns false if it isn't there.
+pub fn Links.remove(edit self, ball: Int, other: Int) -> ignorable Bool {
+  place = @row(ball).find(u32(other)) else return false
+  start = Int(@starts[ball])
+  for at in start + place + 1..start + @counts[ball] { @items[at - 1] = @items[at] }
+  @counts[ball] -= 1
+  @size -= 1
+  true
+}
+
+inline fn Links.add_rows(edit self, count: Int) {
+  while @starts.size < count {
+    @starts.push(0)
+    @counts.push(0)
+  }
+}
+
+// Afterward the rows are in order, with nothing between them.
+fn Links.close_holes(edit self) {
+  var items = List<u32>()
+  items.reserve(@size)
+  for ball in 0..@starts.size {
+    start = u32(items.size)
+    for other in @row(ball) { items.push(other) }
+    @starts[ball] = start
+  }
+
+  @items = items
+}
+
+// Inserts copies of the `period` rows that begin at `first`. Each ball in those rows and in the
+// later ones goes up by `period` for each copy that's now before it.
+pub fn Links.stretch(edit self, first: Size, period: Size, copies: Size) {
+  @add_rows(first + period + 1)
+  @close_holes()
+  (first_item, end_item) = (Int(@starts[first]), Int(@starts[first + period]))
+  stretch_list(edit @items, first_item, end_item - first_item, copies, u32(period))
+  stretch_list(edit @starts, first, period, copies, u32(end_item - first_item))
+  later_counts = @counts.split_off(first)
+  for _ in 0..copies { @counts.extend(later_counts[..period]) }
+  @counts.append(later_counts)
+  @size = @items.size
+}
+
+fn stretch_list(edit list: List<u32>, first: Size, period: Size, copies: Size, step: u32) {
+  later = list.split_off(first)
+  size = first + copies * period + later.size
+  list.reserve(size + size / 8 - first)  // The next edits shouldn't have to move it.
+  list.grow_to(size, 0)
+  for count in 0..=copies {
+    source = if count < copies { later[..period] } else { later[..] }
+    add_shifted(edit list[first + count * period..], source, step * u32(count))
+  }
+}
+
+fn add_shifted(edit into: [u32], source: [u32], shift: u32) {
+  require source.size <= into.size
+
+  for at, number in source { into[at] = number + shift }
+}
