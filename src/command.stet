@@ -13,7 +13,7 @@ pub data Refusal { message: Text }
 pub fn Refusal.new(take message: Text) -> Refusal { Refusal { message } }
 
 // A ball's name or number, as it was typed.
-pub type Label = Text
+pub type Label = Str
 
 // What the last strut of a chain ends in.
 pub type Ending = free | named(Name) | aimed(Label)

@@ -36,7 +36,11 @@ const piece_vectors: List<Vector> = pieces.map(piece => make_vector(piece))
 
 // Each piece's index is at its `code_of`, and the other items are beyond the kit.
 const index_by_code: List<u8> = make_index_by_code()
-const piece_by_name: Map<Text, Piece> = Map.of(pieces, piece => ("{piece}", piece))
+
+const name_keys: List<u64> =
+  pieces.map(piece => "{piece}".bytes.load_le64_padded() | (u64("{piece}".size) << 56))
+
+const index_by_name_hash: List<u8> = make_index_by_name_hash()
 
 // The icosahedron has its corners at (0, ±1, ±phi), with the coordinates shifted around in a cycle.
 // The other axes are made from a few seeds in the same way. Saved sculptures name axes by their
@@ -89,7 +93,27 @@ pub Piece is Shown {
   }
 }
 
-pub fn Piece.parse(word: Str) -> Piece? { piece_by_name.get(word) }
+pub fn Piece.parse(word: Str) -> Piece? { pieces[try index_named(word)] }
+
+pub inline fn index_named(word: [u8]) -> PieceIndex? {
+  if word.size > 5 { return none }
+  index_of_key(word.load_le64_padded() | (u64(word.size) << 56))
+}
+
+// A name's key has its bytes, and its size in the top byte.
+inline fn index_of_key(key: u64) -> PieceIndex? {
+  index = Int(index_by_name_hash[name_hash(key)])
+  if name_keys[index] == key { index } else { none }
+}
+
+// The multiplier is one that gives each piece its own hash.
+inline fn name_hash(key: u64) -> Int { Int((key *% 0x5211_9f9b_d1a1_afb1) >> 53) }
+
+fn make_index_by_name_hash() -> List<u8> {
+  var indexes = List.filled(1 << 11, u8(0))
+  for index, key in name_keys { indexes[name_hash(key)] = u8(index) }
+  indexes
+}
 
 // Returns the piece that spans exactly this vector, if the kit has one.
 pub fn Piece.spanning(vector: Vector) -> Piece? {

@@ -7,9 +7,13 @@ import io
 import system
 import terminal
 import unix { Terminal }
+import ./buffer { Buffer }
 import ./command { Refusal }
 import ./session { Session }
 import ./sketch { Screen }
+
+// Replies to a script are printed in batches of about this size.
+const max_held_bytes = 64 * 1024
 
 // An exact ball-and-strut construction toy. Start it, and type `help`.
 data Options {
@@ -18,10 +22,10 @@ data Options {
 
 Options is cli.Cli { script as "SCRIPT" }
 
-// The terminal is measured for each command, since it may have been resized.
-fn run_line(edit toy: Session, line: [u8]) -> Text {
+// The terminal is measured for each picture, since it may have been resized.
+fn measure_screen() -> Screen {
   has_color = terminal.palette(:output) is not :plain | :no_color
-  toy.screen = match Terminal.size(:output) {
+  match Terminal.size(:output) {
     // Two rows are left for the command and the next prompt.
     :ok(columns, rows) if columns >= 1 and rows >= 3 => Screen {
       columns,
@@ -30,8 +34,14 @@ fn run_line(edit toy: Session, line: [u8]) -> Text {
     }
     else => Screen { has_color }
   }
+}
 
-  toy.run(line.utf8_lossy())
+fn run_line(edit toy: Session, line: [u8], edit reply: Buffer) {
+  if line.utf8() is some(text) {
+    toy.answer(text, edit reply, measure_screen)
+  } else {
+    toy.answer(line.utf8_lossy(), edit reply, measure_screen)
+  }
 }
 
 // A person can try again after a mistake.
@@ -41,12 +51,13 @@ fn converse(edit input: io.Reader) -> u8 {
   while not toy.has_quit {
     io.write_stdout("> ")
     line = input.read_line() else break
-    reply = run_line(edit toy, line) catch Refusal(refusal) {
+    var reply = Buffer()
+    run_line(edit toy, line, edit reply) catch Refusal(refusal) {
       _ = io.report(2, "{system.unquoted_line(refusal.message)}")
       continue
     }
 
-    io.write_stdout(reply)
+    io.write_stdout(reply.contents())
   }
 
   0
@@ -54,17 +65,36 @@ fn converse(edit input: io.Reader) -> u8 {
 
 // A script stops at its first mistake, since later lines would build on what isn't there.
 fn run_script(edit input: io.Reader) -> u8 {
-  var toy = Session.new(), line_number = 0
-  while not toy.has_quit and input.read_line() is some(line) {
+  var toy = Session.new(), replies = Buffer(), line_number = 0
+  while not toy.has_quit {
+    line_size = input.buffered().find_or_end('\n')
+    is_buffered = line_size < input.buffered().size
+
+    // Replies aren't held during a read, which may wait, or a command that may take long.
+    is_quick = input.buffered().starts_with("strut") or input.buffered().starts_with("ball")
+    if not (is_buffered and is_quick) or replies.size > max_held_bytes { print(edit replies) }
+
     line_number += 1
-    reply = run_line(edit toy, line) catch Refusal(refusal) {
+    {
+      if is_buffered {
+        run_line(edit toy, input.buffered()[..line_size], edit replies)
+        input.skip(line_size + 1)
+      } else {
+        run_line(edit toy, input.read_line() else break, edit replies)
+      }
+    } catch Refusal(refusal) {
+      print(edit replies)
       return io.report(2, "struts: line {line_number}: {system.unquoted_line(refusal.message)}")
     }
-
-    io.with_stdout(add => add(reply))
   }
 
+  print(edit replies)
   if toy.is_last_check_open { 1 } else { 0 }
+}
+
+fn print(edit replies: Buffer) {
+  io.with_stdout(add => add(replies.contents()))
+  replies.truncate(0)
 }
 
 fn run(options: Options) -> u8 {

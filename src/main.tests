@@ -71,3 +71,21 @@ test "two runs that share a file act as if one ran after the other" with scenari
     check_concurrent("red.txt", other)
   })
 }
+
+test "a script may have a byte-order mark, CR LF and bytes that aren't text" with scenarios {
+  with_tool(() => {
+    script =
+      concat(["\u{feff}ball 0 0 0\r\nball 0 0 0 # ", [u8(0xff)], "\r\nstrut 1 b1+1\r\nx\r\n"])
+    write_file("odd.txt", script)
+    expect run_command("odd.txt") == CommandResult {
+      exit_code: 2,
+      stdout: """
+        Ball 1 is at (0, 0, 0).
+        Ball 1 is already at (0, 0, 0).
+        b1+1 from 1 to 2 ends in a new ball at (2, 0, 0).
+
+        """,
+      stderr: "struts: line 4: there's no command `x`: try `help`\n",
+    }
+  })
+}

@@ -1,7 +1,8 @@
 // Descriptions of a sculpture and of the kit.
 import unicode
+import ./buffer { Buffer }
 import ./kit { Color, Piece }
-import ./sculpture { Sculpture, Strut }
+import ./sculpture { Ball, Sculpture, Strut }
 import ./space { Vector }
 
 pub fn totals(model: Sculpture) -> Text {
@@ -11,6 +12,19 @@ pub fn totals(model: Sculpture) -> Text {
 
 pub fn strut_text(model: Sculpture, strut: Strut) -> Text {
   "{strut.piece} from {model.label(strut.from)} to {model.label(strut.to)}"
+}
+
+// Writes what `strut_text` returns.
+pub fn add_strut(edit out: Buffer, model: Sculpture, strut: Strut) {
+  out.add_piece(strut.piece.index())
+  out.add(" from ")
+  add_label(edit out, model, strut.from)
+  out.add(" to ")
+  add_label(edit out, model, strut.to)
+}
+
+pub inline fn add_label(edit out: Buffer, model: Sculpture, ball: Ball) {
+  if model.name(ball) is some(name) { out.add(name) } else { out.add_int(ball) }
 }
 
 // An exact vector, with its length to three figures, however small that is.

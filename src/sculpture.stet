@@ -22,7 +22,9 @@ type RareChange =
   | renamed(Ball, previous: Name?)
   | added_miss(Strut)
   | removed_miss(Strut)
-  | repeated(end: Ball, Links, misses: Set<Strut>)
+  | repeated(Box<Snapshot>)
+
+data Snapshot { end: Ball, links: Links, misses: Set<Strut> }
 
 pub data NameTaken { name: Name, owner: Ball }
 
@@ -57,7 +59,7 @@ pub fn Sculpture.point(self, ball: Ball) -> Point {
 
 pub fn Sculpture.ball_named(self, name: Str) -> Ball? { @ball_by_name.get(name) }
 
-pub fn Sculpture.name(self, ball: Ball) -> Name? { @names.get(ball) }
+pub fn Sculpture.name(self, ball: Ball) -> read Name? { @names.get(ball) }
 
 // What to call a ball when speaking to the builder.
 pub fn Sculpture.label(self, ball: Ball) -> Text { @names.get(ball) else "{ball}" }
@@ -184,7 +186,12 @@ pub fn Sculpture.add_strut(edit self, strut: Strut) -> ignorable Bool {
 // Adds copies in a row, each one step on from the last. They all have to be within the limit.
 pub fn Sculpture.repeat_along(edit self, step: Vector, copies: Size) {
   misses = @misses.keys()
-  @record(:repeated(@frame.sites.end(), @frame.links, @misses))
+  @record(:repeated(Box.of(Snapshot {
+    end: @frame.sites.end(),
+    links: @frame.links,
+    misses: @misses,
+  })))
+
   @frame.repeat_along(step, copies)
   for miss in misses {
     for count in 1..=copies {
@@ -232,10 +239,10 @@ fn Sculpture.reverse(edit self, take change: RareChange) {
     :renamed(ball, previous) => _ = @swap_name(ball, previous)
     :added_miss(strut) => @misses.swap_remove(strut)
     :removed_miss(strut) => @misses.add(strut)
-    :repeated(end, earlier_links, misses) => {
-      @frame.sites.truncate(end)
-      @frame.links = earlier_links
-      @misses = misses
+    :repeated(earlier) => {
+      @frame.sites.truncate(earlier.end)
+      @frame.links = earlier.links
+      @misses = earlier.misses
     }
   }
 }

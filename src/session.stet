@@ -1,5 +1,6 @@
 // Carries out a builder's commands on a sculpture.
 import ./bridge { Outcome }
+import ./buffer { Buffer }
 import ./command { Command, Ending, Refusal, Span }
 import ./drawing
 import ./inspection
@@ -15,23 +16,25 @@ import ./storage
 import ./symmetry { Group, OffLattice }
 
 // How to take back one command.
-type Undo = rewind(mark: Size) | restore(Sculpture)
+type Undo = rewind(mark: Size) | restore
 
 pub type Session {
   pub readonly model: Sculpture = Sculpture.new(),
   pub readonly has_quit: Bool = false,
   pub readonly is_last_check_open: Bool = false,
-  pub screen: Screen = Screen {},
   history: List<Undo> = [],
+  replaced: List<Sculpture> = [],  // One for each `restore` in the history.
 }
 
 pub fn Session.new() -> Session { Session {} }
 
-// Runs one line, and returns what to print. A command that's refused changes nothing.
-pub fn Session.run(edit self, line: Str) -> Text {
+// Runs one line, and adds what to print to `out`. A command that's refused changes nothing.
+pub fn Session.answer(edit self, line: Str, edit out: Buffer, screen: fn() -> Screen) {
+  size = out.size
   {
-    @perform(Command.parse(line) else return "")
+    @perform(Command.parse(line) else return, edit out, screen)
   } catch error {
+    out.truncate(size)
     fail match error {
       Refusal(refusal) => refusal
       NameTaken(taken) => Refusal("ball {taken.owner} is already named {taken.name}")
@@ -45,12 +48,15 @@ pub fn Session.run(edit self, line: Str) -> Text {
   }
 }
 
-fn Session.perform(edit self, order: Command) -> Text {
-  match order {
-    :ball(point, name) => @change((edit model) => place_ball(edit model, point, name))
-    :strut(from, pieces, ending) => @change((edit model) => {
-      build_chain(edit model, find_ball(model, from), pieces, ending)
+// A long script is mostly balls and struts, so their replies are written straight to `out`.
+fn Session.perform(edit self, order: Command, edit out: Buffer, screen: fn() -> Screen) {
+  reply: Text = match order {
+    :ball(point, name) =>
+      return @change((edit model) => place_ball(edit model, point, name, edit out))
+    :strut(from, pieces, ending) => return @change((edit model) => {
+      build_chain(edit model, find_ball(model, from), pieces, ending, edit out)
     })
+    :join(span) => return @change((edit model) => build_bridge(edit model, span, edit out))
     :name(label, name) => @change((edit model) => name_ball(edit model, label, name))
     :remove_ball(label) => @change((edit model) => remove_ball(edit model, label))
     :remove_struts(first, second) =>
@@ -67,8 +73,7 @@ fn Session.perform(edit self, order: Command) -> Text {
       findings.text
     }
     :bridge(span) => suggest_bridge(@model, span)
-    :join(span) => @change((edit model) => build_bridge(edit model, span))
-    :view(axis) => sketch.draw(scene_of(@model, axis), @screen)
+    :view(axis) => sketch.draw(scene_of(@model, axis), screen())
     :draw(name, axis) => {
       file = storage.picture_file(name)
       storage.write(file, drawing.svg(scene_of(@model, axis)))
@@ -91,10 +96,12 @@ fn Session.perform(edit self, order: Command) -> Text {
       ""
     }
   }
+
+  out.add(reply)
 }
 
 // Makes a change as one step to undo. If it fails partway, what it did is taken back.
-fn Session.change<E>(edit self, make: fn(edit Sculpture) -> Text fails E) -> Text fails E {
+fn Session.change<T: Owned, E>(edit self, make: fn(edit Sculpture) -> T fails E) -> T fails E {
   mark = @model.mark()
   reply = make(edit @model) catch error {
     @model.rewind(mark)
@@ -106,14 +113,15 @@ fn Session.change<E>(edit self, make: fn(edit Sculpture) -> Text fails E) -> Tex
 }
 
 fn Session.start_over(edit self, take model: Sculpture) -> Text {
-  @history.push(:restore(replace(edit @model, model)))
+  @history.push(:restore)
+  @replaced.push(replace(edit @model, model))
   "Starting from {report.totals(@model)}.\n"
 }
 
 fn Session.undo(edit self) -> Text {
   match @history.pop() else fail Refusal("there's nothing to undo") {
     :rewind(mark) => @model.rewind(mark)
-    :restore(earlier) => @model = earlier
+    :restore => @model = @replaced.pop() else panic("it was kept")
   }
 
   "Undone, leaving {report.totals(@model)}.\n"
@@ -124,18 +132,27 @@ fn find_ball(model: Sculpture, label: Str) -> Ball {
   model.ball_named(label) else fail Refusal("there's no ball {label}")
 }
 
-fn place_ball(edit model: Sculpture, point: Point, name: Name?) -> Text {
+fn place_ball(edit model: Sculpture, point: Point, name: Name?, edit out: Buffer) {
   ball_count = model.ball_count()
   ball = model.place_ball(point)
-  already = if model.ball_count() > ball_count { "" } else { "already " }
   if name is some(given) { model.rename(ball, given) }
-  "Ball {model.label(ball)} is {already}at {point}.\n"
+  out.add("Ball ")
+  report.add_label(edit out, model, ball)
+  out.add(if model.ball_count() > ball_count { " is at " } else { " is already at " })
+  out.add_vector(point)
+  out.add(".\n")
 }
 
 // Puts a ball at the tip of each strut, unless one is there or the strut is aimed at another.
-fn build_chain(edit model: Sculpture, start: Ball, pieces: [Piece], ending: Ending) -> Text {
+fn build_chain(
+  edit model: Sculpture,
+  start: Ball,
+  pieces: [Piece],
+  ending: Ending,
+  edit out: Buffer,
+) {
   target: Ball? = if ending is :aimed(label) { find_ball(model, label) } else { none }
-  var from = start, reply = ""
+  var from = start
   for index, piece in pieces {
     is_last = index == pieces.size - 1
     ball_count = model.ball_count()
@@ -151,21 +168,21 @@ fn build_chain(edit model: Sculpture, start: Ball, pieces: [Piece], ending: Endi
 
     if is_last and ending is :named(name) { model.rename(to, name) }
     strut = Strut { from, to, piece }
-    outcome = if not model.add_strut(strut) {
-      "is already there"
+    report.add_strut(edit out, model, strut)
+    if not model.add_strut(strut) {
+      out.add(" is already there")
     } else if model.ball_count() > ball_count {
-      "ends in a new ball at {model.point(to)}"
+      out.add(" ends in a new ball at ")
+      out.add_vector(model.point(to))
     } else if model.is_seated(strut) {
-      "lands exactly"
+      out.add(" lands exactly")
     } else {
-      "misses by {report.offset_text(model.point(to).minus(model.tip(strut)))}"
+      out.add(" misses by {report.offset_text(model.point(to).minus(model.tip(strut)))}")
     }
 
-    reply.add("{report.strut_text(model, strut)} {outcome}.\n")
+    out.add(".\n")
     from = to
   }
-
-  reply
 }
 
 fn name_ball(edit model: Sculpture, label: Str, name: Name) -> Text {
@@ -188,7 +205,7 @@ fn remove_struts(edit model: Sculpture, first: Str, second: Str) -> Text {
   "Removed, leaving {report.totals(model)}.\n"
 }
 
-fn repeat(edit model: Sculpture, group: Group, center: Text?) -> Text {
+fn repeat(edit model: Sculpture, group: Group, center: Str?) -> Text {
   point = if center is some(label) { model.point(find_ball(model, label)) } else { space.origin }
   symmetry.repeat(edit model, group, point)
   "Repeated, making {report.totals(model)}.\n"
@@ -212,10 +229,10 @@ fn suggest_bridge(model: Sculpture, span: Span) -> Text {
     """
 }
 
-fn build_bridge(edit model: Sculpture, span: Span) -> Text {
+fn build_bridge(edit model: Sculpture, span: Span, edit out: Buffer) {
   outcome = find_bridge(model, span)
   :found(pieces) = outcome else fail Refusal("there's {no_bridge(outcome, span)}")
-  build_chain(edit model, find_ball(model, span.from), pieces, :aimed(span.to))
+  build_chain(edit model, find_ball(model, span.from), pieces, :aimed(span.to), edit out)
 }
 
 fn no_bridge(outcome: Outcome, span: Span) -> Text {
@@ -232,7 +249,9 @@ fn scene_of(model: Sculpture, axis: Axis?) -> Scene {
 
 fn build_sample(name: Str) -> Sculpture {
   script = samples.script(name) else fail Refusal("there's no sample {name}: try `sample`")
-  var scratch = Session.new()
-  for line in script.lines() { _ = scratch.run(line) }
+  var scratch = Session.new(), replies = Buffer()
+  for line in script.lines() { scratch.answer(line, edit replies, default_screen) }
   scratch.model
 }
+
+fn default_screen() -> Screen { Screen {} }

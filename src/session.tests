@@ -3,6 +3,12 @@ import ./helpers { contents }
 
 with Fs, Disk, FileInfo, FileControl = FakeDisk.new()
 
+fn Session.run(edit self, line: Str) -> Text {
+  var reply = Buffer()
+  @answer(line, edit reply, default_screen)
+  reply.contents().utf8_lossy()
+}
+
 // Runs commands that are separated by semicolons, and returns the last one's reply.
 fn Session.run_all(edit self, lines: Str) -> Text {
   var reply = ""
