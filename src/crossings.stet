@@ -5,9 +5,12 @@
 // they are. That keeps a crowded sculpture as quick as a sparse one. A strut that misses its ball
 // is left out, since it has to be moved anyway.
 import parallel
+import ./census { Tally }
+import ./frame { Frame }
 import ./golden { Golden }
-import ./kit
-import ./sculpture { Ball, Sculpture, Strut }
+import ./kit { AxisIndex }
+import ./planes { Axes, Hashes }
+import ./sculpture { Ball, Strut }
 import ./space { Vector }
 
 pub data Crossing { first: Strut, second: Strut }
@@ -16,28 +19,21 @@ pub data Piercing { strut: Strut, ball: Ball }
 // All are counted, but there may be far too many to list.
 pub data Findings<T> { count: Int = 0, examples: List<T> = [] }
 
-// A seated strut, with its ends in the order that its axis points.
-data Segment { strut: Strut, start: Vector, end: Vector }
+// A seated strut's two balls.
+pub data Link { from: u32, to: u32 }
 
-// A segment in a plane whose coordinates run along two axes. One coordinate is the same all along
-// it, and the other goes from low to high.
-data Flat { strut: Strut, fixed: Golden, low: Golden, high: Golden }
+// A strut in a plane whose coordinates run along two axes. One coordinate is the same all along it,
+// and the other goes from low to high. Each is a `Golden.rank`.
+data Flat { link: Link, fixed: i128, low: i128, high: i128 }
 
-// The segments in one plane, as indexes into the lists for the two axes.
-data Plane { rows: List<Size> = [], columns: List<Size> = [] }
+// The struts in one plane.
+data Plane { rows: List<Link> = [], columns: List<Link> = [] }
 
 // Returns the pairs of struts that meet at a point which isn't an end of either.
-pub fn crossings(model: Sculpture, max_examples: Int) -> Findings<Crossing> {
-  segments = segments_by_axis(model)
-  var pairs = List<(Int, Int)>()
-  for first in 0..kit.axis_count {
-    for second in first + 1..kit.axis_count {
-      if segments[first].size > 0 and segments[second].size > 0 { pairs.push((first, second)) }
-    }
-  }
-
-  found = parallel.map(pairs, ((first, second)) => {
-    cross_axes(segments[first], segments[second], max_examples)
+pub fn crossings(frame: Frame, max_examples: Int) -> Findings<Crossing> {
+  by_axis = struts_by_axis(frame, u32.max_value())
+  found = parallel.map(axis_pairs(by_axis), ((first, second)) => {
+    cross_axes(frame, by_axis[first], by_axis[second], max_examples)
   })
 
   merged(found, max_examples)
@@ -45,31 +41,56 @@ pub fn crossings(model: Sculpture, max_examples: Int) -> Findings<Crossing> {
 
 // Returns each ball that's inside a strut. Where two struts overlap, one has the other's end inside
 // it.
-pub fn piercings(model: Sculpture, max_examples: Int) -> Findings<Piercing> {
-  groups = segments_by_axis(model).filter(segments => segments.size > 0)
-  balls = model.balls().map(ball => (ball, Vector { ..model.point(ball) }))
+pub fn piercings(frame: Frame, max_examples: Int) -> Findings<Piercing> {
+  by_axis = struts_by_axis(frame, u32.max_value())
   merged(
-    parallel.map(groups, segments => pierce_along_axis(segments, balls, max_examples)),
+    parallel.map(by_axis, links => pierce_along_axis(frame, links, max_examples)),
     max_examples,
   )
 }
 
-fn segments_by_axis(model: Sculpture) -> List<List<Segment>> {
-  var segments = List.filled(kit.axis_count, List<Segment>())
-  for strut in model.struts() {
-    if not model.is_seated(strut) { continue }
-    (from, to) = (model.point(strut.from), model.point(strut.to))
-    (start, end) = if strut.piece.is_backward { (to, from) } else { (from, to) }
-    segments[strut.piece.axis].push(Segment { strut, start, end })
-  }
+// Lists the struts along each of some axes, in order.
+pub fn struts_by_axis(frame: Frame, axes: Axes) -> List<List<Link>> {
+  parts = frame.sites.map_ranges((first, end) => {
+    var by_axis = List.filled(kit.axis_count, List<Link>())
+    for from in first..end {
+      for to in frame.links.row(from) {
+        axis = kit.axis_of(u8(frame.piece_between(from, to)))
+        if planes.has_axis(axes, axis) { by_axis[axis].push(Link { from: u32(from), to }) }
+      }
+    }
 
-  segments
+    by_axis
+  })
+
+  List.filled_by(kit.axis_count, axis => parts.flat_map(part => part[axis]))
 }
 
-fn Segment.unit(self) -> Vector { kit.axes[@strut.piece.axis].unit }
+// The pairs of axes that both have struts, in order.
+pub fn axis_pairs(by_axis: [List<Link>]) -> List<(AxisIndex, AxisIndex)> {
+  var pairs = List<(AxisIndex, AxisIndex)>()
+  for first in 0..kit.axis_count {
+    for second in first + 1..kit.axis_count {
+      if by_axis[first].size > 0 and by_axis[second].size > 0 { pairs.push((first, second)) }
+    }
+  }
 
-fn Segment.flattened(self, along: Vector, across: Vector) -> Flat {
-  Flat { strut: @strut, fixed: @start.dot(across), low: @start.dot(along), high: @end.dot(along) }
+  pairs
+}
+
+fn Link.strut(self, frame: Frame) -> Strut { frame.strut(Int(@from), Int(@to)) }
+
+fn Link.unit(self, frame: Frame) -> Vector { kit.axes[@strut(frame).piece.axis].unit }
+
+fn Link.flattened(self, frame: Frame, along: Vector, across: Vector) -> Flat {
+  (from, to) = (frame.sites.point(@from), frame.sites.point(@to))
+  (first, second) = (from.dot(along).rank(), to.dot(along).rank())
+  Flat {
+    link: self,
+    fixed: from.dot(across).rank(),
+    low: min(first, second),
+    high: max(first, second),
+  }
 }
 
 fn merged<T: Copy>(parts: [Findings<T>], max_examples: Int) -> Findings<T> {
@@ -82,26 +103,38 @@ fn merged<T: Copy>(parts: [Findings<T>], max_examples: Int) -> Findings<T> {
   all
 }
 
-// The rows all lie along one axis, and the columns along another.
-fn cross_axes(rows: [Segment], columns: [Segment], max_examples: Int) -> Findings<Crossing> {
-  normal = rows[0].unit().cross(columns[0].unit())
-  var planes = Map<Golden, Plane>()
-  for index, row in rows {
-    planes.get_or_insert(row.start.dot(normal), Plane {}).rows.push(index)
+// The rows all lie along one axis, and the columns along another. With `is_counting` off, it stops
+// once it has enough examples.
+pub fn cross_axes(
+  frame: Frame,
+  rows: [Link],
+  columns: [Link],
+  max_examples: Int,
+  is_counting: Bool = true,
+) -> Findings<Crossing> {
+  var found = Findings<Crossing> {}
+  if rows.is_empty() or columns.is_empty() { return found }
+
+  (row_unit, column_unit) = (rows[0].unit(frame), columns[0].unit(frame))
+  normal = row_unit.cross(column_unit)
+  var by_plane = Map<Golden, Plane>()
+  for row in rows {
+    by_plane.get_or_insert(frame.sites.point(row.from).dot(normal), Plane {}).rows.push(row)
   }
 
-  for index, column in columns {
-    if edit planes.get(column.start.dot(normal)) is some(plane) { plane.columns.push(index) }
+  for column in columns {
+    edit plane = by_plane.get(frame.sites.point(column.from).dot(normal)) else continue
+    plane.columns.push(column)
   }
 
   // A dot product with x grows along a row and stays the same along a column, and y is the reverse.
-  (x, y) = (columns[0].unit().cross(normal), normal.cross(rows[0].unit()))
-  var found = Findings<Crossing> {}
-  for _, plane in planes {
+  (x, y) = (column_unit.cross(normal), normal.cross(row_unit))
+  for _, plane in by_plane {
     if plane.columns.is_empty() { continue }
-    flat_rows = plane.rows.map(index => rows[index].flattened(x, y))
-    flat_columns = plane.columns.map(index => columns[index].flattened(y, x))
-    sweep(flat_rows, flat_columns, max_examples, edit found)
+    flat_rows = plane.rows.map(row => row.flattened(frame, x, y))
+    flat_columns = plane.columns.map(column => column.flattened(frame, y, x))
+    sweep(frame, flat_rows, flat_columns, max_examples, edit found)
+    if not is_counting and found.examples.size == max_examples { break }
   }
 
   found
@@ -110,37 +143,42 @@ fn cross_axes(rows: [Segment], columns: [Segment], max_examples: Int) -> Finding
 // Moves across the plane a column at a time, with a bit set for each row that reaches past it on
 // both sides. The bits are in order of height, so a column crosses those in one run of them.
 fn sweep(
+  frame: Frame,
   take rows: List<Flat>,
   take columns: List<Flat>,
   max_examples: Int,
   edit found: Findings<Crossing>,
 ) {
-  rows.sort_with((a, b) => a.fixed.is_below(b.fixed))
-  columns.sort_with((a, b) => a.fixed.is_below(b.fixed))
+  rows.sort_with((a, b) => a.fixed < b.fixed)
+  columns.sort_with((a, b) => a.fixed < b.fixed)
   var by_low = List.filled_by(rows.size, index => index), by_high = copy by_low
-  by_low.sort_with((a, b) => rows[a].low.is_below(rows[b].low))
-  by_high.sort_with((a, b) => rows[a].high.is_below(rows[b].high))
+  by_low.sort_with((a, b) => rows[a].low < rows[b].low)
+  by_high.sort_with((a, b) => rows[a].high < rows[b].high)
 
   var spanning = List.filled(rows.size.ceil_div(64), u64(0)), begun = 0, ended = 0
   for column in columns {
-    while by_low.get(begun) is some(row) and rows[row].low.is_below(column.fixed) {
+    while by_low.get(begun) is some(row) and rows[row].low < column.fixed {
       spanning[row / 64] |= u64(1) << (row % 64)
       begun += 1
     }
 
-    while by_high.get(ended) is some(row) and not column.fixed.is_below(rows[row].high) {
+    while by_high.get(ended) is some(row) and rows[row].high <= column.fixed {
       spanning[row / 64] &= ~(u64(1) << (row % 64))
       ended += 1
     }
 
-    from = rows.partition_point(row => not column.low.is_below(row.fixed))
-    to = rows.partition_point(row => row.fixed.is_below(column.high))
+    from = rows.partition_point(row => row.fixed <= column.low)
+    to = rows.partition_point(row => row.fixed < column.high)
     for word in from / 64..to.ceil_div(64) {
       var crossed = spanning[word] & bits_below(to - 64 * word) & ~bits_below(from - 64 * word)
       found.count += crossed.count_ones()
       while crossed != 0 and found.examples.size < max_examples {
         row = rows[64 * word + crossed.trailing_zeros()]
-        found.examples.push(Crossing { first: row.strut, second: column.strut })
+        found.examples.push(Crossing {
+          first: row.link.strut(frame),
+          second: column.link.strut(frame),
+        })
+
         crossed &= crossed - 1
       }
     }
@@ -157,33 +195,102 @@ fn bits_below(position: Int) -> u64 {
   }
 }
 
-// The segments all lie along one axis. Points on one line along it have the same cross product with
+// The struts all lie along one axis. Points on one line along it have the same cross product with
 // it.
-fn pierce_along_axis(
-  segments: [Segment],
-  balls: [(Ball, Vector)],
-  max_examples: Int,
-) -> Findings<Piercing> {
-  unit = segments[0].unit()
-  var lines = Map<Vector, List<(Golden, Ball)>>()
-  for segment in segments { lines[segment.start.cross(unit)] = [] }
-  for (ball, point) in balls {
-    if edit lines.get(point.cross(unit)) is some(stops) { stops.push((point.dot(unit), ball)) }
+pub fn pierce_along_axis(frame: Frame, links: [Link], max_examples: Int) -> Findings<Piercing> {
+  var found = Findings<Piercing> {}
+  if links.is_empty() { return found }
+
+  unit = links[0].unit(frame)
+  var lines = Map<Vector, List<(i128, Ball)>>()
+  for link in links { lines[frame.sites.point(link.from).cross(unit)] = [] }
+  for ball in balls_in_line(frame, links) {
+    point = frame.sites.point(ball)
+    if edit lines.get(point.cross(unit)) is some(stops) {
+      stops.push((point.dot(unit).rank(), ball))
+    }
   }
 
-  for _, edit stops in lines { stops.sort_with((a, b) => a.0.is_below(b.0)) }
+  for _, edit stops in lines { stops.sort_with((a, b) => a.0 < b.0) }
 
-  var found = Findings<Piercing> {}
-  for segment in segments {
-    stops = lines.get(segment.start.cross(unit)) else panic("every segment's line was added")
-    (low, high) = (segment.start.dot(unit), segment.end.dot(unit))
-    from = stops.partition_point(stop => not low.is_below(stop.0))
-    inside = stops[from..stops.partition_point(stop => stop.0.is_below(high))]
+  for link in links {
+    stops = lines.get(frame.sites.point(link.from).cross(unit)) else panic("its line was added")
+    flat = link.flattened(frame, unit, unit)
+    from = stops.partition_point(stop => stop.0 <= flat.low)
+    inside = stops[from..stops.partition_point(stop => stop.0 < flat.high)]
     found.count += inside.size
     for (_, ball) in inside.first_items(max_examples - found.examples.size) {
-      found.examples.push(Piercing { strut: segment.strut, ball })
+      found.examples.push(Piercing { strut: link.strut(frame), ball })
     }
   }
 
   found
+}
+
+// Returns the balls that are in line with any of the struts, and a few others.
+fn balls_in_line(frame: Frame, links: [Link]) -> List<Ball> {
+  weights = planes.line_hashes[links[0].strut(frame).piece.axis]
+  var wanted = Hashes()
+  for link in links {
+    wanted.add(planes.hash_of(frame.sites.lows[link.from], weights))
+  }
+
+  frame.sites
+    .map_ranges((first, end) => {
+      var balls = List<Ball>()
+      for ball in first..end {
+        if wanted.has(planes.hash_of(frame.sites.lows[ball], weights)) and frame.sites.has(ball) {
+          balls.push(ball)
+        }
+      }
+
+      balls
+    })
+    .flatten()
+}
+
+// Returns the first few of what `crossings` would, given a tally of the sculpture.
+pub fn first_crossings(frame: Frame, tally: Tally, max_examples: Int) -> List<Crossing> {
+  wanted = min(max_examples, tally.crossings)
+  var pairs = List<(AxisIndex, AxisIndex)>(), examples = List<Crossing>()
+  for first in 0..kit.axis_count {
+    for second in first + 1..kit.axis_count {
+      if tally.may_cross(first, second) { pairs.push((first, second)) }
+    }
+  }
+
+  // The first pair usually has enough, so only its struts are listed to begin with.
+  var by_axis = List<List<Link>>()
+  for index, (first, second) in pairs {
+    if examples.size == wanted { break }
+    if index == 0 {
+      by_axis = struts_by_axis(frame, (u32(1) << first) | (u32(1) << second))
+    }
+
+    if index == 1 { by_axis = struts_by_axis(frame, u32.max_value()) }
+    found = cross_axes(frame, by_axis[first], by_axis[second], wanted - examples.size, false)
+    examples.extend(found.examples)
+  }
+
+  examples
+}
+
+// Returns the first few of what `piercings` would, given a tally of the sculpture.
+pub fn first_piercings(frame: Frame, tally: Tally, max_examples: Int) -> List<Piercing> {
+  wanted = min(max_examples, tally.piercings)
+  var examples = List<Piercing>()
+  for axis in planes.list_axes(tally.pierced) {
+    if examples.size == wanted { break }
+    links = struts_by_axis(frame, u32(1) << axis)[axis]
+
+    // Each try takes a pass over the balls, so each has many more struts than the last.
+    var done = 0
+    while done < links.size and examples.size < wanted {
+      batch = links[done..].first_items(max(64, 16 * done))
+      examples.extend(pierce_along_axis(frame, batch, wanted - examples.size).examples)
+      done += batch.size
+    }
+  }
+
+  examples
 }

@@ -1,5 +1,5 @@
-import random
-import ./helpers { add_seated, piece, point, ring }
+import ./helpers { add_seated, piece, point, ring, thicket }
+import ./sculpture { Sculpture }
 import ./symmetry
 
 const every_one = 1_000_000
@@ -25,19 +25,6 @@ fn plain_pierces(model: Sculpture, strut: Strut, ball: Ball) -> Bool {
   apart.cross(u).length() < tolerance and is_inside(apart.dot(u) / u.length_squared())
 }
 
-// Struts that sprout from the first few balls. If it's flat, one plane has well over 64 of an axis.
-fn thicket(seed: Int, is_flat: Bool) -> Sculpture {
-  var rng = random.new(seed), model = Sculpture.new()
-  _ = model.place_ball(space.origin)
-  choices = kit.pieces.filter(strut => not is_flat or strut.axis < 2)
-  for _ in 0..300 {
-    start = model.point(1 + rng.below(min(model.ball_count(), if is_flat { 99 } else { 12 })))
-    _ = add_seated(edit model, start, choices[rng.below(choices.size)])
-  }
-
-  model
-}
-
 test "it finds the same as trying every pair" {
   model = thicket(each(0..6), each(false, true))
   struts = model.struts()
@@ -55,16 +42,18 @@ test "it finds the same as trying every pair" {
   }
 
   expect crossed.size > 3 and pierced.size > 3
-  expect Set.of(crossings(model, every_one).examples) == crossed
-  expect Set.of(piercings(model, every_one).examples) == pierced
-  expect (crossings(model, 3).count, crossings(model, 3).examples.size) == (crossed.size, 3)
-  expect (piercings(model, 3).count, piercings(model, 3).examples.size) == (pierced.size, 3)
+  expect Set.of(crossings(model.frame, every_one).examples) == crossed
+  expect Set.of(piercings(model.frame, every_one).examples) == pierced
+  expect (crossings(model.frame, 3).count, crossings(model.frame, 3).examples.size)
+    == (crossed.size, 3)
+  expect (piercings(model.frame, 3).count, piercings(model.frame, 3).examples.size)
+    == (pierced.size, 3)
 }
 
 test "struts that only share balls don't cross" {
   var model = ring("b1+1 b1+2 b1-1 b1-2")
   symmetry.repeat_along(edit model, piece("b1+1"), 3)
-  expect crossings(model, 1).count == 0 and piercings(model, 1).count == 0
+  expect crossings(model.frame, 1).count == 0 and piercings(model.frame, 1).count == 0
 }
 
 test "passing a trillionth away isn't crossing" {
@@ -72,7 +61,7 @@ test "passing a trillionth away isn't crossing" {
   var model = Sculpture.new()
   _ = add_seated(edit model, point("-1 0 0"), piece("b1+1"))
   _ = add_seated(edit model, point("0 -1 {height}"), piece("b1+2"))
-  expect crossings(model, 1).count == count
+  expect crossings(model.frame, 1).count == count
 }
 
 test "nothing overflows in the corners of space" {
@@ -86,5 +75,5 @@ test "nothing overflows in the corners of space" {
   }
 
   // On each of the 62 rays from 4 hubs, the sizes overlap in 6 ways.
-  expect crossings(model, 1).count == 0 and piercings(model, 1).count == 4 * 62 * 6
+  expect crossings(model.frame, 1).count == 0 and piercings(model.frame, 1).count == 4 * 62 * 6
 }

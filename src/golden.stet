@@ -4,7 +4,7 @@
 // functions are for working values. What a sculpture stores is far smaller than an Int, so that
 // they don't overflow (see `space.Point`).
 
-const phi_as_float = 1.618033988749895
+pub const phi_as_float = 1.618033988749895
 
 pub data Golden { ones: Int, phis: Int }
 
@@ -52,6 +52,12 @@ pub fn Golden.sign(self) -> Int {
 }
 
 pub fn Golden.is_below(self, other: Golden) -> Bool { @minus(other).sign() < 0 }
+
+// Orders numbers exactly, if their parts are below 2^56. Its weights are Fibonacci numbers, whose
+// ratio is closer to phi than any fraction with smaller terms.
+pub fn Golden.rank(self) -> i128 {
+  i128(@ones) * 2_880_067_194_370_816_120 + i128(@phis) * 4_660_046_610_375_530_309
+}
 
 // An approximation, for pictures and for showing distances.
 pub fn Golden.to_float(self) -> F64 {

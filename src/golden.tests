@@ -10,6 +10,7 @@ test "arithmetic and order agree with floats on small numbers" (a: i8, b: i8, c:
   expect (x.minus(y).to_float() - (plain_x - plain_y)).abs() < 1e-9
   expect (x.times(y).to_float() - plain_x * plain_y).abs() < 1e-9
   expect x.is_below(y) == (plain_x < plain_y)
+  expect (x.rank() < y.rank()) == (plain_x < plain_y)
 }
 
 // The parts of these are Fibonacci numbers, which cancel more closely than any others of their
@@ -20,6 +21,7 @@ test "powers of 1/phi keep their sign and their digits" {
     power = power.times(Golden(-1, 1))
     expected /= phi_as_float
     expect power.sign() == 1 and power.negated().sign() == -1
+    expect power.rank() > 0
     expect (power.to_float() / expected - 1.0).abs() < 1e-12
   }
 }

@@ -1,4 +1,5 @@
 // Ways to make sculptures, for the tests of several modules.
+import random
 import ./golden { Golden }
 import ./kit { Piece }
 import ./sculpture { Ball, Name, Sculpture, Strut }
@@ -87,4 +88,17 @@ pub fn plain_distances(radius: Int) -> Map<Vector, Int> {
   }
 
   distances
+}
+
+// Struts that sprout from the first few balls. If it's flat, one plane has well over 64 of an axis.
+pub fn thicket(seed: Int, is_flat: Bool) -> Sculpture {
+  var rng = random.new(seed), model = Sculpture.new()
+  _ = model.place_ball(space.origin)
+  choices = kit.pieces.filter(strut => not is_flat or strut.axis < 2)
+  for _ in 0..300 {
+    start = model.point(1 + rng.below(min(model.ball_count(), if is_flat { 99 } else { 12 })))
+    _ = add_seated(edit model, start, choices[rng.below(choices.size)])
+  }
+
+  model
 }

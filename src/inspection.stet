@@ -1,4 +1,5 @@
 // The report that `check` prints.
+import ./census
 import ./closure { Gap }
 import ./crossings { Findings }
 import ./near_misses
@@ -57,11 +58,27 @@ fn loop_text(model: Sculpture, joints: Joints, gap: Gap) -> Text {
 }
 
 fn warnings_text(model: Sculpture, shown: Int) -> Text {
-  crossed = warning("struts that cross", crossings.crossings(model, shown), pair => {
+  (crossing, piercing) = if shown == brief_count {
+    tally = census.count(model.frame)
+    (
+      Findings {
+        count: tally.crossings,
+        examples: crossings.first_crossings(model.frame, tally, shown),
+      },
+      Findings {
+        count: tally.piercings,
+        examples: crossings.first_piercings(model.frame, tally, shown),
+      },
+    )
+  } else {
+    (crossings.crossings(model.frame, shown), crossings.piercings(model.frame, shown))
+  }
+
+  crossed = warning("struts that cross", crossing, pair => {
     "{report.strut_text(model, pair.first)} crosses {report.strut_text(model, pair.second)}"
   })
 
-  pierced = warning("struts that run through a ball", crossings.piercings(model, shown), hit => {
+  pierced = warning("struts that run through a ball", piercing, hit => {
     "{report.strut_text(model, hit.strut)} runs through {model.label(hit.ball)}"
   })
 

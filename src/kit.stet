@@ -1,5 +1,6 @@
 // The kit of struts. Each lies along one of an icosahedron's 31 axes of symmetry, points either way
 // along it, and comes in four sizes, each phi times as long as the last.
+import arrays
 import ./golden { Golden }
 import ./space { Vector }
 
@@ -32,6 +33,7 @@ pub const pieces: List<Piece> = List.filled_by(piece_count, index => Piece {
   is_backward: index % 2 == 1,
 })
 
+const axis_by_piece: [u8; 256] = arrays.filled_by<256, u8>(index => u8(index / 2 % axis_count))
 const piece_vectors: List<Vector> = pieces.map(piece => make_vector(piece))
 
 // Each piece's index is at its `code_of`, and the other items are beyond the kit.
@@ -151,3 +153,9 @@ pub fn Piece.vector(self) -> Vector { piece_vectors[@index()] }
 pub fn Piece.color(self) -> Color { axes[@axis].color }
 
 pub fn Piece.reversed(self) -> Piece { Piece { ..self, is_backward: not @is_backward } }
+
+pub inline fn axis_of(piece: u8) -> AxisIndex { Int(axis_by_piece[piece]) }
+
+pub inline fn turned_if(piece: PieceIndex, is_reversed: Bool) -> PieceIndex {
+  piece ^ Int(is_reversed)
+}

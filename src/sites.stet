@@ -48,6 +48,13 @@ pub inline fn Sites.each<E>(self, visit: fn(Ball) fails E) {
   }
 }
 
+// Calls `job` on ranges of the numbers, on all cores, and returns the results in order.
+pub inline fn Sites.map_ranges<T>(self, job: pure fn(Ball, Int) -> T) -> List<T> {
+  parallel.filled_by((@end() - 1).ceil_div(job_size), index => {
+    job(1 + index * job_size, min(1 + (index + 1) * job_size, @end()))
+  })
+}
+
 // Returns the ball at this point, which is a new one unless one is exactly there already.
 pub fn Sites.place(edit self, point: Vector) -> Ball {
   @prepare_index()

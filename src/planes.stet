@@ -1,0 +1,123 @@
+// The planes and lines that struts can lie in, and quick ways to tell which one a point is in.
+import arrays
+import ./golden
+import ./kit { AxisIndex }
+import ./sites { Low }
+import ./space { Vector }
+
+// A set of axes, with a bit for each.
+pub type Axes = u32
+
+// All the planes that face one way, and have two or more of the kit's axes in them.
+pub data Family {
+  axes: Axes,
+
+  // A point's integers are weighted by these and added up. Two points whose integers differ by at
+  // most `max_spread` get the same sum just if they're in the same plane.
+  weights: [Weight; 6],
+
+  // Two of x, y and z, which are enough to tell apart the points in one plane.
+  across: Int where 0 <= it < 3,
+  along: Int where 0 <= it < 3,
+}
+
+pub const max_spread = 1 << 20
+
+// An integer of a point that's measured from the middle of such a sculpture.
+pub type Part = i32 where -max_spread / 2 <= it <= max_spread / 2
+
+type Weight = Int where -(1 << 32) <= it <= 1 << 32
+
+pub const families: List<Family> = make_families()
+
+// The indexes of the families that each axis is in.
+pub const families_by_axis: List<List<Int>> = List.filled_by(kit.axis_count, axis => {
+  List
+    .filled_by(families.size, index => index)
+    .filter(index => has_axis(families[index].axes, axis))
+})
+
+// For each axis, weights that give all the points on a line along it the same sum, modulo 2^16.
+// Points on different lines seldom get the same.
+pub const line_hashes: List<Low> =
+  kit.axes.map(axis => { hash_weights(point => point.cross(axis.unit).parts()) })
+
+pub inline fn Family.plane_of(self, point: [Part; 6]) -> Int {
+  var sum = 0
+  for i in 0..6 { sum += @weights[i] * point[i] }
+  sum
+}
+
+pub fn has_axis(axes: Axes, axis: AxisIndex) -> Bool { (axes >> axis) & 1 == 1 }
+
+pub fn list_axes(axes: Axes) -> List<AxisIndex> {
+  var list = List<AxisIndex>()
+  for axis in 0..kit.axis_count {
+    if has_axis(axes, axis) { list.push(axis) }
+  }
+
+  list
+}
+
+fn make_families() -> List<Family> {
+  var found = List<Family>()
+  for first in 0..kit.axis_count {
+    for second in first + 1..kit.axis_count {
+      if found.any(family => has_axis(family.axes, first) and has_axis(family.axes, second)) {
+        continue
+      }
+
+      found.push(family_facing(kit.axes[first].unit.cross(kit.axes[second].unit)))
+    }
+  }
+
+  found
+}
+
+fn family_facing(normal: Vector) -> Family {
+  var axes: Axes = 0
+  for index, axis in kit.axes {
+    if axis.unit.dot(normal) == golden.zero { axes |= u32(1) << index }
+  }
+
+  // The integer part of a dot product with a normal is below 2^27, so the two parts don't overlap.
+  var weights: [Weight; 6] = [0; 6]
+  for i, unit in unit_vectors {
+    weights[i] = unit.dot(normal).ones + unit.dot(normal).phis * (1 << 28)
+  }
+
+  dropped = [normal.x, normal.y, normal.z].find_where(number => number != golden.zero)
+    else panic("different axes aren't parallel")
+  Family { axes, weights, across: (dropped + 1) % 3, along: (dropped + 2) % 3 }
+}
+
+const unit_vectors: [Vector; 6] = arrays.map([0, 1, 2, 3, 4, 5], index => {
+  var parts = [0; 6]
+  parts[index] = 1
+  Vector.of_parts(parts)
+})
+
+// Returns the weights of a hash of a linear function's results.
+fn hash_weights(measure: fn(Vector) -> [Int; 6]) -> Low {
+  mixers = [40_503, 25_033, 52_919, 14_947, 33_161, 60_077]
+  arrays.map(unit_vectors, unit => {
+    var sum = 0
+    for i, part in measure(unit) { sum += part * mixers[i] }
+    i16.wrap(sum)
+  })
+}
+
+pub inline fn hash_of(low: Low, weights: Low) -> u16 {
+  var sum: i16 = 0
+  for i in 0..6 { sum = sum +% low[i] *% weights[i] }
+  u16.wrap(sum)
+}
+
+// A set of 16-bit hashes.
+pub type Hashes { words: [u64; 1024] = [0; 1024] }
+
+pub fn Hashes.new() -> Hashes { Hashes {} }
+
+pub inline fn Hashes.add(edit self, hash: u16) { @words[hash >> 6] |= u64(1) << (hash & 63) }
+
+pub inline fn Hashes.has(self, hash: u16) -> Bool { (@words[hash >> 6] >> (hash & 63)) & 1 == 1 }

@@ -1,0 +1,17 @@
+test "each pair of axes is in one family" {
+  expect families.size == 121
+  for first in 0..kit.axis_count {
+    for second in 0..first {
+      expect families.count(
+        family => has_axis(family.axes, first) and has_axis(family.axes, second)
+      ) == 1
+    }
+  }
+}
+
+test "a plane's sum has room for both parts of its dot product" {
+  for family in families {
+    ones = family.weights.sum(weight => ((weight + (1 << 27)).floor_mod(1 << 28) - (1 << 27)).abs())
+    expect ones * max_spread < 1 << 27
+  }
+}
