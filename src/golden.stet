@@ -60,12 +60,19 @@ pub fn Golden.rank(self) -> i128 {
 }
 
 // An approximation, for pictures and for showing distances.
-pub fn Golden.to_float(self) -> F64 {
-  if @ones.sign() * @phis.sign() >= 0 { return F64(@ones) + F64(@phis) * phi_as_float }
+pub inline fn Golden.to_float(self) -> F64 {
+  (ones, phis) = (F64(@ones), F64(@phis))
+  sum = ones + phis * phi_as_float
 
   // In a near miss, the two parts nearly cancel, and adding them would leave only rounding error.
   // The conjugate's parts have the same sign, so dividing the norm by it keeps every digit.
-  F64(@norm()) / (F64(@ones) - F64(@phis) / phi_as_float)
+  // Floats give the norm of small parts exactly, and much sooner.
+  is_small = (ones.abs() < 1e7) & (phis.abs() < 1e7)
+  norm = if is_small { ones * ones + ones * phis - phis * phis } else { F64(@norm()) }
+  quotient = norm / (ones - phis / phi_as_float)
+
+  // Either is as likely as the other, so this picks one without a branch.
+  [sum, quotient][Int(ones * phis < 0.0)]
 }
 
 // Writes the number as in 3, -phi or 1+2phi.

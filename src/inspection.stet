@@ -2,10 +2,12 @@
 import ./census
 import ./closure { Gap }
 import ./crossings { Findings }
+import ./crowding { Crowding }
 import ./near_misses
 import ./network { Joints }
 import ./report
 import ./sculpture { Sculpture }
+import ./spots { Spots }
 
 // How many findings of each kind a brief report shows. Tracing a gap's loop can visit the whole
 // sculpture, so even a full report traces only this many.
@@ -82,7 +84,15 @@ fn warnings_text(model: Sculpture, shown: Int) -> Text {
     "{report.strut_text(model, hit.strut)} runs through {model.label(hit.ball)}"
   })
 
-  near = warning("balls that nearly coincide", near_misses.find(model, shown), miss => {
+  balls = model.frame.sites
+  nearby = if shown == brief_count {
+    crowded = Crowding(balls)
+    Findings { count: crowded.count, examples: crowded.examples(balls, Spots(balls), shown) }
+  } else {
+    near_misses.find(balls, shown)
+  }
+
+  near = warning("balls that nearly coincide", nearby, miss => {
     offset = report.offset_text(model.point(miss.earlier).minus(model.point(miss.ball)))
     "ball {model.label(miss.ball)} misses ball {model.label(miss.earlier)} by {offset}"
   })

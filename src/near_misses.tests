@@ -1,7 +1,7 @@
 import random
 import ./golden { Golden }
 import ./helpers { point }
-import ./space { Vector }
+import ./sculpture { Sculpture }
 
 test "it finds the same balls as trying every pair" {
   center = point(each("0 0 0", "999999999990+999999999990phi -999999999990 -999999999990phi"))
@@ -12,11 +12,14 @@ test "it finds the same balls as trying every pair" {
   }
 
   balls = model.balls()
-  expected = balls.filter(ball => balls.any(other => other < ball and is_near(model, ball, other)))
-  found = find(model, 400)
+  expected = balls.filter(
+    ball => balls.any(other => other < ball and is_near(model.frame.sites, ball, other))
+  )
+  found = find(model.frame.sites, 400)
   expect expected.size > 3 and found.examples.map(miss => miss.ball) == expected
   expect found.examples.all(
-    miss => miss.earlier < miss.ball and is_near(model, miss.ball, miss.earlier)
+    miss => miss.earlier < miss.ball and is_near(model.frame.sites, miss.ball, miss.earlier)
   )
-  expect (find(model, 3).count, find(model, 3).examples.size) == (expected.size, 3)
+  expect (find(model.frame.sites, 3).count, find(model.frame.sites, 3).examples.size)
+    == (expected.size, 3)
 }
