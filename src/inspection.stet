@@ -4,7 +4,7 @@ import ./closure { Gap }
 import ./crossings { Findings }
 import ./crowding { Crowding }
 import ./near_misses
-import ./network { Joints }
+import ./network { Network }
 import ./report
 import ./sculpture { Sculpture }
 import ./spots { Spots }
@@ -23,30 +23,34 @@ pub fn inspect(model: Sculpture, is_full: Bool) -> Inspection {
 
   shown = if is_full { Int.max_value() } else { brief_count }
   gaps = closure.gaps(model)
-  parts = network.part_count(model).with_noun("part", "parts")
-  loops = network.loop_count(model).with_noun("independent loop", "independent loops")
+  var joints = Network(model.frame)
+  part_count = joints.part_count(model.misses)
+  parts = part_count.with_noun("part", "parts")
+
+  // Every other loop is a combination of these.
+  loop_count = model.strut_count() - model.ball_count() + part_count
+  loops = loop_count.with_noun("independent loop", "independent loops")
   var text = "{report.totals(model)} in {parts}, with {loops}.\n"
-  text.add(gaps_text(model, gaps, shown))
+  text.add(gaps_text(model, edit joints, gaps, shown))
   text.add(warnings_text(model, shown))
   Inspection { text, closes: gaps.is_empty() }
 }
 
-fn gaps_text(model: Sculpture, gaps: [Gap], shown: Int) -> Text {
+fn gaps_text(model: Sculpture, edit joints: Network, gaps: [Gap], shown: Int) -> Text {
   if gaps.is_empty() {
     return "CLOSED: every strut lands exactly, so every loop closes.\n"
   }
 
-  joints = Joints(model)
   var text = "OPEN: {gaps.size.with_noun("strut misses its ball", "struts miss their balls")}.\n"
   for index, gap in gaps[..min(shown, gaps.size)] {
     text.add("  {report.strut_text(model, gap.strut)} misses by {report.offset_text(gap.offset)}\n")
-    if index < brief_count { text.add("    {loop_text(model, joints, gap)}\n") }
+    if index < brief_count { text.add("    {loop_text(model, edit joints, gap)}\n") }
   }
 
   text + omitted_text(gaps.size, shown)
 }
 
-fn loop_text(model: Sculpture, joints: Joints, gap: Gap) -> Text {
+fn loop_text(model: Sculpture, edit joints: Network, gap: Gap) -> Text {
   route = joints.route(gap.strut.to, gap.strut.from) else return "no seated struts link those balls"
   labels = route.map(ball => model.label(ball))
   balls = if labels.size <= max_balls_shown {

@@ -19,6 +19,14 @@ pub inline fn Links.row(self, ball: Int) -> [u32] {
   @items[start..start + @counts[ball]]
 }
 
+// Reading a row takes two loads that each miss the cache, and these can begin them early.
+pub inline fn Links.prefetch_start(self, ball: Int) {
+  @starts.prefetch(ball)
+  @counts.prefetch(ball)
+}
+
+pub inline fn Links.prefetch_row(self, ball: Int) { @items.prefetch(@starts.get(ball) else return) }
+
 // Returns false if it's there already.
 pub fn Links.add(edit self, ball: Int, other: Int) -> ignorable Bool {
   @add_rows(ball + 1)
@@ -70,6 +78,41 @@ fn Links.close_holes(edit self) {
   }
 
   @items = items
+}
+
+// Returns these links and their reverses. Each has to lead to a higher ball that's below `end`.
+pub fn Links.both_ways(self, end: Size) -> Links {
+  var both = Links { size: 2 * @size }
+  spare = end / 64  // The next edits shouldn't have to move the lists.
+  (both.starts, both.counts) = (List.filled(end + spare, 0), List.filled(end + spare, 0))
+  both.items = List.filled(both.size + 8 * spare, 0)
+  both.items.truncate(both.size)
+  fill_both_ways(self, edit both.starts[..end], edit both.counts[..end], edit both.items)
+  both
+}
+
+fn fill_both_ways(one_way: Links, edit starts: [u32], edit counts: [u8], edit items: [u32]) {
+  // A ball's lower neighbors all come before it, so they've been counted by its turn.
+  var size: u32 = 0
+  for ball in 0..starts.size {
+    row = one_way.row(ball)
+    for other in row { counts[other] += 1 }
+    starts[ball] = size
+    size += u32(counts[ball]) + u32(row.size)
+    counts[ball] = 0
+  }
+
+  for ball in 0..starts.size {
+    row = one_way.row(ball)
+    start = Int(starts[ball]) + counts[ball]
+    for at, other in row {
+      items[start + at] = other
+      items[Int(starts[other]) + counts[other]] = u32(ball)
+      counts[other] += 1
+    }
+
+    counts[ball] += u8(row.size)
+  }
 }
 
 // Inserts copies of the `period` rows that begin at `first`. Each ball in those rows and in the
