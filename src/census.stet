@@ -30,6 +30,11 @@ pub fn Tally.add(edit self, other: Tally, times: Int = 1) {
   @pierced |= other.pierced
 }
 
+pub fn Tally.add_crossings(edit self, first: AxisIndex, second: AxisIndex, count: Int) {
+  @crossings += count
+  if count != 0 { @crossed_by[first] |= u32(1) << second }
+}
+
 pub fn Tally.add_piercings(edit self, axis: AxisIndex, count: Int) {
   @piercings += count
   if count != 0 { @pierced |= u32(1) << axis }
@@ -67,7 +72,7 @@ fn sum(parts: [Tally]) -> Tally {
 }
 
 fn count_far(frame: Frame) -> Tally {
-  by_axis = crossings.struts_by_axis(frame, u32.max_value())
+  by_axis = crossings.struts_by_axis(frame, planes.all_axes)
   var tally = count_pairs(frame, by_axis, crossings.axis_pairs(by_axis))
   for axis, count in parallel.map(
     by_axis,
@@ -90,11 +95,9 @@ fn count_pairs(
   pairs: [(AxisIndex, AxisIndex)],
 ) -> Tally {
   sum(parallel.map(pairs, ((first, second)) => {
-    var tally = Tally {
-      crossings: crossings.cross_axes(frame, by_axis[first], by_axis[second], 0).count,
-    }
-
-    tally.crossed_by[first] = if tally.crossings > 0 { u32(1) << second } else { 0 }
+    var tally = Tally {}
+    count = crossings.cross_axes(frame, by_axis[first], by_axis[second], 0).count
+    tally.add_crossings(first, second, count)
     tally
   }))
 }

@@ -31,7 +31,7 @@ data Plane { rows: List<Link> = [], columns: List<Link> = [] }
 
 // Returns the pairs of struts that meet at a point which isn't an end of either.
 pub fn crossings(frame: Frame, max_examples: Int) -> Findings<Crossing> {
-  by_axis = struts_by_axis(frame, u32.max_value())
+  by_axis = struts_by_axis(frame, planes.all_axes)
   found = parallel.map(axis_pairs(by_axis), ((first, second)) => {
     cross_axes(frame, by_axis[first], by_axis[second], max_examples)
   })
@@ -42,7 +42,7 @@ pub fn crossings(frame: Frame, max_examples: Int) -> Findings<Crossing> {
 // Returns each ball that's inside a strut. Where two struts overlap, one has the other's end inside
 // it.
 pub fn piercings(frame: Frame, max_examples: Int) -> Findings<Piercing> {
-  by_axis = struts_by_axis(frame, u32.max_value())
+  by_axis = struts_by_axis(frame, planes.all_axes)
   merged(
     parallel.map(by_axis, links => pierce_along_axis(frame, links, max_examples)),
     max_examples,
@@ -267,7 +267,7 @@ pub fn first_crossings(frame: Frame, tally: Tally, max_examples: Int) -> List<Cr
       by_axis = struts_by_axis(frame, (u32(1) << first) | (u32(1) << second))
     }
 
-    if index == 1 { by_axis = struts_by_axis(frame, u32.max_value()) }
+    if index == 1 { by_axis = struts_by_axis(frame, planes.all_axes) }
     found = cross_axes(frame, by_axis[first], by_axis[second], wanted - examples.size, false)
     examples.extend(found.examples)
   }

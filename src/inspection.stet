@@ -1,83 +1,79 @@
 // The report that `check` prints.
-import ./census
 import ./closure { Gap }
 import ./crossings { Findings }
-import ./crowding { Crowding }
 import ./near_misses
-import ./network { Network }
 import ./report
-import ./sculpture { Sculpture }
-import ./spots { Spots }
+import ./sculpture { Ball, Sculpture }
+import ./survey { Survey }
 
 // How many findings of each kind a brief report shows. Tracing a gap's loop can visit the whole
 // sculpture, so even a full report traces only this many.
-const brief_count = 5
+const brief_count = survey.example_count
 
 // A longer loop is shown by its ends.
 const max_balls_shown = 12
 
 pub data Inspection { text: Text, closes: Bool }
 
-pub fn inspect(model: Sculpture, is_full: Bool) -> Inspection {
+// The survey has to be up to date.
+pub fn inspect(model: Sculpture, edit found: Survey, is_full: Bool) -> Inspection {
   claim result.closes == closure.gaps(model).is_empty()
 
   shown = if is_full { Int.max_value() } else { brief_count }
   gaps = closure.gaps(model)
-  var joints = Network(model.frame)
-  part_count = joints.part_count(model.misses)
+  part_count = found.part_count(model.misses)
   parts = part_count.with_noun("part", "parts")
 
   // Every other loop is a combination of these.
   loop_count = model.strut_count() - model.ball_count() + part_count
   loops = loop_count.with_noun("independent loop", "independent loops")
   var text = "{report.totals(model)} in {parts}, with {loops}.\n"
-  text.add(gaps_text(model, edit joints, gaps, shown))
-  text.add(warnings_text(model, shown))
+  text.add(gaps_text(model, edit found, gaps, shown))
+  text.add(warnings_text(model, found, is_full))
   Inspection { text, closes: gaps.is_empty() }
 }
 
-fn gaps_text(model: Sculpture, edit joints: Network, gaps: [Gap], shown: Int) -> Text {
+fn gaps_text(model: Sculpture, edit found: Survey, gaps: [Gap], shown: Int) -> Text {
   if gaps.is_empty() {
     return "CLOSED: every strut lands exactly, so every loop closes.\n"
   }
 
+  routes = found.routes_around(gaps.first_items(brief_count).map(gap => gap.strut))
   var text = "OPEN: {gaps.size.with_noun("strut misses its ball", "struts miss their balls")}.\n"
   for index, gap in gaps[..min(shown, gaps.size)] {
     text.add("  {report.strut_text(model, gap.strut)} misses by {report.offset_text(gap.offset)}\n")
-    if index < brief_count { text.add("    {loop_text(model, edit joints, gap)}\n") }
+    if index < brief_count { text.add("    {loop_text(model, routes[index])}\n") }
   }
 
   text + omitted_text(gaps.size, shown)
 }
 
-fn loop_text(model: Sculpture, edit joints: Network, gap: Gap) -> Text {
-  route = joints.route(gap.strut.to, gap.strut.from) else return "no seated struts link those balls"
-  labels = route.map(ball => model.label(ball))
-  balls = if labels.size <= max_balls_shown {
-    labels.join(" ")
+fn loop_text(model: Sculpture, linked: List<Ball>?) -> Text {
+  route = linked else return "no seated struts link those balls"
+  balls = if route.size <= max_balls_shown {
+    labels(model, route)
   } else {
     half = max_balls_shown / 2
-    "{labels.first_items(half).join(" ")} ... {labels.last_items(half).join(" ")}"
+    "{labels(model, route.first_items(half))} ... {labels(model, route.last_items(half))}"
   }
 
   "in the loop of {route.size} struts through {balls}"
 }
 
-fn warnings_text(model: Sculpture, shown: Int) -> Text {
-  (crossing, piercing) = if shown == brief_count {
-    tally = census.count(model.frame)
+fn labels(model: Sculpture, balls: [Ball]) -> Text {
+  balls.map(ball => model.label(ball)).join(" ")
+}
+
+fn warnings_text(model: Sculpture, found: Survey, is_full: Bool) -> Text {
+  (crossing, piercing, nearby) = if is_full {
+    all = Int.max_value()
     (
-      Findings {
-        count: tally.crossings,
-        examples: crossings.first_crossings(model.frame, tally, shown),
-      },
-      Findings {
-        count: tally.piercings,
-        examples: crossings.first_piercings(model.frame, tally, shown),
-      },
+      crossings.crossings(model.frame, all),
+      crossings.piercings(model.frame, all),
+      near_misses.find(model.frame.sites, all),
     )
   } else {
-    (crossings.crossings(model.frame, shown), crossings.piercings(model.frame, shown))
+    (found.crossings(), found.piercings(), found.near_misses(model.frame))
   }
 
   crossed = warning("struts that cross", crossing, pair => {
@@ -87,14 +83,6 @@ fn warnings_text(model: Sculpture, shown: Int) -> Text {
   pierced = warning("struts that run through a ball", piercing, hit => {
     "{report.strut_text(model, hit.strut)} runs through {model.label(hit.ball)}"
   })
-
-  balls = model.frame.sites
-  nearby = if shown == brief_count {
-    crowded = Crowding(balls)
-    Findings { count: crowded.count, examples: crowded.examples(balls, Spots(balls), shown) }
-  } else {
-    near_misses.find(balls, shown)
-  }
 
   near = warning("balls that nearly coincide", nearby, miss => {
     offset = report.offset_text(model.point(miss.earlier).minus(model.point(miss.ball)))

@@ -8,6 +8,8 @@ import ./space { Vector }
 // A set of axes, with a bit for each.
 pub type Axes = u32
 
+pub const all_axes: Axes = (1 << kit.axis_count) - 1
+
 // All the planes that face one way, and have two or more of the kit's axes in them.
 pub data Family {
   axes: Axes,
@@ -41,6 +43,29 @@ pub const families_by_axis: List<List<Int>> = List.filled_by(kit.axis_count, axi
 // Points on different lines seldom get the same.
 pub const line_hashes: List<Low> =
   kit.axes.map(axis => { hash_weights(point => point.cross(axis.unit).parts()) })
+
+// The weights of a hash for each axis, side by side.
+pub type Sieve = [[i16; 32]; 6]
+
+pub const line_sieve: Sieve = sieve_of(line_hashes)
+
+// Each axis has a sieve of the planes that it shares with the others, and of its own lines.
+pub const plane_sieves: List<Sieve> = List.filled_by(kit.axis_count, own => {
+  sieve_of(List.filled_by(kit.axis_count, other => {
+    if other == own { return line_hashes[own] }
+    normal = kit.axes[own].unit.cross(kit.axes[other].unit)
+    hash_weights(point => [point.dot(normal).ones, point.dot(normal).phis, 0, 0, 0, 0])
+  }))
+})
+
+fn sieve_of(hashes: [Low]) -> Sieve {
+  var sieve = [[i16(0); 32]; 6]
+  for axis, weights in hashes {
+    for i in 0..6 { sieve[i][axis] = weights[i] }
+  }
+
+  sieve
+}
 
 pub inline fn Family.plane_of(self, point: [Part; 6]) -> Int {
   var sum = 0

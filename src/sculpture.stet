@@ -3,6 +3,7 @@ import ./frame { Frame }
 import ./golden { Golden }
 import ./kit { Piece, PieceIndex }
 import ./links { Links }
+import ./news { News }
 import ./space { Point, Vector }
 
 // Balls are numbered in the order they were placed. A removed ball's number isn't used again.
@@ -33,6 +34,7 @@ pub type Sculpture {
   pub readonly misses: Set<Strut> = Set(),  // The struts that aren't in the frame.
   names: Map<Ball, Name> = Map(),
   ball_by_name: Map<Text, Ball> = Map(),
+  news: News = News(:unknown),
   journal: List<Change> = [],
   rare_changes: List<RareChange> = [],  // One for each `rare` in the journal.
 }
@@ -128,7 +130,11 @@ pub fn Sculpture.is_seated(self, strut: Strut) -> Bool { @tip(strut) == @point(s
 pub fn Sculpture.place_ball(edit self, point: Point) -> Ball {
   next = @frame.sites.end()
   ball = @frame.sites.place(point)
-  if ball == next { @journal.push(:used_number) }
+  if ball == next {
+    @journal.push(:used_number)
+    @note_ball(ball, true)
+  }
+
   ball
 }
 
@@ -151,6 +157,7 @@ pub fn Sculpture.remove_ball(edit self, ball: Ball) {
 
   @record(:renamed(ball, @swap_name(ball, none)))
   @frame.sites.remove(ball)
+  @note_ball(ball, false)
   @journal.push(:removed_ball(u32(ball)))
 }
 
@@ -178,9 +185,10 @@ pub fn Sculpture.add_strut(edit self, strut: Strut) -> ignorable Bool {
 
   // A seated strut is the same from either end, so it's always stored from the lower number.
   (low, high) = (min(strut.from, strut.to), max(strut.from, strut.to))
-  is_new = @frame.links.add(low, high)
-  if is_new { @journal.push(:linked(u32(low), u32(high))) }
-  is_new
+  if not @frame.links.add(low, high) { return false }
+  @journal.push(:linked(u32(low), u32(high)))
+  @note_link(low, high, true)
+  true
 }
 
 // Adds copies in a row, each one step on from the last. They all have to be within the limit.
@@ -193,6 +201,7 @@ pub fn Sculpture.repeat_along(edit self, step: Vector, copies: Size) {
   })))
 
   @frame.repeat_along(step, copies)
+  @news = News(:unknown)
   for miss in misses {
     for count in 1..=copies {
       shift = step.scaled(Golden(count, 0))
@@ -219,16 +228,32 @@ pub fn Sculpture.remove_struts(edit self, first: Ball, second: Ball) -> Int {
   before - @strut_count()
 }
 
+// Returns what has changed in the frame since this was last called.
+pub fn Sculpture.take_news(edit self) -> News { replace(edit @news, News(:checked)) }
+
 // A moment that `rewind` can go back to.
 pub fn Sculpture.mark(self) -> Size { @journal.size }
 
 pub fn Sculpture.rewind(edit self, mark: Size) {
   while @journal.size > mark and @journal.pop() is some(change) {
     match change {
-      :used_number => @frame.sites.truncate(@frame.sites.end() - 1)
-      :removed_ball(ball) => @frame.sites.restore(Int(ball))
-      :linked(low, high) => @frame.links.remove(low, high)
-      :unlinked(low, high) => @frame.links.add(low, high)
+      :used_number => {
+        ball = @frame.sites.end() - 1
+        if @has_ball(ball) { @note_ball(ball, false) }
+        @frame.sites.truncate(ball)
+      }
+      :removed_ball(ball) => {
+        @frame.sites.restore(Int(ball))
+        @note_ball(Int(ball), true)
+      }
+      :linked(low, high) => {
+        @frame.links.remove(low, high)
+        @note_link(Int(low), Int(high), false)
+      }
+      :unlinked(low, high) => {
+        @frame.links.add(low, high)
+        @note_link(Int(low), Int(high), true)
+      }
       :rare => @reverse(@rare_changes.pop() else panic("it was recorded"))
     }
   }
@@ -243,6 +268,7 @@ fn Sculpture.reverse(edit self, take change: RareChange) {
       @frame.sites.truncate(earlier.end)
       @frame.links = earlier.links
       @misses = earlier.misses
+      @news = News(:unknown)
     }
   }
 }
@@ -254,7 +280,18 @@ fn Sculpture.record(edit self, take change: RareChange) {
 
 fn Sculpture.unlink(edit self, first: Ball, second: Ball) {
   (low, high) = (min(first, second), max(first, second))
-  if @frame.links.remove(low, high) { @journal.push(:unlinked(u32(low), u32(high))) }
+  if not @frame.links.remove(low, high) { return }
+  @journal.push(:unlinked(u32(low), u32(high)))
+  @note_link(low, high, false)
+}
+
+inline fn Sculpture.note_ball(edit self, ball: Ball, is_added: Bool) {
+  if @news.is_wanted() { @news.note(:ball(ball, @frame.sites.point(ball)), is_added) }
+}
+
+inline fn Sculpture.note_link(edit self, low: Ball, high: Ball, is_added: Bool) {
+  if not @news.is_wanted() { return }
+  @news.note(:strut(@frame.strut(low, high), @frame.sites.point(low)), is_added)
 }
 
 fn Sculpture.remove_miss(edit self, strut: Strut) {

@@ -13,6 +13,7 @@ import ./sculpture { Ball, Name, NameTaken, Sculpture, Strut }
 import ./sketch { Screen }
 import ./space { Overflow, Point }
 import ./storage
+import ./survey { Survey }
 import ./symmetry { Group, OffLattice }
 
 // How to take back one command.
@@ -22,6 +23,7 @@ pub type Session {
   pub readonly model: Sculpture = Sculpture.new(),
   pub readonly has_quit: Bool = false,
   pub readonly is_last_check_open: Bool = false,
+  last_survey: Survey? = none,  // Of this sculpture, at its last check.
   history: List<Undo> = [],
   replaced: List<Sculpture> = [],  // One for each `restore` in the history.
 }
@@ -68,7 +70,9 @@ fn Session.perform(edit self, order: Command, edit out: Buffer, screen: fn() -> 
     })
     :undo => @undo()
     :check(is_full) => {
-      findings = inspection.inspect(@model, is_full)
+      var found = survey.refreshed(@last_survey.take(), edit @model)
+      findings = inspection.inspect(@model, edit found, is_full)
+      @last_survey = found
       @is_last_check_open = not findings.closes
       findings.text
     }
@@ -113,6 +117,7 @@ fn Session.change<T: Owned, E>(edit self, make: fn(edit Sculpture) -> T fails E)
 }
 
 fn Session.start_over(edit self, take model: Sculpture) -> Text {
+  @last_survey = none
   @history.push(:restore)
   @replaced.push(replace(edit @model, model))
   "Starting from {report.totals(@model)}.\n"
@@ -121,7 +126,10 @@ fn Session.start_over(edit self, take model: Sculpture) -> Text {
 fn Session.undo(edit self) -> Text {
   match @history.pop() else fail Refusal("there's nothing to undo") {
     :rewind(mark) => @model.rewind(mark)
-    :restore => @model = @replaced.pop() else panic("it was kept")
+    :restore => {
+      @last_survey = none
+      @model = @replaced.pop() else panic("it was kept")
+    }
   }
 
   "Undone, leaving {report.totals(@model)}.\n"

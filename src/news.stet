@@ -1,0 +1,38 @@
+// What has changed in a frame since it was last checked.
+import ./sculpture { Ball, Strut }
+import ./space { Vector }
+
+// Past this many changes, it's about as quick to check everything again.
+const max_changes = 200
+
+// Each has its own position, since an undone ball's number may be used again somewhere else.
+pub type Item = ball(Ball, point: Vector) | strut(Strut, start: Vector)
+
+// What the changes were made to.
+pub type Origin = unknown | checked
+
+// Something that was added and then removed, or the reverse, is in neither list.
+pub type News {
+  pub readonly origin: Origin = :unknown,
+  pub readonly added: List<Item> = [],
+  pub readonly removed: List<Item> = [],
+}
+
+pub fn News.new(take origin: Origin) -> News { News { origin } }
+
+// If it's false, there's no need to note anything.
+pub inline fn News.is_wanted(self) -> Bool { @origin is not :unknown }
+
+pub fn News.note(edit self, item: Item, is_added: Bool) {
+  if is_added {
+    move(item, edit @removed, edit @added)
+  } else {
+    move(item, edit @added, edit @removed)
+  }
+
+  if @added.size + @removed.size > max_changes { self = News(:unknown) }
+}
+
+fn move(item: Item, edit opposite: List<Item>, edit same: List<Item>) {
+  if opposite.find(item) is some(index) { opposite.swap_remove(index) } else { same.push(item) }
+}

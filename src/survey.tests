@@ -1,0 +1,64 @@
+import random
+import ./helpers { add_seated, point, thicket }
+import ./kit { Piece }
+
+// Compares a survey with the full listings, and with a network that's built afresh.
+fn Survey.expect_true_of(edit self, model: Sculpture) {
+  expect @crossings() == crossings.crossings(model.frame, example_count)
+  expect @piercings() == crossings.piercings(model.frame, example_count)
+  expect @near_misses(model.frame) == near_misses.find(model.frame.sites, example_count)
+
+  var joints = Network(model.frame)
+  misses = model.sorted_misses()
+  expect @part_count(model.misses) == joints.part_count(model.misses)
+  expect @routes_around(misses) == misses.map(strut => joints.route(strut.to, strut.from))
+}
+
+// Its struts are along few axes, so that they often cross and close loops.
+fn edit_at_random(edit model: Sculpture, edit rng: random.Rng, axis_count: Int) {
+  balls = model.balls()
+  (ball, other) = (balls[rng.below(balls.size)], balls[rng.below(balls.size)])
+  piece = Piece {
+    size: 1 + rng.below(4),
+    axis: rng.below(axis_count),
+    is_backward: rng.below(2) == 0,
+  }
+
+  match rng.below(12) {
+    0 if balls.size > 2 => model.remove_ball(ball)
+    1 if rng.choice(model.struts()) is some(strut) => _ = model.remove_struts(strut.from, strut.to)
+    2 if ball != other => model.add_strut(Strut { from: ball, to: other, piece })
+    3 => _ = model.place_ball(model.point(ball).plus(point("2-phi 0 0")).to_point())
+    else => _ = add_seated(edit model, model.point(ball), piece)
+  }
+}
+
+test "a survey that's kept up to date stays true, through edits and undos" {
+  set_time_limit(120s)
+  var rng = random.new(each(0..4)), model = Sculpture.new(), marks = List<Size>()
+  _ = model.place_ball(point(each("0 0 0", "999999990000 32760 -999999990000phi")))
+  axis_count = each(2, 5)
+  var found = refreshed(none, edit model)
+  for _ in 0..60 {
+    for _ in 0..rng.below(9) {
+      if rng.below(5) == 0 and marks.pop() is some(mark) {
+        model.rewind(mark)
+      } else {
+        marks.push(model.mark())
+        edit_at_random(edit model, edit rng, axis_count)
+      }
+    }
+
+    found = refreshed(found, edit model)
+    found.expect_true_of(model)
+  }
+}
+
+test "after many changes, it starts again" {
+  var model = thicket(1, false), found = refreshed(none, edit model)
+  model.rewind(9)
+  found = refreshed(found, edit model)
+  found.expect_true_of(model)
+}
+
+expect kit.pieces.all(piece => piece.vector().to_floats().length() < contacts.max_length)
