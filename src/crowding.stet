@@ -35,6 +35,14 @@ pub fn Crowding.new(balls: Sites) -> Crowding {
   Crowding { is_crowded, count: found.sum(batch => batch.size) }
 }
 
+// Adds copies of the last `period` balls' findings.
+pub fn Crowding.continue_row(edit self, period: Size, copies: Size) {
+  block = copy @is_crowded.last_items(period)
+  @is_crowded.reserve((copies + 1) * period)
+  for _ in 0..copies { @is_crowded.extend(block) }
+  @count += copies * block.count(is_crowded => is_crowded)
+}
+
 inline fn bucket_of(x: Int, y: Int, z: Int, size: Int) -> Int {
   mixed = u64.wrap(y) *% 0x9e37_79b9_7f4a_7c15 +% u64.wrap(z) *% 0xc2b2_ae3d_27d4_eb4f
   (Int(mixed >> 32) + x) & (size - 1)

@@ -1,6 +1,7 @@
 // What has changed in a frame since it was last checked.
 import ./sculpture { Ball, Strut }
 import ./space { Vector }
+import ./tiling { Tiling }
 
 // Past this many changes, it's about as quick to check everything again.
 const max_changes = 200
@@ -9,7 +10,7 @@ const max_changes = 200
 pub type Item = ball(Ball, point: Vector) | strut(Strut, start: Vector)
 
 // What the changes were made to.
-pub type Origin = unknown | checked
+pub type Origin = unknown | checked | tiled(Tiling)
 
 // Something that was added and then removed, or the reverse, is in neither list.
 pub type News {
@@ -22,6 +23,15 @@ pub fn News.new(take origin: Origin) -> News { News { origin } }
 
 // If it's false, there's no need to note anything.
 pub inline fn News.is_wanted(self) -> Bool { @origin is not :unknown }
+
+// Returns the tiling that made the frame, if nothing has happened to it since.
+pub fn News.into_tiling(take self) -> Tiling? {
+  if not @added.is_empty() or not @removed.is_empty() { return none }
+  match take @origin {
+    :tiled(tiled) => tiled
+    :unknown | :checked => none
+  }
+}
 
 pub fn News.note(edit self, item: Item, is_added: Bool) {
   if is_added {

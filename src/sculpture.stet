@@ -5,6 +5,7 @@ import ./kit { Piece, PieceIndex }
 import ./links { Links }
 import ./news { News }
 import ./space { Point, Vector }
+import ./tiling { Tiling }
 
 // Balls are numbered in the order they were placed. A removed ball's number isn't used again.
 pub type Ball = Int where it >= 1
@@ -200,8 +201,10 @@ pub fn Sculpture.repeat_along(edit self, step: Vector, copies: Size) {
     misses: @misses,
   })))
 
+  var tiled = @take_news().into_tiling() else Tiling(@frame)
   @frame.repeat_along(step, copies)
-  @news = News(:unknown)
+  tiled.add_row(step, copies, @frame.sites.end())
+  @news = News(:tiled(tiled))
   for miss in misses {
     for count in 1..=copies {
       shift = step.scaled(Golden(count, 0))

@@ -11,6 +11,7 @@ import ./network { Network }
 import ./news { Item, News }
 import ./sculpture { Ball, Sculpture, Strut }
 import ./spots { Spots }
+import ./tiling { Tiling }
 
 // How many findings of each kind it keeps.
 pub const example_count = 5
@@ -27,7 +28,7 @@ pub type Survey {
 }
 
 // The struts that cross, and those that run through a ball.
-type Clashes { tally: Tally, crossings: List<Crossing>, piercings: List<Piercing> }
+type Clashes { tally: Tally, crossings: List<Crossing> = [], piercings: List<Piercing> = [] }
 
 // Runs two jobs on a frame, at the same time if it's large.
 inline fn both<A: Owned, B: Owned>(
@@ -43,35 +44,64 @@ inline fn both<A: Owned, B: Owned>(
 pub fn refreshed(take earlier: Survey?, edit model: Sculpture) -> Survey {
   changes = model.take_news()
   if changes.origin is not :checked { earlier = none }  // Its memory is freed before more is taken.
-  var survey = take earlier else return Survey(model.frame)
+  var survey = take earlier else return Survey(model.frame, changes)
   survey.update(model.frame, changes)
   survey
 }
 
-pub fn Survey.new(frame: Frame) -> Survey {
-  (network, (clashes, (crowding, places))) = both(
+pub fn Survey.new(frame: Frame, changes: News = News(:unknown)) -> Survey {
+  (network, (clashes, crowding, places)) = both(
     frame,
     () => Network(frame),
     () => {
-      both(
-        frame,
-        () => Clashes(frame, census.count(frame)),
-        () => (Crowding(frame.sites), Spots(frame.sites)),
-      )
+      if changes.origin is :tiled(tiled) {
+        from_tiling(frame, tiled, changes)
+      } else {
+        from_scratch(frame)
+      }
     },
   )
 
   Survey { clashes, crowding, places, network }
 }
 
-fn Clashes.new(frame: Frame, tally: Tally) -> Clashes {
-  (crossed, pierced) = both(
+fn from_scratch(frame: Frame) -> (Clashes, Crowding, Spots) {
+  (clashes, (crowding, places)) = both(
     frame,
-    () => crossings.first_crossings(frame, tally, example_count),
-    () => crossings.first_piercings(frame, tally, example_count),
+    () => Clashes { tally: census.count(frame) }.with_examples(frame),
+    () => (Crowding(frame.sites), Spots(frame.sites)),
   )
 
-  Clashes { tally, crossings: crossed, piercings: pierced }
+  (clashes, crowding, places)
+}
+
+fn from_tiling(frame: Frame, tiled: Tiling, changes: News) -> (Clashes, Crowding, Spots) {
+  places = Spots(frame.sites)
+  (clashes, crowding) = both(
+    frame,
+    () => {
+      var found = Clashes { tally: tiled.tally() }
+      _ = found.count_changes(frame, places, changes)
+      found.with_examples(frame)
+    },
+    () => {
+      var found = tiled.crowding()
+      update_crowding(edit found, frame, places, changes)
+      found
+    },
+  )
+
+  (clashes, crowding, places)
+}
+
+fn Clashes.with_examples(take self, frame: Frame) -> Clashes {
+  (crossed, pierced) = both(
+    frame,
+    () => crossings.first_crossings(frame, @tally, example_count),
+    () => crossings.first_piercings(frame, @tally, example_count),
+  )
+
+  Clashes { tally: @tally, crossings: crossed, piercings: pierced }
 }
 
 pub fn Survey.crossings(self) -> Findings<Crossing> {
@@ -112,11 +142,15 @@ fn Survey.update(edit self, frame: Frame, changes: News) {
     () => @clashes.update(frame, @places, changes),
     () => {
       update_network(edit @network, edit @routes, frame, changes)
-      for item in changes.removed + changes.added {
-        if item is :ball(ball, point) { @crowding.update(frame.sites, @places, ball, point) }
-      }
+      update_crowding(edit @crowding, frame, @places, changes)
     },
   )
+}
+
+fn update_crowding(edit crowding: Crowding, frame: Frame, places: Spots, changes: News) {
+  for item in changes.removed + changes.added {
+    if item is :ball(ball, point) { crowding.update(frame.sites, places, ball, point) }
+  }
 }
 
 fn update_network(
@@ -166,6 +200,18 @@ fn fewest_struts(frame: Frame, from: Ball, to: Ball) -> F64 {
 }
 
 fn Clashes.update(edit self, frame: Frame, places: Spots, changes: News) {
+  (are_crossings_stale, are_piercings_stale) = @count_changes(frame, places, changes)
+  if are_crossings_stale {
+    @crossings = crossings.first_crossings(frame, @tally, example_count)
+  }
+
+  if are_piercings_stale {
+    @piercings = crossings.first_piercings(frame, @tally, example_count)
+  }
+}
+
+// Brings the tally up to date, and returns whether each list of examples may no longer be right.
+fn Clashes.count_changes(edit self, frame: Frame, places: Spots, changes: News) -> (Bool, Bool) {
   items = changes.added + changes.removed
   found = parallel.filled_by(items.size, index => {
     // Two items that were both added, or both removed, count only for the later one.
@@ -200,13 +246,7 @@ fn Clashes.update(edit self, frame: Frame, places: Spots, changes: News) {
     }
   }
 
-  if are_crossings_stale {
-    @crossings = crossings.first_crossings(frame, @tally, example_count)
-  }
-
-  if are_piercings_stale {
-    @piercings = crossings.first_piercings(frame, @tally, example_count)
-  }
+  (are_crossings_stale, are_piercings_stale)
 }
 
 // Planes are listed in order of their first rows, so a row can reorder them without crossing

@@ -1,6 +1,7 @@
 import random
-import ./helpers { add_seated, point, thicket }
+import ./helpers { add_seated, piece, point, thicket }
 import ./kit { Piece }
+import ./space
 
 // Compares a survey with the full listings, and with a network that's built afresh.
 fn Survey.expect_true_of(edit self, model: Sculpture) {
@@ -18,7 +19,7 @@ fn Survey.expect_true_of(edit self, model: Sculpture) {
 fn edit_at_random(edit model: Sculpture, edit rng: random.Rng, axis_count: Int) {
   balls = model.balls()
   (ball, other) = (balls[rng.below(balls.size)], balls[rng.below(balls.size)])
-  piece = Piece {
+  strut = Piece {
     size: 1 + rng.below(4),
     axis: rng.below(axis_count),
     is_backward: rng.below(2) == 0,
@@ -26,10 +27,10 @@ fn edit_at_random(edit model: Sculpture, edit rng: random.Rng, axis_count: Int) 
 
   match rng.below(12) {
     0 if balls.size > 2 => model.remove_ball(ball)
-    1 if rng.choice(model.struts()) is some(strut) => _ = model.remove_struts(strut.from, strut.to)
-    2 if ball != other => model.add_strut(Strut { from: ball, to: other, piece })
+    1 if rng.choice(model.struts()) is some(one) => _ = model.remove_struts(one.from, one.to)
+    2 if ball != other => model.add_strut(Strut { from: ball, to: other, piece: strut })
     3 => _ = model.place_ball(model.point(ball).plus(point("2-phi 0 0")).to_point())
-    else => _ = add_seated(edit model, model.point(ball), piece)
+    else => _ = add_seated(edit model, model.point(ball), strut)
   }
 }
 
@@ -62,3 +63,21 @@ test "after many changes, it starts again" {
 }
 
 expect kit.pieces.all(piece => piece.vector().to_floats().length() < contacts.max_length)
+
+test "a survey of rows of copies allows for the edits before, between and after them" {
+  set_time_limit(120s)
+  var rng = random.new(each(0..6)), model = Sculpture.new()
+  _ = model.place_ball(space.origin)
+  for _ in 0..12 { edit_at_random(edit model, edit rng, 5) }
+  model.repeat_along(piece("b4+1").vector(), 8)
+  if each(false, true) { edit_at_random(edit model, edit rng, 5) }
+  mark = model.mark()
+  model.repeat_along(piece("b4+2").vector(), 7)
+  for _ in 0..8 { edit_at_random(edit model, edit rng, 5) }
+  var found = refreshed(none, edit model)
+  found.expect_true_of(model)
+
+  model.rewind(mark)
+  found = refreshed(found, edit model)
+  found.expect_true_of(model)
+}

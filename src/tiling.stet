@@ -1,0 +1,122 @@
+// A frame that was made by repeating a smaller one in rows.
+//
+// A copy can touch only the few before it. Past those, each adds just as many crossings as the last
+// did, so the counts for a long row follow from those for two short ones.
+import parallel
+import vectors { Vec3 }
+import ./census { Tally }
+import ./crowding { Crowding }
+import ./frame { Frame }
+import ./near_misses
+import ./space { Vector }
+
+// This allows for rounding, which is at most a thousandth.
+const slack = 0.01
+
+data Row { step: Vector, copies: Size }
+
+pub type Tiling {
+  tile: Frame,
+  rows: List<Row> = [],  // Each repeats all that the ones before it made.
+  end: Size = 0,         // The number after the last ball's.
+}
+
+pub fn Tiling.new(frame: Frame) -> Tiling {
+  Tiling { tile: Frame { sites: frame.sites.without_index(), links: frame.links } }
+}
+
+pub fn Tiling.add_row(edit self, step: Vector, copies: Size, end: Size) {
+  @rows.push(Row { step, copies })
+  @end = end
+}
+
+// Builds it with other numbers of copies.
+fn Tiling.build(self, counts: [Size]) -> Frame {
+  var built = copy @tile
+  for index, row in @rows { built.repeat_along(row.step, counts[index]) }
+  built.sites.drop_index()
+  built
+}
+
+// Returns the most steps along a row that can separate two copies within `margin` of each other,
+// or 1 if that's more. It's no more than the row's length.
+fn Tiling.range_of(self, index: Int, margin: F64) -> Size {
+  steps = @rows.map(row => row.step.to_floats())
+
+  // Seen from a direction at right angles to the other rows, they add nothing to a copy's width.
+  var basis = List<Vec3<F64>>()
+  for other, step in steps {
+    rest = without(basis, step)
+    if other != index and rest.length() > slack { basis.push(rest / rest.length()) }
+  }
+
+  var range = @rows[index].copies
+  for direction in [steps[index], without(basis, steps[index])] {
+    if direction.length() < slack { continue }
+    unit = direction / direction.length()
+    var width = @tile_width(unit) + margin + slack
+    for other, row in @rows {
+      if other != index { width += F64(row.copies) * steps[other].dot(unit).abs() }
+    }
+
+    range = (width / steps[index].dot(unit)).to_int_clamped(1, range)
+  }
+
+  range
+}
+
+// Takes away a vector's parts along some unit vectors, which are at right angles.
+fn without(basis: [Vec3<F64>], vector: Vec3<F64>) -> Vec3<F64> {
+  var rest = copy vector
+  for unit in basis { rest = rest - unit * rest.dot(unit) }
+  rest
+}
+
+fn Tiling.tile_width(self, unit: Vec3<F64>) -> F64 {
+  var low = F64.infinity(), high = -F64.infinity()
+  @tile.sites.each(ball => {
+    along = @tile.sites.point(ball).to_floats().dot(unit)
+    (low, high) = (min(low, along), max(high, along))
+  })
+
+  high - low
+}
+
+pub fn Tiling.tally(self) -> Tally {
+  // Each is a number of copies for each row, and how many times that frame's tally counts.
+  var terms: List<(List<Size>, Int)> = [([], 1)]
+  for index, row in @rows {
+    range = @range_of(index, 0.0)
+    choices: List<(Size, Int)> = if 2 * range < row.copies {
+      [(range, row.copies - range + 1), (range - 1, range - row.copies)]
+    } else {
+      [(row.copies, 1)]
+    }
+
+    terms = terms.flat_map(((counts, times)) => {
+      choices.map(((count, factor)) => (counts + [count], times * factor))
+    })
+  }
+
+  var total = Tally {}
+  for index, part in parallel.map(terms, ((counts, _)) => census.count(@build(counts))) {
+    total.add(part, terms[index].1)
+  }
+
+  total
+}
+
+// Which ball is the earlier depends on the order of the rows, so only the last is cut short.
+pub fn Tiling.crowding(self) -> Crowding {
+  last = @rows.size - 1
+  var counts = @rows.map(row => row.copies)
+  counts[last] = @range_of(last, near_misses.near_distance)
+  balls = @build(counts).sites
+  var found = Crowding(balls)
+  copies_left = @rows[last].copies - counts[last]
+  if copies_left > 0 {
+    found.continue_row((@end - balls.end()) / copies_left, copies_left)
+  }
+
+  found
+}
