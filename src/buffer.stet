@@ -12,6 +12,8 @@ pub type Buffer { bytes: List<u8> = [], pub readonly size: Size = 0 }
 // Up to 7 bytes, with their count in the top one.
 type Word = u64
 
+pub const max_int_size = 20
+
 const small_limit = 1000
 
 // Each number from -999 to 999, and each group of three digits.
@@ -40,60 +42,84 @@ fn Buffer.grow(edit self, more: Size) {
 
 pub inline fn Buffer.add(edit self, text: [u8]) {
   @reserve(text.size)
-  @bytes[@size..@size + text.size].copy_from(text)
-  @size += text.size
+  put(edit @bytes, edit @size, text)
 }
 
-inline fn Buffer.add_word(edit self, word: Word) {
-  @reserve(8)
-  @bytes.store_le64(@size, word)
-  @size += Int(word >> 56)
+// Makes room once for several of the `put` functions below, which then have less to do. `write`
+// gets the room, and how much of it has been used.
+pub inline fn Buffer.add_with(edit self, max_size: Size, write: fn(edit [u8], edit Size)) {
+  @reserve(max_size + 8)
+  var used: Size = 0
+  write(edit @bytes[@size..@size + max_size + 8], edit used)
+  @size += used
 }
 
 pub inline fn Buffer.add_int(edit self, number: Int) {
-  if -small_limit < number < small_limit {
-    @add_word(small_numbers[number + small_limit])
-  } else if 0 < number < 1000 * small_limit {
-    @add_word(small_numbers[number / 1000 + small_limit])
-    @add_word(digit_groups[number % 1000])
-  } else {
-    @add_long_int(number)
-  }
+  @add_with(max_int_size, (edit bytes, edit at) => put_int(edit bytes, edit at, number))
 }
 
-fn Buffer.add_long_int(edit self, number: Int) {
-  hint.no_inline()
-  high = number / 1000
-  if high.abs() < small_limit {
-    @add_word(small_numbers[high + small_limit])
-  } else {
-    @add_long_int(high)
-  }
-
-  @add_word(digit_groups[(number % 1000).abs()])
+pub inline fn Buffer.add_piece(edit self, piece: PieceIndex) {
+  @add_with(8, (edit bytes, edit at) => put_piece(edit bytes, edit at, piece))
 }
 
-pub inline fn Buffer.add_piece(edit self, piece: PieceIndex) { @add_word(piece_names[piece]) }
-
-// Writes it as "{number}" does.
-inline fn Buffer.add_golden(edit self, number: Golden) {
-  if number.ones != 0 or number.phis == 0 { @add_int(number.ones) }
-  if number.phis == 0 { return }
-
-  // The signs are hard to predict, so the plus is always written, and only sometimes counted.
-  @add("+")
-  @size -= Int((number.ones == 0) | (number.phis < 0))
-  @add_int(number.phis)
-  @size -= Int(number.phis.abs() == 1)
-  @add("phi")
-}
-
+// Writes it as "{vector}" does.
 pub fn Buffer.add_vector(edit self, vector: Vector) {
-  @add("(")
-  @add_golden(vector.x)
-  @add(", ")
-  @add_golden(vector.y)
-  @add(", ")
-  @add_golden(vector.z)
-  @add(")")
+  @add_with(6 * max_int_size + 18, (edit bytes, edit at) => {
+    put(edit bytes, edit at, "(")
+    put_golden(edit bytes, edit at, vector.x)
+    put(edit bytes, edit at, ", ")
+    put_golden(edit bytes, edit at, vector.y)
+    put(edit bytes, edit at, ", ")
+    put_golden(edit bytes, edit at, vector.z)
+    put(edit bytes, edit at, ")")
+  })
+}
+
+pub inline fn put(edit bytes: [u8], edit at: Size, text: [u8]) {
+  bytes[at..at + text.size].copy_from(text)
+  at += text.size
+}
+
+inline fn put_word(edit bytes: [u8], edit at: Size, word: Word) {
+  bytes.store_le64(at, word)
+  at += Int(word >> 56)
+}
+
+pub inline fn put_piece(edit bytes: [u8], edit at: Size, piece: PieceIndex) {
+  put_word(edit bytes, edit at, piece_names[piece])
+}
+
+pub inline fn put_int(edit bytes: [u8], edit at: Size, number: Int) {
+  if -small_limit < number < small_limit {
+    put_word(edit bytes, edit at, small_numbers[number + small_limit])
+  } else if 0 < number < 1000 * small_limit {
+    put_word(edit bytes, edit at, small_numbers[number / 1000 + small_limit])
+    put_word(edit bytes, edit at, digit_groups[number % 1000])
+  } else {
+    at = put_long_int(edit bytes, at, number)
+  }
+}
+
+// Returns where it ends.
+fn put_long_int(edit bytes: [u8], start: Size, number: Int) -> Size {
+  hint.no_inline()
+  var at = start
+  put_int(edit bytes, edit at, number / 1000)
+  put_word(edit bytes, edit at, digit_groups[(number % 1000).abs()])
+  at
+}
+
+// The signs and sizes are hard to predict, so each part is always written, and only sometimes
+// counted.
+inline fn put_golden(edit bytes: [u8], edit at: Size, number: Golden) {
+  start = at
+  put_int(edit bytes, edit at, number.ones)
+  at -= (at - start) * Int((number.ones == 0) & (number.phis != 0))
+  end_of_ones = at
+  put(edit bytes, edit at, "+")
+  at -= Int((number.ones == 0) | (number.phis < 0))
+  put_int(edit bytes, edit at, number.phis)
+  at -= Int(number.phis.abs() == 1)
+  put(edit bytes, edit at, "phi")
+  at -= (at - end_of_ones) * Int(number.phis == 0)
 }

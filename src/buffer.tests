@@ -9,7 +9,11 @@ test "an integer is written as usual" (number: Int, digits: u8) {
 }
 
 test "a vector is written as usual" {
-  vector = Vector(Golden(each(-2..=2), each(-2..=2)), Golden(-1001, 11), Golden(0, -1_000_001))
+  vector = Vector(
+    Golden(each(-2..=2), each(-2..=2)),
+    Golden(-1001, 11),
+    Golden(each(0, Int.min_value()), -1_000_001),
+  )
   var out = Buffer()
   out.add_vector(vector)
   expect out.contents() == "{vector}".bytes

@@ -1,4 +1,4 @@
-// A sculpture as a JSON file.
+// A sculpture as a JSON file. This is what a file means, and writing.stet is what writes one.
 import json { Json }
 import ./golden { Golden }
 import ./kit { Piece }
@@ -18,26 +18,6 @@ Document is Json { is_saved = true }
 claim every document: Document { json.try_decode<Document>(json.encode(document)) == document }
 
 pub data Damaged { reason: Text }
-
-pub fn encode(model: Sculpture) -> Text {
-  balls = List.filled_by(
-    model.frame.sites.end() - 1,
-    index => point_of(model, index + 1).map(point => SavedBall {
-      x: [point.x.ones, point.x.phis],
-      y: [point.y.ones, point.y.phis],
-      z: [point.z.ones, point.z.phis],
-      name: model.name(index + 1),
-    }),
-  )
-
-  struts = model.struts()
-    .map(strut => SavedStrut { from: strut.from, to: strut.to, strut: "{strut.piece}" })
-  json.encode(Document { balls, struts }) + "\n"
-}
-
-fn point_of(model: Sculpture, ball: Ball) -> Point? {
-  if model.has_ball(ball) { model.point(ball) } else { none }
-}
 
 // Nothing is merged or dropped to make a file fit: it's loaded as it is, or not at all.
 pub fn decode(contents: [u8]) -> Sculpture {

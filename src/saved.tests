@@ -1,4 +1,37 @@
+import ./buffer { Buffer }
 import ./helpers { Edit, built, contents }
+import ./writing { Writer }
+
+fn encode(model: Sculpture, section_size: Size = 2) -> Text {
+  writer = Writer(model)
+  var text = "", out = Buffer()
+  for section in writer.sections(section_size) {
+    out = writer.bytes_of(section, out)
+    text.add(out.contents().utf8_lossy())
+  }
+
+  text
+}
+
+fn plain_encode(model: Sculpture) -> Text {
+  balls = List.filled_by(
+    model.frame.sites.end() - 1,
+    index => point_of(model, index + 1).map(point => SavedBall {
+      x: [point.x.ones, point.x.phis],
+      y: [point.y.ones, point.y.phis],
+      z: [point.z.ones, point.z.phis],
+      name: model.name(index + 1),
+    }),
+  )
+
+  struts = model.struts()
+    .map(strut => SavedStrut { from: strut.from, to: strut.to, strut: "{strut.piece}" })
+  json.encode(Document { balls, struts }) + "\n"
+}
+
+fn point_of(model: Sculpture, ball: Ball) -> Point? {
+  if model.has_ball(ball) { model.point(ball) } else { none }
+}
 
 // It has a name, a removed ball, a coordinate at the limit, a seated strut and one that misses.
 const sample = concat([
@@ -12,6 +45,18 @@ expect encode(decode(sample)) == sample + "\n"
 test "a saved sculpture reloads unchanged" (steps: List<Edit>) {
   model = built(steps)
   expect contents(decode(encode(model))) == contents(model)
+}
+
+test "it writes just what the JSON library would" (
+  steps: List<Edit>,
+  point: Point,
+  name: Name,
+  size: u8,
+) {
+  var model = built(steps)
+  expect encode(model, 1 + Int(size % 8)) == plain_encode(model)
+  model.rename(model.place_ball(point), name) catch _ {}
+  expect encode(model) == plain_encode(model)
 }
 
 test "a ball anywhere reloads unchanged" (point: Point, name: Name) {

@@ -34,6 +34,7 @@ pub type Sculpture {
   pub readonly frame: Frame = Frame {},
   pub readonly misses: Set<Strut> = Set(),  // The struts that aren't in the frame.
   names: Map<Ball, Name> = Map(),
+  last_named: Int = 0,  // No higher ball has a name.
   ball_by_name: Map<Text, Ball> = Map(),
   news: News = News(:unknown),
   journal: List<Change> = [],
@@ -62,7 +63,10 @@ pub fn Sculpture.point(self, ball: Ball) -> Point {
 
 pub fn Sculpture.ball_named(self, name: Str) -> Ball? { @ball_by_name.get(name) }
 
-pub fn Sculpture.name(self, ball: Ball) -> read Name? { @names.get(ball) }
+// Most balls have no name, and in a large sculpture they're the later ones.
+pub inline fn Sculpture.name(self, ball: Ball) -> read Name? {
+  if ball > @last_named { none } else { @names.get(ball) }
+}
 
 // What to call a ball when speaking to the builder.
 pub fn Sculpture.label(self, ball: Ball) -> Text { @names.get(ball) else "{ball}" }
@@ -307,6 +311,7 @@ fn Sculpture.swap_name(edit self, ball: Ball, name: Name?) -> Name? {
   if previous is some(text) { _ = @ball_by_name.swap_remove(text) }
   if name is some(text) {
     @names[ball] = text
+    @last_named = max(@last_named, ball)
     @ball_by_name[text] = ball
   }
 

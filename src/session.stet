@@ -8,7 +8,6 @@ import ./kit { Axis, Piece }
 import ./projection { Scene }
 import ./report
 import ./samples
-import ./saved
 import ./sculpture { Ball, Name, NameTaken, Sculpture, Strut }
 import ./sketch { Screen }
 import ./space { Overflow, Point }
@@ -86,7 +85,7 @@ fn Session.perform(edit self, order: Command, edit out: Buffer, screen: fn() -> 
     :list => report.listing(@model)
     :save(name) => {
       file = storage.sculpture_file(name)
-      storage.write(file, saved.encode(@model))
+      storage.save(file, @model)
       "Saved {report.totals(@model)} in {file}.\n"
     }
     :load(name) => @start_over(storage.load(storage.sculpture_file(name)))
