@@ -103,7 +103,7 @@ pub inline fn index_named(word: [u8]) -> PieceIndex? {
 }
 
 // A name's key has its bytes, and its size in the top byte.
-inline fn index_of_key(key: u64) -> PieceIndex? {
+pub inline fn index_of_key(key: u64) -> PieceIndex? {
   index = Int(index_by_name_hash[name_hash(key)])
   if name_keys[index] == key { index } else { none }
 }
@@ -153,6 +153,8 @@ pub fn Piece.vector(self) -> Vector { piece_vectors[@index()] }
 pub fn Piece.color(self) -> Color { axes[@axis].color }
 
 pub fn Piece.reversed(self) -> Piece { Piece { ..self, is_backward: not @is_backward } }
+
+pub inline fn vector_of(piece: PieceIndex) -> Vector { piece_vectors[piece] }
 
 pub inline fn axis_of(piece: u8) -> AxisIndex { Int(axis_by_piece[piece]) }
 

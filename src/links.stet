@@ -11,6 +11,31 @@ pub type Links {
   pub readonly size: Size = 0,
 }
 
+// Some rows that follow each other, from the row of the ball `first`.
+pub type Run { first: Size = 0, counts: List<u8> = [], items: List<u32> = [] }
+
+pub fn Run.new(capacity: Size) -> Run {
+  var run = Run {}
+  run.items.reserve(capacity)
+  run.counts.reserve(capacity)
+  run
+}
+
+// Returns false unless this link comes after all the others.
+pub inline fn Run.push(edit self, ball: Size, other: Int) -> Bool {
+  if @items.is_empty() { @first = ball }
+  row = ball - @first
+  if row >= @counts.size {
+    while row >= @counts.size { @counts.push(0) }
+  } else if row < @counts.size - 1 or other <= @items[@items.size - 1] {
+    return false
+  }
+
+  @counts[row] += 1
+  @items.push(u32(other))
+  true
+}
+
 pub fn Links.new() -> Links { Links {} }
 
 pub inline fn Links.row(self, ball: Int) -> [u32] {
@@ -47,6 +72,35 @@ pub fn Links.add(edit self, ball: Int, other: Int) -> ignorable Bool {
   @counts[ball] += 1
   @size += 1
   if @items.size > 2 * (@size + @starts.size) { @close_holes() }
+  true
+}
+
+pub fn Links.reserve(edit self, rows: Size, items: Size) {
+  @starts.reserve(rows)
+  @counts.reserve(rows)
+  @items.reserve(items)
+}
+
+// Returns false unless the run comes after all the links so far, which have to be from runs too.
+pub fn Links.append(edit self, run: Run) -> Bool {
+  if run.items.is_empty() { return true }
+  var start = u32(@items.size), new_rows = run.counts[..]
+  if run.first < @starts.size {
+    if run.first < @starts.size - 1 or run.items[0] <= @items[@items.size - 1] { return false }
+    @counts[run.first] += run.counts[0]
+    start += run.counts[0]
+    new_rows = run.counts[1..]
+  }
+
+  @add_rows(run.first)
+  @counts.extend(new_rows)
+  for count in new_rows {
+    @starts.push(start)
+    start += count
+  }
+
+  @items.extend(run.items)
+  @size += run.items.size
   true
 }
 

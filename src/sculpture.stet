@@ -49,6 +49,14 @@ pub fn is_name(word: Str) -> Bool {
 
 pub fn Sculpture.new() -> Sculpture { Sculpture {} }
 
+pub fn Sculpture.of(take frame: Frame) -> Sculpture { Sculpture { frame } }
+
+// Frees what it can work out again, for a sculpture that's being put aside.
+pub fn Sculpture.shrink(edit self) {
+  @frame.sites.drop_index()
+  @news = News(:unknown)
+}
+
 pub fn Sculpture.ball_count(self) -> Size { @frame.sites.count }
 
 pub fn Sculpture.strut_count(self) -> Size { @frame.links.size + @misses.size }

@@ -88,7 +88,10 @@ fn Session.perform(edit self, order: Command, edit out: Buffer, screen: fn() -> 
       storage.save(file, @model)
       "Saved {report.totals(@model)} in {file}.\n"
     }
-    :load(name) => @start_over(storage.load(storage.sculpture_file(name)))
+    :load(name) => {
+      @free_memory()
+      @start_over(storage.load(storage.sculpture_file(name)))
+    }
     :sample(none) => samples.catalog()
     :sample(some(name)) => @start_over(build_sample(name))
     :clear => @start_over(Sculpture.new())
@@ -116,10 +119,15 @@ fn Session.change<T: Owned, E>(edit self, make: fn(edit Sculpture) -> T fails E)
 }
 
 fn Session.start_over(edit self, take model: Sculpture) -> Text {
-  @last_survey = none
+  @free_memory()
   @history.push(:restore)
   @replaced.push(replace(edit @model, model))
   "Starting from {report.totals(@model)}.\n"
+}
+
+fn Session.free_memory(edit self) {
+  @last_survey = none
+  @model.shrink()
 }
 
 fn Session.undo(edit self) -> Text {

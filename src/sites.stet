@@ -113,6 +113,39 @@ pub fn Sites.continue_row(edit self, period: Size, step: Vector, copies: Size) {
   @count += added
 }
 
+// Adds a ball without asking whether one is there, so `are_distinct` has to be called afterward.
+pub inline fn Sites.push_unindexed(edit self, point: Vector) {
+  require @slots.is_empty()
+
+  @push(point, true)
+}
+
+// The same, for all of the other's numbers.
+pub fn Sites.append(edit self, other: Sites) {
+  require @slots.is_empty()
+
+  if not @highs.is_empty() or not other.highs.is_empty() {
+    @highs.grow_to(@end(), [0; 6])
+    if not other.highs.is_empty() { @highs.extend(other.highs[1..]) }
+    @highs.grow_to(@end() + other.end() - 1, [0; 6])
+  }
+
+  @lows.extend(other.lows[1..])
+  @is_present.extend(other.is_present[1..])
+  @count += other.count
+}
+
+pub fn Sites.are_distinct(edit self) -> Bool {
+  are_distinct = @build_index()
+  @drop_index()
+  are_distinct
+}
+
+pub fn Sites.reserve(edit self, more: Size) {
+  @lows.reserve(more)
+  @is_present.reserve(more)
+}
+
 // Uses up the next number, as a ball that was placed and then removed would.
 pub fn Sites.skip_number(edit self) { @push(space.origin, false) }
 

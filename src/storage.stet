@@ -5,6 +5,7 @@ import io
 import parallel
 import ./buffer { Buffer }
 import ./command { Refusal }
+import ./loading
 import ./saved
 import ./sculpture { Sculpture }
 import ./writing { Writer }
@@ -48,6 +49,10 @@ pub fn save(file: Str, model: Sculpture) {
 
 pub fn load(file: Str) -> Sculpture {
   path = path_of(file)
+  loading.load(path) else load_any(file, path)
+}
+
+fn load_any(file: Str, path: Path) -> Sculpture {
   contents = io.read(path) catch error { fail Refusal("can't load {error}") }
   saved.decode(contents) catch damage { fail Refusal("{file} is damaged: {damage.reason}") }
 }

@@ -1,0 +1,71 @@
+import system { FakeDisk }
+import ./helpers { Edit, built, contents, thicket }
+import ./saved
+import ./space { Point }
+import ./storage
+
+with Fs, Disk, FileInfo, FileControl = FakeDisk.new()
+
+fn file_of(model: Sculpture) -> List<u8> {
+  storage.save("a.struts", model)
+  io.read("a.struts")
+}
+
+fn loaded(bytes: [u8], chunk_size: Size) -> Text? {
+  Fs.files["b.struts"] = copy bytes
+  load("b.struts", chunk_size).map(model => contents(model))
+}
+
+test "whatever is saved is loaded, in chunks of any size" (
+  steps: List<Edit>,
+  point: Point,
+  size: u8,
+) {
+  var model = built(steps)
+  expect loaded(file_of(model), 7 + Int(size)) == contents(model)
+  _ = model.place_ball(point)
+  expect loaded(file_of(model), 7 + Int(size)) == contents(model)
+}
+
+test "the lists are found in a long file" {
+  var model = thicket(1, false)
+  model.rename(each(1, 100, model.ball_count()), "strut")
+  for _ in 0..each(0, 1, 900, 3000) { model.skip_number() }
+  expect loaded(file_of(model), 1500) == contents(model)
+}
+
+const sample = concat([
+  `{"balls":[{"x":[0,0],"y":[0,0],"z":[0,0],"name":"a"},null,{"x":[0,0],"y":[1,0],"z":[0,1]},`,
+  `{"x":[-1000000000000,17],"y":[0,0],"z":[0,0],"name":"b"},{"x":[2,0],"y":[0,0],"z":[0,0]}],`,
+  `"struts":[{"from":1,"to":3,"strut":"r1+1"},{"from":1,"to":5,"strut":"b1+1"},`,
+  `{"from":4,"to":1,"strut":"b2-12"},{"from":4,"to":3,"strut":"b2-7"}]}`,
+  "\n",
+])
+
+test "with any byte changed, added or dropped, it gives what the JSON library does, or nothing" {
+  set_time_limit(120s)
+  expect loaded(sample, 50) is not none
+  for at in 0..sample.size {
+    for byte in `0135-,"{}]abr `.bytes {
+      for (added, dropped) in [(1, 1), (1, 0), (0, 1)] {
+        bytes = concat([sample[..at], [byte][..added], sample[at + dropped..]])
+        if loaded(bytes, 50) is some(found) { expect found == contents(saved.decode(bytes)) }
+      }
+    }
+  }
+}
+
+test "a strut that's there twice, or a ball, is left to the JSON library" {
+  record = each(
+    `{"from":1,"to":3,"strut":"r1+1"},`,
+    `{"from":4,"to":1,"strut":"b2-12"},`,
+    `{"x":[0,0],"y":[1,0],"z":[0,1]},`,
+  )
+  expect loaded(sample.replace(record, "{record}{record}"), each(10, 1000)) is none
+}
+
+test "a file in another layout is still loaded" {
+  Fs.files["spaced.struts"] = sample.replace(",", ", ")
+  expect load("spaced.struts") is none
+  expect contents(storage.load("spaced.struts")) == contents(saved.decode(sample))
+}
