@@ -40,40 +40,61 @@ fn level_with(axis: Axis) -> Axis {
 
 fn unit(direction: Spot) -> Spot { direction / direction.length() }
 
-fn Camera.project(self, vector: Vector) -> Spot {
+inline fn Camera.project(self, vector: Vector) -> Spot {
   floats = vector.to_floats()
   vec3(floats.dot(@right), floats.dot(@down), floats.dot(@toward))
 }
 
+// Where a sculpture is in a scene. Everything is between (0, 0, 0) and `size`.
+pub type Viewport { camera: Camera, anchor: Vector, corner: Spot, pub readonly size: Spot }
+
 // Returns none if there's nothing to see.
-pub fn Scene.of(model: Sculpture, axis: Axis?) -> Scene? {
+pub fn Viewport.of(model: Sculpture, axis: Axis?) -> Viewport? {
   camera = Camera(axis)
-  (balls, struts) = (model.balls(), model.struts())
+  balls = model.frame.sites
 
   // Measuring from a ball keeps the picture sharp far from the origin.
-  anchor = model.point(try balls.first())
-  centers = balls.map(ball => camera.project(model.point(ball).minus(anchor)))
-  tips = struts.map(strut => camera.project(model.tip(strut).minus(anchor)))
-  var low = centers[0], high = centers[0]
-  for spot in centers + tips { (low, high) = (low.min(spot), high.max(spot)) }
+  anchor = balls.point(try balls.is_present.find(true))
+  center = camera.project(space.origin)
+  extents = balls.map_ranges((first, end) => {
+    var least = center, most = center
+    for ball in first..end {
+      if not balls.has(ball) { continue }
+      spot = camera.project(balls.point(ball).minus(anchor))
+      (least, most) = (least.min(spot), most.max(spot))
+    }
+
+    (least, most)
+  })
+
+  var low = center, high = center
+  for (least, most) in extents { (low, high) = (low.min(least), high.max(most)) }
+  for strut in model.misses {
+    spot = camera.project(model.tip(strut).minus(anchor))
+    (low, high) = (low.min(spot), high.max(spot))
+  }
 
   corner = low - margin
+  Viewport { camera, anchor, corner, size: high + margin - corner }
+}
+
+pub inline fn Viewport.spot(self, position: Vector) -> Spot {
+  @camera.project(position.minus(@anchor)) - @corner
+}
+
+// Returns none if there's nothing to see.
+pub fn Scene.of(model: Sculpture, axis: Axis?) -> Scene? {
+  view = try Viewport.of(model, axis)
   Scene {
-    dots: List.filled_by(balls.size, i => Dot {
-      at: centers[i] - corner,
-      label: model.label(balls[i]),
+    dots: model.balls()
+      .map(ball => Dot { at: view.spot(model.point(ball)), label: model.label(ball) }),
+    lines: model.struts().map(strut => Line {
+      from: view.spot(model.point(strut.from)),
+      tip: view.spot(model.tip(strut)),
+      color: strut.piece.color(),
+      meant_for: if model.is_seated(strut) { none } else { view.spot(model.point(strut.to)) },
     }),
-    lines: List.filled_by(struts.size, i => {
-      strut = struts[i]
-      end = camera.project(model.point(strut.to).minus(anchor)) - corner
-      Line {
-        from: camera.project(model.point(strut.from).minus(anchor)) - corner,
-        tip: tips[i] - corner,
-        color: strut.piece.color(),
-        meant_for: if model.is_seated(strut) { none } else { end },
-      }
-    }),
-    size: high + margin - corner,
+    size: view.size,
   }
 }
 

@@ -5,7 +5,7 @@ import ./command { Command, Ending, Refusal, Span }
 import ./drawing
 import ./inspection
 import ./kit { Axis, Piece }
-import ./projection { Scene }
+import ./projection { Scene, Viewport }
 import ./report
 import ./samples
 import ./sculpture { Ball, Name, NameTaken, Sculpture, Strut }
@@ -76,10 +76,11 @@ fn Session.perform(edit self, order: Command, edit out: Buffer, screen: fn() -> 
       findings.text
     }
     :bridge(span) => suggest_bridge(@model, span)
-    :view(axis) => sketch.draw(scene_of(@model, axis), screen())
+    :view(axis) =>
+      sketch.draw(@model, Viewport.of(@model, axis) else fail nothing_to_see(), screen())
     :draw(name, axis) => {
       file = storage.picture_file(name)
-      storage.write(file, drawing.svg(scene_of(@model, axis)))
+      storage.write(file, drawing.svg(Scene.of(@model, axis) else fail nothing_to_see()))
       "Drew {report.totals(@model)} in {file}.\n"
     }
     :list => report.listing(@model)
@@ -258,9 +259,7 @@ fn no_bridge(outcome: Outcome, span: Span) -> Text {
   "no bridge within the limit of {span.limit.with_noun("strut", "struts")}"
 }
 
-fn scene_of(model: Sculpture, axis: Axis?) -> Scene {
-  Scene.of(model, axis) else fail Refusal("there's nothing to see yet")
-}
+fn nothing_to_see() -> Refusal { Refusal("there's nothing to see yet") }
 
 fn build_sample(name: Str) -> Sculpture {
   script = samples.script(name) else fail Refusal("there's no sample {name}: try `sample`")

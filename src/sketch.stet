@@ -1,6 +1,9 @@
-// Draws a scene in a terminal, with Braille characters as blocks of 2 by 4 dots.
+// Draws a sculpture in a terminal, with Braille characters as blocks of 2 by 4 dots.
+import parallel
 import ./kit { Color }
-import ./projection { Line, Scene, Spot }
+import ./projection { Spot, Viewport }
+import ./sculpture { Sculpture, Strut }
+import ./sites
 
 // Beyond these counts, labels and then the balls themselves would hide the struts.
 const max_labeled_balls = 24
@@ -8,6 +11,9 @@ const max_marked_balls = 150
 
 // A small sculpture isn't blown up past this many dots for each unit of length.
 const max_scale = 16.0
+
+// The struts are shared between this many jobs at most, each with a screen of its own.
+const max_layers = 8
 
 // The bit for each dot of a Braille character, by row and then column.
 const dot_bits: [[u32; 2]; 4] = [[0x01, 0x08], [0x02, 0x10], [0x04, 0x20], [0x40, 0x80]]
@@ -22,66 +28,154 @@ type Cell { dots: u32 = 0, symbol: Char? = none, style: Style = :plain, nearness
 
 type Style = plain | strut(Color, is_far: Bool) | alarm
 
-type Canvas { rows: List<List<Cell>>, scale: F64 }
+type Canvas { view: Viewport, screen: Screen, scale: F64 }
+
+data Dot { x: u32, y: u32 }
+
+// The struts that some balls hold. `cells` has only their styles, and is empty without color.
+type Layer { is_lit: List<Bool>, cells: List<Cell> }
 
 // Balls are shown by their labels or as o, and the tip of a strut that misses is an X.
-pub fn draw(scene: Scene, screen: Screen) -> Text {
-  fit = min(F64(2 * screen.columns - 1) / scene.size.x, F64(4 * screen.rows - 1) / scene.size.y)
-  var canvas = Canvas {
-    rows: List.filled(screen.rows, List.filled(screen.columns, Cell {})),
-    scale: min(fit, max_scale),
-  }
-
-  for line in scene.lines { canvas.draw_line(scene, line) }
-  if scene.dots.size <= max_marked_balls or scene.lines.is_empty() {
-    for dot in scene.dots.sorted_by(dot => dot.at.z) {
-      canvas.write(
-        dot.at,
-        if scene.dots.size <= max_labeled_balls { dot.label } else { "o" },
-        :plain,
-      )
+pub fn draw(model: Sculpture, view: Viewport, screen: Screen) -> Text {
+  fit = min(F64(2 * screen.columns - 1) / view.size.x, F64(4 * screen.rows - 1) / view.size.y)
+  canvas = Canvas { view, screen, scale: min(fit, max_scale) }
+  misses = model.sorted_misses()
+  var cells = canvas.draw_struts(model, misses)
+  if model.ball_count() <= max_marked_balls or model.strut_count() == 0 {
+    spots = model.balls().map(ball => (ball, view.spot(model.point(ball))))
+    for (ball, spot) in spots.sorted_by(((_, at)) => at.z) {
+      text = if spots.size <= max_labeled_balls { model.label(ball) } else { "o" }
+      canvas.write(edit cells, spot, text, :plain)
     }
   }
 
-  for line in scene.lines {
-    if line.meant_for is not none { canvas.write(line.tip, "X", :alarm) }
+  for strut in misses {
+    canvas.write(edit cells, view.spot(model.tip(strut)), "X", :alarm)
   }
 
-  var lines = canvas.rows.map(row => row_text(row, screen.has_color))
+  text_of(cells, screen)
+}
+
+fn text_of(cells: [Cell], screen: Screen) -> Text {
+  var lines = cells.chunks(screen.columns).map(row => row_text(row, screen.has_color))
   while lines.last() == "" { _ = lines.pop() }
   lines[lines.find_where(line => line != "") else 0..].join("\n") + "\n"
 }
 
-// Returns the column and the row of the dot that a spot falls on.
-fn Canvas.locate(self, spot: Spot) -> (Int, Int) {
-  (
-    (spot.x * @scale).round().to_int_clamped(0, 2 * @rows[0].size - 1),
-    (spot.y * @scale).round().to_int_clamped(0, 4 * @rows.size - 1),
-  )
-}
-
-fn Canvas.draw_line(edit self, scene: Scene, line: Line) {
-  ((from_x, from_y), (tip_x, tip_y)) = (@locate(line.from), @locate(line.tip))
-  steps = max(1, max((tip_x - from_x).abs(), (tip_y - from_y).abs()))
-  nearness = scene.nearness(line.from.mix(line.tip, 0.5))
-  for step in 0..=steps {
-    x = from_x + (2 * (tip_x - from_x) * step + steps).floor_div(2 * steps)
-    y = from_y + (2 * (tip_y - from_y) * step + steps).floor_div(2 * steps)
-    edit cell = @rows[y / 4][x / 2]
-    cell.dots |= dot_bits[y % 4][x % 2]
-    if nearness > cell.nearness {
-      cell.nearness = nearness
-      cell.style = :strut(line.color, nearness < 0.45)
-    }
+inline fn Canvas.locate(self, spot: Spot) -> Dot {
+  Dot {
+    x: u32((spot.x * @scale).round().to_int_clamped(0, 2 * @screen.columns - 1)),
+    y: u32((spot.y * @scale).round().to_int_clamped(0, 4 * @screen.rows - 1)),
   }
 }
 
+inline fn Canvas.cell_index(self, x: Int, y: Int) -> Int { (y >> 2) * @screen.columns + (x >> 1) }
+
+// Returns the screen's cells, row by row.
+fn Canvas.draw_struts(self, model: Sculpture, misses: [Strut]) -> List<Cell> {
+  balls = model.frame.sites
+  var dots = List.filled(balls.end(), Dot { x: 0, y: 0 })
+  dots.parallel_chunks(sites.job_size, (first, edit part) => {
+    for at, edit dot in part { dot = @locate(@view.spot(balls.point(first + at))) }
+  })
+
+  jobs = min(balls.end().ceil_div(sites.job_size), max_layers)
+  layers = parallel.filled_by(jobs, job => {
+    (first, end) = (1 + (balls.end() - 1) * job / jobs, 1 + (balls.end() - 1) * (job + 1) / jobs)
+    @draw_layer(model, misses, dots, first, end)
+  })
+
+  var cells = List.filled(@screen.columns * @screen.rows, Cell {})
+  for layer in layers {
+    for y in 0..4 * @screen.rows {
+      for x, is_lit in layer.is_lit.chunk(y, 2 * @screen.columns) {
+        cells[@cell_index(x, y)].dots |= if is_lit { dot_bits[y & 3][x & 1] } else { 0 }
+      }
+    }
+
+    for index, cell in layer.cells { cells[index].tint(cell.style, cell.nearness) }
+  }
+
+  cells
+}
+
+fn Canvas.draw_layer(
+  self,
+  model: Sculpture,
+  misses: [Strut],
+  dots: [Dot],
+  first: Int,
+  end: Int,
+) -> Layer {
+  width = 2 * @screen.columns
+  var is_lit = List.filled(width * 4 * @screen.rows, false), cells = List<Cell>()
+  for from in first..end {
+    for to in model.frame.links.row(from) {
+      each_dot(dots[from], dots[to], (x, y) => { is_lit[y * width + x] = true })
+    }
+  }
+
+  for strut in misses {
+    if not (first <= strut.from < end) { continue }
+    each_dot(dots[strut.from], @locate(@view.spot(model.tip(strut))), (x, y) => {
+      is_lit[y * width + x] = true
+    })
+  }
+
+  if @screen.has_color {
+    cells.grow_to(@screen.columns * @screen.rows, Cell {})
+    model.each_strut(first, end, misses, (from, _, piece, _) => {
+      start = model.frame.sites.point(from)
+      tip = @view.spot(start.plus(kit.vector_of(piece)))
+      nearness = @view.spot(start).mix(tip, 0.5).z / @view.size.z
+      style: Style = :strut(kit.pieces[piece].color(), nearness < 0.45)
+      each_dot(dots[from], @locate(tip), (x, y) => cells[@cell_index(x, y)].tint(style, nearness))
+    })
+  }
+
+  Layer { is_lit, cells }
+}
+
+// Of struts that are equally near, the first keeps its color.
+inline fn Cell.tint(edit self, style: Style, nearness: F64) {
+  if nearness > @nearness { (@style, @nearness) = (style, nearness) }
+}
+
+// Visits the dots on a line, each of which is the nearest to the true one. Some are visited twice.
+inline fn each_dot(from: Dot, tip: Dot, visit: fn(Int, Int)) {
+  (run, rise) = (Int(tip.x) - from.x, Int(tip.y) - from.y)
+  steps = max(run.abs(), rise.abs())
+  visit(from.x, from.y)
+  visit(tip.x, tip.y)
+
+  // In a large sculpture, few lines have any others than the middle one.
+  if steps <= 2 {
+    lean = Int(steps == 2)
+    return visit(from.x + ((run + 1) >> 1) * lean, from.y + ((rise + 1) >> 1) * lean)
+  }
+
+  // Each remainder is that of a division by twice the steps, which rounds to the nearest dot.
+  var x = Int(from.x), y = Int(from.y), x_remainder = steps, y_remainder = steps
+  for _ in 1..steps {
+    advance(edit x, edit x_remainder, run, steps)
+    advance(edit y, edit y_remainder, rise, steps)
+    visit(x, y)
+  }
+}
+
+inline fn advance(edit coordinate: Int, edit remainder: Int, distance: Int, steps: Int) {
+  remainder += 2 * distance
+  carry = Int(remainder >= 2 * steps) - Int(remainder < 0)
+  coordinate += carry
+  remainder -= carry * 2 * steps
+}
+
 // Text that would run off the right edge is moved left.
-fn Canvas.write(edit self, spot: Spot, text: Str, style: Style) {
-  (x, y) = @locate(spot)
-  edit row = @rows[y / 4]
+fn Canvas.write(self, edit cells: [Cell], spot: Spot, text: Str, style: Style) {
+  dot = @locate(spot)
+  edit row = cells.chunk(dot.y / 4, @screen.columns)
   shown = text.bytes.first_items(row.size)
-  start = min(x / 2, row.size - shown.size)
+  start = min(Int(dot.x) / 2, row.size - shown.size)
   for offset, byte in shown { row[start + offset] = Cell { symbol: Char(byte), style } }
 }
 

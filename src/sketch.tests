@@ -1,8 +1,75 @@
-import ./helpers { Edit, built, ring }
+import ./helpers { Edit, built, piece, ring, thicket }
 import ./kit { Axis }
+import ./projection { Line, Scene }
+import ./sites
+
+// The plain version draws each line of a scene in turn.
+type PlainCanvas { rows: List<List<Cell>>, scale: F64 }
+
+fn plain_draw(scene: Scene, screen: Screen) -> Text {
+  fit = min(F64(2 * screen.columns - 1) / scene.size.x, F64(4 * screen.rows - 1) / scene.size.y)
+  var canvas = PlainCanvas {
+    rows: List.filled(screen.rows, List.filled(screen.columns, Cell {})),
+    scale: min(fit, max_scale),
+  }
+
+  for line in scene.lines { canvas.draw_line(scene, line) }
+  if scene.dots.size <= max_marked_balls or scene.lines.is_empty() {
+    for dot in scene.dots.sorted_by(dot => dot.at.z) {
+      canvas.write(
+        dot.at,
+        if scene.dots.size <= max_labeled_balls { dot.label } else { "o" },
+        :plain,
+      )
+    }
+  }
+
+  for line in scene.lines {
+    if line.meant_for is not none { canvas.write(line.tip, "X", :alarm) }
+  }
+
+  text_of(canvas.rows.flatten(), screen)
+}
+
+// Returns the column and the row of the dot that a spot falls on.
+fn PlainCanvas.locate(self, spot: Spot) -> (Int, Int) {
+  (
+    (spot.x * @scale).round().to_int_clamped(0, 2 * @rows[0].size - 1),
+    (spot.y * @scale).round().to_int_clamped(0, 4 * @rows.size - 1),
+  )
+}
+
+fn PlainCanvas.draw_line(edit self, scene: Scene, line: Line) {
+  ((from_x, from_y), (tip_x, tip_y)) = (@locate(line.from), @locate(line.tip))
+  steps = max(1, max((tip_x - from_x).abs(), (tip_y - from_y).abs()))
+  nearness = scene.nearness(line.from.mix(line.tip, 0.5))
+  for step in 0..=steps {
+    x = from_x + (2 * (tip_x - from_x) * step + steps).floor_div(2 * steps)
+    y = from_y + (2 * (tip_y - from_y) * step + steps).floor_div(2 * steps)
+    edit cell = @rows[y / 4][x / 2]
+    cell.dots |= dot_bits[y % 4][x % 2]
+    if nearness > cell.nearness {
+      cell.nearness = nearness
+      cell.style = :strut(line.color, nearness < 0.45)
+    }
+  }
+}
+
+// Text that would run off the right edge is moved left.
+fn PlainCanvas.write(edit self, spot: Spot, text: Str, style: Style) {
+  (x, y) = @locate(spot)
+  edit row = @rows[y / 4]
+  shown = text.bytes.first_items(row.size)
+  start = min(x / 2, row.size - shown.size)
+  for offset, byte in shown { row[start + offset] = Cell { symbol: Char(byte), style } }
+}
+
+fn picture(model: Sculpture, axis: Axis?, screen: Screen) -> Text? {
+  draw(model, try Viewport.of(model, axis), screen)
+}
 
 fn front_view(struts: Str, screen: Screen) -> Text {
-  draw(Scene.of(ring(struts), Axis.parse("b3")) else panic("it has balls"), screen)
+  picture(ring(struts), Axis.parse("b3"), screen) else panic("it has balls")
 }
 
 test "an open square" {
@@ -27,8 +94,33 @@ test "color is used only if the screen has it, and is turned off again" {
 }
 
 test "any sculpture fits any screen" (steps: List<Edit>, columns: u8, rows: u8) {
-  scene = Scene.of(built(steps), none) else return
   screen = Screen { columns: Int(columns) + 1, rows: Int(rows) + 1 }
-  lines = draw(scene, screen).lines().map(line => line.char_count())
+  text = picture(built(steps), none, screen) else return
+  lines = text.lines().map(line => line.char_count())
   expect 1 <= lines.size <= screen.rows and lines.all(width => width <= screen.columns)
+}
+
+test "it draws what the plain version does" (
+  steps: List<Edit>,
+  axis: kit.AxisIndex?,
+  columns: u8,
+  rows: u8,
+  has_color: Bool,
+) {
+  (model, along) = (built(steps), axis.map(index => kit.axes[index]))
+  screen = Screen { columns: Int(columns) + 1, rows: Int(rows) + 1, has_color }
+  expect picture(model, along, screen)
+    == Scene.of(model, along).map(scene => plain_draw(scene, screen))
+}
+
+test "so it does for a sculpture that's shared between jobs" {
+  set_time_limit(120s)
+  var model = thicket(1, false)
+  model.add_strut(Strut { from: 9, to: 1, piece: piece("r4+1") })
+  model.repeat_along(piece("b3+1").vector(), 8)
+  model.repeat_along(piece("b4+2").vector(), 7)
+  screen = Screen { has_color: true }
+  expect model.ball_count() > sites.job_size
+  expect picture(model, none, screen)
+    == Scene.of(model, none).map(scene => plain_draw(scene, screen))
 }

@@ -67,7 +67,7 @@ pub fn Vector.cross(self, other: Vector) -> Vector {
   )
 }
 
-pub fn Vector.to_floats(self) -> Vec3<F64> {
+pub inline fn Vector.to_floats(self) -> Vec3<F64> {
   vectors.vec3(@x.to_float(), @y.to_float(), @z.to_float())
 }
 
