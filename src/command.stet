@@ -1,8 +1,10 @@
 // The commands that a builder types, and how they're read.
+import masks
 import unicode
 import ./bridge { Limit }
 import ./golden { Golden }
-import ./kit { Axis, Piece }
+import ./kit { Axis, Piece, PieceIndex }
+import ./reading
 import ./sculpture { Name }
 import ./space { Overflow, Point, Vector }
 import ./symmetry { BlueAxis, Group }
@@ -78,7 +80,49 @@ pub fn help() -> Text {
 
 // Returns none for a line that's blank or only a comment.
 pub fn Command.parse(line: Str) -> Command? {
-  words = line.cut('#').0.words().list()
+  // Most lines are short and have few words, which then need no list.
+  var edges = if line.size < 64 { word_edges(line.bytes) } else { u64.max_value() }
+  var words: [Str; 8] = [""; 8]
+  count = edges.count_ones() / 2
+  if count > words.size { return parse_words(line.cut('#').0.words().list()) }
+  for index in 0..count {
+    start = edges.trailing_zeros()
+    edges &= edges - 1
+    words[index] = line[start..edges.trailing_zeros()]
+    edges &= edges - 1
+  }
+
+  parse_words(words[..count])
+}
+
+// Returns a bit for each place where a word begins or ends, up to any comment.
+simd fn word_edges(line: [u8]) -> u64 {
+  require line.size < 64
+
+  var padded = [u8('#'); 64]
+  padded[..line.size].copy_from(line)
+  comments = masks.bitmask_x64(k => padded[k] == '#')
+  spaces = masks.bitmask_x64(k => padded[k].is_space())
+  letters = ~spaces & ~comments & (comments -% 1)
+  letters ^ (letters <<% 1)
+}
+
+// A long script is mostly lines of this form, with a number, one strut and single spaces. They mean
+// the same to `Command.parse`, but this is much quicker.
+pub inline fn parse_step(line: [u8]) -> (Int, PieceIndex)? {
+  var at: Size = 0
+  if not reading.skip(line, edit at, "strut ") { return none }
+  var number = 0
+  while at < min(line.size, 16) and line[at].is_digit() {
+    number = 10 * number + (line[at] - '0')
+    at += 1
+  }
+
+  if not reading.skip(line, edit at, " ") { return none }
+  (number, try kit.index_named(line[at..]))
+}
+
+fn parse_words(words: [Str]) -> Command? {
   first = try words.first()
   verb = Verb.from_name(first) else fail Refusal("there's no command `{first}`: try `help`")
   match (verb, words[1..]) {

@@ -98,7 +98,39 @@ pub Golden is Shown {
 pub type ParseError = malformed | too_large
 
 // Reads a number as it's written above. The parts may come in either order, and φ stands for phi.
-pub fn Golden.parse(word: Str) -> Golden {
+pub fn Golden.parse(word: Str) -> Golden { parse_usual(word.bytes) else parse_any(word) }
+
+// Reads a short number that's in the order it would be written in. It gives none for any other.
+fn parse_usual(word: [u8]) -> Golden? {
+  if word.size > 18 { return none }
+  var at = 0
+  (first, has_digits) = signed_digits(word, edit at)
+  if at == word.size {
+    return if has_digits { Golden(first, 0) } else { none }
+  }
+
+  if word[at..] == "phi".bytes { return Golden(0, first) }
+  if not has_digits or word[at] is not '+' | '-' { return none }
+  (second, _) = signed_digits(word, edit at)
+  if word[at..] == "phi".bytes { Golden(first, second) } else { none }
+}
+
+// Both the sign and the digits may be missing, which counts as 1. It says whether there were
+// digits.
+inline fn signed_digits(word: [u8], edit at: Int) -> (Int, Bool) {
+  is_negative = word.get(at) == '-'
+  at += Int(is_negative | (word.get(at) == '+'))
+  start = at
+  var size = 0
+  while at < word.size and word[at].is_digit() {
+    size = 10 * size + (word[at] - '0')
+    at += 1
+  }
+
+  ((size + Int(at == start)) * (1 - 2 * Int(is_negative)), at > start)
+}
+
+fn parse_any(word: Str) -> Golden {
   text = word.replace("φ", "phi")
   second_sign = text.bytes.find_last_where(byte => byte is '+' | '-') else 0
   if second_sign == 0 { return parse_part(text) }

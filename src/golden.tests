@@ -41,3 +41,11 @@ test "what isn't a number is refused" {
   expect Golden.parse(word) fails :malformed
   expect Golden.parse("99999999999999999999phi") fails :too_large
 }
+
+test "the quick way to read a number agrees with the general one" {
+  parts = ["", "+", "-", "0", "17", "phi", "p"]
+  for choice in 0..parts.size.pow(5) {
+    word = List.filled_by(5, place => parts[choice / parts.size.pow(place) % parts.size]).join("")
+    if parse_usual(word.bytes) is some(number) { expect parse_any(word) == number }
+  }
+}

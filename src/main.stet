@@ -37,6 +37,7 @@ fn measure_screen() -> Screen {
 }
 
 fn run_line(edit toy: Session, line: [u8], edit reply: Buffer) {
+  if toy.answer_step(line, edit reply) { return }
   if line.utf8() is some(text) {
     toy.answer(text, edit reply, measure_screen)
   } else {

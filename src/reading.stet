@@ -81,7 +81,8 @@ pub fn struts(bytes: [u8], start: Size, end: Size, placed: Sites) -> Struts? {
   }
 }
 
-inline fn skip(bytes: [u8], edit at: Size, text: [u8]) -> Bool {
+// Moves past some text, if it comes next.
+pub inline fn skip(bytes: [u8], edit at: Size, text: [u8]) -> Bool {
   if bytes.slice(at, at + text.size) != text { return false }
   at += text.size
   true

@@ -63,7 +63,7 @@ pub fn Sculpture.strut_count(self) -> Size { @frame.links.size + @misses.size }
 
 pub fn Sculpture.has_ball(self, number: Int) -> Bool { @frame.sites.has(number) }
 
-pub fn Sculpture.point(self, ball: Ball) -> Point {
+pub inline fn Sculpture.point(self, ball: Ball) -> Point {
   require @has_ball(ball)
 
   @frame.sites.point(ball)
@@ -140,7 +140,7 @@ pub fn Sculpture.tip(self, strut: Strut) -> Vector { @point(strut.from).plus(str
 pub fn Sculpture.is_seated(self, strut: Strut) -> Bool { @tip(strut) == @point(strut.to) }
 
 // Returns the ball at this point, which is a new one unless one is exactly there already.
-pub fn Sculpture.place_ball(edit self, point: Point) -> Ball {
+pub inline fn Sculpture.place_ball(edit self, point: Point) -> Ball {
   next = @frame.sites.end()
   ball = @frame.sites.place(point)
   if ball == next {
@@ -196,8 +196,24 @@ pub fn Sculpture.add_strut(edit self, strut: Strut) -> ignorable Bool {
     return is_new
   }
 
-  // A seated strut is the same from either end, so it's always stored from the lower number.
-  (low, high) = (min(strut.from, strut.to), max(strut.from, strut.to))
+  @link(strut.from, strut.to)
+}
+
+// Adds a strut, and a ball at its tip unless one is there. Returns that ball, and false if the
+// strut was there already. If it fails, it has changed nothing.
+pub inline fn Sculpture.grow(edit self, from: Ball, piece: PieceIndex) -> (Ball, Bool) {
+  require @has_ball(from)
+
+  @frame.links.prefetch_start(from)
+  tip = @frame.sites.point(from).plus(kit.vector_of(piece)).to_point()
+  @frame.links.prefetch_row(from)
+  to = @place_ball(tip)
+  (to, @link(from, to))
+}
+
+// A seated strut is the same from either end, so it's always stored from the lower number.
+inline fn Sculpture.link(edit self, first: Ball, second: Ball) -> Bool {
+  (low, high) = (min(first, second), max(first, second))
   if not @frame.links.add(low, high) { return false }
   @journal.push(:linked(u32(low), u32(high)))
   @note_link(low, high, true)

@@ -49,6 +49,18 @@ pub fn Session.answer(edit self, line: Str, edit out: Buffer, screen: fn() -> Sc
   }
 }
 
+// Does what `answer` would for a line that `command.parse_step` reads. For any other, or one that
+// would be refused, it does nothing and returns false.
+pub fn Session.answer_step(edit self, line: [u8], edit out: Buffer) -> Bool {
+  (from, piece) = command.parse_step(line) else return false
+  if not @model.has_ball(from) { return false }
+  (mark, ball_count) = (@model.mark(), @model.ball_count())
+  (to, is_new) = @model.grow(from, piece) catch _ { return false }
+  if @model.mark() > mark { @history.push(:rewind(mark)) }
+  report.add_growth(edit out, @model, from, to, piece, is_new, @model.ball_count() > ball_count)
+  true
+}
+
 // A long script is mostly balls and struts, so their replies are written straight to `out`.
 fn Session.perform(edit self, order: Command, edit out: Buffer, screen: fn() -> Screen) {
   reply: Text = match order {
@@ -171,33 +183,38 @@ fn build_chain(
   var from = start
   for index, piece in pieces {
     is_last = index == pieces.size - 1
+    if is_last and target is some(ball) {
+      return aim_strut(edit model, from, piece, ball, edit out)
+    }
+
     ball_count = model.ball_count()
-    to = if is_last and target is some(ball) {
-      ball
-    } else {
-      model.place_ball(model.point(from).plus(piece.vector()).to_point())
-    }
-
-    if from == to {
-      fail Refusal("{piece} can't begin and end in ball {model.label(to)}")
-    }
-
+    (to, is_new) = model.grow(from, piece.index())
     if is_last and ending is :named(name) { model.rename(to, name) }
-    strut = Strut { from, to, piece }
-    report.add_strut(edit out, model, strut)
-    if not model.add_strut(strut) {
-      out.add(" is already there")
-    } else if model.ball_count() > ball_count {
-      out.add(" ends in a new ball at ")
-      out.add_vector(model.point(to))
-    } else if model.is_seated(strut) {
-      out.add(" lands exactly")
-    } else {
-      out.add(" misses by {report.offset_text(model.point(to).minus(model.tip(strut)))}")
-    }
-
-    out.add(".\n")
+    report.add_growth(
+      edit out,
+      model,
+      from,
+      to,
+      piece.index(),
+      is_new,
+      model.ball_count() > ball_count,
+    )
     from = to
+  }
+}
+
+fn aim_strut(edit model: Sculpture, from: Ball, piece: Piece, to: Ball, edit out: Buffer) {
+  if from == to {
+    fail Refusal("{piece} can't begin and end in ball {model.label(to)}")
+  }
+
+  strut = Strut { from, to, piece }
+  is_new = model.add_strut(strut)
+  if is_new and not model.is_seated(strut) {
+    gap = report.offset_text(model.point(to).minus(model.tip(strut)))
+    out.add("{report.strut_text(model, strut)} misses by {gap}.\n")
+  } else {
+    report.add_growth(edit out, model, from, to, piece.index(), is_new, false)
   }
 }
 

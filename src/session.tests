@@ -175,3 +175,28 @@ test "a command that's refused changes nothing" {
 
 expect reply_to("kit").contains("red, on the 5-fold axes, in lengths 1.902, 3.078, 4.980, 8.057\n")
 expect reply_to("help").contains("ball X Y Z [as NAME]")
+
+test "a step that's read quickly has the usual answer, and is undone as usual" {
+  line = each(
+    "strut 1 b1+2",
+    "strut 001 y4-10",
+    "strut 2 b1-1",
+    "strut 1 b1+1",
+    "strut 2 b1+1",
+    "strut 3 b1+2",
+    "strut  b1+2",
+    "strut 1 b1+22",
+    "strut 1 b1+2 ",
+    "strut 99999999999999999999 b1+2",
+  )
+
+  start = "ball 999999999997 0 0; strut 1 b1+1"
+  var toy = Session.new(), out = Buffer()
+  _ = toy.run_all(start)
+  is_answered = toy.answer_step(line.bytes, edit out)
+  expect is_answered
+    == ["strut 1 b1+2", "strut 001 y4-10", "strut 2 b1-1", "strut 1 b1+1"].has(line)
+  done = if is_answered { "{start}; {line}" } else { start }
+  expect out.contents() == (if is_answered { reply_to(done) } else { "" }).bytes
+  expect toy.run_all("undo; list") == reply_to("{done}; undo; list")
+}
