@@ -65,7 +65,7 @@ pub fn count(frame: Frame) -> Tally {
   }))
 }
 
-fn sum(parts: [Tally]) -> Tally {
+pub fn sum(parts: [Tally]) -> Tally {
   var total = Tally {}
   for part in parts { total.add(part) }
   total

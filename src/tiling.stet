@@ -9,6 +9,7 @@ import ./crowding { Crowding }
 import ./frame { Frame }
 import ./near_misses
 import ./space { Vector }
+import ./tile_count
 
 // This allows for rounding, which is at most a thousandth.
 const slack = 0.01
@@ -82,7 +83,17 @@ fn Tiling.tile_width(self, unit: Vec3<F64>) -> F64 {
   high - low
 }
 
-pub fn Tiling.tally(self) -> Tally {
+pub fn Tiling.tally(self) -> Tally { @tally_of_tile() else @tally_of_short_rows() }
+
+fn Tiling.tally_of_tile(self) -> Tally? {
+  tile_count.count(@tile, List.filled_by(@rows.size, index => tile_count.Row {
+    step: @rows[index].step,
+    copies: @rows[index].copies,
+    range: @range_of(index, 0.0),
+  }))
+}
+
+fn Tiling.tally_of_short_rows(self) -> Tally {
   // Each is a number of copies for each row, and how many times that frame's tally counts.
   var terms: List<(List<Size>, Int)> = [([], 1)]
   for index, row in @rows {
