@@ -8,7 +8,7 @@ fn expect_same_as_listing(model: Sculpture) {
   (crossed, pierced) = (crossings.crossings(model.frame, 5), crossings.piercings(model.frame, 5))
   expect (tally.crossings, tally.piercings) == (crossed.count, pierced.count)
   expect crossings.first_crossings(model.frame, tally, 5) == crossed.examples
-  expect crossings.first_piercings(model.frame, tally, 5) == pierced.examples
+  expect crossings.first_piercings(model.frame, tally.pierced, 5) == pierced.examples
 }
 
 test "it counts what listing them does, whether or not the sculpture is spread out" {

@@ -1,17 +1,17 @@
 // What one ball or strut crosses, runs through or is inside.
 import masks
+import ./crossings { Piercing }
 import ./frame { Frame }
 import ./golden { Golden }
 import ./kit { AxisIndex }
 import ./news { Item }
 import ./planes { Axes, Sieve }
-import ./sculpture { Strut }
 import ./sites { Low }
 import ./space { Vector }
-import ./spots { Spots }
+import ./spots { Extent, Spots }
 
 // The lower axis comes first.
-pub type Contact = crossing(AxisIndex, AxisIndex) | piercing(Strut)
+pub type Contact = crossing(AxisIndex, AxisIndex) | piercing(Piercing)
 
 // No strut is longer.
 pub const max_length = 8.48
@@ -20,11 +20,11 @@ pub fn between(first: Item, second: Item) -> Contact? {
   match (first, second) {
     (:ball(_, _), :ball(_, _)) => none
     (:ball(_, _), :strut(_, _)) => between(second, first)
-    (:strut(strut, start), :ball(_, point)) => if pierces(
+    (:strut(strut, start), :ball(ball, point)) => if pierces(
       strut.piece.vector(),
       point.minus(start),
     ) {
-      :piercing(strut)
+      :piercing(Piercing { strut, ball })
     } else {
       none
     }
@@ -58,15 +58,19 @@ pub fn each(frame: Frame, places: Spots, item: Item, visit: fn(Item, Contact)) {
   }
 
   // A strut is held by a ball that's within its length of any point on it.
-  nearby = places.around(start, tip, max_length, frame.sites.end())
+  nearby = places.inside(Extent(start, tip, max_length), frame.sites.end())
+  own = Extent(start, tip, 0.0)
   for (ball, axes) in sift(frame.sites.lows, nearby, sites.low_of(start), sieve) {
     if not frame.sites.has(ball) { continue }
-    if item is :strut(strut, _) and planes.has_axis(axes, strut.piece.axis) {
+    if item is :strut(strut, _)
+        and planes.has_axis(axes, strut.piece.axis)
+        and places.may_touch(own, ball, ball) {
       other = Item.ball(Int(ball), frame.sites.point(ball))
       if between(item, other) is some(contact) { visit(other, contact) }
     }
 
     for to in frame.links.row(ball) {
+      if not places.may_touch(own, ball, to) { continue }
       if not planes.has_axis(axes, kit.axis_of(u8(frame.piece_between(ball, to)))) { continue }
       other = Item.strut(frame.strut(Int(ball), Int(to)), frame.sites.point(ball))
       if between(item, other) is some(contact) { visit(other, contact) }

@@ -51,19 +51,21 @@ pub fn piercings(frame: Frame, max_examples: Int) -> Findings<Piercing> {
 
 // Lists the struts along each of some axes, in order.
 pub fn struts_by_axis(frame: Frame, axes: Axes) -> List<List<Link>> {
-  parts = frame.sites.map_ranges((first, end) => {
-    var by_axis = List.filled(kit.axis_count, List<Link>())
-    for from in first..end {
-      for to in frame.links.row(from) {
-        axis = kit.axis_of(u8(frame.piece_between(from, to)))
-        if planes.has_axis(axes, axis) { by_axis[axis].push(Link { from: u32(from), to }) }
-      }
-    }
-
-    by_axis
-  })
-
+  parts = frame.sites.map_ranges((first, end) => struts_held(frame, axes, first, end))
   List.filled_by(kit.axis_count, axis => parts.flat_map(part => part[axis]))
+}
+
+// The same, for only those that the balls in `first..end` hold.
+fn struts_held(frame: Frame, axes: Axes, first: Int, end: Int) -> List<List<Link>> {
+  var by_axis = List.filled(kit.axis_count, List<Link>())
+  for from in first..end {
+    for to in frame.links.row(from) {
+      axis = kit.axis_of(u8(frame.piece_between(from, to)))
+      if planes.has_axis(axes, axis) { by_axis[axis].push(Link { from: u32(from), to }) }
+    }
+  }
+
+  by_axis
 }
 
 // The pairs of axes that both have struts, in order.
@@ -275,20 +277,17 @@ pub fn first_crossings(frame: Frame, tally: Tally, max_examples: Int) -> List<Cr
   examples
 }
 
-// Returns the first few of what `piercings` would, given a tally of the sculpture.
-pub fn first_piercings(frame: Frame, tally: Tally, max_examples: Int) -> List<Piercing> {
-  wanted = min(max_examples, tally.piercings)
+// Returns the first few of what `piercings` would find along some axes.
+pub fn first_piercings(frame: Frame, axes: Axes, wanted: Int) -> List<Piercing> {
   var examples = List<Piercing>()
-  for axis in planes.list_axes(tally.pierced) {
-    if examples.size == wanted { break }
-    links = struts_by_axis(frame, u32(1) << axis)[axis]
-
+  for axis in planes.list_axes(axes) {
     // Each try takes a pass over the balls, so each has many more struts than the last.
-    var done = 0
-    while done < links.size and examples.size < wanted {
-      batch = links[done..].first_items(max(64, 16 * done))
-      examples.extend(pierce_along_axis(frame, batch, wanted - examples.size).examples)
-      done += batch.size
+    var first = 1
+    while first < frame.sites.end() and examples.size < wanted {
+      end = min(max(2048, 16 * first), frame.sites.end())
+      links = struts_held(frame, u32(1) << axis, first, end)[axis]
+      examples.extend(pierce_along_axis(frame, links, wanted - examples.size).examples)
+      first = end
     }
   }
 

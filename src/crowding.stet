@@ -7,7 +7,7 @@ import ./near_misses { NearMiss }
 import ./sculpture { Ball }
 import ./sites { Sites }
 import ./space { Vector }
-import ./spots { Spots, lanes }
+import ./spots { Extent, Spots, lanes }
 
 // Two balls that are near each other are at most this far apart by their rough positions.
 const reach = spots.scale / 2 + spots.error
@@ -151,7 +151,10 @@ pub fn Crowding.update(edit self, balls: Sites, places: Spots, changed: Ball, po
   if not balls.has(changed) { @set(changed, false) }
 
   // Only the balls near it can be affected, and only by those near them.
-  local = present(balls, places.around(point, point, 2.0 * near_misses.near_distance, balls.end()))
+  local = present(
+    balls,
+    places.inside(Extent(point, point, 2.0 * near_misses.near_distance), balls.end()),
+  )
   for index, ball in local {
     if ball < changed or not near_misses.is_short(balls.point(ball).minus(point)) { continue }
     @set(
@@ -176,7 +179,7 @@ pub fn Crowding.examples(self, balls: Sites, places: Spots, max_examples: Int) -
   while examples.size < min(max_examples, @count) {
     ball += 1 + (@is_crowded[ball + 1..].find(true) else panic("they were counted"))
     point = balls.point(ball)
-    earlier = present(balls, places.around(point, point, near_misses.near_distance, ball))
+    earlier = present(balls, places.inside(Extent(point, point, near_misses.near_distance), ball))
     examples.push(near_misses.choose(balls, ball, earlier))
   }
 

@@ -2,12 +2,16 @@
 //
 // Such a strut is kept as just its two balls, in the row of the one with the lower number. Its
 // piece follows from where they are.
+import parallel
 import ./golden { Golden }
 import ./kit { Piece, PieceIndex }
 import ./links { Links }
 import ./sculpture { Ball, Strut }
 import ./sites { Sites }
 import ./space { Vector }
+
+// A frame with fewer balls isn't worth sharing between cores.
+const min_shared_balls = 1000
 
 pub data Frame { sites: Sites = Sites(), links: Links = Links() }
 
@@ -25,6 +29,16 @@ pub inline fn Frame.each_link<E>(self, visit: fn(Ball, Ball) fails E) {
   for from in 1..@sites.end() {
     for to in @links.row(from) { visit(from, Int(to)) }
   }
+}
+
+// Runs two jobs, at the same time if the frame is large.
+pub inline fn Frame.both<A: Owned, B: Owned>(
+  self,
+  first: pure fn() -> A,
+  second: pure fn() -> B,
+) -> (A, B) {
+  if @sites.count < min_shared_balls { return (first(), second()) }
+  parallel.both_complete(first, second)
 }
 
 // Adds copies in a row, each one step on from the last. They all have to be within the limit.

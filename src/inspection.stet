@@ -1,4 +1,5 @@
 // The report that `check` prints.
+import ./clashes
 import ./closure { Gap }
 import ./crossings { Findings }
 import ./near_misses
@@ -8,7 +9,7 @@ import ./survey { Survey }
 
 // How many findings of each kind a brief report shows. Tracing a gap's loop can visit the whole
 // sculpture, so even a full report traces only this many.
-const brief_count = survey.example_count
+const brief_count = clashes.example_count
 
 // A longer loop is shown by its ends.
 const max_balls_shown = 12

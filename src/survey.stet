@@ -1,23 +1,18 @@
 // What a check finds out about a frame. It's kept, so that the next check need only look at what
 // has changed.
 import parallel
-import ./census { Tally }
-import ./contacts { Contact }
+import ./census
+import ./clashes { Clashes, example_count }
+import ./contacts
 import ./crossings { Crossing, Findings, Piercing }
 import ./crowding { Crowding }
 import ./frame { Frame }
 import ./near_misses { NearMiss }
 import ./network { Network }
-import ./news { Item, News }
+import ./news { News }
 import ./sculpture { Ball, Sculpture, Strut }
 import ./spots { Spots }
 import ./tiling { Tiling }
-
-// How many findings of each kind it keeps.
-pub const example_count = 5
-
-// A sculpture with fewer balls isn't worth sharing between cores.
-const min_shared_balls = 1000
 
 pub type Survey {
   clashes: Clashes,
@@ -25,19 +20,6 @@ pub type Survey {
   places: Spots,
   network: Network,
   routes: Map<(Ball, Ball), List<Ball>> = Map(),  // Those that were asked for lately.
-}
-
-// The struts that cross, and those that run through a ball.
-type Clashes { tally: Tally, crossings: List<Crossing> = [], piercings: List<Piercing> = [] }
-
-// Runs two jobs on a frame, at the same time if it's large.
-inline fn both<A: Owned, B: Owned>(
-  frame: Frame,
-  first: pure fn() -> A,
-  second: pure fn() -> B,
-) -> (A, B) {
-  if frame.sites.count < min_shared_balls { return (first(), second()) }
-  parallel.both_complete(first, second)
 }
 
 // Takes a survey of the same sculpture from its last check, if there's one.
@@ -50,8 +32,7 @@ pub fn refreshed(take earlier: Survey?, edit model: Sculpture) -> Survey {
 }
 
 pub fn Survey.new(frame: Frame, changes: News = News(:unknown)) -> Survey {
-  (network, (clashes, crowding, places)) = both(
-    frame,
+  (network, (found, crowding, places)) = frame.both(
     () => Network(frame),
     () => {
       if changes.origin is :tiled(tiled) {
@@ -62,55 +43,35 @@ pub fn Survey.new(frame: Frame, changes: News = News(:unknown)) -> Survey {
     },
   )
 
-  Survey { clashes, crowding, places, network }
+  Survey { clashes: found, crowding, places, network }
 }
 
 fn from_scratch(frame: Frame) -> (Clashes, Crowding, Spots) {
-  (clashes, (crowding, places)) = both(
-    frame,
-    () => Clashes { tally: census.count(frame) }.with_examples(frame),
+  (found, (crowding, places)) = frame.both(
+    () => Clashes(frame, census.count(frame)),
     () => (Crowding(frame.sites), Spots(frame.sites)),
   )
 
-  (clashes, crowding, places)
+  (found, crowding, places)
 }
 
 fn from_tiling(frame: Frame, tiled: Tiling, changes: News) -> (Clashes, Crowding, Spots) {
   places = Spots(frame.sites)
-  (clashes, crowding) = both(
-    frame,
+  (found, crowding) = frame.both(
+    () => Clashes.after(frame, tiled.tally(), places, changes),
     () => {
-      var found = Clashes { tally: tiled.tally() }
-      _ = found.count_changes(frame, places, changes)
-      found.with_examples(frame)
-    },
-    () => {
-      var found = tiled.crowding()
-      update_crowding(edit found, frame, places, changes)
-      found
+      var crowded = tiled.crowding()
+      update_crowding(edit crowded, frame, places, changes)
+      crowded
     },
   )
 
-  (clashes, crowding, places)
+  (found, crowding, places)
 }
 
-fn Clashes.with_examples(take self, frame: Frame) -> Clashes {
-  (crossed, pierced) = both(
-    frame,
-    () => crossings.first_crossings(frame, @tally, example_count),
-    () => crossings.first_piercings(frame, @tally, example_count),
-  )
+pub fn Survey.crossings(self) -> Findings<Crossing> { @clashes.crossings() }
 
-  Clashes { tally: @tally, crossings: crossed, piercings: pierced }
-}
-
-pub fn Survey.crossings(self) -> Findings<Crossing> {
-  Findings { count: @clashes.tally.crossings, examples: @clashes.crossings }
-}
-
-pub fn Survey.piercings(self) -> Findings<Piercing> {
-  Findings { count: @clashes.tally.piercings, examples: @clashes.piercings }
-}
+pub fn Survey.piercings(self) -> Findings<Piercing> { @clashes.piercings() }
 
 pub fn Survey.near_misses(self, frame: Frame) -> Findings<NearMiss> {
   Findings {
@@ -198,65 +159,3 @@ fn fewest_struts(frame: Frame, from: Ball, to: Ball) -> F64 {
     frame.sites.point(from).minus(frame.sites.point(to)).to_floats().length() / contacts.max_length
   ).ceil()
 }
-
-fn Clashes.update(edit self, frame: Frame, places: Spots, changes: News) {
-  (are_crossings_stale, are_piercings_stale) = @count_changes(frame, places, changes)
-  if are_crossings_stale {
-    @crossings = crossings.first_crossings(frame, @tally, example_count)
-  }
-
-  if are_piercings_stale {
-    @piercings = crossings.first_piercings(frame, @tally, example_count)
-  }
-}
-
-// Brings the tally up to date, and returns whether each list of examples may no longer be right.
-fn Clashes.count_changes(edit self, frame: Frame, places: Spots, changes: News) -> (Bool, Bool) {
-  items = changes.added + changes.removed
-  found = parallel.filled_by(items.size, index => {
-    // Two items that were both added, or both removed, count only for the later one.
-    first = if index < changes.added.size { 0 } else { changes.added.size }
-    var own = items[first..index].filter_map(other => contacts.between(items[index], other))
-    contacts.each(frame, places, items[index], (other, contact) => {
-      if not changes.added.has(other) { own.push(contact) }
-    })
-
-    own
-  })
-
-  var are_crossings_stale = items.any(item => @may_reorder_crossings(item))
-  var are_piercings_stale = false
-  for index, own in found {
-    change = if index < changes.added.size { 1 } else { -1 }
-    for contact in own {
-      match contact {
-        :crossing(first, second) => {
-          @tally.add_crossings(first, second, change)
-          are_crossings_stale |= @crossings.get(example_count - 1).map(last => {
-            (first, second) <= (last.first.piece.axis, last.second.piece.axis)
-          }) else true
-        }
-        :piercing(strut) => {
-          @tally.add_piercings(strut.piece.axis, change)
-          are_piercings_stale |= @piercings.get(example_count - 1)
-              .map(last => { order_of(strut) <= order_of(last.strut) })
-            else true
-        }
-      }
-    }
-  }
-
-  (are_crossings_stale, are_piercings_stale)
-}
-
-// Planes are listed in order of their first rows, so a row can reorder them without crossing
-// anything.
-fn Clashes.may_reorder_crossings(self, item: Item) -> Bool {
-  :strut(strut, _) = item else return false
-  @crossings.any(
-    example => strut.piece.axis == example.first.piece.axis
-      and order_of(strut) <= order_of(example.first)
-  )
-}
-
-fn order_of(strut: Strut) -> (Int, Int, Int) { (strut.piece.axis, strut.from, strut.to) }
