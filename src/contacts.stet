@@ -70,8 +70,8 @@ pub fn each(frame: Frame, places: Spots, item: Item, visit: fn(Item, Contact)) {
     }
 
     for to in frame.links.row(ball) {
-      if not places.may_touch(own, ball, to) { continue }
       if not planes.has_axis(axes, kit.axis_of(u8(frame.piece_between(ball, to)))) { continue }
+      if not places.may_touch(own, ball, to) { continue }
       other = Item.strut(frame.strut(Int(ball), Int(to)), frame.sites.point(ball))
       if between(item, other) is some(contact) { visit(other, contact) }
     }

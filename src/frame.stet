@@ -58,8 +58,10 @@ pub fn Frame.repeat_along(edit self, step: Vector, copies: Size) {
   }
 
   if copies == built { return }
-  @sites.continue_row(period, step, copies - built)
-  @links.stretch(first, period, copies - built)
+  _ = parallel.both_complete(
+    () => @sites.continue_row(period, step, copies - built),
+    () => @links.stretch(first, period, copies - built),
+  )
 }
 
 // Returns the most steps that lead from one ball to another, up to a limit.

@@ -62,17 +62,26 @@ pub fn Golden.rank(self) -> i128 {
 // An approximation, for pictures and for showing distances.
 pub inline fn Golden.to_float(self) -> F64 {
   (ones, phis) = (F64(@ones), F64(@phis))
-  sum = ones + phis * phi_as_float
+  if (ones.abs() < max_small_part) & (phis.abs() < max_small_part) {
+    return small_to_float(ones, phis)
+  }
 
-  // In a near miss, the two parts nearly cancel, and adding them would leave only rounding error.
-  // The conjugate's parts have the same sign, so dividing the norm by it keeps every digit.
-  // Floats give the norm of small parts exactly, and much sooner.
-  is_small = (ones.abs() < 1e7) & (phis.abs() < 1e7)
-  norm = if is_small { ones * ones + ones * phis - phis * phis } else { F64(@norm()) }
-  quotient = norm / (ones - phis / phi_as_float)
+  approximate(ones, phis, F64(@norm()))
+}
 
-  // Either is as likely as the other, so this picks one without a branch.
-  [sum, quotient][Int(ones * phis < 0.0)]
+// Floats give the norm of parts that are below this exactly, and much sooner.
+const max_small_part = 1e7
+
+// It's `to_float` for a number with such parts, and can be done for several at once.
+pub inline fn small_to_float(ones: F64, phis: F64) -> F64 {
+  approximate(ones, phis, ones * ones + ones * phis - phis * phis)
+}
+
+// In a near miss, the two parts nearly cancel, and adding them would leave only rounding error. The
+// conjugate's parts have the same sign, so dividing the norm by it keeps every digit.
+inline fn approximate(ones: F64, phis: F64, norm: F64) -> F64 {
+  (sum, quotient) = (ones + phis * phi_as_float, norm / (ones - phis / phi_as_float))
+  if ones * phis < 0.0 { quotient } else { sum }
 }
 
 // Writes the number as in 3, -phi or 1+2phi.

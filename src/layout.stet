@@ -125,3 +125,10 @@ pub fn Layout.select(self, axes: Axes, edit indexes: List<u32>) {
 
   indexes.truncate(size)
 }
+
+// Begins to fetch the segments and the points that a loop over some indexes will soon need.
+pub inline fn Layout.prefetch_after(self, indexes: [u32], at: Int) {
+  if at + 24 >= indexes.size { return }
+  @segments.prefetch(indexes[at + 24])
+  @points.prefetch(@segments[indexes[at + 12]].low)
+}

@@ -33,7 +33,8 @@ pub fn LineCounter.count(edit self, sorted: Layout, axis: AxisIndex) -> Int {
   @lines.clear()
   @lines.grow_to(1 << bits, Line { first_plane: 0, second_plane: 0, balls: 0, is_used: false })
   var wanted = Hashes()
-  for index in @indexes {
+  for at, index in @indexes {
+    sorted.prefetch_after(@indexes, at)
     point = sorted.points[sorted.segments[index].low]
     wanted.add(planes.hash_of(arrays.map(point, part => i16.wrap(part)), weights))
     (first_plane, second_plane) = (first.plane_of(point), second.plane_of(point))
@@ -46,7 +47,7 @@ pub fn LineCounter.count(edit self, sorted: Layout, axis: AxisIndex) -> Int {
   }
 
   @numbers.grow_to(sorted.points.size, 0)
-  var hashes = [u16(0); batch_size], hits = [u32(0); batch_size]
+  var hashes = [u16(0); batch_size], hits = [u32(0); batch_size], keys = [(0, 0); batch_size]
   for start in 0..sorted.points.size by batch_size {
     size = min(batch_size, sorted.points.size - start)
     hash_columns(sorted.columns, start, weights, edit hashes[..size])
@@ -56,9 +57,15 @@ pub fn LineCounter.count(edit self, sorted: Layout, axis: AxisIndex) -> Int {
       hit_count += Int(wanted.has(hash))
     }
 
-    for place in hits[..hit_count] {
+    // A probe's branch is hard to predict, so what it needs is fetched beforehand.
+    for at, place in hits[..hit_count] {
       point = sorted.points[place]
-      edit line = @lines[probe(@lines, bits, first.plane_of(point), second.plane_of(point))]
+      keys[at] = (first.plane_of(point), second.plane_of(point))
+      @lines.prefetch(home_of(bits, keys[at].0, keys[at].1))
+    }
+
+    for at, place in hits[..hit_count] {
+      edit line = @lines[probe(@lines, bits, keys[at].0, keys[at].1)]
       @numbers[place] = line.balls
       line.balls += 1
     }
@@ -70,11 +77,15 @@ pub fn LineCounter.count(edit self, sorted: Layout, axis: AxisIndex) -> Int {
   })
 }
 
-// Returns the slot that a line is in, or else the unused one where it would go.
-inline fn probe(lines: [Line], bits: Int, first_plane: Int, second_plane: Int) -> Int {
+inline fn home_of(bits: Int, first_plane: Int, second_plane: Int) -> Int {
   sum = u64.wrap(first_plane) *% 0x9e37_79b9_7f4a_7c15
     +% u64.wrap(second_plane) *% 0xc2b2_ae3d_27d4_eb4f
-  var at = Int(((sum ^ (sum >> 32)) *% 0xbf58_476d_1ce4_e5b9) >> (64 - bits))
+  Int(((sum ^ (sum >> 32)) *% 0xbf58_476d_1ce4_e5b9) >> (64 - bits))
+}
+
+// Returns the slot that a line is in, or else the unused one where it would go.
+inline fn probe(lines: [Line], bits: Int, first_plane: Int, second_plane: Int) -> Int {
+  var at = home_of(bits, first_plane, second_plane)
   while lines[at].is_used
       & ((lines[at].first_plane != first_plane) | (lines[at].second_plane != second_plane)) {
     at = (at + 1) & (lines.size - 1)

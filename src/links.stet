@@ -184,14 +184,17 @@ pub fn Links.stretch(edit self, first: Size, period: Size, copies: Size) {
 }
 
 fn stretch_list(edit list: List<u32>, first: Size, period: Size, copies: Size, step: u32) {
-  later = list.split_off(first)
-  size = first + copies * period + later.size
-  list.reserve(size + size / 8 - first)  // The next edits shouldn't have to move it.
-  list.grow_to(size, 0)
+  // The new list has room for the next few edits too.
+  size = list.size + copies * period
+  var stretched = List.filled(size + size / 64, u32(0))
+  stretched.truncate(size)
+  stretched[..first].copy_from(list[..first])
   for count in 0..=copies {
-    source = if count < copies { later[..period] } else { later[..] }
-    add_shifted(edit list[first + count * period..], source, step * u32(count))
+    source = if count < copies { list[first..first + period] } else { list[first..] }
+    add_shifted(edit stretched[first + count * period..], source, step * u32(count))
   }
+
+  list = stretched
 }
 
 fn add_shifted(edit into: [u32], source: [u32], shift: u32) {

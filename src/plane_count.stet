@@ -3,6 +3,7 @@
 // The struts are dealt into buckets by a hash of their planes, which keeps them in the layout's
 // order. Each is then tried against those after it in its bucket that begin before it ends.
 import arrays
+import hint
 import ./census { Tally }
 import ./golden
 import ./kit
@@ -77,10 +78,12 @@ pub fn PlaneCounter.count(edit self, sorted: Layout, family: Family) -> Tally? {
 }
 
 fn PlaneCounter.flatten(edit self, sorted: Layout, family: Family) {
+  hint.no_inline()
   @flats.clear()
   @flats.reserve(@indexes.size)
   (across, along) = (2 * family.across, 2 * family.along)
-  for index in @indexes {
+  for at, index in @indexes {
+    sorted.prefetch_after(@indexes, at)
     segment = sorted.segments[index]
     point = sorted.points[segment.low]
     @flats.push(Flat {
@@ -138,6 +141,7 @@ fn PlaneCounter.deal(edit self) {
 }
 
 fn Batch.fill(edit self, order: [u32], flats: [Flat], buckets: [u32], family: Family) {
+  hint.no_inline()
   @size = order.size
   room = @size + 2 * lanes
   if room > @xs.size {

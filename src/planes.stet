@@ -124,12 +124,16 @@ const unit_vectors: [Vector; 6] = arrays.map([0, 1, 2, 3, 4, 5], index => {
 
 // Returns the weights of a hash of a linear function's results.
 fn hash_weights(measure: fn(Vector) -> [Int; 6]) -> Low {
-  mixers = [40_503, 25_033, 52_919, 14_947, 33_161, 60_077]
-  arrays.map(unit_vectors, unit => {
+  mixers = [10_368_889, 6_408_334, 13_547_231, 3_826_467, 8_489_252, 15_379_749]
+  sums = arrays.map(unit_vectors, unit => {
     var sum = 0
     for i, part in measure(unit) { sum += part * mixers[i] }
-    i16.wrap(sum)
+    sum
   })
+
+  // If the weights were all even, the hash would use only half of its values.
+  twos = sums.map(sum => u64.wrap(sum).trailing_zeros()).min() else panic("it has six")
+  arrays.map(sums, sum => i16.wrap(sum >> twos))
 }
 
 pub inline fn hash_of(low: Low, weights: Low) -> u16 {

@@ -15,3 +15,14 @@ test "a plane's sum has room for both parts of its dot product" {
     expect ones * max_spread < 1 << 27
   }
 }
+
+test "a hash is the same all along a line, or all over a plane" {
+  for piece in kit.pieces {
+    low = sites.low_of(piece.vector())
+    expect hash_of(low, line_hashes[piece.axis]) == 0
+    for other in 0..kit.axis_count {
+      expect hash_of(low, arrays.map(plane_sieves[piece.axis], row => row[other])) == 0
+      expect hash_of(low, arrays.map(plane_sieves[other], row => row[piece.axis])) == 0
+    }
+  }
+}

@@ -3,6 +3,7 @@ import vectors { Vec3, vec3 }
 import ./golden
 import ./kit { Axis, Color }
 import ./sculpture { Sculpture }
+import ./sites { Sites }
 import ./space { Vector }
 
 // In a scene, x is to the right, y is down and z is toward the viewer.
@@ -40,9 +41,80 @@ fn level_with(axis: Axis) -> Axis {
 
 fn unit(direction: Spot) -> Spot { direction / direction.length() }
 
-inline fn Camera.project(self, vector: Vector) -> Spot {
+fn Camera.project(self, vector: Vector) -> Spot {
   floats = vector.to_floats()
   vec3(floats.dot(@right), floats.dot(@down), floats.dot(@toward))
+}
+
+// The spots of some balls whose numbers follow each other, with an array for each coordinate.
+pub type Batch = [[F64; batch_size]; 3]
+
+pub const batch_size = 64
+
+// Does what `project` does for each ball's offset from the anchor. A number that has no ball gets
+// the anchor's own spot.
+simd fn Camera.project_balls(self, balls: Sites, anchor: Vector, first: Size) -> Batch {
+  var spots: Batch = [[0.0; batch_size]; 3], offsets = [[i32(0); batch_size]; 6]
+  count = min(batch_size, balls.end() - first)
+  if not balls.are_lows_exact() {
+    for k in 0..count {
+      if not balls.has(first + k) { continue }
+      spot = @project(balls.point(first + k).minus(anchor))
+      (spots[0][k], spots[1][k], spots[2][k]) = (spot.x, spot.y, spot.z)
+    }
+
+    return spots
+  }
+
+  origin = sites.low_of(anchor)
+  for k in 0..count {
+    if not balls.is_present[first + k] { continue }
+    for i in 0..6 { offsets[i][k] = i32(balls.lows[first + k][i]) - origin[i] }
+  }
+
+  var xs = [0.0; batch_size], ys = [0.0; batch_size], zs = [0.0; batch_size]
+  approximate_all(offsets[0], offsets[1], edit xs)
+  approximate_all(offsets[2], offsets[3], edit ys)
+  approximate_all(offsets[4], offsets[5], edit zs)
+  for i, direction in [@right, @down, @toward] {
+    edit row = spots[i]
+    for k in 0..batch_size { row[k] = vec3(xs[k], ys[k], zs[k]).dot(direction) }
+  }
+
+  spots
+}
+
+inline fn approximate_all(
+  ones: [i32; batch_size],
+  phis: [i32; batch_size],
+  edit floats: [F64; batch_size],
+) {
+  for k in 0..batch_size {
+    floats[k] = golden.small_to_float(F64(ones[k]), F64(phis[k]))
+  }
+}
+
+// Returns the least and the most of each coordinate, for the balls in `first..end`. It may include
+// a few later ones, and the anchor.
+simd fn Camera.extent(self, balls: Sites, anchor: Vector, first: Size, end: Int) -> (Spot, Spot) {
+  var least: Batch = [[0.0; batch_size]; 3], most: Batch = [[0.0; batch_size]; 3]
+  for start in first..end by batch_size {
+    spots = @project_balls(balls, anchor, start)
+    for i in 0..3 {
+      for k in 0..batch_size {
+        least[i][k] = if spots[i][k] < least[i][k] { spots[i][k] } else { least[i][k] }
+        most[i][k] = if spots[i][k] > most[i][k] { spots[i][k] } else { most[i][k] }
+      }
+    }
+  }
+
+  var low = vec3(0.0, 0.0, 0.0), high = vec3(0.0, 0.0, 0.0)
+  for k in 0..batch_size {
+    low = low.min(vec3(least[0][k], least[1][k], least[2][k]))
+    high = high.max(vec3(most[0][k], most[1][k], most[2][k]))
+  }
+
+  (low, high)
 }
 
 // Where a sculpture is in a scene. Everything is between (0, 0, 0) and `size`.
@@ -56,17 +128,7 @@ pub fn Viewport.of(model: Sculpture, axis: Axis?) -> Viewport? {
   // Measuring from a ball keeps the picture sharp far from the origin.
   anchor = balls.point(try balls.is_present.find(true))
   center = camera.project(space.origin)
-  extents = balls.map_ranges((first, end) => {
-    var least = center, most = center
-    for ball in first..end {
-      if not balls.has(ball) { continue }
-      spot = camera.project(balls.point(ball).minus(anchor))
-      (least, most) = (least.min(spot), most.max(spot))
-    }
-
-    (least, most)
-  })
-
+  extents = balls.map_ranges((first, end) => camera.extent(balls, anchor, first, end))
   var low = center, high = center
   for (least, most) in extents { (low, high) = (low.min(least), high.max(most)) }
   for strut in model.misses {
@@ -78,7 +140,17 @@ pub fn Viewport.of(model: Sculpture, axis: Axis?) -> Viewport? {
   Viewport { camera, anchor, corner, size: high + margin - corner }
 }
 
-pub inline fn Viewport.spot(self, position: Vector) -> Spot {
+// What `spot` gives for each of a batch of balls, starting from the number `first`.
+pub inline fn Viewport.spots(self, balls: Sites, first: Size) -> Batch {
+  var spots = @camera.project_balls(balls, @anchor, first)
+  for i, corner in [@corner.x, @corner.y, @corner.z] {
+    for edit coordinate in spots[i] { coordinate -= corner }
+  }
+
+  spots
+}
+
+pub fn Viewport.spot(self, position: Vector) -> Spot {
   @camera.project(position.minus(@anchor)) - @corner
 }
 

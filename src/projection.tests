@@ -1,4 +1,5 @@
-import ./helpers { add_seated, piece, point }
+import ./helpers { Edit, add_seated, built, piece, point }
+import ./space { Point }
 
 test "a strut is a dot from its own axis, and has its full length from the side" {
   for strut in kit.pieces {
@@ -22,3 +23,15 @@ test "the picture isn't mirrored" {
 }
 
 expect Scene.of(Sculpture.new(), none) is none
+
+test "a scene just fits around the balls and the tips" (steps: List<Edit>, far: Point?) {
+  var model = built(steps)
+  if far is some(place) { _ = model.place_ball(place) }
+  view = Viewport.of(model, none) else return
+  positions = model.balls().map(ball => Vector { ..model.point(ball) })
+    + model.struts().map(strut => model.tip(strut))
+  spots = positions.map(position => view.camera.project(position.minus(view.anchor)))
+  var low = spots[0], high = spots[0]
+  for spot in spots { (low, high) = (low.min(spot), high.max(spot)) }
+  expect view.corner == low - margin and view.size == high + margin - view.corner
+}

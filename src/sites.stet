@@ -1,5 +1,6 @@
 // Where each ball is, and which ball is at a point.
 import arrays
+import masks
 import parallel
 import ./golden { Golden }
 import ./sculpture { Ball }
@@ -30,6 +31,9 @@ pub fn Sites.new() -> Sites { Sites {} }
 
 // The number that the next new ball will get.
 pub fn Sites.end(self) -> Size { @lows.size }
+
+// Whether every point's integers fit in 16 bits.
+pub fn Sites.are_lows_exact(self) -> Bool { @highs.is_empty() }
 
 pub fn Sites.has(self, number: Int) -> Bool { @is_present.get(number) == true }
 
@@ -101,14 +105,23 @@ pub fn Sites.continue_row(edit self, period: Size, step: Vector, copies: Size) {
     return
   }
 
+  // Each core fills its own part of a new list, which has room for the next few edits too.
   low_step = low_of(step)
-  @lows.reserve(added + added / 8)  // The next edits shouldn't have to move it.
-  for ball in first..first + added {
-    var low = @lows[ball - period]
-    for i in 0..6 { low[i] += low_step[i] }
-    @lows.push(low)
-  }
+  var lows = List.filled(first + added + added / 64, [i16(0); 6])
+  lows.truncate(first + added)
+  lows[..first].copy_from(@lows)
+  lows[first..].parallel_chunks(job_size, (start, edit part) => {
+    var source = start % period, steps = start / period + 1
+    for edit low in part {
+      original = @lows[first - period + source]
+      for i in 0..6 { low[i] = i16(original[i] + steps * low_step[i]) }
+      source += 1
+      if source == period { (source, steps) = (0, steps + 1) }
+    }
+  })
 
+  @lows = lows
+  @is_present.reserve(added + added / 64)
   @is_present.grow_by(added, true)
   @count += added
 }
@@ -278,9 +291,9 @@ fn Sites.unindex(edit self, ball: Ball) {
 // Returns false if two balls share a point.
 fn Sites.build_index(edit self) -> Bool {
   @drop_index()
-  bits = max(min_index_bits, u64(@end() + @end() / 3 + 1).bit_width())
-  var hashes = List.filled(@end(), u32(0)), slots = List.filled(1 << bits, u32(0))
-  hashes.parallel_chunks(job_size, (first, edit part) => {
+  bits = max(min_index_bits, u64(@end() + 3 * @end() / 4 + 1).bit_width())
+  var hashes = List.filled(@end().round_up(64), u32(0)), slots = List.filled(1 << bits, u32(0))
+  hashes[..@end()].parallel_chunks(job_size, (first, edit part) => {
     for i, edit hash in part { hash = hash_of(@point(first + i)) }
   })
 
@@ -301,7 +314,7 @@ fn Sites.build_index(edit self) -> Bool {
 
 // Indexes the balls whose homes are in one part of the table, which begins at `start`. Returns any
 // that would run off its end, or that may be at another's point.
-fn fill_share(
+simd fn fill_share(
   edit slots: [u32],
   start: Size,
   bits: Int,
@@ -311,14 +324,17 @@ fn fill_share(
   var left_over = List<Ball>(), batch = [u32(0); 256]
   for first in 0..hashes.size by batch.size {
     var size = 0
-    for ball in first..min(first + batch.size, hashes.size) {
-      batch[size] = u32(ball)
-      size += Int(
-        is_present[ball] & (u64.wrap(home_of(hashes[ball], bits) - start) < u64(slots.size))
-      )
+    for block in first..min(first + batch.size, hashes.size) by 64 {
+      var own = homes_within(hashes[block..block + 64], bits, start, slots.size)
+      while own != 0 {
+        ball = block + own.trailing_zeros()
+        slots.prefetch(home_of(hashes[ball], bits) - start)
+        batch[size] = u32(ball)
+        size += Int(is_present.get(ball) == true)
+        own &= own - 1
+      }
     }
 
-    for ball in batch[..size] { slots.prefetch(home_of(hashes[ball], bits) - start) }
     for ball in batch[..size] {
       hash = hashes[ball]
       var at = home_of(hash, bits) - start
@@ -328,4 +344,11 @@ fn fill_share(
   }
 
   left_over
+}
+
+inline fn homes_within(hashes: [u32], bits: Int, start: Size, size: Size) -> u64 {
+  require hashes.size == 64
+
+  (lowest, highest) = (u32(start << (32 - bits)), u32(((start + size) << (32 - bits)) - 1))
+  masks.bitmask_x64(k => (lowest <= hashes[k]) & (hashes[k] <= highest))
 }

@@ -3,7 +3,7 @@ import parallel
 import ./kit { Color }
 import ./projection { Spot, Viewport }
 import ./sculpture { Sculpture, Strut }
-import ./sites
+import ./sites { Sites }
 
 // Beyond these counts, labels and then the balls themselves would hide the struts.
 const max_labeled_balls = 24
@@ -62,10 +62,21 @@ fn text_of(cells: [Cell], screen: Screen) -> Text {
   lines[lines.find_where(line => line != "") else 0..].join("\n") + "\n"
 }
 
-inline fn Canvas.locate(self, spot: Spot) -> Dot {
+inline fn Canvas.locate(self, spot: Spot) -> Dot { @dot_at(spot.x, spot.y) }
+
+inline fn Canvas.dot_at(self, x: F64, y: F64) -> Dot {
   Dot {
-    x: u32((spot.x * @scale).round().to_int_clamped(0, 2 * @screen.columns - 1)),
-    y: u32((spot.y * @scale).round().to_int_clamped(0, 4 * @screen.rows - 1)),
+    x: u32((x * @scale).round().to_int_clamped(0, 2 * @screen.columns - 1)),
+    y: u32((y * @scale).round().to_int_clamped(0, 4 * @screen.rows - 1)),
+  }
+}
+
+simd fn Canvas.locate_balls(self, balls: Sites, first: Size, edit dots: [Dot]) {
+  for start in 0..dots.size by projection.batch_size {
+    spots = @view.spots(balls, first + start)
+    for k, edit dot in dots[start..].first_items(projection.batch_size) {
+      dot = @dot_at(spots[0][k], spots[1][k])
+    }
   }
 }
 
@@ -75,9 +86,7 @@ inline fn Canvas.cell_index(self, x: Int, y: Int) -> Int { (y >> 2) * @screen.co
 fn Canvas.draw_struts(self, model: Sculpture, misses: [Strut]) -> List<Cell> {
   balls = model.frame.sites
   var dots = List.filled(balls.end(), Dot { x: 0, y: 0 })
-  dots.parallel_chunks(sites.job_size, (first, edit part) => {
-    for at, edit dot in part { dot = @locate(@view.spot(balls.point(first + at))) }
-  })
+  dots.parallel_chunks(sites.job_size, (first, edit part) => @locate_balls(balls, first, edit part))
 
   jobs = min(balls.end().ceil_div(sites.job_size), max_layers)
   layers = parallel.filled_by(jobs, job => {
