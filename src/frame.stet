@@ -42,26 +42,29 @@ pub inline fn Frame.both<A: Owned, B: Owned>(
 }
 
 // Adds copies in a row, each one step on from the last. They all have to be within the limit.
+// Returns the struts that it added between two balls that were already there.
 //
 // Once a copy is far enough from both ends of the row, it shares the same balls and struts with its
 // neighbors as the last one did. So only a short row is built, and its middle is then stretched.
-pub fn Frame.repeat_along(edit self, step: Vector, copies: Size) {
+pub fn Frame.repeat_along(edit self, step: Vector, copies: Size) -> ignorable List<(u32, u32)> {
   overlap = @overlap(step, copies)
   steady = max(overlap, 1)
   built = min(copies, steady + overlap)
   original = Frame { sites: @sites.without_index(), links: @links }
-  var first = 0, period = 0
+  var first = 0, period = 0, among_old = List<(u32, u32)>()
   for count in 1..=built {
     end = @sites.end()
-    @add_copy(original, step.scaled(Golden(count, 0)))
+    @add_copy(original, step.scaled(Golden(count, 0)), edit among_old)
     if count == steady { (first, period) = (end, @sites.end() - end) }
   }
 
-  if copies == built { return }
+  if copies == built { return among_old }
   _ = parallel.both_complete(
     () => @sites.continue_row(period, step, copies - built),
     () => @links.stretch(first, period, copies - built),
   )
+
+  among_old
 }
 
 // Returns the most steps that lead from one ball to another, up to a limit.
@@ -84,13 +87,14 @@ fn Frame.overlap(edit self, step: Vector, limit: Size) -> Size {
   0
 }
 
-fn Frame.add_copy(edit self, original: Frame, shift: Vector) {
+fn Frame.add_copy(edit self, original: Frame, shift: Vector, edit among_old: List<(u32, u32)>) {
   var images = List.filled(original.sites.end(), 0)
   original.sites.each(ball => {
     images[ball] = @sites.place(original.sites.point(ball).plus(shift))
   })
 
   original.each_link((from, to) => {
-    @links.add(min(images[from], images[to]), max(images[from], images[to]))
+    (low, high) = (min(images[from], images[to]), max(images[from], images[to]))
+    if @links.add(low, high) and high < images.size { among_old.push((u32(low), u32(high))) }
   })
 }

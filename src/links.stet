@@ -114,6 +114,18 @@ pub fn Links.remove(edit self, ball: Int, other: Int) -> ignorable Bool {
   true
 }
 
+// Removes every link that has a ball from `end` on.
+pub fn Links.truncate(edit self, end: Size) {
+  @starts.truncate(end)
+  @counts.truncate(end)
+  for ball in 0..@counts.size {
+    @counts[ball] = u8(@row(ball).partition_point(other => other < end))
+  }
+
+  @size = @counts.sum(count => Int(count))
+  @close_holes()
+}
+
 inline fn Links.add_rows(edit self, count: Int) {
   while @starts.size < count {
     @starts.push(0)

@@ -24,11 +24,12 @@ pub fn News.new(take origin: Origin) -> News { News { origin } }
 // If it's false, there's no need to note anything.
 pub inline fn News.is_wanted(self) -> Bool { @origin is not :unknown }
 
-// Returns the tiling that made the frame, if nothing has happened to it since.
+// Returns the tiling that made the frame, if nothing has happened to it since, and it has room for
+// another row.
 pub fn News.into_tiling(take self) -> Tiling? {
   if not @added.is_empty() or not @removed.is_empty() { return none }
   match take @origin {
-    :tiled(tiled) => tiled
+    :tiled(tiled) => if tiled.has_room() { tiled } else { none }
     :unknown | :checked => none
   }
 }

@@ -2,7 +2,6 @@
 import ./frame { Frame }
 import ./golden { Golden }
 import ./kit { Piece, PieceIndex }
-import ./links { Links }
 import ./news { News }
 import ./space { Point, Vector }
 import ./tiling { Tiling }
@@ -24,9 +23,7 @@ type RareChange =
   | renamed(Ball, previous: Name?)
   | added_miss(Strut)
   | removed_miss(Strut)
-  | repeated(Box<Snapshot>)
-
-data Snapshot { end: Ball, links: Links, misses: Set<Strut> }
+  | repeated(first_new: Ball)  // This stands for the new balls, and for their seated struts.
 
 pub data NameTaken { name: Name, owner: Ball }
 
@@ -223,21 +220,16 @@ inline fn Sculpture.link(edit self, first: Ball, second: Ball) -> Bool {
 // Adds copies in a row, each one step on from the last. They all have to be within the limit.
 pub fn Sculpture.repeat_along(edit self, step: Vector, copies: Size) {
   misses = @misses.keys()
-  @record(:repeated(Box.of(Snapshot {
-    end: @frame.sites.end(),
-    links: @frame.links,
-    misses: @misses,
-  })))
-
   var tiled = @take_news().into_tiling() else Tiling(@frame)
-  @frame.repeat_along(step, copies)
+  @record(:repeated(@frame.sites.end()))
+  for (low, high) in @frame.repeat_along(step, copies) { @journal.push(:linked(low, high)) }
   tiled.add_row(step, copies, @frame.sites.end())
   @news = News(:tiled(tiled))
   for miss in misses {
     for count in 1..=copies {
       shift = step.scaled(Golden(count, 0))
       (from, to) = (@image_of(miss.from, shift), @image_of(miss.to, shift))
-      @misses.add(Strut { from, to, piece: miss.piece })
+      @add_strut(Strut { from, to, piece: miss.piece })
     }
   }
 }
@@ -295,10 +287,9 @@ fn Sculpture.reverse(edit self, take change: RareChange) {
     :renamed(ball, previous) => _ = @swap_name(ball, previous)
     :added_miss(strut) => @misses.swap_remove(strut)
     :removed_miss(strut) => @misses.add(strut)
-    :repeated(earlier) => {
-      @frame.sites.truncate(earlier.end)
-      @frame.links = earlier.links
-      @misses = earlier.misses
+    :repeated(first_new) => {
+      @frame.sites.truncate(first_new)
+      @frame.links.truncate(first_new)
       @news = News(:unknown)
     }
   }

@@ -81,3 +81,15 @@ test "a survey of rows of copies allows for the edits before, between and after 
   found = refreshed(found, edit model)
   found.expect_true_of(model)
 }
+
+test "there may be any number of rows" {
+  var model = Sculpture.new()
+  _ = add_seated(edit model, point("-1 0 0"), piece("b2+1"))
+  _ = add_seated(edit model, point("0 -1 0"), piece("b2+2"))
+  for row in 0..each(4, 5, 9) {
+    model.repeat_along(piece(["b1+1", "b1+2"][row % 2]).vector(), 2)
+  }
+
+  var found = refreshed(none, edit model)
+  found.expect_true_of(model)
+}

@@ -128,3 +128,14 @@ test "a row may go past what 16 bits can hold" {
   plain_repeat_along(edit plain, piece("b1+1"), 20)
   expect contents(model) == contents(plain)
 }
+
+test "a copy's strut may join two balls that were there before, and undoing it takes that away" {
+  var model = Sculpture.new()
+  _ = add_seated(edit model, space.origin, piece("b1+2"))
+  for place in ["2 0 0", "2 2 0"] { _ = model.place_ball(point(place)) }
+  (mark, before) = (model.mark(), contents(model))
+  repeat_along(edit model, piece("b1+1"), each(1, 9))
+  expect model.struts().has(Strut { from: 3, to: 4, piece: piece("b1+2") })
+  model.rewind(mark)
+  expect contents(model) == before
+}

@@ -14,6 +14,9 @@ import ./tile_count
 // This allows for rounding, which is at most a thousandth.
 const slack = 0.01
 
+// Each row can double the work, so after this many a tiling begins again from all that they made.
+const max_rows = 4
+
 data Row { step: Vector, copies: Size }
 
 pub type Tiling {
@@ -26,14 +29,16 @@ pub fn Tiling.new(frame: Frame) -> Tiling {
   Tiling { tile: Frame { sites: frame.sites.without_index(), links: frame.links } }
 }
 
+pub fn Tiling.has_room(self) -> Bool { @rows.size < max_rows }
+
 pub fn Tiling.add_row(edit self, step: Vector, copies: Size, end: Size) {
   @rows.push(Row { step, copies })
   @end = end
 }
 
-// Builds it with other numbers of copies.
-fn Tiling.build(self, counts: [Size]) -> Frame {
-  var built = copy @tile
+// Builds it from a tile with other numbers of copies.
+fn Tiling.build(self, take tile: Frame, counts: [Size]) -> Frame {
+  var built = tile
   for index, row in @rows { built.repeat_along(row.step, counts[index]) }
   built.sites.drop_index()
   built
@@ -110,7 +115,7 @@ fn Tiling.tally_of_short_rows(self) -> Tally {
   }
 
   var total = Tally {}
-  for index, part in parallel.map(terms, ((counts, _)) => census.count(@build(counts))) {
+  for index, part in parallel.map(terms, ((counts, _)) => census.count(@build(@tile, counts))) {
     total.add(part, terms[index].1)
   }
 
@@ -122,7 +127,7 @@ pub fn Tiling.crowding(self) -> Crowding {
   last = @rows.size - 1
   var counts = @rows.map(row => row.copies)
   counts[last] = @range_of(last, near_misses.near_distance)
-  balls = @build(counts).sites
+  balls = @build(Frame { sites: @tile.sites }, counts).sites
   var found = Crowding(balls)
   copies_left = @rows[last].copies - counts[last]
   if copies_left > 0 {
