@@ -1,6 +1,5 @@
 // Text that's written a few bytes at a time, for the replies and files that have millions of
 // numbers.
-import hint
 import ./golden { Golden }
 import ./kit { PieceIndex }
 import ./space { Vector }
@@ -35,10 +34,7 @@ pub inline fn Buffer.reserve(edit self, more: Size) {
   if @size + more > @bytes.size { @grow(more) }
 }
 
-fn Buffer.grow(edit self, more: Size) {
-  hint.no_inline()
-  @bytes.grow_to(max(2 * @bytes.size, @size + more), 0)
-}
+fn Buffer.grow(edit self, more: Size) { @bytes.grow_to(max(2 * @bytes.size, @size + more), 0) }
 
 pub inline fn Buffer.add(edit self, text: [u8]) {
   @reserve(text.size)
@@ -102,7 +98,6 @@ pub inline fn put_int(edit bytes: [u8], edit at: Size, number: Int) {
 
 // Returns where it ends.
 fn put_long_int(edit bytes: [u8], start: Size, number: Int) -> Size {
-  hint.no_inline()
   var at = start
   put_int(edit bytes, edit at, number / 1000)
   put_word(edit bytes, edit at, digit_groups[(number % 1000).abs()])

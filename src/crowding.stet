@@ -1,6 +1,5 @@
 // Which balls are near an earlier one. These are the balls that `near_misses.find` lists, but this
 // is quicker, and can be kept up to date.
-import arrays
 import masks
 import parallel
 import ./near_misses { NearMiss }
@@ -76,7 +75,7 @@ fn Grid.new(balls: Sites) -> Grid {
 
 simd fn Grid.has_earlier_near(self, balls: Sites, ball: Ball) -> Bool {
   position = spots.rough_position(balls.point(ball))
-  own = arrays.map(position, coordinate => coordinate >> cell_bits)
+  own = [position[0] >> cell_bits, position[1] >> cell_bits, position[2] >> cell_bits]
 
   // A cell is more than twice the reach, so along each axis there's at most one other to try.
   var other = [0; 3], crossed = 0

@@ -1,10 +1,11 @@
-import arrays
 import random
 import ./helpers { point }
 import ./golden
 
 fn scattered(edit rng: random.Rng, center: Vector) -> Vector {
-  center.plus(Vector.of_parts(arrays.map([7, 5, 7, 5, 7, 5], size => rng.below(size) - size / 2)))
+  var parts = [0; 6]
+  for i, size in [7, 5, 7, 5, 7, 5] { parts[i] = rng.below(size) - size / 2 }
+  center.plus(Vector.of_parts(parts))
 }
 
 fn expect_same_as_listing(crowding: Crowding, balls: Sites, places: Spots) {

@@ -51,8 +51,6 @@ pub fn Golden.sign(self) -> Int {
   if (@norm() > 0) == (@ones > 0) { 1 } else { -1 }
 }
 
-pub fn Golden.is_below(self, other: Golden) -> Bool { @minus(other).sign() < 0 }
-
 // Orders numbers exactly, if their parts are below 2^56. Its weights are Fibonacci numbers, whose
 // ratio is closer to phi than any fraction with smaller terms.
 pub fn Golden.rank(self) -> i128 {

@@ -9,7 +9,7 @@ test "arithmetic and order agree with floats on small numbers" (a: i8, b: i8, c:
   expect (x.plus(y).to_float() - (plain_x + plain_y)).abs() < 1e-9
   expect (x.minus(y).to_float() - (plain_x - plain_y)).abs() < 1e-9
   expect (x.times(y).to_float() - plain_x * plain_y).abs() < 1e-9
-  expect x.is_below(y) == (plain_x < plain_y)
+  expect (x.minus(y).sign() < 0) == (plain_x < plain_y)
   expect (x.rank() < y.rank()) == (plain_x < plain_y)
 }
 

@@ -1,6 +1,5 @@
 // The kit of struts. Each lies along one of an icosahedron's 31 axes of symmetry, points either way
 // along it, and comes in four sizes, each phi times as long as the last.
-import arrays
 import ./golden { Golden }
 import ./space { Vector }
 
@@ -33,7 +32,7 @@ pub const pieces: List<Piece> = List.filled_by(piece_count, index => Piece {
   is_backward: index % 2 == 1,
 })
 
-const axis_by_piece: [u8; 256] = arrays.filled_by<256, u8>(index => u8(index / 2 % axis_count))
+const axis_by_piece: [u8; 256] = make_axis_by_piece()
 const piece_vectors: List<Vector> = pieces.map(piece => make_vector(piece))
 
 // Each piece's index is at its `code_of`, and the other items are beyond the kit.
@@ -155,6 +154,12 @@ pub fn Piece.color(self) -> Color { axes[@axis].color }
 pub fn Piece.reversed(self) -> Piece { Piece { ..self, is_backward: not @is_backward } }
 
 pub inline fn vector_of(piece: PieceIndex) -> Vector { piece_vectors[piece] }
+
+fn make_axis_by_piece() -> [u8; 256] {
+  var by_piece = [u8(0); 256]
+  for index, piece in pieces { by_piece[index] = u8(piece.axis) }
+  by_piece
+}
 
 pub inline fn axis_of(piece: u8) -> AxisIndex { Int(axis_by_piece[piece]) }
 

@@ -1,6 +1,5 @@
 // A sculpture in order along one direction, so that a strut need only be compared with the next
 // few.
-import arrays
 import parallel
 import ./frame { Frame }
 import ./kit
@@ -52,7 +51,8 @@ pub fn Layout.of(frame: Frame) -> Layout? {
         parts
       })
 
-      columns = arrays.map([0, 1, 2, 3, 4, 5], i => points.map(point => i16.wrap(point[i])))
+      var columns = [List<i16>(); 6]
+      for i, edit column in columns { column = points.map(point => i16.wrap(point[i])) }
       (points, columns)
     },
     () => {

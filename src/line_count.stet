@@ -2,7 +2,6 @@
 //
 // The balls on each line that has a strut are numbered in the layout's order. A strut then runs
 // through those whose numbers are between its ends'.
-import arrays
 import ./kit { AxisIndex }
 import ./layout { Layout }
 import ./planes { Hashes }
@@ -36,7 +35,9 @@ pub fn LineCounter.count(edit self, sorted: Layout, axis: AxisIndex) -> Int {
   for at, index in @indexes {
     sorted.prefetch_after(@indexes, at)
     point = sorted.points[sorted.segments[index].low]
-    wanted.add(planes.hash_of(arrays.map(point, part => i16.wrap(part)), weights))
+    var low = [i16(0); 6]
+    for i in 0..6 { low[i] = i16.wrap(point[i]) }
+    wanted.add(planes.hash_of(low, weights))
     (first_plane, second_plane) = (first.plane_of(point), second.plane_of(point))
     @lines[probe(@lines, bits, first_plane, second_plane)] = Line {
       first_plane,

@@ -2,8 +2,6 @@
 //
 // The struts are dealt into buckets by a hash of their planes, which keeps them in the layout's
 // order. Each is then tried against those after it in its bucket that begin before it ends.
-import arrays
-import hint
 import ./census { Tally }
 import ./golden
 import ./kit
@@ -78,7 +76,6 @@ pub fn PlaneCounter.count(edit self, sorted: Layout, family: Family) -> Tally? {
 }
 
 fn PlaneCounter.flatten(edit self, sorted: Layout, family: Family) {
-  hint.no_inline()
   @flats.clear()
   @flats.reserve(@indexes.size)
   (across, along) = (2 * family.across, 2 * family.along)
@@ -141,7 +138,6 @@ fn PlaneCounter.deal(edit self) {
 }
 
 fn Batch.fill(edit self, order: [u32], flats: [Flat], buckets: [u32], family: Family) {
-  hint.no_inline()
   @size = order.size
   room = @size + 2 * lanes
   if room > @xs.size {
@@ -176,7 +172,9 @@ fn Batch.fill(edit self, order: [u32], flats: [Flat], buckets: [u32], family: Fa
 inline fn row_at<T: Plain>(list: [T], at: Size) -> [T; lanes] {
   require at + lanes <= list.size
 
-  arrays.filled_by<lanes, T>(k => list[at + k])
+  var row = [list[at]; lanes]
+  for k in 0..lanes { row[k] = list[at + k] }
+  row
 }
 
 // Tries a row of struts against the row that's one further on, then two, and so on. Returns how

@@ -1,5 +1,4 @@
 // The planes and lines that struts can lie in, and quick ways to tell which one a point is in.
-import arrays
 import ./golden
 import ./kit { AxisIndex }
 import ./sites { Low }
@@ -116,7 +115,7 @@ fn family_facing(normal: Vector) -> Family {
   Family { axes, weights, across: (dropped + 1) % 3, along: (dropped + 2) % 3 }
 }
 
-const unit_vectors: [Vector; 6] = arrays.map([0, 1, 2, 3, 4, 5], index => {
+const unit_vectors: List<Vector> = List.filled_by(6, index => {
   var parts = [0; 6]
   parts[index] = 1
   Vector.of_parts(parts)
@@ -125,7 +124,7 @@ const unit_vectors: [Vector; 6] = arrays.map([0, 1, 2, 3, 4, 5], index => {
 // Returns the weights of a hash of a linear function's results.
 fn hash_weights(measure: fn(Vector) -> [Int; 6]) -> Low {
   mixers = [10_368_889, 6_408_334, 13_547_231, 3_826_467, 8_489_252, 15_379_749]
-  sums = arrays.map(unit_vectors, unit => {
+  sums = unit_vectors.map(unit => {
     var sum = 0
     for i, part in measure(unit) { sum += part * mixers[i] }
     sum
@@ -133,7 +132,9 @@ fn hash_weights(measure: fn(Vector) -> [Int; 6]) -> Low {
 
   // If the weights were all even, the hash would use only half of its values.
   twos = sums.map(sum => u64.wrap(sum).trailing_zeros()).min() else panic("it has six")
-  arrays.map(sums, sum => i16.wrap(sum >> twos))
+  var weights = [i16(0); 6]
+  for i, sum in sums { weights[i] = i16.wrap(sum >> twos) }
+  weights
 }
 
 pub inline fn hash_of(low: Low, weights: Low) -> u16 {

@@ -16,13 +16,19 @@ test "a plane's sum has room for both parts of its dot product" {
   }
 }
 
+fn lane_of(sieve: Sieve, axis: AxisIndex) -> Low {
+  var weights = [i16(0); 6]
+  for i, row in sieve { weights[i] = row[axis] }
+  weights
+}
+
 test "a hash is the same all along a line, or all over a plane" {
   for piece in kit.pieces {
     low = sites.low_of(piece.vector())
     expect hash_of(low, line_hashes[piece.axis]) == 0
     for other in 0..kit.axis_count {
-      expect hash_of(low, arrays.map(plane_sieves[piece.axis], row => row[other])) == 0
-      expect hash_of(low, arrays.map(plane_sieves[other], row => row[piece.axis])) == 0
+      expect hash_of(low, lane_of(plane_sieves[piece.axis], other)) == 0
+      expect hash_of(low, lane_of(plane_sieves[other], piece.axis)) == 0
     }
   }
 }

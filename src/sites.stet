@@ -1,5 +1,4 @@
 // Where each ball is, and which ball is at a point.
-import arrays
 import masks
 import parallel
 import ./golden { Golden }
@@ -39,9 +38,12 @@ pub fn Sites.has(self, number: Int) -> Bool { @is_present.get(number) == true }
 
 pub inline fn Sites.point(self, ball: Int) -> Vector {
   low = @lows[ball]
-  if @highs.is_empty() { return Vector.of_parts(arrays.map(low, part => Int(part))) }
   var parts = [0; 6]
-  for i in 0..6 { parts[i] = Int(@highs[ball][i]) * 65_536 + low[i] }
+  for i in 0..6 { parts[i] = low[i] }
+  if not @highs.is_empty() {
+    for i in 0..6 { parts[i] += Int(@highs[ball][i]) * 65_536 }
+  }
+
   Vector.of_parts(parts)
 }
 
@@ -217,7 +219,11 @@ inline fn Sites.prepare_index(edit self) {
   if 4 * @end() > 3 * @slots.size { _ = @build_index() }
 }
 
-pub inline fn low_of(point: Vector) -> Low { arrays.map(point.parts(), part => i16.wrap(part)) }
+pub inline fn low_of(point: Vector) -> Low {
+  var low = [i16(0); 6]
+  for i, part in point.parts() { low[i] = i16.wrap(part) }
+  low
+}
 
 inline fn is_low(point: Vector) -> Bool {
   var spread = 0

@@ -3,7 +3,6 @@
 // If one of the tile's struts crosses another that has been moved by some steps, then so does every
 // pair of their copies that are those steps apart. So each such offset is found once, and its pairs
 // are counted with a bit for each copy.
-import arrays
 import parallel
 import ./census { Tally }
 import ./frame { Frame }
@@ -231,8 +230,8 @@ inline fn bucket_of(depth: i128, bits: Int) -> Int {
 }
 
 fn measure(vector: Vector, directions: [Vector; 3]) -> Measures {
-  [depth, x, y] = arrays.map(directions, direction => vector.dot(direction).rank())
-  Measures { depth, x, y }
+  [depth, x, y] = directions
+  Measures { depth: vector.dot(depth).rank(), x: vector.dot(x).rank(), y: vector.dot(y).rank() }
 }
 
 fn extent_of(member: Member, directions: [Vector; 3]) -> Extent {
