@@ -1,6 +1,6 @@
 #!/bin/sh
-# Runs the built program, $PROGRAM, on the sizes that SPEC.md speaks of. Each run takes a second or
-# two, and the time limit is there to catch work that has become quadratic.
+# Runs the built program, $PROGRAM, on the sizes that SPEC.md speaks of. Each run takes a second at
+# most, and the time limit is there to catch work that has become quadratic.
 set -eu
 
 # Runs the commands on standard input, and checks that the output has each of the arguments.
@@ -69,3 +69,29 @@ bridge 1 2 16
 ball 32+64phi 2 0
 bridge 1 3 16
 END
+
+# A million struts, in copies that overlap a little and then a lot. The sums are those of what the
+# program printed and saved before it was tuned, when it checked everything afresh each time.
+expect_sums() {
+  expect_output <<END
+sample hyperdodecahedron
+repeat along $1+1 40
+repeat along $1+2 40
+strut 500 $1+1 r4+2
+check
+remove 468
+strut 9 y1+1 to 300000
+check
+save tiles
+load tiles
+check
+undo
+undo
+check
+END
+  sums="$(cksum < out) $(cksum < tiles.struts)"
+  [ "$sums" = "$2" ] || { echo "steps of $1: got the sums $sums, from: $(cat out)"; exit 1; }
+}
+
+expect_sums b4 '2724214143 4134 180984066 58443471'
+expect_sums b1 '1958003836 5506 2574094723 64292027'
