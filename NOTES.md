@@ -25,8 +25,9 @@
 - Removing a ball removes its struts.
 - A ball may be placed where no struts could lead from the center, such as (1, 0, 0) from the
   origin. A `repeat` that would give it a coordinate with a half is refused.
-- `repeat` copies the whole sculpture, gaps included, about the origin unless a ball is named. Only
-  memory limits a sculpture's size, and running out of it ends the program.
+- `repeat` copies the whole sculpture, gaps included, about the origin unless a ball is named. Running
+  out of memory ends the program, and so does going past about two billion balls or struts.
+- The same two balls always get the same bridge, whatever the limit, as long as it's within it.
 - `join` reuses any balls and struts that lie on its bridge. If the bridge would pass outside the
   limit on coordinates, that's an overflow, and no other is tried.
 - `check` shows five findings of each kind, and `check all` shows them all. Either traces the loops

@@ -62,40 +62,62 @@ in a coordinate can be up to ±10^12. A bridge search goes to 12 struts, or up t
 `check` also warns about struts that cross or run through a ball, and about balls that are less
 than 0.5 apart. A sculpture with warnings can still be closed.
 
-On four cores, checking 100,000 struts takes 0.1 to 0.6 s, and ruling out every bridge of up to 16
-struts takes about a second.
+## How fast it is
+
+These are whole scripts on four cores. Those that build a sculpture also check it ten times with
+edits in between, and then save, load and view it.
+
+| Script | Time | Memory |
+|-|-|-|
+| The hyperdodecahedron repeated 12 by 12 times, making 105,000 struts | 0.04 s | 13 MB |
+| The same, 40 by 40 times, making a million | 0.13 s | 42 to 50 MB |
+| 100,000 struts of all kinds, placed a line at a time | 0.1 s | 28 MB |
+| 260 bridges, of which 10 are searched to the limit of 16 | 0.01 s | 3 MB |
+
+`python3 bench/loads.py FOLDER` writes those scripts, after `stet build`. A check looks only at what
+has changed since the last one, unless that's more than 200 balls and struts. `check all` lists
+everything afresh.
 
 ## How sure it is
 
 **Proved**
-- No two balls share a point, and placing a ball gives an existing one only if its coordinates are
-  exactly equal.
 - A position is accepted unchanged if it's within the limit, and is otherwise an overflow.
-- The check finds every strut that misses its ball, and each gap is exact. If it finds none, the
-  struts around every loop add up to zero. The wording of its report is only tested.
-- The JSON that's saved reads back as the same data. Converting a sculpture to and from that data
-  is only tested.
+- Each gap that the check finds is real and exact, and it leaves out no strut that's on record as
+  missing its ball. Keeping that record is only tested, and so is the wording of the report.
+- If its struts all land, those around any loop add up to zero.
+- The JSON library reads back what it would write for a sculpture's data. The program has its own
+  writer and reader, which are only tested against that library.
 
 **Checked on every call**
 - A bridge lands exactly, and is within the limit.
-- The integers in a calculation never wrap. The limit on coordinates leaves them ample room, which
-  is tested in the corners of space.
+- The integers in an exact calculation never wrap. The limit on coordinates leaves them ample room,
+  which is tested in the corners of space.
 
 **Only tested**
-- A bridge has the fewest struts, and "none" means none. The search is compared with a plain one up
-  to 6 struts, and tried on rows of known length up to 16.
+- No two balls share a point, and placing a ball gives an existing one only if its coordinates are
+  exactly equal.
+- A strut that isn't on record as missing lands exactly, including after a `repeat` or a `load`.
+- A bridge has the fewest struts, and "none" means none. The search is compared with one that lists
+  every position up to 8 struts, and tried on rows of known length up to 16.
 - Undo restores each earlier state, and a refused command changes nothing.
-- A save is all or nothing, under simulated crashes and power cuts, and a broken file is refused.
-- The kit's geometry, the symmetries, the samples and the pictures. The warnings are compared with
-  trying every pair.
+- A saved sculpture reloads unchanged. A save is all or nothing, under simulated crashes and power
+  cuts, and a broken file is refused.
+- The kit's geometry, the symmetries, the samples and the pictures.
+- The warnings. The full lists are compared with trying every pair. The quick counts, and what a check
+  keeps from the last one, are compared with the full lists.
 
 ## The code
 
 | Files in src/ | What they have |
 |-|-|
 | golden, space, kit, symmetry | Exact numbers and vectors, the struts, and the 120 symmetries |
-| sculpture, saved, storage | Balls and struts, the journal for undo, and files |
-| closure, network, crossings, near_misses, inspection | The check and its report |
-| reach, bridge | The search from both ends |
+| sculpture, frame, sites, links | Balls and struts, and the journal for undo |
+| saved, writing, reading, loading, storage | Files |
+| inspection, closure, network | The check's report, its gaps, and its parts and loops |
+| crossings, near_misses | The full lists of warnings |
+| census, layout, planes, plane_count, line_count, crowding, spots | Counting the warnings quickly |
+| tiling, tile_count | Counting them in rows of copies, from one copy or a few |
+| survey, news, clashes, contacts | Keeping a check's findings up to date |
+| bridge, search, hull | The search from both ends |
 | projection, sketch, drawing | Pictures, in the terminal and as SVG |
-| main, command, session, report, samples | The commands |
+| main, command, session, report, buffer, samples | The commands |

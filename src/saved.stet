@@ -1,4 +1,5 @@
-// A sculpture as a JSON file. This is what a file means, and writing.stet is what writes one.
+// A sculpture as a JSON file. This says what any file means. writing.stet writes one, and
+// loading.stet reads one quickly if it's still just as it was written.
 import json { Json }
 import ./golden { Golden }
 import ./kit { Piece }
