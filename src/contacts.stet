@@ -6,7 +6,7 @@ import ./golden { Golden }
 import ./kit { AxisIndex }
 import ./news { Item }
 import ./planes { Axes, Sieve }
-import ./sites { Low }
+import ./points { Low }
 import ./space { Vector }
 import ./spots { Extent, Spots }
 
@@ -60,7 +60,7 @@ pub fn each(frame: Frame, places: Spots, item: Item, visit: fn(Item, Contact)) {
   // A strut is held by a ball that's within its length of any point on it.
   nearby = places.inside(Extent(start, tip, max_length), frame.sites.end())
   own = Extent(start, tip, 0.0)
-  for (ball, axes) in sift(frame.sites.lows, nearby, sites.low_of(start), sieve) {
+  for (ball, axes) in sift(frame.sites.points.lows, nearby, points.low_of(start), sieve) {
     if not frame.sites.has(ball) { continue }
     if item is :strut(strut, _)
         and planes.has_axis(axes, strut.piece.axis)

@@ -234,14 +234,15 @@ fn balls_in_line(frame: Frame, links: [Link]) -> List<Ball> {
   weights = planes.line_hashes[links[0].strut(frame).piece.axis]
   var wanted = Hashes()
   for link in links {
-    wanted.add(planes.hash_of(frame.sites.lows[link.from], weights))
+    wanted.add(planes.hash_of(frame.sites.points.lows[link.from], weights))
   }
 
   frame.sites
     .map_ranges((first, end) => {
       var balls = List<Ball>()
       for ball in first..end {
-        if wanted.has(planes.hash_of(frame.sites.lows[ball], weights)) and frame.sites.has(ball) {
+        if wanted.has(planes.hash_of(frame.sites.points.lows[ball], weights))
+            and frame.sites.has(ball) {
           balls.push(ball)
         }
       }

@@ -48,7 +48,7 @@ inline fn bucket_of(x: Int, y: Int, z: Int, size: Int) -> Int {
 }
 
 fn Grid.new(balls: Sites) -> Grid {
-  size = 1 << u64(balls.count).bit_width()
+  size = 1 << u64(balls.count()).bit_width()
   var starts = List.filled(size + 1, u32(0)), buckets = List.filled(balls.end(), u32(0))
   balls.each(ball => {
     [x, y, z] = spots.rough_position(balls.point(ball))
@@ -58,8 +58,8 @@ fn Grid.new(balls: Sites) -> Grid {
 
   for bucket in 1..=size { starts[bucket] += starts[bucket - 1] }
 
-  var order = List.filled(balls.count, u32(0))
-  var columns = [List.filled(balls.count + lanes, i16(0)); 3]
+  var order = List.filled(balls.count(), u32(0))
+  var columns = [List.filled(balls.count() + lanes, i16(0)); 3]
   for ball in reverse 1..balls.end() {
     if not balls.has(ball) { continue }
     edit start = starts[buckets[ball]]

@@ -17,7 +17,7 @@ pub data Frame { sites: Sites = Sites(), links: Links = Links() }
 
 // The piece that leads from one ball to another, which have to be linked.
 pub inline fn Frame.piece_between(self, from: Int, to: Int) -> PieceIndex {
-  kit.index_of_difference(@sites.lows[from], @sites.lows[to])
+  kit.index_of_difference(@sites.points.lows[from], @sites.points.lows[to])
 }
 
 pub fn Frame.strut(self, from: Ball, to: Ball) -> Strut {
@@ -37,7 +37,7 @@ pub inline fn Frame.both<A: Owned, B: Owned>(
   first: pure fn() -> A,
   second: pure fn() -> B,
 ) -> (A, B) {
-  if @sites.count < min_shared_balls { return (first(), second()) }
+  if @sites.count() < min_shared_balls { return (first(), second()) }
   parallel.both_complete(first, second)
 }
 
@@ -58,7 +58,7 @@ pub fn Frame.repeat_along(edit self, step: Vector, copies: Size) -> ignorable Li
     if count == steady { (first, period) = (end, @sites.end() - end) }
   }
 
-  if copies == built { return among_old }
+  if copies == built or period == 0 { return among_old }
   _ = parallel.both_complete(
     () => @sites.continue_row(period, step, copies - built),
     () => @links.stretch(first, period, copies - built),

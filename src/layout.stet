@@ -35,7 +35,7 @@ pub fn Layout.of(frame: Frame) -> Layout? {
 
   middle = Vector.of_parts(center)
   var order = List<(Int, u32)>()
-  order.reserve(frame.sites.count)
+  order.reserve(frame.sites.count())
   frame.sites.each(
     ball => order.push((sweep_key(frame.sites.point(ball).minus(middle)), u32(ball)))
   )
@@ -75,7 +75,7 @@ inline fn sweep_key(point: Vector) -> Int {
 }
 
 fn sorted_segments(frame: Frame, places: [u32]) -> List<Segment> {
-  var next = List.filled(frame.sites.count + 1, u32(0))
+  var next = List.filled(frame.sites.count() + 1, u32(0))
   frame.each_link((from, to) => { next[Int(min(places[from], places[to])) + 1] += 1 })
   for place in 1..next.size { next[place] += next[place - 1] }
 

@@ -5,7 +5,7 @@
 import ./kit { AxisIndex }
 import ./layout { Layout }
 import ./planes { Hashes }
-import ./sites { Low }
+import ./points { Low }
 
 const batch_size = 256
 

@@ -3,6 +3,7 @@ import cores
 import io
 import ./frame { Frame }
 import ./links { Links }
+import ./points { Points }
 import ./reading
 import ./sculpture { Name, Sculpture, Strut }
 import ./sites { Sites }
@@ -35,9 +36,9 @@ pub fn load(path: Path, chunk_size: Size = 256 * 1024) -> Sculpture? {
 
 fn read_sculpture(file: io.File, chunk_size: Size) -> Sculpture {
   (ball_list, strut_list) = find_lists(file)
-  var empty = Sites()
+  var empty = Points()
   empty.reserve(ball_list.size() / min_record_size)
-  var (placed, names) = cores.fold(
+  (numbered, names) = cores.fold(
     ball_list.chunks(chunk_size),
     :in_order,
     (empty, List<(Int, Name)>()),
@@ -50,11 +51,11 @@ fn read_sculpture(file: io.File, chunk_size: Size) -> Sculpture {
     (edit all, take found) => {
       some(balls) = found else return
       for (ball, name) in balls.names { all.1.push((all.0.end() - 1 + ball, name)) }
-      all.0.append(balls.sites)
+      all.0.append(balls.points)
     },
   )
 
-  if not placed.are_distinct() { fail Unusual {} }
+  placed = Sites.of(numbered) else fail Unusual {}
   var unlinked = Links()
   unlinked.reserve(placed.end(), strut_list.size() / min_record_size)
   (seated, misses) = cores.fold(

@@ -40,7 +40,7 @@ fn roomy<T: Copy>(size: Size, item: T) -> List<T> {
 
 // Labels each ball by the first in its part, and counts the parts.
 fn label_parts(frame: Frame) -> (List<u32>, Int) {
-  var parents = roomy(frame.sites.end(), u32(0)), parts: Int = frame.sites.count
+  var parents = roomy(frame.sites.end(), u32(0)), parts: Int = frame.sites.count()
   for ball, edit parent in parents { parent = u32(ball) }
   for from in 1..parents.size {
     var root = root_of(edit parents, u32(from))

@@ -1,7 +1,7 @@
 // The planes and lines that struts can lie in, and quick ways to tell which one a point is in.
 import ./golden
 import ./kit { AxisIndex }
-import ./sites { Low }
+import ./points { Low }
 import ./space { Vector }
 
 // A set of axes, with a bit for each.

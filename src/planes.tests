@@ -24,7 +24,7 @@ fn lane_of(sieve: Sieve, axis: AxisIndex) -> Low {
 
 test "a hash is the same all along a line, or all over a plane" {
   for piece in kit.pieces {
-    low = sites.low_of(piece.vector())
+    low = points.low_of(piece.vector())
     expect hash_of(low, line_hashes[piece.axis]) == 0
     for other in 0..kit.axis_count {
       expect hash_of(low, lane_of(plane_sieves[piece.axis], other)) == 0

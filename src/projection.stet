@@ -3,6 +3,7 @@ import vectors { Vec3, vec3 }
 import ./golden
 import ./kit { Axis, Color }
 import ./sculpture { Sculpture }
+import ./points
 import ./sites { Sites }
 import ./space { Vector }
 
@@ -56,7 +57,7 @@ pub const batch_size = 64
 simd fn Camera.project_balls(self, balls: Sites, anchor: Vector, first: Size) -> Batch {
   var spots: Batch = [[0.0; batch_size]; 3], offsets = [[i32(0); batch_size]; 6]
   count = min(batch_size, balls.end() - first)
-  if not balls.are_lows_exact() {
+  if not balls.points.are_lows_exact() {
     for k in 0..count {
       if not balls.has(first + k) { continue }
       spot = @project(balls.point(first + k).minus(anchor))
@@ -66,10 +67,12 @@ simd fn Camera.project_balls(self, balls: Sites, anchor: Vector, first: Size) ->
     return spots
   }
 
-  origin = sites.low_of(anchor)
+  origin = points.low_of(anchor)
   for k in 0..count {
-    if not balls.is_present[first + k] { continue }
-    for i in 0..6 { offsets[i][k] = i32(balls.lows[first + k][i]) - origin[i] }
+    if not balls.points.is_present[first + k] { continue }
+    for i in 0..6 {
+      offsets[i][k] = i32(balls.points.lows[first + k][i]) - origin[i]
+    }
   }
 
   var xs = [0.0; batch_size], ys = [0.0; batch_size], zs = [0.0; batch_size]
@@ -126,7 +129,7 @@ pub fn Viewport.of(model: Sculpture, axis: Axis?) -> Viewport? {
   balls = model.frame.sites
 
   // Measuring from a ball keeps the picture sharp far from the origin.
-  anchor = balls.point(try balls.is_present.find(true))
+  anchor = balls.point(try balls.points.is_present.find(true))
   center = camera.project(space.origin)
   extents = balls.map_ranges((first, end) => camera.extent(balls, anchor, first, end))
   var low = center, high = center

@@ -3,6 +3,7 @@
 // has the last word.
 import ./kit { PieceIndex }
 import ./links { Run }
+import ./points { Points }
 import ./sculpture { Name, Strut }
 import ./sites { Sites }
 import ./space { Vector }
@@ -11,7 +12,7 @@ import ./space { Vector }
 pub const padding = 16
 
 // Some balls in a row, numbered from 1.
-pub data Balls { sites: Sites, names: List<(Int, Name)> }
+pub data Balls { points: Points, names: List<(Int, Name)> }
 
 pub data Struts { seated: Run, misses: List<Strut> }
 
@@ -26,8 +27,8 @@ pub fn find_separator(bytes: [u8]) -> Size? {
 
 // Reads the records, with commas between them, that end at `end`.
 pub fn balls(bytes: [u8], start: Size, end: Size) -> Balls? {
-  var found = Balls { sites: Sites(), names: [] }, at = start
-  found.sites.reserve((end - start) / 32)
+  var found = Balls { points: Points(), names: [] }, at = start
+  found.points.reserve((end - start) / 32)
   loop {
     if skip(bytes, edit at, `{"x":[`) {
       var parts = [0; 6]
@@ -37,13 +38,13 @@ pub fn balls(bytes: [u8], start: Size, end: Size) -> Balls? {
       if not skip(bytes, edit at, `],"z":[`) { return none }
       (parts[4], parts[5]) = try pair(bytes, edit at)
       if not skip(bytes, edit at, "]}") {
-        found.names.push((found.sites.end(), try name(bytes, edit at)))
+        found.names.push((found.points.end(), try name(bytes, edit at)))
       }
 
-      found.sites.push_unindexed(Vector.of_parts(parts))
+      found.points.push(Vector.of_parts(parts), true)
     } else {
       if not skip(bytes, edit at, "null") { return none }
-      found.sites.skip_number()
+      found.points.push(space.origin, false)
     }
 
     if at >= end {

@@ -54,7 +54,7 @@ pub fn Sculpture.shrink(edit self) {
   @news = News(:unknown)
 }
 
-pub fn Sculpture.ball_count(self) -> Size { @frame.sites.count }
+pub fn Sculpture.ball_count(self) -> Size { @frame.sites.count() }
 
 pub fn Sculpture.strut_count(self) -> Size { @frame.links.size + @misses.size }
 

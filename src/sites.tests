@@ -34,21 +34,18 @@ test "it agrees with a plain list of points" {
   }
 
   expect plain == List.filled_by(sites.end(), n => if sites.has(n) { sites.point(n) } else { none })
-  expect sites.count == plain.count(slot => slot is not none)
+  expect sites.count() == plain.count(slot => slot is not none)
 }
 
 test "an index that's built in shares finds every ball, and any two that share a point" {
-  var sites = Sites()
+  var placed = Points()
   for n in 1..=2 * job_size {
-    sites.push(Vector.of_parts([n % 200, n / 200, 0, 0, 0, 0]), true)
+    placed.push(Vector.of_parts([n % 200, n / 200, 0, 0, 0, 0]), true)
   }
 
-  expect sites.build_index()
-  sites.each(ball => {
-    point = sites.point(ball)
-    expect ball_in(sites.slots[sites.probe(hash_of(point), point)], sites.index_bits) == ball
-  })
+  var sites = Sites.of(placed) else panic("they're all different")
+  for ball in 1..placed.end() { expect sites.find(placed.point(ball)) == ball }
 
-  sites.push(sites.point(77), true)
-  expect not sites.build_index()
+  placed.push(placed.point(77), true)
+  expect Sites.of(placed) is none
 }

@@ -3,6 +3,7 @@ import parallel
 import ./kit { Color }
 import ./projection { Spot, Viewport }
 import ./sculpture { Sculpture, Strut }
+import ./points
 import ./sites { Sites }
 
 // Beyond these counts, labels and then the balls themselves would hide the struts.
@@ -86,9 +87,12 @@ inline fn Canvas.cell_index(self, x: Int, y: Int) -> Int { (y >> 2) * @screen.co
 fn Canvas.draw_struts(self, model: Sculpture, misses: [Strut]) -> List<Cell> {
   balls = model.frame.sites
   var dots = List.filled(balls.end(), Dot { x: 0, y: 0 })
-  dots.parallel_chunks(sites.job_size, (first, edit part) => @locate_balls(balls, first, edit part))
+  dots.parallel_chunks(
+    points.job_size,
+    (first, edit part) => @locate_balls(balls, first, edit part),
+  )
 
-  jobs = min(balls.end().ceil_div(sites.job_size), max_layers)
+  jobs = min(balls.end().ceil_div(points.job_size), max_layers)
   layers = parallel.filled_by(jobs, job => {
     (first, end) = (1 + (balls.end() - 1) * job / jobs, 1 + (balls.end() - 1) * (job + 1) / jobs)
     @draw_layer(model, misses, dots, first, end)

@@ -1,7 +1,7 @@
 import ./helpers { Edit, built, piece, ring, thicket }
 import ./kit { Axis }
 import ./projection { Line, Scene }
-import ./sites
+import ./points
 
 // The plain version draws each line of a scene in turn.
 type PlainCanvas { rows: List<List<Cell>>, scale: F64 }
@@ -120,7 +120,7 @@ test "so it does for a sculpture that's shared between jobs" {
   model.repeat_along(piece("b3+1").vector(), 8)
   model.repeat_along(piece("b4+2").vector(), 7)
   screen = Screen { has_color: true }
-  expect model.ball_count() > sites.job_size
+  expect model.ball_count() > points.job_size
   expect picture(model, none, screen)
     == Scene.of(model, none).map(scene => plain_draw(scene, screen))
 }

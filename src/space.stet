@@ -39,6 +39,17 @@ pub fn Vector.to_point(self) -> Point {
   Point.of(self) else fail Overflow {}
 }
 
+// Whether `to` is exactly `count` steps on from `from`. It's written out an integer at a time, so
+// that claims don't depend on the arithmetic below.
+pub spec fn is_shifted(from: Vector, step: Vector, count: Int, to: Vector) -> Bool {
+  to.x.ones == from.x.ones + count * step.x.ones
+    and to.x.phis == from.x.phis + count * step.x.phis
+    and to.y.ones == from.y.ones + count * step.y.ones
+    and to.y.phis == from.y.phis + count * step.y.phis
+    and to.z.ones == from.z.ones + count * step.z.ones
+    and to.z.phis == from.z.phis + count * step.z.phis
+}
+
 pub fn Vector.plus(self, other: Vector) -> Vector {
   Vector(@x.plus(other.x), @y.plus(other.y), @z.plus(other.z))
 }

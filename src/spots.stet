@@ -3,6 +3,7 @@ import masks
 import parallel
 import ./golden { Golden }
 import ./sculpture { Ball }
+import ./points
 import ./sites { Sites }
 import ./space { Vector }
 
@@ -28,12 +29,12 @@ pub inline fn rough_position(point: Vector) -> [Int; 3] {
 
 pub fn Spots.new(balls: Sites) -> Spots {
   var xs = column_for(balls), ys = column_for(balls), zs = column_for(balls)
-  parallel.each_index(balls.end().ceil_div(sites.job_size), job => {
-    edit x = xs.chunk_up_to(job, sites.job_size)
-    edit y = ys.chunk_up_to(job, sites.job_size)
-    edit z = zs.chunk_up_to(job, sites.job_size)
-    for at in 0..min(sites.job_size, balls.end() - job * sites.job_size) {
-      position = rough_position(balls.point(job * sites.job_size + at))
+  parallel.each_index(balls.end().ceil_div(points.job_size), job => {
+    edit x = xs.chunk_up_to(job, points.job_size)
+    edit y = ys.chunk_up_to(job, points.job_size)
+    edit z = zs.chunk_up_to(job, points.job_size)
+    for at in 0..min(points.job_size, balls.end() - job * points.job_size) {
+      position = rough_position(balls.point(job * points.job_size + at))
       (x[at], y[at], z[at]) = (i16.wrap(position[0]), i16.wrap(position[1]), i16.wrap(position[2]))
     }
   })

@@ -50,7 +50,7 @@ pub fn count(frame: Frame, rows: [Row]) -> Tally? {
     if offsets > max_offsets { return none }
   }
 
-  if frame.sites.count + frame.links.size > min(max_members, 200 * offsets) { return none }
+  if frame.sites.count() + frame.links.size > min(max_members, 200 * offsets) { return none }
   tile = Tile(frame, rows)
   jobs = if frame.links.size < 100 { 1 } else { kit.axis_count }
   census.sum(parallel.filled_by(jobs, job => {
