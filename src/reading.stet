@@ -2,7 +2,7 @@
 // each other. Everything here gives none for any other file, valid or not, and `saved.decode` then
 // has the last word.
 import ./kit { PieceIndex }
-import ./links { Run }
+import ./links { Links, Run }
 import ./points { Points }
 import ./sculpture { Name, Strut }
 import ./sites { Sites }
@@ -57,7 +57,8 @@ pub fn balls(bytes: [u8], start: Size, end: Size) -> Balls? {
 
 // The seated ones have to be in order, and to lead to higher balls.
 pub fn struts(bytes: [u8], start: Size, end: Size, placed: Sites) -> Struts? {
-  var found = Struts { seated: Run((end - start) / 32), misses: [] }, at = start
+  var found = Struts { seated: Run { first: 0, rows: Links() }, misses: [] }, at = start
+  found.seated.rows.reserve((end - start) / 32, (end - start) / 32)
   loop {
     if not skip(bytes, edit at, `{"from":`) { return none }
     from = try natural(bytes, edit at)
@@ -69,7 +70,9 @@ pub fn struts(bytes: [u8], start: Size, end: Size, placed: Sites) -> Struts? {
 
     if not placed.has(from) or not placed.has(to) or from == to { return none }
     if placed.point(to).minus(placed.point(from)) == kit.vector_of(index) {
-      if to < from or not found.seated.push(from, to) { return none }
+      if found.seated.rows.size == 0 { found.seated.first = from }
+      if to < from or from < found.seated.first { return none }
+      if not found.seated.rows.add(from - found.seated.first, to) { return none }
     } else {
       found.misses.push(Strut { from, to, piece: kit.pieces[index] })
     }
