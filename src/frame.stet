@@ -2,26 +2,112 @@
 //
 // Such a strut is kept as just its two balls, in the row of the one with the lower number. Its
 // piece follows from where they are.
+part rows
+
 import parallel
 import ./golden { Golden }
-import ./kit { Piece, PieceIndex }
+import ./kit { PieceIndex, is_one_apart, span_of }
 import ./links { Links }
+import ./points { Points }
 import ./sculpture { Ball, Strut }
 import ./sites { Sites }
-import ./space { Vector }
+import ./space { Vector, is_shifted }
 
 // A frame with fewer balls isn't worth sharing between cores.
 const min_shared_balls = 1000
 
-pub data Frame { sites: Sites = Sites(), links: Links = Links() }
+pub type Frame { pub readonly sites: Sites = Sites(), pub readonly links: Links = Links() }
+  // Every strut here has both of its balls, and lands exactly.
+  claim are_seated(@sites.points, @links)
+
+pub spec fn are_seated(balls: Points, links: Links) -> Bool {
+  links.is_valid() and every from: Int {
+    every to: Int {
+      if links.has(from, to) { can_link(balls, from, to) }
+    }
+  }
+}
+
+pub spec fn can_link(balls: Points, from: Int, to: Int) -> Bool {
+  from < to
+    and balls.is_ball(from)
+    and balls.is_ball(to)
+    and is_one_apart(balls.at(from), balls.at(to))
+}
+
+pub spec fn Frame.is_loose(self, ball: Int) -> Bool {
+  every other: Int { not @links.has(ball, other) and not @links.has(other, ball) }
+}
+
+pub fn Frame.new() -> Frame {
+  claim result.sites.points == Points()
+  claim every from: Int {
+    every to: Int { not result.links.has(from, to) }
+  }
+
+  Frame {}
+}
+
+pub fn Frame.of(take placed: Sites, take seated: Links) -> Frame {
+  proved require are_seated(placed.points, seated)
+  claim result.sites == placed and result.links == seated
+
+  Frame { sites: placed, links: seated }
+}
+
+pub fn Frame.without_index(self) -> Frame {
+  claim result.sites.points == @sites.points and result.links == @links
+
+  Frame { sites: @sites.without_index(), links: @links }
+}
+
+pub fn Frame.without_struts(self) -> Frame { Frame { sites: @sites } }
+
+pub fn Frame.drop_index(edit self) {
+  claim @sites.points == old @sites.points and @links == old @links
+
+  @sites.drop_index()
+}
 
 // The piece that leads from one ball to another, which have to be linked.
 pub inline fn Frame.piece_between(self, from: Int, to: Int) -> PieceIndex {
-  kit.index_of_difference(@sites.points.lows[from], @sites.points.lows[to])
+  claim if @links.has(from, to) {
+    is_shifted(@sites.points.at(from), span_of(result), 1, @sites.points.at(to))
+  }
+
+  piece = kit.index_of_difference(@sites.points.lows[from], @sites.points.lows[to])
+  prove every other in 0..kit.piece_count {
+    if is_shifted(@sites.points.at(from), span_of(other), 1, @sites.points.at(to)) {
+      other == piece
+    }
+  } by {
+    lows_differ_by(@sites.points, from, span_of(other), to)
+  }
+
+  piece
+}
+
+proof fn lows_differ_by(balls: Points, from: Int, span: Vector, to: Int) {
+  require 0 <= from < balls.end(), 0 <= to < balls.end()
+  require is_shifted(balls.at(from), span, 1, balls.at(to))
+  claim every i in 0..6 {
+    (Int(balls.lows[to][i]) - balls.lows[from][i] - span.parts()[i]) % 65_536 == 0
+  }
+
+  balls.lows_are_wrapped(from)
+  balls.lows_are_wrapped(to)
+  prove every i in 0..6 {
+    balls.at(to).parts()[i] == balls.at(from).parts()[i] + span.parts()[i]
+  }
 }
 
 pub fn Frame.strut(self, from: Ball, to: Ball) -> Strut {
-  Strut { from, to, piece: kit.pieces[@piece_between(from, to)] }
+  claim result.from == from and result.to == to
+  claim if @links.has(from, to) {
+    is_shifted(@sites.points.at(from), span_of(result.piece.index()), 1, @sites.points.at(to))
+  }
+
+  Strut { from, to, piece: kit.piece_at(@piece_between(from, to)) }
 }
 
 // Calls `visit` on the balls of each strut, in order.
@@ -41,60 +127,95 @@ pub inline fn Frame.both<A: Owned, B: Owned>(
   parallel.both_complete(first, second)
 }
 
-// Adds copies in a row, each one step on from the last. They all have to be within the limit.
-// Returns the struts that it added between two balls that were already there.
-//
-// Once a copy is far enough from both ends of the row, it shares the same balls and struts with its
-// neighbors as the last one did. So only a short row is built, and its middle is then stretched.
-pub fn Frame.repeat_along(edit self, step: Vector, copies: Size) -> ignorable List<(u32, u32)> {
-  overlap = @overlap(step, copies)
-  steady = max(overlap, 1)
-  built = min(copies, steady + overlap)
-  original = Frame { sites: @sites.without_index(), links: @links }
-  var first = 0, period = 0, among_old = List<(u32, u32)>()
-  for count in 1..=built {
-    end = @sites.end()
-    @add_copy(original, step.scaled(Golden(count, 0)), edit among_old)
-    if count == steady { (first, period) = (end, @sites.end() - end) }
+pub inline fn Frame.find(edit self, point: Vector) -> Int? {
+  claim @sites.points == old @sites.points and @links == old @links
+  claim if result is some(ball) {
+    @sites.points.is_ball(ball) and @sites.points.at(ball) == point
   }
 
-  if copies == built or period == 0 { return among_old }
-  _ = parallel.both_complete(
-    () => @sites.continue_row(period, step, copies - built),
-    () => @links.stretch(first, period, copies - built),
-  )
+  claim (result is none) == @sites.points.is_free(point)
 
-  among_old
+  @sites.find(point)
 }
 
-// Returns the most steps that lead from one ball to another, up to a limit.
-fn Frame.overlap(edit self, step: Vector, limit: Size) -> Size {
-  var furthest: Int = limit
-  (least, most) = @sites.bounds()
-  for i, part in step.parts() {
-    if part != 0 { furthest = min(furthest, (most[i] - least[i]) / part.abs()) }
-  }
+// Returns the ball at this point, which is a new one unless one is exactly there already.
+pub inline fn Frame.place(edit self, point: Vector) -> Int {
+  claim @sites.points.has_placed(old @sites.points, point, result) and @links == old @links
 
-  for count in reverse 1..=furthest {
-    shift = step.scaled(Golden(count, 0))
-    for ball in 1..@sites.end() {
-      if @sites.has(ball) and @sites.find(@sites.point(ball).plus(shift)) is not none {
-        return count
-      }
+  @sites.place(point)
+}
+
+pub fn Frame.skip_number(edit self) {
+  spec next = old @sites.end()
+  claim @sites.end() == next + 1 and @sites.points.agrees(old @sites.points, next)
+  claim not @sites.points.is_ball(next) and @links == old @links
+
+  @sites.skip_number()
+}
+
+// Forgets the last number, which can then be used again.
+pub fn Frame.drop_number(edit self) {
+  proved require @is_loose(@sites.end() - 1)
+  claim @sites.end() == old @sites.end() - 1
+    and @sites.points.agrees(old @sites.points, @sites.end())
+  claim @links == old @links
+
+  @sites.truncate(@sites.end() - 1)
+}
+
+// Forgets the numbers from `end` on, and their struts.
+pub fn Frame.truncate(edit self, end: Size) {
+  claim @sites.end() == end and @sites.points.agrees(old @sites.points, end)
+  claim every from: Int {
+    every to: Int {
+      @links.has(from, to) == ((old @links).has(from, to) and to < end)
     }
   }
 
-  0
+  @sites.truncate(end)
+  @links.truncate(end)
 }
 
-fn Frame.add_copy(edit self, original: Frame, shift: Vector, edit among_old: List<(u32, u32)>) {
-  var images = List.filled(original.sites.end(), 0)
-  original.sites.each(ball => {
-    images[ball] = @sites.place(original.sites.point(ball).plus(shift))
-  })
+pub fn Frame.remove(edit self, ball: Int) {
+  proved require @is_loose(ball)
+  claim (old @sites.points).is_ball(ball)
+    and @sites.points.is_changed_to(old @sites.points, ball, false)
+    and @links == old @links
 
-  original.each_link((from, to) => {
-    (low, high) = (min(images[from], images[to]), max(images[from], images[to]))
-    if @links.add(low, high) and high < images.size { among_old.push((u32(low), u32(high))) }
-  })
+  @sites.remove(ball)
+}
+
+// Puts a removed ball back.
+pub fn Frame.restore(edit self, ball: Int) {
+  proved require @sites.points.is_free(@sites.points.at(ball))
+  claim @sites.points.is_changed_to(old @sites.points, ball, true) and @links == old @links
+
+  @sites.restore(ball)
+}
+
+// Returns false if the strut is there already.
+pub inline fn Frame.link(edit self, low: Int, high: Int) -> ignorable Bool {
+  proved require can_link(@sites.points, low, high)
+  claim @links.is_changed_to(old @links, low, high, true) and @sites.points == old @sites.points
+  claim result != (old @links).has(low, high)
+
+  @links.add(low, high)
+}
+
+// Returns false if the strut isn't there.
+pub fn Frame.unlink(edit self, low: Int, high: Int) -> ignorable Bool {
+  claim @links.is_changed_to(old @links, low, high, false) and @sites.points == old @sites.points
+  claim result == (old @links).has(low, high)
+
+  @links.remove(low, high)
+}
+
+// A strut can be turned around, so it doesn't matter which of its balls has the lower number.
+pub proof fn can_link_either_way(balls: Points, from: Int, piece: Int, to: Int) {
+  require balls.is_ball(from), balls.is_ball(to), 0 <= piece < kit.piece_count
+  require is_shifted(balls.at(from), span_of(piece), 1, balls.at(to))
+  claim can_link(balls, min(from, to), max(from, to))
+
+  kit.struts_go_both_ways(piece)
+  prove is_shifted(balls.at(to), span_of(kit.opposite(piece)), 1, balls.at(from))
 }

@@ -1,7 +1,7 @@
 // The kit of struts. Each lies along one of an icosahedron's 31 axes of symmetry, points either way
 // along it, and comes in four sizes, each phi times as long as the last.
 import ./golden { Golden }
-import ./space { Vector }
+import ./space { Vector, is_shifted }
 
 // `fold` is how many turns about an axis of this color leave an icosahedron looking the same.
 pub table Color | letter: Str | fold: Int {
@@ -23,6 +23,18 @@ pub type PieceIndex = Int where 0 <= it < piece_count
 // A strut of the kit, with the way that it points.
 pub data Piece { size: Int where 1 <= it <= size_count, axis: AxisIndex, is_backward: Bool }
 
+// The build tests the tables below against these rules, and the proofs start from them.
+type Spans = List<Vector>
+  where it.size == piece_count and every index in 0..piece_count {
+    is_small(it[index])
+      and is_opposite(it[index], it[if index % 2 == 0 { index + 1 } else { index - 1 }])
+  }
+
+type Codes = List<u8>
+  where every index in 0..piece_count {
+    it.get(code_of(piece_vectors[index].parts())) == u8.wrap(index)
+  }
+
 pub const axes: List<Axis> = make_axes()
 
 // The shorter ones come first.
@@ -33,10 +45,10 @@ pub const pieces: List<Piece> = List.filled_by(piece_count, index => Piece {
 })
 
 const axis_by_piece: [u8; 256] = make_axis_by_piece()
-const piece_vectors: List<Vector> = pieces.map(piece => make_vector(piece))
+const piece_vectors: Spans = pieces.map(piece => make_vector(piece))
 
 // Each piece's index is at its `code_of`, and the other items are beyond the kit.
-const index_by_code: List<u8> = make_index_by_code()
+const index_by_code: Codes = make_index_by_code()
 
 const name_keys: List<u64> =
   pieces.map(piece => "{piece}".bytes.load_le64_padded() | (u64("{piece}".size) << 56))
@@ -118,6 +130,12 @@ fn make_index_by_name_hash() -> List<u8> {
 
 // Returns the piece that spans exactly this vector, if the kit has one.
 pub fn Piece.spanning(vector: Vector) -> Piece? {
+  claim if result is some(piece) { span_of(piece.index()) == vector }
+  claim if result is none {
+    every piece in 0..piece_count { span_of(piece) != vector }
+  }
+
+  prove every piece in 0..piece_count { is_in_tables(piece) } by { tables_are_right(piece) }
   if not vector.parts().all(part => -4 <= part <= 4) { return none }
   index = try PieceIndex.of(try index_by_code.get(code_of(vector.parts())))
   if piece_vectors[index] == vector { pieces[index] } else { none }
@@ -125,8 +143,26 @@ pub fn Piece.spanning(vector: Vector) -> Piece? {
 
 // Takes two points modulo 2^16, which have to be one strut apart.
 pub inline fn index_of_difference(from: [i16; 6], to: [i16; 6]) -> PieceIndex {
+  claim every piece in 0..piece_count {
+    if every i in 0..6 {
+      (Int(to[i]) - from[i] - span_of(piece).parts()[i]) % 65_536 == 0
+    } {
+      result == piece
+    }
+  }
+
   var parts = [0; 6]
   for i in 0..6 { parts[i] = to[i] -% from[i] }
+  prove every piece in 0..piece_count {
+    if every i in 0..6 {
+      (Int(to[i]) - from[i] - span_of(piece).parts()[i]) % 65_536 == 0
+    } {
+      parts == span_of(piece).parts() and is_in_tables(piece)
+    }
+  } by {
+    tables_are_right(piece)
+  }
+
   Int(index_by_code[code_of(parts)])
 }
 
@@ -147,13 +183,28 @@ pub fn Piece.index(self) -> PieceIndex {
   ((@size - 1) * axis_count + @axis) * 2 + Int(@is_backward)
 }
 
-pub fn Piece.vector(self) -> Vector { piece_vectors[@index()] }
+pub fn Piece.vector(self) -> Vector {
+  claim result == span_of(@index())
+
+  piece_vectors[@index()]
+}
+
+pub inline fn piece_at(index: PieceIndex) -> Piece {
+  claim result.index() == index
+
+  proof tables_are_right(index)
+  pieces[index]
+}
 
 pub fn Piece.color(self) -> Color { axes[@axis].color }
 
 pub fn Piece.reversed(self) -> Piece { Piece { ..self, is_backward: not @is_backward } }
 
-pub inline fn vector_of(piece: PieceIndex) -> Vector { piece_vectors[piece] }
+pub inline fn vector_of(piece: PieceIndex) -> Vector {
+  claim result == span_of(piece)
+
+  piece_vectors[piece]
+}
 
 fn make_axis_by_piece() -> [u8; 256] {
   var by_piece = [u8(0); 256]
@@ -165,4 +216,62 @@ pub inline fn axis_of(piece: u8) -> AxisIndex { Int(axis_by_piece[piece]) }
 
 pub inline fn turned_if(piece: PieceIndex, is_reversed: Bool) -> PieceIndex {
   piece ^ Int(is_reversed)
+}
+
+// A piece's vector, for claims.
+pub spec fn span_of(piece: Int) -> Vector {
+  opaque
+  piece_vectors.get(piece) else space.origin
+}
+
+// Whether one of the kit's struts leads exactly from one point to the other.
+pub spec fn is_one_apart(from: Vector, to: Vector) -> Bool {
+  any piece in 0..piece_count { is_shifted(from, span_of(piece), 1, to) }
+}
+
+// Returns the piece that points the other way.
+pub spec fn opposite(piece: Int) -> Int {
+  if piece % 2 == 0 { piece + 1 } else { piece - 1 }
+}
+
+pub proof fn struts_go_both_ways(piece: Int) {
+  require 0 <= piece < piece_count
+  claim is_shifted(span_of(piece), span_of(opposite(piece)), 1, space.origin)
+  claim span_of(piece) != space.origin
+
+  tables_are_right(piece)
+}
+
+pub proof fn struts_differ(first: Int, second: Int) {
+  require 0 <= first < piece_count, 0 <= second < piece_count
+  claim if span_of(first) == span_of(second) { first == second }
+
+  tables_are_right(first)
+  tables_are_right(second)
+}
+
+fn is_small(span: Vector) -> Bool {
+  span != space.origin and every i in 0..6 { -4 <= span.parts()[i] <= 4 }
+}
+
+fn is_opposite(first: Vector, second: Vector) -> Bool {
+  every i in 0..6 { i128(first.parts()[i]) + second.parts()[i] == 0 }
+}
+
+spec fn is_in_tables(index: Int) -> Bool {
+  0 <= index < min(pieces.size, piece_vectors.size)
+    and pieces[index].index() == index
+    and span_of(index) == piece_vectors[index]
+    and (every i in 0..6 { -4 <= span_of(index).parts()[i] <= 4 })
+    and index_by_code.get(code_of(span_of(index).parts())) == u8.wrap(index)
+}
+
+proof fn tables_are_right(index: Int) {
+  require 0 <= index < piece_count
+  claim is_in_tables(index) and span_of(index) != space.origin
+  claim is_shifted(span_of(index), span_of(opposite(index)), 1, space.origin)
+
+  prove span_of(index) == piece_vectors[index]
+    and span_of(opposite(index)) == piece_vectors[opposite(index)]
+  prove is_opposite(piece_vectors[index], piece_vectors[opposite(index)])
 }

@@ -75,7 +75,7 @@ fn read_sculpture(file: io.File, chunk_size: Size) -> Sculpture {
     },
   )
 
-  var model = Sculpture.of(Frame { sites: placed, links: seated })
+  var model = Sculpture.of(Frame.of(placed, seated))
   for (ball, name) in names { model.rename(ball, name) }
   for strut in misses {
     if not model.add_strut(strut) { fail Unusual {} }

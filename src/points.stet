@@ -55,6 +55,18 @@ pub spec fn Points.is_free(self, point: Vector) -> Bool {
   every ball in 0..@lows.size { not (@is_ball(ball) and @at(ball) == point) }
 }
 
+// Whether these are the points from before, with this ball at the point. It's a new one, with the
+// next number, just if none was there.
+pub spec fn Points.has_placed(self, before: Points, point: Vector, ball: Int) -> Bool {
+  @is_ball(ball)
+    and @at(ball) == point
+    and if before.is_free(point) {
+      ball == before.lows.size and @lows.size == ball + 1 and @agrees(before, ball)
+    } else {
+      self == before
+    }
+}
+
 // Whether these are the points from before, with just one ball removed or put back.
 pub spec fn Points.is_changed_to(self, before: Points, ball: Int, is_present: Bool) -> Bool {
   @lows.size == before.lows.size
@@ -68,6 +80,11 @@ pub spec fn Points.is_changed_to(self, before: Points, ball: Int, is_present: Bo
 pub spec fn Points.agrees(self, other: Points, end: Int) -> Bool {
   (every number in 0..end { @at(number) == other.at(number) })
     and (every number in 0..end { @is_ball(number) == other.is_ball(number) })
+}
+
+pub proof fn Points.lows_are_wrapped(self, number: Int) {
+  require 0 <= number < @lows.size
+  claim every i in 0..6 { (@at(number).parts()[i] - @lows[number][i]) % 65_536 == 0 }
 }
 
 pub fn Points.new() -> Points { Points {} }

@@ -1,9 +1,13 @@
 // A sculpture's balls and struts, with a journal of its changes so that they can be taken back.
 import ./frame { Frame }
 import ./golden { Golden }
-import ./kit { Piece, PieceIndex }
+import ./journal { Change, Journal, RareChange }
+import ./kit { Piece, PieceIndex, span_of }
+import ./names { Names }
 import ./news { News }
-import ./space { Point, Vector }
+import ./points { Points }
+import ./snapshot { Snapshot, lands }
+import ./space { Point, Vector, is_shifted }
 import ./tiling { Tiling }
 
 // Balls are numbered in the order they were placed. A removed ball's number isn't used again.
@@ -15,27 +19,41 @@ pub type Name = Text where is_name(it)
 // A strut is held by the ball `from`, and is meant to end in the ball `to`. It may miss.
 pub data Strut { from: Ball, to: Ball, piece: Piece } where from != to
 
-// Each holds what's needed to reverse it. There's one for each ball and strut, so they're small.
-type Change = used_number | removed_ball(u32) | linked(u32, u32) | unlinked(u32, u32) | rare
-
-// What doesn't fit in a Change.
-type RareChange =
-  | renamed(Ball, previous: Name?)
-  | added_miss(Strut)
-  | removed_miss(Strut)
-  | repeated(first_new: Ball)  // This stands for the new balls, and for their seated struts.
-
 pub data NameTaken { name: Name, owner: Ball }
 
 pub type Sculpture {
-  pub readonly frame: Frame = Frame {},
+  pub readonly frame: Frame,
   pub readonly misses: Set<Strut> = Set(),  // The struts that aren't in the frame.
-  names: Map<Ball, Name> = Map(),
-  last_named: Int = 0,  // No higher ball has a name.
-  ball_by_name: Map<Text, Ball> = Map(),
+  pub readonly names: Names = Names(),
   news: News = News(:unknown),
-  journal: List<Change> = [],
-  rare_changes: List<RareChange> = [],  // One for each `rare` in the journal.
+  pub readonly journal: Journal,
+}
+  // Every strut that misses has both of its balls, as the frame's do.
+  claim Snapshot { frame: @frame, misses: @misses, names: @names }.is_sound()
+  // The journal has every change.
+  claim Snapshot { frame: @frame, misses: @misses, names: @names }.is_same(@journal.latest())
+  // Nothing but `rewind` takes any out of it.
+  claim every method except [rewind, take_back] { @goes_on_from(old self) }
+
+pub spec fn Sculpture.now(self) -> Snapshot {
+  Snapshot { frame: @frame, misses: @misses, names: @names }
+}
+
+pub spec fn Sculpture.points(self) -> Points { @frame.sites.points }
+
+pub spec fn Sculpture.goes_on_from(self, before: Sculpture) -> Bool {
+  before.journal.states.is_prefix_of(@journal.states)
+}
+
+// Whether it has a strut. One that lands is counted from its lower ball.
+pub spec fn Sculpture.holds(self, strut: Strut) -> Bool {
+  @misses.has(strut) or (@frame.links.has(strut.from, strut.to) and lands(@points(), strut))
+}
+
+// Two balls are one just when their coordinates are exactly equal.
+pub proof fn no_two_balls_share_a_point(model: Sculpture, first: Ball, second: Ball) {
+  require model.has_ball(first), model.has_ball(second)
+  claim (model.points().at(first) == model.points().at(second)) == (first == second)
 }
 
 pub fn is_name(word: Str) -> Bool {
@@ -44,13 +62,22 @@ pub fn is_name(word: Str) -> Bool {
     and word.bytes.all(byte => byte.is_letter() or byte.is_digit() or byte == '_')
 }
 
-pub fn Sculpture.new() -> Sculpture { Sculpture {} }
+pub fn Sculpture.new() -> Sculpture { Sculpture.of(Frame()) }
 
-pub fn Sculpture.of(take frame: Frame) -> Sculpture { Sculpture { frame } }
+pub fn Sculpture.of(take frame: Frame) -> Sculpture {
+  claim result.frame == frame and result.misses.is_empty()
+  claim every ball: Int { result.names.given_to(ball) is none }
+
+  (misses, unnamed) = (Set<Strut>(), Names())
+  started = Journal(proof_only(Snapshot { frame, misses, names: unnamed }))
+  Sculpture { frame, misses, names: unnamed, journal: started }
+}
 
 // Frees what it can work out again, for a sculpture that's being put aside.
 pub fn Sculpture.shrink(edit self) {
-  @frame.sites.drop_index()
+  claim identical(@journal.states, old @journal.states)
+
+  @frame.drop_index()
   @news = News(:unknown)
 }
 
@@ -62,19 +89,17 @@ pub fn Sculpture.has_ball(self, number: Int) -> Bool { @frame.sites.has(number) 
 
 pub inline fn Sculpture.point(self, ball: Ball) -> Point {
   require @has_ball(ball)
+  claim result == @points().at(ball)
 
   @frame.sites.point(ball)
 }
 
-pub fn Sculpture.ball_named(self, name: Str) -> Ball? { @ball_by_name.get(name) }
+pub fn Sculpture.ball_named(self, name: Str) -> Ball? { @names.owner(name) }
 
-// Most balls have no name, and in a large sculpture they're the later ones.
-pub inline fn Sculpture.name(self, ball: Ball) -> read Name? {
-  if ball > @last_named { none } else { @names.get(ball) }
-}
+pub inline fn Sculpture.name(self, ball: Ball) -> read Name? { @names.of(ball) }
 
 // What to call a ball when speaking to the builder.
-pub fn Sculpture.label(self, ball: Ball) -> Text { @names.get(ball) else "{ball}" }
+pub fn Sculpture.label(self, ball: Ball) -> Text { @name(ball) else "{ball}" }
 
 // The balls, in order.
 pub fn Sculpture.balls(self) -> List<Ball> {
@@ -85,64 +110,121 @@ pub fn Sculpture.balls(self) -> List<Ball> {
 
 // The struts, in an order that doesn't depend on how the sculpture was built.
 pub fn Sculpture.struts(self) -> List<Strut> {
-  var struts = List<Strut>()
-  @each_strut(1, @frame.sites.end(), @sorted_misses(), (from, to, piece, _) => {
-    struts.push(Strut { from, to, piece: kit.pieces[piece] })
-  })
+  claim every strut: Strut { result.has(strut) == @holds(strut) }
 
-  struts
+  @struts_from(1, @frame.sites.end(), @sorted_misses())
 }
 
 pub fn Sculpture.sorted_misses(self) -> List<Strut> {
-  claim every strut in @misses { result.has(strut) }
+  claim @are_sorted_misses(result)
 
   var struts = @misses.keys()
   struts.sort_by(strut => (strut.from, strut.to, strut.piece.index()))
   struts
 }
 
-// Visits the struts that the balls in `first..end` hold, in order, and says whether each is seated.
-pub inline fn Sculpture.each_strut(
-  self,
-  first: Ball,
-  end: Int,
-  sorted_misses: [Strut],
-  visit: fn(Ball, Ball, PieceIndex, Bool),
-) {
-  var next = sorted_misses.partition_point(miss => miss.from < first)
-  for from in first..end {
-    for item in @frame.links.row(from) {
-      to = Int(item)
-      piece = @frame.piece_between(from, to)
-      while sorted_misses.get(next) is some(miss)
-          and miss.from <= from
-          and (miss.from, miss.to, miss.piece.index()) < (from, to, piece) {
-        visit(miss.from, miss.to, miss.piece.index(), false)
-        next += 1
-      }
+pub spec fn Sculpture.are_sorted_misses(self, struts: [Strut]) -> Bool {
+  (every strut: Strut { struts.has(strut) == @misses.has(strut) })
+    and every later in 0..struts.size {
+      every earlier in 0..later { struts[earlier].from <= struts[later].from }
+    }
+}
 
-      visit(from, to, piece, true)
+// The struts that the balls in `first..end` hold, in order.
+pub fn Sculpture.struts_from(self, first: Ball, end: Int, sorted_misses: [Strut]) -> List<Strut> {
+  claim if @are_sorted_misses(sorted_misses) {
+    every strut: Strut {
+      result.has(strut) == (first <= strut.from < end and @holds(strut))
     }
   }
 
-  for miss in sorted_misses[next..] {
-    if miss.from >= end { break }
-    visit(miss.from, miss.to, miss.piece.index(), false)
+  misses = held_by(sorted_misses, first, end)
+  seated = @seated_from(first, end)
+  if misses.is_empty() { return seated }
+  var struts = seated + misses
+  struts.sort_by(strut => (strut.from, strut.to, strut.piece.index()))
+  struts
+}
+
+fn held_by(struts: [Strut], first: Int, end: Int) -> [Strut] {
+  claim if every later in 0..struts.size {
+    every earlier in 0..later { struts[earlier].from <= struts[later].from }
+  } {
+    every strut: Strut {
+      result.has(strut) == (first <= strut.from < end and struts.has(strut))
+    }
   }
+
+  low = struts.partition_point(strut => strut.from < first)
+  high = struts.partition_point(strut => strut.from < end)
+  struts[low..max(low, high)]
+}
+
+fn Sculpture.seated_from(self, first: Ball, end: Int) -> List<Strut> {
+  claim every strut: Strut {
+    result.has(strut) == (first <= strut.from < end and @is_linked_by(strut))
+  }
+
+  var struts = List<Strut>()
+  for from in first..max(first, end) {
+    invariant every strut: Strut {
+      struts.has(strut) == (first <= strut.from < from and @is_linked_by(strut))
+    }
+
+    row = @frame.links.row(from)
+    for done, to in row {
+      invariant every strut: Strut {
+        struts.has(strut)
+          == (@is_linked_by(strut)
+            and (first <= strut.from < from
+              or (strut.from == from and row[..done].any(item => item == strut.to))))
+      }
+
+      prove @frame.links.has(from, to)
+      seated = @frame.strut(from, Int(to))
+      prove every strut: Strut {
+        if strut.from == from and strut.to == to and lands(@points(), strut) { strut == seated }
+      } by {
+        kit.struts_differ(strut.piece.index(), seated.piece.index())
+      }
+
+      struts.push(seated)
+    }
+  }
+
+  struts
+}
+
+spec fn Sculpture.is_linked_by(self, strut: Strut) -> Bool {
+  @frame.links.has(strut.from, strut.to) and lands(@points(), strut)
 }
 
 // Where a strut really ends.
 pub fn Sculpture.tip(self, strut: Strut) -> Vector { @point(strut.from).plus(strut.piece.vector()) }
 
-pub fn Sculpture.is_seated(self, strut: Strut) -> Bool { @tip(strut) == @point(strut.to) }
+pub fn Sculpture.is_seated(self, strut: Strut) -> Bool {
+  claim result == lands(@points(), strut)
+
+  @tip(strut) == @point(strut.to)
+}
 
 // Returns the ball at this point, which is a new one unless one is exactly there already.
 pub inline fn Sculpture.place_ball(edit self, point: Point) -> Ball {
+  claim @points().has_placed((old self).points(), point, result)
+  claim @frame.links == old @frame.links
+    and identical(@misses, old @misses)
+    and identical(@names, old @names)
+
+  spec before = @now()
   next = @frame.sites.end()
-  ball = @frame.sites.place(point)
+  ball = @frame.place(point)
   if ball == next {
-    @journal.push(:used_number)
-    @note_ball(ball, true)
+    @journal.record(
+      :used_number,
+      proof_only(before),
+      proof_only(Snapshot { frame: @frame, misses: @misses, names: @names }),
+    )
+    note_ball(edit @news, @frame, ball, true)
   }
 
   ball
@@ -150,83 +232,196 @@ pub inline fn Sculpture.place_ball(edit self, point: Point) -> Ball {
 
 // Uses up the next number, as a ball that was placed and then removed would.
 pub fn Sculpture.skip_number(edit self) {
-  @frame.sites.skip_number()
-  @journal.push(:used_number)
+  spec before = @now()
+  @frame.skip_number()
+  @journal.record(
+    :used_number,
+    proof_only(before),
+    proof_only(Snapshot { frame: @frame, misses: @misses, names: @names }),
+  )
 }
 
 // Removes a ball, with the struts that it holds and those that are meant to end in it.
 pub fn Sculpture.remove_ball(edit self, ball: Ball) {
-  for strut in @misses.filter(strut => strut.from == ball or strut.to == ball) {
-    @remove_miss(strut)
+  claim @points().is_changed_to((old self).points(), ball, false)
+
+  @remove_misses_at(ball)
+  @unlink_all(ball)
+  @set_name(ball, none)
+
+  spec before = @now()
+  @frame.remove(ball)
+  @journal.record(
+    :removed_ball(u32(ball)),
+    proof_only(before),
+    proof_only(Snapshot { frame: @frame, misses: @misses, names: @names }),
+  )
+  note_ball(edit @news, @frame, ball, false)
+}
+
+fn Sculpture.remove_misses_at(edit self, ball: Ball) {
+  claim @frame == old @frame
+  claim every strut: Strut {
+    if @misses.has(strut) { strut.from != ball and strut.to != ball }
   }
+
+  touching = @misses.keys().filter(strut => strut.from == ball or strut.to == ball)
+  for done, next in touching {
+    invariant @frame == old @frame and @goes_on_from(old self)
+    invariant every strut: Strut {
+      if @misses.has(strut) { (old @misses).has(strut) and not touching[..done].has(strut) }
+    }
+
+    @remove_miss(next)
+  }
+}
+
+fn Sculpture.unlink_all(edit self, ball: Ball) {
+  claim @frame.is_loose(ball)
+    and @points() == (old self).points()
+    and identical(@misses, old @misses)
 
   point = @point(ball)
-  for piece in kit.pieces {
-    if @frame.sites.find(point.plus(piece.vector())) is some(other) { @unlink(ball, other) }
+  for piece in 0..kit.piece_count {
+    invariant @points() == (old self).points()
+      and identical(@misses, old @misses)
+      and @goes_on_from(old self)
+    invariant every done in 0..piece {
+      every other: Int {
+        if @frame.links.has(ball, other) or @frame.links.has(other, ball) {
+          not is_shifted(point, span_of(done), 1, @points().at(other))
+        }
+      }
+    }
+
+    if @frame.find(point.plus(kit.vector_of(piece))) is some(other) { @unlink(ball, other) }
   }
 
-  @record(:renamed(ball, @swap_name(ball, none)))
-  @frame.sites.remove(ball)
-  @note_ball(ball, false)
-  @journal.push(:removed_ball(u32(ball)))
+  prove every other: Int {
+    every piece in 0..kit.piece_count {
+      if @frame.links.has(other, ball) {
+        not is_shifted(@points().at(other), span_of(piece), 1, point)
+      }
+    }
+  } by {
+    kit.struts_go_both_ways(piece)
+    prove not is_shifted(point, span_of(kit.opposite(piece)), 1, @points().at(other))
+  }
 }
 
 // Gives a ball a name, in place of any that it had.
 pub fn Sculpture.rename(edit self, ball: Ball, name: Name) {
   require @has_ball(ball)
+  claim @frame == old @frame and identical(@misses, old @misses)
+  claim if succeeds { @names.is_changed_to(old @names, ball, name) }
 
   if @ball_named(name) is some(owner) {
     if owner == ball { return }
     fail NameTaken { name, owner }
   }
 
-  @record(:renamed(ball, @swap_name(ball, name)))
+  @set_name(ball, name)
+}
+
+fn Sculpture.set_name(edit self, ball: Ball, name: Name?) {
+  proved require name is none or @has_ball(ball)
+  proved require every other: Int {
+    name is none or other == ball or @names.given_to(other) != name
+  }
+
+  claim @frame == old @frame
+    and identical(@misses, old @misses)
+    and @names.is_changed_to(old @names, ball, name)
+
+  spec before = @now()
+  previous = @names.swap(ball, name)
+  @journal.record_rare(
+    :renamed(ball, previous),
+    proof_only(before),
+    proof_only(Snapshot { frame: @frame, misses: @misses, names: @names }),
+  )
 }
 
 // Returns false if the strut is there already.
 pub fn Sculpture.add_strut(edit self, strut: Strut) -> ignorable Bool {
   require @has_ball(strut.from), @has_ball(strut.to)
-
-  if not @is_seated(strut) {
-    is_new = @misses.add(strut)
-    if is_new { @record(:added_miss(strut)) }
-    return is_new
+  claim @points() == (old self).points() and identical(@names, old @names)
+  claim if lands(@points(), strut) {
+    identical(@misses, old @misses)
+      and @frame.links.is_changed_to(
+        old @frame.links,
+        min(strut.from, strut.to),
+        max(strut.from, strut.to),
+        true,
+      )
+  } else {
+    @frame.links == old @frame.links and every other: Strut {
+      @misses.has(other) == (other == strut or (old @misses).has(other))
+    }
   }
 
-  @link(strut.from, strut.to)
+  if not @is_seated(strut) {
+    spec before = @now()
+    if not @misses.add(strut) { return false }
+    @journal.record_rare(
+      :added_miss(strut),
+      proof_only(before),
+      proof_only(Snapshot { frame: @frame, misses: @misses, names: @names }),
+    )
+    return true
+  }
+
+  proof frame.can_link_either_way(@points(), strut.from, strut.piece.index(), strut.to)
+  @link(min(strut.from, strut.to), max(strut.from, strut.to))
 }
 
 // Adds a strut, and a ball at its tip unless one is there. Returns that ball, and false if the
-// strut was there already. If it fails, it has changed nothing.
+// strut was there already.
 pub inline fn Sculpture.grow(edit self, from: Ball, piece: PieceIndex) -> (Ball, Bool) {
   require @has_ball(from)
+  claim if fails { identical(self, old self) }
+  claim if succeeds {
+    @frame.links.has(min(from, result.0), max(from, result.0))
+      and is_shifted(@points().at(from), span_of(piece), 1, @points().at(result.0))
+  }
 
   @frame.links.prefetch_start(from)
   tip = @frame.sites.point(from).plus(kit.vector_of(piece)).to_point()
   @frame.links.prefetch_row(from)
   to = @place_ball(tip)
-  (to, @link(from, to))
+  proof frame.can_link_either_way(@points(), from, piece, to)
+  (to, @link(min(from, to), max(from, to)))
 }
 
 // A seated strut is the same from either end, so it's always stored from the lower number.
-inline fn Sculpture.link(edit self, first: Ball, second: Ball) -> Bool {
-  (low, high) = (min(first, second), max(first, second))
-  if not @frame.links.add(low, high) { return false }
-  @journal.push(:linked(u32(low), u32(high)))
-  @note_link(low, high, true)
+inline fn Sculpture.link(edit self, low: Ball, high: Ball) -> Bool {
+  proved require frame.can_link(@points(), low, high)
+  claim @points() == (old self).points()
+    and identical(@misses, old @misses)
+    and identical(@names, old @names)
+  claim @frame.links.is_changed_to(old @frame.links, low, high, true)
+
+  spec before = @now()
+  if not @frame.link(low, high) { return false }
+  @journal.record(
+    :linked(u32(low), u32(high)),
+    proof_only(before),
+    proof_only(Snapshot { frame: @frame, misses: @misses, names: @names }),
+  )
+  note_link(edit @news, @frame, low, high, true)
   true
 }
 
 // Adds copies in a row, each one step on from the last. They all have to be within the limit.
 pub fn Sculpture.repeat_along(edit self, step: Vector, copies: Size) {
   misses = @misses.keys()
-  var tiled = @take_news().into_tiling() else Tiling(@frame)
-  @record(:repeated(@frame.sites.end()))
-  for (low, high) in @frame.repeat_along(step, copies) { @journal.push(:linked(low, high)) }
-  tiled.add_row(step, copies, @frame.sites.end())
-  @news = News(:tiled(tiled))
+  @repeat_frame(step, copies)
   for miss in misses {
-    for count in 1..=copies {
+    invariant @goes_on_from(old self)
+
+    for count in 1..copies + 1 {
+      invariant @goes_on_from(old self)
+
       shift = step.scaled(Golden(count, 0))
       (from, to) = (@image_of(miss.from, shift), @image_of(miss.to, shift))
       @add_strut(Strut { from, to, piece: miss.piece })
@@ -234,8 +429,22 @@ pub fn Sculpture.repeat_along(edit self, step: Vector, copies: Size) {
   }
 }
 
+fn Sculpture.repeat_frame(edit self, step: Vector, copies: Size) {
+  var tiled = replace(edit @news, News(:unknown)).into_tiling() else Tiling(@frame)
+  spec before = @now()
+  first_new = @frame.sites.end()
+  among_old = @frame.repeat_along(step, copies)
+  @journal.record_rare(
+    :repeated(first_new, among_old),
+    proof_only(before),
+    proof_only(Snapshot { frame: @frame, misses: @misses, names: @names }),
+  )
+  tiled.add_row(step, copies, @frame.sites.end())
+  @news = News(:tiled(tiled))
+}
+
 fn Sculpture.image_of(edit self, ball: Ball, shift: Vector) -> Ball {
-  @frame.sites.find(@point(ball).plus(shift)) else panic("every ball was copied")
+  @frame.find(@point(ball).plus(shift)) else panic("every ball was copied")
 }
 
 // Removes the struts between two balls, whether or not they're seated, and returns how many.
@@ -244,6 +453,8 @@ pub fn Sculpture.remove_struts(edit self, first: Ball, second: Ball) -> Int {
   before = @strut_count()
   @unlink(first, second)
   for piece in kit.pieces {
+    invariant @goes_on_from(old self)
+
     @remove_miss(Strut { from: first, to: second, piece })
     @remove_miss(Strut { from: second, to: first, piece })
   }
@@ -252,83 +463,150 @@ pub fn Sculpture.remove_struts(edit self, first: Ball, second: Ball) -> Int {
 }
 
 // Returns what has changed in the frame since this was last called.
-pub fn Sculpture.take_news(edit self) -> News { replace(edit @news, News(:checked)) }
+pub fn Sculpture.take_news(edit self) -> News {
+  claim identical(@journal.states, old @journal.states)
+
+  replace(edit @news, News(:checked))
+}
 
 // A moment that `rewind` can go back to.
-pub fn Sculpture.mark(self) -> Size { @journal.size }
+pub fn Sculpture.mark(self) -> Size {
+  claim result == @journal.states.size - 1
+
+  @journal.size()
+}
 
 pub fn Sculpture.rewind(edit self, mark: Size) {
-  while @journal.size > mark and @journal.pop() is some(change) {
-    match change {
-      :used_number => {
-        ball = @frame.sites.end() - 1
-        if @has_ball(ball) { @note_ball(ball, false) }
-        @frame.sites.truncate(ball)
-      }
-      :removed_ball(ball) => {
-        @frame.sites.restore(Int(ball))
-        @note_ball(Int(ball), true)
-      }
-      :linked(low, high) => {
-        @frame.links.remove(low, high)
-        @note_link(Int(low), Int(high), false)
-      }
-      :unlinked(low, high) => {
-        @frame.links.add(low, high)
-        @note_link(Int(low), Int(high), true)
-      }
-      :rare => @reverse(@rare_changes.pop() else panic("it was recorded"))
-    }
+  // It's left with the states up to the mark, so it's the same as it was then.
+  claim identical(@journal.states, (old @journal.states)[..min(mark + 1, old @journal.states.size)])
+
+  while @journal.size() > mark {
+    invariant @journal.states.is_prefix_of(old @journal.states)
+    invariant @journal.states.size >= min(mark + 1, old @journal.states.size)
+
+    @take_back()
   }
 }
 
-fn Sculpture.reverse(edit self, take change: RareChange) {
-  match take change {
-    :renamed(ball, previous) => _ = @swap_name(ball, previous)
-    :added_miss(strut) => @misses.swap_remove(strut)
-    :removed_miss(strut) => @misses.add(strut)
-    :repeated(first_new) => {
-      @frame.sites.truncate(first_new)
-      @frame.links.truncate(first_new)
-      @news = News(:unknown)
+inline fn Sculpture.take_back(edit self) {
+  claim identical(@journal.states, (old @journal.states)[..old @journal.states.size - 1])
+
+  spec (after, recorded) = (@now(), @journal.latest())
+  (change, rare) = @journal.pop()
+  spec before = @journal.latest()
+  proof journal.is_step_between_same(before, change, rare, recorded, before, after)
+  if take rare is some(details) and change is :rare {
+    reverse_rare(edit @frame, edit @misses, edit @names, edit @news, details, proof_only(before))
+  } else {
+    reverse(edit @frame, edit @news, change, proof_only(before), proof_only(after))
+  }
+
+  prove @now().is_same(before)
+}
+
+inline fn reverse(
+  edit built: Frame,
+  edit noted: News,
+  change: Change,
+  before: ProofOnly<Snapshot>,
+  after: ProofOnly<Snapshot>,
+) {
+  proved require built == after.frame, journal.is_common_step(before, change, after)
+  claim Snapshot { ..after, frame: built }.is_same(before)
+
+  match change {
+    :used_number => {
+      ball = built.sites.end() - 1
+      if built.sites.has(ball) { note_ball(edit noted, built, ball, false) }
+      built.drop_number()
     }
+    :removed_ball(ball) => {
+      built.restore(ball)
+      note_ball(edit noted, built, Int(ball), true)
+    }
+    :linked(low, high) => {
+      built.unlink(low, high)
+      note_link(edit noted, built, Int(low), Int(high), false)
+    }
+    :unlinked(low, high) => {
+      prove before.frame.links.has(low, high)
+      built.link(low, high)
+      note_link(edit noted, built, Int(low), Int(high), true)
+    }
+    :rare => panic("it has details")
   }
 }
 
-fn Sculpture.record(edit self, take change: RareChange) {
-  @journal.push(:rare)
-  @rare_changes.push(change)
+fn reverse_rare(
+  edit built: Frame,
+  edit misses: Set<Strut>,
+  edit named: Names,
+  edit noted: News,
+  change: RareChange,
+  before: ProofOnly<Snapshot>,
+) {
+  proved require journal.is_rare_step(before, change, Snapshot {
+    frame: built,
+    misses,
+    names: named,
+  })
+
+  claim Snapshot { frame: built, misses, names: named }.is_same(before)
+
+  match change {
+    :renamed(ball, previous) => {
+      prove every other: Int {
+        previous is none or other == ball or named.given_to(other) != previous
+      } by {
+        before.names.are_unique(ball, other)
+      }
+
+      _ = named.swap(ball, previous)
+    }
+    :added_miss(strut) => misses.swap_remove(strut)
+    :removed_miss(strut) => misses.add(strut)
+    :repeated(first_new, among_old) => {
+      built.take_back_row(first_new, among_old, proof_only(before.frame))
+      noted = News(:unknown)
+    }
+  }
 }
 
 fn Sculpture.unlink(edit self, first: Ball, second: Ball) {
+  claim @points() == (old self).points() and identical(@misses, old @misses)
+  claim @frame.links.is_changed_to(old @frame.links, min(first, second), max(first, second), false)
+
+  spec before = @now()
   (low, high) = (min(first, second), max(first, second))
-  if not @frame.links.remove(low, high) { return }
-  @journal.push(:unlinked(u32(low), u32(high)))
-  @note_link(low, high, false)
+  if not @frame.unlink(low, high) { return }
+  @journal.record(
+    :unlinked(u32(low), u32(high)),
+    proof_only(before),
+    proof_only(Snapshot { frame: @frame, misses: @misses, names: @names }),
+  )
+  note_link(edit @news, @frame, low, high, false)
 }
 
-inline fn Sculpture.note_ball(edit self, ball: Ball, is_added: Bool) {
-  if @news.is_wanted() { @news.note(:ball(ball, @frame.sites.point(ball)), is_added) }
+inline fn note_ball(edit noted: News, built: Frame, ball: Ball, is_added: Bool) {
+  if noted.is_wanted() { noted.note(:ball(ball, built.sites.point(ball)), is_added) }
 }
 
-inline fn Sculpture.note_link(edit self, low: Ball, high: Ball, is_added: Bool) {
-  if not @news.is_wanted() { return }
-  @news.note(:strut(@frame.strut(low, high), @frame.sites.point(low)), is_added)
+inline fn note_link(edit noted: News, built: Frame, low: Ball, high: Ball, is_added: Bool) {
+  if not noted.is_wanted() { return }
+  noted.note(:strut(built.strut(low, high), built.sites.point(low)), is_added)
 }
 
 fn Sculpture.remove_miss(edit self, strut: Strut) {
-  if @misses.swap_remove(strut) { @record(:removed_miss(strut)) }
-}
-
-// Returns the name that the ball had.
-fn Sculpture.swap_name(edit self, ball: Ball, name: Name?) -> Name? {
-  previous = @names.swap_remove(ball)
-  if previous is some(text) { _ = @ball_by_name.swap_remove(text) }
-  if name is some(text) {
-    @names[ball] = text
-    @last_named = max(@last_named, ball)
-    @ball_by_name[text] = ball
+  claim @frame == old @frame
+  claim every other: Strut {
+    @misses.has(other) == (other != strut and (old @misses).has(other))
   }
 
-  previous
+  spec before = @now()
+  if not @misses.swap_remove(strut) { return }
+  @journal.record_rare(
+    :removed_miss(strut),
+    proof_only(before),
+    proof_only(Snapshot { frame: @frame, misses: @misses, names: @names }),
+  )
 }

@@ -51,14 +51,7 @@ pub inline fn Sites.map_ranges<T>(self, job: pure fn(Int, Int) -> T) -> List<T> 
 
 // Returns the ball at this point, which is a new one unless one is exactly there already.
 pub fn Sites.place(edit self, point: Vector) -> Int {
-  spec next = old @end()
-  claim @points.is_ball(result) and @points.at(result) == point
-  claim (result == next) == (old @points).is_free(point)
-  claim if result == next {
-    @end() == next + 1 and @points.agrees(old @points, next)
-  } else {
-    @points == old @points
-  }
+  claim @points.has_placed(old @points, point, result)
 
   @prepare_index()
   ball = @end()

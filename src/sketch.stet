@@ -16,6 +16,9 @@ const max_scale = 16.0
 // The struts are shared between this many jobs at most, each with a screen of its own.
 const max_layers = 8
 
+// The struts of this many balls are listed at a time.
+const balls_per_batch = 1024
+
 // The bit for each dot of a Braille character, by row and then column.
 const dot_bits: [[u32; 2]; 4] = [[0x01, 0x08], [0x02, 0x10], [0x04, 0x20], [0x40, 0x80]]
 const blank_braille: u32 = 0x2800
@@ -137,13 +140,19 @@ fn Canvas.draw_layer(
 
   if @screen.has_color {
     cells.grow_to(@screen.columns * @screen.rows, Cell {})
-    model.each_strut(first, end, misses, (from, _, piece, _) => {
-      start = model.frame.sites.point(from)
-      tip = @view.spot(start.plus(kit.vector_of(piece)))
-      nearness = @view.spot(start).mix(tip, 0.5).z / @view.size.z
-      style: Style = :strut(kit.pieces[piece].color(), nearness < 0.45)
-      each_dot(dots[from], @locate(tip), (x, y) => cells[@cell_index(x, y)].tint(style, nearness))
-    })
+    for holder in first..end by balls_per_batch {
+      for strut in model.struts_from(holder, min(holder + balls_per_batch, end), misses) {
+        start = model.frame.sites.point(strut.from)
+        tip = @view.spot(start.plus(strut.piece.vector()))
+        nearness = @view.spot(start).mix(tip, 0.5).z / @view.size.z
+        style: Style = :strut(strut.piece.color(), nearness < 0.45)
+        each_dot(
+          dots[strut.from],
+          @locate(tip),
+          (x, y) => cells[@cell_index(x, y)].tint(style, nearness),
+        )
+      }
+    }
   }
 
   Layer { is_lit, cells }

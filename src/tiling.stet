@@ -25,9 +25,7 @@ pub type Tiling {
   end: Size = 0,         // The number after the last ball's.
 }
 
-pub fn Tiling.new(frame: Frame) -> Tiling {
-  Tiling { tile: Frame { sites: frame.sites.without_index(), links: frame.links } }
-}
+pub fn Tiling.new(frame: Frame) -> Tiling { Tiling { tile: frame.without_index() } }
 
 pub fn Tiling.has_room(self) -> Bool { @rows.size < max_rows }
 
@@ -40,7 +38,7 @@ pub fn Tiling.add_row(edit self, step: Vector, copies: Size, end: Size) {
 fn Tiling.build(self, take tile: Frame, counts: [Size]) -> Frame {
   var built = tile
   for index, row in @rows { built.repeat_along(row.step, counts[index]) }
-  built.sites.drop_index()
+  built.drop_index()
   built
 }
 
@@ -127,7 +125,7 @@ pub fn Tiling.crowding(self) -> Crowding {
   last = @rows.size - 1
   var counts = @rows.map(row => row.copies)
   counts[last] = @range_of(last, near_misses.near_distance)
-  balls = @build(Frame { sites: @tile.sites }, counts).sites
+  balls = @build(@tile.without_struts(), counts).sites
   var found = Crowding(balls)
   copies_left = @rows[last].copies - counts[last]
   if copies_left > 0 {

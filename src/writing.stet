@@ -51,9 +51,15 @@ pub fn Writer.bytes_of(self, section: Section, take spare: Buffer) -> Buffer {
     }
     :struts(first, end) => {
       var is_first = first == @first_holder
-      @model.each_strut(first, end, @misses, (from, to, piece, _) => {
-        add_strut(edit out, from, to, piece, replace(edit is_first, false))
-      })
+      for strut in @model.struts_from(first, end, @misses) {
+        add_strut(
+          edit out,
+          strut.from,
+          strut.to,
+          strut.piece.index(),
+          replace(edit is_first, false),
+        )
+      }
     }
   }
 
