@@ -2,7 +2,9 @@
 //
 // Every ball has one position. So if each strut spans exactly the difference between its balls,
 // the struts around any loop add up to nothing, and there's no need to list the loops.
+import ./kit { span_of }
 import ./sculpture { Sculpture, Strut }
+import ./snapshot
 import ./space { Vector }
 
 // `offset` leads from the strut's tip to the ball that it's meant to end in.
@@ -26,17 +28,24 @@ spec fn part_of(vector: Vector, part: Part) -> Int {
 }
 
 spec fn position(model: Sculpture, ball: Int, part: Part) -> Int {
-  if model.has_ball(ball) { part_of(model.frame.sites.point(ball), part) } else { 0 }
+  part_of(model.points().at(ball), part)
 }
 
 spec fn shortfall(model: Sculpture, strut: Strut, part: Part) -> Int {
   position(model, strut.to, part)
     - position(model, strut.from, part)
-    - part_of(strut.piece.vector(), part)
+    - part_of(span_of(strut.piece.index()), part)
 }
 
 spec fn lands(model: Sculpture, strut: Strut) -> Bool {
   every part: Part { shortfall(model, strut, part) == 0 }
+}
+
+// Whether every one of its struts lands.
+pub spec fn is_closed(model: Sculpture) -> Bool {
+  every strut: Strut {
+    if model.holds(strut) { lands(model, strut) }
+  }
 }
 
 spec fn is_listed(found: [Gap], strut: Strut) -> Bool { found.any(gap => gap.strut == strut) }
@@ -44,26 +53,50 @@ spec fn is_listed(found: [Gap], strut: Strut) -> Bool { found.any(gap => gap.str
 // Returns the struts that miss their balls.
 pub fn gaps(model: Sculpture) -> List<Gap> {
   // Each gap is a real one, and is exact.
-  claim every gap in result { gap.offset != space.origin }
+  claim every gap in result { model.holds(gap.strut) and gap.offset != space.origin }
   claim every gap in result {
     every part: Part {
       part_of(gap.offset, part) == shortfall(model, gap.strut, part)
     }
   }
 
-  // None is left out. The others were tested as they were added, and balls never move.
-  claim every strut in model.misses { lands(model, strut) or is_listed(result, strut) }
+  // None of the sculpture's struts is left out, though only those on record as missing are tried.
+  claim every strut: Strut {
+    if model.holds(strut) { lands(model, strut) or is_listed(result, strut) }
+  }
+
+  claim result.is_empty() == is_closed(model)
 
   var found = List<Gap>()
   struts = model.sorted_misses()
   for at, strut in struts {
     invariant every done in struts[..at] { lands(model, done) or is_listed(found, done) }
+    invariant every gap in found { model.holds(gap.strut) and not lands(model, gap.strut) }
 
     offset = model.point(strut.to).minus(model.tip(strut))
+    proof lands_by_parts(model, strut)
     if offset != space.origin { found.push(Gap { strut, offset }) }
   }
 
+  prove every strut: Strut { lands(model, strut) == snapshot.lands(model.points(), strut) } by {
+    lands_by_parts(model, strut)
+  }
+
+  prove found.is_empty() or not is_closed(model) by {
+    if found.first() is some(gap) { prove model.holds(gap.strut) }
+  }
+
   found
+}
+
+proof fn lands_by_parts(model: Sculpture, strut: Strut) {
+  claim lands(model, strut) == snapshot.lands(model.points(), strut)
+
+  if lands(model, strut) {
+    prove shortfall(model, strut, :x_ones) == 0 and shortfall(model, strut, :x_phis) == 0
+    prove shortfall(model, strut, :y_ones) == 0 and shortfall(model, strut, :y_phis) == 0
+    prove shortfall(model, strut, :z_ones) == 0 and shortfall(model, strut, :z_phis) == 0
+  }
 }
 
 spec fn start(step: Step) -> Int {
@@ -75,7 +108,7 @@ spec fn end(step: Step) -> Int {
 }
 
 spec fn travel(step: Step, part: Part) -> Int {
-  forward = part_of(step.strut.piece.vector(), part)
+  forward = part_of(span_of(step.strut.piece.index()), part)
   if step.is_backward { -forward } else { forward }
 }
 
@@ -83,13 +116,31 @@ spec fn is_walk(steps: [Step]) -> Bool {
   steps.size > 0 and every i in 1..steps.size { end(steps[i - 1]) == start(steps[i]) }
 }
 
-// If they all land, the struts around any loop add up to exactly zero.
-pub proof fn every_loop_closes(model: Sculpture, steps: [Step], part: Part) {
-  require every step in steps { lands(model, step.strut) }
-  require is_walk(steps), end(steps[steps.size - 1]) == start(steps[0])
-  claim steps.sum(step => travel(step, part)) == 0
+spec fn is_loop(model: Sculpture, steps: [Step]) -> Bool {
+  is_walk(steps)
+    and end(steps[steps.size - 1]) == start(steps[0])
+    and every step in steps { model.holds(step.strut) }
+}
 
-  walk_spans_its_ends(model, steps, part)
+// Whether the struts around each of the sculpture's loops add up to exactly zero.
+pub spec fn all_loops_close(model: Sculpture) -> Bool {
+  every steps: List<Step> {
+    every part: Part {
+      if is_loop(model, steps) { steps.sum(step => travel(step, part)) == 0 }
+    }
+  }
+}
+
+pub proof fn every_loop_closes(model: Sculpture) {
+  claim if is_closed(model) { all_loops_close(model) }
+
+  prove every steps: List<Step> {
+    every part: Part {
+      if is_closed(model) and is_loop(model, steps) { steps.sum(step => travel(step, part)) == 0 }
+    }
+  } by {
+    walk_spans_its_ends(model, steps, part)
+  }
 }
 
 proof fn walk_spans_its_ends(model: Sculpture, steps: [Step], part: Part) {

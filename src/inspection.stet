@@ -18,7 +18,8 @@ pub data Inspection { text: Text, closes: Bool }
 
 // The survey has to be up to date.
 pub fn inspect(model: Sculpture, edit found: Survey, is_full: Bool) -> Inspection {
-  claim result.closes == closure.gaps(model).is_empty()
+  claim result.closes == closure.is_closed(model)
+  claim if result.closes { closure.all_loops_close(model) }
 
   shown = if is_full { Int.max_value() } else { brief_count }
   gaps = closure.gaps(model)
@@ -31,10 +32,13 @@ pub fn inspect(model: Sculpture, edit found: Survey, is_full: Bool) -> Inspectio
   var text = "{report.totals(model)} in {parts}, with {loops}.\n"
   text.add(gaps_text(model, edit found, gaps, shown))
   text.add(warnings_text(model, found, is_full))
+  proof closure.every_loop_closes(model)
   Inspection { text, closes: gaps.is_empty() }
 }
 
 fn gaps_text(model: Sculpture, edit found: Survey, gaps: [Gap], shown: Int) -> Text {
+  claim result.starts_with(if gaps.is_empty() { "CLOSED" } else { "OPEN" })
+
   if gaps.is_empty() {
     return "CLOSED: every strut lands exactly, so every loop closes.\n"
   }
@@ -42,6 +46,8 @@ fn gaps_text(model: Sculpture, edit found: Survey, gaps: [Gap], shown: Int) -> T
   routes = found.routes_around(gaps.first_items(brief_count).map(gap => gap.strut))
   var text = "OPEN: {gaps.size.with_noun("strut misses its ball", "struts miss their balls")}.\n"
   for index, gap in gaps[..min(shown, gaps.size)] {
+    invariant text.starts_with("OPEN")
+
     text.add("  {report.strut_text(model, gap.strut)} misses by {report.offset_text(gap.offset)}\n")
     if index < brief_count { text.add("    {loop_text(model, routes[index])}\n") }
   }

@@ -50,6 +50,11 @@ pub spec fn Sculpture.holds(self, strut: Strut) -> Bool {
   @misses.has(strut) or (@frame.links.has(strut.from, strut.to) and lands(@points(), strut))
 }
 
+// Every strut has both of its balls.
+pub proof fn every_strut_has_its_balls(model: Sculpture, strut: Strut) {
+  claim if model.holds(strut) { model.has_ball(strut.from) and model.has_ball(strut.to) }
+}
+
 // Two balls are one just when their coordinates are exactly equal.
 pub proof fn no_two_balls_share_a_point(model: Sculpture, first: Ball, second: Ball) {
   require model.has_ball(first), model.has_ball(second)

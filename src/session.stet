@@ -1,6 +1,7 @@
 // Carries out a builder's commands on a sculpture.
 import ./bridge { Outcome }
 import ./buffer { Buffer }
+import ./closure
 import ./command { Command, Ending, Refusal, Span }
 import ./drawing
 import ./inspection
@@ -10,6 +11,7 @@ import ./report
 import ./samples
 import ./sculpture { Ball, Name, NameTaken, Sculpture, Strut }
 import ./sketch { Screen }
+import ./snapshot { Snapshot }
 import ./space { Overflow, Point }
 import ./storage
 import ./survey { Survey }
@@ -27,10 +29,42 @@ pub type Session {
   replaced: List<Sculpture> = [],  // One for each `restore` in the history.
 }
 
+// The states that `undo` would go back through, with the next one last.
+spec fn Session.past(self) -> [Snapshot] { past_of(@history, @replaced, @model.journal.states) }
+
+spec fn past_of(history: [Undo], replaced: [Sculpture], states: [Snapshot]) -> [Snapshot] {
+  last = history.last() else return []
+  (others, earlier) = match last {
+    :rewind(mark) => (replaced, states[..min(mark + 1, states.size)])
+    :restore if replaced.size > 0 =>
+      (replaced[..replaced.size - 1], replaced[replaced.size - 1].journal.states[..])
+    :restore => (replaced, states)
+  }
+
+  past_of(history[..history.size - 1], others, earlier) + earlier[max(earlier.size - 1, 0)..]
+}
+
+spec fn Session.is_unchanged(self, before: Session) -> Bool {
+  @model.now().is_same(before.model.now()) and identical(@past(), before.past())
+}
+
+// Whether there's one more thing to undo, which leads back to the sculpture as it was.
+spec fn Session.is_one_change_on(self, before: Session) -> Bool {
+  count = before.past().size
+  @past().size == count + 1
+    and identical(@past()[..count], before.past())
+    and @past()[count].is_same(before.model.now())
+}
+
+spec fn Session.is_one_change_back(self, before: Session) -> Bool { before.is_one_change_on(self) }
+
 pub fn Session.new() -> Session { Session {} }
 
 // Runs one line, and adds what to print to `out`. A command that's refused changes nothing.
 pub fn Session.answer(edit self, line: Str, edit out: Buffer, screen: fn() -> Screen) {
+  claim if fails { @is_unchanged(old self) }
+  claim @is_unchanged(old self) or @is_one_change_on(old self) or @is_one_change_back(old self)
+
   size = out.size
   {
     @perform(Command.parse(line) else return, edit out, screen)
@@ -52,17 +86,27 @@ pub fn Session.answer(edit self, line: Str, edit out: Buffer, screen: fn() -> Sc
 // Does what `answer` would for a line that `command.parse_step` reads. For any other, or one that
 // would be refused, it does nothing and returns false.
 pub fn Session.answer_step(edit self, line: [u8], edit out: Buffer) -> Bool {
+  claim @is_unchanged(old self) or (result and @is_one_change_on(old self))
+
   (from, piece) = command.parse_step(line) else return false
   if not @model.has_ball(from) { return false }
   (mark, ball_count) = (@model.mark(), @model.ball_count())
   (to, is_new) = @model.grow(from, piece) catch _ { return false }
-  if @model.mark() > mark { @history.push(:rewind(mark)) }
+  @keep_change(mark, proof_only(old self))
   report.add_growth(edit out, @model, from, to, piece, is_new, @model.ball_count() > ball_count)
   true
 }
 
 // A long script is mostly balls and struts, so their replies are written straight to `out`.
 fn Session.perform(edit self, order: Command, edit out: Buffer, screen: fn() -> Screen) {
+  claim if fails {
+    @is_unchanged(old self)
+  } else if order is :undo {
+    @is_one_change_back(old self)
+  } else {
+    @is_unchanged(old self) or @is_one_change_on(old self)
+  }
+
   reply: Text = match order {
     :ball(point, name) =>
       return @change((edit model) => place_ball(edit model, point, name, edit out))
@@ -80,13 +124,7 @@ fn Session.perform(edit self, order: Command, edit out: Buffer, screen: fn() -> 
       "Repeated, making {report.totals(model)}.\n"
     })
     :undo => @undo()
-    :check(is_full) => {
-      var found = survey.refreshed(@last_survey.take(), edit @model)
-      findings = inspection.inspect(@model, edit found, is_full)
-      @last_survey = found
-      @is_last_check_open = not findings.closes
-      findings.text
-    }
+    :check(is_full) => @check(is_full)
     :bridge(span) => suggest_bridge(@model, span)
     :view(axis) =>
       sketch.draw(@model, Viewport.of(@model, axis) else fail nothing_to_see(), screen())
@@ -119,22 +157,64 @@ fn Session.perform(edit self, order: Command, edit out: Buffer, screen: fn() -> 
   out.add(reply)
 }
 
+fn Session.check(edit self, is_full: Bool) -> Text {
+  claim @is_unchanged(old self)
+  claim @is_last_check_open != closure.is_closed(@model)
+
+  var found = survey.refreshed(@last_survey.take(), edit @model)
+  findings = inspection.inspect(@model, edit found, is_full)
+  @last_survey = found
+  @is_last_check_open = not findings.closes
+  findings.text
+}
+
 // Makes a change as one step to undo. If it fails partway, what it did is taken back.
-fn Session.change<T: Owned, E>(edit self, make: fn(edit Sculpture) -> T fails E) -> T fails E {
+inline fn Session.change<T: Owned, E>(edit self, make: fn(edit Sculpture) -> T fails E) -> T
+    fails E {
+  spec before = self
   mark = @model.mark()
   reply = make(edit @model) catch error {
-    @model.rewind(mark)
+    @take_back_change(mark, proof_only(before))
     fail error
   }
 
-  if @model.mark() > mark { @history.push(:rewind(mark)) }
+  @keep_change(mark, proof_only(before))
   reply
 }
 
+// Whether all that has happened since the mark is edits of the sculpture.
+spec fn Session.is_editing(self, before: Session, mark: Int) -> Bool {
+  @model.goes_on_from(before.model)
+    and mark == before.model.journal.states.size - 1
+    and identical(@history, before.history)
+    and identical(@replaced, before.replaced)
+}
+
+fn Session.take_back_change(edit self, mark: Size, before: ProofOnly<Session>) {
+  proved require @is_editing(before, mark)
+  claim @is_unchanged(before)
+
+  @model.rewind(mark)
+  prove identical(@model.journal.states, before.model.journal.states)
+}
+
+inline fn Session.keep_change(edit self, mark: Size, before: ProofOnly<Session>) {
+  proved require @is_editing(before, mark)
+  claim @is_unchanged(before) or @is_one_change_on(before)
+  claim identical(@model, old @model)
+
+  if @model.mark() == mark { return }
+  @history.push(:rewind(mark))
+  prove identical(@past(), before.past() + [before.model.journal.latest()])
+}
+
 fn Session.start_over(edit self, take model: Sculpture) -> Text {
+  claim @is_one_change_on(old self) and identical(@model, model)
+
   @free_memory()
   @history.push(:restore)
   @replaced.push(replace(edit @model, model))
+  prove identical(@past(), (old self).past() + [(old @model).journal.latest()])
   "Starting from {report.totals(@model)}.\n"
 }
 
@@ -144,6 +224,12 @@ fn Session.free_memory(edit self) {
 }
 
 fn Session.undo(edit self) -> Text {
+  claim if (old self).past().is_empty() {
+    fails and @is_unchanged(old self)
+  } else {
+    succeeds and @is_one_change_back(old self)
+  }
+
   match @history.pop() else fail Refusal("there's nothing to undo") {
     :rewind(mark) => @model.rewind(mark)
     :restore => {
@@ -152,6 +238,7 @@ fn Session.undo(edit self) -> Text {
     }
   }
 
+  prove identical((old self).past(), @past() + [@model.journal.latest()])
   "Undone, leaving {report.totals(@model)}.\n"
 }
 
@@ -179,9 +266,13 @@ fn build_chain(
   ending: Ending,
   edit out: Buffer,
 ) {
+  claim model.goes_on_from(old model)
+
   target: Ball? = if ending is :aimed(label) { find_ball(model, label) } else { none }
   var from = start
   for index, piece in pieces {
+    invariant model.goes_on_from(old model)
+
     is_last = index == pieces.size - 1
     if is_last and target is some(ball) {
       return aim_strut(edit model, from, piece, ball, edit out)

@@ -24,6 +24,8 @@ pub type Survey {
 
 // Takes a survey of the same sculpture from its last check, if there's one.
 pub fn refreshed(take earlier: Survey?, edit model: Sculpture) -> Survey {
+  claim identical(model.journal.states, old model.journal.states)
+
   changes = model.take_news()
   if changes.origin is not :checked { earlier = none }  // Its memory is freed before more is taken.
   var survey = take earlier else return Survey(model.frame, changes)

@@ -82,17 +82,25 @@ pub fn Group.symmetries(self) -> List<Symmetry> {
 
 // Adds the sculpture's image under each of the group's symmetries.
 pub fn repeat(edit model: Sculpture, group: Group, center: Point) {
+  claim model.goes_on_from(old model)
+
   (balls, struts) = (model.balls(), model.struts())
   used = Set.of(struts.map(strut => strut.piece))
   var images = List.filled(model.frame.sites.end(), 0), turned = copy kit.pieces
   for motion in group.symmetries() {
+    invariant model.goes_on_from(old model)
+
     for ball in balls {
+      invariant model.goes_on_from(old model)
+
       offset = motion.apply(model.point(ball).minus(center)) else fail OffLattice { ball }
       images[ball] = model.place_ball(center.plus(offset).to_point())
     }
 
     for piece in used { turned[piece.index()] = motion.apply_to_piece(piece) }
     for strut in struts {
+      invariant model.goes_on_from(old model)
+
       piece = turned[strut.piece.index()]
       model.add_strut(Strut { from: images[strut.from], to: images[strut.to], piece })
     }
