@@ -3,26 +3,70 @@
 import ./golden { Golden }
 import ./kit { PieceIndex }
 import ./space { Vector }
+import ./words { Word, text_of, word_of }
 
 // What's beyond `size` is spare. A short word is written as all of its 8 bytes, and only some
 // count.
 pub type Buffer { bytes: List<u8> = [], pub readonly size: Size = 0 }
-
-// Up to 7 bytes, with their count in the top one.
-type Word = u64
+  claim @size <= @bytes.size
 
 pub const max_int_size = 20
 
 const small_limit = 1000
 
 // Each number from -999 to 999, and each group of three digits.
-const small_numbers: List<Word> =
+const small_numbers: SmallNumbers =
   List.filled_by(2 * small_limit, index => word_of("{index - small_limit}"))
 
-const digit_groups: List<Word> = List.filled_by(1000, number => word_of(number.zero_pad(3)))
-const piece_names: List<Word> = kit.pieces.map(piece => word_of("{piece}"))
+const digit_groups: DigitGroups = List.filled_by(1000, number => word_of(number.zero_pad(3)))
 
-fn word_of(text: Str) -> Word { text.bytes.load_le64_padded() | (u64(text.size) << 56) }
+// The build tests those tables against these rules, and the proofs start from them.
+type SmallNumbers = List<Word>
+  where it.size == 2 * small_limit
+    and every index in 0..2 * small_limit { is_number(it[index], index - small_limit) }
+
+type DigitGroups = List<Word>
+  where it.size == 1000 and every number in 0..1000 { is_group(it[number], number) }
+
+fn is_number(word: Word, number: Int) -> Bool {
+  claim if result { text_of(word) == signed_decimal(number) and word >> 56 <= 7 }
+
+  words.spells(word, "{number}")
+}
+
+fn is_group(word: Word, number: Int) -> Bool {
+  claim if result and 0 <= number < 1000 { text_of(word) == group_text(number) and word >> 56 <= 7 }
+
+  words.spells(word, [
+    u8.wrap(48 + number / 100),
+    u8.wrap(48 + number / 10 % 10),
+    u8.wrap(48 + number % 10),
+  ])
+}
+
+spec fn group_text(number: Int) -> [u8] {
+  [u8.wrap(48 + number % 1000 / 100), u8.wrap(48 + number / 10 % 10), u8.wrap(48 + number % 10)]
+}
+
+proof fn ends_with_group(number: Int) {
+  require number.abs() >= 1000
+  claim signed_decimal(number) == signed_decimal(number / 1000) + group_text((number % 1000).abs())
+
+  size = number.abs()
+  prove decimal(size) == decimal(size / 1000) + group_text(size % 1000) by {
+    unfold decimal(size) 3
+  }
+}
+
+// What has been written, for claims.
+pub spec fn Buffer.text(self) -> [u8] { @bytes[..@size] }
+
+// Whether some text has been written at `start`, and `at` is now its end.
+pub spec fn has_put(before: [u8], start: Int, text: [u8], bytes: [u8], at: Int) -> Bool {
+  0 <= start <= at <= bytes.size
+    and bytes.size == before.size
+    and bytes[..at] == before[..start] + text
+}
 
 pub fn Buffer.new() -> Buffer { Buffer {} }
 
@@ -37,6 +81,8 @@ pub inline fn Buffer.reserve(edit self, more: Size) {
 fn Buffer.grow(edit self, more: Size) { @bytes.grow_to(max(2 * @bytes.size, @size + more), 0) }
 
 pub inline fn Buffer.add(edit self, text: [u8]) {
+  claim @text() == (old self).text() + text
+
   @reserve(text.size)
   put(edit @bytes, edit @size, text)
 }
@@ -72,23 +118,33 @@ pub fn Buffer.add_vector(edit self, vector: Vector) {
 }
 
 pub inline fn put(edit bytes: [u8], edit at: Size, text: [u8]) {
+  claim has_put(old bytes, old at, text, bytes, at)
+
   bytes[at..at + text.size].copy_from(text)
   at += text.size
 }
 
 inline fn put_word(edit bytes: [u8], edit at: Size, word: Word) {
+  claim if word >> 56 <= 7 { has_put(old bytes, old at, text_of(word), bytes, at) }
+
   bytes.store_le64(at, word)
+  prove every k in 0..8 { bytes[at + k] == words.byte_of(word, k) } by { cases k }
   at += Int(word >> 56)
 }
 
 pub inline fn put_piece(edit bytes: [u8], edit at: Size, piece: PieceIndex) {
-  put_word(edit bytes, edit at, piece_names[piece])
+  claim has_put(old bytes, old at, kit.name_of(piece), bytes, at)
+
+  put_word(edit bytes, edit at, kit.key_of(piece))
 }
 
 pub inline fn put_int(edit bytes: [u8], edit at: Size, number: Int) {
+  claim has_put(old bytes, old at, signed_decimal(number), bytes, at)
+
   if -small_limit < number < small_limit {
     put_word(edit bytes, edit at, small_numbers[number + small_limit])
   } else if 0 < number < 1000 * small_limit {
+    proof ends_with_group(number)
     put_word(edit bytes, edit at, small_numbers[number / 1000 + small_limit])
     put_word(edit bytes, edit at, digit_groups[number % 1000])
   } else {
@@ -98,6 +154,11 @@ pub inline fn put_int(edit bytes: [u8], edit at: Size, number: Int) {
 
 // Returns where it ends.
 fn put_long_int(edit bytes: [u8], start: Size, number: Int) -> Size {
+  claim if number.abs() >= 1000 {
+    has_put(old bytes, start, signed_decimal(number), bytes, result)
+  }
+
+  proof if number.abs() >= 1000 { ends_with_group(number) }
   var at = start
   put_int(edit bytes, edit at, number / 1000)
   put_word(edit bytes, edit at, digit_groups[(number % 1000).abs()])

@@ -2,6 +2,7 @@
 // along it, and comes in four sizes, each phi times as long as the last.
 import ./golden { Golden }
 import ./space { Vector, is_shifted }
+import ./words { Word, text_of, word_of }
 
 // `fold` is how many turns about an axis of this color leave an icosahedron looking the same.
 pub table Color | letter: Str | fold: Int {
@@ -35,6 +36,11 @@ type Codes = List<u8>
     it.get(code_of(piece_vectors[index].parts())) == u8.wrap(index)
   }
 
+type NameKeys = List<Word>
+  where it.size == piece_count and every second in 0..piece_count {
+    is_name_key(it[second]) and every first in 0..second { it[first] != it[second] }
+  }
+
 pub const axes: List<Axis> = make_axes()
 
 // The shorter ones come first.
@@ -50,8 +56,7 @@ const piece_vectors: Spans = pieces.map(piece => make_vector(piece))
 // Each piece's index is at its `code_of`, and the other items are beyond the kit.
 const index_by_code: Codes = make_index_by_code()
 
-const name_keys: List<u64> =
-  pieces.map(piece => "{piece}".bytes.load_le64_padded() | (u64("{piece}".size) << 56))
+const name_keys: NameKeys = pieces.map(piece => word_of("{piece}"))
 
 const index_by_name_hash: List<u8> = make_index_by_name_hash()
 
@@ -114,9 +119,50 @@ pub inline fn index_named(word: [u8]) -> PieceIndex? {
 }
 
 // A name's key has its bytes, and its size in the top byte.
-pub inline fn index_of_key(key: u64) -> PieceIndex? {
+pub inline fn index_of_key(key: Word) -> PieceIndex? {
+  claim if result is some(index) { name_of(index) == text_of(key) }
+
   index = Int(index_by_name_hash[name_hash(key)])
   if name_keys[index] == key { index } else { none }
+}
+
+pub inline fn key_of(piece: PieceIndex) -> Word {
+  claim text_of(result) == name_of(piece) and result >> 56 <= 7
+
+  name_keys[piece]
+}
+
+// A name has four or five bytes, and none is a quotation mark.
+fn is_name_key(key: Word) -> Bool {
+  (key >> 56 == 5 or (key >> 56 == 4 and u8.wrap(key >> 32) == 0))
+    and u16.wrap(key >> 40) == 0
+    and every at in 0..5 { u8.wrap(key >> (8 * at)) != '"' }
+}
+
+// A piece's name, for claims.
+pub spec fn name_of(piece: Int) -> [u8] {
+  opaque
+  text_of(name_keys.get(piece) else 0)
+}
+
+pub proof fn names_differ(first: PieceIndex, second: PieceIndex) {
+  claim not name_of(first).has('"') and not name_of(second).has('"')
+  claim if name_of(first) == name_of(second) { first == second }
+
+  keys_differ(name_keys[first], name_keys[second])
+}
+
+proof fn keys_differ(first: Word, second: Word) {
+  require is_name_key(first), is_name_key(second)
+  claim not text_of(first).has('"') and not text_of(second).has('"')
+  claim if text_of(first) == text_of(second) { first == second }
+
+  if text_of(first) == text_of(second) {
+    prove first >> 56 == second >> 56
+    prove every at in 0..5 { words.byte_of(first, at) == words.byte_of(second, at) } by {
+      prove at >= text_of(first).size or text_of(first)[at] == text_of(second)[at]
+    }
+  }
 }
 
 // The multiplier is one that gives each piece its own hash.

@@ -1,13 +1,13 @@
 // Loads a file on all cores, without holding it in memory, if it's just as it was saved.
 import cores
 import io
+import ./file_format
 import ./frame { Frame }
 import ./links { Links }
 import ./points { Points }
 import ./reading
 import ./sculpture { Name, Sculpture, Strut }
 import ./sites { Sites }
-import ./writing
 
 // A chunk's last record has to end within this many bytes after it, so a name can be nearly as
 // long.
@@ -98,10 +98,10 @@ fn read(file: io.File, start: Int, end: Int) -> List<u8> {
 
 // Returns what's between the brackets of each list.
 fn find_lists(file: io.File) -> (Span, Span) {
-  (start, end) = (writing.opening.size, file.size() - writing.closing.size)
+  (start, end) = (file_format.opening.size, file.size() - file_format.closing.size)
   if end < start
-      or read(file, 0, start) != writing.opening.bytes
-      or read(file, end, end + writing.closing.size) != writing.closing.bytes {
+      or read(file, 0, start) != file_format.opening.bytes
+      or read(file, end, end + file_format.closing.size) != file_format.closing.bytes {
     fail Unusual {}
   }
 
@@ -117,8 +117,9 @@ fn find_lists(file: io.File) -> (Span, Span) {
   }
 
   middle = low
-    + (read(file, low, min(high + overlap, end)).find_bytes(writing.middle) else fail Unusual {})
-  (Span { start, end: middle }, Span { start: middle + writing.middle.size, end })
+    + (read(file, low, min(high + overlap, end)).find_bytes(file_format.middle)
+      else fail Unusual {})
+  (Span { start, end: middle }, Span { start: middle + file_format.middle.size, end })
 }
 
 // Parses the records that follow a comma in the chunk, and the list's first if it's the first

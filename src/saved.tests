@@ -1,16 +1,13 @@
-import ./buffer { Buffer }
+import io
+import system { FakeDisk }
 import ./helpers { Edit, built, contents }
-import ./writing { Writer }
+import ./writing
+
+with Fs, Disk, FileInfo, FileControl = FakeDisk.new()
 
 fn encode(model: Sculpture, section_size: Size = 2) -> Text {
-  writer = Writer(model)
-  var text = "", out = Buffer()
-  for section in writer.sections(section_size) {
-    out = writer.bytes_of(section, out)
-    text.add(out.contents().utf8_lossy())
-  }
-
-  text
+  writing.save("a.struts", model, section_size)
+  io.read_text("a.struts")
 }
 
 fn plain_encode(model: Sculpture) -> Text {

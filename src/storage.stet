@@ -1,16 +1,12 @@
 // The files that commands name. They're all in or below the working folder, and each kind has its
 // own extension, so that a slip can't overwrite some other kind of file.
-import file_changes
 import io
-import parallel
-import ./buffer { Buffer }
 import ./command { Refusal }
+import ./file_format
 import ./loading
 import ./saved
 import ./sculpture { Sculpture }
-import ./writing { Writer }
-
-const sections_per_batch = 12
+import ./writing
 
 pub fn sculpture_file(name: Str) -> Text { "{name.trim_suffix(".struts")}.struts" }
 
@@ -21,30 +17,11 @@ pub fn write(file: Str, contents: Str) {
   io.save(path, contents) catch error { fail Refusal("can't save {error}") }
 }
 
-// Other cores work out the next batch of sections while one is being written.
-pub fn save(file: Str, model: Sculpture) {
-  path = path_of(file)
-  writer = Writer(model)
-  sections = writer.sections()
-  file_changes.save_by_writer(path, (edit out) => {
-    var ready = List<Buffer>(), next = List<Buffer>()
-    for batch in sections.chunks(sections_per_batch) {
-      next.grow_to(batch.size, Buffer())
-      next.truncate(batch.size)
-      _ = parallel.both_complete(
-        () => for bytes in ready { out.add(bytes.contents()) },
-        () => next.parallel_each((index, edit bytes) => {
-          bytes = writer.bytes_of(batch[index], replace(edit bytes, Buffer()))
-        }),
-      )
+// Returns the text that it wrote, for claims.
+pub fn save(file: Str, model: Sculpture) -> ignorable ProofOnly<List<u8>> {
+  claim if succeeds { file_format.is_file_of(result, model) }
 
-      swap(edit ready, edit next)
-    }
-
-    for bytes in ready { out.add(bytes.contents()) }
-  }) catch error {
-    fail Refusal("can't save {error}")
-  }
+  writing.save(path_of(file), model) catch io.Error(error) { fail Refusal("can't save {error}") }
 }
 
 pub fn load(file: Str) -> Sculpture {
