@@ -306,7 +306,10 @@ proof fn drop_start(start: [u8], first: [u8], second: [u8]) {
   require start + first == start + second
   claim first == second
 
-  prove (start + first)[start.size..] == (start + second)[start.size..]
+  prove first.size == second.size
+  prove every at in 0..first.size { first[at] == second[at] } by {
+    prove (start + first)[start.size + at] == (start + second)[start.size + at]
+  }
 }
 
 proof fn cut_at(end: u8, first: [u8], first_rest: [u8], second: [u8], second_rest: [u8]) {

@@ -85,6 +85,17 @@ pub fn Links.new() -> Links {
   Links {}
 }
 
+// Whether it has never had a link.
+pub inline fn Links.is_unused(self) -> Bool {
+  claim if result {
+    every from: Int {
+      every to: Int { not @has(from, to) }
+    }
+  }
+
+  @starts.is_empty()
+}
+
 pub inline fn Links.row(self, ball: Int) -> [u32] {
   claim result == @row_of(ball)
 

@@ -1,17 +1,18 @@
 // Loads a file on all cores, without holding it in memory, if it's just as it was saved.
 import cores
 import io
-import ./file_format
+import ./file_format { Records, balls_text, is_file_of, struts_text }
 import ./frame { Frame }
-import ./links { Links }
 import ./points { Points }
-import ./reading
+import ./reading { Balls, Struts }
 import ./sculpture { Name, Sculpture, Strut }
 import ./sites { Sites }
 
 // A chunk's last record has to end within this many bytes after it, so a name can be nearly as
-// long.
+// long. A file that has a longer one is read again, as one chunk.
 const overlap = 1024
+
+const chunks_per_batch = 32
 
 // No record but a null is shorter.
 const min_record_size = 32
@@ -24,6 +25,40 @@ data Unusual {}
 
 // Returns none for any other file, and for one that can't be read.
 pub fn load(path: Path, chunk_size: Size = 256 * 1024) -> Sculpture? {
+  claim never uses files except [files.read]
+
+  // If the file is one that `writing.save` wrote, this is the sculpture that was saved.
+  claim every contents: List<u8> {
+    every saved: Sculpture {
+      if io.holds(path.display(), contents)
+          and is_file_of(contents, saved)
+          and result is some(loaded) {
+        file_format.looks_the_same(loaded, saved)
+      }
+    }
+  }
+
+  loaded = try load_file(path, chunk_size)
+  prove every contents: List<u8> {
+    every saved: Sculpture {
+      if is_file_of(contents, loaded) and is_file_of(contents, saved) {
+        file_format.looks_the_same(loaded, saved)
+      }
+    }
+  } by {
+    file_format.a_file_has_one_sculpture(contents, loaded, saved)
+  }
+
+  loaded
+}
+
+fn load_file(path: Path, chunk_size: Size) -> Sculpture? {
+  claim every contents: List<u8> {
+    if io.holds(path.display(), contents) and result is some(loaded) {
+      is_file_of(contents, loaded)
+    }
+  }
+
   {
     // A pipe could be read only once.
     if io.stat(path)?.kind != :file { return none }
@@ -35,50 +70,69 @@ pub fn load(path: Path, chunk_size: Size = 256 * 1024) -> Sculpture? {
 }
 
 fn read_sculpture(file: io.File, chunk_size: Size) -> Sculpture {
+  claim every contents: List<u8> {
+    if succeeds and io.holds(file.name, contents) { is_file_of(contents, result) }
+  }
+
   (ball_list, strut_list) = find_lists(file)
-  var empty = Points()
-  empty.reserve(ball_list.size() / min_record_size)
-  (numbered, names) = cores.fold(
-    ball_list.chunks(chunk_size),
-    :in_order,
-    (empty, List<(Int, Name)>()),
-    chunk => read_chunk(
-      file,
-      ball_list,
-      chunk,
-      (bytes, start, end) => reading.balls(bytes, start, end),
-    ),
-    (edit all, take found) => {
-      some(balls) = found else return
-      for (ball, name) in balls.names { all.1.push((all.0.end() - 1 + ball, name)) }
-      all.0.append(balls.points)
-    },
-  )
+  balls = read_balls(file, ball_list, chunk_size) catch Unusual(_) {
+    read_balls(file, ball_list, ball_list.size())
+  }
 
+  spec ball_records = balls.records
+  (numbered, names) = balls.into_parts()
   placed = Sites.of(numbered) else fail Unusual {}
-  var unlinked = Links()
-  unlinked.reserve(placed.end(), strut_list.size() / min_record_size)
-  (seated, misses) = cores.fold(
-    strut_list.chunks(chunk_size),
-    :in_order,
-    (unlinked, List<Strut>()),
-    chunk => read_chunk(
-      file,
-      strut_list,
-      chunk,
-      (bytes, start, end) => reading.struts(bytes, start, end, placed),
-    ),
-    (edit all, take found) => {
-      some(struts) = found else return
-      if not all.0.append(struts.seated) { fail Unusual {} }
-      all.1.extend(struts.misses)
-    },
-  )
+  struts = read_struts(file, strut_list, chunk_size, placed.points)
+  spec records = Records { balls: ball_records, struts: struts.records }
+  model = assemble(placed, names, struts, proof_only(records))
+  prove every contents: List<u8> {
+    if io.holds(file.name, contents) { contents == file_format.file_text(records) }
+  }
 
-  var model = Sculpture.of(Frame.of(placed, seated))
-  for (ball, name) in names { model.rename(ball, name) }
-  for strut in misses {
-    if not model.add_strut(strut) { fail Unusual {} }
+  model
+}
+
+fn assemble(
+  take placed: Sites,
+  names: [(Int, Name)],
+  take struts: Struts,
+  records: ProofOnly<Records>,
+) -> Sculpture {
+  proved require reading.are_balls_of(records.balls, placed.points, names)
+  proved require struts.are_among(placed.points),
+    struts.seated.first == 0,
+    struts.records == records.struts
+  claim if succeeds { file_format.describes(records, result) }
+
+  spec (balls, seated) = (placed.points, struts.seated.rows)
+  Struts { seated: run, misses, .. } = take struts
+  var model = Sculpture.of(Frame.of(placed, take run.rows))
+  for done, (ball, name) in names {
+    invariant model.points() == balls and model.frame.links == seated and model.misses.is_empty()
+    invariant every other: Int {
+      model.names.given_to(other)
+        == if names[..done].any(named => named.0 == other) {
+          reading.name_in(records.balls, other)
+        } else {
+          none
+        }
+    }
+
+    model.rename(ball, name) catch _ { fail Unusual {} }
+  }
+
+  prove every ball: Int {
+    model.names.given_to(ball) == reading.name_in(records.balls, ball)
+  }
+
+  spec named = model.names
+  for done, next in misses {
+    invariant model.points() == balls
+      and model.frame.links == seated
+      and identical(model.names, named)
+    invariant every strut: Strut { model.misses.has(strut) == misses[..done].has(strut) }
+
+    if not model.add_strut(next) { fail Unusual {} }
   }
 
   model
@@ -93,11 +147,21 @@ fn Span.chunks(self, size: Size) -> List<Span> {
 }
 
 fn read(file: io.File, start: Int, end: Int) -> List<u8> {
+  claim every contents: List<u8> {
+    if succeeds and io.holds(file.name, contents) and start < end {
+      0 <= start and end <= contents.size and result == contents[start..end]
+    }
+  }
+
   file.read_exact(start, end - start) else fail Unusual {}
 }
 
 // Returns what's between the brackets of each list.
 fn find_lists(file: io.File) -> (Span, Span) {
+  claim every contents: List<u8> {
+    if succeeds and io.holds(file.name, contents) { has_lists(contents, result.0, result.1) }
+  }
+
   (start, end) = (file_format.opening.size, file.size() - file_format.closing.size)
   if end < start
       or read(file, 0, start) != file_format.opening.bytes
@@ -105,6 +169,26 @@ fn find_lists(file: io.File) -> (Span, Span) {
     fail Unusual {}
   }
 
+  middle = find_middle(file, start, end)
+  after = middle + file_format.middle.size
+  if middle < start or after > end or read(file, middle, after) != file_format.middle.bytes {
+    fail Unusual {}
+  }
+
+  (Span { start, end: middle }, Span { start: after, end })
+}
+
+spec fn has_lists(contents: [u8], balls: Span, struts: Span) -> Bool {
+  0 < balls.start <= balls.end <= struts.start <= struts.end <= contents.size
+    and contents
+      == file_format.opening
+        + contents[balls.start..balls.end]
+        + file_format.middle
+        + contents[struts.start..struts.end]
+        + file_format.closing
+}
+
+fn find_middle(file: io.File, start: Int, end: Int) -> Int {
   // Any stretch of struts has this word in it, and no stretch of balls does.
   var low = start, high = end
   while high - low > 4 * overlap {
@@ -116,23 +200,187 @@ fn find_lists(file: io.File) -> (Span, Span) {
     }
   }
 
-  middle = low
+  low
     + (read(file, low, min(high + overlap, end)).find_bytes(file_format.middle)
       else fail Unusual {})
-  (Span { start, end: middle }, Span { start: middle + file_format.middle.size, end })
 }
 
-// Parses the records that follow a comma in the chunk, and the list's first if it's the first
-// chunk. Returns none if there are none.
-fn read_chunk<T: Owned>(
+// A list's records up to `end`, with a comma in place of the bracket that's before the first.
+spec fn listed(contents: [u8], list: Span, end: Int) -> [u8] {
+  if list.start <= end <= contents.size { "," + contents[list.start..end] } else { [] }
+}
+
+// Whether this text is a list's, from the comma or the bracket at `start` up to `end`.
+spec fn is_listed(contents: [u8], list: Span, start: Int, end: Int, text: [u8]) -> Bool {
+  opaque
+  listed(contents, list, end) == listed(contents, list, start) + text
+}
+
+// The records that one chunk has, from the comma or the bracket before them.
+data Part<T> { start: Int, end: Int, found: T }
+
+fn read_balls(file: io.File, list: Span, chunk_size: Size) -> Balls {
+  claim every contents: List<u8> {
+    if succeeds and io.holds(file.name, contents) and list.start <= list.end <= contents.size {
+      contents[list.start..list.end] == file_format.without_first(balls_text(result.records))
+    }
+  }
+
+  var all = Balls(list.size() / min_record_size), end = list.start - 1
+  chunks = list.chunks(chunk_size)
+  for first in 0..chunks.size by chunks_per_batch {
+    invariant every contents: List<u8> {
+      if io.holds(file.name, contents) { listed(contents, list, end) == balls_text(all.records) }
+    }
+
+    parts = read_ball_parts(file, list, chunks[first..min(first + chunks_per_batch, chunks.size)])
+    for found in parts {
+      invariant every contents: List<u8> {
+        if io.holds(file.name, contents) { listed(contents, list, end) == balls_text(all.records) }
+      }
+
+      part = found else continue
+      if part.start != end { fail Unusual {} }
+      all.append(part.found)
+      end = part.end
+    }
+  }
+
+  if max(end, list.start) != list.end { fail Unusual {} }
+  all
+}
+
+fn read_ball_parts(file: io.File, list: Span, chunks: [Span]) -> List<Part<Balls>?> {
+  claim every contents: List<u8> {
+    if succeeds and io.holds(file.name, contents) {
+      every found in result {
+        if found is some(part) {
+          is_listed(contents, list, part.start, part.end, balls_text(part.found.records))
+        }
+      }
+    }
+  }
+
+  cores.map(chunks, chunk => read_ball_part(file, list, chunk))
+}
+
+fn read_ball_part(file: io.File, list: Span, chunk: Span) -> Part<Balls>? {
+  claim every contents: List<u8> {
+    if succeeds and io.holds(file.name, contents) and result is some(part) {
+      is_listed(contents, list, part.start, part.end, balls_text(part.found.records))
+    }
+  }
+
+  Window { bytes, start, end } = try read_window(file, list, chunk)
+  found = reading.balls(bytes, start, end) else fail Unusual {}
+  Part { start: chunk.start + start - 1, end: chunk.start + end, found }
+}
+
+fn read_struts(file: io.File, list: Span, chunk_size: Size, placed: Points) -> Struts {
+  claim if succeeds { result.are_among(placed) and result.seated.first == 0 }
+  claim every contents: List<u8> {
+    if succeeds and io.holds(file.name, contents) and list.start <= list.end <= contents.size {
+      contents[list.start..list.end] == file_format.without_first(struts_text(result.records))
+    }
+  }
+
+  var all = Struts(placed.end(), list.size() / min_record_size), end = list.start - 1
+  chunks = list.chunks(chunk_size)
+  for first in 0..chunks.size by chunks_per_batch {
+    invariant all.are_among(placed) and all.seated.first == 0
+    invariant every contents: List<u8> {
+      if io.holds(file.name, contents) { listed(contents, list, end) == struts_text(all.records) }
+    }
+
+    parts = read_strut_parts(
+      file,
+      list,
+      chunks[first..min(first + chunks_per_batch, chunks.size)],
+      placed,
+    )
+    for found in parts {
+      invariant all.are_among(placed) and all.seated.first == 0
+      invariant every contents: List<u8> {
+        if io.holds(file.name, contents) { listed(contents, list, end) == struts_text(all.records) }
+      }
+
+      part = found else continue
+      if part.start != end or not all.append(part.found, proof_only(placed)) { fail Unusual {} }
+      end = part.end
+    }
+  }
+
+  if max(end, list.start) != list.end { fail Unusual {} }
+  all
+}
+
+fn read_strut_parts(
   file: io.File,
   list: Span,
-  chunk: Span,
-  parse: fn([u8], Size, Size) -> T?,
-) -> T? {
+  chunks: [Span],
+  placed: Points,
+) -> List<Part<Struts>?> {
+  claim if succeeds {
+    every found in result {
+      if found is some(part) { part.found.are_among(placed) }
+    }
+  }
+
+  claim every contents: List<u8> {
+    if succeeds and io.holds(file.name, contents) {
+      every found in result {
+        if found is some(part) {
+          is_listed(contents, list, part.start, part.end, struts_text(part.found.records))
+        }
+      }
+    }
+  }
+
+  cores.map(chunks, chunk => read_strut_part(file, list, chunk, placed))
+}
+
+fn read_strut_part(file: io.File, list: Span, chunk: Span, placed: Points) -> Part<Struts>? {
+  claim if succeeds and result is some(part) { part.found.are_among(placed) }
+  claim every contents: List<u8> {
+    if succeeds and io.holds(file.name, contents) and result is some(part) {
+      is_listed(contents, list, part.start, part.end, struts_text(part.found.records))
+    }
+  }
+
+  Window { bytes, start, end } = try read_window(file, list, chunk)
+  found = reading.struts(bytes, start, end, placed) else fail Unusual {}
+  Part { start: chunk.start + start - 1, end: chunk.start + end, found }
+}
+
+// The bytes from a chunk's start on, and where its records are in them.
+data Window { bytes: List<u8>, start: Size, end: Size }
+
+// Finds the records that follow a comma in the chunk, and the list's first if it's the first chunk.
+// Returns none if there are none.
+fn read_window(file: io.File, list: Span, chunk: Span) -> Window? {
+  require list.start <= chunk.start < chunk.end <= list.end
+  claim every contents: List<u8> {
+    if succeeds and io.holds(file.name, contents) and result is some(window) {
+      window.start <= window.end <= window.bytes.size
+        and is_listed(
+          contents,
+          list,
+          chunk.start + window.start - 1,
+          chunk.start + window.end,
+          "," + window.bytes[window.start..window.end],
+        )
+    }
+  }
+
   size = min(chunk.end + overlap, list.end) - chunk.start
   var bytes = List.filled(size + reading.padding, u8(0))
   if file.read_at(chunk.start, edit bytes[..size]) != size { fail Unusual {} }
+  prove every contents: List<u8> {
+    if io.holds(file.name, contents) {
+      chunk.start + size <= contents.size
+        and bytes[..size] == contents[chunk.start..chunk.start + size]
+    }
+  }
 
   end = match reading.find_separator(bytes[chunk.size()..size]) {
     some(comma) => chunk.size() + comma
@@ -141,5 +389,5 @@ fn read_chunk<T: Owned>(
   }
 
   start = if chunk.start == list.start { 0 } else { 1 + try reading.find_separator(bytes[..end]) }
-  some(parse(bytes, start, end) else fail Unusual {})
+  Window { bytes, start, end }
 }

@@ -34,6 +34,12 @@ test "the lists are found in a long file" {
   expect loaded(file_of(model), 1500) == contents(model)
 }
 
+test "a name that's longer than a chunk doesn't leave the file to the JSON library" {
+  var model = thicket(1, false)
+  model.rename(each(1, 100, model.ball_count()), "n".repeat(each(900, 1100, 9000)))
+  expect loaded(file_of(model), 500) == contents(model)
+}
+
 const sample = concat([
   `{"balls":[{"x":[0,0],"y":[0,0],"z":[0,0],"name":"a"},null,{"x":[0,0],"y":[1,0],"z":[0,1]},`,
   `{"x":[-1000000000000,17],"y":[0,0],"z":[0,0],"name":"b"},{"x":[2,0],"y":[0,0],"z":[0,0]}],`,

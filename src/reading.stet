@@ -1,23 +1,177 @@
 // Reads a file that's just as writing.stet would have written it, in pieces that don't depend on
 // each other. Everything here gives none for any other file, valid or not, and `saved.decode` then
 // has the last word.
+//
+// Each function claims that what it read is exactly the text of what it returns.
+import ./file_format { BallRecord, balls_text, struts_text }
+import ./frame
+import ./golden { Golden }
 import ./kit { PieceIndex }
 import ./links { Links, Run }
 import ./points { Points }
 import ./sculpture { Name, Strut }
-import ./sites { Sites }
+import ./snapshot { is_miss, lands }
 import ./space { Vector }
+import ./words { byte_of }
 
 // The bytes that are read need this many more after them, of any value.
 pub const padding = 16
 
-// Some balls in a row, numbered from 1.
-pub data Balls { points: Points, names: List<(Int, Name)> }
+// Some balls in a row, numbered from 1, and the records that they're from.
+pub type Balls {
+  pub readonly points: Points = Points(),
+  pub readonly names: List<(Int, Name)> = [],
+  pub readonly records: ProofOnly<List<BallRecord?>> = proof_only([]),
+}
+  claim are_balls_of(@records, @points, @names)
 
-pub data Struts { seated: Run, misses: List<Strut> }
+pub spec fn are_balls_of(records: [BallRecord?], placed: Points, names: [(Int, Name)]) -> Bool {
+  placed.lows.size == records.size + 1
+    and (every ball in 1..placed.lows.size {
+      if records[ball - 1] is some(record) {
+        placed.is_ball(ball) and placed.at(ball) == record.point
+      } else {
+        not placed.is_ball(ball)
+      }
+    })
+    and (every named in names { name_in(records, named.0) == named.1 })
+    and every ball in 1..placed.lows.size {
+      name_in(records, ball) is none or names.any(named => named.0 == ball)
+    }
+}
+
+pub spec fn name_in(records: [BallRecord?], ball: Int) -> Name? {
+  if 1 <= ball <= records.size and records[ball - 1] is some(record) { record.name } else { none }
+}
+
+pub fn Balls.new(capacity: Size) -> Balls {
+  claim result.records.size == 0
+
+  var found = Balls {}
+  found.points.reserve(capacity)
+  found
+}
+
+pub fn Balls.append(edit self, more: Balls) {
+  claim @records == old @records + more.records
+
+  before = @points.end() - 1
+  for done, (ball, name) in more.names {
+    invariant @names.size == old @names.size + done and @names[..old @names.size] == old @names
+    invariant every at in 0..done {
+      @names[old @names.size + at].0 == before + more.names[at].0
+        and @names[old @names.size + at].1 == more.names[at].1
+    }
+
+    @names.push((before + ball, name))
+  }
+
+  @points.append(more.points)
+  @records = proof_only(@records + more.records)
+  prove every at in old @names.size..@names.size {
+    name_in(@records, @names[at].0) == @names[at].1
+  } by {
+    prove name_in(more.records, more.names[at - old @names.size].0) == @names[at].1
+  }
+
+  prove every ball in before + 1..@points.end() {
+    name_in(@records, ball) is none or @names.any(named => named.0 == ball)
+  } by {
+    prove name_in(@records, ball) == name_in(more.records, ball - before)
+  }
+}
+
+pub fn Balls.into_parts(take self) -> (Points, List<(Int, Name)>) {
+  claim are_balls_of(@records, result.0, result.1)
+
+  Balls { points: placed, names, .. } = take self
+  (placed, names)
+}
+
+inline fn Balls.push(edit self, point: Vector, take name: Name?) {
+  claim @records == old @records + [some(BallRecord { point, name })]
+
+  @records = proof_only(@records + [some(BallRecord { point, name })])
+  if take name is some(given) { @names.push((@points.end(), given)) }
+  @points.push(point, true)
+}
+
+inline fn Balls.push_null(edit self) {
+  claim @records == old @records + [none]
+
+  @records = proof_only(@records + [none])
+  @points.push(space.origin, false)
+}
+
+// Some struts, sorted into those that land and those that miss, and the records that they're from.
+pub data Struts { seated: Run, misses: List<Strut>, records: ProofOnly<List<Strut>> }
+
+pub spec fn Struts.are_among(self, placed: Points) -> Bool {
+  @seated.rows.is_valid()
+    and (every row: Int {
+      every to: Int {
+        if @seated.rows.has(row, to) { frame.can_link(placed, @seated.first + row, to) }
+      }
+    })
+    and (every strut in @misses { is_miss(placed, strut) })
+    and every strut: Strut {
+      @records.has(strut)
+        == (@misses.has(strut)
+          or (@seated.rows.has(strut.from - @seated.first, strut.to) and lands(placed, strut)))
+    }
+}
+
+pub fn Struts.new(rows: Size, capacity: Size) -> Struts {
+  claim result.records.size == 0 and result.seated.first == 0 and result.misses.is_empty()
+  claim result.seated.rows.is_valid() and every from: Int {
+    every to: Int { not result.seated.rows.has(from, to) }
+  }
+
+  var seated = Run { first: 0, rows: Links() }
+  seated.rows.reserve(rows, capacity)
+  Struts { seated, misses: [], records: proof_only([]) }
+}
+
+// Returns false unless the seated ones come after those that are here.
+pub fn Struts.append(edit self, more: Struts, placed: ProofOnly<Points>) -> Bool {
+  proved require @are_among(placed), more.are_among(placed), @seated.first == 0
+  claim if result {
+    @are_among(placed) and @seated.first == 0 and @records == old @records + more.records
+  }
+
+  @misses.extend(more.misses)
+  @records = proof_only(@records + more.records)
+  @seated.rows.append(more.seated)
+}
+
+// Returns false unless it has two balls. A seated one has to lead to a higher ball, and to be new.
+inline fn Struts.push(edit self, strut: Strut, placed: Points) -> Bool {
+  proved require @are_among(placed)
+  claim if result { @are_among(placed) and @records == old @records + [strut] }
+
+  (from, to) = (strut.from, strut.to)
+  if not placed.has(from) or not placed.has(to) { return false }
+  @records = proof_only(@records + [strut])
+  if placed.point(to).minus(placed.point(from)) != strut.piece.vector() {
+    @misses.push(strut)
+    return true
+  }
+
+  prove lands(placed, strut)
+  prove every other: Strut {
+    if other.from == from and other.to == to and lands(placed, other) { other == strut }
+  } by {
+    kit.struts_differ(other.piece.index(), strut.piece.index())
+  }
+
+  if @seated.rows.is_unused() { @seated.first = from }
+  from < to and from >= @seated.first and @seated.rows.add(from - @seated.first, to)
+}
 
 // Returns the place of the first comma that's between two records.
 pub fn find_separator(bytes: [u8]) -> Size? {
+  claim if result is some(at) { at < bytes.size and bytes[at] == ',' }
+
   for at in 1..bytes.size {
     if bytes[at - 1] == ',' and bytes[at] is '{' | 'n' { return at - 1 }
   }
@@ -25,28 +179,27 @@ pub fn find_separator(bytes: [u8]) -> Size? {
   none
 }
 
+// Whether this text is what's from `start` up to `end`.
+spec fn has_read(bytes: [u8], start: Int, text: [u8], end: Int) -> Bool {
+  0 <= start <= end <= bytes.size and bytes[..end] == bytes[..start] + text
+}
+
 // Reads the records, with commas between them, that end at `end`.
 pub fn balls(bytes: [u8], start: Size, end: Size) -> Balls? {
-  var found = Balls { points: Points(), names: [] }, at = start
-  found.points.reserve((end - start) / 32)
+  require start <= bytes.size
+  claim if result is some(found) {
+    start <= end <= bytes.size and "," + bytes[start..end] == balls_text(found.records)
+  }
+
+  var found = Balls(max(end - start, 0) / 32), at = start
   loop {
-    if skip(bytes, edit at, `{"x":[`) {
-      var parts = [0; 6]
-      (parts[0], parts[1]) = try pair(bytes, edit at)
-      if not skip(bytes, edit at, `],"y":[`) { return none }
-      (parts[2], parts[3]) = try pair(bytes, edit at)
-      if not skip(bytes, edit at, `],"z":[`) { return none }
-      (parts[4], parts[5]) = try pair(bytes, edit at)
-      if not skip(bytes, edit at, "]}") {
-        found.names.push((found.points.end(), try name(bytes, edit at)))
-      }
+    invariant start <= at <= bytes.size
+      and "," + bytes[start..at] == balls_text(found.records) + ","
 
-      found.points.push(Vector.of_parts(parts), true)
-    } else {
-      if not skip(bytes, edit at, "null") { return none }
-      found.points.push(space.origin, false)
-    }
-
+    spec (before, had) = (at, found.records)
+    if not read_ball(bytes, edit at, edit found) { return none }
+    prove bytes[start..at] == bytes[start..before] + file_format.ball_text(found.records[had.size])
+    prove "," + bytes[start..at] == balls_text(found.records)
     if at >= end {
       return if at == end { found } else { none }
     }
@@ -55,50 +208,102 @@ pub fn balls(bytes: [u8], start: Size, end: Size) -> Balls? {
   }
 }
 
-// The seated ones have to be in order, and to lead to higher balls.
-pub fn struts(bytes: [u8], start: Size, end: Size, placed: Sites) -> Struts? {
-  var found = Struts { seated: Run { first: 0, rows: Links() }, misses: [] }, at = start
-  found.seated.rows.reserve((end - start) / 32, (end - start) / 32)
+inline fn read_ball(bytes: [u8], edit at: Size, edit found: Balls) -> Bool {
+  spec had = old found.records
+  claim if result {
+    found.records.size == had.size + 1
+      and found.records == had + [found.records[had.size]]
+      and has_read(bytes, old at, file_format.ball_text(found.records[had.size]), at)
+  }
+
+  if bytes.get(at) == 'n' {
+    found.push_null()
+    return skip(bytes, edit at, "null")
+  }
+
+  position = point(bytes, edit at) else return false
+  if skip(bytes, edit at, "]}") {
+    found.push(position, none)
+  } else {
+    found.push(position, name(bytes, edit at) else return false)
+  }
+
+  true
+}
+
+inline fn point(bytes: [u8], edit at: Size) -> Vector? {
+  claim if result is some(found) { has_read(bytes, old at, file_format.point_text(found), at) }
+
+  if not skip(bytes, edit at, `{"x":[`) { return none }
+  x = try pair(bytes, edit at)
+  if not skip(bytes, edit at, `],"y":[`) { return none }
+  y = try pair(bytes, edit at)
+  if not skip(bytes, edit at, `],"z":[`) { return none }
+  Vector(x, y, try pair(bytes, edit at))
+}
+
+// Reads struts in the same way.
+pub fn struts(bytes: [u8], start: Size, end: Size, placed: Points) -> Struts? {
+  require start <= bytes.size
+  claim if result is some(found) {
+    found.are_among(placed)
+      and start <= end <= bytes.size
+      and "," + bytes[start..end] == struts_text(found.records)
+  }
+
+  capacity = max(end - start, 0) / 32
+  var found = Struts(capacity, capacity), at = start
   loop {
-    if not skip(bytes, edit at, `{"from":`) { return none }
-    from = try natural(bytes, edit at)
-    if not skip(bytes, edit at, `,"to":`) { return none }
-    to = try natural(bytes, edit at)
-    if not skip(bytes, edit at, `,"strut":"`) { return none }
-    index = try piece(bytes, edit at)
-    if not skip(bytes, edit at, `"}`) { return none }
+    invariant found.are_among(placed)
+    invariant start <= at <= bytes.size
+      and "," + bytes[start..at] == struts_text(found.records) + ","
 
-    if not placed.has(from) or not placed.has(to) or from == to { return none }
-    if placed.point(to).minus(placed.point(from)) == kit.vector_of(index) {
-      if found.seated.rows.size == 0 { found.seated.first = from }
-      if to < from or from < found.seated.first { return none }
-      if not found.seated.rows.add(from - found.seated.first, to) { return none }
-    } else {
-      found.misses.push(Strut { from, to, piece: kit.pieces[index] })
-    }
-
+    spec before = at
+    next = try strut(bytes, edit at)
+    if not found.push(next, placed) { return none }
+    prove bytes[start..at] == bytes[start..before] + file_format.strut_text(next)
+    prove "," + bytes[start..at] == struts_text(found.records)
     if at >= end {
       return if at == end { found } else { none }
     }
 
     if not skip(bytes, edit at, ",") { return none }
   }
+}
+
+inline fn strut(bytes: [u8], edit at: Size) -> Strut? {
+  claim if result is some(found) { has_read(bytes, old at, file_format.strut_text(found), at) }
+
+  if not skip(bytes, edit at, `{"from":`) { return none }
+  from = try natural(bytes, edit at)
+  if not skip(bytes, edit at, `,"to":`) { return none }
+  to = try natural(bytes, edit at)
+  if not skip(bytes, edit at, `,"strut":"`) { return none }
+  index = try piece(bytes, edit at)
+  if not skip(bytes, edit at, `"}`) or from < 1 or to < 1 or from == to { return none }
+  Strut { from, to, piece: kit.piece_at(index) }
 }
 
 // Moves past some text, if it comes next.
 pub inline fn skip(bytes: [u8], edit at: Size, text: [u8]) -> Bool {
+  claim if result { has_read(bytes, old at, text, at) } else { at == old at }
+
   if bytes.slice(at, at + text.size) != text { return false }
   at += text.size
   true
 }
 
-inline fn pair(bytes: [u8], edit at: Size) -> (Int, Int)? {
+inline fn pair(bytes: [u8], edit at: Size) -> Golden? {
+  claim if result is some(found) { has_read(bytes, old at, file_format.pair_text(found), at) }
+
   first = try integer(bytes, edit at)
   if not skip(bytes, edit at, ",") { return none }
-  (first, try integer(bytes, edit at))
+  Golden(first, try integer(bytes, edit at))
 }
 
 inline fn integer(bytes: [u8], edit at: Size) -> Int? {
+  claim if result is some(found) { has_read(bytes, old at, signed_decimal(found), at) }
+
   sign = Int(try bytes.get(at) == '-')
   at += sign
   size = try natural(bytes, edit at)
@@ -108,21 +313,85 @@ inline fn integer(bytes: [u8], edit at: Size) -> Int? {
 
 // Reads digits, which can't begin with a needless 0, or be beyond the limit on coordinates.
 inline fn natural(bytes: [u8], edit at: Size) -> Int? {
-  digits = (try bytes.le64(at)) ^ 0x3030_3030_3030_3030
+  claim if result is some(found) {
+    0 <= found <= space.max_part and has_read(bytes, old at, signed_decimal(found), at)
+  }
 
-  // Adding 0x76 carries into the top bit of each byte that's over 9.
-  others = ((digits +% 0x7676_7676_7676_7676) | digits) & 0x8080_8080_8080_8080
-  count = others.trailing_zeros() >> 3
-  if count == 0 or (count > 1) & (digits & 0xff == 0) { return none }
+  word = try bytes.le64(at)
+  prove every k in 0..8 { bytes[at + k] == byte_of(word, k) } by { cases k }
+  count = digit_count(word)
+  if count == 0 or (count > 1) & (word & 0xff == '0') { return none }
   if count == 8 {
     (number, end) = try long_natural(bytes, at)
     at = end
     return number
   }
 
-  // Neighboring digits are joined into pairs, and then into fours and eights.
+  number = value_of(word, count)
+  prove bytes[at..at + count] == first_bytes(word, count)
+  proof one_decimal(bytes[at..at + count])
   at += count
-  pairs = (((digits <<% (64 - 8 * count)) *% 2561) >> 8) & 0x00ff_00ff_00ff_00ff
+  number
+}
+
+spec fn first_bytes(word: u64, count: Int) -> [u8] {
+  [
+    byte_of(word, 0),
+    byte_of(word, 1),
+    byte_of(word, 2),
+    byte_of(word, 3),
+    byte_of(word, 4),
+    byte_of(word, 5),
+    byte_of(word, 6),
+    byte_of(word, 7),
+  ][..count.clamp(0, 8)]
+}
+
+spec fn has_digits(word: u64, count: Int) -> Bool {
+  every k in 0..8 { k >= count or '0' <= byte_of(word, k) <= '9' }
+}
+
+// How many digits a word begins with.
+inline fn digit_count(word: u64) -> Int {
+  claim 0 <= result <= 8 and has_digits(word, result)
+
+  // Adding 0x76 carries into the top bit of each byte that's over 9.
+  digits = word ^ 0x3030_3030_3030_3030
+  (((digits +% 0x7676_7676_7676_7676) | digits) & 0x8080_8080_8080_8080).trailing_zeros() >> 3
+}
+
+inline fn value_of(word: u64, count: Int) -> Int {
+  proved require 1 <= count <= 7, has_digits(word, count)
+  claim result == value_of_digits(first_bytes(word, count), 10) and 0 <= result < 100_000_000
+
+  digits = (word ^ 0x3030_3030_3030_3030) <<% (64 - 8 * count)
+  prove every k in 0..8 {
+    byte_of(digits, k) == if k < 8 - count { 0 } else { byte_of(word, k - 8 + count) - 48 }
+  } by {
+    cases count
+  }
+
+  prove value_of_digits(first_bytes(word, count), 10) == weighted(digits) by { cases count }
+  joined(digits)
+}
+
+spec fn weighted(digits: u64) -> Int {
+  10_000_000 * Int(byte_of(digits, 0))
+    + 1_000_000 * Int(byte_of(digits, 1))
+    + 100_000 * Int(byte_of(digits, 2))
+    + 10_000 * Int(byte_of(digits, 3))
+    + 1000 * Int(byte_of(digits, 4))
+    + 100 * Int(byte_of(digits, 5))
+    + 10 * Int(byte_of(digits, 6))
+    + Int(byte_of(digits, 7))
+}
+
+// Neighboring digits are joined into pairs, and then into fours and eights.
+inline fn joined(digits: u64) -> Int {
+  proved require every k in 0..8 { byte_of(digits, k) <= 9 }
+  claim result == weighted(digits)
+
+  pairs = ((digits *% 2561) >> 8) & 0x00ff_00ff_00ff_00ff
   fours = ((pairs *% 6_553_601) >> 16) & 0x0000_ffff_0000_ffff
   Int((fours *% 42_949_672_960_001) >> 32)
 }
@@ -130,19 +399,37 @@ inline fn natural(bytes: [u8], edit at: Size) -> Int? {
 const digit_set = ascii_set("0123456789")
 
 fn long_natural(bytes: [u8], start: Size) -> (Int, Size)? {
+  proved require bytes.get(start) != '0'
+  claim if result is some((found, end)) {
+    0 <= found <= space.max_part and has_read(bytes, start, signed_decimal(found), end)
+  }
+
   end = bytes.skip(start, digit_set)
+  proof one_decimal(bytes[start..end])
   (try bytes[start..end].parse_digits_max(10, space.max_part), end)
 }
 
 // A piece's name has four or five bytes.
 inline fn piece(bytes: [u8], edit at: Size) -> PieceIndex? {
+  claim if result is some(found) { has_read(bytes, old at, kit.name_of(found), at) }
+
   word = try bytes.le64(at)
+  prove every k in 0..8 { bytes[at + k] == byte_of(word, k) } by { cases k }
   size = 4 + Int((word >> 32) & 0xff != '"')
+  key = (word & ((u64(1) << (8 * size)) - 1)) | (u64(size) << 56)
+  prove key >> 56 == size
+      and every k in 0..5 { k >= size or byte_of(key, k) == byte_of(word, k) } by {
+    cases size
+  }
+
+  prove words.text_of(key) == bytes[at..at + size]
   at += size
-  kit.index_of_key((word & ((u64(1) << (8 * size)) - 1)) | (u64(size) << 56))
+  kit.index_of_key(key)
 }
 
 fn name(bytes: [u8], edit at: Size) -> Name? {
+  claim if result is some(found) { has_read(bytes, old at, file_format.ending_text(found), at) }
+
   if not skip(bytes, edit at, `],"name":"`) { return none }
   word = bytes[at..].cut('"').0
   at += word.size
