@@ -1,4 +1,5 @@
 // Finds the fewest struts that lead from one point to another, by searching from both ends.
+import ./chains
 import ./golden { Golden }
 import ./hull
 import ./kit { Piece }
@@ -16,32 +17,48 @@ pub type Outcome =
   | none_within_limit
   | impossible  // No number of struts would do.
 
-pub fn find(from: Point, to: Point, limit: Limit) -> Outcome {
-  claim if result is :found(struts) { struts.size <= limit and end_of(from, struts) == to }
-
-  target = to.minus(from)
-  if not has_strut_parity(target) { return :impossible }
-  struts = untangled(search.shortest(target, limit) else return :none_within_limit)
-
-  // The search works on narrow numbers, so its answer is checked in exact ones.
-  if struts.size > limit or end_of(from, struts) != to { panic("the bridge doesn't land") }
-  :found(struts)
+// Whether a chain of struts leads exactly from one point to the other.
+spec fn leads(from: Vector, struts: [Piece], to: Vector) -> Bool {
+  every part in 0..6 {
+    from.parts()[part] + chains.total(struts, part) == to.parts()[part]
+  }
 }
 
-pub fn end_of(start: Vector, struts: [Piece]) -> Vector {
-  var position = start
-  for strut in struts { position = position.plus(strut.vector()) }
-  position
+pub fn find(from: Point, to: Point, limit: Limit) -> Outcome {
+  claim if result is :found(struts) { struts.size <= limit and leads(from, struts, to) }
+  claim every other: List<Piece> {
+    if leads(from, other, to) {
+      match result {
+        :found(struts) => other.size >= struts.size
+        :none_within_limit => other.size > limit
+        :impossible => false
+      }
+    }
+  }
+
+  target = to.minus(from)
+  prove every other: List<Piece> { leads(from, other, to) == chains.adds_up_to(other, target) }
+  if not has_strut_parity(target) { return :impossible }
+  :found(untangled(search.shortest(target, limit) else return :none_within_limit))
 }
 
 // For every strut, both parts of phi^2 x + phi y + z are even. So that's true of any sum of them.
 fn has_strut_parity(vector: Vector) -> Bool {
+  claim every struts: List<Piece> {
+    if chains.adds_up_to(struts, vector) { result }
+  } by {
+    chains.sums_are_even(struts)
+  }
+
   vector.dot(Vector(Golden(1, 1), golden.phi, golden.one)).halved() is not none
 }
 
 // Struts reach the same point in any order. But one that doubles straight back would overlap the
 // last, so those that go both ways along an axis are put at opposite ends of the bridge.
 fn untangled(struts: [Piece]) -> List<Piece> {
+  claim result.size == struts.size
+    and every part in 0..6 { chains.total(result, part) == chains.total(struts, part) }
+
   struts.sorted_by(strut => {
     is_opposed =
       struts.any(other => other.axis == strut.axis and other.is_backward != strut.is_backward)

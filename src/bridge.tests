@@ -2,6 +2,12 @@ import random
 import ./helpers { piece, plain_distances, point }
 import ./kit { AxisIndex }
 
+fn end_of(start: Vector, struts: [Piece]) -> Vector {
+  var position = start
+  for strut in struts { position = position.plus(strut.vector()) }
+  position
+}
+
 fn length_of(target: Vector, limit: Limit) -> Int? {
   :found(struts) = find(space.origin, target.to_point(), limit) else return none
   struts.size
@@ -51,6 +57,26 @@ test "a row of the longest struts needs them all" {
   count = each(2..=8)
   target = piece(each("b4+1", "b4-3", "b4+9")).vector().scaled(Golden(count, 0))
   expect length_of(target, count) == count and length_of(target, count - 1) is none
+}
+
+// The claims say nothing of a search that panics, as one would if its narrow integers overflowed.
+test "a long chain that wanders is found at every limit that allows it, and at no lower one" {
+  set_time_limit(120s)
+  var rng = random.new(each(0..4)), lengths = Set<Int>()
+  longest = kit.pieces.filter(strut => strut.size >= 3)
+  for count in 9..=max_limit {
+    // Its struts all head roughly one way, so that few can be saved.
+    heading = longest[rng.below(longest.size)].vector()
+    choices = longest.filter(strut => strut.vector().dot(heading).to_float() > 20.0)
+    target = end_of(space.origin, List.filled_by(count, _ => choices[rng.below(choices.size)]))
+    :found(struts) = find(space.origin, target.to_point(), max_limit) else panic("there's a chain")
+    expect struts.size <= count and end_of(space.origin, struts) == target
+    expect find(space.origin, target.to_point(), struts.size) == :found(struts)
+    expect find(space.origin, target.to_point(), struts.size - 1) == :none_within_limit
+    lengths.add(struts.size)
+  }
+
+  expect lengths.count(length => length > 8) >= 3
 }
 
 test "half of a blue strut can never be bridged" {

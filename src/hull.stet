@@ -6,8 +6,9 @@
 // dimensions, which makes the test sharp: within 8 struts, it's right about 98% of positions, and
 // is one strut short for the rest.
 import masks
+import ./chains { is_bound, is_out_of_reach, measure }
 import ./golden { Golden }
-import ./kit
+import ./kit { span_of }
 import ./space { Vector }
 import ./symmetry { Group }
 
@@ -29,6 +30,24 @@ pub data Facet { weights: [Weight; 6], reach: Reach }
 pub data Slab { weights: [Weight; 6], low: i16, high: i16 }
 
 data FacetBlock { weights: [[Weight; 32]; 6], reach: [Reach; 32] }
+
+// The build tests the tables of these types too, and the proofs start from them.
+type FacetBlocks = List<FacetBlock>
+  where every index in 0..it.size {
+    every lane in 0..32 {
+      bounds_the_kit(it[index].weights_of(lane), it[index].reach[lane])
+    }
+  }
+
+type PieceBlocks = [[[Part; 32]; 6]; 8]
+  where every piece in 0..kit.piece_count {
+    every i in 0..6 {
+      it[piece / 32][i][piece % 32] == kit.vector_of(piece).parts()[i]
+    }
+  }
+
+type FullSet = PieceSet
+  where every piece in 0..kit.piece_count { (it[piece / 32] >> (piece % 32)) & 1 == 1 }
 
 // A set of the kit's pieces, with a bit for each index.
 pub type PieceSet = [u32; 8]
@@ -81,10 +100,39 @@ const facets: List<Facet> = make_facets()
 pub const facets_without_z: List<Facet> =
   facets.filter(facet => facet.weights[4] == 0 and facet.weights[5] == 0)
 
-const facet_blocks: List<FacetBlock> = facets.chunks(32).map(chunk => block_of(chunk))
-const piece_blocks: [[[Part; 32]; 6]; 8] = make_piece_blocks()
+const facet_blocks: FacetBlocks = facets.chunks(32).map(chunk => block_of(chunk))
+const piece_blocks: PieceBlocks = make_piece_blocks()
 
-pub const all_pieces: PieceSet = make_all_pieces()
+pub const all_pieces: FullSet = make_all_pieces()
+
+pub spec fn has_piece(pieces: PieceSet, piece: Int) -> Bool {
+  0 <= piece < 256 and has_bit32(pieces[piece / 32], piece % 32)
+}
+
+fn bounds_the_kit(weights: [Weight; 6], reach: Reach) -> Bool {
+  claim if result { is_bound(weights, reach) }
+
+  for piece in 0..kit.piece_count {
+    invariant every done in 0..piece { measure(weights, span_of(done)).abs() <= reach }
+
+    if measured(weights, kit.vector_of(piece)).abs() > reach { return false }
+  }
+
+  true
+}
+
+inline fn measured(weights: [Weight; 6], vector: Vector) -> Int {
+  claim result == measure(weights, vector)
+
+  var total = 0
+  for i, part in vector.parts() { total += part * weights[i] }
+  total
+}
+
+fn FacetBlock.weights_of(self, lane: masks.Lane32) -> [Weight; 6] {
+  w = @weights
+  [w[0][lane], w[1][lane], w[2][lane], w[3][lane], w[4][lane], w[5][lane]]
+}
 
 fn make_facets() -> List<Facet> {
   rotations = Group.icosahedral.symmetries()
@@ -140,6 +188,8 @@ fn make_all_pieces() -> PieceSet {
 }
 
 inline fn narrowed(vector: Vector) -> [Part; 6] {
+  claim every i in 0..6 { result[i] == vector.parts()[i] }
+
   var parts: [Part; 6] = [0; 6]
   for i, part in vector.parts() { parts[i] = i16(part) }
   parts
@@ -151,25 +201,47 @@ pub fn may_span(number: Golden, count: Count) -> Bool {
   number.ones.abs() <= 2 * count and (number.phis - number.ones).abs() <= 2 * count
 }
 
-// Returns a facet which shows that `count` struts can't span a vector, if there is one.
-pub fn obstacle(vector: Vector, count: Count) -> Facet? {
-  facets[try first_obstacle(narrowed(vector), count)]
+pub fn may_span_all(vector: Vector, count: Count) -> Bool {
+  claim result or is_out_of_reach(vector, count)
+
+  may = may_span(vector.x, count) and may_span(vector.y, count) and may_span(vector.z, count)
+  prove every struts: List<kit.Piece> {
+    if struts.size == count and chains.adds_up_to(struts, vector) { may }
+  } by {
+    chains.coordinates_are_bounded(struts, 0)
+    chains.coordinates_are_bounded(struts, 1)
+    chains.coordinates_are_bounded(struts, 2)
+  }
+
+  may
 }
 
-simd fn first_obstacle(parts: [Part; 6], count: Count) -> Int? {
-  for index, block in facet_blocks {
+// Returns a facet which shows that `count` struts can't span a vector, if there is one.
+pub simd fn obstacle(vector: Vector, count: Count) -> Facet? {
+  // The hull never rules out a position that's in reach.
+  claim if result is some(facet) {
+    is_out_of_reach(vector, count) and is_bound(facet.weights, facet.reach)
+  }
+
+  parts = narrowed(vector)
+  for block in facet_blocks {
     w = block.weights
     exceeded = masks.bitmask_x32(k => {
-      measure = w[0][k] * parts[0]
+      sum = w[0][k] * parts[0]
         + w[1][k] * parts[1]
         + w[2][k] * parts[2]
         + w[3][k] * parts[3]
         + w[4][k] * parts[4]
         + w[5][k] * parts[5]
-      max(measure, -measure) > block.reach[k] * i16(count)
+      max(sum, -sum) > block.reach[k] * i16(count)
     })
 
-    if exceeded != 0 { return 32 * index + exceeded.trailing_zeros() }
+    if exceeded != 0 {
+      lane = exceeded.trailing_zeros()
+      prove measure(block.weights_of(lane), vector).abs() > count * block.reach[lane]
+      proof chains.too_far(block.weights_of(lane), block.reach[lane], vector, count)
+      return Facet { weights: block.weights_of(lane), reach: block.reach[lane] }
+    }
   }
 
   none
@@ -177,8 +249,7 @@ simd fn first_obstacle(parts: [Part; 6], count: Count) -> Int? {
 
 // What the facet allows of a point that's `near` struts from the origin and `far` from the target.
 pub fn Facet.between(self, target: Vector, near: Count, far: Count) -> Slab {
-  var total = 0
-  for i, part in target.parts() { total += part * @weights[i] }
+  total = measured(@weights, target)
   Slab {
     weights: @weights,
     low: i16(max(-near * @reach, total - far * @reach)),
@@ -186,21 +257,95 @@ pub fn Facet.between(self, target: Vector, near: Count, far: Count) -> Slab {
   }
 }
 
-// Drops the pieces that are outside the slab.
-pub simd fn Slab.sift(self, edit pieces: PieceSet) {
-  w = @weights
-  for index in 0..8 {
-    parts = piece_blocks[index]
-    pieces[index] &= masks.bitmask_x32(k => {
-      measure = w[0] * parts[0][k]
-        + w[1] * parts[1][k]
-        + w[2] * parts[2][k]
-        + w[3] * parts[3][k]
-        + w[4] * parts[4][k]
-        + w[5] * parts[5][k]
-      (@low <= measure) & (measure <= @high)
-    })
+// Drops pieces that can't begin a chain of `count` struts to the target.
+pub fn Facet.rule_out(self, target: Vector, count: Count, edit pieces: PieceSet) {
+  require count >= 1
+  proved require is_bound(@weights, @reach)
+  claim every piece in 0..kit.piece_count {
+    if has_piece(old pieces, piece) {
+      has_piece(pieces, piece) or chains.is_dead_end(target, count, piece)
+    }
   }
+
+  slab = @between(target, 1, count - 1)
+  slab.sift(edit pieces)
+  prove every piece in 0..kit.piece_count {
+    slab.low <= measure(@weights, span_of(piece)) <= slab.high
+      or chains.is_dead_end(target, count, piece)
+  } by {
+    prove measure(@weights, span_of(piece)).abs() <= @reach
+    chains.too_far_after(@weights, @reach, target, count, piece)
+  }
+}
+
+// Drops the pieces that are outside the slab.
+simd fn Slab.sift(self, edit pieces: PieceSet) {
+  claim every piece in 0..kit.piece_count {
+    if has_piece(old pieces, piece) and @low <= measure(@weights, span_of(piece)) <= @high {
+      has_piece(pieces, piece)
+    }
+  }
+
+  for index in 0..8 {
+    invariant every piece in 0..kit.piece_count {
+      if has_piece(old pieces, piece) and @low <= measure(@weights, span_of(piece)) <= @high {
+        has_piece(pieces, piece)
+      }
+    }
+
+    pieces[index] &= @inside(index)
+  }
+}
+
+// Returns a bit for each piece of a block that's inside the slab.
+inline fn Slab.inside(self, index: Int) -> u32 {
+  claim every piece in 0..kit.piece_count {
+    if piece / 32 == index and @low <= measure(@weights, span_of(piece)) <= @high {
+      has_bit32(result, piece % 32)
+    }
+  }
+
+  (w, parts) = (@weights, piece_blocks[index])
+  inside = masks.bitmask_x32(k => {
+    sum = w[0] * parts[0][k]
+      + w[1] * parts[1][k]
+      + w[2] * parts[2][k]
+      + w[3] * parts[3][k]
+      + w[4] * parts[4][k]
+      + w[5] * parts[5][k]
+    (@low <= sum) & (sum <= @high)
+  })
+
+  prove every k in 0..32 {
+    has_bit32(inside, k) == (@low <= lane_measure(w, parts, k) <= @high)
+  }
+
+  prove every piece in 0..kit.piece_count {
+    if piece / 32 == index {
+      lane_measure(w, parts, piece % 32) == measure(w, span_of(piece))
+    }
+  } by {
+    prove every i in 0..6 { parts[i][piece % 32] == span_of(piece).parts()[i] }
+    same_measure(w, parts, piece % 32, span_of(piece))
+  }
+
+  inside
+}
+
+spec fn lane_measure(w: [i16; 6], parts: [[Part; 32]; 6], k: Int) -> Int {
+  require 0 <= k < 32
+
+  Int(w[0]) * parts[0][k]
+    + Int(w[1]) * parts[1][k]
+    + Int(w[2]) * parts[2][k]
+    + Int(w[3]) * parts[3][k]
+    + Int(w[4]) * parts[4][k]
+    + Int(w[5]) * parts[5][k]
+}
+
+proof fn same_measure(weights: [i16; 6], parts: [[Part; 32]; 6], k: Int, vector: Vector) {
+  require 0 <= k < 32, every i in 0..6 { parts[i][k] == vector.parts()[i] }
+  claim lane_measure(weights, parts, k) == measure(weights, vector)
 }
 
 // Up to 32 values of one coordinate, with a bit in `used` for each.
@@ -216,8 +361,8 @@ pub simd fn allowed_ys(slabs: [Slab], x: Golden, ys: Choices) -> u32 {
     w = slab.weights
     base = w[0] * parts[0] + w[1] * parts[1]
     allowed &= masks.bitmask_x32(k => {
-      measure = base + w[2] * ys.ones[k] + w[3] * ys.phis[k]
-      (slab.low <= measure) & (measure <= slab.high)
+      sum = base + w[2] * ys.ones[k] + w[3] * ys.phis[k]
+      (slab.low <= sum) & (sum <= slab.high)
     })
 
     if allowed == 0 { break }
@@ -234,8 +379,8 @@ pub simd fn allowed_zs(slabs: [Slab], x: Golden, y: Golden, zs: Choices) -> u32 
     w = slab.weights
     base = w[0] * parts[0] + w[1] * parts[1] + w[2] * parts[2] + w[3] * parts[3]
     allowed &= masks.bitmask_x32(k => {
-      measure = base + w[4] * zs.ones[k] + w[5] * zs.phis[k]
-      (slab.low <= measure) & (measure <= slab.high)
+      sum = base + w[4] * zs.ones[k] + w[5] * zs.phis[k]
+      (slab.low <= sum) & (sum <= slab.high)
     })
 
     if allowed == 0 { break }

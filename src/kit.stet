@@ -28,6 +28,7 @@ pub data Piece { size: Int where 1 <= it <= size_count, axis: AxisIndex, is_back
 type Spans = List<Vector>
   where it.size == piece_count and every index in 0..piece_count {
     is_small(it[index])
+      and is_short_and_even(it[index])
       and is_opposite(it[index], it[if index % 2 == 0 { index + 1 } else { index - 1 }])
   }
 
@@ -288,6 +289,10 @@ pub proof fn struts_go_both_ways(piece: Int) {
   tables_are_right(piece)
 }
 
+pub proof fn struts_are_short_and_even(piece: PieceIndex) {
+  claim is_short_and_even(span_of(piece))
+}
+
 pub proof fn struts_differ(first: Int, second: Int) {
   require 0 <= first < piece_count, 0 <= second < piece_count
   claim if span_of(first) == span_of(second) { first == second }
@@ -298,6 +303,20 @@ pub proof fn struts_differ(first: Int, second: Int) {
 
 fn is_small(span: Vector) -> Bool {
   span != space.origin and every i in 0..6 { -4 <= span.parts()[i] <= 4 }
+}
+
+// In each a + b phi, both a and b - a are from -2 to 2, and phi^2 x + phi y + z has even parts.
+pub fn is_short_and_even(span: Vector) -> Bool {
+  (x, y, z) = (span.x, span.y, span.z)
+  is_short(x)
+    and is_short(y)
+    and is_short(z)
+    and (x.ones + x.phis + y.phis + z.ones) % 2 == 0
+    and (x.ones + y.ones + y.phis + z.phis) % 2 == 0
+}
+
+fn is_short(number: Golden) -> Bool {
+  -2 <= number.ones <= 2 and number.ones - 2 <= number.phis <= number.ones + 2
 }
 
 fn is_opposite(first: Vector, second: Vector) -> Bool {

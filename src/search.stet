@@ -4,8 +4,9 @@
 // There are usually many shortest bridges. The one that's chosen goes through the halfway point
 // that comes first by `Rank`, and each half takes the kit's earliest piece that it can at each
 // step.
+import ./chains { adds_up_to, is_dead_end, is_out_of_reach }
 import ./golden { Golden }
-import ./hull { Choices, Count, Slab }
+import ./hull { Choices, Count, PieceSet, Slab, has_piece }
 import ./kit { Piece }
 import ./space { Vector }
 
@@ -15,6 +16,12 @@ type Rank = [Int; 5]
 
 // Each vector here has been shown to need more than the struts beside it.
 type DeadEnds = Set<(Vector, Count)>
+
+spec fn are_dead(dead_ends: DeadEnds) -> Bool {
+  every known: (Vector, Count) {
+    if dead_ends.has(known) { is_out_of_reach(known.0, known.1) }
+  }
+}
 
 // The values that a coordinate of a halfway point can have, by how many struts lead to it.
 const coordinates: List<List<Golden>> =
@@ -37,13 +44,25 @@ fn order_of(number: Golden) -> Int { packed(number).abs() }
 
 // Tries each length in turn, so the first bridge that's found is a shortest one.
 pub fn shortest(target: Vector, limit: Count) -> List<Piece>? {
+  claim if result is some(struts) { struts.size <= limit and adds_up_to(struts, target) }
+  claim every length in 0..(result?.size else limit + 1) { is_out_of_reach(target, length) }
+
   var dead_ends = DeadEnds()
-  for length in 0..=limit {
-    if not [target.x, target.y, target.z].all(number => hull.may_span(number, length)) { continue }
+  for length in 0..limit + 1 {
+    invariant are_dead(dead_ends)
+      and every shorter in 0..length { is_out_of_reach(target, shorter) }
+
+    if not hull.may_span_all(target, length) { continue }
     if hull.obstacle(target, length) is not none { continue }
     struts = chain(target, length, edit dead_ends) else continue
     if length < 2 { return struts }
-    return Halves { target, near: length / 2, far: length - length / 2, dead_ends }.first_bridge()
+    return Halves {
+      target,
+      near: length / 2,
+      far: length - length / 2,
+      dead_ends,
+      struts,
+    }.first_bridge()
   }
 
   none
@@ -51,33 +70,85 @@ pub fn shortest(target: Vector, limit: Count) -> List<Piece>? {
 
 // Returns `count` struts that add up to the vector, if there are any.
 fn chain(vector: Vector, count: Count, edit dead_ends: DeadEnds) -> List<Piece>? {
-  if count == 0 {
-    return if vector == space.origin { List<Piece>() } else { none }
+  proved require are_dead(dead_ends)
+  claim are_dead(dead_ends)
+  claim if result is some(struts) {
+    struts.size == count and adds_up_to(struts, vector)
+  } else {
+    is_out_of_reach(vector, count)
   }
 
-  if count == 1 { return [try Piece.spanning(vector)] }
+  if count <= 1 { return short_chain(vector, count) }
   if dead_ends.has((vector, count)) { return none }
 
-  var untried = hull.all_pieces
+  var untried: PieceSet = hull.all_pieces
+  prove every first in 0..kit.piece_count { has_piece(untried, first) }
   for word in 0..untried.size {
+    invariant are_dead(dead_ends) and are_left(untried, word, vector, count)
+
     while untried[word] != 0 {
-      piece = kit.pieces[32 * word + untried[word].trailing_zeros()]
-      untried[word] &= untried[word] - 1
-      rest = vector.minus(piece.vector())
+      invariant are_dead(dead_ends) and are_left(untried, word, vector, count)
+
+      index = take_first(edit untried, word)
+      rest = vector.minus(kit.vector_of(index))
       if hull.obstacle(rest, count - 1) is some(facet) {
         // What rules out one piece rules out many.
-        facet.between(vector, 1, count - 1).sift(edit untried)
-        continue
+        facet.rule_out(vector, count, edit untried)
+      } else if take chain(rest, count - 1, edit dead_ends) is some(found) {
+        var struts = found
+        struts.insert(0, kit.piece_at(index))
+        proof chains.first_and_rest(struts)
+        return struts
       }
 
-      var struts = chain(rest, count - 1, edit dead_ends) else continue
-      struts.insert(0, piece)
-      return struts
+      proof chains.leads_to_dead_end(vector, count, index, rest)
     }
   }
 
+  proof chains.all_are_dead_ends(vector, count)
   dead_ends.add((vector, count))
   none
+}
+
+// Whether each piece that could begin the chain is still to be tried, in this word or a later one.
+spec fn are_left(untried: PieceSet, word: Int, vector: Vector, count: Int) -> Bool {
+  every first in 0..kit.piece_count {
+    (first >= 32 * word and has_piece(untried, first)) or is_dead_end(vector, count, first)
+  }
+}
+
+inline fn take_first(edit pieces: PieceSet, word: Int) -> kit.PieceIndex {
+  claim every piece in 0..kit.piece_count {
+    if has_piece(old pieces, piece) { piece == result or has_piece(pieces, piece) }
+  }
+
+  bits = pieces[word]
+  pieces[word] = bits & (bits - 1)
+  prove every k in 0..32 {
+    if has_bit32(bits, k) { k == bits.trailing_zeros() or has_bit32(pieces[word], k) }
+  }
+
+  32 * word + bits.trailing_zeros()
+}
+
+fn short_chain(vector: Vector, count: Count) -> List<Piece>? {
+  require count <= 1
+  claim if result is some(struts) {
+    struts.size == count and adds_up_to(struts, vector)
+  } else {
+    is_out_of_reach(vector, count)
+  }
+
+  prove every struts: List<Piece> {
+    if struts.size <= 1 and adds_up_to(struts, vector) {
+      vector == if struts.size == 0 { space.origin } else { kit.span_of(struts[0].index()) }
+    }
+  } by {
+    if struts.size == 1 { chains.first_and_rest(struts) }
+  }
+
+  if count == 1 { return [try Piece.spanning(vector)] }
+  if vector == space.origin { List<Piece>() } else { none }
 }
 
 // The search for a point that's `near` struts from the start and `far` from the target.
@@ -87,8 +158,12 @@ type Halves {
   far: Count,
   dead_ends: DeadEnds,
   best: Rank = [Int.max_value(); 5],
-  struts: List<Piece> = [],
+  struts: List<Piece>,  // The best bridge so far.
 }
+  claim are_dead(@dead_ends) and @struts.size == @near + @far and adds_up_to(@struts, @target)
+  claim every method {
+    @target == old @target and @near == old @near and @far == old @far
+  }
 
 // The kit looks the same with its coordinates shifted around in a cycle. This is the part of the
 // search that has been shifted `turns` times, so that x is the coordinate that's ranked first.
@@ -132,8 +207,10 @@ fn Halves.turn(self, turns: Int) -> Turn {
   Turn { turns, target, ys, zs, flat_slabs }
 }
 
-// There has to be a bridge of this length, and none that's shorter.
+// There can't be a bridge that's shorter.
 fn Halves.first_bridge(take self) -> List<Piece> {
+  claim result.size == @near + @far and adds_up_to(result, @target)
+
   var turns = List.filled_by(3, count => @turn(count))
   for x in coordinates[@near] {
     if order_of(x) > @best[0] { break }
