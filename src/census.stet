@@ -1,8 +1,8 @@
 // Counts the struts that cross, and those that run through a ball, without listing them.
 //
 // The counts are exact, and are the ones that crossings.stet would give. This is far quicker, but
-// needs the sculpture's integers to be within about a million of each other, and its planes not to
-// be too crowded. Where they aren't, it has crossings.stet do the work.
+// needs the sculpture's integers to be within about half a million of each other, and its planes
+// not to be too crowded. Where they aren't, it has crossings.stet do the work.
 import parallel
 import ./crossings
 import ./frame { Frame }

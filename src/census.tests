@@ -1,5 +1,6 @@
 import ./golden { Golden }
 import ./helpers { add_seated, piece, point, thicket }
+import ./kit
 import ./sculpture { Sculpture }
 import ./space { Vector }
 
@@ -13,18 +14,57 @@ fn expect_same_as_listing(model: Sculpture) {
 
 test "it counts what listing them does, whether or not the sculpture is spread out" {
   var model = thicket(each(0..4), each(false, true))
-  _ = model.place_ball(point(each("1 0 0", "1000000+1000000phi 0 0", "0 2000000phi 0")))
+  _ = model.place_ball(
+    point(each("1 0 0", "500000+500000phi 0 0", "1000000+1000000phi 0 0", "0 2000000phi 0"))
+  )
   expect_same_as_listing(model)
 }
 
-// These are the powers of 1/phi that come closest to zero within the limit on spread.
+// These are the powers of 1/phi that come closest to zero within the limit on spread, and the
+// next ones, which are counted the other way.
 test "a strut that stops just short of another, or just past it, is told from one that touches" {
-  (tiny, crossings_past) = each(("0", 0), ("-832040+514229phi", 1), ("832040-514229phi", 0))
+  (tiny, crossings_past, is_quick) = each(
+    ("0", 0, true),
+    ("514229-317811phi", 1, true),
+    ("-514229+317811phi", 0, true),
+    ("-832040+514229phi", 1, false),
+    ("832040-514229phi", 0, false),
+  )
   var model = Sculpture.new()
   _ = add_seated(edit model, point("-1 0 0"), piece("b1+1"))
   _ = add_seated(edit model, point("0 {tiny} 0"), piece(each("b1-2", "r1-5", "y1-9")))
-  expect Layout.of(model.frame) is not none and count(model.frame).crossings == crossings_past
+  expect (Layout.of(model.frame) is not none) == is_quick
+  expect count(model.frame).crossings == crossings_past
   expect_same_as_listing(model)
+}
+
+// Rounding is worst far from the middle of the sculpture, which another ball pulls away from here.
+test "so is one at the edge of the limit on spread, in a plane that faces any way" {
+  set_time_limit(120s)
+  edge = planes.max_spread - 20
+  corner = Vector.of_parts([edge, edge, edge, edge, edge, edge])
+  for family in planes.families {
+    axes = planes.list_axes(family.axes)
+    first = kit.Piece { size: 4, axis: axes[0], is_backward: false }
+    second = kit.Piece { size: 4, axis: axes[1], is_backward: false }
+
+    // The second strut begins on the first, or a few hundred-thousandths to one side of it.
+    for (tiny, crossings_past) in [
+      (Golden(0, 0), 0),
+      (Golden(75_025, -46_368), 0),
+      (Golden(-75_025, 46_368), 1),
+    ] {
+      start = kit.axes[axes[0]].unit.plus(kit.axes[axes[1]].unit.scaled(tiny))
+      var shift = [0; 6]
+      for i, part in start.parts() { shift[i] = edge - max(part, 0) }
+      var model = Sculpture.new()
+      _ = model.place_ball(space.origin)
+      _ = model.place_ball(corner.to_point())
+      _ = add_seated(edit model, Vector.of_parts(shift).to_point(), first)
+      _ = add_seated(edit model, Vector.of_parts(shift).plus(start).to_point(), second)
+      expect Layout.of(model.frame) is not none and count(model.frame).crossings == crossings_past
+    }
+  }
 }
 
 test "a plane that's too crowded is counted the other way" {

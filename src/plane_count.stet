@@ -3,15 +3,10 @@
 // The struts are dealt into buckets by a hash of their planes, which keeps them in the layout's
 // order. Each is then tried against those after it in its bucket that begin before it ends.
 import ./census { Tally }
-import ./golden
+import ./crossing_test { Stick }
 import ./kit
 import ./layout { Layout }
 import ./planes { Axes, Family }
-
-// A crossing test compares golden numbers. Within `planes.max_spread`, two that aren't equal differ
-// by at least 2.9e-7, since their difference has a norm of at least 1, and rounding moves them by
-// at most 4e-8. So with this margin, floats give the exact answer.
-const tolerance = 1e-7
 
 // If a family takes more rounds than this for each strut, sorting its planes would be quicker.
 const max_rounds_per_strut = 100
@@ -20,11 +15,6 @@ const lanes = 8
 
 // The buckets are tried in batches of about this many struts, which stay in the cache.
 const batch_size = 256
-
-const steps: List<[F64; 3]> = kit.pieces.map(piece => {
-  floats = piece.vector().to_floats()
-  [floats.x, floats.y, floats.z]
-})
 
 // A strut in its plane. `x` and `y` are where it begins, and `tag` is 256 times its plane's sum
 // plus its piece.
@@ -78,14 +68,13 @@ pub fn PlaneCounter.count(edit self, sorted: Layout, family: Family) -> Tally? {
 fn PlaneCounter.flatten(edit self, sorted: Layout, family: Family) {
   @flats.clear()
   @flats.reserve(@indexes.size)
-  (across, along) = (2 * family.across, 2 * family.along)
   for at, index in @indexes {
     sorted.prefetch_after(@indexes, at)
     segment = sorted.segments[index]
     point = sorted.points[segment.low]
     @flats.push(Flat {
-      x: F64(point[across]) + F64(point[across + 1]) * golden.phi_as_float,
-      y: F64(point[along]) + F64(point[along + 1]) * golden.phi_as_float,
+      x: crossing_test.position_of(point, family.across),
+      y: crossing_test.position_of(point, family.along),
       tag: 256 * family.plane_of(point) + segment.piece,
       low: segment.low,
       high: segment.high,
@@ -154,9 +143,10 @@ fn Batch.fill(edit self, order: [u32], flats: [Flat], buckets: [u32], family: Fa
   for at, index in order {
     flat = flats[index]
     piece = u8.wrap(flat.tag)
-    (dx, dy) = (steps[piece][family.across], steps[piece][family.along])
-    @xs[at] = 2.0 * flat.x + dx
-    @ys[at] = 2.0 * flat.y + dy
+    dx = crossing_test.step_of(piece, family.across)
+    dy = crossing_test.step_of(piece, family.along)
+    @xs[at] = crossing_test.middle_of(flat.x, dx)
+    @ys[at] = crossing_test.middle_of(flat.y, dy)
     @dxs[at] = dx
     @dys[at] = dy
     @planes[at] = flat.tag >> 8
@@ -195,12 +185,10 @@ simd fn Batch.count(self, edit tally: Tally, max_rounds: Int) -> Int {
 
       for k in 0..lanes {
         at = other + k
-        (apart_x, apart_y) = (xs[at] - x[k], ys[at] - y[k])
-        reach = (dx[k] * dys[at] - dy[k] * dxs[at]).abs() - tolerance
-        is_crossed = (begins[at] < end[k])
-          & (sums[at] == plane[k])
-          & ((apart_x * dys[at] - apart_y * dxs[at]).abs() < reach)
-          & ((apart_x * dy[k] - apart_y * dx[k]).abs() < reach)
+        own = Stick { x: x[k], y: y[k], dx: dx[k], dy: dy[k] }
+        later = Stick { x: xs[at], y: ys[at], dx: dxs[at], dy: dys[at] }
+        is_crossed =
+          (begins[at] < end[k]) & (sums[at] == plane[k]) & crossing_test.do_cross(own, later)
         counts[k] = if is_crossed { counts[k] +% 1 } else { counts[k] }
         crossed_by[k] |= if is_crossed { axes[at] } else { 0 }
       }

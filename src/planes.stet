@@ -22,7 +22,7 @@ pub data Family {
   along: Int where 0 <= it < 3,
 }
 
-pub const max_spread = 1 << 20
+pub const max_spread = 1 << 19
 
 // An integer of a point that's measured from the middle of such a sculpture.
 pub type Part = i32 where -max_spread / 2 <= it <= max_spread / 2
