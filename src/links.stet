@@ -137,6 +137,19 @@ pub fn Links.add(edit self, ball: Int, other: Int) -> ignorable Bool {
   true
 }
 
+// It's `add` for links that come in order. It returns false for one that isn't last in its row.
+pub inline fn Links.push(edit self, ball: Int, other: Int) -> Bool {
+  proved require @is_valid()
+  claim if result { @is_valid() and @is_changed_to(old self, ball, other, true) }
+
+  @add_rows(ball + 1)
+  @move_to_end(ball)
+  count = Int(@counts[ball])
+  if count > 0 and @items[@items.size - 1] >= other { return false }
+  @insert(ball, count, u32(other))
+  true
+}
+
 inline fn Links.move_to_end(edit self, ball: Int) {
   claim if (old self).is_valid() { @is_valid() and @has_rows_of(old self) and @is_last(ball) }
 
@@ -400,9 +413,18 @@ inline fn Links.add_rows(edit self, count: Int) {
   claim @starts.size == max(old @starts.size, count)
   claim if (old self).is_valid() { @is_valid() and @has_rows_of(old self) }
 
-  if @starts.size >= count { return }
-  @starts.grow_to(count, 0)
-  @counts.grow_to(count, 0)
+  while @starts.size < count {
+    invariant @starts.size <= max(old @starts.size, count)
+    invariant @counts.size - @starts.size == old @counts.size - old @starts.size
+    invariant @starts.size >= old @starts.size
+      and every at in 0..@starts.size { @starts[at] == ((old @starts).get(at) else 0) }
+    invariant @counts.size >= old @counts.size
+      and every at in 0..@counts.size { @counts[at] == ((old @counts).get(at) else 0) }
+
+    @starts.push(0)
+    @counts.push(0)
+  }
+
   prove if (old self).is_valid() { @has_rows_of(old self) }
 }
 

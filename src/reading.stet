@@ -144,7 +144,8 @@ pub fn Struts.append(edit self, more: Struts, placed: ProofOnly<Points>) -> Bool
   @seated.rows.append(more.seated)
 }
 
-// Returns false unless it has two balls. A seated one has to lead to a higher ball, and to be new.
+// Returns false unless it has two balls. A seated one has to lead to a higher ball, and to come in
+// order.
 inline fn Struts.push(edit self, strut: Strut, placed: Points) -> Bool {
   proved require @are_among(placed)
   claim if result { @are_among(placed) and @records == old @records + [strut] }
@@ -165,7 +166,7 @@ inline fn Struts.push(edit self, strut: Strut, placed: Points) -> Bool {
   }
 
   if @seated.rows.is_unused() { @seated.first = from }
-  from < to and from >= @seated.first and @seated.rows.add(from - @seated.first, to)
+  from < to and from >= @seated.first and @seated.rows.push(from - @seated.first, to)
 }
 
 // Returns the place of the first comma that's between two records.

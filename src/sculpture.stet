@@ -171,6 +171,7 @@ fn Sculpture.seated_from(self, first: Ball, end: Int) -> List<Strut> {
   }
 
   var struts = List<Strut>()
+  struts.reserve(min(@frame.links.size, 2 * max(end - first, 0)))
   for from in first..max(first, end) {
     invariant every strut: Strut {
       struts.has(strut) == (first <= strut.from < from and @is_linked_by(strut))
