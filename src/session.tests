@@ -1,5 +1,8 @@
+import random
 import system { FakeDisk }
 import ./helpers { contents }
+import ./kit
+import ./loading
 
 with Fs, Disk, FileInfo, FileControl = FakeDisk.new()
 
@@ -199,4 +202,57 @@ test "a step that's read quickly has the usual answer, and is undone as usual" {
   done = if is_answered { "{start}; {line}" } else { start }
   expect out.contents() == (if is_answered { reply_to(done) } else { "" }).bytes
   expect toy.run_all("undo; list") == reply_to("{done}; undo; list")
+}
+
+// Its struts are along few axes, so that they often meet. Many of these will be refused.
+fn any_command(edit rng: random.Rng, model: Sculpture) -> Text {
+  end = model.frame.sites.end()
+  (ball, other) = (1 + rng.below(end), 1 + rng.below(end))
+  strut = Piece { size: 1 + rng.below(2), axis: rng.below(4), is_backward: rng.below(2) == 0 }
+  is_small = end < 40
+  match rng.below(16) {
+    0 => "ball {["0", "1", "65536", "999999999998", "-1000000000000"][rng.below(5)]} 0 0"
+    1 | 2 => "strut {ball} {strut} to {other}"
+    3 => "strut {ball} {strut} {kit.pieces[rng.below(kit.piece_count)]} as n{rng.below(3)}"
+    4 => "name {ball} n{rng.below(3)}"
+    5 => "remove {ball}"
+    6 => "remove {ball} {other}"
+    7 | 8 if is_small => "repeat along {strut} {1 + rng.below(12)}"
+    9 if is_small => "repeat {["inversion", "around y1", "mirror b4"][rng.below(3)]} about {ball}"
+    10 => "load earlier"
+    11 => "save earlier"
+    12 => "join {ball} {other} 3"
+    13 | 14 => "undo"
+    else => "strut {ball} {strut}"
+  }
+}
+
+// The claims say nothing of a panic, and would allow a reader that gave up on every file.
+test "after any command, a sculpture can be checked, reloaded and undone" (seed: u32) {
+  set_time_limit(120s)
+  var rng = random.new(Int(seed)), toy = Session.new(), earlier = List<Text>()
+  earlier.push(contents(toy.model))
+  _ = toy.run("ball 0 0 0")
+  for _ in 0..30 {
+    (line, before, changes) =
+      (any_command(edit rng, toy.model), contents(toy.model), toy.history.size)
+    _ = toy.run(line) catch _ {
+      expect contents(toy.model) == before and toy.history.size == changes
+      continue
+    }
+
+    after = contents(toy.model)
+    if line == "undo" {
+      expect after == earlier.pop()
+    } else if toy.history.size > changes {
+      earlier.push(before)
+    } else {
+      expect after == before
+    }
+
+    is_closed = toy.model.struts().all(strut => toy.model.is_seated(strut))
+    expect toy.run("check").contains(if is_closed { "\nCLOSED: " } else { "\nOPEN: " })
+    _ = toy.run("save now")
+    expect loading.load("now.struts", 200).map(model => contents(model)) == after
+  }
 }
