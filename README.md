@@ -70,7 +70,7 @@ edits in between, and then save, load and view it.
 | Script | Time | Memory |
 |-|-|-|
 | The hyperdodecahedron repeated 12 by 12 times, making 105,000 struts | 0.04 s | 13 MB |
-| The same, 40 by 40 times, making a million | 0.13 s | 42 to 50 MB |
+| The same, 40 by 40 times, making a million | 0.14 s | 42 to 50 MB |
 | 100,000 struts of all kinds, placed a line at a time | 0.1 s | 28 MB |
 | 260 bridges, of which 10 are searched to the limit of 16 | 0.01 s | 3 MB |
 
@@ -80,28 +80,42 @@ everything afresh.
 
 ## How sure it is
 
+A proof covers the calls that return. That no command panics or runs forever is only tested, and so
+are reading a command and the wording of its reply.
+
 **Proved**
-- A position is accepted unchanged if it's within the limit, and is otherwise an overflow.
-- Each gap that the check finds is real and exact, and it leaves out no strut that's on record as
-  missing its ball. Keeping that record is only tested, and so is the wording of the report.
-- If its struts all land, those around any loop add up to zero.
-- The JSON library reads back what it would write for a sculpture's data. The program has its own
-  writer and reader, which are only tested against that library.
+- A position is accepted unchanged if it's within the limit, and is otherwise an overflow. A ball
+  keeps exactly the coordinates that it was given.
+- No two balls share a point. Placing a ball gives an existing one just when its coordinates are
+  exactly equal.
+- Every strut has both of its balls, and lands exactly unless it's on record as missing. That and
+  the rule above hold for every sculpture, including after a `repeat`, an `undo` or any `load`.
+- The check's verdict is CLOSED just when every strut lands, and then the struts around every loop
+  add up to zero. Each gap that it finds is real and exact, and none is left out.
+- Undo puts back the balls, numbers, names and struts from before the last change. A command that's
+  refused changes none of those, and nor does it change what can be undone.
+- A bridge lands exactly, is within the limit, and has the fewest struts of any. "None within the
+  limit" and "no bridge of any length" are true. That takes in the hull and the parity rule.
+- If the program's own reader loads a file that `save` wrote, it gives the same balls, numbers, names
+  and struts. That assumes that the file holds what was written while it's being read.
+  **That the reader accepts every such file is only tested.** One that it turns down goes to the JSON
+  library, as a file that was edited by hand does.
+- The JSON library reads back what it would write for a sculpture's data. That it reads the
+  program's own files rightly is only tested.
+- The quick count's test of two struts in a plane, which uses floats, gives the answer that exact
+  numbers would. Choosing the pairs to try, and passing it their numbers, is only tested.
+
+The proofs take the kit's vectors as given. The build tests the tables that are made from them.
 
 **Checked on every call**
-- A bridge lands exactly, and is within the limit.
 - The integers in an exact calculation never wrap. The limit on coordinates leaves them ample room,
   which is tested in the corners of space.
 
 **Only tested**
-- No two balls share a point, and placing a ball gives an existing one only if its coordinates are
-  exactly equal.
-- A strut that isn't on record as missing lands exactly, including after a `repeat` or a `load`.
-- A bridge has the fewest struts, and "none" means none. The search is compared with one that lists
-  every position up to 8 struts, and tried on rows of known length up to 16.
-- Undo restores each earlier state, and a refused command changes nothing.
-- A saved sculpture reloads unchanged. A save is all or nothing, under simulated crashes and power
-  cuts, and a broken file is refused.
+- That `repeat` makes the right copies, `remove` takes no more than it should, and `join` builds the
+  bridge that was found. So are the counts of balls, struts, parts and loops.
+- Which of the shortest bridges is chosen, against a search that lists every position up to 8 struts.
+- A save is all or nothing, under simulated crashes and power cuts, and a broken file is refused.
 - The kit's geometry, the symmetries, the samples and the pictures.
 - The warnings. The full lists are compared with trying every pair. The quick counts, and what a check
   keeps from the last one, are compared with the full lists.
@@ -111,13 +125,15 @@ everything afresh.
 | Files in src/ | What they have |
 |-|-|
 | golden, space, kit, symmetry | Exact numbers and vectors, the struts, and the 120 symmetries |
-| sculpture, frame, sites, links | Balls and struts, and the journal for undo |
-| saved, writing, reading, loading, storage | Files |
+| points, ball_index, sites | Where the balls are, and which one is at a point |
+| sculpture, frame, rows, links, names | Balls and struts, and repeating them in rows |
+| journal, snapshot | Undo, and what it means for two states to be the same |
+| file_format, saved, writing, reading, loading, storage | Files |
 | inspection, closure, network | The check's report, its gaps, and its parts and loops |
 | crossings, near_misses | The full lists of warnings |
-| census, layout, planes, plane_count, line_count, crowding, spots | Counting the warnings quickly |
+| census, layout, planes, plane_count, crossing_test, line_count, crowding, spots | Counting the warnings quickly |
 | tiling, tile_count | Counting them in rows of copies, from one copy or a few |
 | survey, news, clashes, contacts | Keeping a check's findings up to date |
-| bridge, search, hull | The search from both ends |
+| bridge, search, hull, chains | The search from both ends |
 | projection, sketch, drawing | Pictures, in the terminal and as SVG |
-| main, command, session, report, buffer, samples | The commands |
+| main, command, session, report, buffer, words, samples | The commands |

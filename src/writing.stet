@@ -26,6 +26,7 @@ data Section { bytes: Buffer, records: ProofOnly<Records> }
 pub fn save(path: Path, model: Sculpture, section_size: Size = 1024) -> ignorable Written {
   claim if succeeds { file_format.is_file_of(result, model) }
   claim never uses Writer.add except [add]
+  claim never uses Writer.rewrite
 
   var written: Written = proof_only([])
   file_changes.save_by_writer(path, (edit out) => {
@@ -53,7 +54,11 @@ fn write(edit out: Writer, model: Sculpture, section_size: Size) -> Written {
 }
 
 fn add(edit out: Writer, edit written: Written, bytes: [u8]) {
-  claim if succeeds { written == old written + bytes }
+  claim if succeeds {
+    written == old written + bytes and Writer.add(data: bytes) returned _
+  }
+
+  claim Writer.add.calls.size <= 1
 
   out.add(bytes)
   written = proof_only(written + bytes)
