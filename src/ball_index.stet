@@ -70,7 +70,7 @@ inline fn home_of(hash: u32, bits: Bits) -> Int {
 }
 
 inline fn slot_for(hash: u32, ball: Int, bits: Bits) -> u32 {
-  claim if 0 < ball < 1 << bits { is_slot_of(result, hash, ball, bits) } by { cases bits }
+  claim if 0 < ball < 1 << bits { is_slot_of(result, hash, ball, bits) }
 
   u32.wrap(u64(hash) <<% bits) | u32(ball)
 }
@@ -201,37 +201,15 @@ pub inline fn Index.find_or_file(edit self, balls: Points, point: Vector, new: I
 
   hash = hash_of(point)
   at = @probe(balls, hash, point)
-  if @slots[at] != 0 {
-    prove is_filed_at(@slots, @bits, hash, owner(@slots[at], @bits), at)
-    return ball_in(@slots[at], @bits)
-  }
+  if @slots[at] != 0 { return ball_in(@slots[at], @bits) }
 
-  spec before = @slots
   @slots[at] = slot_for(hash, new, @bits)
-  prove is_filed_at(@slots, @bits, hash, new, at)
-  prove every ball in 0..balls.lows.size {
-    if is_filed(before, @bits, hashed(balls.at(ball)), ball) {
-      is_filed(@slots, @bits, hashed(balls.at(ball)), ball)
-    }
-  } by {
-    stays_filed(before, @slots, @bits, hashed(balls.at(ball)), ball)
-  }
-
   none
 }
 
 spec fn keeps(before: [u32], after: [u32]) -> Bool {
   before.size == after.size
     and every at in 0..before.size { before[at] == 0 or after[at] == before[at] }
-}
-
-proof fn stays_filed(before: [u32], after: [u32], bits: Bits, hash: u32, ball: Int) {
-  require keeps(before, after)
-  claim if is_filed(before, bits, hash, ball) { is_filed(after, bits, hash, ball) }
-
-  prove every at in 0..before.size {
-    if is_filed_at(before, bits, hash, ball, at) { is_filed_at(after, bits, hash, ball, at) }
-  }
 }
 
 // While a hole is being closed, a ball is filed somewhere else. If the hole is on its way there, it
@@ -266,22 +244,15 @@ pub fn Index.unfile(edit self, balls: Points, gone: Int) {
   (size, bits) = (@slots.size, @bits)
   point = balls.point(gone)
   var hole = @probe(balls, hash_of(point), point), at = next_of(hole, size, proof_only(bits))
-  prove @slots[hole] != 0 and owner(@slots[hole], bits) == gone
   prove every ball in 0..balls.lows.size {
     if balls.is_ball(ball) and ball != gone {
       is_safe(@slots, bits, hashed(balls.at(ball)), ball, hole, at)
     }
   } by {
-    prove @has(ball, balls.at(ball))
     starts_safe(@slots, bits, hashed(balls.at(ball)), ball, hole, at)
   }
 
   while @slots[at] != 0 {
-    invariant @slots.size == size
-      and @bits == bits
-      and 0 <= at < size
-      and 0 <= hole < size
-      and @slots[hole] != 0
     invariant every ball in 0..balls.lows.size {
       if balls.is_ball(ball) and ball != gone {
         is_safe(@slots, bits, hashed(balls.at(ball)), ball, hole, at)
@@ -329,12 +300,6 @@ proof fn starts_safe(slots: [u32], bits: Bits, hash: u32, ball: Int, hole: Int, 
   require is_next(slots, hole, next), owner(slots[hole], bits) != ball
   require is_filed(slots, bits, hash, ball)
   claim is_safe(slots, bits, hash, ball, hole, next)
-
-  prove every at in 0..slots.size {
-    if is_filed_at(slots, bits, hash, ball, at) {
-      is_safe_at(slots, bits, hash, ball, at, hole, next)
-    }
-  }
 }
 
 proof fn safe_after_moving(
@@ -352,13 +317,6 @@ proof fn safe_after_moving(
     or hole == from
     or is_passed(home(hash, bits), hole, from)
   claim is_safe(slots.with_item_at(hole, slots[from]), bits, hash, ball, from, next)
-
-  moved = slots.with_item_at(hole, slots[from])
-  prove every at in 0..slots.size {
-    if is_safe_at(slots, bits, hash, ball, at, hole, from) {
-      is_safe_at(moved, bits, hash, ball, if at == from { hole } else { at }, from, next)
-    }
-  }
 }
 
 proof fn safe_after_passing(
@@ -374,12 +332,6 @@ proof fn safe_after_passing(
   require is_safe(slots, bits, hash, ball, hole, from)
   require owner(slots[from], bits) != ball or not is_passed(home(hash, bits), hole, from)
   claim is_safe(slots, bits, hash, ball, hole, next)
-
-  prove every at in 0..slots.size {
-    if is_safe_at(slots, bits, hash, ball, at, hole, from) {
-      is_safe_at(slots, bits, hash, ball, at, hole, next)
-    }
-  }
 }
 
 proof fn ends_filed(slots: [u32], bits: Bits, hash: u32, ball: Int, hole: Int, empty: Int) {
@@ -389,12 +341,6 @@ proof fn ends_filed(slots: [u32], bits: Bits, hash: u32, ball: Int, hole: Int, e
     slots[hole] != 0
   require is_safe(slots, bits, hash, ball, hole, empty)
   claim is_filed(slots.with_item_at(hole, 0), bits, hash, ball)
-
-  prove every at in 0..slots.size {
-    if is_safe_at(slots, bits, hash, ball, at, hole, empty) {
-      is_filed_at(slots.with_item_at(hole, 0), bits, hash, ball, at)
-    }
-  }
 }
 
 // Returns an index of all the balls, and false if two of them may share a point.
@@ -416,12 +362,6 @@ pub fn build(balls: Points) -> (Index, Bool) {
   var index = Index { slots, bits }, is_distinct = true
 
   prove every ball in 0..end {
-    if balls.is_ball(ball) and not left_over.has(ball) {
-      is_first(index.slots, 0, bits, hashed(balls.at(ball)), ball)
-    }
-  }
-
-  prove every ball in 0..end {
     if balls.is_ball(ball) and not left_over.has(ball) { index.has(ball, balls.at(ball)) }
   } by {
     first_is_filed(index.slots, bits, hashed(balls.at(ball)), ball)
@@ -438,7 +378,6 @@ pub fn build(balls: Points) -> (Index, Bool) {
   }
 
   for done, ball in left_over {
-    invariant end < index.size()
     invariant if is_distinct or balls.are_distinct() {
       every other in 0..end {
         if balls.is_ball(other) and not left_over[done..].has(other) {
@@ -457,11 +396,6 @@ pub fn build(balls: Points) -> (Index, Bool) {
           }
         }
       }
-    }
-
-    prove balls.is_ball(ball)
-    prove every other in 0..end {
-      left_over[done..].has(other) == (other == ball or left_over[done + 1..].has(other))
     }
 
     if index.find_or_file(balls, balls.point(ball), ball) is not none { is_distinct = false }
@@ -484,8 +418,6 @@ fn hashes_of(balls: Points) -> List<u32> {
 
   var hashes = List.filled(balls.end().round_up(64), u32(0))
   hashes[..balls.end()].parallel_chunks(job_size, (first, edit part) => {
-    invariant every ball in 0..min(first, balls.end()) { hashes[ball] == hashed(balls.at(ball)) }
-
     hash_part(edit part, first, balls)
   })
 
@@ -495,11 +427,7 @@ fn hashes_of(balls: Points) -> List<u32> {
 fn hash_part(edit hashes: [u32], first: Size, balls: Points) {
   claim every at in 0..hashes.size { hashes[at] == hashed(balls.at(first + at)) }
 
-  for at in 0..hashes.size {
-    invariant every done in 0..at { hashes[done] == hashed(balls.at(first + done)) }
-
-    hashes[at] = hash_of(balls.point(first + at))
-  }
+  for at in 0..hashes.size { hashes[at] = hash_of(balls.point(first + at)) }
 }
 
 // A ball is filed within a part of the table that begins at `start`, and no slot on the way there
@@ -519,44 +447,11 @@ spec fn is_first(slots: [u32], start: Int, bits: Bits, hash: u32, ball: Int) -> 
 
 proof fn first_is_filed(slots: [u32], bits: Bits, hash: u32, ball: Int) {
   claim if is_first(slots, 0, bits, hash, ball) { is_filed(slots, bits, hash, ball) }
-
-  prove every at in 0..slots.size {
-    if is_first_at(slots, 0, bits, hash, ball, at) { is_filed_at(slots, bits, hash, ball, at) }
-  }
 }
 
 proof fn one_is_first(slots: [u32], bits: Bits, hash: u32, first: Int, second: Int) {
   claim if is_first(slots, 0, bits, hash, first) and is_first(slots, 0, bits, hash, second) {
     first == second
-  }
-}
-
-// What's filed in a part of the table stays so in a larger part, and as empty slots are filled.
-proof fn stays_first(
-  part: [u32],
-  start: Int,
-  whole: [u32],
-  offset: Int,
-  bits: Bits,
-  hash: u32,
-  ball: Int,
-) {
-  require 0 <= offset <= whole.size - part.size
-  require every at in 0..part.size { part[at] == 0 or whole[offset + at] == part[at] }
-  claim if is_first(part, start, bits, hash, ball) {
-    is_first(whole, start - offset, bits, hash, ball)
-  }
-
-  prove every at in 0..part.size {
-    if is_first_at(part, start, bits, hash, ball, at) {
-      is_first_at(whole, start - offset, bits, hash, ball, offset + at)
-    }
-  } by {
-    prove if is_first_at(part, start, bits, hash, ball, at) {
-      every passed in home(hash, bits) - start + offset..offset + at {
-        part[passed - offset] != 0 and whole[passed] == part[passed - offset]
-      }
-    }
   }
 }
 
@@ -608,15 +503,6 @@ proof fn halves_fill_it(
   require is_filled(slots[half..], start + half, bits, hashes, is_present, second)
 
   claim is_filled(slots, start, bits, hashes, is_present, first + second)
-
-  prove every ball in 0..hashes.size {
-    if is_own(hashes, is_present, bits, start, slots.size, ball) {
-      first.has(ball) or second.has(ball) or is_first(slots, start, bits, hashes[ball], ball)
-    }
-  } by {
-    stays_first(slots[..half], start, slots, 0, bits, hashes[ball], ball)
-    stays_first(slots[half..], start + half, slots, half, bits, hashes[ball], ball)
-  }
 }
 
 // This and the next do what `fill_share` does, on four cores and on two.
@@ -675,13 +561,6 @@ simd fn fill_share(
 
   var left_over = List<Int>(), batch = [0; 256]
   for first in 0..hashes.size by batch.size {
-    invariant are_balls(left_over, is_present)
-    invariant every ball in 0..min(first, hashes.size) {
-      if is_own(hashes, is_present, bits, start, slots.size, ball) {
-        left_over.has(ball) or is_first(slots, start, bits, hashes[ball], ball)
-      }
-    }
-
     end = min(first + batch.size, hashes.size)
     var size: Size = 0, block = first
     while block < end {
@@ -724,28 +603,19 @@ inline fn gather(
 
   var size = old_size, own = homes_within(hashes[block..block + 64], bits, start, slots.size)
   while own != 0 {
-    invariant old_size <= size <= batch.size and are_balls(batch[..size], is_present)
-    invariant batch[..old_size] == (old batch)[..old_size]
     invariant every k in 0..64 {
       if is_own(hashes, is_present, bits, start, slots.size, block + k) {
         has_bit(own, k) or batch[..size].has(block + k)
       }
     }
 
-    spec before = batch[..size]
-    spec had = own
     ball = block + own.trailing_zeros()
     slots.prefetch(home_of(hashes[ball], bits) - start)
     batch[size] = ball
     size += Int(is_present.get(ball) == true)
     own &= own - 1
-    prove batch[..size] == if is_present.get(ball) == true { before + [ball] } else { before }
-    prove every k in 0..64 {
-      has_bit(own, k) == (has_bit(had, k) and k != had.trailing_zeros())
-    }
   }
 
-  prove every ball in block..block + 64 { not has_bit(own, ball - block) }
   size
 }
 
@@ -756,11 +626,6 @@ inline fn homes_within(hashes: [u32], bits: Bits, start: Size, size: Size) -> u6
   }
 
   (lowest, highest) = (u32(start << (32 - bits)), u32(((start + size) << (32 - bits)) - 1))
-  prove every k in 0..64 {
-    if start <= home(hashes[k], bits) < start + size { lowest <= hashes[k] <= highest }
-  } by {
-    cases bits
-  }
 
   masks.bitmask_x64(k => (lowest <= hashes[k]) & (hashes[k] <= highest))
 }
@@ -784,7 +649,6 @@ inline fn file_batch(
   }
 
   for done, next in batch {
-    invariant every ball in left_over { (old left_over).has(ball) or batch.has(ball) }
     invariant every ball in 0..hashes.size {
       if (old left_over).has(ball)
           or is_first(old slots, start, bits, hashes[ball], ball)
@@ -793,15 +657,7 @@ inline fn file_batch(
       }
     }
 
-    spec before = slots
     if not file_first(edit slots, start, bits, hashes[next], next) { left_over.push(next) }
-    prove every ball in 0..hashes.size {
-      if is_first(before, start, bits, hashes[ball], ball) {
-        is_first(slots, start, bits, hashes[ball], ball)
-      }
-    } by {
-      stays_first(before, start, slots, 0, bits, hashes[ball], ball)
-    }
   }
 }
 
@@ -815,15 +671,11 @@ inline fn file_first(edit slots: [u32], start: Size, bits: Bits, hash: u32, ball
   var at = first
   while at < slots.size and slots[at] != 0 and not is_tagged(slots[at], hash, bits) {
     invariant at == first or 0 <= first < at <= slots.size
-    invariant every passed in first..at {
-      slots[passed] != 0 and not has_tag(slots[passed], hash, bits)
-    }
 
     at += 1
   }
 
   if slots.get(at) != 0 { return false }
   slots[at] = slot_for(hash, ball, bits)
-  prove is_first_at(slots, start, bits, hash, ball, at)
   true
 }

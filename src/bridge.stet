@@ -37,7 +37,6 @@ pub fn find(from: Point, to: Point, limit: Limit) -> Outcome {
   }
 
   target = to.minus(from)
-  prove every other: List<Piece> { leads(from, other, to) == chains.adds_up_to(other, target) }
   if not has_strut_parity(target) { return :impossible }
   :found(untangled(search.shortest(target, limit) else return :none_within_limit))
 }

@@ -51,11 +51,6 @@ spec fn group_text(number: Int) -> [u8] {
 proof fn ends_with_group(number: Int) {
   require number.abs() >= 1000
   claim signed_decimal(number) == signed_decimal(number / 1000) + group_text((number % 1000).abs())
-
-  size = number.abs()
-  prove decimal(size) == decimal(size / 1000) + group_text(size % 1000) by {
-    unfold decimal(size) 3
-  }
 }
 
 // What has been written, for claims.
@@ -128,7 +123,6 @@ inline fn put_word(edit bytes: [u8], edit at: Size, word: Word) {
   claim if word >> 56 <= 7 { has_put(old bytes, old at, text_of(word), bytes, at) }
 
   bytes.store_le64(at, word)
-  prove every k in 0..8 { bytes[at + k] == words.byte_of(word, k) } by { cases k }
   at += Int(word >> 56)
 }
 

@@ -42,7 +42,6 @@ pub proof fn leads_to_dead_end(vector: Vector, count: Int, first: Int, rest: Vec
     not (struts.size == count > 0 and struts[0].index() == first and adds_up_to(struts, vector))
   } by {
     first_and_rest(struts)
-    prove adds_up_to(struts[1..], rest)
   }
 }
 
@@ -87,9 +86,6 @@ proof fn chain_is_bounded(weights: [i16; 6], reach: Int, struts: [Piece]) {
   if struts.size > 0 {
     chain_is_bounded(weights, reach, struts[1..])
     first_and_rest(struts)
-    prove chain_measure(weights, struts)
-      == measure(weights, span_of(struts[0].index())) + chain_measure(weights, struts[1..])
-    prove measure(weights, span_of(struts[0].index())).abs() <= reach
   }
 }
 
@@ -103,7 +99,6 @@ pub proof fn too_far(weights: [i16; 6], reach: Int, vector: Vector, count: Int) 
     }
   } by {
     chain_is_bounded(weights, reach, struts)
-    prove chain_measure(weights, struts) == measure(weights, vector)
   }
 }
 
@@ -121,7 +116,6 @@ pub proof fn too_far_after(weights: [i16; 6], reach: Int, vector: Vector, count:
   } by {
     chain_is_bounded(weights, reach, struts[1..])
     first_and_rest(struts)
-    prove chain_measure(weights, struts) == measure(weights, vector)
     prove chain_measure(weights, struts[1..]) == rest
   }
 }
@@ -134,9 +128,7 @@ pub proof fn coordinates_are_bounded(struts: [Piece], axis: Int) {
 
   if struts.size > 0 {
     coordinates_are_bounded(struts[1..], axis)
-    first_and_rest(struts)
     kit.struts_are_short_and_even(struts[0].index())
-    cases axis
   }
 }
 
@@ -147,7 +139,6 @@ pub proof fn sums_are_even(struts: [Piece]) {
 
   if struts.size > 0 {
     sums_are_even(struts[1..])
-    first_and_rest(struts)
     kit.struts_are_short_and_even(struts[0].index())
   }
 }

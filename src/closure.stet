@@ -91,12 +91,6 @@ pub fn gaps(model: Sculpture) -> List<Gap> {
 
 proof fn lands_by_parts(model: Sculpture, strut: Strut) {
   claim lands(model, strut) == snapshot.lands(model.points(), strut)
-
-  if lands(model, strut) {
-    prove shortfall(model, strut, :x_ones) == 0 and shortfall(model, strut, :x_phis) == 0
-    prove shortfall(model, strut, :y_ones) == 0 and shortfall(model, strut, :y_phis) == 0
-    prove shortfall(model, strut, :z_ones) == 0 and shortfall(model, strut, :z_phis) == 0
-  }
 }
 
 spec fn start(step: Step) -> Int {

@@ -305,15 +305,12 @@ proof fn area_is_bounded(x: Exact, y: Exact, other_x: Exact, other_y: Exact) {
     and area(x, y, other_x, other_y).is_bounded(8 * planes.max_spread)
 
   product_is_bounded(x, other_y)
-  product_is_bounded(y, other_x)
 }
 
 proof fn product_is_bounded(offset: Exact, step: Exact) {
   require offset.is_within(planes.max_spread), step.is_short()
   claim offset.times(step).is_within(5_250_000)
     and offset.times(step).is_bounded(4 * planes.max_spread)
-
-  cases step.ones, step.phis
 }
 
 // Every golden number is a sum of multiples of two powers of 1/phi, whose parts are Fibonacci
@@ -328,9 +325,9 @@ proof fn is_not_near_zero(number: Exact) {
   second = -(1_346_269 * number.ones + 2_178_309 * number.phis)
   scaled = 165_580_141 * number.ones + 267_914_296 * number.phis
   multiples_are_apart(first, second)
+
+  // `scaled` is close to 165,580,141 times the number, and 55 of those parts are over 3.3e-7.
   prove scaled.abs() >= 55 or (number.ones == 0 and number.phis == 0)
-  prove (number.rank() > 0) == (scaled > 0) and (number.rank() < 0) == (scaled < 0)
-  prove (number.value() - F64(scaled) / 165_580_141.0).abs() <= 3e-8
   prove if scaled >= 55 { F64(scaled) >= 55.0 }
   prove if scaled <= -55 { F64(scaled) <= -55.0 }
 }
@@ -338,8 +335,6 @@ proof fn is_not_near_zero(number: Exact) {
 proof fn multiples_are_apart(first: Int, second: Int) {
   require (3_524_578 * first + 5_702_887 * second).abs() < 5_702_887
   claim (55 * first - 34 * second).abs() >= 55 or (first == 0 and second == 0)
-
-  cases first > 0, first < 0, second > 0, second < 0
 }
 
 proof fn margin_decides(side: F64, part: Exact, size: F64, whole: Exact) {

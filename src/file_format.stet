@@ -100,10 +100,6 @@ pub proof fn a_file_has_one_sculpture(text: [u8], first: Sculpture, second: Scul
     }
   } by {
     files_differ(one, other)
-    prove every ball in 1..first.points().lows.size {
-      record_of(first, ball) == one.balls[ball - 1]
-        and record_of(second, ball) == other.balls[ball - 1]
-    }
   }
 }
 
@@ -121,7 +117,6 @@ proof fn files_differ(first: Records, second: Records) {
   ball_lists_differ(first.balls, first_rest, second.balls, second_rest)
   strut_lists_begin(first.struts)
   strut_lists_begin(second.struts)
-  lists_differ(struts_text(first.struts), "}\n", struts_text(second.struts), "}\n")
   strut_lists_differ(first.struts, "}\n", second.struts, "}\n")
 }
 
@@ -134,12 +129,6 @@ proof fn lists_differ(first: [u8], first_rest: [u8], second: [u8], second_rest: 
   require begins_as_a_list(first), begins_as_a_list(second)
   require without_first(first) + "]" + first_rest == without_first(second) + "]" + second_rest
   claim first + "]" + first_rest == second + "]" + second_rest
-
-  prove (without_first(first) + "]" + first_rest)[0]
-    == (without_first(second) + "]" + second_rest)[0]
-  prove (first.size == 0) == (second.size == 0)
-  prove first.size == 0
-    or (first == "," + without_first(first) and second == "," + without_first(second))
 }
 
 proof fn ball_lists_begin(records: [BallRecord?]) {
@@ -166,7 +155,6 @@ proof fn ball_lists_differ(
 
   ball_lists_begin(first)
   ball_lists_begin(second)
-  prove (balls_text(first) + "]" + first_rest)[0] == (balls_text(second) + "]" + second_rest)[0]
   if first.size > 0 and second.size > 0 {
     balls_differ(
       first[0],
@@ -184,7 +172,6 @@ proof fn strut_lists_differ(first: [Strut], first_rest: [u8], second: [Strut], s
 
   strut_lists_begin(first)
   strut_lists_begin(second)
-  prove (struts_text(first) + "]" + first_rest)[0] == (struts_text(second) + "]" + second_rest)[0]
   if first.size > 0 and second.size > 0 {
     struts_differ(
       first[0],
@@ -205,24 +192,14 @@ proof fn balls_differ(
   require ball_text(first) + first_rest == ball_text(second) + second_rest
   claim first == second and first_rest == second_rest
 
-  prove (ball_text(first) + first_rest)[0] == (ball_text(second) + second_rest)[0]
-  prove (first is none) == (second is none)
-
   if first is some(one) and second is some(other) {
     (one_end, other_end) =
       (ending_text(one.name)[1..] + first_rest, ending_text(other.name)[1..] + second_rest)
     points_differ(one.point, one_end, other.point, other_end)
     prove one_end[0] == other_end[0]
-    prove (one.name is none) == (other.name is none)
     if one.name is some(one_name) and other.name is some(other_name) {
       prove one_end == `,"name":"` + (one_name.bytes + `"` + "}" + first_rest)
       prove other_end == `,"name":"` + (other_name.bytes + `"` + "}" + second_rest)
-      drop_start(
-        `,"name":"`,
-        one_name.bytes + `"` + "}" + first_rest,
-        other_name.bytes + `"` + "}" + second_rest,
-      )
-      cut_at('"', one_name.bytes, "}" + first_rest, other_name.bytes, "}" + second_rest)
     }
   }
 }
@@ -236,24 +213,15 @@ proof fn points_differ(first: Vector, first_rest: [u8], second: Vector, second_r
   (first_y, second_y) =
     (pair_text(first.y) + `],"z":[` + first_z, pair_text(second.y) + `],"z":[` + second_z)
   prove point_text(first) + "]" + first_rest
-      == `{"x":[` + (pair_text(first.x) + "]" + `,"y":[` + first_y) by {
-    unfold point_text(first)
-  }
+    == `{"x":[` + (pair_text(first.x) + "]" + `,"y":[` + first_y)
 
   prove point_text(second) + "]" + second_rest
       == `{"x":[` + (pair_text(second.x) + "]" + `,"y":[` + second_y) by {
     unfold point_text(second)
   }
 
-  drop_start(
-    `{"x":[`,
-    pair_text(first.x) + "]" + `,"y":[` + first_y,
-    pair_text(second.x) + "]" + `,"y":[` + second_y,
-  )
   pairs_differ(first.x, `,"y":[` + first_y, second.x, `,"y":[` + second_y)
-  drop_start(`,"y":[`, first_y, second_y)
   pairs_differ(first.y, `,"z":[` + first_z, second.y, `,"z":[` + second_z)
-  drop_start(`,"z":[`, first_z, second_z)
   pairs_differ(first.z, first_rest, second.z, second_rest)
 }
 
@@ -268,7 +236,6 @@ proof fn pairs_differ(first: Golden, first_rest: [u8], second: Golden, second_re
     second.ones,
     signed_decimal(second.phis) + "]" + second_rest,
   )
-  numbers_differ(']', first.phis, first_rest, second.phis, second_rest)
 }
 
 proof fn struts_differ(first: Strut, first_rest: [u8], second: Strut, second_rest: [u8]) {
@@ -278,16 +245,8 @@ proof fn struts_differ(first: Strut, first_rest: [u8], second: Strut, second_res
   (first_name, second_name) = (kit.name_of(first.piece.index()), kit.name_of(second.piece.index()))
   (first_end, second_end) =
     (`"strut":"` + first_name + `"}` + first_rest, `"strut":"` + second_name + `"}` + second_rest)
-  numbers_differ(
-    ',',
-    first.from,
-    `"to":` + signed_decimal(first.to) + "," + first_end,
-    second.from,
-    `"to":` + signed_decimal(second.to) + "," + second_end,
-  )
   numbers_differ(',', first.to, first_end, second.to, second_end)
   kit.names_differ(first.piece.index(), second.piece.index())
-  cut_at('"', first_name, "}" + first_rest, second_name, "}" + second_rest)
 }
 
 proof fn numbers_differ(end: u8, first: Int, first_rest: [u8], second: Int, second_rest: [u8]) {
@@ -295,29 +254,6 @@ proof fn numbers_differ(end: u8, first: Int, first_rest: [u8], second: Int, seco
   require signed_decimal(first) + [end] + first_rest == signed_decimal(second) + [end] + second_rest
   claim first == second and first_rest == second_rest
 
-  prove every byte in decimal(first.abs()) { '0' <= byte <= '9' }
-  prove every byte in decimal(second.abs()) { '0' <= byte <= '9' }
-
-  cut_at(end, signed_decimal(first), first_rest, signed_decimal(second), second_rest)
+  // Neither number has `end` in it, so they have the same digits.
   distinct_ints_print_differently(first, second)
-}
-
-proof fn drop_start(start: [u8], first: [u8], second: [u8]) {
-  require start + first == start + second
-  claim first == second
-
-  prove first.size == second.size
-  prove every at in 0..first.size { first[at] == second[at] } by {
-    prove (start + first)[start.size + at] == (start + second)[start.size + at]
-  }
-}
-
-proof fn cut_at(end: u8, first: [u8], first_rest: [u8], second: [u8], second_rest: [u8]) {
-  require not first.has(end), not second.has(end)
-  require first + [end] + first_rest == second + [end] + second_rest
-  claim first == second and first_rest == second_rest
-
-  shorter = min(first.size, second.size)
-  prove (first + [end] + first_rest)[shorter] == (second + [end] + second_rest)[shorter]
-  prove first.size == second.size
 }

@@ -80,25 +80,9 @@ pub inline fn Frame.piece_between(self, from: Int, to: Int) -> PieceIndex {
     if is_shifted(@sites.points.at(from), span_of(other), 1, @sites.points.at(to)) {
       other == piece
     }
-  } by {
-    lows_differ_by(@sites.points, from, span_of(other), to)
   }
 
   piece
-}
-
-proof fn lows_differ_by(balls: Points, from: Int, span: Vector, to: Int) {
-  require 0 <= from < balls.end(), 0 <= to < balls.end()
-  require is_shifted(balls.at(from), span, 1, balls.at(to))
-  claim every i in 0..6 {
-    (Int(balls.lows[to][i]) - balls.lows[from][i] - span.parts()[i]) % 65_536 == 0
-  }
-
-  balls.lows_are_wrapped(from)
-  balls.lows_are_wrapped(to)
-  prove every i in 0..6 {
-    balls.at(to).parts()[i] == balls.at(from).parts()[i] + span.parts()[i]
-  }
 }
 
 pub fn Frame.strut(self, from: Ball, to: Ball) -> Strut {
@@ -217,5 +201,4 @@ pub proof fn can_link_either_way(balls: Points, from: Int, piece: Int, to: Int) 
   claim can_link(balls, min(from, to), max(from, to))
 
   kit.struts_go_both_ways(piece)
-  prove is_shifted(balls.at(to), span_of(kit.opposite(piece)), 1, balls.at(from))
 }

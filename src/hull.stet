@@ -238,7 +238,6 @@ pub simd fn obstacle(vector: Vector, count: Count) -> Facet? {
 
     if exceeded != 0 {
       lane = exceeded.trailing_zeros()
-      prove measure(block.weights_of(lane), vector).abs() > count * block.reach[lane]
       proof chains.too_far(block.weights_of(lane), block.reach[lane], vector, count)
       return Facet { weights: block.weights_of(lane), reach: block.reach[lane] }
     }
@@ -273,7 +272,6 @@ pub fn Facet.rule_out(self, target: Vector, count: Count, edit pieces: PieceSet)
     slab.low <= measure(@weights, span_of(piece)) <= slab.high
       or chains.is_dead_end(target, count, piece)
   } by {
-    prove measure(@weights, span_of(piece)).abs() <= @reach
     chains.too_far_after(@weights, @reach, target, count, piece)
   }
 }
@@ -326,7 +324,6 @@ inline fn Slab.inside(self, index: Int) -> u32 {
     }
   } by {
     prove every i in 0..6 { parts[i][piece % 32] == span_of(piece).parts()[i] }
-    same_measure(w, parts, piece % 32, span_of(piece))
   }
 
   inside
@@ -341,11 +338,6 @@ spec fn lane_measure(w: [i16; 6], parts: [[Part; 32]; 6], k: Int) -> Int {
     + Int(w[3]) * parts[3][k]
     + Int(w[4]) * parts[4][k]
     + Int(w[5]) * parts[5][k]
-}
-
-proof fn same_measure(weights: [i16; 6], parts: [[Part; 32]; 6], k: Int, vector: Vector) {
-  require 0 <= k < 32, every i in 0..6 { parts[i][k] == vector.parts()[i] }
-  claim lane_measure(weights, parts, k) == measure(weights, vector)
 }
 
 // Up to 32 values of one coordinate, with a bit in `used` for each.

@@ -46,8 +46,6 @@ fn gaps_text(model: Sculpture, edit found: Survey, gaps: [Gap], shown: Int) -> T
   routes = found.routes_around(gaps.first_items(brief_count).map(gap => gap.strut))
   var text = "OPEN: {gaps.size.with_noun("strut misses its ball", "struts miss their balls")}.\n"
   for index, gap in gaps[..min(shown, gaps.size)] {
-    invariant text.starts_with("OPEN")
-
     text.add("  {report.strut_text(model, gap.strut)} misses by {report.offset_text(gap.offset)}\n")
     if index < brief_count { text.add("    {loop_text(model, routes[index])}\n") }
   }

@@ -128,8 +128,6 @@ pub inline fn Journal.record(
   proof is_step_between_same(before, change, none, after, @latest(), after)
   @changes.push(change)
   @states = proof_only(@states + [after])
-  prove identical(@states[..@changes.size], old @states)
-    and identical(@changes[..@changes.size - 1], old @changes)
 }
 
 pub fn Journal.record_rare(
@@ -145,9 +143,6 @@ pub fn Journal.record_rare(
   @changes.push(:rare)
   @rare_changes.push(change)
   @states = proof_only(@states + [after])
-  prove identical(@states[..@changes.size], old @states)
-    and identical(@changes[..@changes.size - 1], old @changes)
-  prove identical(@rare_changes[..@rare_changes.size - 1], old @rare_changes)
 }
 
 // Removes the last change, and returns it with its details if it's a rare one.

@@ -157,13 +157,6 @@ proof fn keys_differ(first: Word, second: Word) {
   require is_name_key(first), is_name_key(second)
   claim not text_of(first).has('"') and not text_of(second).has('"')
   claim if text_of(first) == text_of(second) { first == second }
-
-  if text_of(first) == text_of(second) {
-    prove first >> 56 == second >> 56
-    prove every at in 0..5 { words.byte_of(first, at) == words.byte_of(second, at) } by {
-      prove at >= text_of(first).size or text_of(first)[at] == text_of(second)[at]
-    }
-  }
 }
 
 // The multiplier is one that gives each piece its own hash.
@@ -182,7 +175,7 @@ pub fn Piece.spanning(vector: Vector) -> Piece? {
     every piece in 0..piece_count { span_of(piece) != vector }
   }
 
-  prove every piece in 0..piece_count { is_in_tables(piece) } by { tables_are_right(piece) }
+  prove every piece in 0..piece_count { is_in_tables(piece) }
   if not vector.parts().all(part => -4 <= part <= 4) { return none }
   index = try PieceIndex.of(try index_by_code.get(code_of(vector.parts())))
   if piece_vectors[index] == vector { pieces[index] } else { none }
@@ -239,7 +232,6 @@ pub fn Piece.vector(self) -> Vector {
 pub inline fn piece_at(index: PieceIndex) -> Piece {
   claim result.index() == index
 
-  proof tables_are_right(index)
   pieces[index]
 }
 
@@ -285,8 +277,6 @@ pub proof fn struts_go_both_ways(piece: Int) {
   require 0 <= piece < piece_count
   claim is_shifted(span_of(piece), span_of(opposite(piece)), 1, space.origin)
   claim span_of(piece) != space.origin
-
-  tables_are_right(piece)
 }
 
 pub proof fn struts_are_short_and_even(piece: PieceIndex) {
@@ -298,7 +288,6 @@ pub proof fn struts_differ(first: Int, second: Int) {
   claim if span_of(first) == span_of(second) { first == second }
 
   tables_are_right(first)
-  tables_are_right(second)
 }
 
 fn is_small(span: Vector) -> Bool {

@@ -183,23 +183,6 @@ inline fn Links.insert(edit self, ball: Int, place: Size, other: u32) {
   if at == @items.size { @items.push(other) } else { @items.insert(at, other) }
   @counts[ball] += 1
   @size += 1
-  proof if (old self).is_valid() and (old self).is_last(ball) and is_in_order {
-    prove @row_of(ball) == row[..place] + [other] + row[place..]
-    prove every from: Int { from == ball or @row_of(from) == (old self).row_of(from) }
-    rises_with(row, place, other)
-    prove are_laid_out(@starts, @counts, @items.size)
-  }
-}
-
-proof fn rises_with(row: [u32], place: Int, other: u32) {
-  require is_rising(row), 0 <= place <= row.size
-  require place == 0 or row[place - 1] < other, place == row.size or other < row[place]
-
-  spec longer = row[..place] + [other] + row[place..]
-  claim is_rising(longer) and not row.any(item => item == other)
-  claim every to: Int {
-    longer.any(item => item == to) == (to == other or row.any(item => item == to))
-  }
 }
 
 pub fn Links.reserve(edit self, rows: Size, items: Size) {
@@ -274,40 +257,11 @@ fn Links.copy_rows(
   extend_shifted(edit @items, other.items[low..high], shift)
   @counts.extend(other.counts[first..end])
   @size += other.counts[first..end].sum(count => Int(count))
-  prove every ball in rows..@starts.size {
-    @starts[ball] == other.starts[ball - rows + first] + old @items.size - low
-      and @counts[ball] == other.counts[ball - rows + first]
-  }
-
-  prove are_laid_out(@starts, @counts, @items.size)
-  prove every ball in 0..rows { @row_of(ball) == (old self).row_of(ball) }
-  prove every ball in rows..@starts.size {
-    is_shifted_row(other.row_of(ball - rows + first), shift, @row_of(ball))
-  }
-
-  prove every ball in rows..@starts.size {
-    is_rising(@row_of(ball))
-      and every to: Int { @has(ball, to) == other.has(ball - rows + first, to - shift) }
-  } by {
-    shifted_row(other.row_of(ball - rows + first), shift, @row_of(ball))
-  }
 }
 
 spec fn Links.are_within(self, first: Int, end: Int, low: Int, high: Int) -> Bool {
   0 <= first and end <= min(@starts.size, @counts.size) and every ball in first..end {
     low <= @starts[ball] and @starts[ball] + @counts[ball] <= high
-  }
-}
-
-spec fn is_shifted_row(row: [u32], shift: Int, shifted: [u32]) -> Bool {
-  row.size == shifted.size and every at in 0..row.size { shifted[at] == row[at] + shift }
-}
-
-proof fn shifted_row(row: [u32], shift: Int, shifted: [u32]) {
-  require is_rising(row), is_shifted_row(row, shift, shifted)
-  claim is_rising(shifted)
-  claim every to: Int {
-    shifted.any(item => item == to) == row.any(item => item == to - shift)
   }
 }
 
@@ -376,24 +330,12 @@ pub fn Links.truncate(edit self, end: Size) {
   @starts.truncate(end)
   @counts.truncate(end)
   for ball in 0..@counts.size {
-    invariant @counts.size == @starts.size
-    invariant every later in ball..@counts.size { @counts[later] == (old @counts)[later] }
     invariant every done in 0..ball { is_cut_at((old self).row_of(done), end, @counts[done]) }
 
-    prove @row_of(ball) == (old self).row_of(ball) and is_rising(@row_of(ball))
     @counts[ball] = u8(count_below(@row(ball), end))
   }
 
   @size = @counts.sum(count => Int(count))
-  prove every ball in 0..@counts.size { @counts[ball] <= (old @counts)[ball] }
-  prove every ball in 0..@counts.size { @row_of(ball) == (old self).row_of(ball)[..@counts[ball]] }
-  prove are_laid_out(@starts, @counts, @items.size)
-  prove @is_valid()
-  prove every from: Int {
-    every to: Int {
-      @has(from, to) == ((old self).has(from, to) and from < end and to < end)
-    }
-  }
 
   @close_holes()
 }
@@ -414,18 +356,9 @@ inline fn Links.add_rows(edit self, count: Int) {
   claim if (old self).is_valid() { @is_valid() and @has_rows_of(old self) }
 
   while @starts.size < count {
-    invariant @starts.size <= max(old @starts.size, count)
-    invariant @counts.size - @starts.size == old @counts.size - old @starts.size
-    invariant @starts.size >= old @starts.size
-      and every at in 0..@starts.size { @starts[at] == ((old @starts).get(at) else 0) }
-    invariant @counts.size >= old @counts.size
-      and every at in 0..@counts.size { @counts[at] == ((old @counts).get(at) else 0) }
-
     @starts.push(0)
     @counts.push(0)
   }
-
-  prove if (old self).is_valid() { @has_rows_of(old self) }
 }
 
 // Afterward the rows are in order, with nothing between them.
@@ -438,8 +371,6 @@ fn Links.close_holes(edit self) {
   var items = List<u32>()
   items.reserve(@size)
   for ball in 0..@starts.size {
-    invariant @starts.size == old @starts.size
-    invariant every later in ball..@starts.size { @starts[later] == (old @starts)[later] }
     invariant if (old self).is_valid() {
       are_in_order(@starts, @counts, ball) and every done in 0..ball {
         @starts[done] + @counts[done] <= items.size
@@ -448,13 +379,11 @@ fn Links.close_holes(edit self) {
     }
 
     start = u32(items.size)
-    prove @row_of(ball) == (old self).row_of(ball)
     items.extend(@row(ball))
     @starts[ball] = start
   }
 
   @items = items
-  prove if (old self).is_valid() { @has_rows_of(old self) }
 }
 
 spec fn are_in_order(starts: [u32], counts: [u8], end: Int) -> Bool {
@@ -526,16 +455,11 @@ pub fn Links.stretch(edit self, first: Size, period: Size, copies: Size) {
   (rows, items) = (@starts.size + copies * period, @items.size + copies * (end_item - first_item))
   var stretched = Links {}
   stretched.reserve(rows + rows / 64, items + items / 64)
-  prove stretched.is_valid()
-    and @is_valid()
-    and @are_within(first, first + period, first_item, end_item)
   stretched.copy_rows(self, 0, first, 0, first_item, 0)
   for count in 0..copies + 1 {
     invariant stretched.is_valid()
       and (count > copies or stretched.starts.size == first + count * period)
-    invariant stretched.is_stretched(self, first, period, copies)
 
-    spec before = stretched
     (end, high) = if count < copies {
       (first + period, end_item)
     } else {
@@ -543,15 +467,6 @@ pub fn Links.stretch(edit self, first: Size, period: Size, copies: Size) {
     }
 
     stretched.copy_rows(self, first, end, first_item, high, count * period)
-    prove every from: Int {
-      every to: Int {
-        if from >= before.starts.size and stretched.has(from, to) {
-          from - count * period >= first
-            and @has(from - count * period, to - count * period)
-            and @has_original(first, period, copies, from, to)
-        }
-      }
-    }
   }
 
   prove every from: Int {

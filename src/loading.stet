@@ -84,12 +84,7 @@ fn read_sculpture(file: io.File, chunk_size: Size) -> Sculpture {
   placed = Sites.of(numbered) else fail Unusual {}
   struts = read_struts(file, strut_list, chunk_size, placed.points)
   spec records = Records { balls: ball_records, struts: struts.records }
-  model = assemble(placed, names, struts, proof_only(records))
-  prove every contents: List<u8> {
-    if io.holds(file.name, contents) { contents == file_format.file_text(records) }
-  }
-
-  model
+  assemble(placed, names, struts, proof_only(records))
 }
 
 fn assemble(
@@ -119,10 +114,6 @@ fn assemble(
     }
 
     model.rename(ball, name) catch _ { fail Unusual {} }
-  }
-
-  prove every ball: Int {
-    model.names.given_to(ball) == reading.name_in(records.balls, ball)
   }
 
   spec named = model.names
@@ -375,12 +366,6 @@ fn read_window(file: io.File, list: Span, chunk: Span) -> Window? {
   size = min(chunk.end + overlap, list.end) - chunk.start
   var bytes = List.filled(size + reading.padding, u8(0))
   if file.read_at(chunk.start, edit bytes[..size]) != size { fail Unusual {} }
-  prove every contents: List<u8> {
-    if io.holds(file.name, contents) {
-      chunk.start + size <= contents.size
-        and bytes[..size] == contents[chunk.start..chunk.start + size]
-    }
-  }
 
   end = match reading.find_separator(bytes[chunk.size()..size]) {
     some(comma) => chunk.size() + comma

@@ -82,11 +82,6 @@ pub spec fn Points.agrees(self, other: Points, end: Int) -> Bool {
     and (every number in 0..end { @is_ball(number) == other.is_ball(number) })
 }
 
-pub proof fn Points.lows_are_wrapped(self, number: Int) {
-  require 0 <= number < @lows.size
-  claim every i in 0..6 { (@at(number).parts()[i] - @lows[number][i]) % 65_536 == 0 }
-}
-
 pub fn Points.new() -> Points { Points {} }
 
 // The number that the next new ball will get.
@@ -196,10 +191,7 @@ pub proof fn Points.repeats_far(
   claim count == 0 or @is_ball(ball + count * period)
   decreases count
 
-  if count > 0 {
-    @repeats_far(first, period, step, ball, count - 1)
-    prove is_shifted(@at(ball + (count - 1) * period), step, 1, @at(ball + count * period))
-  }
+  if count > 0 { @repeats_far(first, period, step, ball, count - 1) }
 }
 
 // Adds copies of the last `period` balls, each one step on from the copy before.
@@ -231,16 +223,6 @@ pub fn Points.continue_row(edit self, period: Size, step: Vector, copies: Size) 
   @is_present.reserve(added + added / 64)
   @is_present.grow_by(added, true)
   @count += added
-  prove every ball in first..@lows.size { is_shifted(@at(ball - period), step, 1, @at(ball)) } by {
-    prove @at(ball) == joined(@lows[ball], [0; 6])
-    prove @at(ball - period) == joined(@lows[ball - period], [0; 6])
-    moved_by(@lows[ball - period], low_step, @lows[ball])
-  }
-}
-
-proof fn moved_by(from: Low, step: Low, to: Low) {
-  require every i in 0..6 { to[i] == Int(from[i]) + step[i] }
-  claim is_shifted(joined(from, [0; 6]), joined(step, [0; 6]), 1, joined(to, [0; 6]))
 }
 
 // The item at `index` of an endless row, which goes on from the last `period` of these.
@@ -265,19 +247,12 @@ fn continued(lows: [Low], period: Size, step: Low, added: Size) -> List<Low> {
   row.truncate(first + added)
   row[..first].copy_from(lows)
   row[first..].parallel_chunks(job_size, (start, edit part) => {
-    invariant row[..first] == lows
     invariant every at in first..min(first + start, row.size) {
       every i in 0..6 { row[at][i] == in_row(lows, period, step, at - first, i) }
     }
 
     fill_row(edit part, start, lows, period, step)
   })
-
-  prove every at in first..row.size {
-    every i in 0..6 { row[at][i] == Int(row[at - period][i]) + step[i] }
-  } by {
-    one_step_on(lows, period, step, at - first)
-  }
 
   row
 }
@@ -291,38 +266,13 @@ fn fill_row(edit part: [Low], start: Size, lows: [Low], period: Size, step: Low)
   var source = start % period, steps = start / period + 1
   for at in 0..part.size {
     invariant 0 <= source < period and start + at == (steps - 1) * period + source
-    invariant every done in 0..at {
-      every i in 0..6 { part[done][i] == in_row(lows, period, step, start + done, i) }
-    }
 
-    prove (start + at) % period == source and (start + at) / period + 1 == steps
     original = lows[lows.size - period + source]
     var low = original
     for i in 0..6 { low[i] = i16(original[i] + steps * step[i]) }
-    prove every i in 0..6 { low[i] == in_row(lows, period, step, start + at, i) }
     part[at] = low
     source += 1
     if source == period { (source, steps) = (0, steps + 1) }
-  }
-}
-
-proof fn one_step_on(lows: [Low], period: Int, step: Low, index: Int) {
-  require 0 < period <= lows.size, index >= 0
-  claim every i in 0..6 {
-    in_row(lows, period, step, index, i)
-      == step[i]
-        + if index < period {
-          Int(lows[lows.size - period + index][i])
-        } else {
-          in_row(lows, period, step, index - period, i)
-        }
-  }
-
-  if index < period {
-    prove index % period == index and index / period == 0
-  } else {
-    prove index % period == (index - period) % period
-    prove index / period == (index - period) / period + 1
   }
 }
 

@@ -68,17 +68,6 @@ pub fn Balls.append(edit self, more: Balls) {
 
   @points.append(more.points)
   @records = proof_only(@records + more.records)
-  prove every at in old @names.size..@names.size {
-    name_in(@records, @names[at].0) == @names[at].1
-  } by {
-    prove name_in(more.records, more.names[at - old @names.size].0) == @names[at].1
-  }
-
-  prove every ball in before + 1..@points.end() {
-    name_in(@records, ball) is none or @names.any(named => named.0 == ball)
-  } by {
-    prove name_in(@records, ball) == name_in(more.records, ball - before)
-  }
 }
 
 pub fn Balls.into_parts(take self) -> (Points, List<(Int, Name)>) {
@@ -158,7 +147,6 @@ inline fn Struts.push(edit self, strut: Strut, placed: Points) -> Bool {
     return true
   }
 
-  prove lands(placed, strut)
   prove every other: Strut {
     if other.from == from and other.to == to and lands(placed, other) { other == strut }
   } by {
@@ -197,9 +185,7 @@ pub fn balls(bytes: [u8], start: Size, end: Size) -> Balls? {
     invariant start <= at <= bytes.size
       and "," + bytes[start..at] == balls_text(found.records) + ","
 
-    spec (before, had) = (at, found.records)
     if not read_ball(bytes, edit at, edit found) { return none }
-    prove bytes[start..at] == bytes[start..before] + file_format.ball_text(found.records[had.size])
     prove "," + bytes[start..at] == balls_text(found.records)
     if at >= end {
       return if at == end { found } else { none }
@@ -259,11 +245,8 @@ pub fn struts(bytes: [u8], start: Size, end: Size, placed: Points) -> Struts? {
     invariant start <= at <= bytes.size
       and "," + bytes[start..at] == struts_text(found.records) + ","
 
-    spec before = at
     next = try strut(bytes, edit at)
     if not found.push(next, placed) { return none }
-    prove bytes[start..at] == bytes[start..before] + file_format.strut_text(next)
-    prove "," + bytes[start..at] == struts_text(found.records)
     if at >= end {
       return if at == end { found } else { none }
     }
@@ -319,7 +302,7 @@ inline fn natural(bytes: [u8], edit at: Size) -> Int? {
   }
 
   word = try bytes.le64(at)
-  prove every k in 0..8 { bytes[at + k] == byte_of(word, k) } by { cases k }
+  prove every k in 0..8 { bytes[at + k] == byte_of(word, k) }
   count = digit_count(word)
   if count == 0 or (count > 1) & (word & 0xff == '0') { return none }
   if count == 8 {
@@ -415,15 +398,10 @@ inline fn piece(bytes: [u8], edit at: Size) -> PieceIndex? {
   claim if result is some(found) { has_read(bytes, old at, kit.name_of(found), at) }
 
   word = try bytes.le64(at)
-  prove every k in 0..8 { bytes[at + k] == byte_of(word, k) } by { cases k }
   size = 4 + Int((word >> 32) & 0xff != '"')
   key = (word & ((u64(1) << (8 * size)) - 1)) | (u64(size) << 56)
-  prove key >> 56 == size
-      and every k in 0..5 { k >= size or byte_of(key, k) == byte_of(word, k) } by {
-    cases size
-  }
+  prove key >> 56 == size and every k in 0..5 { k >= size or byte_of(key, k) == byte_of(word, k) }
 
-  prove words.text_of(key) == bytes[at..at + size]
   at += size
   kit.index_of_key(key)
 }

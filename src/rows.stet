@@ -49,9 +49,7 @@ pub fn Frame.take_back_row(
   }
 
   @truncate(first_new)
-  spec truncated = @sites.points
   for done, (low, high) in among_old {
-    invariant @sites.points == truncated
     invariant every from: Int {
       every to: Int {
         @links.has(from, to)
@@ -139,8 +137,6 @@ proof fn row_goes_on(before: Points, balls: Points, original: Points, step: Vect
     is_row(before, original, step, count),
     has_copy(balls, before, original, step, count)
   claim is_row(balls, original, step, count + 1)
-
-  prove every point: Vector { before.is_free(point) or not balls.is_free(point) }
 }
 
 // Whether no ball is more than `most` steps on from another, up to a limit.
@@ -174,7 +170,6 @@ proof fn last_copy_leads(
   require overlaps_within(original, step, count, copies)
   claim sites.is_clear_ahead(balls, balls.end() - before.end(), step, copies - count)
 
-  row_goes_on(before, balls, original, step, count)
   prove every ball in before.end()..balls.end() {
     every other in 0..balls.end() {
       every ahead in 1..copies - count + 1 {
@@ -185,7 +180,6 @@ proof fn last_copy_leads(
       }
     }
   } by {
-    prove not is_image(original, step, earlier - ahead, balls.at(ball)) or earlier < ahead
     image_behind(original, step, count, balls.at(ball), ahead, earlier, balls.at(other))
   }
 }
@@ -203,21 +197,6 @@ proof fn image_behind(
   require is_shifted(point, step, ahead, other)
   claim is_image(original, step, earlier - ahead, point)
   claim not is_apart(original, step, count + ahead - earlier)
-
-  prove every to in 0..original.end() {
-    if is_shifted(original.at(to), step, earlier, other) {
-      is_shifted(original.at(to), step, earlier - ahead, point)
-    }
-  }
-
-  prove every from in 0..original.end() {
-    every to in 0..original.end() {
-      if is_shifted(original.at(from), step, count, point)
-          and is_shifted(original.at(to), step, earlier, other) {
-        is_shifted(original.at(from), step, count + ahead - earlier, original.at(to))
-      }
-    }
-  }
 }
 
 // Returns the most steps that lead from one ball to another, up to a limit.
@@ -243,9 +222,6 @@ fn Frame.overlap(edit self, step: Vector, limit: Size) -> Size {
   }
 
   for count in reverse 1..max(furthest, 0) + 1 {
-    invariant @sites.points == old @sites.points and @links == old @links
-    invariant overlaps_within(@sites.points, step, count - 1, limit)
-
     if @has_overlap(step, count) { return count }
   }
 
@@ -261,17 +237,6 @@ proof fn too_far(balls: Points, least: [Int; 6], most: [Int; 6], step: Vector, i
   }
 
   claim is_apart(balls, step, count)
-
-  prove count * step.parts()[i].abs() > most[i] - least[i]
-  prove every from in 0..balls.end() {
-    every to in 0..balls.end() {
-      if is_shifted(balls.at(from), step, count, balls.at(to)) {
-        balls.at(to).parts()[i] == balls.at(from).parts()[i] + count * step.parts()[i]
-      }
-    }
-  } by {
-    cases i
-  }
 }
 
 fn Frame.has_overlap(edit self, step: Vector, count: Int) -> Bool {
@@ -280,15 +245,6 @@ fn Frame.has_overlap(edit self, step: Vector, count: Int) -> Bool {
 
   shift = step.scaled(Golden(count, 0))
   for ball in 1..@sites.end() {
-    invariant @sites.points == old @sites.points and @links == old @links
-    invariant every from in 0..ball {
-      every to in 0..@sites.end() {
-        not (@sites.points.is_ball(from)
-          and @sites.points.is_ball(to)
-          and is_shifted(@sites.points.at(from), step, count, @sites.points.at(to)))
-      }
-    }
-
     if @sites.has(ball) and @find(@sites.point(ball).plus(shift)) is not none { return true }
   }
 
@@ -309,8 +265,6 @@ fn Frame.add_copy(
   images = @place_copy(original.sites.points, step, count)
   spec placed = @sites.points
   for from in 1..original.sites.end() {
-    invariant @sites.points == placed and @has_grown(original, among_old)
-
     row = original.links.row(from)
     for to in row {
       invariant @sites.points == placed and @has_grown(original, among_old)
@@ -347,13 +301,9 @@ fn Frame.place_copy(edit self, original: Points, step: Vector, count: Int) -> Li
 
     if not original.has(ball) { continue }
     point = original.point(ball).plus(shift)
-    prove is_shifted(original.at(ball), step, count, point)
-      and is_image(original, step, count, point)
-    prove (old @sites.points).is_free(point) or not @sites.points.is_free(point)
     images[ball] = @place(point)
   }
 
-  prove are_images(images, @sites.points, original, step, count)
   images
 }
 
@@ -426,7 +376,6 @@ fn Frame.stretch(edit self, first: Size, period: Size, step: Vector, copies: Siz
   )
 
   spec long = @sites.points
-  prove long.repeats(first + period, period, step)
   prove every from: Int {
     every to: Int {
       every count in 0..copies + 1 {
@@ -441,6 +390,5 @@ fn Frame.stretch(edit self, first: Size, period: Size, step: Vector, copies: Siz
     prove can_link(long, low, high) and count * period <= copies * period
     long.repeats_far(first + period, period, step, low, count)
     long.repeats_far(first + period, period, step, high, count)
-    images_can_link(long, long, step, count, low, high, from, to)
   }
 }

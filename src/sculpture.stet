@@ -186,7 +186,6 @@ fn Sculpture.seated_from(self, first: Ball, end: Int) -> List<Strut> {
               or (strut.from == from and row[..done].any(item => item == strut.to))))
       }
 
-      prove @frame.links.has(from, to)
       seated = @frame.strut(from, Int(to))
       prove every strut: Strut {
         if strut.from == from and strut.to == to and lands(@points(), strut) { strut == seated }
@@ -423,11 +422,7 @@ pub fn Sculpture.repeat_along(edit self, step: Vector, copies: Size) {
   misses = @misses.keys()
   @repeat_frame(step, copies)
   for miss in misses {
-    invariant @goes_on_from(old self)
-
     for count in 1..copies + 1 {
-      invariant @goes_on_from(old self)
-
       shift = step.scaled(Golden(count, 0))
       (from, to) = (@image_of(miss.from, shift), @image_of(miss.to, shift))
       @add_strut(Strut { from, to, piece: miss.piece })
@@ -459,8 +454,6 @@ pub fn Sculpture.remove_struts(edit self, first: Ball, second: Ball) -> Int {
   before = @strut_count()
   @unlink(first, second)
   for piece in kit.pieces {
-    invariant @goes_on_from(old self)
-
     @remove_miss(Strut { from: first, to: second, piece })
     @remove_miss(Strut { from: second, to: first, piece })
   }
@@ -486,12 +479,7 @@ pub fn Sculpture.rewind(edit self, mark: Size) {
   // It's left with the states up to the mark, so it's the same as it was then.
   claim identical(@journal.states, (old @journal.states)[..min(mark + 1, old @journal.states.size)])
 
-  while @journal.size() > mark {
-    invariant @journal.states.is_prefix_of(old @journal.states)
-    invariant @journal.states.size >= min(mark + 1, old @journal.states.size)
-
-    @take_back()
-  }
+  while @journal.size() > mark { @take_back() }
 }
 
 inline fn Sculpture.take_back(edit self) {
@@ -535,7 +523,6 @@ inline fn reverse(
       note_link(edit noted, built, Int(low), Int(high), false)
     }
     :unlinked(low, high) => {
-      prove before.frame.links.has(low, high)
       built.link(low, high)
       note_link(edit noted, built, Int(low), Int(high), true)
     }

@@ -49,9 +49,6 @@ pub fn shortest(target: Vector, limit: Count) -> List<Piece>? {
 
   var dead_ends = DeadEnds()
   for length in 0..limit + 1 {
-    invariant are_dead(dead_ends)
-      and every shorter in 0..length { is_out_of_reach(target, shorter) }
-
     if not hull.may_span_all(target, length) { continue }
     if hull.obstacle(target, length) is not none { continue }
     struts = chain(target, length, edit dead_ends) else continue
@@ -82,7 +79,6 @@ fn chain(vector: Vector, count: Count, edit dead_ends: DeadEnds) -> List<Piece>?
   if dead_ends.has((vector, count)) { return none }
 
   var untried: PieceSet = hull.all_pieces
-  prove every first in 0..kit.piece_count { has_piece(untried, first) }
   for word in 0..untried.size {
     invariant are_dead(dead_ends) and are_left(untried, word, vector, count)
 
@@ -97,7 +93,6 @@ fn chain(vector: Vector, count: Count, edit dead_ends: DeadEnds) -> List<Piece>?
       } else if take chain(rest, count - 1, edit dead_ends) is some(found) {
         var struts = found
         struts.insert(0, kit.piece_at(index))
-        proof chains.first_and_rest(struts)
         return struts
       }
 
@@ -124,10 +119,6 @@ inline fn take_first(edit pieces: PieceSet, word: Int) -> kit.PieceIndex {
 
   bits = pieces[word]
   pieces[word] = bits & (bits - 1)
-  prove every k in 0..32 {
-    if has_bit32(bits, k) { k == bits.trailing_zeros() or has_bit32(pieces[word], k) }
-  }
-
   32 * word + bits.trailing_zeros()
 }
 
@@ -137,14 +128,6 @@ fn short_chain(vector: Vector, count: Count) -> List<Piece>? {
     struts.size == count and adds_up_to(struts, vector)
   } else {
     is_out_of_reach(vector, count)
-  }
-
-  prove every struts: List<Piece> {
-    if struts.size <= 1 and adds_up_to(struts, vector) {
-      vector == if struts.size == 0 { space.origin } else { kit.span_of(struts[0].index()) }
-    }
-  } by {
-    if struts.size == 1 { chains.first_and_rest(struts) }
   }
 
   if count == 1 { return [try Piece.spanning(vector)] }

@@ -214,7 +214,6 @@ fn Session.start_over(edit self, take model: Sculpture) -> Text {
   @free_memory()
   @history.push(:restore)
   @replaced.push(replace(edit @model, model))
-  prove identical(@past(), (old self).past() + [(old @model).journal.latest()])
   "Starting from {report.totals(@model)}.\n"
 }
 
@@ -238,6 +237,7 @@ fn Session.undo(edit self) -> Text {
     }
   }
 
+  // The sculpture is now in the state that was next to go back to.
   prove identical((old self).past(), @past() + [@model.journal.latest()])
   "Undone, leaving {report.totals(@model)}.\n"
 }
@@ -271,8 +271,6 @@ fn build_chain(
   target: Ball? = if ending is :aimed(label) { find_ball(model, label) } else { none }
   var from = start
   for index, piece in pieces {
-    invariant model.goes_on_from(old model)
-
     is_last = index == pieces.size - 1
     if is_last and target is some(ball) {
       return aim_strut(edit model, from, piece, ball, edit out)

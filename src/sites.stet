@@ -77,10 +77,6 @@ pub fn Sites.bounds(self) -> ([Int; 6], [Int; 6]) {
 
   var least = [space.max_part; 6], most = [-space.max_part; 6]
   for ball in 1..@end() {
-    invariant every done in 0..ball {
-      if @points.is_ball(done) { is_within(@points.at(done), least, most) }
-    }
-
     if not @points.is_present[ball] { continue }
     for i, part in @point(ball).parts() {
       (least[i], most[i]) = (min(least[i], part), max(most[i], part))
@@ -148,9 +144,9 @@ proof fn copies_are_apart(
   first = before.end() - period
   if high < before.end() or low == high or not after.is_ball(low) { return }
   (source, count) = (first + (high - first) % period, (high - first) / period)
-  prove high == source + count * period and 1 <= count <= copies
   after.repeats_far(before.end(), period, step, source, count)
   if low < first {
+    // The way ahead was clear, so no copy can land on a ball from before the row.
     prove not is_shifted(before.at(source), step, count, before.at(low))
     return
   }
@@ -199,8 +195,6 @@ pub fn Sites.truncate(edit self, end: Size) {
 
   if @end() - end > end { @drop_index() }
   for ball in end..@end() {
-    invariant @end() == old @end() and @points.agrees(old @points, end)
-
     if @has(ball) { @remove(ball) }
   }
 

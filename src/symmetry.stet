@@ -88,19 +88,13 @@ pub fn repeat(edit model: Sculpture, group: Group, center: Point) {
   used = Set.of(struts.map(strut => strut.piece))
   var images = List.filled(model.frame.sites.end(), 0), turned = copy kit.pieces
   for motion in group.symmetries() {
-    invariant model.goes_on_from(old model)
-
     for ball in balls {
-      invariant model.goes_on_from(old model)
-
       offset = motion.apply(model.point(ball).minus(center)) else fail OffLattice { ball }
       images[ball] = model.place_ball(center.plus(offset).to_point())
     }
 
     for piece in used { turned[piece.index()] = motion.apply_to_piece(piece) }
     for strut in struts {
-      invariant model.goes_on_from(old model)
-
       piece = turned[strut.piece.index()]
       model.add_strut(Strut { from: images[strut.from], to: images[strut.to], piece })
     }

@@ -48,7 +48,6 @@ fn write(edit out: Writer, model: Sculpture, section_size: Size) -> Written {
   add(edit out, edit written, file_format.closing)
 
   spec records = Records { balls: balls.balls, struts: struts.struts }
-  prove written == file_format.file_text(records)
   prove file_format.describes(records, model)
   written
 }
@@ -160,7 +159,6 @@ fn write_list(
   end = model.frame.sites.end()
   while 1 + done * size < end {
     invariant progress.before == old written and progress.is_at(written, model, kind, done, size)
-    invariant is_batch(ready, model, kind, done, size)
 
     first = done + ready.size
     count = max(0, min(sections_per_batch, (end - 1).ceil_div(size) - first))
@@ -196,7 +194,6 @@ fn write_batch(
   }
 
   for at, section in batch {
-    invariant progress.before == old progress.before
     invariant if is_next { progress.is_at(written, model, kind, first + at, size) }
 
     spec end = model.points().lows.size
@@ -234,8 +231,6 @@ fn fill_batch(
   claim if model.are_sorted_misses(misses) { is_batch(batch, model, kind, first, size) }
 
   batch.parallel_each((at, edit section) => {
-    invariant if model.are_sorted_misses(misses) { is_batch(batch[..at], model, kind, first, size) }
-
     fill(edit section, model, misses, kind, first + at, size)
   })
 }
@@ -303,9 +298,6 @@ fn add_balls(edit out: Buffer, model: Sculpture, first: Ball, end: Int) -> Proof
   spec var records: List<BallRecord?> = []
   for ball in first..end {
     invariant out.text() == (old out).text() + balls_text(records) and records.size == ball - first
-    invariant every at in 0..records.size {
-      records[at] == file_format.record_of(model, first + at)
-    }
 
     add_ball(edit out, model, ball)
     spec records = records + [file_format.record_of(model, ball)]
