@@ -81,6 +81,37 @@ pub spec fn is_file_of(text: [u8], model: Sculpture) -> Bool {
   any records: Records { text == file_text(records) and describes(records, model) }
 }
 
+// The largest number that a ball can have, which is also the largest that the reader takes.
+pub const max_ball = space.max_part
+
+pub spec fn is_point(point: Vector) -> Bool {
+  space.fits(point.x) and space.fits(point.y) and space.fits(point.z)
+}
+
+pub spec fn are_within_limit(records: [BallRecord?]) -> Bool {
+  every record in records {
+    if record is some(ball) { is_point(ball.point) }
+  }
+}
+
+// What the writer makes sure of, and the reader may insist on.
+pub spec fn are_usual(records: Records) -> Bool {
+  records.balls.size <= max_ball
+    and are_within_limit(records.balls)
+    and sculpture.are_in_order(records.struts)
+}
+
+// Whether this is the text that the writer gives for a sculpture.
+pub spec fn is_saved_file_of(text: [u8], model: Sculpture) -> Bool {
+  opaque
+
+  claim if result { is_file_of(text, model) }
+
+  any records: Records {
+    text == file_text(records) and describes(records, model) and are_usual(records)
+  }
+}
+
 // Whether the two have the same balls, with the same numbers, points and names, the same struts,
 // and the same number for their next ball.
 pub spec fn looks_the_same(first: Sculpture, second: Sculpture) -> Bool {

@@ -50,6 +50,19 @@ pub spec fn Sculpture.holds(self, strut: Strut) -> Bool {
   @misses.has(strut) or (@frame.links.has(strut.from, strut.to) and lands(@points(), strut))
 }
 
+// Struts are listed by their balls, and then by their pieces.
+pub spec fn Strut.is_before(self, other: Strut) -> Bool {
+  (@from, @to, @piece.index()) < (other.from, other.to, other.piece.index())
+}
+
+// Whether they're in order, with none there twice.
+pub spec fn are_in_order(struts: [Strut]) -> Bool {
+  opaque
+  every later in 0..struts.size {
+    every earlier in 0..later { struts[earlier].is_before(struts[later]) }
+  }
+}
+
 // Every strut has both of its balls.
 pub proof fn every_strut_has_its_balls(model: Sculpture, strut: Strut) {
   claim if model.holds(strut) { model.has_ball(strut.from) and model.has_ball(strut.to) }
@@ -123,22 +136,27 @@ pub fn Sculpture.struts(self) -> List<Strut> {
 pub fn Sculpture.sorted_misses(self) -> List<Strut> {
   claim @are_sorted_misses(result)
 
-  var struts = @misses.keys()
+  in_order(@misses.keys())
+}
+
+fn in_order(take unsorted: List<Strut>) -> List<Strut> {
+  claim every strut: Strut { result.has(strut) == (old unsorted).has(strut) }
+  claim if (old unsorted).all_distinct(strut => strut) { are_in_order(result) }
+
+  var struts = unsorted
   struts.sort_by(strut => (strut.from, strut.to, strut.piece.index()))
+  proof permutation_distinct(old unsorted, struts, strut => strut)
   struts
 }
 
 pub spec fn Sculpture.are_sorted_misses(self, struts: [Strut]) -> Bool {
-  (every strut: Strut { struts.has(strut) == @misses.has(strut) })
-    and every later in 0..struts.size {
-      every earlier in 0..later { struts[earlier].from <= struts[later].from }
-    }
+  (every strut: Strut { struts.has(strut) == @misses.has(strut) }) and are_in_order(struts)
 }
 
 // The struts that the balls in `first..end` hold, in order.
 pub fn Sculpture.struts_from(self, first: Ball, end: Int, sorted_misses: [Strut]) -> List<Strut> {
   claim if @are_sorted_misses(sorted_misses) {
-    every strut: Strut {
+    are_in_order(result) and every strut: Strut {
       result.has(strut) == (first <= strut.from < end and @holds(strut))
     }
   }
@@ -146,16 +164,18 @@ pub fn Sculpture.struts_from(self, first: Ball, end: Int, sorted_misses: [Strut]
   misses = held_by(sorted_misses, first, end)
   seated = @seated_from(first, end)
   if misses.is_empty() { return seated }
-  var struts = seated + misses
-  struts.sort_by(strut => (strut.from, strut.to, strut.piece.index()))
-  struts
+  proof if @are_sorted_misses(sorted_misses) {
+    prove every strut in misses { @misses.has(strut) and not lands(@points(), strut) }
+    prove every strut in seated { lands(@points(), strut) }
+    prove (seated + misses).all_distinct(strut => strut)
+  }
+
+  in_order(seated + misses)
 }
 
 fn held_by(struts: [Strut], first: Int, end: Int) -> [Strut] {
-  claim if every later in 0..struts.size {
-    every earlier in 0..later { struts[earlier].from <= struts[later].from }
-  } {
-    every strut: Strut {
+  claim if are_in_order(struts) {
+    are_in_order(result) and every strut: Strut {
       result.has(strut) == (first <= strut.from < end and struts.has(strut))
     }
   }
@@ -166,6 +186,7 @@ fn held_by(struts: [Strut], first: Int, end: Int) -> [Strut] {
 }
 
 fn Sculpture.seated_from(self, first: Ball, end: Int) -> List<Strut> {
+  claim are_in_order(result)
   claim every strut: Strut {
     result.has(strut) == (first <= strut.from < end and @is_linked_by(strut))
   }
@@ -173,12 +194,14 @@ fn Sculpture.seated_from(self, first: Ball, end: Int) -> List<Strut> {
   var struts = List<Strut>()
   struts.reserve(min(@frame.links.size, 2 * max(end - first, 0)))
   for from in first..max(first, end) {
+    invariant are_in_order(struts)
     invariant every strut: Strut {
       struts.has(strut) == (first <= strut.from < from and @is_linked_by(strut))
     }
 
     row = @frame.links.row(from)
     for done, to in row {
+      invariant are_in_order(struts)
       invariant every strut: Strut {
         struts.has(strut)
           == (@is_linked_by(strut)
@@ -193,6 +216,8 @@ fn Sculpture.seated_from(self, first: Ball, end: Int) -> List<Strut> {
         kit.struts_differ(strut.piece.index(), seated.piece.index())
       }
 
+      prove every item in row[..done] { item < to }
+      prove every strut in struts { strut.is_before(seated) }
       struts.push(seated)
     }
   }

@@ -19,7 +19,7 @@ pub fn write(file: Str, contents: Str) {
 
 // Returns the text that it wrote, for claims.
 pub fn save(file: Str, model: Sculpture) -> ignorable ProofOnly<List<u8>> {
-  claim if succeeds { file_format.is_file_of(result, model) }
+  claim if succeeds { file_format.is_saved_file_of(result, model) }
 
   writing.save(path_of(file), model) catch io.Error(error) { fail Refusal("can't save {error}") }
 }

@@ -24,7 +24,7 @@ data Section { bytes: Buffer, records: ProofOnly<Records> }
 
 // Returns the text that it wrote. Each section covers up to `section_size` balls.
 pub fn save(path: Path, model: Sculpture, section_size: Size = 1024) -> ignorable Written {
-  claim if succeeds { file_format.is_file_of(result, model) }
+  claim if succeeds { file_format.is_saved_file_of(result, model) }
   claim never uses Writer.add except [add]
   claim never uses Writer.rewrite
 
@@ -37,7 +37,8 @@ pub fn save(path: Path, model: Sculpture, section_size: Size = 1024) -> ignorabl
 }
 
 fn write(edit out: Writer, model: Sculpture, section_size: Size) -> Written {
-  claim if succeeds { file_format.is_file_of(result, model) }
+  require model.frame.sites.end() <= file_format.max_ball
+  claim if succeeds { file_format.is_saved_file_of(result, model) }
 
   misses = model.sorted_misses()
   var written: Written = proof_only([])
@@ -49,6 +50,7 @@ fn write(edit out: Writer, model: Sculpture, section_size: Size) -> Written {
 
   spec records = Records { balls: balls.balls, struts: struts.struts }
   prove file_format.describes(records, model)
+  prove file_format.are_usual(records)
   written
 }
 
@@ -77,12 +79,15 @@ spec fn covers(records: Records, model: Sculpture, kind: Kind, first: Int, end: 
   first <= end and match kind {
     :balls => records.struts.size == 0
       and records.balls.size == end - first
+      and file_format.are_within_limit(records.balls)
       and every at in 0..end - first {
         records.balls[at] == file_format.record_of(model, first + at)
       }
-    :struts => records.balls.size == 0 and every strut: Strut {
-      records.struts.has(strut) == (first <= strut.from < end and model.holds(strut))
-    }
+    :struts => records.balls.size == 0
+      and sculpture.are_in_order(records.struts)
+      and every strut: Strut {
+        records.struts.has(strut) == (first <= strut.from < end and model.holds(strut))
+      }
   }
 }
 
@@ -298,6 +303,7 @@ fn add_balls(edit out: Buffer, model: Sculpture, first: Ball, end: Int) -> Proof
   spec var records: List<BallRecord?> = []
   for ball in first..end {
     invariant out.text() == (old out).text() + balls_text(records) and records.size == ball - first
+    invariant file_format.are_within_limit(records)
 
     add_ball(edit out, model, ball)
     spec records = records + [file_format.record_of(model, ball)]
@@ -309,9 +315,10 @@ fn add_balls(edit out: Buffer, model: Sculpture, first: Ball, end: Int) -> Proof
 inline fn add_ball(edit out: Buffer, model: Sculpture, ball: Ball) {
   claim out.text()
     == (old out).text() + "," + file_format.ball_text(file_format.record_of(model, ball))
+  claim if model.has_ball(ball) { file_format.is_point(model.points().at(ball)) }
 
   if not model.has_ball(ball) { return out.add(",null") }
-  point = model.frame.sites.point(ball)
+  point = model.point(ball)
   out.add_with(max_ball_size, (edit bytes, edit at) => put_point(edit bytes, edit at, point))
   prove out.text() == (old out).text() + "," + file_format.point_text(point)
 
