@@ -88,10 +88,12 @@ pub spec fn is_point(point: Vector) -> Bool {
   space.fits(point.x) and space.fits(point.y) and space.fits(point.z)
 }
 
+pub spec fn is_within_limit(record: BallRecord?) -> Bool {
+  if record is some(ball) { is_point(ball.point) } else { true }
+}
+
 pub spec fn are_within_limit(records: [BallRecord?]) -> Bool {
-  every record in records {
-    if record is some(ball) { is_point(ball.point) }
-  }
+  every record in records { is_within_limit(record) }
 }
 
 // What the writer makes sure of, and the reader may insist on.

@@ -42,6 +42,9 @@ type NameKeys = List<Word>
     is_name_key(it[second]) and every first in 0..second { it[first] != it[second] }
   }
 
+type NameHashes = List<u8>
+  where every index in 0..piece_count { it.get(name_hash(name_keys[index])) == u8.wrap(index) }
+
 pub const axes: List<Axis> = make_axes()
 
 // The shorter ones come first.
@@ -59,7 +62,7 @@ const index_by_code: Codes = make_index_by_code()
 
 const name_keys: NameKeys = pieces.map(piece => word_of("{piece}"))
 
-const index_by_name_hash: List<u8> = make_index_by_name_hash()
+const index_by_name_hash: NameHashes = make_index_by_name_hash()
 
 // The icosahedron has its corners at (0, ±1, ±phi), with the coordinates shifted around in a cycle.
 // The other axes are made from a few seeds in the same way. Saved sculptures name axes by their
@@ -122,19 +125,22 @@ pub inline fn index_named(word: [u8]) -> PieceIndex? {
 // A name's key has its bytes, and its size in the top byte.
 pub inline fn index_of_key(key: Word) -> PieceIndex? {
   claim if result is some(index) { name_of(index) == text_of(key) }
+  claim every piece: PieceIndex {
+    if key == key_of(piece) { result == piece }
+  }
 
   index = Int(index_by_name_hash[name_hash(key)])
   if name_keys[index] == key { index } else { none }
 }
 
 pub inline fn key_of(piece: PieceIndex) -> Word {
-  claim text_of(result) == name_of(piece) and result >> 56 <= 7
+  claim text_of(result) == name_of(piece) and is_name_key(result)
 
   name_keys[piece]
 }
 
 // A name has four or five bytes, and none is a quotation mark.
-fn is_name_key(key: Word) -> Bool {
+pub fn is_name_key(key: Word) -> Bool {
   (key >> 56 == 5 or (key >> 56 == 4 and u8.wrap(key >> 32) == 0))
     and u16.wrap(key >> 40) == 0
     and every at in 0..5 { u8.wrap(key >> (8 * at)) != '"' }

@@ -2,7 +2,8 @@
 // each other. Everything here gives none for any other file, valid or not, and `saved.decode` then
 // has the last word.
 //
-// Each function claims that what it read is exactly the text of what it returns.
+// Each function claims that what it read is exactly the text of what it returns, and that it
+// returns any value whose text comes next.
 import ./file_format { BallRecord, balls_text, struts_text }
 import ./frame
 import ./golden { Golden }
@@ -173,6 +174,16 @@ spec fn has_read(bytes: [u8], start: Int, text: [u8], end: Int) -> Bool {
   0 <= start <= end <= bytes.size and bytes[..end] == bytes[..start] + text
 }
 
+// Whether this text comes next, and the padding is still to come after it.
+spec fn is_next(bytes: [u8], at: Int, text: [u8]) -> Bool {
+  0 <= at and at + text.size + padding <= bytes.size and bytes[at..at + text.size] == text
+}
+
+// The same, for a text that ends in a number, which mustn't go on.
+spec fn is_whole_next(bytes: [u8], at: Int, text: [u8]) -> Bool {
+  is_next(bytes, at, text) and not '0' <= bytes[at + text.size] <= '9'
+}
+
 // Reads the records, with commas between them, that end at `end`.
 pub fn balls(bytes: [u8], start: Size, end: Size) -> Balls? {
   require start <= bytes.size
@@ -203,6 +214,13 @@ inline fn read_ball(bytes: [u8], edit at: Size, edit found: Balls) -> Bool {
       and has_read(bytes, old at, file_format.ball_text(found.records[had.size]), at)
   }
 
+  claim every record: BallRecord? {
+    if file_format.is_within_limit(record)
+        and is_next(bytes, old at, file_format.ball_text(record)) {
+      result and found.records == had + [record]
+    }
+  }
+
   if bytes.get(at) == 'n' {
     found.push_null()
     return skip(bytes, edit at, "null")
@@ -220,6 +238,11 @@ inline fn read_ball(bytes: [u8], edit at: Size, edit found: Balls) -> Bool {
 
 inline fn point(bytes: [u8], edit at: Size) -> Vector? {
   claim if result is some(found) { has_read(bytes, old at, file_format.point_text(found), at) }
+  claim every next: Vector {
+    if file_format.is_point(next) and is_whole_next(bytes, old at, file_format.point_text(next)) {
+      result == next
+    }
+  }
 
   if not skip(bytes, edit at, `{"x":[`) { return none }
   x = try pair(bytes, edit at)
@@ -257,6 +280,12 @@ pub fn struts(bytes: [u8], start: Size, end: Size, placed: Points) -> Struts? {
 
 inline fn strut(bytes: [u8], edit at: Size) -> Strut? {
   claim if result is some(found) { has_read(bytes, old at, file_format.strut_text(found), at) }
+  claim every next: Strut {
+    if max(next.from, next.to) <= file_format.max_ball
+        and is_next(bytes, old at, file_format.strut_text(next)) {
+      result == next
+    }
+  }
 
   if not skip(bytes, edit at, `{"from":`) { return none }
   from = try natural(bytes, edit at)
@@ -279,6 +308,11 @@ pub inline fn skip(bytes: [u8], edit at: Size, text: [u8]) -> Bool {
 
 inline fn pair(bytes: [u8], edit at: Size) -> Golden? {
   claim if result is some(found) { has_read(bytes, old at, file_format.pair_text(found), at) }
+  claim every next: Golden {
+    if space.fits(next) and is_whole_next(bytes, old at, file_format.pair_text(next)) {
+      result == next
+    }
+  }
 
   first = try integer(bytes, edit at)
   if not skip(bytes, edit at, ",") { return none }
@@ -287,6 +321,11 @@ inline fn pair(bytes: [u8], edit at: Size) -> Golden? {
 
 inline fn integer(bytes: [u8], edit at: Size) -> Int? {
   claim if result is some(found) { has_read(bytes, old at, signed_decimal(found), at) }
+  claim every next: Int {
+    if next.abs() <= space.max_part and is_whole_next(bytes, old at, signed_decimal(next)) {
+      result == next
+    }
+  }
 
   sign = Int(try bytes.get(at) == '-')
   at += sign
@@ -299,6 +338,12 @@ inline fn integer(bytes: [u8], edit at: Size) -> Int? {
 inline fn natural(bytes: [u8], edit at: Size) -> Int? {
   claim if result is some(found) {
     0 <= found <= space.max_part and has_read(bytes, old at, signed_decimal(found), at)
+  }
+
+  claim every next: Int {
+    if 0 <= next <= space.max_part and is_whole_next(bytes, old at, signed_decimal(next)) {
+      result == next
+    }
   }
 
   word = try bytes.le64(at)
@@ -338,6 +383,7 @@ spec fn has_digits(word: u64, count: Int) -> Bool {
 // How many digits a word begins with.
 inline fn digit_count(word: u64) -> Int {
   claim 0 <= result <= 8 and has_digits(word, result)
+  claim result == 8 or not '0' <= byte_of(word, result) <= '9'
 
   // Adding 0x76 carries into the top bit of each byte that's over 9.
   digits = word ^ 0x3030_3030_3030_3030
@@ -388,6 +434,15 @@ fn long_natural(bytes: [u8], start: Size) -> (Int, Size)? {
     0 <= found <= space.max_part and has_read(bytes, start, signed_decimal(found), end)
   }
 
+  claim every next: Int {
+    if 0 <= next <= space.max_part and is_whole_next(bytes, start, signed_decimal(next)) {
+      result is some((found, _)) and found == next
+    }
+  } by {
+    number_reads_back_at(bytes, start, next)
+    number_reads_back(next, 0)
+  }
+
   end = bytes.skip(start, digit_set)
   proof one_decimal(bytes[start..end])
   (try bytes[start..end].parse_digits_max(10, space.max_part), end)
@@ -396,6 +451,9 @@ fn long_natural(bytes: [u8], start: Size) -> (Int, Size)? {
 // A piece's name has four or five bytes.
 inline fn piece(bytes: [u8], edit at: Size) -> PieceIndex? {
   claim if result is some(found) { has_read(bytes, old at, kit.name_of(found), at) }
+  claim every next: PieceIndex {
+    if is_next(bytes, old at, kit.name_of(next) + `"`) { result == next }
+  }
 
   word = try bytes.le64(at)
   size = 4 + Int((word >> 32) & 0xff != '"')
@@ -408,6 +466,9 @@ inline fn piece(bytes: [u8], edit at: Size) -> PieceIndex? {
 
 fn name(bytes: [u8], edit at: Size) -> Name? {
   claim if result is some(found) { has_read(bytes, old at, file_format.ending_text(found), at) }
+  claim every next: Name {
+    if is_next(bytes, old at, file_format.ending_text(next)) { result == next }
+  }
 
   if not skip(bytes, edit at, `],"name":"`) { return none }
   word = bytes[at..].cut('"').0
