@@ -141,10 +141,12 @@ pub fn Links.add(edit self, ball: Int, other: Int) -> ignorable Bool {
 pub inline fn Links.push(edit self, ball: Int, other: Int) -> Bool {
   proved require @is_valid()
   claim if result { @is_valid() and @is_changed_to(old self, ball, other, true) }
+  claim result or any to: Int { to >= other and (old self).has(ball, to) }
 
   @add_rows(ball + 1)
   @move_to_end(ball)
   count = Int(@counts[ball])
+  prove count == 0 or (old self).has(ball, @items[@items.size - 1])
   if count > 0 and @items[@items.size - 1] >= other { return false }
   @insert(ball, count, u32(other))
   true

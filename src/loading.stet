@@ -263,7 +263,8 @@ fn read_ball_part(file: io.File, list: Span, chunk: Span) -> Part<Balls>? {
   }
 
   Window { bytes, start, end } = try read_window(file, list, chunk)
-  found = reading.balls(bytes, start, end) else fail Unusual {}
+  (found, reached) = reading.balls(bytes, start, end) else fail Unusual {}
+  if reached != end { fail Unusual {} }
   Part { start: chunk.start + start - 1, end: chunk.start + end, found }
 }
 
@@ -339,7 +340,8 @@ fn read_strut_part(file: io.File, list: Span, chunk: Span, placed: Points) -> Pa
   }
 
   Window { bytes, start, end } = try read_window(file, list, chunk)
-  found = reading.struts(bytes, start, end, placed) else fail Unusual {}
+  (found, reached) = reading.struts(bytes, start, end, placed) else fail Unusual {}
+  if reached != end { fail Unusual {} }
   Part { start: chunk.start + start - 1, end: chunk.start + end, found }
 }
 

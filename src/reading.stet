@@ -98,9 +98,13 @@ pub data Struts { seated: Run, misses: List<Strut>, records: ProofOnly<List<Stru
 
 pub spec fn Struts.are_among(self, placed: Points) -> Bool {
   @seated.rows.is_valid()
+    and (@seated.first == 0 or @records.any(strut => strut.from == @seated.first))
     and (every row: Int {
       every to: Int {
-        if @seated.rows.has(row, to) { frame.can_link(placed, @seated.first + row, to) }
+        if @seated.rows.has(row, to) {
+          frame.can_link(placed, @seated.first + row, to)
+            and @records.any(strut => strut.from == @seated.first + row and strut.to == to)
+        }
       }
     })
     and (every strut in @misses { is_miss(placed, strut) })
@@ -139,6 +143,7 @@ pub fn Struts.append(edit self, more: Struts, placed: ProofOnly<Points>) -> Bool
 inline fn Struts.push(edit self, strut: Strut, placed: Points) -> Bool {
   proved require @are_among(placed)
   claim if result { @are_among(placed) and @records == old @records + [strut] }
+  claim if can_follow(old @records, strut, placed) { result }
 
   (from, to) = (strut.from, strut.to)
   if not placed.has(from) or not placed.has(to) { return false }
@@ -184,26 +189,87 @@ spec fn is_whole_next(bytes: [u8], at: Int, text: [u8]) -> Bool {
   is_next(bytes, at, text) and not '0' <= bytes[at + text.size] <= '9'
 }
 
-// Reads the records, with commas between them, that end at `end`.
-pub fn balls(bytes: [u8], start: Size, end: Size) -> Balls? {
+// Whether a list with this text comes next, and then its closing bracket.
+pub spec fn is_list_next(bytes: [u8], at: Int, text: [u8]) -> Bool {
+  opaque
+  is_next(bytes, at, file_format.without_first(text) + "]")
+}
+
+// Whether one of a list's records comes next, and then a comma or the closing bracket.
+spec fn is_record_next(bytes: [u8], at: Int, text: [u8], is_last: Bool) -> Bool {
+  is_next(bytes, at, text) and is_next(bytes, at + text.size, if is_last { "]" } else { "," })
+}
+
+// Reads records for as long as there are commas between them, or until it reaches `limit`. Also
+// returns where they end.
+pub fn balls(bytes: [u8], start: Size, limit: Size) -> (Balls, Size)? {
   require start <= bytes.size
-  claim if result is some(found) {
+  claim if result is some((found, end)) {
     start <= end <= bytes.size and "," + bytes[start..end] == balls_text(found.records)
   }
 
-  var found = Balls(max(end - start, 0) / 32), at = start
+  claim every records: List<BallRecord?> {
+    if limit == bytes.size and are_balls_next(bytes, start, records) {
+      result is some((found, _)) and found.records == records
+    }
+  }
+
+  var found = Balls(max(limit - start, 0) / 32), at = start
   loop {
     invariant start <= at <= bytes.size
       and "," + bytes[start..at] == balls_text(found.records) + ","
+    invariant every records: List<BallRecord?> {
+      if are_balls_next(bytes, start, records) {
+        found.records.size < records.size and found.records == records[..found.records.size]
+      }
+    }
+
+    spec done = found.records.size
+    prove every records: List<BallRecord?> {
+      if are_balls_next(bytes, start, records) {
+        file_format.is_within_limit(records[done])
+          and is_record_next(
+            bytes,
+            at,
+            file_format.ball_text(records[done]),
+            done + 1 == records.size,
+          )
+      }
+    } by {
+      ball_is_next(bytes, start, records, done, at)
+    }
 
     if not read_ball(bytes, edit at, edit found) { return none }
     prove "," + bytes[start..at] == balls_text(found.records)
-    if at >= end {
-      return if at == end { found } else { none }
-    }
-
-    if not skip(bytes, edit at, ",") { return none }
+    if at >= limit or not skip(bytes, edit at, ",") { return (found, at) }
   }
+}
+
+pub spec fn are_balls_next(bytes: [u8], at: Int, records: [BallRecord?]) -> Bool {
+  records.size > 0
+    and file_format.are_within_limit(records)
+    and is_list_next(bytes, at, balls_text(records))
+}
+
+proof fn ball_is_next(bytes: [u8], start: Int, records: [BallRecord?], done: Int, at: Int) {
+  require is_list_next(bytes, start, balls_text(records)), 0 <= done < records.size
+  require at == start + balls_text(records[..done]).size
+  claim is_record_next(bytes, at, file_format.ball_text(records[done]), done + 1 == records.size)
+
+  (before, text, after) = (
+    balls_text(records[..done]),
+    file_format.ball_text(records[done]),
+    balls_text(records[done + 1..]),
+  )
+  prove records == records[..done] + [records[done]] + records[done + 1..]
+  prove balls_text(records) == before + "," + text + after
+  record_is_next(bytes, start, before, text, after)
+}
+
+proof fn record_is_next(bytes: [u8], start: Int, before: [u8], text: [u8], after: [u8]) {
+  require is_list_next(bytes, start, before + "," + text + after),
+    after.size == 0 or after[0] == ','
+  claim is_record_next(bytes, start + before.size, text, after.size == 0)
 }
 
 inline fn read_ball(bytes: [u8], edit at: Size, edit found: Balls) -> Bool {
@@ -253,29 +319,84 @@ inline fn point(bytes: [u8], edit at: Size) -> Vector? {
 }
 
 // Reads struts in the same way.
-pub fn struts(bytes: [u8], start: Size, end: Size, placed: Points) -> Struts? {
+pub fn struts(bytes: [u8], start: Size, limit: Size, placed: Points) -> (Struts, Size)? {
   require start <= bytes.size
-  claim if result is some(found) {
+  claim if result is some((found, end)) {
     found.are_among(placed)
       and start <= end <= bytes.size
       and "," + bytes[start..end] == struts_text(found.records)
   }
 
-  capacity = max(end - start, 0) / 32
+  claim every records: List<Strut> {
+    if limit == bytes.size and are_struts_next(bytes, start, records, placed) {
+      result is some((found, _)) and found.records == records
+    }
+  }
+
+  capacity = max(limit - start, 0) / 32
   var found = Struts(capacity, capacity), at = start
   loop {
     invariant found.are_among(placed)
     invariant start <= at <= bytes.size
       and "," + bytes[start..at] == struts_text(found.records) + ","
+    invariant every records: List<Strut> {
+      if are_struts_next(bytes, start, records, placed) {
+        found.records.size < records.size and found.records == records[..found.records.size]
+      }
+    }
+
+    spec done = found.records.size
+    prove every records: List<Strut> {
+      if are_struts_next(bytes, start, records, placed) {
+        can_follow(found.records, records[done], placed)
+          and is_record_next(
+            bytes,
+            at,
+            file_format.strut_text(records[done]),
+            done + 1 == records.size,
+          )
+      }
+    } by {
+      strut_is_next(bytes, start, records, done, at)
+    }
 
     next = try strut(bytes, edit at)
     if not found.push(next, placed) { return none }
-    if at >= end {
-      return if at == end { found } else { none }
-    }
-
-    if not skip(bytes, edit at, ",") { return none }
+    if at >= limit or not skip(bytes, edit at, ",") { return (found, at) }
   }
+}
+
+// Whether a strut has both of its balls, is held by the lower if it lands, and comes in order.
+spec fn can_follow(earlier: [Strut], next: Strut, placed: Points) -> Bool {
+  placed.is_ball(next.from)
+    and placed.is_ball(next.to)
+    and max(next.from, next.to) <= file_format.max_ball
+    and (next.from < next.to or not lands(placed, next))
+    and every other in earlier { other.is_before(next) }
+}
+
+pub spec fn can_list(records: [Strut], placed: Points) -> Bool {
+  opaque
+  every at in 0..records.size { can_follow(records[..at], records[at], placed) }
+}
+
+pub spec fn are_struts_next(bytes: [u8], at: Int, records: [Strut], placed: Points) -> Bool {
+  records.size > 0 and can_list(records, placed) and is_list_next(bytes, at, struts_text(records))
+}
+
+proof fn strut_is_next(bytes: [u8], start: Int, records: [Strut], done: Int, at: Int) {
+  require is_list_next(bytes, start, struts_text(records)), 0 <= done < records.size
+  require at == start + struts_text(records[..done]).size
+  claim is_record_next(bytes, at, file_format.strut_text(records[done]), done + 1 == records.size)
+
+  (before, text, after) = (
+    struts_text(records[..done]),
+    file_format.strut_text(records[done]),
+    struts_text(records[done + 1..]),
+  )
+  prove records == records[..done] + [records[done]] + records[done + 1..]
+  prove struts_text(records) == before + "," + text + after
+  record_is_next(bytes, start, before, text, after)
 }
 
 inline fn strut(bytes: [u8], edit at: Size) -> Strut? {
