@@ -96,12 +96,11 @@ are reading a command and the wording of its reply.
   refused changes none of those, and nor does it change what can be undone.
 - A bridge lands exactly, is within the limit, and has the fewest struts of any. "None within the
   limit" and "no bridge of any length" are true. That takes in the hull and the parity rule.
-- If the program's own reader loads a file that `save` wrote, it gives the same balls, numbers, names
-  and struts. That assumes that the file holds what was written while it's being read.
-  **That the reader accepts every such file is only tested.** One that it turns down goes to the JSON
-  library, as a file that was edited by hand does.
-- The JSON library reads back what it would write for a sculpture's data. That it reads the
-  program's own files rightly is only tested.
+- A saved sculpture reloads unchanged. Given the text that `save` wrote, `load` accepts it and gives
+  the same balls, numbers, names and struts, unless the file can't be read. That the disk keeps the
+  text, and that the two commands mean the same file by a name, is only tested.
+- The JSON library reads back what it would write for a sculpture's data. It's used only for a file
+  in another layout, such as one that was edited by hand, and loading those is only tested.
 - The quick count's test of two struts in a plane, which uses floats, gives the answer that exact
   numbers would. Choosing the pairs to try, and passing it their numbers, is only tested.
 
@@ -128,7 +127,7 @@ The proofs take the kit's vectors as given. The build tests the tables that are 
 | points, ball_index, sites | Where the balls are, and which one is at a point |
 | sculpture, frame, rows, links, names | Balls and struts, and repeating them in rows |
 | journal, snapshot | Undo, and what it means for two states to be the same |
-| file_format, saved, writing, reading, loading, storage | Files |
+| file_format, saved, writing, reading, loading, whole_file, storage | Files |
 | inspection, closure, network | The check's report, its gaps, and its parts and loops |
 | crossings, near_misses | The full lists of warnings |
 | census, layout, planes, plane_count, crossing_test, line_count, crowding, spots | Counting the warnings quickly |

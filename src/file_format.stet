@@ -164,13 +164,13 @@ proof fn lists_differ(first: [u8], first_rest: [u8], second: [u8], second_rest: 
   claim first + "]" + first_rest == second + "]" + second_rest
 }
 
-proof fn ball_lists_begin(records: [BallRecord?]) {
+pub proof fn ball_lists_begin(records: [BallRecord?]) {
   claim begins_as_a_list(balls_text(records))
   claim records.size == 0
     or balls_text(records) == "," + ball_text(records[0]) + balls_text(records[1..])
 }
 
-proof fn strut_lists_begin(struts: [Strut]) {
+pub proof fn strut_lists_begin(struts: [Strut]) {
   claim begins_as_a_list(struts_text(struts))
   claim struts.size == 0
     or struts_text(struts) == "," + strut_text(struts[0]) + struts_text(struts[1..])

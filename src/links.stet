@@ -199,7 +199,7 @@ pub fn Links.reserve(edit self, rows: Size, items: Size) {
 // last row or after it.
 pub fn Links.append(edit self, run: Run) -> Bool {
   proved require @is_valid(), run.rows.is_valid()
-  claim @is_valid()
+  claim @is_valid() and (result or not (old self).is_unused())
   claim if result {
     every from: Int {
       every to: Int {

@@ -1,7 +1,9 @@
 // Loads a file on all cores, without holding it in memory, if it's just as it was saved.
+part whole_file
+
 import cores
 import io
-import ./file_format { Records, balls_text, is_file_of, struts_text }
+import ./file_format { BallRecord, Records, balls_text, is_file_of, struts_text }
 import ./frame { Frame }
 import ./points { Points }
 import ./reading { Balls, Struts }
@@ -9,7 +11,7 @@ import ./sculpture { Name, Sculpture, Strut }
 import ./sites { Sites }
 
 // A chunk's last record has to end within this many bytes after it, so a name can be nearly as
-// long. A file that has a longer one is read again, as one chunk.
+// long. A file that has a longer one is left to `decode`.
 const overlap = 1024
 
 const chunks_per_batch = 32
@@ -75,10 +77,7 @@ fn read_sculpture(file: io.File, chunk_size: Size) -> Sculpture {
   }
 
   (ball_list, strut_list) = find_lists(file)
-  balls = read_balls(file, ball_list, chunk_size) catch Unusual(_) {
-    read_balls(file, ball_list, ball_list.size())
-  }
-
+  balls = read_balls(file, ball_list, chunk_size)
   spec ball_records = balls.records
   (numbered, names) = balls.into_parts()
   placed = Sites.of(numbered) else fail Unusual {}
@@ -98,6 +97,7 @@ fn assemble(
     struts.seated.first == 0,
     struts.records == records.struts
   claim if succeeds { file_format.describes(records, result) }
+  claim if have_own_names(records.balls) and sculpture.are_in_order(old struts.misses) { succeeds }
 
   spec (balls, seated) = (placed.points, struts.seated.rows)
   Struts { seated: run, misses, .. } = take struts
@@ -122,6 +122,10 @@ fn assemble(
       and model.frame.links == seated
       and identical(model.names, named)
     invariant every strut: Strut { model.misses.has(strut) == misses[..done].has(strut) }
+
+    prove if sculpture.are_in_order(misses) {
+      every earlier in 0..done { misses[earlier].is_before(next) }
+    }
 
     if not model.add_strut(next) { fail Unusual {} }
   }

@@ -16,6 +16,8 @@ fn loaded(bytes: [u8], chunk_size: Size) -> Text? {
   load("b.struts", chunk_size).map(model => contents(model))
 }
 
+fn decoded(bytes: [u8]) -> Text? { decode(bytes).map(model => contents(model)) }
+
 test "whatever is saved is loaded, in chunks of any size" (
   steps: List<Edit>,
   point: Point,
@@ -23,6 +25,7 @@ test "whatever is saved is loaded, in chunks of any size" (
 ) {
   var model = built(steps)
   expect loaded(file_of(model), 7 + Int(size)) == contents(model)
+  expect decoded(file_of(model)) == contents(model)
   _ = model.place_ball(point)
   expect loaded(file_of(model), 7 + Int(size)) == contents(model)
 }
@@ -37,7 +40,8 @@ test "the lists are found in a long file" {
 test "a name that's longer than a chunk doesn't leave the file to the JSON library" {
   var model = thicket(1, false)
   model.rename(each(1, 100, model.ball_count()), "n".repeat(each(900, 1100, 9000)))
-  expect loaded(file_of(model), 500) == contents(model)
+  expect decoded(file_of(model)) == contents(model)
+  expect contents(storage.load("a.struts")) == contents(model)
 }
 
 const sample = concat([
@@ -56,6 +60,7 @@ test "with any byte changed, added or dropped, it gives what the JSON library do
       for (added, dropped) in [(1, 1), (1, 0), (0, 1)] {
         bytes = concat([sample[..at], [byte][..added], sample[at + dropped..]])
         if loaded(bytes, 50) is some(found) { expect found == contents(saved.decode(bytes)) }
+        if decoded(bytes) is some(found) { expect found == contents(saved.decode(bytes)) }
       }
     }
   }
@@ -68,6 +73,7 @@ test "a strut that's there twice, or a ball, is left to the JSON library" {
     `{"x":[0,0],"y":[1,0],"z":[0,1]},`,
   )
   expect loaded(sample.replace(record, "{record}{record}"), each(10, 1000)) is none
+  expect decoded(sample.replace(record, "{record}{record}")) is none
 }
 
 test "a file in another layout is still loaded" {

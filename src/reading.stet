@@ -117,6 +117,7 @@ pub spec fn Struts.are_among(self, placed: Points) -> Bool {
 
 pub fn Struts.new(rows: Size, capacity: Size) -> Struts {
   claim result.records.size == 0 and result.seated.first == 0 and result.misses.is_empty()
+  claim result.seated.rows.is_unused()
   claim result.seated.rows.is_valid() and every from: Int {
     every to: Int { not result.seated.rows.has(from, to) }
   }
@@ -133,6 +134,8 @@ pub fn Struts.append(edit self, more: Struts, placed: ProofOnly<Points>) -> Bool
     @are_among(placed) and @seated.first == 0 and @records == old @records + more.records
   }
 
+  claim @misses == old @misses + more.misses and (result or not (old @seated.rows).is_unused())
+
   @misses.extend(more.misses)
   @records = proof_only(@records + more.records)
   @seated.rows.append(more.seated)
@@ -143,7 +146,9 @@ pub fn Struts.append(edit self, more: Struts, placed: ProofOnly<Points>) -> Bool
 inline fn Struts.push(edit self, strut: Strut, placed: Points) -> Bool {
   proved require @are_among(placed)
   claim if result { @are_among(placed) and @records == old @records + [strut] }
-  claim if can_follow(old @records, strut, placed) { result }
+  claim if can_follow(old @records, strut, placed) and sculpture.are_in_order(old @misses) {
+    result and sculpture.are_in_order(@misses)
+  }
 
   (from, to) = (strut.from, strut.to)
   if not placed.has(from) or not placed.has(to) { return false }
@@ -175,12 +180,12 @@ pub fn find_separator(bytes: [u8]) -> Size? {
 }
 
 // Whether this text is what's from `start` up to `end`.
-spec fn has_read(bytes: [u8], start: Int, text: [u8], end: Int) -> Bool {
+pub spec fn has_read(bytes: [u8], start: Int, text: [u8], end: Int) -> Bool {
   0 <= start <= end <= bytes.size and bytes[..end] == bytes[..start] + text
 }
 
 // Whether this text comes next, and the padding is still to come after it.
-spec fn is_next(bytes: [u8], at: Int, text: [u8]) -> Bool {
+pub spec fn is_next(bytes: [u8], at: Int, text: [u8]) -> Bool {
   0 <= at and at + text.size + padding <= bytes.size and bytes[at..at + text.size] == text
 }
 
@@ -245,7 +250,7 @@ pub fn balls(bytes: [u8], start: Size, limit: Size) -> (Balls, Size)? {
   }
 }
 
-pub spec fn are_balls_next(bytes: [u8], at: Int, records: [BallRecord?]) -> Bool {
+spec fn are_balls_next(bytes: [u8], at: Int, records: [BallRecord?]) -> Bool {
   records.size > 0
     and file_format.are_within_limit(records)
     and is_list_next(bytes, at, balls_text(records))
@@ -329,7 +334,9 @@ pub fn struts(bytes: [u8], start: Size, limit: Size, placed: Points) -> (Struts,
 
   claim every records: List<Strut> {
     if limit == bytes.size and are_struts_next(bytes, start, records, placed) {
-      result is some((found, _)) and found.records == records
+      result is some((found, _))
+        and found.records == records
+        and sculpture.are_in_order(found.misses)
     }
   }
 
@@ -341,7 +348,9 @@ pub fn struts(bytes: [u8], start: Size, limit: Size, placed: Points) -> (Struts,
       and "," + bytes[start..at] == struts_text(found.records) + ","
     invariant every records: List<Strut> {
       if are_struts_next(bytes, start, records, placed) {
-        found.records.size < records.size and found.records == records[..found.records.size]
+        found.records.size < records.size
+          and found.records == records[..found.records.size]
+          and sculpture.are_in_order(found.misses)
       }
     }
 
@@ -380,7 +389,7 @@ pub spec fn can_list(records: [Strut], placed: Points) -> Bool {
   every at in 0..records.size { can_follow(records[..at], records[at], placed) }
 }
 
-pub spec fn are_struts_next(bytes: [u8], at: Int, records: [Strut], placed: Points) -> Bool {
+spec fn are_struts_next(bytes: [u8], at: Int, records: [Strut], placed: Points) -> Bool {
   records.size > 0 and can_list(records, placed) and is_list_next(bytes, at, struts_text(records))
 }
 

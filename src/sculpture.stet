@@ -376,6 +376,7 @@ fn Sculpture.set_name(edit self, ball: Ball, name: Name?) {
 pub fn Sculpture.add_strut(edit self, strut: Strut) -> ignorable Bool {
   require @has_ball(strut.from), @has_ball(strut.to)
   claim @points() == (old self).points() and identical(@names, old @names)
+  claim lands(@points(), strut) or result != (old @misses).has(strut)
   claim if lands(@points(), strut) {
     identical(@misses, old @misses)
       and @frame.links.is_changed_to(

@@ -22,8 +22,31 @@ pub fn Sites.new() -> Sites {
 // Returns none if two balls share a point.
 pub fn Sites.of(take placed: Points) -> Sites? {
   claim if result is some(made) { made.points == placed }
+  claim (result is not none) == placed.are_distinct()
 
-  if ball_index.build(placed).1 { Sites { points: placed } } else { none }
+  if ball_index.build(placed).1 or are_distinct(placed) { Sites { points: placed } } else { none }
+}
+
+// The index only says that two balls may share a point, and this plain test then settles it.
+fn are_distinct(placed: Points) -> Bool {
+  claim result == placed.are_distinct()
+
+  var owners = Map<Vector, Int>()
+  for ball in 0..placed.end() {
+    invariant every done in 0..ball {
+      not placed.is_ball(done) or owners.get(placed.at(done)) == done
+    }
+
+    invariant every point, owner in owners {
+      owner < ball and placed.is_ball(owner) and placed.at(owner) == point
+    }
+
+    if not placed.has(ball) { continue }
+    if owners.has(placed.point(ball)) { return false }
+    owners[placed.point(ball)] = ball
+  }
+
+  true
 }
 
 // The number that the next new ball will get.

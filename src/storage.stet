@@ -24,13 +24,34 @@ pub fn save(file: Str, model: Sculpture) -> ignorable ProofOnly<List<u8>> {
   writing.save(path_of(file), model) catch io.Error(error) { fail Refusal("can't save {error}") }
 }
 
-pub fn load(file: Str) -> Sculpture {
-  path = path_of(file)
-  loading.load(path) else load_any(file, path)
+pub fn load(file: Str) -> Sculpture { load_from(path_of(file), file) }
+
+fn load_from(path: Path, file: Str) -> Sculpture {
+  claim never uses files except [files.read]
+
+  // A saved sculpture reloads unchanged, unless its file can't be read.
+  claim every contents: List<u8> {
+    every model: Sculpture {
+      if file_format.is_saved_file_of(contents, model)
+          and io.holds(path.display(), contents)
+          and every io.read(_, _) returned got { got == contents } {
+        if succeeds { file_format.looks_the_same(result, model) } else { io.read failed _ }
+      }
+    }
+  }
+
+  if take loading.load(path) is some(model) { return model }
+  decode(file, io.read(path) catch error { fail Refusal("can't load {error}") })
 }
 
-fn load_any(file: Str, path: Path) -> Sculpture {
-  contents = io.read(path) catch error { fail Refusal("can't load {error}") }
+fn decode(file: Str, contents: [u8]) -> Sculpture {
+  claim every model: Sculpture {
+    if file_format.is_saved_file_of(contents, model) {
+      succeeds and file_format.looks_the_same(result, model)
+    }
+  }
+
+  if take loading.decode(contents) is some(model) { return model }
   saved.decode(contents) catch damage { fail Refusal("{file} is damaged: {damage.reason}") }
 }
 
