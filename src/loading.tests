@@ -1,4 +1,5 @@
 import system { FakeDisk }
+import ./command { Refusal }
 import ./helpers { Edit, built, contents, thicket }
 import ./saved
 import ./space { Point }
@@ -74,6 +75,28 @@ test "a strut that's there twice, or a ball, is left to the JSON library" {
   )
   expect loaded(sample.replace(record, "{record}{record}"), each(10, 1000)) is none
   expect decoded(sample.replace(record, "{record}{record}")) is none
+}
+
+test "struts in another order are still loaded, wherever the chunks end" {
+  (first, second) = each(
+    (`{"from":1,"to":3,"strut":"r1+1"}`, `{"from":1,"to":5,"strut":"b1+1"}`),
+    (`{"from":1,"to":5,"strut":"b1+1"}`, `{"from":5,"to":6,"strut":"b1+1"}`),
+  )
+  row = concat([
+    `{"balls":[{"x":[0,0],"y":[0,0],"z":[0,0]},null,{"x":[0,0],"y":[1,0],"z":[0,1]},null,`,
+    `{"x":[2,0],"y":[0,0],"z":[0,0]},{"x":[4,0],"y":[0,0],"z":[0,0]}],"struts":[`,
+  ])
+  sorted = concat([row, first, ",", second, "]}\n"])
+  swapped = concat([row, second, ",", first, "]}\n"])
+  expected = loaded(sorted, 1000) else panic("it's just as it would be saved")
+  for size in 7..80 { expect (loaded(swapped, size) else expected) == expected }
+  Fs.files["swapped.struts"] = swapped
+  expect contents(storage.load("swapped.struts")) == expected
+}
+
+test "a file with anything after its end is refused" {
+  Fs.files["long.struts"] = concat([sample, each("x", "\0", "]}\n")])
+  expect storage.load("long.struts") fails Refusal { .. }
 }
 
 test "a file in another layout is still loaded" {

@@ -227,21 +227,26 @@ fn any_command(edit rng: random.Rng, model: Sculpture) -> Text {
   }
 }
 
-// The claims say nothing of a panic, and would allow a reader that gave up on every file.
+// The claims say nothing of a panic, or of which file a command means. They'd also allow the quick
+// loader to give up on every file.
 test "after any command, a sculpture can be checked, reloaded and undone" (seed: u32) {
   set_time_limit(120s)
   var rng = random.new(Int(seed)), toy = Session.new(), earlier = List<Text>()
   earlier.push(contents(toy.model))
   _ = toy.run("ball 0 0 0")
+  var last_saved: Text? = none
   for _ in 0..30 {
     (line, before, changes) =
       (any_command(edit rng, toy.model), contents(toy.model), toy.history.size)
     _ = toy.run(line) catch _ {
       expect contents(toy.model) == before and toy.history.size == changes
+      expect line != "save earlier" and (line != "load earlier" or last_saved is none)
       continue
     }
 
     after = contents(toy.model)
+    if line == "save earlier" { last_saved = after }
+    if line == "load earlier" { expect after == last_saved }
     if line == "undo" {
       expect after == earlier.pop()
     } else if toy.history.size > changes {

@@ -46,6 +46,8 @@ test "an index that's built in shares finds every ball, and any two that share a
   var sites = Sites.of(placed) else panic("they're all different")
   for ball in 1..placed.end() { expect sites.find(placed.point(ball)) == ball }
 
+  expect are_distinct(placed)
+
   placed.push(placed.point(77), true)
   expect Sites.of(placed) is none
 }
