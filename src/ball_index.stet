@@ -253,6 +253,7 @@ pub fn Index.unfile(edit self, balls: Points, gone: Int) {
   }
 
   while @slots[at] != 0 {
+    // As the hole moves along, every other ball can still be found.
     invariant every ball in 0..balls.lows.size {
       if balls.is_ball(ball) and ball != gone {
         is_safe(@slots, bits, hashed(balls.at(ball)), ball, hole, at)
@@ -564,9 +565,6 @@ simd fn fill_share(
     end = min(first + batch.size, hashes.size)
     var size: Size = 0, block = first
     while block < end {
-      invariant first <= block <= hashes.size
-        and size <= batch.size
-        and are_balls(batch[..size], is_present)
       invariant every ball in first..block {
         if is_own(hashes, is_present, bits, start, slots.size, ball) { batch[..size].has(ball) }
       }

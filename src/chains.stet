@@ -116,7 +116,6 @@ pub proof fn too_far_after(weights: [i16; 6], reach: Int, vector: Vector, count:
   } by {
     chain_is_bounded(weights, reach, struts[1..])
     first_and_rest(struts)
-    prove chain_measure(weights, struts[1..]) == rest
   }
 }
 

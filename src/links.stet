@@ -164,7 +164,6 @@ inline fn Links.move_to_end(edit self, ball: Int) {
   }
 
   @starts[ball] = u32(end)
-  prove if (old self).is_valid() { @has_rows_of(old self) }
 }
 
 spec fn Links.is_last(self, ball: Int) -> Bool {

@@ -208,11 +208,7 @@ pub fn Points.continue_row(edit self, period: Size, step: Vector, copies: Size) 
   }
 
   if not fits_low {
-    for ball in first..first + added {
-      invariant @end() == ball and @agrees(old self, first) and @repeats(first, period, step)
-
-      @push(@point(ball - period).plus(step), true)
-    }
+    for ball in first..first + added { @push(@point(ball - period).plus(step), true) }
 
     return
   }

@@ -266,8 +266,6 @@ proof fn ball_is_next(bytes: [u8], start: Int, records: [BallRecord?], done: Int
     file_format.ball_text(records[done]),
     balls_text(records[done + 1..]),
   )
-  prove records == records[..done] + [records[done]] + records[done + 1..]
-  prove balls_text(records) == before + "," + text + after
   record_is_next(bytes, start, before, text, after)
 }
 
@@ -568,9 +566,6 @@ fn long_natural(bytes: [u8], start: Size) -> (Int, Size)? {
     if 0 <= next <= space.max_part and is_whole_next(bytes, start, signed_decimal(next)) {
       result is some((found, _)) and found == next
     }
-  } by {
-    number_reads_back_at(bytes, start, next)
-    number_reads_back(next, 0)
   }
 
   end = bytes.skip(start, digit_set)

@@ -21,7 +21,6 @@ pub fn Frame.repeat_along(edit self, step: Vector, copies: Size) -> ignorable Li
     end = @sites.end()
     if count == steady { first = end }
     @add_copy(original, step, count, edit among_old)
-    proof row_goes_on(before, @sites.points, original.sites.points, step, count)
 
     // The test of the short row always passes, and is what the proof of the long one starts from.
     period = @sites.end() - end
@@ -130,13 +129,6 @@ spec fn has_part_of_copy(
         and before.is_free(balls.at(ball))
         and is_image(original, step, count, balls.at(ball))
     }
-}
-
-proof fn row_goes_on(before: Points, balls: Points, original: Points, step: Vector, count: Int) {
-  require count >= 0,
-    is_row(before, original, step, count),
-    has_copy(balls, before, original, step, count)
-  claim is_row(balls, original, step, count + 1)
 }
 
 // Whether no ball is more than `most` steps on from another, up to a limit.
@@ -294,8 +286,6 @@ fn Frame.place_copy(edit self, original: Points, step: Vector, count: Int) -> Li
   shift = step.scaled(Golden(count, 0))
   var images = List.filled(original.end(), 0)
   for ball in 1..original.end() {
-    invariant @links == old @links
-      and has_part_of_copy(@sites.points, old @sites.points, original, step, count)
     invariant images.size == original.end()
       and are_images(images[..ball], @sites.points, original, step, count)
 

@@ -145,7 +145,6 @@ fn in_order(take unsorted: List<Strut>) -> List<Strut> {
 
   var struts = unsorted
   struts.sort_by(strut => (strut.from, strut.to, strut.piece.index()))
-  proof permutation_distinct(old unsorted, struts, strut => strut)
   struts
 }
 
@@ -165,8 +164,8 @@ pub fn Sculpture.struts_from(self, first: Ball, end: Int, sorted_misses: [Strut]
   seated = @seated_from(first, end)
   if misses.is_empty() { return seated }
   proof if @are_sorted_misses(sorted_misses) {
+    // No strut is in both lists, since those in one land and those in the other don't.
     prove every strut in misses { @misses.has(strut) and not lands(@points(), strut) }
-    prove every strut in seated { lands(@points(), strut) }
     prove (seated + misses).all_distinct(strut => strut)
   }
 
@@ -194,7 +193,6 @@ fn Sculpture.seated_from(self, first: Ball, end: Int) -> List<Strut> {
   var struts = List<Strut>()
   struts.reserve(min(@frame.links.size, 2 * max(end - first, 0)))
   for from in first..max(first, end) {
-    invariant are_in_order(struts)
     invariant every strut: Strut {
       struts.has(strut) == (first <= strut.from < from and @is_linked_by(strut))
     }

@@ -175,7 +175,6 @@ proof fn copies_are_apart(
   }
 
   (low_source, low_count) = (first + (low - first) % period, (low - first) / period)
-  prove low == low_source + low_count * period and 0 <= low_count <= count
   after.repeats_far(before.end(), period, step, low_source, low_count)
   if after.at(low) == after.at(high) {
     prove is_shifted(before.at(source), step, count - low_count, before.at(low_source))

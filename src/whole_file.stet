@@ -12,15 +12,6 @@ pub fn decode(contents: [u8]) -> Sculpture? {
   }
 
   bytes = contents + List.filled(reading.padding, u8(0))
-  prove unpadded(bytes) == contents
-  prove every saved: Sculpture {
-    every records: Records {
-      if file_format.describes(records, saved) and file_format.are_usual(records) {
-        are_loadable(records)
-      }
-    }
-  }
-
   loaded = try decode_padded(bytes)
   prove every saved: Sculpture {
     if is_file_of(contents, saved) { file_format.looks_the_same(loaded, saved) }
@@ -83,7 +74,6 @@ fn decode_padded(bytes: [u8]) -> Sculpture? {
   if not reading.skip(bytes, edit at, file_format.closing) { return none }
   if at != bytes.size - reading.padding { return none }
   spec records = Records { balls: ball_records, struts: struts.records }
-  prove unpadded(bytes) == file_format.file_text(records)
   assemble(placed, names, struts, proof_only(records)) catch _ { return none }
 }
 
@@ -126,7 +116,6 @@ fn all_struts(bytes: [u8], edit at: Size, placed: Points) -> Struts? {
   } by {
     file_format.strut_lists_begin(saved.struts)
     struts_take_room(saved.struts)
-    prove saved.struts.size <= bytes.size
   }
 
   var all = Struts(0, 0)
@@ -139,7 +128,6 @@ fn all_struts(bytes: [u8], edit at: Size, placed: Points) -> Struts? {
 proof fn struts_take_room(struts: [Strut]) {
   claim struts.size <= struts_text(struts).size
 
-  file_format.strut_lists_begin(struts)
   if struts.size > 0 { struts_take_room(struts[1..]) }
 }
 

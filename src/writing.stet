@@ -303,7 +303,6 @@ fn add_balls(edit out: Buffer, model: Sculpture, first: Ball, end: Int) -> Proof
   spec var records: List<BallRecord?> = []
   for ball in first..end {
     invariant out.text() == (old out).text() + balls_text(records) and records.size == ball - first
-    invariant file_format.are_within_limit(records)
 
     add_ball(edit out, model, ball)
     spec records = records + [file_format.record_of(model, ball)]
