@@ -70,7 +70,7 @@ edits in between, and then save, load and view it.
 | Script | Time | Memory |
 |-|-|-|
 | The hyperdodecahedron repeated 12 by 12 times, making 105,000 struts | 0.04 s | 13 MB |
-| The same, 40 by 40 times, making a million | 0.14 s | 42 to 50 MB |
+| The same, 40 by 40 times, making a million | 0.15 to 0.18 s | 42 to 50 MB |
 | 100,000 struts of all kinds, placed a line at a time | 0.1 s | 28 MB |
 | 260 bridges, of which 10 are searched to the limit of 16 | 0.01 s | 3 MB |
 
