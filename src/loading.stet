@@ -113,6 +113,9 @@ fn assemble(
         }
     }
 
+    // The file gives this name to this ball, and so to no other.
+    prove reading.name_in(records.balls, ball) == name
+    prove if have_own_names(records.balls) { model.names.is_free_for(ball, name) }
     model.rename(ball, name) catch _ { fail Unusual {} }
   }
 
@@ -123,10 +126,12 @@ fn assemble(
       and identical(model.names, named)
     invariant every strut: Strut { model.misses.has(strut) == misses[..done].has(strut) }
 
+    // Struts that are in order are all different, so this one is new.
     prove if sculpture.are_in_order(misses) {
       every earlier in 0..done { misses[earlier].is_before(next) }
     }
 
+    prove if sculpture.are_in_order(misses) { not model.misses.has(next) }
     if not model.add_strut(next) { fail Unusual {} }
   }
 

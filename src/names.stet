@@ -13,6 +13,11 @@ pub type Names {
 // A ball's name, for claims.
 pub spec fn Names.given_to(self, ball: Int) -> Name? { @by_ball.get(ball) }
 
+// Whether no other ball has this name.
+pub spec fn Names.is_free_for(self, ball: Int, name: Name) -> Bool {
+  every other: Int { other == ball or @given_to(other) != name }
+}
+
 // Whether these are the names from before, but for one ball's.
 pub spec fn Names.is_changed_to(self, before: Names, ball: Int, name: Name?) -> Bool {
   every other: Int {

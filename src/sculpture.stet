@@ -342,9 +342,13 @@ pub fn Sculpture.rename(edit self, ball: Ball, name: Name) {
   require @has_ball(ball)
   claim @frame == old @frame and identical(@misses, old @misses)
   claim if succeeds { @names.is_changed_to(old @names, ball, name) }
+  claim if (old @names).is_free_for(ball, name) { succeeds }
 
   if @ball_named(name) is some(owner) {
     if owner == ball { return }
+
+    // The name isn't free, since its owner is another ball.
+    prove @names.given_to(owner) == name
     fail NameTaken { name, owner }
   }
 
