@@ -113,8 +113,10 @@ fn assemble(
         }
     }
 
-    // The file gives this name to this ball, and so to no other.
+    // The file gives this name to this ball.
     prove reading.name_in(records.balls, ball) == name
+
+    // So it gives it to no other, unless two share a name.
     prove if have_own_names(records.balls) { model.names.is_free_for(ball, name) }
     model.rename(ball, name) catch _ { fail Unusual {} }
   }

@@ -266,6 +266,8 @@ proof fn ball_is_next(bytes: [u8], start: Int, records: [BallRecord?], done: Int
     file_format.ball_text(records[done]),
     balls_text(records[done + 1..]),
   )
+
+  // The list's text splits around this record's.
   record_is_next(bytes, start, before, text, after)
 }
 
