@@ -109,6 +109,7 @@ The proofs take the kit's vectors as given. The build tests the tables that are 
 **Checked on every call**
 - The integers in an exact calculation never wrap. The limit on coordinates leaves them ample room,
   which is tested in the corners of space.
+- Each coordinate that `save` writes is within the limit, which the proof of reloading relies on.
 
 **Only tested**
 - That `repeat` makes the right copies, `remove` takes no more than it should, and `join` builds the
