@@ -261,3 +261,17 @@ test "after any command, a sculpture can be checked, reloaded and undone" (seed:
     expect loading.load("now.struts", 200).map(model => contents(model)) == after
   }
 }
+
+test "a check is right after a ball was placed and removed between two rows" {
+  findings = reply_to(
+    "ball 0 0 0; ball 2-phi 0 0; repeat along b1+2 1; ball 9 9 9; remove 5; repeat along b1+3 1; check"
+  )
+  expect findings.ends_with("""
+    Warning: balls that nearly coincide: 4
+      ball 2 misses ball 1 by (-2+phi, 0, 0), about 0.382
+      ball 4 misses ball 3 by (-2+phi, 0, 0), about 0.382
+      ball 7 misses ball 6 by (-2+phi, 0, 0), about 0.382
+      ball 9 misses ball 8 by (-2+phi, 0, 0), about 0.382
+
+    """)
+}
