@@ -275,3 +275,25 @@ test "a check is right after a ball was placed and removed between two rows" {
 
     """)
 }
+
+// A check starts from what earlier commands have left for it, so here they run with none between.
+test "a check says the same of a sculpture however it was reached" {
+  set_time_limit(120s)
+  var toy = Session.new()
+  _ = toy.run_all("ball 0 0 0; ball 2-phi 0 0; strut 1 b2+1; ball 1 -1 0; strut 4 b1+2")
+  _ = toy.run(each("check", "repeat along b1+2 2"))
+  for _ in 0..4 {
+    newest = toy.model.frame.sites.end() - 1
+    line = each(
+      "repeat along b1+3 3",
+      "ball 9 9 {newest}",
+      "strut 2 b1+2",
+      "remove {newest}",
+      "undo",
+      "check",
+    )
+    _ = toy.run(line) catch _ { return }
+  }
+
+  expect toy.run("check") == toy.run_all("save same; load same; check")
+}
