@@ -25,11 +25,11 @@ pub fn News.new(take origin: Origin) -> News { News { origin } }
 pub inline fn News.is_wanted(self) -> Bool { @origin is not :unknown }
 
 // Returns the tiling that made the frame, if nothing has happened to it since, and it has room for
-// another row.
-pub fn News.into_tiling(take self) -> Tiling? {
+// another row. `end` is the number that the frame's next ball will get.
+pub fn News.into_tiling(take self, end: Size) -> Tiling? {
   if not @added.is_empty() or not @removed.is_empty() { return none }
   match take @origin {
-    :tiled(tiled) => if tiled.has_room() { tiled } else { none }
+    :tiled(tiled) => if tiled.can_go_on_from(end) { tiled } else { none }
     :unknown | :checked => none
   }
 }

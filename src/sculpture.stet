@@ -459,9 +459,9 @@ pub fn Sculpture.repeat_along(edit self, step: Vector, copies: Size) {
 }
 
 fn Sculpture.repeat_frame(edit self, step: Vector, copies: Size) {
-  var tiled = replace(edit @news, News(:unknown)).into_tiling() else Tiling(@frame)
-  spec before = @now()
   first_new = @frame.sites.end()
+  var tiled = replace(edit @news, News(:unknown)).into_tiling(first_new) else Tiling(@frame)
+  spec before = @now()
   among_old = @frame.repeat_along(step, copies)
   @journal.record_rare(
     :repeated(first_new, among_old),

@@ -27,7 +27,9 @@ pub type Tiling {
 
 pub fn Tiling.new(frame: Frame) -> Tiling { Tiling { tile: frame.without_index() } }
 
-pub fn Tiling.has_room(self) -> Bool { @rows.size < max_rows }
+// A ball that was placed and removed since the last row has used a number, and the tile and the
+// rows would then give the next row's balls the wrong ones.
+pub fn Tiling.can_go_on_from(self, end: Size) -> Bool { end == @end and @rows.size < max_rows }
 
 pub fn Tiling.add_row(edit self, step: Vector, copies: Size, end: Size) {
   @rows.push(Row { step, copies })
