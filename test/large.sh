@@ -47,6 +47,15 @@ repeat along b1+2 40000
 check
 END
 
+# A long row is made twice as long, so each copy is nearly all on top of the last.
+expect_output '100,002 balls and 100,001 struts in 1 part' 'CLOSED' <<'END'
+ball 0 0 0
+strut 1 b1+1
+repeat along b1+1 50000
+repeat along b1+1 50000
+check
+END
+
 # These struts are crowded into a small space, where millions of pairs cross.
 {
   echo 'ball 0 0 0'
