@@ -1,0 +1,31 @@
+#!/bin/sh
+# However much a row's copies overlap, its time has to follow the size of what it makes. Each run of
+# the built program, $PROGRAM, takes under a second.
+set -eu
+
+# Runs the commands in $1, saves their replies in the file out, and checks that it exits with $2.
+run() {
+  code=0
+  printf '%s\n' "$1" | tr ';' '\n' | timeout 10 "$PROGRAM" > out || code=$?
+  [ "$code" = "$2" ] || { echo "$1: exited with $code (124 means too slow)"; exit 1; }
+}
+
+# Makes a row of a shape, and repeats that row along itself, either way. It may have a stray ball
+# far ahead. The arguments are the shape, the balls that each copy adds, and the exit code.
+expect_doubled() {
+  copies=50000
+  for step in b1+1 b1-1; do
+    for strays in 0 1; do
+      stray=$([ "$strays" = 0 ] || echo 'ball 1000000 1 0')
+      commands="$1; repeat along b1+1 $copies; $stray; repeat along $step $copies; check"
+      run "$commands" "$3"
+      balls=$((2 + 2 * copies * $2 + strays * (copies + 1)))
+      totals="$balls balls and $((1 + 2 * copies)) struts in"
+      tr -d , < out | grep -q "^$totals" || { echo "$commands: expected $totals"; exit 1; }
+    done
+  done
+}
+
+expect_doubled 'ball 0 0 0; strut 1 b1+1' 1 0
+expect_doubled 'ball 0 0 0; strut 1 b1+2' 2 0
+expect_doubled 'ball 0 0 0; ball 0 5 0; strut 1 b1+2 to 2' 2 1
