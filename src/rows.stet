@@ -1,9 +1,13 @@
 // Repeating a frame in a row.
 part of frame
 
+// Trying an overlap takes a pass over the balls, which may be far more than a copy adds.
+const max_overlaps_tried = 64
+
 // Adds copies in a row, each one step on from the last. They all have to be within the limit.
 // Returns the struts that it added between two balls that were already there.
 //
+// Only what one copy added can lead to anything new in the next, so each is made by moving that on.
 // Once a copy is far enough from both ends of the row, it shares the same balls and struts with its
 // neighbors as the last one did. So only a short row is built, and its middle is then stretched.
 pub fn Frame.repeat_along(edit self, step: Vector, copies: Size) -> ignorable List<(u32, u32)> {
@@ -11,16 +15,22 @@ pub fn Frame.repeat_along(edit self, step: Vector, copies: Size) -> ignorable Li
 
   overlap = @overlap(step, copies)
   steady = max(overlap, 1)
-  original = @without_index()
-  var first = original.sites.end(), among_old = List<(u32, u32)>()
+  spec original = self
+  first_new = @sites.end()
+  var first = first_new, among_old = List<(u32, u32)>()
+  var onward = List<Int>(), newest_struts = @linked_pairs()
   for count in 1..copies + 1 {
-    invariant @has_grown(original, among_old) and original.sites.end() <= first
+    invariant @has_grown(original, among_old) and first_new <= first
     invariant is_row(@sites.points, original.sites.points, step, count)
+    invariant leads_on(onward, @sites.points, step) and are_linkable(@sites.points, newest_struts)
+    invariant are_images(@sites.points, onward.size, original.sites.points, step, count - 1)
 
     spec before = @sites.points
     end = @sites.end()
     if count == steady { first = end }
-    @add_copy(original, step, count, edit among_old)
+    @move_balls_on(edit onward, step, proof_only(original.sites.points), proof_only(count))
+    newest_struts = @move_struts_on(newest_struts, onward, proof_only(step))
+    among_old.extend(newest_struts.filter(pair => pair.1 < first_new))
 
     // The test of the short row always passes, and is what the proof of the long one starts from.
     period = @sites.end() - end
@@ -191,7 +201,8 @@ proof fn image_behind(
   claim not is_apart(original, step, count + ahead - earlier)
 }
 
-// Returns the most steps that lead from one ball to another, up to a limit.
+// Returns the most steps that lead from one ball to another, up to a limit. If that's slow to find,
+// it returns more, which only makes the short row longer.
 fn Frame.overlap(edit self, step: Vector, limit: Size) -> Size {
   claim @sites.points == old @sites.points and @links == old @links
   claim overlaps_within(@sites.points, step, result, limit)
@@ -213,11 +224,12 @@ fn Frame.overlap(edit self, step: Vector, limit: Size) -> Size {
     furthest = min(furthest, fitting)
   }
 
-  for count in reverse 1..max(furthest, 0) + 1 {
+  untried = max(furthest - max_overlaps_tried, 0)
+  for count in reverse untried + 1..max(furthest, 0) + 1 {
     if @has_overlap(step, count) { return count }
   }
 
-  0
+  untried
 }
 
 proof fn too_far(balls: Points, least: [Int; 6], most: [Int; 6], step: Vector, i: Int, count: Int) {
@@ -243,92 +255,129 @@ fn Frame.has_overlap(edit self, step: Vector, count: Int) -> Bool {
   false
 }
 
-fn Frame.add_copy(
+fn Frame.linked_pairs(self) -> List<(u32, u32)> {
+  claim are_linkable(@sites.points, result)
+
+  var pairs = List<(u32, u32)>()
+  pairs.reserve(@links.size)
+  for from in 1..@sites.end() {
+    for to in @links.row(from) { pairs.push((u32(from), to)) }
+  }
+
+  pairs
+}
+
+spec fn are_linkable(balls: Points, pairs: [(u32, u32)]) -> Bool {
+  every pair in pairs { can_link(balls, pair.0, pair.1) }
+}
+
+// Whether the list gives the ball that's one step on from each of the first few.
+spec fn leads_on(onward: [Int], balls: Points, step: Vector) -> Bool {
+  onward.size <= balls.lows.size and every ball in 0..onward.size {
+    if balls.is_ball(ball) {
+      balls.is_ball(onward[ball]) and is_shifted(balls.at(ball), step, 1, balls.at(onward[ball]))
+    }
+  }
+}
+
+// Whether the balls from `first` on are all in one copy.
+spec fn are_images(balls: Points, first: Int, original: Points, step: Vector, count: Int) -> Bool {
+  every ball in first..balls.lows.size {
+    if balls.is_ball(ball) { is_image(original, step, count, balls.at(ball)) }
+  }
+}
+
+// Places a ball one step on from each that the list doesn't have yet, and adds it to the list.
+fn Frame.move_balls_on(
   edit self,
-  original: Frame,
+  edit onward: List<Int>,
   step: Vector,
-  count: Int,
-  edit among_old: List<(u32, u32)>,
+  original: ProofOnly<Points>,
+  count: ProofOnly<Int>,
 ) {
-  proved require @has_grown(original, among_old)
-  claim @has_grown(original, among_old)
-  claim has_copy(@sites.points, old @sites.points, original.sites.points, step, count)
-
-  images = @place_copy(original.sites.points, step, count)
-  spec placed = @sites.points
-  for from in 1..original.sites.end() {
-    row = original.links.row(from)
-    for to in row {
-      invariant @sites.points == placed and @has_grown(original, among_old)
-
-      prove original.links.has(from, to)
-      (low, high) = (min(images[from], images[to]), max(images[from], images[to]))
-      proof images_can_link(
-        original.sites.points,
-        placed,
-        step,
-        count,
-        from,
-        to,
-        images[from],
-        images[to],
-      )
-      if @link(low, high) and high < images.size { among_old.push((u32(low), u32(high))) }
-    }
-  }
-}
-
-// Returns the ball that each of the original's is copied to.
-fn Frame.place_copy(edit self, original: Points, step: Vector, count: Int) -> List<Int> {
+  proved require count >= 1, is_row(@sites.points, original, step, count)
+  proved require leads_on(onward, @sites.points, step),
+    are_images(@sites.points, onward.size, original, step, count - 1)
   claim @links == old @links and has_copy(@sites.points, old @sites.points, original, step, count)
-  claim result.size == original.end() and are_images(result, @sites.points, original, step, count)
+  claim onward.size == old @sites.end() and leads_on(onward, @sites.points, step)
 
-  shift = step.scaled(Golden(count, 0))
-  var images = List.filled(original.end(), 0)
-  for ball in 1..original.end() {
-    invariant images.size == original.end()
-      and are_images(images[..ball], @sites.points, original, step, count)
+  spec before = @sites.points
+  for ball in onward.size..@sites.end() {
+    invariant onward.size == ball and leads_on(onward, @sites.points, step)
+    invariant @links == old @links
+      and has_part_of_copy(@sites.points, before, original, step, count)
 
-    if not original.has(ball) { continue }
-    point = original.point(ball).plus(shift)
-    images[ball] = @place(point)
+    if not @sites.has(ball) {
+      onward.push(0)
+      continue
+    }
+
+    point = @sites.point(ball).plus(step)
+    proof image_ahead(original, step, count, before.at(ball), point)
+    onward.push(@place(point))
   }
 
-  images
+  prove every point: Vector {
+    if is_image(original, step, count, point) { not @sites.points.is_free(point) }
+  } by {
+    image_ahead(original, step, count, point.minus(step), point)
+    prove not before.is_free(point.minus(step))
+  }
 }
 
-spec fn are_images(
-  images: [Int],
-  balls: Points,
-  original: Points,
-  step: Vector,
-  count: Int,
-) -> Bool {
-  every ball in 0..images.size {
-    if original.is_ball(ball) {
-      balls.is_ball(images[ball])
-        and is_shifted(original.at(ball), step, count, balls.at(images[ball]))
+proof fn image_ahead(original: Points, step: Vector, count: Int, point: Vector, next: Vector) {
+  require is_shifted(point, step, 1, next)
+  claim is_image(original, step, count - 1, point) == is_image(original, step, count, next)
+}
+
+// Adds a strut one step on from each of these, and returns those that weren't there already.
+fn Frame.move_struts_on(
+  edit self,
+  struts: [(u32, u32)],
+  onward: [Int],
+  step: ProofOnly<Vector>,
+) -> List<(u32, u32)> {
+  proved require leads_on(onward, @sites.points, step), are_linkable(@sites.points, struts)
+  proved require every pair in struts { pair.1 < onward.size }
+  claim @sites.points == old @sites.points and are_linkable(@sites.points, result)
+  claim every from: Int {
+    every to: Int {
+      (old @links).has(from, to) == (@links.has(from, to) and not is_among(result, from, to))
     }
   }
+
+  var added = List<(u32, u32)>()
+  for (from, to) in struts {
+    invariant @sites.points == old @sites.points and are_linkable(@sites.points, added)
+    invariant every low: Int {
+      every high: Int {
+        (old @links).has(low, high) == (@links.has(low, high) and not is_among(added, low, high))
+      }
+    }
+
+    (low, high) = (min(onward[from], onward[to]), max(onward[from], onward[to]))
+    proof images_can_link(@sites.points, step, from, to, onward[from], onward[to])
+    if @link(low, high) { added.push((u32(low), u32(high))) }
+  }
+
+  added
 }
 
 proof fn images_can_link(
-  original: Points,
   balls: Points,
   step: Vector,
-  count: Int,
   from: Int,
   to: Int,
   from_image: Int,
   to_image: Int,
 ) {
-  require can_link(original, from, to), balls.is_ball(from_image), balls.is_ball(to_image)
-  require is_shifted(original.at(from), step, count, balls.at(from_image))
-  require is_shifted(original.at(to), step, count, balls.at(to_image))
+  require can_link(balls, from, to), balls.is_ball(from_image), balls.is_ball(to_image)
+  require is_shifted(balls.at(from), step, 1, balls.at(from_image))
+  require is_shifted(balls.at(to), step, 1, balls.at(to_image))
   claim can_link(balls, min(from_image, to_image), max(from_image, to_image))
 
   prove every piece in 0..kit.piece_count {
-    if is_shifted(original.at(from), span_of(piece), 1, original.at(to)) {
+    if is_shifted(balls.at(from), span_of(piece), 1, balls.at(to)) {
       can_link(balls, min(from_image, to_image), max(from_image, to_image))
     }
   } by {

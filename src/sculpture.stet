@@ -447,13 +447,16 @@ inline fn Sculpture.link(edit self, low: Ball, high: Ball) -> Bool {
 
 // Adds copies in a row, each one step on from the last. They all have to be within the limit.
 pub fn Sculpture.repeat_along(edit self, step: Vector, copies: Size) {
-  misses = @misses.keys()
+  var newest_misses = @misses.keys()
   @repeat_frame(step, copies)
-  for miss in misses {
-    for count in 1..copies + 1 {
-      shift = step.scaled(Golden(count, 0))
-      (from, to) = (@image_of(miss.from, shift), @image_of(miss.to, shift))
-      @add_strut(Strut { from, to, piece: miss.piece })
+
+  // Only the misses that one copy added can lead to new ones in the next.
+  for _ in 0..copies {
+    if newest_misses.is_empty() { break }
+    for miss in replace(edit newest_misses, []) {
+      (from, to) = (@image_of(miss.from, step), @image_of(miss.to, step))
+      moved = Strut { from, to, piece: miss.piece }
+      if @add_strut(moved) { newest_misses.push(moved) }
     }
   }
 }

@@ -120,6 +120,19 @@ test "a stretched row is the same as one that's built a copy at a time" (
   expect contents(model) == before
 }
 
+test "so is one whose shape is too long for every overlap to be tried" (steps: List<Edit>) {
+  var model = built(steps.first_items(4))
+  for start in ["0 0 0", "6 0 0", "150 1 0"] {
+    _ = add_seated(edit model, point(start), piece("r1+1"))
+  }
+
+  var plain = copy model
+  copies = each(66, 90)
+  repeat_along(edit model, piece("b1+1"), copies)
+  plain_repeat_along(edit plain, piece("b1+1"), copies)
+  expect contents(model) == contents(plain)
+}
+
 test "a row may go past what 16 bits can hold" {
   var model = Sculpture.new()
   _ = add_seated(edit model, point(each("32750 0 0", "32790 0 0", "-32780 0 0")), piece("y1+1"))
