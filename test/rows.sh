@@ -29,3 +29,8 @@ expect_doubled() {
 expect_doubled 'ball 0 0 0; strut 1 b1+1' 1 0
 expect_doubled 'ball 0 0 0; strut 1 b1+2' 2 0
 expect_doubled 'ball 0 0 0; ball 0 5 0; strut 1 b1+2 to 2' 2 1
+
+# A flat grid is checked, and then spread out by copies that lie mostly on top of each other.
+run 'ball 0 0 0; strut 1 b1+1; strut 1 b1+2; repeat along b1+1 34; repeat along b1+2 34; check
+  repeat along b1+1 190; repeat along b1+2 190; check' 0
+grep -q '101,250 struts in 1 part' out
