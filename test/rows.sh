@@ -34,3 +34,27 @@ expect_doubled 'ball 0 0 0; ball 0 5 0; strut 1 b1+2 to 2' 2 1
 run 'ball 0 0 0; strut 1 b1+1; strut 1 b1+2; repeat along b1+1 34; repeat along b1+2 34; check
   repeat along b1+1 190; repeat along b1+2 190; check' 0
 grep -q '101,250 struts in 1 part' out
+
+# Checks some rows of copies of a shape, and expects what a check of them says after reloading.
+expect_checked() {
+  run "ball 0 0 0; $1; check; $2; check; save rows" 0
+  sed '1,/^CLOSED/d' out | sed -n '/ independent loop/,$p' | grep -v '^Saved' > first
+  run 'load rows; check' 0
+  grep -v '^Starting' out | cmp - first || { echo "$1; $2: the checks differ"; exit 1; }
+}
+
+for size in 30 300 1000; do
+  for shape in 'strut 1 b1+1' 'strut 1 b1+1 b1+2' 'strut 1 b2+1 r2+1 y1-1'; do
+    for copies in 1000 300000; do
+      expect_checked "$shape; repeat along b1+1 $size" "repeat along b1+1 $copies"
+    done
+  done
+done
+
+for size in 5 15 25; do
+  for shape in 'strut 1 b1+1 b1+2' 'strut 1 b2+1 b2-2'; do
+    grid="$shape; repeat along b1+1 $size; repeat along b1+2 $size"
+    expect_checked "$grid" 'repeat along b1+1 150; repeat along b1-2 150'
+    expect_checked "$grid" 'repeat along b1+1 20; repeat along b2+1 20; repeat along b1+2 20'
+  done
+done
