@@ -14,6 +14,9 @@ import ./space { Vector }
 const max_members = 4096
 const max_offsets = 20_000
 
+// Counting in the copies themselves takes about as long, for each ball, as this many steps here.
+const max_steps_per_ball = 4096.0
+
 // `range` is the most steps that can separate two copies that touch.
 pub data Row { step: Vector, copies: Size, range: Size }
 
@@ -42,15 +45,22 @@ data Extent { depth: i128, low_x: i128, high_x: i128, low_y: i128, high_y: i128 
 // It's in few of the planes that struts lie in. That matters only for speed.
 const skew = Vector(Golden(1, 0), Golden(3, 0), Golden(2, 5))
 
-// Returns none if it would be quicker to count in the copies themselves.
-pub fn count(frame: Frame, rows: [Row]) -> Tally? {
-  var offsets = 1
+// Returns none if it would be quicker to count in the copies themselves, which have `balls` in all.
+pub fn count(frame: Frame, rows: [Row], balls: Size) -> Tally? {
+  var offsets = 1, bits = 1.0
   for row in rows {
     offsets *= 2 * row.range + 1
+    bits *= F64(row.copies + 1 + row.range)
     if offsets > max_offsets { return none }
   }
 
-  if frame.sites.count() + frame.links.size > min(max_members, 200 * offsets) { return none }
+  members = frame.sites.count() + frame.links.size
+  if members > min(max_members, 200 * offsets) { return none }
+
+  // At each offset, a member may be tried against every other, and have all of its bits shifted.
+  steps = F64(members * offsets) * (F64(members) + bits / 64.0)
+  if steps > max_steps_per_ball * F64(balls) { return none }
+
   tile = Tile(frame, rows)
   jobs = if frame.links.size < 100 { 1 } else { kit.axis_count }
   census.sum(parallel.filled_by(jobs, job => {

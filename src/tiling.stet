@@ -91,11 +91,13 @@ fn Tiling.tile_width(self, unit: Vec3<F64>) -> F64 {
 pub fn Tiling.tally(self) -> Tally { @tally_of_tile() else @tally_of_short_rows() }
 
 fn Tiling.tally_of_tile(self) -> Tally? {
-  tile_count.count(@tile, List.filled_by(@rows.size, index => tile_count.Row {
+  rows = List.filled_by(@rows.size, index => tile_count.Row {
     step: @rows[index].step,
     copies: @rows[index].copies,
     range: @range_of(index, 0.0),
-  }))
+  })
+
+  tile_count.count(@tile, rows, @end)
 }
 
 fn Tiling.tally_of_short_rows(self) -> Tally {
