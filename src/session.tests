@@ -129,6 +129,13 @@ test "a file has to be inside the working folder" {
   expect reply_to("{verb} {name}") == "refused: {name}.struts isn't inside the working folder"
 }
 
+test "a file in the working folder may be named with a dot for that folder" {
+  expect reply_to("ball 0 0 0; save ./here") == "Saved 1 ball and 0 struts in ./here.struts.\n"
+  expect reply_to("load {each("here", "./here", ".//here")}")
+    == "Starting from 1 ball and 0 struts.\n"
+  expect reply_to("ball 0 0 0; draw ./here") == "Drew 1 ball and 0 struts in ./here.svg.\n"
+}
+
 test "overflow is reported" {
   expect reply_to(
     each(
