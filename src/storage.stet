@@ -57,5 +57,5 @@ fn decode(file: Str, contents: [u8]) -> Sculpture {
 
 fn path_of(file: Str) -> Path {
   here: Path = "."
-  here.inside(file) else fail Refusal("{file} isn't inside the working folder")
+  here.resolve_inside(file) catch _ { fail Refusal("{file} isn't inside the working folder") }
 }
