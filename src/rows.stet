@@ -21,8 +21,10 @@ pub fn Frame.repeat_along(edit self, step: Vector, copies: Size) -> ignorable Li
   var onward = List<Int>(), newest_struts = @linked_pairs()
   for count in 1..copies + 1 {
     invariant @has_grown(original, among_old) and first_new <= first
-    invariant is_row(@sites.points, original.sites.points, step, count)
     invariant leads_on(onward, @sites.points, step) and are_linkable(@sites.points, newest_struts)
+
+    // The balls are those of the copies so far, and any not yet moved on are in the last.
+    invariant is_row(@sites.points, original.sites.points, step, count)
     invariant are_images(@sites.points, onward.size, original.sites.points, step, count - 1)
 
     spec before = @sites.points
@@ -320,7 +322,6 @@ fn Frame.move_balls_on(
   prove every point: Vector {
     if is_image(original, step, count, point) { not @sites.points.is_free(point) }
   } by {
-    image_ahead(original, step, count, point.minus(step), point)
     prove not before.is_free(point.minus(step))
   }
 }
@@ -348,13 +349,6 @@ fn Frame.move_struts_on(
 
   var added = List<(u32, u32)>()
   for (from, to) in struts {
-    invariant @sites.points == old @sites.points and are_linkable(@sites.points, added)
-    invariant every low: Int {
-      every high: Int {
-        (old @links).has(low, high) == (@links.has(low, high) and not is_among(added, low, high))
-      }
-    }
-
     (low, high) = (min(onward[from], onward[to]), max(onward[from], onward[to]))
     proof images_can_link(@sites.points, step, from, to, onward[from], onward[to])
     if @link(low, high) { added.push((u32(low), u32(high))) }
