@@ -7,6 +7,16 @@
   in one loop would cancel.
 - **Must a bridge avoid what's already built?** Here it needn't. It's the fewest kit struts between
   two positions, and the check warns afterward if it crosses something.
+- **Should a sculpture have a largest size?** Here it hasn't, so a mistyped count such as
+  `repeat along b1+1 400000000000` runs out of memory, which ends the program and loses what isn't
+  saved. With a limit, such as 50 million balls and struts, it could be refused.
+- **Must a bridge stay within the limit on coordinates?** Here it needn't. At the very edge of space,
+  `bridge` may suggest one that `join` refuses as an overflow, though the same struts in another
+  order would fit. The other choice is to look for an order that does.
+- **Should `save` ask before it replaces a file?** Here it doesn't. And since `#` begins a comment
+  even inside a word, `save tower#2` replaces tower.struts. It could begin one only after a space.
+- **Should `view` always show a ball that has no struts?** Here it shows only the struts once there
+  are over 150 balls, if there are any struts. `draw` shows every ball.
 
 ## Rules that must always hold
 1. Two balls are one ball when their coordinates are exactly equal, and never otherwise.
@@ -35,4 +45,4 @@
 - The warnings treat a strut as a line, and leave out any strut that misses its ball.
 - `load`, `sample` and `clear` can be undone. The undo history isn't saved.
 - `save` and `draw` replace a file without asking, and `quit` doesn't save. Files have to be in or
-  below the working folder.
+  below the working folder, and their names can't go through `..`. A link isn't saved over.

@@ -81,11 +81,13 @@ everything afresh.
 ## How sure it is
 
 A proof covers the calls that return. That no command panics or runs forever is only tested, and so
-are reading a command and the wording of its reply.
+are reading a command, passing the balls that it names to the proved code, and the wording of its
+reply.
 
 **Proved**
 - A position is accepted unchanged if it's within the limit, and is otherwise an overflow. A ball
-  keeps exactly the coordinates that it was given.
+  keeps exactly the coordinates that it was given. That `repeat along` tries its last copy against
+  the limit is only tested.
 - No two balls share a point. Placing a ball gives an existing one just when its coordinates are
   exactly equal.
 - Every strut has both of its balls, and lands exactly unless it's on record as missing. That and
@@ -116,6 +118,7 @@ The proofs take the kit's vectors as given. The build tests the tables that are 
   bridge that was found. So are the counts of balls, struts, parts and loops.
 - Which of the shortest bridges is chosen, against a search that lists every position up to 8 struts.
 - A save is all or nothing, under simulated crashes and power cuts, and a broken file is refused.
+- That the time of a `repeat along`, and of the check after it, follows the size of what it makes.
 - The kit's geometry, the symmetries, the samples and the pictures.
 - The warnings. The full lists are compared with trying every pair. The quick counts, and what a check
   keeps from the last one, are compared with the full lists.
