@@ -1,0 +1,43 @@
+#!/bin/sh
+# Tests the largest size with the built program, $PROGRAM. Each run takes a few seconds at most.
+set -eu
+
+too_large='too large: a sculpture can have up to 10,000,000 balls and struts in all'
+
+# Runs the commands in $1, and expects the last to be refused for the reason in $2. If there's a $3,
+# it's all that the earlier ones should print.
+expect_refused() {
+  printf '%s\n' "$1" | tr ';' '\n' > in
+  code=0
+  timeout 30 "$PROGRAM" in > out 2> err || code=$?
+  [ "$code" = 2 ] || { echo "$1: exited with $code (124 means too slow)"; exit 1; }
+  grep -qF "line $(grep -c '' in): $2" err || { echo "$1: expected '$2', but got: $(cat err)"; exit 1; }
+  [ $# = 2 ] || [ "$(cat out)" = "$3" ] || { echo "$1: printed $(cat out)"; exit 1; }
+}
+
+# The largest size is itself allowed, and so are commands that add nothing to it.
+expect_refused 'ball 0 0 0; strut 1 b1+1; repeat along b1+1 4999998; ball 0 2 0; ball 0 0 0 as hub
+strut hub b1+1; strut hub b1+2' "$too_large" 'Ball 1 is at (0, 0, 0).
+b1+1 from 1 to 2 ends in a new ball at (2, 0, 0).
+Repeated, making 5,000,000 balls and 4,999,999 struts.
+Ball 5000001 is at (0, 2, 0).
+Ball hub is already at (0, 0, 0).
+b1+1 from hub to 2 is already there.'
+
+# Copies that coincide count once.
+expect_refused 'ball 0 0 0; strut 1 b1+1; repeat along b1+1 50000; repeat along b1+1 50000
+repeat along b1+1 4899998; undo; repeat along b1+1 4899999' "$too_large" 'Ball 1 is at (0, 0, 0).
+b1+1 from 1 to 2 ends in a new ball at (2, 0, 0).
+Repeated, making 50,002 balls and 50,001 struts.
+Repeated, making 100,002 balls and 100,001 struts.
+Repeated, making 5,000,000 balls and 4,999,999 struts.
+Undone, leaving 100,002 balls and 100,001 struts.'
+
+expect_refused 'sample hyperdodecahedron; repeat along b4+1 100; repeat along b4+2 100
+repeat inversion' "$too_large" 'Starting from 330 balls and 620 struts.
+Repeated, making 27,730 balls and 62,620 struts.
+Repeated, making 2,275,130 balls and 6,324,620 struts.'
+
+# These would use up the machine's memory, so they come after the cases that can't.
+expect_refused 'ball 0 0 0; repeat along b1+1 400000000000' "$too_large" 'Ball 1 is at (0, 0, 0).'
+expect_refused 'sample hyperdodecahedron; repeat along b4+1 1000; repeat along b4+2 1000' "$too_large"
