@@ -103,6 +103,8 @@ pub fn Sculpture.ball_count(self) -> Size { @frame.sites.count() }
 
 pub fn Sculpture.strut_count(self) -> Size { @frame.links.size + @misses.size }
 
+pub fn Sculpture.size(self) -> Size { @ball_count() + @strut_count() }
+
 pub fn Sculpture.has_ball(self, number: Int) -> Bool { @frame.sites.has(number) }
 
 pub inline fn Sculpture.point(self, ball: Ball) -> Point {

@@ -24,6 +24,7 @@ pub type Session {
   pub readonly model: Sculpture = Sculpture.new(),
   pub readonly has_quit: Bool = false,
   pub readonly is_last_check_open: Bool = false,
+  max_size: Size = 10_000_000,  // Only tests choose another.
   last_survey: Survey? = none,  // Of this sculpture, at its last check.
   history: List<Undo> = [],
   replaced: List<Sculpture> = [],  // One for each `restore` in the history.
@@ -58,6 +59,11 @@ spec fn Session.is_one_change_on(self, before: Session) -> Bool {
 
 spec fn Session.is_one_change_back(self, before: Session) -> Bool { before.is_one_change_on(self) }
 
+// Whether the sculpture is within the largest size, or else has at least not grown.
+spec fn Session.has_kept_to_size(self, before: Session) -> Bool {
+  @model.size() <= before.max_size or @model.size() <= before.model.size()
+}
+
 pub fn Session.new() -> Session { Session {} }
 
 // Runs one line, and adds what to print to `out`. A command that's refused changes nothing.
@@ -87,6 +93,7 @@ pub fn Session.answer(edit self, line: Str, edit out: Buffer, screen: fn() -> Sc
 // would be refused, it does nothing and returns false.
 pub fn Session.answer_step(edit self, line: [u8], edit out: Buffer) -> Bool {
   claim @is_unchanged(old self) or (result and @is_one_change_on(old self))
+  claim @has_kept_to_size(old self)
 
   (from, piece) = command.parse_step(line) else return false
   if not @model.has_ball(from) { return false }
@@ -106,6 +113,9 @@ fn Session.perform(edit self, order: Command, edit out: Buffer, screen: fn() -> 
   } else {
     @is_unchanged(old self) or @is_one_change_on(old self)
   }
+
+  // These three bring back a whole sculpture, and the rest are all that can add to one.
+  claim fails or order is :load(_) | :sample(_) | :undo or @has_kept_to_size(old self)
 
   reply: Text = match order {
     :ball(point, name) =>

@@ -304,3 +304,43 @@ test "a check says the same of a sculpture however it was reached" {
 
   expect toy.run("check") == toy.run_all("save same; load same; check")
 }
+
+// It runs a line as main does, and gives a refusal as its reply.
+fn Session.reply(edit self, line: Str) -> Text {
+  var out = Buffer()
+  if @answer_step(line.bytes, edit out) { return out.contents().utf8_lossy() }
+  @run(line) catch Refusal(refusal) { "refused: {refusal.message}" }
+}
+
+// Each command is tried with room for just its result, with room for one less, and on a sculpture
+// that's too large already. What it does with plenty of room says what's right.
+test "a command is too large just if it would add something and leave more than the limit" (
+  seed: u32,
+) {
+  set_time_limit(120s)
+  var rng = random.new(Int(seed)), roomy = Session.new()
+  _ = roomy.run("ball 0 0 0")
+  for _ in 0..20 {
+    before = copy roomy
+    line = any_command(edit rng, before.model)
+    reply = roomy.reply(line)
+    size = roomy.model.size()
+    is_adding = size > before.model.size() and line != "undo" and line != "load earlier"
+    for max_size in [size, max(size - 1, 0), 0] {
+      var toy = Session { ..before, max_size }
+      answer = toy.reply(line)
+      is_refused = reply.starts_with("refused") or (is_adding and size > max_size)
+      if reply.starts_with("refused") and not line.starts_with("repeat along") {
+        expect answer == reply or answer.starts_with("refused: too large")
+      } else if is_adding and size > max_size {
+        expect answer
+          == "refused: too large: a sculpture can have up to {max_size.with_commas()} balls and struts in all"
+      } else {
+        expect answer == reply
+      }
+
+      expected = if is_refused { before } else { roomy }
+      expect contents(toy.model) == contents(expected.model) and toy.history == expected.history
+    }
+  }
+}
