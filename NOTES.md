@@ -7,9 +7,6 @@
   in one loop would cancel.
 - **Must a bridge avoid what's already built?** Here it needn't. It's the fewest kit struts between
   two positions, and the check warns afterward if it crosses something.
-- **Should a sculpture have a largest size?** Here it hasn't, so a mistyped count such as
-  `repeat along b1+1 400000000000` runs out of memory, which ends the program and loses what isn't
-  saved. With a limit, such as 50 million balls and struts, it could be refused.
 - **Must a bridge stay within the limit on coordinates?** Here it needn't. At the very edge of space,
   `bridge` may suggest one that `join` refuses as an overflow, though the same struts in another
   order would fit. The other choice is to look for an order that does.
@@ -26,6 +23,8 @@
 5. No bridge has fewer struts than the one suggested, and "none" means none within the limit.
 6. A saved sculpture reloads unchanged.
 7. Undo puts back exactly what was there, and a command that's refused changes nothing.
+8. No command adds to a sculpture and leaves it above the largest size, and none is refused as too
+   large if its result would fit.
 
 ## Other rules
 - Balls are numbered as they're placed, and a removed ball's number isn't used again. A ball has at
@@ -35,8 +34,12 @@
 - Removing a ball removes its struts.
 - A ball may be placed where no struts could lead from the center, such as (1, 0, 0) from the
   origin. A `repeat` that would give it a coordinate with a half is refused.
-- `repeat` copies the whole sculpture, gaps included, about the origin unless a ball is named. Running
-  out of memory ends the program, and so does going past about two billion balls or struts.
+- `repeat` copies the whole sculpture, gaps included, about the origin unless a ball is named.
+- A `repeat along` that's too large is refused within seconds, whatever its count, and as an overflow
+  if it's one too. No refusal takes much more memory than a sculpture of the largest size.
+- `undo` isn't held to the largest size, so it can put back what was cut from a larger file.
+- The largest size doesn't count the undo history or removed balls' numbers. Running out of memory
+  for those ends the program, and so does going past about two billion numbers.
 - The same two balls always get the same bridge, whatever the limit, as long as it's within it.
 - `join` reuses any balls and struts that lie on its bridge. If the bridge would pass outside the
   limit on coordinates, that's an overflow, and no other is tried.

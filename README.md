@@ -59,6 +59,10 @@ A script exits with 1 if its last `check` found a gap, and stops with 2 at a mis
 `r2+3` is the red strut of size 2 along the axis `r3`, and `r2-3` points the other way. Each integer
 in a coordinate can be up to ±10^12. A bridge search goes to 12 struts, or up to 16 if you ask.
 
+A sculpture can have up to 10,000,000 balls and struts in all, including struts that miss. A command
+that would add one and leave more than that is refused, and copies that coincide count once. A larger
+file that was saved earlier still loads, and works with any command that adds nothing.
+
 `check` also warns about struts that cross or run through a ball, and about balls that are less
 than 0.5 apart. A sculpture with warnings can still be closed.
 
@@ -111,11 +115,15 @@ The proofs take the kit's vectors as given. The build tests the tables that are 
 **Checked on every call**
 - The integers in an exact calculation never wrap. The limit on coordinates leaves them ample room,
   which is tested in the corners of space.
+- No command adds to a sculpture and leaves it above the largest size, apart from `load`, `sample`
+  and `undo`, which bring back a whole one. It's proved that no other gets around this check. The
+  counts of balls and struts that it goes by are only tested.
 - Each coordinate that `save` writes is within the limit, which the proof of reloading relies on.
 
 **Only tested**
 - That `repeat` makes the right copies, `remove` takes no more than it should, and `join` builds the
   bridge that was found. So are the counts of balls, struts, parts and loops.
+- That nothing is refused as too large if it would fit, and that a `repeat` is refused early.
 - Which of the shortest bridges is chosen, against a search that lists every position up to 8 struts.
 - A save is all or nothing, under simulated crashes and power cuts, and a broken file is refused.
 - That the time of a `repeat along`, and of the check after it, follows the size of what it makes.
@@ -129,7 +137,7 @@ The proofs take the kit's vectors as given. The build tests the tables that are 
 |-|-|
 | golden, space, kit, symmetry | Exact numbers and vectors, the struts, and the 120 symmetries |
 | points, ball_index, sites | Where the balls are, and which one is at a point |
-| sculpture, frame, rows, links, names | Balls and struts, and repeating them in rows |
+| sculpture, frame, rows, row_size, links, names | Balls and struts, and repeating them in rows |
 | journal, snapshot | Undo, and what it means for two states to be the same |
 | file_format, saved, writing, reading, loading, whole_file, storage | Files |
 | inspection, closure, network | The check's report, its gaps, and its parts and loops |

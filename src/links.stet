@@ -114,7 +114,7 @@ pub inline fn Links.prefetch_row(self, ball: Int) { @items.prefetch(@starts.get(
 
 // Returns false if it's there already.
 pub fn Links.add(edit self, ball: Int, other: Int) -> ignorable Bool {
-  claim @starts.size == max(old @starts.size, ball + 1)
+  claim @starts.size == max(old @starts.size, ball + 1) and @size == old @size + Int(result)
   claim if (old self).is_valid() {
     @is_valid()
       and @is_changed_to(old self, ball, other, true)

@@ -109,6 +109,7 @@ pub inline fn Points.push(edit self, point: Vector, is_present: Bool) {
   spec next = old @end()
   claim @end() == next + 1 and @agrees(old self, next)
   claim @at(next) == point and @is_ball(next) == is_present
+  claim @count == old @count + Int(is_present)
 
   parts = point.parts()
   low = low_of(point)

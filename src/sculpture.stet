@@ -6,9 +6,13 @@ import ./kit { Piece, PieceIndex, span_of }
 import ./names { Names }
 import ./news { News }
 import ./points { Points }
+import ./row_size
 import ./snapshot { Snapshot, lands }
 import ./space { Point, Vector, is_shifted }
 import ./tiling { Tiling }
+
+// The most balls and struts that a builder can put in a sculpture. An old file may have more.
+pub const max_size = 10_000_000
 
 // Balls are numbered in the order they were placed. A removed ball's number isn't used again.
 pub type Ball = Int where it >= 1
@@ -20,6 +24,8 @@ pub type Name = Text where is_name(it)
 pub data Strut { from: Ball, to: Ball, piece: Piece } where from != to
 
 pub data NameTaken { name: Name, owner: Ball }
+
+pub data TooLarge {}
 
 pub type Sculpture {
   pub readonly frame: Frame,
@@ -104,6 +110,10 @@ pub fn Sculpture.ball_count(self) -> Size { @frame.sites.count() }
 pub fn Sculpture.strut_count(self) -> Size { @frame.links.size + @misses.size }
 
 pub fn Sculpture.size(self) -> Size { @ball_count() + @strut_count() }
+
+pub fn Sculpture.check_size(self, allowed: Size) {
+  if @size() > allowed { fail TooLarge {} }
+}
 
 pub fn Sculpture.has_ball(self, number: Int) -> Bool { @frame.sites.has(number) }
 
@@ -241,6 +251,7 @@ pub fn Sculpture.is_seated(self, strut: Strut) -> Bool {
 // Returns the ball at this point, which is a new one unless one is exactly there already.
 pub inline fn Sculpture.place_ball(edit self, point: Point) -> Ball {
   claim @points().has_placed((old self).points(), point, result)
+  claim @ball_count() <= old @ball_count() + 1
   claim @frame.links == old @frame.links
     and identical(@misses, old @misses)
     and identical(@names, old @names)
@@ -415,6 +426,7 @@ pub fn Sculpture.add_strut(edit self, strut: Strut) -> ignorable Bool {
 pub inline fn Sculpture.grow(edit self, from: Ball, piece: PieceIndex) -> (Ball, Bool) {
   require @has_ball(from)
   claim if fails { identical(self, old self) }
+  claim @size() <= old @size() + 2
   claim if succeeds {
     @frame.links.has(min(from, result.0), max(from, result.0))
       and is_shifted(@points().at(from), span_of(piece), 1, @points().at(result.0))
@@ -445,6 +457,15 @@ inline fn Sculpture.link(edit self, low: Ball, high: Ball) -> Bool {
   )
   note_link(edit @news, @frame, low, high, true)
   true
+}
+
+// Fails as `check_size` would after `repeat_along`, but adds nothing.
+pub fn Sculpture.check_row_size(edit self, step: Vector, copies: Size, allowed: Size) {
+  @check_size(allowed)
+
+  // Most rows would fit even if no copies coincided.
+  if @size() <= allowed / (copies + 1) { return }
+  row_size.check(edit @frame, @misses, step, copies, allowed - @size())
 }
 
 // Adds copies in a row, each one step on from the last. They all have to be within the limit.

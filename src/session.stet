@@ -9,7 +9,7 @@ import ./kit { Axis, Piece }
 import ./projection { Scene, Viewport }
 import ./report
 import ./samples
-import ./sculpture { Ball, Name, NameTaken, Sculpture, Strut }
+import ./sculpture { Ball, Name, NameTaken, Sculpture, Strut, TooLarge }
 import ./sketch { Screen }
 import ./snapshot { Snapshot }
 import ./space { Overflow, Point }
@@ -24,8 +24,8 @@ pub type Session {
   pub readonly model: Sculpture = Sculpture.new(),
   pub readonly has_quit: Bool = false,
   pub readonly is_last_check_open: Bool = false,
-  max_size: Size = 10_000_000,  // Only tests choose another.
-  last_survey: Survey? = none,  // Of this sculpture, at its last check.
+  max_size: Size = sculpture.max_size,  // Only tests choose another.
+  last_survey: Survey? = none,          // Of this sculpture, at its last check.
   history: List<Undo> = [],
   replaced: List<Sculpture> = [],  // One for each `restore` in the history.
 }
@@ -82,6 +82,9 @@ pub fn Session.answer(edit self, line: Str, edit out: Buffer, screen: fn() -> Sc
       OffLattice(off) => Refusal(
         "no struts could join ball {@model.label(off.ball)} to the center, so its copies would need halves"
       )
+      TooLarge(_) => Refusal(
+        "too large: a sculpture can have up to {@max_size.with_commas()} balls and struts in all"
+      )
       Overflow(_) => Refusal(
         "overflow: each part of a coordinate has to be within ±{space.max_part.with_commas()}"
       )
@@ -90,13 +93,13 @@ pub fn Session.answer(edit self, line: Str, edit out: Buffer, screen: fn() -> Sc
 }
 
 // Does what `answer` would for a line that `command.parse_step` reads. For any other, or one that
-// would be refused, it does nothing and returns false.
+// might be refused, it does nothing and returns false.
 pub fn Session.answer_step(edit self, line: [u8], edit out: Buffer) -> Bool {
   claim @is_unchanged(old self) or (result and @is_one_change_on(old self))
   claim @has_kept_to_size(old self)
 
   (from, piece) = command.parse_step(line) else return false
-  if not @model.has_ball(from) { return false }
+  if not @model.has_ball(from) or @model.size() + 2 > @max_size { return false }
   (mark, ball_count) = (@model.mark(), @model.ball_count())
   (to, is_new) = @model.grow(from, piece) catch _ { return false }
   @keep_change(mark, proof_only(old self))
@@ -117,20 +120,21 @@ fn Session.perform(edit self, order: Command, edit out: Buffer, screen: fn() -> 
   // These three bring back a whole sculpture, and the rest are all that can add to one.
   claim fails or order is :load(_) | :sample(_) | :undo or @has_kept_to_size(old self)
 
+  allowed = @allowed_size()
   reply: Text = match order {
     :ball(point, name) =>
       return @change((edit model) => place_ball(edit model, point, name, edit out))
     :strut(from, pieces, ending) => return @change((edit model) => {
-      build_chain(edit model, find_ball(model, from), pieces, ending, edit out)
+      build_chain(edit model, find_ball(model, from), pieces, ending, allowed, edit out)
     })
-    :join(span) => return @change((edit model) => build_bridge(edit model, span, edit out))
+    :join(span) => return @change((edit model) => build_bridge(edit model, span, allowed, edit out))
     :name(label, name) => @change((edit model) => name_ball(edit model, label, name))
     :remove_ball(label) => @change((edit model) => remove_ball(edit model, label))
     :remove_struts(first, second) =>
       @change((edit model) => remove_struts(edit model, first, second))
-    :repeat(group, center) => @change((edit model) => repeat(edit model, group, center))
+    :repeat(group, center) => @change((edit model) => repeat(edit model, group, center, allowed))
     :repeat_along(step, copies) => @change((edit model) => {
-      symmetry.repeat_along(edit model, step, copies)
+      symmetry.repeat_along(edit model, step, copies, allowed)
       "Repeated, making {report.totals(model)}.\n"
     })
     :undo => @undo()
@@ -178,12 +182,21 @@ fn Session.check(edit self, is_full: Bool) -> Text {
   findings.text
 }
 
-// Makes a change as one step to undo. If it fails partway, what it did is taken back.
+// The size that a change may leave. A sculpture that was loaded with more can stay so, but not
+// grow.
+fn Session.allowed_size(self) -> Size { max(@max_size, @model.size()) }
+
+// Makes a change as one step to undo. If it fails partway, or leaves too much, it's taken back.
+// One that could add a great deal should also check the size itself, before memory runs out.
 inline fn Session.change<T: Owned, E>(edit self, make: fn(edit Sculpture) -> T fails E) -> T
-    fails E {
+    fails E | TooLarge {
   spec before = self
-  mark = @model.mark()
-  reply = make(edit @model) catch error {
+  (mark, allowed) = (@model.mark(), @allowed_size())
+  reply = {
+    made = make(edit @model)
+    @model.check_size(allowed)
+    made
+  } catch error {
     @take_back_change(mark, proof_only(before))
     fail error
   }
@@ -274,6 +287,7 @@ fn build_chain(
   start: Ball,
   pieces: [Piece],
   ending: Ending,
+  allowed: Size,
   edit out: Buffer,
 ) {
   claim model.goes_on_from(old model)
@@ -288,6 +302,7 @@ fn build_chain(
 
     ball_count = model.ball_count()
     (to, is_new) = model.grow(from, piece.index())
+    model.check_size(allowed)
     if is_last and ending is :named(name) { model.rename(to, name) }
     report.add_growth(
       edit out,
@@ -337,9 +352,9 @@ fn remove_struts(edit model: Sculpture, first: Str, second: Str) -> Text {
   "Removed, leaving {report.totals(model)}.\n"
 }
 
-fn repeat(edit model: Sculpture, group: Group, center: Str?) -> Text {
+fn repeat(edit model: Sculpture, group: Group, center: Str?, allowed: Size) -> Text {
   point = if center is some(label) { model.point(find_ball(model, label)) } else { space.origin }
-  symmetry.repeat(edit model, group, point)
+  symmetry.repeat(edit model, group, point, allowed)
   "Repeated, making {report.totals(model)}.\n"
 }
 
@@ -361,10 +376,10 @@ fn suggest_bridge(model: Sculpture, span: Span) -> Text {
     """
 }
 
-fn build_bridge(edit model: Sculpture, span: Span, edit out: Buffer) {
+fn build_bridge(edit model: Sculpture, span: Span, allowed: Size, edit out: Buffer) {
   outcome = find_bridge(model, span)
   :found(pieces) = outcome else fail Refusal("there's {no_bridge(outcome, span)}")
-  build_chain(edit model, find_ball(model, span.from), pieces, :aimed(span.to), edit out)
+  build_chain(edit model, find_ball(model, span.from), pieces, :aimed(span.to), allowed, edit out)
 }
 
 fn no_bridge(outcome: Outcome, span: Span) -> Text {

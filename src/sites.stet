@@ -74,7 +74,7 @@ pub inline fn Sites.map_ranges<T>(self, job: pure fn(Int, Int) -> T) -> List<T> 
 
 // Returns the ball at this point, which is a new one unless one is exactly there already.
 pub fn Sites.place(edit self, point: Vector) -> Int {
-  claim @points.has_placed(old @points, point, result)
+  claim @points.has_placed(old @points, point, result) and @count() <= old @count() + 1
 
   @prepare_index()
   ball = @end()

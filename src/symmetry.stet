@@ -1,7 +1,7 @@
 // The 120 symmetries of an icosahedron, and repeating a sculpture by them.
 import ./golden { Golden }
 import ./kit { Axis, Piece }
-import ./sculpture { Ball, Sculpture, Strut }
+import ./sculpture { Ball, Sculpture, Strut, max_size }
 import ./space { Overflow, Point, Vector }
 
 // Where a symmetry takes (2, 0, 0), (0, 2, 0) and (0, 0, 2). It would take unit vectors to halves.
@@ -80,8 +80,9 @@ pub fn Group.symmetries(self) -> List<Symmetry> {
   }
 }
 
-// Adds the sculpture's image under each of the group's symmetries.
-pub fn repeat(edit model: Sculpture, group: Group, center: Point) {
+// Adds the sculpture's image under each of the group's symmetries. It stops as soon as that's too
+// large.
+pub fn repeat(edit model: Sculpture, group: Group, center: Point, allowed: Size = max_size) {
   claim model.goes_on_from(old model)
 
   (balls, struts) = (model.balls(), model.struts())
@@ -91,23 +92,26 @@ pub fn repeat(edit model: Sculpture, group: Group, center: Point) {
     for ball in balls {
       offset = motion.apply(model.point(ball).minus(center)) else fail OffLattice { ball }
       images[ball] = model.place_ball(center.plus(offset).to_point())
+      model.check_size(allowed)
     }
 
     for piece in used { turned[piece.index()] = motion.apply_to_piece(piece) }
     for strut in struts {
       piece = turned[strut.piece.index()]
       model.add_strut(Strut { from: images[strut.from], to: images[strut.to], piece })
+      model.check_size(allowed)
     }
   }
 }
 
 // Adds copies of the sculpture in a row, each one strut's length on from the last.
-pub fn repeat_along(edit model: Sculpture, step: Piece, copies: Int) {
+pub fn repeat_along(edit model: Sculpture, step: Piece, copies: Int, allowed: Size = max_size) {
   if model.ball_count() == 0 { return }
 
   // If the last copy fits, so do those before it.
   if copies > 2 * space.max_part { fail Overflow {} }
   shift = step.vector().scaled(Golden(copies, 0))
   model.frame.sites.each(ball => { _ = model.point(ball).plus(shift).to_point() })
+  model.check_row_size(step.vector(), copies, allowed)
   model.repeat_along(step.vector(), copies)
 }

@@ -1,5 +1,6 @@
 import ./closure
-import ./helpers { Edit, add_seated, built, contents, piece, point, ring }
+import ./helpers { Edit, add_seated, apply, built, contents, piece, point, ring }
+import ./sculpture { TooLarge }
 
 fn axis(name: Str) -> Axis { Axis.parse(name) else panic("the kit has no {name}") }
 
@@ -151,4 +152,34 @@ test "a copy's strut may join two balls that were there before, and undoing it t
   expect model.struts().has(Strut { from: 3, to: 4, piece: piece("b1+2") })
   model.rewind(mark)
   expect contents(model) == before
+}
+
+test "a row is refused, before it's begun, just if the plain way would make too much" (
+  steps: List<Edit>,
+  step: Piece,
+  later_steps: List<Edit>,
+  counts: [u8; 2],
+) {
+  // Part of a row, with holes in it, overlaps its own copies in balls, struts and gaps alike.
+  var model = built(steps.first_items(6))
+  _ = model.place_ball(space.origin)
+  repeat_along(edit model, step, 1 + Int(counts[0] % 6))
+  for later in later_steps.first_items(6) { apply(edit model, later) }
+  if model.ball_count() == 0 { return }
+
+  (way, copies) = (each(step, step.reversed()), 1 + Int(counts[1] % 9))
+  var plain = copy model
+  plain_repeat_along(edit plain, way, copies)
+  before = contents(model)
+  expect repeat_along(edit model, way, copies, plain.size() - 1) fails TooLarge {}
+  expect contents(model) == before
+  repeat_along(edit model, way, copies, plain.size())
+  expect contents(model) == contents(plain)
+}
+
+test "a symmetry stops at the first ball or strut that's too many" {
+  var model = ring("b2+1 b1+2 b1-1 b1-2")
+  allowed = each(8..40)
+  expect repeat(edit model, :full, space.origin, allowed) fails TooLarge {}
+  expect model.size() == allowed + 1
 }

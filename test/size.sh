@@ -1,5 +1,5 @@
 #!/bin/sh
-# Tests the largest size with the built program, $PROGRAM. Each run takes a few seconds at most.
+# Tests the largest size with the built program, $PROGRAM. Each run takes some seconds at most.
 set -eu
 
 too_large='too large: a sculpture can have up to 10,000,000 balls and struts in all'
@@ -9,7 +9,7 @@ too_large='too large: a sculpture can have up to 10,000,000 balls and struts in 
 expect_refused() {
   printf '%s\n' "$1" | tr ';' '\n' > in
   code=0
-  timeout 30 "$PROGRAM" in > out 2> err || code=$?
+  timeout 60 "$PROGRAM" in > out 2> err || code=$?
   [ "$code" = 2 ] || { echo "$1: exited with $code (124 means too slow)"; exit 1; }
   grep -qF "line $(grep -c '' in): $2" err || { echo "$1: expected '$2', but got: $(cat err)"; exit 1; }
   [ $# = 2 ] || [ "$(cat out)" = "$3" ] || { echo "$1: printed $(cat out)"; exit 1; }
@@ -41,3 +41,34 @@ Repeated, making 2,275,130 balls and 6,324,620 struts.'
 # These would use up the machine's memory, so they come after the cases that can't.
 expect_refused 'ball 0 0 0; repeat along b1+1 400000000000' "$too_large" 'Ball 1 is at (0, 0, 0).'
 expect_refused 'sample hyperdodecahedron; repeat along b4+1 1000; repeat along b4+2 1000' "$too_large"
+expect_refused 'ball 0 0 0; repeat along b1+1 500000000001' overflow
+
+# A gap counts as a strut.
+expect_refused 'ball 0 0 0; ball 0 5 0; strut 1 b1+2 to 2; repeat along b1+1 3333333' "$too_large"
+
+# The copies of this wide sculpture could overlap, for all that its bounds say, but none does.
+expect_refused 'ball 0 0 0; repeat along b1+2 9999000; ball 1000000 1 0; repeat along b1+1 1000' \
+  "$too_large"
+
+# A larger file can be used in any way that adds nothing.
+awk 'BEGIN {
+  printf "{\"balls\":["
+  for (x = 0; x <= 10000000; x++) printf "%s{\"x\":[%d,0],\"y\":[0,0],\"z\":[0,0]}", x ? "," : "", x
+  print "],\"struts\":[{\"from\":1,\"to\":3,\"strut\":\"b1+1\"}]}"
+}' > old.struts
+expect_refused 'load old; ball 0 0 0 as hub; strut 1 b1+1; join 1 3; repeat mirror b2; check
+remove 2; undo; remove 2; save old; ball 1 0 0' "$too_large" \
+  'Starting from 10,000,001 balls and 1 strut.
+Ball hub is already at (0, 0, 0).
+b1+1 from hub to 3 is already there.
+b1+1 from hub to 3 is already there.
+Repeated, making 10,000,001 balls and 1 strut.
+10,000,001 balls and 1 strut in 10,000,000 parts, with 0 independent loops.
+CLOSED: every strut lands exactly, so every loop closes.
+Warning: struts that run through a ball: 1
+  b1+1 from hub to 3 runs through 2
+Removed, leaving 10,000,000 balls and 1 strut.
+Undone, leaving 10,000,001 balls and 1 strut.
+Removed, leaving 10,000,000 balls and 1 strut.
+Saved 10,000,000 balls and 1 strut in old.struts.'
+rm old.struts
