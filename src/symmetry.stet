@@ -85,23 +85,43 @@ pub fn Group.symmetries(self) -> List<Symmetry> {
 pub fn repeat(edit model: Sculpture, group: Group, center: Point, allowed: Size = max_size) {
   claim model.goes_on_from(old model)
 
-  (balls, struts) = (model.balls(), model.struts())
-  used = Set.of(struts.map(strut => strut.piece))
-  var images = List.filled(model.frame.sites.end(), 0), turned = copy kit.pieces
+  // A list of all the struts would take several times the memory that the sculpture does.
+  (seated, misses) = (copy model.frame.links, model.misses.keys())
+  end = model.frame.sites.end()
+  var used = Set<Piece>()
+  model.frame.each_link((from, to) => { used.add(model.frame.strut(from, to).piece) })
+  for strut in misses { used.add(strut.piece) }
+
+  var images = List.filled(end, 0), turned = copy kit.pieces
   for motion in group.symmetries() {
-    for ball in balls {
+    for ball in 1..end {
+      if not model.has_ball(ball) { continue }
       offset = motion.apply(model.point(ball).minus(center)) else fail OffLattice { ball }
       images[ball] = model.place_ball(center.plus(offset).to_point())
       model.check_size(allowed)
     }
 
     for piece in used { turned[piece.index()] = motion.apply_to_piece(piece) }
-    for strut in struts {
-      piece = turned[strut.piece.index()]
-      model.add_strut(Strut { from: images[strut.from], to: images[strut.to], piece })
-      model.check_size(allowed)
+    for from in 1..end {
+      for to in seated.row(from) {
+        add_image(edit model, model.frame.strut(from, Int(to)), images, turned, allowed)
+      }
     }
+
+    for strut in misses { add_image(edit model, strut, images, turned, allowed) }
   }
+}
+
+inline fn add_image(
+  edit model: Sculpture,
+  strut: Strut,
+  images: [Int],
+  turned: [Piece],
+  allowed: Size,
+) {
+  piece = turned[strut.piece.index()]
+  model.add_strut(Strut { from: images[strut.from], to: images[strut.to], piece })
+  model.check_size(allowed)
 }
 
 // Adds copies of the sculpture in a row, each one strut's length on from the last.
