@@ -1,7 +1,7 @@
 // These tests run the real main on a simulated machine.
 import server/scenarios {
-  CommandResult, becomes_true, check_all_or_nothing, check_concurrent, run_command, start_command,
-  write_file,
+  CommandResult, becomes_true, check_all_or_nothing, check_concurrent, read_file, run_command,
+  start_command, write_file,
 }
 
 fn with_tool(scene: fn()) {
@@ -87,5 +87,16 @@ test "a script may have a byte-order mark, CR LF and bytes that aren't text" wit
         """,
       stderr: "struts: line 4: there's no command `x`: try `help`\n",
     }
+  })
+}
+
+test "a name that isn't UTF-8 doesn't replace the file of another" with scenarios {
+  with_tool(() => {
+    write_file("caf\u{fffd}.struts", "earlier work")
+    write_file("odd.txt", concat(["ball 0 0 0\nsave caf", [u8(0xe9)], "\n"]))
+    refused = run_command("odd.txt")
+    expect read_file("caf\u{fffd}.struts") == "earlier work"
+    expect refused.exit_code == 2
+    expect refused.stderr == "struts: line 2: a file's name has to be UTF-8 text\n"
   })
 }

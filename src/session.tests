@@ -344,3 +344,35 @@ test "a command is too large just if it would add something and leave more than 
     }
   }
 }
+
+test "a # within a file's name is part of it" {
+  var toy = Session.new()
+  expect [
+    "#Two towers",
+    "sample pentagram",
+    "save tower #2",
+    "sample dodecahedron\t# the second",
+    "save tower#2",
+    "draw tower#2 r1",
+    "load tower",
+    "load tower#2",
+  ]
+      .map(line => toy.run(line))
+      .join("")
+    == """
+      Starting from 5 balls and 10 struts.
+      Saved 5 balls and 10 struts in tower.struts.
+      Starting from 20 balls and 30 struts.
+      Saved 20 balls and 30 struts in tower#2.struts.
+      Drew 20 balls and 30 struts in tower#2.svg.
+      Starting from 5 balls and 10 struts.
+      Starting from 20 balls and 30 struts.
+
+      """
+}
+
+test "a # within a ball's number or name is a mistake" {
+  expect reply_to("ball 0 0 0; strut 1 b1+1; remove 1#2") == "refused: there's no ball 1#2"
+  expect reply_to("ball 0 0 0 as a#1")
+    == "refused: a name is a letter, and then letters, digits or underscores"
+}
