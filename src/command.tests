@@ -3,7 +3,23 @@ test "a line is split into words as usual" (picks: List<u8>) {
   line = picks.map(pick => parts[Int(pick) % parts.size]).join("").first_bytes(63)
   edges = word_edges(line.bytes)
   places = List.filled_by(64, at => at).filter(at => (edges >> at) & 1 == 1)
-  expect places.chunks(2).map(pair => line[pair[0]..pair[1]]) == line.cut('#').0.words().list()
+  expect places.chunks(2).map(pair => line[pair[0]..pair[1]]) == uncommented(line).words().list()
+}
+
+// A comment begins with a # that's at the start of the line or after white space.
+fn uncommented(line: Str) -> Str {
+  for at, byte in line.bytes {
+    if byte == '#' and (at == 0 or line[at - 1].is_space()) { return line[..at] }
+  }
+
+  line
+}
+
+test "a comment begins in the same place however long the line is" (picks: List<u8>) {
+  parts = ["a", "#", " #", "\t#", "φ"]
+  line = "remove 1{picks.map(pick => parts[Int(pick) % parts.size]).join("")}"
+  expect Command.parse(line + " ".repeat(each(0, 64))) is some(:remove_ball(label))
+    and "remove {label}" == uncommented(line).trim()
 }
 
 test "a line may be long, or have many words" {

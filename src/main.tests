@@ -3,6 +3,7 @@ import server/scenarios {
   CommandResult, becomes_true, check_all_or_nothing, check_concurrent, read_file, run_command,
   start_command, write_file,
 }
+import system { FakeDisk }
 
 fn with_tool(scene: fn()) {
   scenarios.run(
@@ -99,4 +100,22 @@ test "a name that isn't UTF-8 doesn't replace the file of another" with scenario
     expect refused.exit_code == 2
     expect refused.stderr == "struts: line 2: a file's name has to be UTF-8 text\n"
   })
+}
+
+test "saving and drawing write the file that was named, and no other" (picks: List<u8>)
+    with Fs, Disk, FileInfo, FileControl = FakeDisk.new() {
+  parts: List<List<u8>> = [['a'], ['2'], ['#'], ['.'], [';'], ['"'], ['%'], [0xcf, 0x86], [0xe9]]
+  name = concat(["n", picks.first_items(80).flat_map(pick => parts[Int(pick) % parts.size])])
+  (verb, extension) = each(("save", ".struts"), ("draw", ".svg"))
+  line = concat([verb, " ", name, each("", " #2", "\t#{" and so on".repeat(9)}")])
+
+  var toy = Session.new(), reply = Buffer()
+  run_line(edit toy, "ball 0 0 0", edit reply)
+  if name.utf8() is some(text) {
+    run_line(edit toy, line, edit reply)
+    expect Fs.files.keys() == ["{text}{extension}"]
+  } else {
+    expect run_line(edit toy, line, edit reply) fails Refusal { .. }
+    expect Fs.files.is_empty()
+  }
 }
