@@ -10,8 +10,7 @@
 - **Must a bridge stay within the limit on coordinates?** Here it needn't. At the very edge of space,
   `bridge` may suggest one that `join` refuses as an overflow, though the same struts in another
   order would fit. The other choice is to look for an order that does.
-- **Should `save` ask before it replaces a file?** Here it doesn't. And since `#` begins a comment
-  even inside a word, `save tower#2` replaces tower.struts. It could begin one only after a space.
+- **Should `save` ask before it replaces a file?** Here it doesn't.
 - **Should `view` always show a ball that has no struts?** Here it shows only the struts once there
   are over 150 balls, if there are any struts. `draw` shows every ball.
 
@@ -25,6 +24,7 @@
 7. Undo puts back exactly what was there, and a command that's refused changes nothing.
 8. No command adds to a sculpture and leaves it above the largest size, and none is refused as too
    large if its result would fit.
+9. `save` and `draw` replace no file but the one that was named.
 
 ## Other rules
 - Balls are numbered as they're placed, and a removed ball's number isn't used again. A ball has at
@@ -49,3 +49,4 @@
 - `load`, `sample` and `clear` can be undone. The undo history isn't saved.
 - `save` and `draw` replace a file without asking, and `quit` doesn't save. Files have to be in or
   below the working folder, and their names can't go through `..`. A link isn't saved over.
+- `save` and `draw` refuse a name that isn't UTF-8, or that has U+FFFD, which stands for such bytes.

@@ -42,8 +42,9 @@ Type `help` for the commands, `kit` for the struts, or try `sample hyperdodecahe
     > draw petals r1
     Drew 12 balls and 16 struts in petals.svg.
 
-Commands can also come from a file or a pipe, with comments after `#`. The samples are such scripts.
-A script exits with 1 if its last `check` found a gap, and stops with 2 at a mistake.
+Commands can also come from a file or a pipe. The samples are such scripts. A script exits with 1 if
+its last `check` found a gap, and stops with 2 at a mistake. A `#` begins a comment at the start of a
+line or after white space. Anywhere else it's part of its word, as in `save tower#2`.
 
     tmp/main samples/spire.txt
     printf 'sample pentagram\ncheck\nview r1\n' | tmp/main
@@ -125,6 +126,7 @@ The proofs take the kit's vectors as given. The build tests the tables that are 
   bridge that was found. So are the counts of balls, struts, parts and loops.
 - That nothing is refused as too large if it would fit, and that a `repeat` is refused early.
 - Which of the shortest bridges is chosen, against a search that lists every position up to 8 struts.
+- That `save` and `draw` replace no file but the one that was named.
 - A save is all or nothing, under simulated crashes and power cuts, and a broken file is refused.
 - That the time of a `repeat along`, and of the check after it, follows the size of what it makes.
 - The kit's geometry, the symmetries, the samples and the pictures.

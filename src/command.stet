@@ -78,13 +78,14 @@ pub fn help() -> Text {
     + "A LIMIT is up to {bridge.max_limit} struts, and is {bridge.default_limit} if you leave it out.\n"
 }
 
-// Returns none for a line that's blank or only a comment.
+// Returns none for a line that's blank or only a comment. A comment starts at the first word that
+// begins with #.
 pub fn Command.parse(line: Str) -> Command? {
   // Most lines are short and have few words, which then need no list.
   var edges = if line.size < 64 { word_edges(line.bytes) } else { u64.max_value() }
   var words: [Str; 8] = [""; 8]
   count = edges.count_ones() / 2
-  if count > words.size { return parse_words(line.cut('#').0.words().list()) }
+  if count > words.size { return parse_words(words_of(line)) }
   for index in 0..count {
     start = edges.trailing_zeros()
     edges &= edges - 1
@@ -95,14 +96,24 @@ pub fn Command.parse(line: Str) -> Command? {
   parse_words(words[..count])
 }
 
+fn words_of(line: Str) -> List<Str> {
+  var words = List<Str>()
+  for word in line.words() {
+    if word.starts_with("#") { break }
+    words.push(word)
+  }
+
+  words
+}
+
 // Returns a bit for each place where a word begins or ends, up to any comment.
 simd fn word_edges(line: [u8]) -> u64 {
   require line.size < 64
 
-  var padded = [u8('#'); 64]
+  var padded = [u8(' '); 64]
   padded[..line.size].copy_from(line)
-  comments = masks.bitmask_x64(k => padded[k] == '#')
   spaces = masks.bitmask_x64(k => padded[k].is_space())
+  comments = masks.bitmask_x64(k => padded[k] == '#') & ((spaces <<% 1) | 1)
   letters = ~spaces & ~comments & (comments -% 1)
   letters ^ (letters <<% 1)
 }

@@ -13,7 +13,7 @@ pub fn sculpture_file(name: Str) -> Text { "{name.trim_suffix(".struts")}.struts
 pub fn picture_file(name: Str) -> Text { "{name.trim_suffix(".svg")}.svg" }
 
 pub fn write(file: Str, contents: Str) {
-  path = path_of(file)
+  path = path_to_replace(file)
   io.save(path, contents) catch error { fail Refusal("can't save {error}") }
 }
 
@@ -21,7 +21,9 @@ pub fn write(file: Str, contents: Str) {
 pub fn save(file: Str, model: Sculpture) -> ignorable ProofOnly<List<u8>> {
   claim if succeeds { file_format.is_saved_file_of(result, model) }
 
-  writing.save(path_of(file), model) catch io.Error(error) { fail Refusal("can't save {error}") }
+  writing.save(path_to_replace(file), model) catch io.Error(error) {
+    fail Refusal("can't save {error}")
+  }
 }
 
 pub fn load(file: Str) -> Sculpture { load_from(path_of(file), file) }
@@ -53,6 +55,12 @@ fn decode(file: Str, contents: [u8]) -> Sculpture {
 
   if take loading.decode(contents) is some(model) { return model }
   saved.decode(contents) catch damage { fail Refusal("{file} is damaged: {damage.reason}") }
+}
+
+// Any bytes that aren't UTF-8 were read as U+FFFD, so a name with one may stand for many others.
+fn path_to_replace(file: Str) -> Path {
+  if file.contains("\u{fffd}") { fail Refusal("a file's name has to be UTF-8 text") }
+  path_of(file)
 }
 
 fn path_of(file: Str) -> Path {
