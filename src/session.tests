@@ -376,3 +376,11 @@ test "a # within a ball's number or name is a mistake" {
   expect reply_to("ball 0 0 0 as a#1")
     == "refused: a name is a letter, and then letters, digits or underscores"
 }
+
+test "a large sculpture's picture shows its loose balls, and one that's only aimed at" {
+  row = "ball 0 0 0; strut 1 b1+1; repeat along b1+1 159"
+  loose = "ball 100 40 0 as far; ball 250 20 0 as aim; strut 101 b4+2 to aim"
+  expect reply_to("{row}; {loose}; view b3").lines()
+    == ["o".pad_start(26), "", "o".pad_start(63), "", "X".pad_start(50), "⠉".repeat(80)]
+  expect reply_to("sample hyperdodecahedron; ball 40 0 0; view b3").count("o") == 1
+}
