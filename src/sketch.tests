@@ -1,12 +1,14 @@
-import ./helpers { Edit, built, piece, ring, thicket }
+import ./helpers { Edit, apply, built, piece, ring, thicket }
 import ./kit { Axis }
 import ./projection { Line, Scene }
 import ./points
+import ./space
 
 // The plain version draws each line of a scene in turn.
 type PlainCanvas { rows: List<List<Cell>>, scale: F64 }
 
-fn plain_draw(scene: Scene, screen: Screen) -> Text {
+fn plain_draw(model: Sculpture, axis: Axis?, screen: Screen) -> Text? {
+  scene = try Scene.of(model, axis)
   fit = min(F64(2 * screen.columns - 1) / scene.size.x, F64(4 * screen.rows - 1) / scene.size.y)
   var canvas = PlainCanvas {
     rows: List.filled(screen.rows, List.filled(screen.columns, Cell {})),
@@ -21,6 +23,15 @@ fn plain_draw(scene: Scene, screen: Screen) -> Text {
         if scene.dots.size <= max_labeled_balls { dot.label } else { "o" },
         :plain,
       )
+    }
+  } else {
+    struts = model.struts()
+    starts = Set.of(struts.map(strut => model.point(strut.from)))
+    tips = Set.of(struts.map(strut => model.tip(strut)))
+    for index, ball in model.balls() {
+      if not starts.has(model.point(ball)) and not tips.has(model.point(ball)) {
+        canvas.write(scene.dots[index].at, "o", :plain)
+      }
     }
   }
 
@@ -109,8 +120,24 @@ test "it draws what the plain version does" (
 ) {
   (model, along) = (built(steps), axis.map(index => kit.axes[index]))
   screen = Screen { columns: Int(columns) + 1, rows: Int(rows) + 1, has_color }
-  expect picture(model, along, screen)
-    == Scene.of(model, along).map(scene => plain_draw(scene, screen))
+  expect picture(model, along, screen) == plain_draw(model, along, screen)
+}
+
+test "so it does for one that's too large to show every ball" (
+  steps: List<Edit>,
+  later_steps: List<Edit>,
+  axis: kit.AxisIndex?,
+  has_color: Bool,
+) {
+  var model = built(steps.first_items(6))
+  _ = model.place_ball(space.origin)
+  model.repeat_along(piece("b1+1").vector(), 12)
+  model.repeat_along(piece("y2+3").vector(), 12)
+  for step in later_steps.first_items(12) { apply(edit model, step) }
+  expect model.ball_count() > max_marked_balls
+
+  (along, screen) = (axis.map(index => kit.axes[index]), Screen { has_color })
+  expect picture(model, along, screen) == plain_draw(model, along, screen)
 }
 
 test "so it does for a sculpture that's shared between jobs" {
@@ -121,6 +148,5 @@ test "so it does for a sculpture that's shared between jobs" {
   model.repeat_along(piece("b4+2").vector(), 7)
   screen = Screen { has_color: true }
   expect model.ball_count() > points.job_size
-  expect picture(model, none, screen)
-    == Scene.of(model, none).map(scene => plain_draw(scene, screen))
+  expect picture(model, none, screen) == plain_draw(model, none, screen)
 }
