@@ -11,8 +11,6 @@
   `bridge` may suggest one that `join` refuses as an overflow, though the same struts in another
   order would fit. The other choice is to look for an order that does.
 - **Should `save` ask before it replaces a file?** Here it doesn't.
-- **Should `view` always show a ball that has no struts?** Here it shows only the struts once there
-  are over 150 balls, if there are any struts. `draw` shows every ball.
 
 ## Rules that must always hold
 1. Two balls are one ball when their coordinates are exactly equal, and never otherwise.
@@ -46,6 +44,8 @@
 - `check` shows five findings of each kind, and `check all` shows them all. Either traces the loops
   of only the first five gaps.
 - The warnings treat a strut as a line, and leave out any strut that misses its ball.
+- Past 150 balls, `view` shows an `o` only for those that no strut starts from or lands in, which
+  includes any that's only aimed at. It goes over struts and under an `X`. `draw` shows every ball.
 - `load`, `sample` and `clear` can be undone. The undo history isn't saved.
 - `save` and `draw` replace a file without asking, and `quit` doesn't save. Files have to be in or
   below the working folder, and their names can't go through `..`. A link isn't saved over.

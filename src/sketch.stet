@@ -2,7 +2,7 @@
 import parallel
 import ./kit { Color }
 import ./projection { Spot, Viewport }
-import ./sculpture { Sculpture, Strut }
+import ./sculpture { Ball, Sculpture, Strut }
 import ./points
 import ./sites { Sites }
 
@@ -39,17 +39,22 @@ data Dot { x: u32, y: u32 }
 // The struts that some balls hold. `cells` has only their styles, and is empty without color.
 type Layer { is_lit: List<Bool>, cells: List<Cell> }
 
-// Balls are shown by their labels or as o, and the tip of a strut that misses is an X.
+// Balls are shown by their labels or as o, and the tip of a strut that misses is an X. A large
+// sculpture shows only its loose balls, since the struts show where the others are.
 pub fn draw(model: Sculpture, view: Viewport, screen: Screen) -> Text {
   fit = min(F64(2 * screen.columns - 1) / view.size.x, F64(4 * screen.rows - 1) / view.size.y)
   canvas = Canvas { view, screen, scale: min(fit, max_scale) }
   misses = model.sorted_misses()
   var cells = canvas.draw_struts(model, misses)
-  if model.ball_count() <= max_marked_balls or model.strut_count() == 0 {
+  if model.ball_count() <= max_marked_balls {
     spots = model.balls().map(ball => (ball, view.spot(model.point(ball))))
     for (ball, spot) in spots.sorted_by(((_, at)) => at.z) {
       text = if spots.size <= max_labeled_balls { model.label(ball) } else { "o" }
       canvas.write(edit cells, spot, text, :plain)
+    }
+  } else {
+    for ball in loose_balls(model) {
+      canvas.write(edit cells, view.spot(model.point(ball)), "o", :plain)
     }
   }
 
@@ -58,6 +63,18 @@ pub fn draw(model: Sculpture, view: Viewport, screen: Screen) -> Text {
   }
 
   text_of(cells, screen)
+}
+
+// The balls that no strut starts from or lands in.
+fn loose_balls(model: Sculpture) -> List<Ball> {
+  var is_held = List.filled(model.frame.sites.end(), false), loose = List<Ball>()
+  model.frame.each_link((from, to) => { (is_held[from], is_held[to]) = (true, true) })
+  for strut in model.misses { is_held[strut.from] = true }
+  model.frame.sites.each(ball => {
+    if not is_held[ball] { loose.push(ball) }
+  })
+
+  loose
 }
 
 fn text_of(cells: [Cell], screen: Screen) -> Text {
