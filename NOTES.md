@@ -1,16 +1,7 @@
 # Notes
 
 ## Open questions about the spec
-- **What is a loop that doesn't close, when every ball has exact coordinates?** Here a builder may
-  say which ball a strut is meant to end in. Balls never move, so a strut that misses that ball is
-  kept, and the gap is blamed on it. That holds even if no loop runs through it yet, or if two gaps
-  in one loop would cancel.
-- **Must a bridge avoid what's already built?** Here it needn't. It's the fewest kit struts between
-  two positions, and the check warns afterward if it crosses something.
-- **Must a bridge stay within the limit on coordinates?** Here it needn't. At the very edge of space,
-  `bridge` may suggest one that `join` refuses as an overflow, though the same struts in another
-  order would fit. The other choice is to look for an order that does.
-- **Should `save` ask before it replaces a file?** Here it doesn't.
+None.
 
 ## Rules that must always hold
 1. Two balls are one ball when their coordinates are exactly equal, and never otherwise.
@@ -29,6 +20,8 @@
   most one name, so a new one replaces the old. Copies made by `repeat` have no names.
 - A chain's struts end in whatever balls are exactly at their tips. The ball after `to` has to exist
   before the chain is built.
+- Balls never move, so a strut that misses its ball is kept, and the gap is blamed on it. It makes
+  the verdict OPEN, whether or not a loop runs through it, and even if two gaps would cancel.
 - Removing a ball removes its struts.
 - A ball may be placed where no struts could lead from the center, such as (1, 0, 0) from the
   origin. A `repeat` that would give it a coordinate with a half is refused.
@@ -38,9 +31,10 @@
 - `undo` isn't held to the largest size, so it can put back what was cut from a larger file.
 - The largest size doesn't count the undo history or removed balls' numbers. Running out of memory
   for those ends the program, and so does going past about two billion numbers.
+- `bridge` and `join` give the fewest struts between two positions, whatever is in the way.
 - The same two balls always get the same bridge, whatever the limit, as long as it's within it.
 - `join` reuses any balls and struts that lie on its bridge. If the bridge would pass outside the
-  limit on coordinates, that's an overflow, and no other is tried.
+  limit on coordinates, that's an overflow, and no other is tried. `bridge` still suggests it.
 - `check` shows five findings of each kind, and `check all` shows them all. Either traces the loops
   of only the first five gaps.
 - The warnings treat a strut as a line, and leave out any strut that misses its ball.

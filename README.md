@@ -58,7 +58,8 @@ line or after white space. Anywhere else it's part of its word, as in `save towe
 | red | `r1` to `r6`, five-fold | 1.902, 3.078, 4.980, 8.057 |
 
 `r2+3` is the red strut of size 2 along the axis `r3`, and `r2-3` points the other way. Each integer
-in a coordinate can be up to ±10^12. A bridge search goes to 12 struts, or up to 16 if you ask.
+in a coordinate can be up to ±10^12. A bridge search goes to 12 struts, or up to 16 if you ask. At
+the edge of space, `bridge` may suggest a chain that `join` refuses as an overflow.
 
 A sculpture can have up to 10,000,000 balls and struts in all, including struts that miss. A command
 that would add one and leave more than that is refused, and copies that coincide count once. A larger
