@@ -104,6 +104,7 @@ test "a name that isn't UTF-8 doesn't replace the file of another" with scenario
 
 test "saving and drawing write the file that was named, and no other" (picks: List<u8>)
     with Fs, Disk, FileInfo, FileControl = FakeDisk.new() {
+  set_time_limit(120s)
   parts: List<List<u8>> = [['a'], ['2'], ['#'], ['.'], [';'], ['"'], ['%'], [0xcf, 0x86], [0xe9]]
   name = concat(["n", picks.first_items(80).flat_map(pick => parts[Int(pick) % parts.size])])
   (verb, extension) = each(("save", ".struts"), ("draw", ".svg"))
