@@ -118,8 +118,8 @@ The proofs take the kit's vectors as given. The build tests the tables that are 
 - The integers in an exact calculation never wrap. The limit on coordinates leaves them ample room,
   which is tested in the corners of space.
 - No command adds to a sculpture and leaves it above the largest size, apart from `load`, `sample`
-  and `undo`, which bring back a whole one. It's proved that no other gets around this check. The
-  counts of balls and struts that it goes by are only tested.
+  and `undo`, which bring back a whole one. It's proved that no other gets around this check. That
+  its limit is 10,000,000, and that it counts the balls and struts rightly, is only tested.
 - Each coordinate that `save` writes is within the limit, which the proof of reloading relies on.
 
 **Only tested**
