@@ -14,6 +14,10 @@ None.
 8. No command adds to a sculpture and leaves it above the largest size, and none is refused as too
    large if its result would fit.
 9. `save` and `draw` replace no file but the one that was named.
+10. A route lands exactly, uses only the kinds that were asked for, and adds no warning to
+    `check all` when it's built.
+11. No route has fewer struts than the one given, and "no route" means none within the limit.
+12. `connect` builds just what `route` suggests.
 
 ## Other rules
 - Balls are numbered as they're placed, and a removed ball's number isn't used again. A ball has at
@@ -35,6 +39,14 @@ None.
 - The same two balls always get the same bridge, whatever the limit, as long as it's within it.
 - `join` reuses any balls and struts that lie on its bridge. If the bridge would pass outside the
   limit on coordinates, that's an overflow, and no other is tried. `bridge` still suggests it.
+- A route may pass through a ball that's there even if that ball has a warning, such as a strut that
+  runs through it. So a route's strut may lie along an old one, between two such balls.
+- `route` says "no bridge of any length" only where `bridge` does. If just the listed kinds can never
+  add up to the offset, it says that there's no route within the limit.
+- A kind is written just as `tally` prints it, in lower case. LIMIT comes before `using`.
+- If a route would make the sculpture too large, `connect` is refused, and no other is tried. `route`
+  still suggests it.
+- `tally` counts a strut that misses as the kind that it is, whatever the distance between its balls.
 - `check` shows five findings of each kind, and `check all` shows them all. Either traces the loops
   of only the first five gaps.
 - The warnings treat a strut as a line, and leave out any strut that misses its ball.
