@@ -37,6 +37,7 @@ pub type Command =
   | view(Axis?)
   | draw(Text, Axis?)
   | list
+  | tally
   | save(Text)
   | load(Text)
   | sample(Text?)
@@ -58,6 +59,7 @@ table Verb | operands: Str                            | purpose: Str {
   view     | "[AXIS]"                                 | "show a projection, from an angle or along an axis"
   draw     | "FILE [AXIS]"                            | "save that projection as FILE.svg"
   list     | ""                                       | "list the balls and struts"
+  tally    | ""                                       | "count the struts of each kind, to lay them out"
   save     | "FILE"                                   | "save the sculpture as FILE.struts"
   load     | "FILE"                                   | "replace it with a saved one"
   sample   | "[NAME]"                                 | "replace it with a sample, or list the samples"
@@ -158,6 +160,7 @@ fn parse_words(words: [Str]) -> Command? {
     (:draw, [file]) => :draw(file, none)
     (:draw, [file, axis]) => :draw(file, parse_axis(axis))
     (:list, []) => :list
+    (:tally, []) => :tally
     (:save, [file]) => :save(file)
     (:load, [file]) => :load(file)
     (:sample, []) => :sample(none)

@@ -24,6 +24,10 @@ pub type PieceIndex = Int where 0 <= it < piece_count
 // A strut of the kit, with the way that it points.
 pub data Piece { size: Int where 1 <= it <= size_count, axis: AxisIndex, is_backward: Bool }
 
+// What a builder takes from the box: a strut of some color and size, which can go along any axis
+// of that color.
+pub data Kind { color: Color, size: Int where 1 <= it <= size_count }
+
 // The build tests the tables below against these rules, and the proofs start from them.
 type Spans = List<Vector>
   where it.size == piece_count and every index in 0..piece_count {
@@ -53,6 +57,10 @@ pub const pieces: List<Piece> = List.filled_by(piece_count, index => Piece {
   axis: index / 2 % axis_count,
   is_backward: index % 2 == 1,
 })
+
+// By color, and then by size.
+pub const kinds: List<Kind> =
+  Color.all.flat_map(color => List.filled_by(size_count, index => Kind { color, size: index + 1 }))
 
 const axis_by_piece: [u8; 256] = make_axis_by_piece()
 const piece_vectors: Spans = pieces.map(piece => make_vector(piece))
@@ -105,6 +113,11 @@ pub Axis is Shown {
 }
 
 pub fn Axis.parse(word: Str) -> Axis? { axes.first_where(axis => "{axis}" == word) }
+
+// A kind is written as its color and its size, as in red2.
+pub Kind is Shown {
+  fn text(self) -> Text { "{@color.name}{@size}" }
+}
 
 // A piece is written as its color, size, direction and axis, so r2-3 is a red strut of size 2 that
 // points backward along r3.
@@ -242,6 +255,8 @@ pub inline fn piece_at(index: PieceIndex) -> Piece {
 }
 
 pub fn Piece.color(self) -> Color { axes[@axis].color }
+
+pub fn Piece.kind(self) -> Kind { Kind { color: @color(), size: @size } }
 
 pub fn Piece.reversed(self) -> Piece { Piece { ..self, is_backward: not @is_backward } }
 

@@ -67,6 +67,21 @@ pub fn listing(model: Sculpture) -> Text {
   text + "{totals(model)}.\n"
 }
 
+// The totals, and how many struts there are of each kind that's used.
+pub fn tally(model: Sculpture) -> Text {
+  var by_piece = [0; kit.piece_count]
+  model.frame.each_link((from, to) => by_piece[model.frame.piece_between(from, to)] += 1)
+  for strut in model.misses { by_piece[strut.piece.index()] += 1 }
+
+  var text = "{totals(model)}.\n"
+  for kind in kit.kinds {
+    count = kit.pieces.filter(piece => piece.kind() == kind).sum(piece => by_piece[piece.index()])
+    if count > 0 { text.add("  {kind} {count.with_commas()}\n") }
+  }
+
+  text
+}
+
 pub fn kit_guide() -> Text {
   var text = """
     A strut is written as its color, size, direction and axis. So r2+3 is the red strut of size 2

@@ -148,6 +148,7 @@ fn Session.perform(edit self, order: Command, edit out: Buffer, screen: fn() -> 
       "Drew {report.totals(@model)} in {file}.\n"
     }
     :list => report.listing(@model)
+    :tally => report.tally(@model)
     :save(name) => {
       file = storage.sculpture_file(name)
       storage.save(file, @model)

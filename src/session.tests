@@ -51,6 +51,34 @@ test "balls can be named, removed and listed" {
     """
 }
 
+test "a tally has each kind that's used, including struts that miss" {
+  expect reply_to("tally") == "0 balls and 0 struts.\n"
+  expect reply_to("sample spire; tally") == """
+    15 balls and 29 struts.
+      blue2 10
+      yellow3 5
+      red1 4
+      red2 10
+
+    """
+  expect reply_to("ball 0 0 0; strut 1 r4+1; strut 1 b4-2 to 2; repeat along y1+1 999; tally")
+    == "2,000 balls and 2,000 struts.\n  blue4 1,000\n  red4 1,000\n"
+}
+
+test "a tally agrees with the list of struts" (steps: List<helpers.Edit>) {
+  var toy = Session { model: helpers.built(steps) }
+  listed = toy.run("list")
+  var expected = "{listed.lines().last() else ""}\n"
+  for color in ["blue", "yellow", "red"] {
+    for size in 1..=4 {
+      count = listed.count("strut {color[..1]}{size}")
+      if count > 0 { expected.add("  {color}{size} {count}\n") }
+    }
+  }
+
+  expect toy.run("tally") == expected
+}
+
 test "undo takes back a whole command, and passes over those that changed nothing" {
   expect reply_to("ball 0 0 0; strut 1 b1+1 b1+2; ball 0 0 0; list; undo")
     == "Undone, leaving 1 ball and 0 struts.\n"
