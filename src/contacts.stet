@@ -35,12 +35,12 @@ pub fn between(first: Item, second: Item) -> Contact? {
   }
 }
 
-fn pierces(strut: Vector, offset: Vector) -> Bool {
+pub fn pierces(strut: Vector, offset: Vector) -> Bool {
   offset.cross(strut) == space.origin and is_inside(offset.dot(strut), strut.dot(strut))
 }
 
 // The offset leads from the first strut's start to the second's.
-fn cross(first: Vector, second: Vector, offset: Vector) -> Bool {
+pub fn cross(first: Vector, second: Vector, offset: Vector) -> Bool {
   normal = first.cross(second)
   offset.dot(normal) == golden.zero
     and is_inside(offset.cross(second).dot(normal), normal.dot(normal))
@@ -93,7 +93,7 @@ simd fn sift(lows: [Low], balls: [u32], origin: Low, sieve: Sieve) -> List<(u32,
   passed
 }
 
-inline fn lane_hash(low: Low, sieve: Sieve, k: masks.Lane32) -> i16 {
+pub inline fn lane_hash(low: Low, sieve: Sieve, k: masks.Lane32) -> i16 {
   low[0] *% sieve[0][k]
     +% low[1] *% sieve[1][k]
     +% low[2] *% sieve[2][k]

@@ -1,7 +1,9 @@
 // Ways to make sculptures, for the tests of several modules.
 import random
+import ./crossings
 import ./golden { Golden }
 import ./kit { Piece }
+import ./near_misses
 import ./sculpture { Ball, Name, Sculpture, Strut }
 import ./space { Point, Vector }
 
@@ -98,6 +100,34 @@ pub fn thicket(seed: Int, is_flat: Bool) -> Sculpture {
   for _ in 0..300 {
     start = model.point(1 + rng.below(min(model.ball_count(), if is_flat { 99 } else { 12 })))
     _ = add_seated(edit model, start, choices[rng.below(choices.size)])
+  }
+
+  model
+}
+
+// How many things `check all` would warn of. Each pair of balls that are near each other counts.
+pub fn warning_count(model: Sculpture) -> Int {
+  (sites, balls) = (model.frame.sites, model.balls())
+  near = balls.sum(ball => {
+    balls.count(other => other < ball and near_misses.is_near(sites, ball, other))
+  })
+
+  near + crossings.crossings(model.frame, 0).count + crossings.piercings(model.frame, 0).count
+}
+
+// A few struts from a small part of the kit, which often meet. Some of them miss.
+pub fn tangle(edit rng: random.Rng, start: Point, choices: [Piece], count: Int) -> Sculpture {
+  var model = Sculpture.new()
+  _ = model.place_ball(start)
+  for _ in 0..count {
+    (from, to) = (1 + rng.below(model.ball_count()), 1 + rng.below(model.ball_count()))
+    strut = choices[rng.below(choices.size)]
+    tip = Point.of(model.point(from).plus(strut.vector())) else continue
+    match rng.below(8) {
+      0 if from != to => model.add_strut(Strut { from, to, piece: strut })
+      1 | 2 => _ = model.place_ball(tip)
+      else => _ = add_seated(edit model, model.point(from), strut)
+    }
   }
 
   model
