@@ -42,7 +42,7 @@ pub fn find(from: Point, to: Point, limit: Limit) -> Outcome {
 }
 
 // For every strut, both parts of phi^2 x + phi y + z are even. So that's true of any sum of them.
-fn has_strut_parity(vector: Vector) -> Bool {
+pub fn has_strut_parity(vector: Vector) -> Bool {
   claim every struts: List<Piece> {
     if chains.adds_up_to(struts, vector) { result }
   } by {
