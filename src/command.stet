@@ -3,8 +3,9 @@ import masks
 import unicode
 import ./bridge { Limit }
 import ./golden { Golden }
-import ./kit { Axis, Piece, PieceIndex }
+import ./kit { Axis, Kind, Piece, PieceIndex }
 import ./reading
+import ./route
 import ./sculpture { Name }
 import ./space { Overflow, Point, Vector }
 import ./symmetry { BlueAxis, Group }
@@ -22,6 +23,9 @@ pub type Ending = free | named(Name) | aimed(Label)
 
 pub data Span { from: Label, to: Label, limit: Limit }
 
+// The route that a builder is asking for.
+pub data Request { span: Span, kinds: List<Kind> } where span.limit <= route.max_limit
+
 pub type Command =
   | ball(Point, Name?)
   | strut(from: Label, List<Piece>, Ending)
@@ -34,6 +38,8 @@ pub type Command =
   | check(is_full: Bool)
   | bridge(Span)
   | join(Span)
+  | route(Request)
+  | connect(Request)
   | view(Axis?)
   | draw(Text, Axis?)
   | list
@@ -56,6 +62,8 @@ table Verb | operands: Str                            | purpose: Str {
   check    | "[all]"                                  | "prove that every loop closes, or show the gaps"
   bridge   | "BALL BALL [LIMIT]"                      | "suggest the fewest struts between two balls"
   join     | "BALL BALL [LIMIT]"                      | "find that bridge, and build it"
+  route    | "BALL BALL [LIMIT] [using KIND...]"      | "suggest the fewest with nothing in their way"
+  connect  | "BALL BALL [LIMIT] [using KIND...]"      | "find that route, and build it"
   view     | "[AXIS]"                                 | "show a projection, from an angle or along an axis"
   draw     | "FILE [AXIS]"                            | "save that projection as FILE.svg"
   list     | ""                                       | "list the balls and struts"
@@ -70,6 +78,7 @@ table Verb | operands: Str                            | purpose: Str {
 }
 
 const group_choices = "icosahedral, full (with mirrors), around AXIS, mirror AXIS or inversion"
+const kind_choices = "a color and a size, from blue1 to red4, or a color alone for all its sizes"
 
 fn Verb.usage(self) -> Text { "{@name} {@operands}".trim() }
 
@@ -78,6 +87,9 @@ pub fn help() -> Text {
     + "A BALL is a number or a name. A STRUT is like r2+3, and an AXIS is like r3: see `kit`.\n"
     + "A GROUP is {group_choices}.\n"
     + "A LIMIT is up to {bridge.max_limit} struts, and is {bridge.default_limit} if you leave it out.\n"
+    + "For a route it's up to {route.max_limit}, and is {route.max_limit} if you leave it out.\n"
+    + "A KIND is {kind_choices}.\n"
+    + "A bridge reaches farther, but ignores what's there. Use a route for one that you can really build.\n"
 }
 
 // Returns none for a line that's blank or only a comment. A comment starts at the first word that
@@ -155,6 +167,8 @@ fn parse_words(words: [Str]) -> Command? {
     (:bridge, [from, to, limit]) => :bridge(Span { from, to, limit: parse_limit(limit) })
     (:join, [from, to]) => :join(Span { from, to, limit: bridge.default_limit })
     (:join, [from, to, limit]) => :join(Span { from, to, limit: parse_limit(limit) })
+    (:route, [_, _, ..]) => :route(parse_request(verb, words[1..]))
+    (:connect, [_, _, ..]) => :connect(parse_request(verb, words[1..]))
     (:view, []) => :view(none)
     (:view, [axis]) => :view(parse_axis(axis))
     (:draw, [file]) => :draw(file, none)
@@ -169,8 +183,37 @@ fn parse_words(words: [Str]) -> Command? {
     (:kit, []) => :kit
     (:help, _) => :help
     (:quit, []) => :quit
-    else => fail Refusal("usage: {verb.usage()}")
+    else => fail misuse(verb)
   }
+}
+
+fn misuse(verb: Verb) -> Refusal { Refusal("usage: {verb.usage()}") }
+
+// The first two words are balls, even if one is named `using`.
+fn parse_request(verb: Verb, words: [Str]) -> Request {
+  options = words[2..]
+  (limit, rest) = if options.first() is some(word) and word != "using" {
+    (parse_limit(word, route.max_limit), options[1..])
+  } else {
+    (route.max_limit, options)
+  }
+
+  kinds = match rest {
+    [] => copy kit.kinds
+    ["using", _, ..] => rest[1..].flat_map(word => parse_kinds(word))
+    else => fail misuse(verb)
+  }
+
+  Request { span: Span { from: words[0], to: words[1], limit }, kinds }
+}
+
+fn parse_kinds(word: Str) -> List<Kind> {
+  kinds = kit.kinds_named(word)
+  if kinds.is_empty() {
+    fail Refusal("`{word}` isn't a kind: a kind is {kind_choices}")
+  }
+
+  kinds
 }
 
 fn parse_chain(from: Str, words: [Str]) -> Command {
@@ -227,7 +270,7 @@ fn parse_count(word: Str) -> Int {
   fail Refusal("`{word}` isn't a count from 1 up")
 }
 
-fn parse_limit(word: Str) -> Limit {
-  if word.to_int() is some(number) and Limit.of(number) is some(limit) { return limit }
-  fail Refusal("a search limit is from 1 to {bridge.max_limit} struts")
+fn parse_limit(word: Str, most: Limit = bridge.max_limit) -> Limit {
+  if word.to_int() is some(limit) and 1 <= limit <= most { return limit }
+  fail Refusal("a search limit is from 1 to {most} struts")
 }

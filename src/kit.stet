@@ -119,6 +119,11 @@ pub Kind is Shown {
   fn text(self) -> Text { "{@color.name}{@size}" }
 }
 
+// A color alone names all of its sizes. Any other word names no kinds.
+pub fn kinds_named(word: Str) -> List<Kind> {
+  kinds.filter(kind => word == kind.color.name or word == "{kind}")
+}
+
 // A piece is written as its color, size, direction and axis, so r2-3 is a red strut of size 2 that
 // points backward along r3.
 pub Piece is Shown {

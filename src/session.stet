@@ -2,12 +2,13 @@
 import ./bridge { Outcome }
 import ./buffer { Buffer }
 import ./closure
-import ./command { Command, Ending, Refusal, Span }
+import ./command { Command, Ending, Refusal, Request, Span }
 import ./drawing
 import ./inspection
 import ./kit { Axis, Piece }
 import ./projection { Scene, Viewport }
 import ./report
+import ./route
 import ./samples
 import ./sculpture { Ball, Name, NameTaken, Sculpture, Strut, TooLarge }
 import ./sketch { Screen }
@@ -127,7 +128,12 @@ fn Session.perform(edit self, order: Command, edit out: Buffer, screen: fn() -> 
     :strut(from, pieces, ending) => return @change((edit model) => {
       build_chain(edit model, find_ball(model, from), pieces, ending, allowed, edit out)
     })
-    :join(span) => return @change((edit model) => build_bridge(edit model, span, allowed, edit out))
+    :join(span) => return @change((edit model) => {
+      build_found(edit model, span, "bridge", find_bridge(model, span), allowed, edit out)
+    })
+    :connect(request) => return @change((edit model) => {
+      build_found(edit model, request.span, "route", find_route(model, request), allowed, edit out)
+    })
     :name(label, name) => @change((edit model) => name_ball(edit model, label, name))
     :remove_ball(label) => @change((edit model) => remove_ball(edit model, label))
     :remove_struts(first, second) =>
@@ -139,7 +145,8 @@ fn Session.perform(edit self, order: Command, edit out: Buffer, screen: fn() -> 
     })
     :undo => @undo()
     :check(is_full) => @check(is_full)
-    :bridge(span) => suggest_bridge(@model, span)
+    :bridge(span) => suggest(@model, span, "bridge", find_bridge(@model, span))
+    :route(request) => suggest(@model, request.span, "route", find_route(@model, request))
     :view(axis) =>
       sketch.draw(@model, Viewport.of(@model, axis) else fail nothing_to_see(), screen())
     :draw(name, axis) => {
@@ -359,36 +366,52 @@ fn repeat(edit model: Sculpture, group: Group, center: Str?, allowed: Size) -> T
   "Repeated, making {report.totals(model)}.\n"
 }
 
-fn find_bridge(model: Sculpture, span: Span) -> Outcome {
+fn find_ends(model: Sculpture, span: Span) -> (Point, Point) {
   (from, to) = (find_ball(model, span.from), find_ball(model, span.to))
   if from == to { fail Refusal("a bridge needs two different balls") }
-  bridge.find(model.point(from), model.point(to), span.limit)
+  (model.point(from), model.point(to))
 }
 
-fn suggest_bridge(model: Sculpture, span: Span) -> Text {
-  outcome = find_bridge(model, span)
-  offset = model.point(find_ball(model, span.to)).minus(model.point(find_ball(model, span.from)))
-  heading = "From {span.from} to {span.to} is {report.offset_text(offset)}.\n"
-  :found(pieces) = outcome else return heading + "There's {no_bridge(outcome, span)}.\n"
+fn find_bridge(model: Sculpture, span: Span) -> Outcome {
+  (from, to) = find_ends(model, span)
+  bridge.find(from, to, span.limit)
+}
+
+fn find_route(model: Sculpture, request: Request) -> Outcome {
+  (from, to) = find_ends(model, request.span)
+  route.find(model.frame, from, to, request.span.limit, request.kinds)
+}
+
+// The noun says what was searched for, which is a bridge or a route.
+fn suggest(model: Sculpture, span: Span, noun: Str, outcome: Outcome) -> Text {
+  (from, to) = find_ends(model, span)
+  heading = "From {span.from} to {span.to} is {report.offset_text(to.minus(from))}.\n"
+  :found(pieces) = outcome else return heading + "There's {none_found(span, noun, outcome)}.\n"
   heading + """
-    The shortest bridge has {pieces.size.with_noun("strut", "struts")}:
+    The shortest {noun} has {pieces.size.with_noun("strut", "struts")}:
       strut {span.from} {pieces.map(piece => "{piece}").join(" ")} to {span.to}
 
     """
 }
 
-fn build_bridge(edit model: Sculpture, span: Span, allowed: Size, edit out: Buffer) {
-  outcome = find_bridge(model, span)
-  :found(pieces) = outcome else fail Refusal("there's {no_bridge(outcome, span)}")
+fn build_found(
+  edit model: Sculpture,
+  span: Span,
+  noun: Str,
+  outcome: Outcome,
+  allowed: Size,
+  edit out: Buffer,
+) {
+  :found(pieces) = outcome else fail Refusal("there's {none_found(span, noun, outcome)}")
   build_chain(edit model, find_ball(model, span.from), pieces, :aimed(span.to), allowed, edit out)
 }
 
-fn no_bridge(outcome: Outcome, span: Span) -> Text {
+fn none_found(span: Span, noun: Str, outcome: Outcome) -> Text {
   if outcome is :impossible {
     return "no bridge of any length: struts never add up to that"
   }
 
-  "no bridge within the limit of {span.limit.with_noun("strut", "struts")}"
+  "no {noun} within the limit of {span.limit.with_noun("strut", "struts")}"
 }
 
 fn nothing_to_see() -> Refusal { Refusal("there's nothing to see yet") }

@@ -113,6 +113,54 @@ test "finding no bridge is an answer, but building none is a mistake" {
   expect reply_to("{ends}; bridge 1 3").contains("no bridge of any length")
 }
 
+test "connect builds what route suggests, as one step that adds no warning" (seed: u32) {
+  set_time_limit(120s)
+  var rng = random.new(Int(seed)), toy = Session.new()
+  _ = toy.run("sample {["spire", "pentagram", "starburst"][rng.below(3)]}")
+  balls = toy.model.balls()
+  for _ in 0..4 {
+    (from, to) = (balls[rng.below(balls.size)], balls[rng.below(balls.size)])
+    if from == to { continue }
+    request = "{from} {to} 4{["", " using blue", " using red yellow2 red1"][rng.below(3)]}"
+    (before, changes) = (contents(toy.model), toy.history.size)
+    warnings = helpers.warning_count(toy.model)
+    suggestion = toy.run("route {request}")
+    expect contents(toy.model) == before
+    line = suggestion.lines().get(2) else {
+      expect toy.run("connect {request}") fails Refusal { .. }
+      continue
+    }
+
+    var typed = copy toy
+    expect toy.run("connect {request}") == typed.run(line)
+    expect contents(toy.model) == contents(typed.model) and toy.history.size == changes + 1
+    expect helpers.warning_count(toy.model) == warnings
+  }
+}
+
+test "a route's balls and offsets are refused as a bridge's are" {
+  (start, balls) = ("ball 0 0 0; ball 1 0 0", each("1 1", "1 3", "3 4", "1 2"))
+  expect reply_to("{start}; route {balls} using red") == reply_to("{start}; bridge {balls}")
+  expect reply_to("{start}; connect {balls}") == reply_to("{start}; join {balls}")
+}
+
+test "kinds may overlap or repeat, and a ball may be named using" {
+  ends = "ball 0 0 0 as a; ball 2 0 0 as using"
+  expect reply_to("{ends}; route a using 6 using yellow1 yellow yellow red2")
+    .ends_with("2 struts:\n  strut a y1+1 y1+4 to using\n")
+  expect reply_to("{ends}; route using a").ends_with("1 strut:\n  strut using b1-1 to a\n")
+  expect reply_to("{ends}; route a using using")
+    == "refused: usage: route BALL BALL [LIMIT] [using KIND...]"
+}
+
+test "a route that would be too large is refused, and is still suggested" {
+  var toy = Session.new()
+  _ = toy.run_all("ball 0 0 0; ball 4 0 0")
+  toy.max_size = 4
+  expect toy.run("route 1 2").ends_with("strut 1 b1+1 b1+1 to 2\n")
+  expect toy.reply("connect 1 2").starts_with("refused: too large")
+}
+
 test "loading can be undone, and so can what came before it" {
   steps = "ball 0 0 0; save one; strut 1 b1+1; load one.struts"
   expect reply_to(steps) == "Starting from 1 ball and 0 struts.\n"
@@ -198,6 +246,20 @@ test "a command that's refused changes nothing" {
     "join edge edge",
     "join 1 2 0",
     "bridge 1 2 17",
+    "connect edge edge",
+    "connect 1 3",
+    "connect 1 2 0",
+    "connect 1 2 7",
+    "connect 1 2 1",
+    "connect 1 2 using",
+    "connect 1 2 3 using",
+    "connect 1 2 3 blue",
+    "connect 1 2 using blue 3",
+    "connect 1 2 using blue5",
+    "connect 1 2 using blue01",
+    "connect 1 2 using b1",
+    "route 1",
+    "tally all",
     "repeat full",
     "repeat mirror r1",
     "repeat around r7",
@@ -213,6 +275,7 @@ test "a command that's refused changes nothing" {
 
 expect reply_to("kit").contains("red, on the 5-fold axes, in lengths 1.902, 3.078, 4.980, 8.057\n")
 expect reply_to("help").contains("ball X Y Z [as NAME]")
+expect reply_to("help").contains("connect BALL BALL [LIMIT] [using KIND...]")
 
 test "a step that's read quickly has the usual answer, and is undone as usual" {
   line = each(
@@ -245,7 +308,7 @@ fn any_command(edit rng: random.Rng, model: Sculpture) -> Text {
   (ball, other) = (1 + rng.below(end), 1 + rng.below(end))
   strut = Piece { size: 1 + rng.below(2), axis: rng.below(4), is_backward: rng.below(2) == 0 }
   is_small = end < 40
-  match rng.below(16) {
+  match rng.below(17) {
     0 => "ball {["0", "1", "65536", "999999999998", "-1000000000000"][rng.below(5)]} 0 0"
     1 | 2 => "strut {ball} {strut} to {other}"
     3 => "strut {ball} {strut} {kit.pieces[rng.below(kit.piece_count)]} as n{rng.below(3)}"
@@ -258,6 +321,7 @@ fn any_command(edit rng: random.Rng, model: Sculpture) -> Text {
     11 => "save earlier"
     12 => "join {ball} {other} 3"
     13 | 14 => "undo"
+    15 => "connect {ball} {other} 3 using blue1 blue2"
     else => "strut {ball} {strut}"
   }
 }
