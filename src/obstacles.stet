@@ -5,18 +5,16 @@ import vectors { Vec3 }
 import ./contacts
 import ./frame { Frame }
 import ./grid { Cell }
-import ./kit { PieceIndex }
+import ./kit { Piece }
 import ./near_misses { near_distance }
 import ./planes
 import ./points
 import ./space { Point, Vector }
 
 // A strut that may be built.
-pub data Step { start: Vector, piece: PieceIndex }
+pub data Step { start: Vector, piece: Piece }
 
-pub fn Step.span(self) -> Vector { kit.vector_of(@piece) }
-
-pub fn Step.tip(self) -> Vector { @start.plus(@span()) }
+pub fn Step.tip(self) -> Vector { @start.plus(@piece.vector()) }
 
 // A frame's strut, by the ball that holds it.
 data Held { ball: u32, piece: u8 }
@@ -68,7 +66,7 @@ fn detour(position: Vec3<F64>, goal: Vec3<F64>) -> F64 {
 fn Obstacles.position(self, point: Vector) -> Vec3<F64> { point.minus(@origin).to_floats() }
 
 fn Obstacles.step_of(self, held: Held) -> Step {
-  Step { start: @frame.sites.point(held.ball), piece: held.piece }
+  Step { start: @frame.sites.point(held.ball), piece: kit.piece_at(held.piece) }
 }
 
 fn Obstacles.has_ball_at(self, point: Vector) -> Bool {
@@ -100,7 +98,7 @@ pub fn Obstacles.allows_joint(self, point: Vector) -> Bool {
 
 // Whether a strut is new, crosses none of the frame's and runs through none of its balls.
 pub fn Obstacles.allows_strut(self, step: Step) -> Bool {
-  own_axis = kit.axis_of(u8(step.piece))
+  own_axis = step.piece.axis
   (lows, sieve) = (@frame.sites.points.lows[..], planes.plane_sieves[own_axis])
   shared = hashes_of(step.start, sieve)
   for cell in grid.cells_along(@position(step.start), @position(step.tip()), 0.0) {
@@ -147,9 +145,9 @@ fn are_one(first: Step, second: Step) -> Bool {
 }
 
 fn cross(first: Step, second: Step) -> Bool {
-  contacts.cross(first.span(), second.span(), second.start.minus(first.start))
+  contacts.cross(first.piece.vector(), second.piece.vector(), second.start.minus(first.start))
 }
 
 fn runs_through(step: Step, point: Vector) -> Bool {
-  contacts.pierces(step.span(), point.minus(step.start))
+  contacts.pierces(step.piece.vector(), point.minus(step.start))
 }

@@ -1,15 +1,14 @@
 import random
 import ./helpers { add_seated, piece, point, tangle, warning_count }
-import ./kit { Piece }
 import ./sculpture { Sculpture }
 
-fn step(start: Str, name: Str) -> Step { Step { start: point(start), piece: piece(name).index() } }
+fn step(start: Str, name: Str) -> Step { Step { start: point(start), piece: piece(name) } }
 
 fn is_harmless(model: Sculpture, steps: [Step]) -> Bool {
   var built = copy model
   for next in steps {
     if Point.of(next.tip()) is none { return false }
-    _ = add_seated(edit built, next.start.to_point(), kit.pieces[next.piece])
+    _ = add_seated(edit built, next.start.to_point(), next.piece)
   }
 
   built.strut_count() == model.strut_count() + steps.size
@@ -28,10 +27,7 @@ test "a chain is allowed just if it's new and adds no warning" (seed: u32) {
     from = model.point(1 + rng.below(model.ball_count()))
     var steps = List<Step>(), joints: List<Vector> = [from]
     for _ in 0..=rng.below(4) {
-      steps.push(Step {
-        start: joints[steps.size],
-        piece: choices[rng.below(choices.size)].index(),
-      })
+      steps.push(Step { start: joints[steps.size], piece: choices[rng.below(choices.size)] })
 
       joints.push(steps[steps.size - 1].tip())
     }

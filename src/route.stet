@@ -7,7 +7,7 @@
 import ./bridge { Outcome }
 import ./frame { Frame }
 import ./hull
-import ./kit { Kind, Piece, PieceIndex }
+import ./kit { Kind, Piece }
 import ./obstacles { Obstacles, Step }
 import ./space { Point, Vector }
 
@@ -20,21 +20,21 @@ pub type Limit = Int where 1 <= it <= max_limit
 // The search from the goal tries the few that it meets.
 const max_tried_ahead = 2
 
-// The positions that a route could be at after some number of struts. Each has a sum of sizes that
-// the rest of the route can't be below. A list of layers is indexed by that number of struts.
+// The positions that a route could be at after some number of struts. Each has a weight, or sum of
+// sizes, that the rest of the route can't be below. A list of layers goes by that number of struts.
 type Layer = Map<Vector, Int>
 
 // A search for routes of `count` struts. The pieces that they may use are in the kit's order, which
 // is also the order for ties.
-data Task { around: read Obstacles, from: Point, to: Point, pieces: [PieceIndex], count: Limit }
+data Task { around: read Obstacles, from: Point, to: Point, pieces: [Piece], count: Limit }
 
 pub fn find(frame: Frame, from: Point, to: Point, limit: Limit, kinds: [Kind]) -> Outcome {
   if not bridge.has_strut_parity(to.minus(from)) { return :impossible }
-  pieces = kit.pieces.filter(piece => kinds.has(piece.kind())).map(piece => piece.index())
+  pieces = kit.pieces.filter(piece => kinds.has(piece.kind()))
   around = Obstacles(frame, from, to, limit)
   for count in 1..=limit {
     steps = Task { around, from, to, pieces, count }.best() else continue
-    return :found(steps.map(step => kit.piece_at(step.piece)))
+    return :found(steps.map(step => step.piece))
   }
 
   :none_within_limit
@@ -47,7 +47,7 @@ fn Task.best(self) -> List<Step>? {
     if front[done].is_empty() { return none }
   }
 
-  @best_after([], front, kit.size_count * @count)
+  @best_after([], @from, front, kit.size_count * @count)
 }
 
 fn only(position: Vector) -> Layer { Map.of_pairs([(position, 0)]) }
@@ -73,21 +73,20 @@ fn Task.layer_after(self, earlier: Layer, done: Int) -> Layer {
   layer
 }
 
-// Returns the best route that begins with some struts, if one has no more than `budget` as the sum
-// of its other sizes. It has to pass through as many layers as are known.
-fn Task.best_after(self, steps: [Step], known: [Layer], budget: Int) -> List<Step>? {
+// Returns the best route that begins with some struts, which lead to `start`, unless its weight is
+// over the budget. It has to pass through as many layers as are known.
+fn Task.best_after(self, steps: [Step], start: Vector, known: [Layer], budget: Int) -> List<Step>? {
   if steps.size == @count { return copy steps }
-  start = steps.last()?.tip() else @from
   layers = @layers_after(steps, known)
   var best: List<Step>? = none, allowed = budget
   for piece in @pieces {
     step = Step { start, piece }
     least = layers[steps.size + 1].get(step.tip()) else continue
-    if size_of(piece) + least > allowed or not @allows_after(steps, step) { continue }
-    found = @best_after(steps + [step], layers, allowed - size_of(piece)) else continue
+    if weight(steps) + piece.size + least > allowed or not @allows_after(steps, step) { continue }
+    found = @best_after(steps + [step], step.tip(), layers, allowed) else continue
 
     // A later piece loses a tie.
-    allowed = found[steps.size..].sum(rest => size_of(rest.piece)) - 1
+    allowed = weight(found) - 1
     best = found
   }
 
@@ -111,10 +110,10 @@ fn Task.layer_before(self, later: Layer, done: Int, steps: [Step], known: [Layer
   var layer = Layer(), refused = Set<Vector>()
   for tip, least in later {
     for piece in @pieces {
-      start = tip.minus(kit.vector_of(piece))
+      start = tip.minus(piece.vector())
       if (done < known.size and not known[done].has(start)) or refused.has(start) { continue }
       if layer.get(start) is some(other) {
-        if other <= size_of(piece) + least { continue }
+        if other <= piece.size + least { continue }
       } else if not may_span(start.minus(@from), done) or not @around.allows_joint(start) {
         refused.add(start)
         continue
@@ -122,7 +121,7 @@ fn Task.layer_before(self, later: Layer, done: Int, steps: [Step], known: [Layer
 
       step = Step { start, piece }
       if done + 2 == @count and not @allows_before_last(step) { continue }
-      if @allows_after(steps, step) { layer[start] = size_of(piece) + least }
+      if @allows_after(steps, step) { layer[start] = piece.size + least }
     }
   }
 
@@ -136,10 +135,10 @@ fn Task.allows_after(self, steps: [Step], next: Step) -> Bool {
 // Only one strut can finish a route, so a clash with it is known before the route's start is.
 fn Task.allows_before_last(self, step: Step) -> Bool {
   last = Piece.spanning(@to.minus(step.tip())) else return false
-  @around.allows_both(step, Step { start: step.tip(), piece: last.index() })
+  @around.allows_both(step, Step { start: step.tip(), piece: last })
 }
 
-fn size_of(piece: PieceIndex) -> Int { kit.piece_at(piece).size }
+fn weight(steps: [Step]) -> Int { steps.sum(step => step.piece.size) }
 
 // It's false only if that many struts can't span the vector.
 fn may_span(vector: Vector, count: hull.Count) -> Bool {
