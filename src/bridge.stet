@@ -18,7 +18,7 @@ pub type Outcome =
   | impossible  // No number of struts would do.
 
 // Whether a chain of struts leads exactly from one point to the other.
-spec fn leads(from: Vector, struts: [Piece], to: Vector) -> Bool {
+pub spec fn leads(from: Vector, struts: [Piece], to: Vector) -> Bool {
   every part in 0..6 {
     from.parts()[part] + chains.total(struts, part) == to.parts()[part]
   }

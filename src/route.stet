@@ -4,12 +4,15 @@
 // route of that length. It heeds the sculpture, but can't see a whole route, whose own struts may
 // clash. So routes are then built a strut at a time, and each strut narrows the positions for the
 // rest.
+part route_rules
+
 import ./bridge { Outcome }
+import ./chains
 import ./frame { Frame }
 import ./hull
 import ./kit { Kind, Piece }
 import ./obstacles { Obstacles, Step }
-import ./space { Point, Vector }
+import ./space { Point, Vector, is_shifted }
 
 pub const max_limit = 6
 
@@ -29,118 +32,519 @@ type Layer = Map<Vector, Int>
 data Task { around: read Obstacles, from: Point, to: Point, pieces: [Piece], count: Limit }
 
 pub fn find(frame: Frame, from: Point, to: Point, limit: Limit, kinds: [Kind]) -> Outcome {
-  if not bridge.has_strut_parity(to.minus(from)) { return :impossible }
-  pieces = kit.pieces.filter(piece => kinds.has(piece.kind()))
-  around = Obstacles(frame, from, to, limit)
-  for count in 1..=limit {
-    steps = Task { around, from, to, pieces, count }.best() else continue
-    return :found(steps.map(step => step.piece))
+  claim if result is :found(struts) {
+    struts.size <= limit
+      and bridge.leads(from, struts, to)
+      and every strut in struts { kinds.has(strut.kind()) }
   }
 
-  :none_within_limit
+  claim every other: List<Piece> {
+    if bridge.leads(from, other, to) { result is not :impossible }
+  }
+
+  // Otherwise it's the route that `shortest` claims to be the best.
+  claim result is :impossible
+    or match shortest(Obstacles(frame, from, to, limit), from, to, pieces_of(kinds), limit) {
+      some(steps) => result is :found(struts) and struts == steps.map(step => step.piece)
+      none => result is :none_within_limit
+    }
+
+  if not bridge.has_strut_parity(to.minus(from)) { return :impossible }
+  steps = shortest(Obstacles(frame, from, to, limit), from, to, pieces_of(kinds), limit)
+    else return :none_within_limit
+  proof struts_add_up(steps, to, 0, steps.size)
+  :found(steps.map(step => step.piece))
+}
+
+fn pieces_of(kinds: [Kind]) -> List<Piece> {
+  claim every piece: Piece { result.has(piece) == kinds.has(piece.kind()) }
+  claim are_in_order(result)
+
+  var pieces = List<Piece>()
+  for index in 0..kit.piece_count {
+    invariant every piece: Piece {
+      pieces.has(piece) == (piece.index() < index and kinds.has(piece.kind()))
+    }
+
+    invariant are_in_order(pieces)
+
+    next = kit.piece_at(index)
+    if kinds.has(next.kind()) { pieces.push(next) }
+  }
+
+  pieces
+}
+
+// Tries each length in turn, so the first route that's found is a shortest one.
+fn shortest(
+  around: Obstacles,
+  from: Point,
+  to: Point,
+  pieces: [Piece],
+  limit: Limit,
+) -> List<Step>? {
+  proved require are_in_order(pieces)
+  claim if result is some(steps) {
+    steps.size <= limit and is_route(around, from, to, pieces, steps)
+  }
+
+  claim every other: List<Step> {
+    if 1 <= other.size <= limit and is_route(around, from, to, pieces, other) {
+      result is some(steps)
+        and (steps.size < other.size or (steps.size == other.size and is_preferred(steps, other)))
+    }
+  }
+
+  for count in 1..limit + 1 {
+    invariant every other: List<Step> {
+      not (1 <= other.size < count and is_route(around, from, to, pieces, other))
+    }
+
+    task = Task { around, from, to, pieces, count }
+    best = task.best()
+    prove every other: List<Step> {
+      task.wants([], other) == (other.size == count and is_route(around, from, to, pieces, other))
+    }
+
+    if take best is some(steps) { return steps }
+  }
+
+  none
 }
 
 fn Task.best(self) -> List<Step>? {
+  proved require are_in_order(@pieces)
+  claim if result is some(steps) { @wants([], steps) }
+  claim every other: List<Step> {
+    if @wants([], other) { result is some(steps) and is_preferred(steps, other) }
+  }
+
   var front: List<Layer> = [only(@from)]
-  for done in 1..=@count / 2 {
-    front.push(@layer_after(front[done - 1], done))
-    if front[done].is_empty() { return none }
+  prove every other: List<Step> {
+    if @wants([], other) {
+      @is_noted(front[0], 0, other) and total_size(other) <= kit.size_count * @count
+    }
+  } by {
+    @strut_of_route([], other, 0)
+  }
+
+  for done in 1..@count / 2 + 1 {
+    invariant front.size == done and every at in 0..done { @is_complete(front[at], at, []) }
+
+    layer = @layer_after(front[done - 1], done)
+    if layer.is_empty() { return none }
+    front.push(layer)
   }
 
   @best_after([], @from, front, kit.size_count * @count)
 }
 
-fn only(position: Vector) -> Layer { Map.of_pairs([(position, 0)]) }
+fn only(position: Vector) -> Layer {
+  claim result.get(position) == 0
+    and every other: Vector { result.has(other) == (other == position) }
+
+  var layer = Layer()
+  layer[position] = 0
+  layer
+}
 
 // Returns the layer for `done` struts, from the one before it.
 fn Task.layer_after(self, earlier: Layer, done: Int) -> Layer {
+  proved require 1 <= done < @count, @is_complete(earlier, done - 1, [])
+  claim @is_complete(result, done, [])
+
   var layer = Layer(), refused = Set<Vector>()
-  is_tried = done <= max_tried_ahead
   for start, _ in earlier {
-    for piece in @pieces {
-      step = Step { start, piece }
-      tip = step.tip()
-      if layer.has(tip) or refused.has(tip) { continue }
-      if not may_span(@to.minus(tip), @count - done)
-          or (is_tried and not @around.allows_joint(tip)) {
-        refused.add(tip)
-      } else if not is_tried or @around.allows_strut(step) {
-        layer[tip] = 0
+    invariant every _, least in layer { least == 0 }
+    invariant @avoids(refused, done, [])
+    invariant every steps: List<Step> {
+      if @wants([], steps) and not _rest.has(joint(steps, @to, done - 1)) {
+        layer.has(joint(steps, @to, done))
       }
     }
+
+    @add_tips(edit layer, edit refused, start, done)
+  }
+
+  prove every steps: List<Step> {
+    if @wants([], steps) { @is_noted(layer, done, steps) }
+  } by {
+    @strut_of_route([], steps, done - 1)
   }
 
   layer
 }
 
+// A position that's refused is remembered, since many struts lead to it.
+fn Task.add_tips(self, edit layer: Layer, edit refused: Set<Vector>, start: Vector, done: Int) {
+  proved require 1 <= done < @count,
+    @avoids(refused, done, []),
+    every _, least in layer { least == 0 }
+  claim @avoids(refused, done, []) and every _, least in layer { least == 0 }
+  claim every position: Vector {
+    if (old layer).has(position) { layer.has(position) }
+  }
+
+  claim every steps: List<Step> {
+    if @wants([], steps) and joint(steps, @to, done - 1) == start {
+      layer.has(joint(steps, @to, done))
+    }
+  }
+
+  is_tried = done <= max_tried_ahead
+  for at, piece in @pieces {
+    invariant @avoids(refused, done, []) and every _, least in layer { least == 0 }
+    invariant every position: Vector {
+      if (old layer).has(position) { layer.has(position) }
+    }
+
+    invariant every steps: List<Step> {
+      if @wants([], steps) and joint(steps, @to, done - 1) == start {
+        layer.has(joint(steps, @to, done)) or @pieces[at..].has(steps[done - 1].piece)
+      }
+    }
+
+    step = Step { start, piece }
+    tip = step.tip()
+    prove every steps: List<Step> {
+      if @wants([], steps) {
+        steps.size == @count
+          and if steps[done - 1] == step {
+            joint(steps, @to, done) == tip and is_strut_allowed(@around, step)
+          }
+      }
+    } by {
+      @strut_of_route([], steps, done - 1)
+    }
+
+    if layer.has(tip) or refused.has(tip) { continue }
+    if not @may_reach_goal(tip, done) or (is_tried and not @allows_joint(tip, done)) {
+      refused.add(tip)
+    } else if not is_tried or @allows_after([], step) {
+      layer[tip] = 0
+    }
+  }
+}
+
 // Returns the best route that begins with some struts, which lead to `start`, unless its weight is
 // over the budget. It has to pass through as many layers as are known.
-fn Task.best_after(self, steps: [Step], start: Vector, known: [Layer], budget: Int) -> List<Step>? {
-  if steps.size == @count { return copy steps }
-  layers = @layers_after(steps, known)
-  var best: List<Step>? = none, allowed = budget
-  for piece in @pieces {
-    step = Step { start, piece }
-    least = layers[steps.size + 1].get(step.tip()) else continue
-    if weight(steps) + piece.size + least > allowed or not @allows_after(steps, step) { continue }
-    found = @best_after(steps + [step], step.tip(), layers, allowed) else continue
+fn Task.best_after(self, begun: [Step], start: Vector, known: [Layer], budget: Int) -> List<Step>? {
+  proved require are_in_order(@pieces), begun.size <= @count, @are_complete(known, begun)
+  proved require is_route(@around, @from, start, @pieces, begun)
+  proved require begun.size == 0 or @may_stop(start, begun.size)
+  claim if result is some(steps) { @wants(begun, steps) and total_size(steps) <= budget }
+  claim every other: List<Step> {
+    if @wants(begun, other) and total_size(other) <= budget {
+      result is some(steps) and is_preferred(steps, other)
+    }
+  }
 
-    // A later piece loses a tie.
-    allowed = weight(found) - 1
-    best = found
+  if begun.size == @count {
+    proof @only_route(begun)
+    return if weight(begun) <= budget { copy begun } else { none }
+  }
+
+  layers = @layers_after(begun, known)
+  var best: List<Step>? = none, allowed = budget
+  for at, piece in @pieces {
+    invariant if best is some(steps) {
+      @wants(begun, steps)
+        and allowed == total_size(steps) - 1
+        and allowed < budget
+        and @pieces[..at].has(steps[begun.size].piece)
+    } else {
+      allowed == budget
+    }
+
+    invariant every other: List<Step> {
+      if @wants(begun, other)
+          and total_size(other) <= budget
+          and not @pieces[at..].has(other[begun.size].piece) {
+        best is some(steps) and is_preferred(steps, other)
+      }
+    }
+
+    spec before = best
+    step = Step { start, piece }
+    found = @best_by_way_of(begun, step, layers, allowed)
+    if take found is some(steps) {
+      // A later piece loses a tie.
+      allowed = weight(steps) - 1
+      best = steps
+    }
+
+    prove every other: List<Step> {
+      if @wants(begun, other)
+          and total_size(other) <= budget
+          and not @pieces[at + 1..].has(other[begun.size].piece) {
+        best is some(chosen) and is_preferred(chosen, other)
+      }
+    } by {
+      @goes_on(begun, start, other)
+      if other[begun.size].piece != piece {
+        prove not @pieces[at..].has(other[begun.size].piece)
+        if before is some(earlier) { prove total_size(earlier) <= total_size(other) }
+      } else if total_size(other) > allowed and best is some(chosen) and best == before {
+        @goes_on(begun, start, chosen)
+        prove chosen[begun.size].piece.index() < piece.index()
+        @earlier_piece_wins(begun, chosen, other)
+      }
+    }
+  }
+
+  prove every other: List<Step> {
+    if @wants(begun, other) { @pieces.has(other[begun.size].piece) }
+  } by {
+    @strut_of_route(begun, other, begun.size)
   }
 
   best
 }
 
+// The same, for the routes that go on with one more strut.
+fn Task.best_by_way_of(
+  self,
+  begun: [Step],
+  next: Step,
+  layers: [Layer],
+  budget: Int,
+) -> List<Step>? {
+  proved require are_in_order(@pieces), begun.size < @count, @are_complete(layers, begun)
+  proved require layers.size == @count + 1, @is_sound(layers[begun.size + 1], begun.size + 1)
+  proved require is_route(@around, @from, next.start, @pieces, begun), @pieces.has(next.piece)
+  proved require begun.size == 0 or @may_stop(next.start, begun.size)
+  claim if result is some(steps) {
+    @wants(begun, steps)
+      and steps.size == @count
+      and steps[begun.size] == next
+      and total_size(steps) <= budget
+  }
+
+  claim every other: List<Step> {
+    if @wants(begun, other) and other[begun.size] == next and total_size(other) <= budget {
+      result is some(steps) and is_preferred(steps, other)
+    }
+  }
+
+  tip = next.tip()
+  prove every other: List<Step> {
+    if @wants(begun, other) and other[begun.size] == next {
+      layers[begun.size + 1].get(tip) is some(rest)
+        and total_size(begun) + next.piece.size + rest <= total_size(other)
+        and @may_follow(begun, next)
+    }
+  } by {
+    @strut_of_route(begun, other, begun.size)
+    @goes_on(begun, next.start, other)
+    prove @is_noted(layers[begun.size + 1], begun.size + 1, other)
+  }
+
+  least = try layers[begun.size + 1].get(tip)
+  if weight(begun) + next.piece.size + least > budget or not @allows_after(begun, next) {
+    return none
+  }
+
+  longer = begun + [next]
+  proof @one_strut_longer(begun, next, tip, longer)
+  @best_after(longer, tip, layers, budget)
+}
+
 // Works back from the goal, with a route's first struts in the way too. Otherwise two ends whose
 // only free holes clash would be found out only after trying each of millions of middles.
-fn Task.layers_after(self, steps: [Step], known: [Layer]) -> List<Layer> {
+fn Task.layers_after(self, begun: [Step], known: [Layer]) -> List<Layer> {
+  proved require begun.size < @count, @are_complete(known, begun)
+  claim result.size == @count + 1 and @are_complete(result, begun)
+  claim @is_sound(result[begun.size + 1], begun.size + 1)
+
   var layers = List.filled(@count + 1, Layer())
   layers[@count] = only(@to)
-  for done in reverse steps.size + 1..@count {
-    layers[done] = @layer_before(layers[done + 1], done, steps, known)
+  prove every steps: List<Step> {
+    if @wants(begun, steps) { @is_noted(layers[@count], @count, steps) }
+  }
+
+  for done in reverse begun.size + 1..@count {
+    invariant layers.size == @count + 1 and @is_sound(layers[done], done)
+    invariant every later in done..@count + 1 { @is_complete(layers[later], later, begun) }
+
+    layers[done] = @layer_before(layers[done + 1], done, begun, known)
   }
 
   layers
 }
 
 // Returns the layer for `done` struts, from the one after it.
-fn Task.layer_before(self, later: Layer, done: Int, steps: [Step], known: [Layer]) -> Layer {
+fn Task.layer_before(self, later: Layer, done: Int, begun: [Step], known: [Layer]) -> Layer {
+  proved require begun.size < done < @count,
+    @are_complete(known, begun),
+    @is_complete(later, done + 1, begun)
+  claim @is_complete(result, done, begun) and @is_sound(result, done)
+
   var layer = Layer(), refused = Set<Vector>()
   for tip, least in later {
-    for piece in @pieces {
-      start = tip.minus(piece.vector())
-      if (done < known.size and not known[done].has(start)) or refused.has(start) { continue }
-      if layer.get(start) is some(other) {
-        if other <= piece.size + least { continue }
-      } else if not may_span(start.minus(@from), done) or not @around.allows_joint(start) {
-        refused.add(start)
-        continue
+    invariant @avoids(refused, done, begun) and @is_sound(layer, done)
+    invariant every steps: List<Step> {
+      if @wants(begun, steps) and not _rest.has(joint(steps, @to, done + 1)) {
+        @is_noted(layer, done, steps)
       }
-
-      step = Step { start, piece }
-      if done + 2 == @count and not @allows_before_last(step) { continue }
-      if @allows_after(steps, step) { layer[start] = piece.size + least }
     }
+
+    @add_starts(edit layer, edit refused, tip, least, done, begun, known)
   }
 
   layer
 }
 
-fn Task.allows_after(self, steps: [Step], next: Step) -> Bool {
-  steps.all(step => @around.allows_both(step, next)) and @around.allows_strut(next)
+// Adds the positions that are one strut before `tip`, from where the rest weighs at least `least`.
+fn Task.add_starts(
+  self,
+  edit layer: Layer,
+  edit refused: Set<Vector>,
+  tip: Vector,
+  least: Int,
+  done: Int,
+  begun: [Step],
+  known: [Layer],
+) {
+  proved require begun.size < done < @count, @are_complete(known, begun)
+  proved require @avoids(refused, done, begun), @is_sound(layer, done)
+  claim @avoids(refused, done, begun) and @is_sound(layer, done) and is_no_higher(layer, old layer)
+  claim every steps: List<Step> {
+    if @wants(begun, steps)
+        and joint(steps, @to, done + 1) == tip
+        and least <= total_size(steps[done + 1..]) {
+      @is_noted(layer, done, steps)
+    }
+  }
+
+  for at, piece in @pieces {
+    invariant @avoids(refused, done, begun)
+      and @is_sound(layer, done)
+      and is_no_higher(layer, old layer)
+    invariant every steps: List<Step> {
+      if @wants(begun, steps)
+          and joint(steps, @to, done + 1) == tip
+          and least <= total_size(steps[done + 1..]) {
+        @is_noted(layer, done, steps) or @pieces[at..].has(steps[done].piece)
+      }
+    }
+
+    start = tip.minus(piece.vector())
+    step = Step { start, piece }
+    prove every steps: List<Step> {
+      if @wants(begun, steps) {
+        steps.size == @count
+          and if joint(steps, @to, done + 1) == tip and steps[done].piece == piece {
+            steps[done] == step
+              and @may_follow(begun, step)
+              and (done >= known.size or known[done].has(start))
+              and total_size(steps[done..]) == piece.size + total_size(steps[done + 1..])
+          }
+      }
+    } by {
+      @strut_of_route(begun, steps, done)
+      prove done >= known.size or @is_noted(known[done], done, steps)
+    }
+
+    if (done < known.size and not known[done].has(start)) or refused.has(start) { continue }
+    if layer.get(start) is some(other) {
+      if other <= piece.size + least { continue }
+    } else if not @may_be_reached(start, done) or not @allows_joint(start, done) {
+      refused.add(start)
+      continue
+    }
+
+    if done + 2 == @count and not @allows_before_last(step) { continue }
+    if @allows_after(begun, step) { layer[start] = piece.size + least }
+  }
+}
+
+fn Task.allows_joint(self, position: Vector, done: Int) -> Bool {
+  proved require 0 < done < @count
+  claim result == is_joint_allowed(@around, position)
+  claim result or @is_never_at(position, done)
+
+  @around.allows_joint(position)
+}
+
+fn Task.allows_after(self, begun: [Step], next: Step) -> Bool {
+  claim result == @may_follow(begun, next)
+
+  for at, step in begun {
+    invariant every earlier in 0..at { are_both_allowed(@around, begun[earlier], next) }
+
+    if not @around.allows_both(step, next) { return false }
+  }
+
+  @around.allows_strut(next)
 }
 
 // Only one strut can finish a route, so a clash with it is known before the route's start is.
 fn Task.allows_before_last(self, step: Step) -> Bool {
-  last = Piece.spanning(@to.minus(step.tip())) else return false
-  @around.allows_both(step, Step { start: step.tip(), piece: last })
+  proved require @count >= 2
+  claim every steps: List<Step> {
+    if @wants([], steps) and steps[@count - 2] == step { result }
+  }
+
+  tip = step.tip()
+  last = Piece.spanning(@to.minus(tip))
+  prove every steps: List<Step> {
+    if @wants([], steps) and steps[@count - 2] == step {
+      last is some(piece) and are_both_allowed(@around, step, Step { start: tip, piece })
+    }
+  } by {
+    @strut_of_route([], steps, @count - 2)
+    @strut_of_route([], steps, @count - 1)
+    prove kit.span_of(steps[@count - 1].piece.index()) == @to.minus(tip)
+    if last is some(piece) {
+      kit.struts_differ(piece.index(), steps[@count - 1].piece.index())
+    }
+  }
+
+  @around.allows_both(step, Step { start: tip, piece: last else return false })
 }
 
-fn weight(steps: [Step]) -> Int { steps.sum(step => step.piece.size) }
+fn Task.may_be_reached(self, position: Vector, done: Int) -> Bool {
+  proved require 0 <= done <= @count
+  claim result or @is_never_at(position, done)
 
-// It's false only if that many struts can't span the vector.
+  offset = position.minus(@from)
+  prove every steps: List<Step> {
+    if @wants([], steps) and joint(steps, @to, done) == position {
+      not chains.is_out_of_reach(offset, done)
+    }
+  } by {
+    @strut_of_route([], steps, 0)
+    @parts_are_in_reach([], steps, 0, done, offset)
+  }
+
+  may_span(offset, done)
+}
+
+fn Task.may_reach_goal(self, position: Vector, done: Int) -> Bool {
+  proved require 0 <= done <= @count
+  claim result or @is_never_at(position, done)
+
+  offset = @to.minus(position)
+  prove every steps: List<Step> {
+    if @wants([], steps) and joint(steps, @to, done) == position {
+      not chains.is_out_of_reach(offset, @count - done)
+    }
+  } by {
+    @strut_of_route([], steps, 0)
+    @parts_are_in_reach([], steps, done, @count, offset)
+  }
+
+  may_span(offset, @count - done)
+}
+
+fn weight(steps: [Step]) -> Int {
+  claim result == total_size(steps)
+
+  steps.sum(step => step.piece.size)
+}
+
 fn may_span(vector: Vector, count: hull.Count) -> Bool {
+  claim result or chains.is_out_of_reach(vector, count)
+
   hull.may_span_all(vector, count) and hull.obstacle(vector, count) is none
 }
