@@ -42,7 +42,7 @@ pub fn find(frame: Frame, from: Point, to: Point, limit: Limit, kinds: [Kind]) -
     if bridge.leads(from, other, to) { result is not :impossible }
   }
 
-  // Otherwise it's the route that `shortest` claims to be the best.
+  // Any other answer is that of `shortest`, which claims that no route is better.
   claim result is :impossible
     or match shortest(Obstacles(frame, from, to, limit), from, to, pieces_of(kinds), limit) {
       some(steps) => result is :found(struts) and struts == steps.map(step => step.piece)
@@ -65,8 +65,6 @@ fn pieces_of(kinds: [Kind]) -> List<Piece> {
     invariant every piece: Piece {
       pieces.has(piece) == (piece.index() < index and kinds.has(piece.kind()))
     }
-
-    invariant are_in_order(pieces)
 
     next = kit.piece_at(index)
     if kinds.has(next.kind()) { pieces.push(next) }
@@ -96,17 +94,7 @@ fn shortest(
   }
 
   for count in 1..limit + 1 {
-    invariant every other: List<Step> {
-      not (1 <= other.size < count and is_route(around, from, to, pieces, other))
-    }
-
-    task = Task { around, from, to, pieces, count }
-    best = task.best()
-    prove every other: List<Step> {
-      task.wants([], other) == (other.size == count and is_route(around, from, to, pieces, other))
-    }
-
-    if take best is some(steps) { return steps }
+    return Task { around, from, to, pieces, count }.best() else continue
   }
 
   none
@@ -124,8 +112,6 @@ fn Task.best(self) -> List<Step>? {
     if @wants([], other) {
       @is_noted(front[0], 0, other) and total_size(other) <= kit.size_count * @count
     }
-  } by {
-    @strut_of_route([], other, 0)
   }
 
   for done in 1..@count / 2 + 1 {
@@ -155,8 +141,6 @@ fn Task.layer_after(self, earlier: Layer, done: Int) -> Layer {
 
   var layer = Layer(), refused = Set<Vector>()
   for start, _ in earlier {
-    invariant every _, least in layer { least == 0 }
-    invariant @avoids(refused, done, [])
     invariant every steps: List<Step> {
       if @wants([], steps) and not _rest.has(joint(steps, @to, done - 1)) {
         layer.has(joint(steps, @to, done))
@@ -166,16 +150,11 @@ fn Task.layer_after(self, earlier: Layer, done: Int) -> Layer {
     @add_tips(edit layer, edit refused, start, done)
   }
 
-  prove every steps: List<Step> {
-    if @wants([], steps) { @is_noted(layer, done, steps) }
-  } by {
-    @strut_of_route([], steps, done - 1)
-  }
-
   layer
 }
 
-// A position that's refused is remembered, since many struts lead to it.
+// Adds the positions that are one strut after `start`. One that's refused is remembered, since many
+// struts lead to it.
 fn Task.add_tips(self, edit layer: Layer, edit refused: Set<Vector>, start: Vector, done: Int) {
   proved require 1 <= done < @count,
     @avoids(refused, done, []),
@@ -194,9 +173,6 @@ fn Task.add_tips(self, edit layer: Layer, edit refused: Set<Vector>, start: Vect
   is_tried = done <= max_tried_ahead
   for at, piece in @pieces {
     invariant @avoids(refused, done, []) and every _, least in layer { least == 0 }
-    invariant every position: Vector {
-      if (old layer).has(position) { layer.has(position) }
-    }
 
     invariant every steps: List<Step> {
       if @wants([], steps) and joint(steps, @to, done - 1) == start {
@@ -206,17 +182,6 @@ fn Task.add_tips(self, edit layer: Layer, edit refused: Set<Vector>, start: Vect
 
     step = Step { start, piece }
     tip = step.tip()
-    prove every steps: List<Step> {
-      if @wants([], steps) {
-        steps.size == @count
-          and if steps[done - 1] == step {
-            joint(steps, @to, done) == tip and is_strut_allowed(@around, step)
-          }
-      }
-    } by {
-      @strut_of_route([], steps, done - 1)
-    }
-
     if layer.has(tip) or refused.has(tip) { continue }
     if not @may_reach_goal(tip, done) or (is_tried and not @allows_joint(tip, done)) {
       refused.add(tip)
@@ -240,7 +205,6 @@ fn Task.best_after(self, begun: [Step], start: Vector, known: [Layer], budget: I
   }
 
   if begun.size == @count {
-    proof @only_route(begun)
     return if weight(begun) <= budget { copy begun } else { none }
   }
 
@@ -254,14 +218,6 @@ fn Task.best_after(self, begun: [Step], start: Vector, known: [Layer], budget: I
         and @pieces[..at].has(steps[begun.size].piece)
     } else {
       allowed == budget
-    }
-
-    invariant every other: List<Step> {
-      if @wants(begun, other)
-          and total_size(other) <= budget
-          and not @pieces[at..].has(other[begun.size].piece) {
-        best is some(steps) and is_preferred(steps, other)
-      }
     }
 
     spec before = best
@@ -281,21 +237,13 @@ fn Task.best_after(self, begun: [Step], start: Vector, known: [Layer], budget: I
       }
     } by {
       @goes_on(begun, start, other)
-      if other[begun.size].piece != piece {
-        prove not @pieces[at..].has(other[begun.size].piece)
-        if before is some(earlier) { prove total_size(earlier) <= total_size(other) }
-      } else if total_size(other) > allowed and best is some(chosen) and best == before {
-        @goes_on(begun, start, chosen)
-        prove chosen[begun.size].piece.index() < piece.index()
+      if other[begun.size].piece == piece
+          and total_size(other) > allowed
+          and best is some(chosen)
+          and best == before {
         @earlier_piece_wins(begun, chosen, other)
       }
     }
-  }
-
-  prove every other: List<Step> {
-    if @wants(begun, other) { @pieces.has(other[begun.size].piece) }
-  } by {
-    @strut_of_route(begun, other, begun.size)
   }
 
   best
@@ -335,8 +283,6 @@ fn Task.best_by_way_of(
     }
   } by {
     @strut_of_route(begun, other, begun.size)
-    @goes_on(begun, next.start, other)
-    prove @is_noted(layers[begun.size + 1], begun.size + 1, other)
   }
 
   least = try layers[begun.size + 1].get(tip)
@@ -358,13 +304,8 @@ fn Task.layers_after(self, begun: [Step], known: [Layer]) -> List<Layer> {
 
   var layers = List.filled(@count + 1, Layer())
   layers[@count] = only(@to)
-  prove every steps: List<Step> {
-    if @wants(begun, steps) { @is_noted(layers[@count], @count, steps) }
-  }
-
   for done in reverse begun.size + 1..@count {
     invariant layers.size == @count + 1 and @is_sound(layers[done], done)
-    invariant every later in done..@count + 1 { @is_complete(layers[later], later, begun) }
 
     layers[done] = @layer_before(layers[done + 1], done, begun, known)
   }
@@ -381,7 +322,6 @@ fn Task.layer_before(self, later: Layer, done: Int, begun: [Step], known: [Layer
 
   var layer = Layer(), refused = Set<Vector>()
   for tip, least in later {
-    invariant @avoids(refused, done, begun) and @is_sound(layer, done)
     invariant every steps: List<Step> {
       if @wants(begun, steps) and not _rest.has(joint(steps, @to, done + 1)) {
         @is_noted(layer, done, steps)
@@ -492,9 +432,6 @@ fn Task.allows_before_last(self, step: Step) -> Bool {
       last is some(piece) and are_both_allowed(@around, step, Step { start: tip, piece })
     }
   } by {
-    @strut_of_route([], steps, @count - 2)
-    @strut_of_route([], steps, @count - 1)
-    prove kit.span_of(steps[@count - 1].piece.index()) == @to.minus(tip)
     if last is some(piece) {
       kit.struts_differ(piece.index(), steps[@count - 1].piece.index())
     }
@@ -513,7 +450,6 @@ fn Task.may_be_reached(self, position: Vector, done: Int) -> Bool {
       not chains.is_out_of_reach(offset, done)
     }
   } by {
-    @strut_of_route([], steps, 0)
     @parts_are_in_reach([], steps, 0, done, offset)
   }
 
@@ -530,7 +466,6 @@ fn Task.may_reach_goal(self, position: Vector, done: Int) -> Bool {
       not chains.is_out_of_reach(offset, @count - done)
     }
   } by {
-    @strut_of_route([], steps, 0)
     @parts_are_in_reach([], steps, done, @count, offset)
   }
 

@@ -1,7 +1,8 @@
 // What a route is, and which is best, for the claims about the search.
 part of route
 
-// The claims take these three tests as given.
+// The claims take these three tests as given. They're compared with the warnings in
+// obstacles.tests.
 spec fn is_joint_allowed(around: Obstacles, point: Vector) -> Bool {
   opaque
   if around.allows_joint(point) returns is_allowed { is_allowed }
@@ -125,21 +126,12 @@ spec fn is_no_higher(layer: Layer, before: Layer) -> Bool {
   }
 }
 
-proof fn Task.only_route(self, begun: [Step]) {
-  require begun.size == @count, is_route(@around, @from, @to, @pieces, begun)
-  claim @wants(begun, begun)
-  claim every other: List<Step> {
-    if @wants(begun, other) { other == begun and is_preferred(begun, other) }
-  }
-}
-
 proof fn Task.goes_on(self, begun: [Step], start: Vector, steps: [Step]) {
   require @wants(begun, steps), begun.size < @count, is_route(@around, @from, start, @pieces, begun)
   claim steps.size == @count and steps[begun.size].start == start
   claim total_size(steps) == total_size(begun) + total_size(steps[begun.size..])
 
   @strut_of_route(begun, steps, max(begun.size - 1, 0))
-  prove steps[..begun.size] == begun
 }
 
 proof fn Task.earlier_piece_wins(self, begun: [Step], own: [Step], other: [Step]) {
@@ -172,8 +164,6 @@ proof fn Task.strut_of_route(self, begun: [Step], steps: [Step], at: Int) {
   claim at == 0 or are_both_allowed(@around, steps[at - 1], steps[at])
   claim total_size(steps[at..]) == steps[at].piece.size + total_size(steps[at + 1..])
   claim total_size(steps[at + 1..]) >= 0
-
-  prove is_route(@around, @from, @to, @pieces, steps)
 }
 
 proof fn struts_add_up(steps: [Step], end: Vector, first: Int, last: Int) {
@@ -187,12 +177,7 @@ proof fn struts_add_up(steps: [Step], end: Vector, first: Int, last: Int) {
 
   decreases last - first
 
-  if first < last {
-    struts_add_up(steps, end, first + 1, last)
-    chains.first_and_rest(steps[first..last].map(step => step.piece))
-    prove steps[first..last].map(step => step.piece)[1..]
-      == steps[first + 1..last].map(step => step.piece)
-  }
+  if first < last { struts_add_up(steps, end, first + 1, last) }
 }
 
 // The hull never rules out a part of a route.
@@ -209,10 +194,5 @@ proof fn Task.parts_are_in_reach(
     not chains.is_out_of_reach(offset, last - first)
   }
 
-  prove is_route(@around, @from, @to, @pieces, steps)
-
   struts_add_up(steps, @to, first, last)
-  if is_shifted(joint(steps, @to, first), offset, 1, joint(steps, @to, last)) {
-    prove chains.adds_up_to(steps[first..last].map(step => step.piece), offset)
-  }
 }
