@@ -72,3 +72,15 @@ test "what only just touches the longest route is still in its way" {
   expect not around.allows_strut(step("0 0 0", "b4+1"))
   expect not around.allows_joint(point("2+4phi 0 0"))
 }
+
+test "something near is in the way however large its parts are" {
+  tiny = "591286729879-365435296162phi"
+  var model = Sculpture.new()
+  _ = add_seated(edit model, point("{tiny} 1 0"), piece("b1+1"))
+  _ = add_seated(edit model, point("0 3 {tiny}"), piece("b1+1"))
+  around = Obstacles(model.frame, point("1 0 0"), point("1 4 0"), 6)
+  expect not around.allows_strut(step("1 0 0", "b1+2"))
+  expect around.allows_strut(step("1 2 0", "b1+2"))
+  expect not around.allows_joint(point("1 1 0")) and around.allows_joint(point("1 3 0"))
+  expect not around.allows_joint(point("0 3 0"))
+}
