@@ -49,6 +49,39 @@ line or after white space. Anywhere else it's part of its word, as in `save towe
     tmp/main samples/spire.txt
     printf 'sample pentagram\ncheck\nview r1\n' | tmp/main
 
+## Bridges and routes
+
+`bridge` and `join` find the fewest struts between two balls, whatever is in the way. They reach
+far, but may double back, cross other struts or call for ones that you don't own. For something
+that you can really build, use `route`, which suggests a chain, and `connect`, which builds it.
+
+    route BALL BALL [LIMIT] [using KIND...]
+    connect BALL BALL [LIMIT] [using KIND...]
+
+A route has up to 6 struts, or fewer if you give a LIMIT. They're all new, and they add no warning to
+`check all`. It may pass through balls that are there, and struts that miss are never in its way.
+`using` keeps it to the kinds that you list, from `blue1` to `red4`, and a color alone means all four
+sizes. `tally` counts a sculpture's struts by kind, so that you know what to lay out on the table.
+
+    > ball 0 0 0 as a
+    Ball a is at (0, 0, 0).
+    > ball -2+2phi 0 0 as b
+    Ball b is at (-2+2phi, 0, 0).
+    > route a b
+    From a to b is (-2+2phi, 0, 0), about 1.24.
+    The shortest route has 2 struts:
+      strut a b1+8 b1+11 to b
+    > connect a b using yellow red
+    y1+7 from a to 3 ends in a new ball at (-1+phi, 0, phi).
+    y1+8 from 3 to b lands exactly.
+    > tally
+    3 balls and 2 struts.
+      yellow1 2
+
+Of the routes with the fewest struts, the one with the smallest sum of sizes is taken. Any that still
+tie are compared a strut at a time from the first ball: the smaller size wins, then blue before yellow
+before red, then the lower axis, then + before -.
+
 ## The kit
 
 | Color | Axes | Lengths of sizes 1 to 4 |
@@ -84,6 +117,9 @@ edits in between, and then save, load and view it.
 has changed since the last one, unless that's more than 200 balls and struts. `check all` lists
 everything afresh.
 
+A route, or finding that there's none, takes up to about 0.15 s in the samples and among 100,000
+struts. The slowest case found took 2 s, beside 100,000 struts that all but coincide.
+
 ## How sure it is
 
 A proof covers the calls that return. That no command panics or runs forever is only tested, and so
@@ -104,6 +140,10 @@ reply.
   refused changes none of those, and nor does it change what can be undone.
 - A bridge lands exactly, is within the limit, and has the fewest struts of any. "None within the
   limit" and "no bridge of any length" are true. That takes in the hull and the parity rule.
+- A route lands exactly, is within the limit, and uses only the kinds that were listed. Each of its
+  joints and struts, and each pair of its struts, passes the tests of what's in the way. No chain that
+  passes them has fewer struts or wins the tie, and "no route" means that none within the limit
+  passes. That those tests are right is only tested, and so is the order of colors and axes in a tie.
 - A saved sculpture reloads unchanged. Given the text that `save` wrote, `load` accepts it and gives
   the same balls, numbers, names and struts, unless the file can't be read. That the disk keeps the
   text, and that the two commands mean the same file by a name, is only tested.
@@ -125,6 +165,10 @@ The proofs take the kit's vectors as given. The build tests the tables that are 
 **Only tested**
 - That `repeat` makes the right copies, `remove` takes no more than it should, and `join` builds the
   bridge that was found. So are the counts of balls, struts, parts and loops.
+- That a route's struts are new and add no warning, and that nothing else counts as in its way. The
+  tests of that are compared with building each chain and counting the warnings, and the whole search
+  with one that lists every chain.
+- That `connect` builds what `route` suggests, and the counts in a `tally`.
 - That nothing is refused as too large if it would fit, and that a `repeat` is refused early.
 - Which of the shortest bridges is chosen, against a search that lists every position up to 8 struts.
 - That `save` and `draw` replace no file but the one that was named.
@@ -149,5 +193,6 @@ The proofs take the kit's vectors as given. The build tests the tables that are 
 | tiling, tile_count | Counting them in rows of copies, from one copy or a few |
 | survey, news, clashes, contacts | Keeping a check's findings up to date |
 | bridge, search, hull, chains | The search from both ends |
+| route, route_rules, obstacles, grid | The search for a route, and what's in its way |
 | projection, sketch, drawing | Pictures, in the terminal and as SVG |
 | main, command, session, report, buffer, words, samples | The commands |
