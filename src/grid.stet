@@ -1,5 +1,4 @@
 // Divides space into cubes, so that things which touch can be found in a cube that they share.
-import arrays
 import vectors { Vec3 }
 
 const cell_size = 1.3
@@ -21,11 +20,10 @@ pub fn cell_at(position: Vec3<F64>) -> Cell {
 
 // Returns every cell that has a point within a margin of a line, and a few others.
 pub fn cells_along(start: Vec3<F64>, end: Vec3<F64>, margin: F64) -> List<Cell> {
-  [xs, ys, zs] = arrays.map([0, 1, 2], i => Course {
-    start: start.component(i),
-    change: end.component(i) - start.component(i),
-    margin: margin + slack,
-  })
+  reach = margin + slack
+  xs = Course { start: start.x, change: end.x - start.x, margin: reach }
+  ys = Course { start: start.y, change: end.y - start.y, margin: reach }
+  zs = Course { start: start.z, change: end.z - start.z, margin: reach }
 
   var cells = List<Cell>()
   (first_x, last_x) = xs.layers(Stretch {})

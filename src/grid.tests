@@ -1,4 +1,3 @@
-import arrays
 import ./kit { Piece }
 
 // The starts are in eighths of a cell, so that many lines run along the cells' walls.
@@ -10,7 +9,7 @@ test "each point near a line is in one of its cells" (eighths: [i8; 3], strut: P
   expect Set.of(cells).size == cells.size and cells.size < 80
   for step in 0..=64 {
     for corner in 0..8 {
-      signs = arrays.map([0, 1, 2], i => F64(2 * ((corner >> i) & 1) - 1))
+      signs = [0, 1, 2].map(i => F64(2 * ((corner >> i) & 1) - 1))
       aside = vectors.vec3(signs[0], signs[1], signs[2]).scale(margin + 1e-9)
       expect cells.has(cell_at(start + change.scale(F64(step) / 64.0) + aside))
     }
