@@ -1,7 +1,9 @@
 # Notes
 
 ## Open questions about the spec
-None.
+- What should `move` do when another ball is exactly at the new place? The ticket doesn't say. Two
+  balls can't share a point (rule 1), and merging them would lose a number and maybe a name (rule
+  13). So it's refused, and the reply names the ball that's there. Remove or move that one first.
 
 ## Rules that must always hold
 1. Two balls are one ball when their coordinates are exactly equal, and never otherwise.
@@ -18,14 +20,20 @@ None.
     `check all` when it's built.
 11. No route has fewer struts than the one given, and "no route" means none within the limit.
 12. `connect` builds just what `route` suggests.
+13. A move changes the position of just that ball, which keeps its number, its name and its struts.
+    Each strut keeps its kind and its direction.
+14. After a move, `check` gives the gaps and the warnings for where the balls now are.
 
 ## Other rules
 - Balls are numbered as they're placed, and a removed ball's number isn't used again. A ball has at
   most one name, so a new one replaces the old. Copies made by `repeat` have no names.
 - A chain's struts end in whatever balls are exactly at their tips. The ball after `to` has to exist
   before the chain is built.
-- Balls never move, so a strut that misses its ball is kept, and the gap is blamed on it. It makes
-  the verdict OPEN, whether or not a loop runs through it, and even if two gaps would cancel.
+- Only `move` moves a ball, so a strut that misses its ball is kept, and the gap is blamed on it. It
+  makes the verdict OPEN, whether or not a loop runs through it, and even if two gaps would cancel.
+- A strut that misses lands only in the ball that it's meant for. Moving another ball to its tip
+  changes nothing about it, and its tip may be beyond the limit on coordinates.
+- Moving a ball to where it already is gives the usual reply, and is no step to undo.
 - Removing a ball removes its struts.
 - A ball may be placed where no struts could lead from the center, such as (1, 0, 0) from the
   origin. A `repeat` that would give it a coordinate with a half is refused.
