@@ -76,6 +76,15 @@ pub spec fn Points.is_changed_to(self, before: Points, ball: Int, is_present: Bo
     }
 }
 
+// Whether these are the points from before, with just one number's point changed.
+pub spec fn Points.has_moved(self, before: Points, ball: Int, point: Vector) -> Bool {
+  @lows.size == before.lows.size
+    and (every number in 0..@lows.size { @is_ball(number) == before.is_ball(number) })
+    and every number in 0..@lows.size {
+      @at(number) == if number == ball { point } else { before.at(number) }
+    }
+}
+
 // Whether the two agree about every number below `end`.
 pub spec fn Points.agrees(self, other: Points, end: Int) -> Bool {
   (every number in 0..end { @at(number) == other.at(number) })
@@ -111,18 +120,28 @@ pub inline fn Points.push(edit self, point: Vector, is_present: Bool) {
   claim @at(next) == point and @is_ball(next) == is_present
   claim @count == old @count + Int(is_present)
 
-  parts = point.parts()
   low = low_of(point)
   if not @highs.is_empty() or not is_low(point) {
-    var high = [i32(0); 6]
-    for i in 0..6 { high[i] = i32((parts[i] - low[i]) / 65_536) }
     @highs.grow_to(@lows.size, [0; 6])
-    @highs.push(high)
+    @highs.push(high_of(point, low))
   }
 
   @lows.push(low)
   @is_present.push(is_present)
   @count += Int(is_present)
+}
+
+pub fn Points.set_point(edit self, number: Int, point: Vector) {
+  require 1 <= number < @end()
+  claim @has_moved(old self, number, point)
+
+  low = low_of(point)
+  if not @highs.is_empty() or not is_low(point) {
+    @highs.grow_to(@lows.size, [0; 6])
+    @highs[number] = high_of(point, low)
+  }
+
+  @lows[number] = low
 }
 
 // Removes a ball, or puts it back.
@@ -277,6 +296,12 @@ pub inline fn low_of(point: Vector) -> Low {
   var low = [i16(0); 6]
   for i, part in point.parts() { low[i] = i16.wrap(part) }
   low
+}
+
+inline fn high_of(point: Vector, low: Low) -> [i32; 6] {
+  var high = [i32(0); 6]
+  for i, part in point.parts() { high[i] = i32((part - low[i]) / 65_536) }
+  high
 }
 
 inline fn is_low(point: Vector) -> Bool {

@@ -210,6 +210,17 @@ pub fn Sites.restore(edit self, ball: Int) {
   @points.set_present(ball, true)
 }
 
+// Puts a ball at a point that has none.
+pub fn Sites.move(edit self, ball: Int, point: Vector) {
+  require @has(ball)
+  proved require @points.is_free(point)
+  claim @points.has_moved(old @points, ball, point)
+
+  @remove(ball)
+  @points.set_point(ball, point)
+  @restore(ball)
+}
+
 // Forgets the numbers from `end` on, which can then be used again.
 pub fn Sites.truncate(edit self, end: Size) {
   require 1 <= end <= @end()
