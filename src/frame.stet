@@ -177,6 +177,15 @@ pub fn Frame.restore(edit self, ball: Int) {
   @sites.restore(ball)
 }
 
+pub fn Frame.move(edit self, ball: Int, point: Vector) {
+  proved require @is_loose(ball), @sites.points.is_free(point)
+  claim (old @sites.points).is_ball(ball)
+    and @sites.points.has_moved(old @sites.points, ball, point)
+    and @links == old @links
+
+  @sites.move(ball, point)
+}
+
 // Returns false if the strut is there already.
 pub inline fn Frame.link(edit self, low: Int, high: Int) -> ignorable Bool {
   proved require can_link(@sites.points, low, high)

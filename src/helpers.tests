@@ -28,6 +28,7 @@ pub type Edit =
   | grow(ball: u8, Piece)
   | aim(from: u8, to: u8, Piece)
   | name(ball: u8, is_first: Bool)
+  | move(ball: u8, beside: u8, Piece)
   | remove_ball(u8)
   | remove_struts(u8, u8)
 
@@ -42,6 +43,10 @@ pub fn apply(edit model: Sculpture, step: Edit) {
     :name(ball, is_first) => {
       name: Name = if is_first { "first" } else { "second" }
       model.rename(pick(balls, ball), name) catch _ {}
+    }
+    :move(ball, beside, step_away) => {
+      place = model.point(pick(balls, beside)).plus(step_away.vector()).to_point()
+      model.move_ball(pick(balls, ball), place) catch _ {}
     }
     :remove_ball(ball) => model.remove_ball(pick(balls, ball))
     :remove_struts(a, b) => _ = model.remove_struts(pick(balls, a), pick(balls, b))

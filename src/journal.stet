@@ -3,6 +3,7 @@
 // For the proofs, it also holds what the sculpture was like before and after each.
 import ./sculpture { Ball, Name, Strut }
 import ./snapshot { Snapshot }
+import ./space { Vector }
 
 // There's one for each ball and strut, so they're small.
 pub type Change = used_number | removed_ball(u32) | linked(u32, u32) | unlinked(u32, u32) | rare
@@ -12,6 +13,8 @@ pub type RareChange =
   | renamed(Ball, previous: Name?)
   | added_miss(Strut)
   | removed_miss(Strut)
+  // The ball has no struts at that moment, since they're taken off first and put back afterward.
+  | moved(Ball, previous: Vector)
   // This stands for the new balls with their seated struts, and for the new ones between old balls.
   | repeated(first_new: Size, among_old: List<(u32, u32)>)
 
@@ -72,6 +75,12 @@ pub spec fn is_rare_step(before: Snapshot, change: RareChange, after: Snapshot) 
       and every strut: Strut {
         before.misses.has(strut) == (after.misses.has(strut) or strut == removed)
       }
+    :moved(ball, previous) => before.has_same_links(after)
+      and before.has_same_misses(after)
+      and before.has_same_names(after)
+      and before.frame.is_loose(ball)
+      and after.balls().is_free(previous)
+      and before.balls().has_moved(after.balls(), ball, previous)
     :repeated(first_new, among_old) => before.has_same_misses(after)
       and before.has_same_names(after)
       and first_new == before.balls().lows.size

@@ -25,6 +25,8 @@ pub data Strut { from: Ball, to: Ball, piece: Piece } where from != to
 
 pub data NameTaken { name: Name, owner: Ball }
 
+pub data PointTaken { point: Point, owner: Ball }
+
 pub data TooLarge {}
 
 pub type Sculpture {
@@ -306,7 +308,7 @@ fn Sculpture.remove_misses_at(edit self, ball: Ball) {
     if @misses.has(strut) { strut.from != ball and strut.to != ball }
   }
 
-  touching = @misses.keys().filter(strut => strut.from == ball or strut.to == ball)
+  touching = @misses_at(ball)
   for done, next in touching {
     invariant @frame == old @frame and @goes_on_from(old self)
     invariant every strut: Strut {
@@ -348,6 +350,63 @@ fn Sculpture.unlink_all(edit self, ball: Ball) {
     kit.struts_go_both_ways(piece)
     prove not is_shifted(point, span_of(kit.opposite(piece)), 1, @points().at(other))
   }
+}
+
+// The struts that start from a ball or are meant for it. One that lands starts from its other ball.
+pub fn Sculpture.struts_at(edit self, ball: Ball) -> List<Strut> {
+  var struts = @misses_at(ball)
+  point = @point(ball)
+  for piece in kit.pieces {
+    from = @frame.find(point.minus(piece.vector())) else continue
+    if @frame.links.row(min(from, ball)).has(u32(max(from, ball))) {
+      struts.push(Strut { from, to: ball, piece })
+    }
+  }
+
+  struts
+}
+
+fn Sculpture.misses_at(self, ball: Ball) -> List<Strut> {
+  @misses.filter(strut => strut.from == ball or strut.to == ball).keys()
+}
+
+// Puts a ball at a point, unless another is there. Its struts are rigid, so one that landed stays
+// behind in its other ball, and one that missed may now land.
+pub fn Sculpture.move_ball(edit self, ball: Ball, point: Point) {
+  require @has_ball(ball)
+
+  if @frame.find(point) is some(owner) {
+    if owner == ball { return }
+    fail PointTaken { point, owner }
+  }
+
+  struts = @struts_at(ball)
+  @remove_misses_at(ball)
+  @unlink_all(ball)
+  @move_bare_ball(ball, point)
+  for strut in struts { @add_strut(strut) }
+}
+
+fn Sculpture.move_bare_ball(edit self, ball: Ball, point: Point) {
+  proved require @frame.is_loose(ball), @points().is_free(point)
+
+  spec before = @now()
+  previous = @point(ball)
+  move_and_note(edit @frame, edit @news, ball, point)
+  @journal.record_rare(
+    :moved(ball, previous),
+    proof_only(before),
+    proof_only(Snapshot { frame: @frame, misses: @misses, names: @names }),
+  )
+}
+
+// To a check, it's as if the ball was removed, and another with its number was placed.
+fn move_and_note(edit built: Frame, edit noted: News, ball: Ball, point: Vector) {
+  proved require built.is_loose(ball), built.sites.points.is_free(point)
+
+  note_ball(edit noted, built, ball, false)
+  built.move(ball, point)
+  note_ball(edit noted, built, ball, true)
 }
 
 // Gives a ball a name, in place of any that it had.
@@ -612,6 +671,7 @@ fn reverse_rare(
     }
     :added_miss(strut) => misses.swap_remove(strut)
     :removed_miss(strut) => misses.add(strut)
+    :moved(ball, previous) => move_and_note(edit built, edit noted, ball, previous)
     :repeated(first_new, among_old) => {
       built.take_back_row(first_new, among_old, proof_only(before.frame))
       noted = News(:unknown)

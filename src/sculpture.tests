@@ -1,4 +1,5 @@
-import ./helpers { Edit, add_seated, apply, built, contents, piece, point }
+import random
+import ./helpers { Edit, add_seated, apply, built, contents, piece, point, tangle }
 
 test "balls coincide only when they're exactly equal" {
   var model = Sculpture.new()
@@ -58,4 +59,47 @@ test "every strut has both of its balls" (steps: List<Edit>) {
 test "no two balls share a point" (steps: List<Edit>) {
   model = built(steps)
   expect Set.of(model.balls().map(ball => model.point(ball))).size == model.ball_count()
+}
+
+// The plain move, which was written from the ticket. It builds the whole sculpture again.
+fn rebuilt_with_move(model: Sculpture, moved: Ball, place: Point) -> Sculpture {
+  var rebuilt = Sculpture.new()
+  for ball in model.balls() {
+    _ = rebuilt.place_ball(if ball == moved { place } else { model.point(ball) })
+    if model.name(ball) is some(name) { rebuilt.rename(ball, name) }
+  }
+
+  for strut in model.struts() {
+    is_left_behind = strut.from == moved and model.is_seated(strut)
+    turned = Strut { from: strut.to, to: strut.from, piece: strut.piece.reversed() }
+    rebuilt.add_strut(if is_left_behind { turned } else { strut })
+  }
+
+  rebuilt
+}
+
+test "a move gives what building it all again would, and can be taken back" (seed: u32) {
+  choices = ["b1+1", "b1-1", "b1+2", "b1-2"].map(name => piece(name))
+  start = point(each("0 0 0", "32766 -999999990000 0"))
+  var rng = random.new(Int(seed)), model = tangle(edit rng, start, choices, 16)
+  model.rename(1, "first")
+  (mark, original) = (model.mark(), contents(model))
+  for _ in 0..10 {
+    (ball, beside) = (1 + rng.below(model.ball_count()), 1 + rng.below(model.ball_count()))
+    place = model.point(beside).plus(choices[rng.below(choices.size)].vector()).to_point()
+    owner = model.balls().first_where(other => model.point(other) == place)
+    expected = contents(if owner is none { rebuilt_with_move(model, ball, place) } else { model })
+    if owner is some(other) and other != ball {
+      expect model.move_ball(ball, place) fails PointTaken { owner: other, point: place }
+    } else {
+      model.move_ball(ball, place)
+    }
+
+    expect contents(model) == expected
+    touching = model.struts().count(strut => strut.from == ball or strut.to == ball)
+    expect model.struts_at(ball).size == touching
+  }
+
+  model.rewind(mark)
+  expect contents(model) == original
 }
