@@ -30,6 +30,7 @@ pub type Command =
   | ball(Point, Name?)
   | strut(from: Label, List<Piece>, Ending)
   | name(Label, Name)
+  | move(Label, Point)
   | remove_ball(Label)
   | remove_struts(Label, Label)
   | repeat(Group, center: Label?)
@@ -56,6 +57,7 @@ table Verb | operands: Str                            | purpose: Str {
   ball     | "X Y Z [as NAME]"                        | "place a ball, as in: ball 0 1 -1+2phi"
   strut    | "BALL STRUT... [as NAME | to BALL]"      | "build a chain; `to` says where it's meant to end"
   name     | "BALL NAME"                              | "name a ball"
+  move     | "BALL X Y Z"                             | "move a ball; struts that landed in it stay behind"
   remove   | "BALL [BALL]"                            | "remove a ball, or the struts between two"
   repeat   | "GROUP [about BALL] | along STRUT COUNT" | "copy everything by symmetry, or in a row"
   undo     | ""                                       | "take back the last change"
@@ -155,6 +157,7 @@ fn parse_words(words: [Str]) -> Command? {
     (:ball, [x, y, z, "as", name]) => :ball(parse_point(x, y, z), parse_name(name))
     (:strut, [from, _, ..]) => parse_chain(from, words[2..])
     (:name, [ball, name]) => :name(ball, parse_name(name))
+    (:move, [ball, x, y, z]) => :move(ball, parse_point(x, y, z))
     (:remove, [ball]) => :remove_ball(ball)
     (:remove, [a, b]) => :remove_struts(a, b)
     (:repeat, ["along", piece, count]) => :repeat_along(parse_piece(piece), parse_count(count))

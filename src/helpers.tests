@@ -1,10 +1,14 @@
-// Ways to make sculptures, for the tests of several modules.
+// Ways to make sculptures and run sessions, for the tests of several modules.
 import random
+import ./buffer { Buffer }
+import ./command { Refusal }
 import ./crossings
 import ./golden { Golden }
 import ./kit { Piece }
 import ./near_misses
 import ./sculpture { Ball, Name, Sculpture, Strut }
+import ./session { Session }
+import ./sketch { Screen }
 import ./space { Point, Vector }
 
 // Reads three coordinates, as in "0 1 phi".
@@ -136,4 +140,16 @@ pub fn tangle(edit rng: random.Rng, start: Point, choices: [Piece], count: Int) 
   }
 
   model
+}
+
+// Runs commands that are separated by lines or semicolons, and returns all of their replies.
+pub fn transcript(lines: Str) -> Text {
+  var toy = Session.new(), replies = Buffer()
+  for line in lines.replace("\n", ";").split(';') {
+    toy.answer(line, edit replies, () => Screen {}) catch Refusal(refusal) {
+      replies.add("refused: {refusal.message}\n")
+    }
+  }
+
+  replies.contents().utf8_lossy()
 }

@@ -1,23 +1,8 @@
 // Whole sessions with `route`, `connect` and `tally`.
 import system { FakeDisk }
-import ./buffer { Buffer }
-import ./command { Refusal }
-import ./session { Session }
-import ./sketch { Screen }
+import ./helpers { transcript }
 
 with Fs, Disk, FileInfo, FileControl = FakeDisk.new()
-
-// Runs commands that are separated by lines or semicolons, and returns all of their replies.
-fn transcript(lines: Str) -> Text {
-  var toy = Session.new(), replies = Buffer()
-  for line in lines.replace("\n", ";").split(';') {
-    toy.answer(line, edit replies, () => Screen {}) catch Refusal(refusal) {
-      replies.add("refused: {refusal.message}\n")
-    }
-  }
-
-  replies.contents().utf8_lossy()
-}
 
 test "a route doesn't double back, and a second connect builds a second one" {
   script = """

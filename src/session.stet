@@ -10,7 +10,7 @@ import ./projection { Scene, Viewport }
 import ./report
 import ./route
 import ./samples
-import ./sculpture { Ball, Name, NameTaken, Sculpture, Strut, TooLarge }
+import ./sculpture { Ball, Name, NameTaken, PointTaken, Sculpture, Strut, TooLarge }
 import ./sketch { Screen }
 import ./snapshot { Snapshot }
 import ./space { Overflow, Point }
@@ -80,6 +80,7 @@ pub fn Session.answer(edit self, line: Str, edit out: Buffer, screen: fn() -> Sc
     fail match error {
       Refusal(refusal) => refusal
       NameTaken(taken) => Refusal("ball {taken.owner} is already named {taken.name}")
+      PointTaken(taken) => Refusal("ball {@model.label(taken.owner)} is already at {taken.point}")
       OffLattice(off) => Refusal(
         "no struts could join ball {@model.label(off.ball)} to the center, so its copies would need halves"
       )
@@ -135,6 +136,7 @@ fn Session.perform(edit self, order: Command, edit out: Buffer, screen: fn() -> 
       build_found(edit model, request.span, "route", find_route(model, request), allowed, edit out)
     })
     :name(label, name) => @change((edit model) => name_ball(edit model, label, name))
+    :move(label, point) => @change((edit model) => move_ball(edit model, label, point))
     :remove_ball(label) => @change((edit model) => remove_ball(edit model, label))
     :remove_struts(first, second) =>
       @change((edit model) => remove_struts(edit model, first, second))
@@ -344,6 +346,14 @@ fn name_ball(edit model: Sculpture, label: Str, name: Name) -> Text {
   ball = find_ball(model, label)
   model.rename(ball, name)
   "Ball {ball} is named {name}.\n"
+}
+
+fn move_ball(edit model: Sculpture, label: Str, point: Point) -> Text {
+  ball = find_ball(model, label)
+  model.move_ball(ball, point)
+  struts = model.struts_at(ball)
+  landing = struts.count(strut => model.is_seated(strut))
+  "Moved {model.label(ball)} to {point}. Struts that land: {landing} of {struts.size}.\n"
 }
 
 fn remove_ball(edit model: Sculpture, label: Str) -> Text {

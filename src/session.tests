@@ -236,6 +236,13 @@ test "a command that's refused changes nothing" {
     "ball 1 1 1 as 7",
     "ball 1 1.5 1",
     "ball 1 1",
+    "move 3 0 0 0",
+    "move nowhere 0 0 0",
+    "move edge 0 1.5 0",
+    "move edge 0 0 1000000000001phi",
+    "move edge 999999999997 2 0",
+    "move edge 0 0",
+    "move edge 0 0 0 as hub",
     "remove 0",
     "remove edge edge",
     "polish",
@@ -275,6 +282,7 @@ test "a command that's refused changes nothing" {
 
 expect reply_to("kit").contains("red, on the 5-fold axes, in lengths 1.902, 3.078, 4.980, 8.057\n")
 expect reply_to("help").contains("ball X Y Z [as NAME]")
+expect reply_to("help").contains("move BALL X Y Z")
 expect reply_to("help").contains("connect BALL BALL [LIMIT] [using KIND...]")
 
 test "a step that's read quickly has the usual answer, and is undone as usual" {
@@ -308,7 +316,7 @@ fn any_command(edit rng: random.Rng, model: Sculpture) -> Text {
   (ball, other) = (1 + rng.below(end), 1 + rng.below(end))
   strut = Piece { size: 1 + rng.below(2), axis: rng.below(4), is_backward: rng.below(2) == 0 }
   is_small = end < 40
-  match rng.below(17) {
+  match rng.below(20) {
     0 => "ball {["0", "1", "65536", "999999999998", "-1000000000000"][rng.below(5)]} 0 0"
     1 | 2 => "strut {ball} {strut} to {other}"
     3 => "strut {ball} {strut} {kit.pieces[rng.below(kit.piece_count)]} as n{rng.below(3)}"
@@ -322,6 +330,10 @@ fn any_command(edit rng: random.Rng, model: Sculpture) -> Text {
     12 => "join {ball} {other} 3"
     13 | 14 => "undo"
     15 => "connect {ball} {other} 3 using blue1 blue2"
+    16..=18 if model.has_ball(other) => {
+      place = model.point(other).plus(strut.vector())
+      "move {ball} {place.x} {place.y} {place.z}"
+    }
     else => "strut {ball} {strut}"
   }
 }
