@@ -242,3 +242,25 @@ test "a ball may carry a strut's tip past the edge of space" {
   expect not replies.contains("refused")
   expect replies.contains("b1+1 from 1 to 2 misses by (-1000000000002, 9, 0)")
 }
+
+test "a warning comes and goes as a ball moves" {
+  start = "ball 0 0 0; strut 1 b2+1; ball 1 -1 0 as c; strut c b1+2; check"
+  closed = "CLOSED: every strut lands exactly, so every loop closes.\n"
+  crossed = "Warning: struts that cross: 1\n  b2+1 from 1 to 2 crosses b1+2 from c to 4\n"
+  expect transcript(start).ends_with(closed + crossed)
+  expect transcript("{start}; move c 2 0 0; check").ends_with("""
+      b1-2 from 4 to c misses by (1, 1, 0), about 1.41
+        no seated struts link those balls
+    Warning: struts that run through a ball: 1
+      b2+1 from 1 to 2 runs through c
+
+    """)
+  expect transcript("{start}; move c 2 0 0; check; move c 0 2-phi 0; check").ends_with("""
+        no seated struts link those balls
+    Warning: balls that nearly coincide: 1
+      ball c misses ball 1 by (0, -2+phi, 0), about 0.382
+
+    """)
+  expect transcript("{start}; move c 2 0 0; check; move c 1 -1 0; check")
+    .ends_with(closed + crossed)
+}

@@ -409,6 +409,27 @@ test "a check says the same of a sculpture however it was reached" {
   expect toy.run("check") == toy.run_all("save same; load same; check")
 }
 
+// The first move puts ball 4 inside a strut, the second beside ball 1, and the last where it began.
+test "a check says the same of a sculpture however its balls were moved" {
+  set_time_limit(120s)
+  var toy = Session.new()
+  _ = toy.run_all("ball 0 0 0; strut 1 b2+1 b1+2; ball 1 -1 0; strut 4 b1+2; strut 3 b1-2 to 4")
+  _ = toy.run(each("check", "repeat along b1+3 2"))
+  for _ in 0..4 {
+    line = each(
+      "move 4 2 0 0",
+      "move 4 2-phi 0 0",
+      "move 4 1 -1 0",
+      "repeat along b1+3 3",
+      "undo",
+      "check",
+    )
+    _ = toy.run(line) catch _ { return }
+  }
+
+  expect toy.run("check") == toy.run_all("save same; load same; check")
+}
+
 // It runs a line as main does, and gives a refusal as its reply.
 fn Session.reply(edit self, line: Str) -> Text {
   var out = Buffer()

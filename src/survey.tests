@@ -55,6 +55,50 @@ test "a survey that's kept up to date stays true, through edits and undos" {
   }
 }
 
+// It goes to the tip of a strut that's meant for it, or else beside another ball. That may be
+// inside a strut, too near the ball, or 1024 away, which has the same rough position.
+fn move_at_random(edit model: Sculpture, edit rng: random.Rng) {
+  balls = model.balls()
+  (ball, other) = (balls[rng.below(balls.size)], balls[rng.below(balls.size)])
+  offsets = ["1 0 0", "-1 0 0", "0 1 0", "2 0 0", "0 -2 0", "2-phi 0 0", "0 -2+phi 0", "1024 0 0"]
+  aimed = model.sorted_misses().filter(strut => strut.to == ball)
+  place = if rng.below(2) == 0 and rng.choice(aimed) is some(strut) {
+    model.tip(strut)
+  } else {
+    model.point(other).plus(point(offsets[rng.below(offsets.size)]))
+  }
+
+  model.move_ball(ball, place.to_point()) catch _ {}
+}
+
+test "a survey follows the balls as they move, whether it began from a check or from rows" {
+  set_time_limit(120s)
+  var rng = random.new(each(0..4)), model = Sculpture.new(), marks = List<Size>()
+  _ = model.place_ball(point(each("0 0 0", "999999990000 32760 -999999990000phi")))
+  for _ in 0..12 { edit_at_random(edit model, edit rng, 2) }
+  var found: Survey? = none
+  if each(false, true) { model.repeat_along(piece("b1+2").vector(), 3) }
+  for _ in 0..40 {
+    for _ in 0..rng.below(6) {
+      if rng.below(4) == 0 and marks.pop() is some(mark) {
+        model.rewind(mark)
+        continue
+      }
+
+      marks.push(model.mark())
+      if rng.below(3) == 0 {
+        edit_at_random(edit model, edit rng, 2)
+      } else {
+        move_at_random(edit model, edit rng)
+      }
+    }
+
+    var latest = refreshed(found, edit model)
+    latest.expect_true_of(model)
+    found = latest
+  }
+}
+
 test "after many changes, it starts again" {
   var model = thicket(1, false), found = refreshed(none, edit model)
   model.rewind(9)
