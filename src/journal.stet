@@ -14,7 +14,8 @@ pub type RareChange =
   | added_miss(Strut)
   | removed_miss(Strut)
   // The ball has no struts at that moment, since they're taken off first and put back afterward.
-  | moved(Ball, previous: Vector)
+  // Without the box, this would make all of the other cases larger.
+  | moved(Ball, previous: Box<Vector>)
   // This stands for the new balls with their seated struts, and for the new ones between old balls.
   | repeated(first_new: Size, among_old: List<(u32, u32)>)
 
@@ -79,8 +80,8 @@ pub spec fn is_rare_step(before: Snapshot, change: RareChange, after: Snapshot) 
       and before.has_same_misses(after)
       and before.has_same_names(after)
       and before.frame.is_loose(ball)
-      and after.balls().is_free(previous)
-      and before.balls().has_moved(after.balls(), ball, previous)
+      and after.balls().is_free(previous.value)
+      and before.balls().has_moved(after.balls(), ball, previous.value)
     :repeated(first_new, among_old) => before.has_same_misses(after)
       and before.has_same_names(after)
       and first_new == before.balls().lows.size

@@ -394,7 +394,7 @@ fn Sculpture.move_bare_ball(edit self, ball: Ball, point: Point) {
   previous = @point(ball)
   move_and_note(edit @frame, edit @news, ball, point)
   @journal.record_rare(
-    :moved(ball, previous),
+    :moved(ball, Box.of(previous)),
     proof_only(before),
     proof_only(Snapshot { frame: @frame, misses: @misses, names: @names }),
   )
@@ -671,7 +671,7 @@ fn reverse_rare(
     }
     :added_miss(strut) => misses.swap_remove(strut)
     :removed_miss(strut) => misses.add(strut)
-    :moved(ball, previous) => move_and_note(edit built, edit noted, ball, previous)
+    :moved(ball, previous) => move_and_note(edit built, edit noted, ball, previous.value)
     :repeated(first_new, among_old) => {
       built.take_back_row(first_new, among_old, proof_only(before.frame))
       noted = News(:unknown)
