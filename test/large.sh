@@ -39,6 +39,28 @@ undo
 check
 END
 
+# A ball in the middle goes to the edge of space and back, which leaves the frame as it was.
+expect_output 'land: 0 of 6' 'OPEN: 6 struts miss' 'land: 6 of 6' 'CLOSED' <<'END'
+load frame
+ball 32 32 32 as middle
+check
+move middle 1000000000000 0 -1000000000000phi
+check
+move middle 32 32 32
+check
+move 1 1 1 1
+undo
+save moved
+END
+sed 's/,"name":"middle"//' moved.struts | cmp - frame.struts
+
+# A hundred thousand struts are meant for one ball.
+awk 'BEGIN {
+  print "ball 0 0 0"
+  for (x = 0; x < 100000; x++) print "ball " x " 5 0\nstrut " x + 2 " b1+2 to 1"
+  print "move 1 0 7 0\nmove 1 1 7 0\nundo\ncheck\nclear\ncheck"
+}' | expect_output '(1, 7, 0). Struts that land: 1 of 100000' 'OPEN: 99,999 struts miss'
+
 # Every strut lies in one plane, and the rungs all overlap along it.
 expect_output '120,004 struts' 'CLOSED' <<'END'
 ball 0 0 0

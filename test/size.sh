@@ -24,6 +24,15 @@ Ball 5000001 is at (0, 2, 0).
 Ball hub is already at (0, 0, 0).
 b1+1 from hub to 2 is already there.'
 
+# A move adds nothing, so it's allowed at the largest size.
+expect_refused 'ball 0 0 0; strut 1 b1+1; repeat along b1+1 4999998; ball 0 2 0; move 2 2 2 0
+move 2 2 0 0; ball 2 2 0' "$too_large" 'Ball 1 is at (0, 0, 0).
+b1+1 from 1 to 2 ends in a new ball at (2, 0, 0).
+Repeated, making 5,000,000 balls and 4,999,999 struts.
+Ball 5000001 is at (0, 2, 0).
+Moved 2 to (2, 2, 0). Struts that land: 0 of 2.
+Moved 2 to (2, 0, 0). Struts that land: 2 of 2.'
+
 # Copies that coincide count once.
 expect_refused 'ball 0 0 0; strut 1 b1+1; repeat along b1+1 50000; repeat along b1+1 50000
 repeat along b1+1 4899998; undo; repeat along b1+1 4899999' "$too_large" 'Ball 1 is at (0, 0, 0).
