@@ -303,19 +303,28 @@ pub fn Sculpture.remove_ball(edit self, ball: Ball) {
 }
 
 fn Sculpture.remove_misses_at(edit self, ball: Ball) {
-  claim @frame == old @frame
+  claim @frame == old @frame and identical(@names, old @names)
   claim every strut: Strut {
-    if @misses.has(strut) { strut.from != ball and strut.to != ball }
+    @misses.has(strut) == ((old @misses).has(strut) and strut.from != ball and strut.to != ball)
   }
 
   touching = @misses_at(ball)
   for done, next in touching {
-    invariant @frame == old @frame and @goes_on_from(old self)
+    invariant @frame == old @frame and identical(@names, old @names) and @goes_on_from(old self)
     invariant every strut: Strut {
-      if @misses.has(strut) { (old @misses).has(strut) and not touching[..done].has(strut) }
+      @misses.has(strut) == ((old @misses).has(strut) and not touching[..done].has(strut))
     }
 
     @remove_miss(next)
+  }
+}
+
+// Whether the two have the same seated struts, apart from those of one ball.
+spec fn Sculpture.has_other_links_of(self, other: Sculpture, ball: Int) -> Bool {
+  every from: Int {
+    every to: Int {
+      from == ball or to == ball or @frame.links.has(from, to) == other.frame.links.has(from, to)
+    }
   }
 }
 
@@ -323,12 +332,16 @@ fn Sculpture.unlink_all(edit self, ball: Ball) {
   claim @frame.is_loose(ball)
     and @points() == (old self).points()
     and identical(@misses, old @misses)
+    and identical(@names, old @names)
+  claim @has_other_links_of(old self, ball)
 
   point = @point(ball)
   for piece in 0..kit.piece_count {
     invariant @points() == (old self).points()
       and identical(@misses, old @misses)
+      and identical(@names, old @names)
       and @goes_on_from(old self)
+    invariant @has_other_links_of(old self, ball)
     invariant every done in 0..piece {
       every other: Int {
         if @frame.links.has(ball, other) or @frame.links.has(other, ball) {
@@ -352,21 +365,54 @@ fn Sculpture.unlink_all(edit self, ball: Ball) {
   }
 }
 
+// Whether it has a strut that starts from a ball or is meant for it. One that lands is counted from
+// its other ball.
+pub spec fn Sculpture.holds_at(self, ball: Int, strut: Strut) -> Bool {
+  if lands(@points(), strut) {
+    strut.to == ball and @frame.links.has(min(strut.from, ball), max(strut.from, ball))
+  } else {
+    @misses.has(strut) and (strut.from == ball or strut.to == ball)
+  }
+}
+
 // The struts that start from a ball or are meant for it. One that lands starts from its other ball.
 pub fn Sculpture.struts_at(edit self, ball: Ball) -> List<Strut> {
+  claim @is_untouched(old self)
+  claim every strut: Strut { result.has(strut) == (old self).holds_at(ball, strut) }
+
   var struts = @misses_at(ball)
   point = @point(ball)
-  for piece in kit.pieces {
-    from = @frame.find(point.minus(piece.vector())) else continue
+  for index in 0..kit.piece_count {
+    invariant @is_untouched(old self)
+    invariant every strut: Strut {
+      struts.has(strut)
+        == ((old self).holds_at(ball, strut)
+          and (@misses.has(strut) or strut.piece.index() < index))
+    }
+
+    from = @frame.find(point.minus(kit.vector_of(index))) else continue
     if @frame.links.row(min(from, ball)).has(u32(max(from, ball))) {
-      struts.push(Strut { from, to: ball, piece })
+      struts.push(Strut { from, to: ball, piece: kit.piece_at(index) })
     }
   }
 
   struts
 }
 
+// Whether nothing has changed, and there's no more to take back.
+pub spec fn Sculpture.is_untouched(self, before: Sculpture) -> Bool {
+  @points() == before.points()
+    and @frame.links == before.frame.links
+    and identical(@misses, before.misses)
+    and identical(@names, before.names)
+    and identical(@journal.states, before.journal.states)
+}
+
 fn Sculpture.misses_at(self, ball: Ball) -> List<Strut> {
+  claim every strut: Strut {
+    result.has(strut) == (@misses.has(strut) and (strut.from == ball or strut.to == ball))
+  }
+
   @misses.filter(strut => strut.from == ball or strut.to == ball).keys()
 }
 
@@ -374,6 +420,32 @@ fn Sculpture.misses_at(self, ball: Ball) -> List<Strut> {
 // behind in its other ball, and one that missed may now land.
 pub fn Sculpture.move_ball(edit self, ball: Ball, point: Point) {
   require @has_ball(ball)
+
+  spec before = old self
+  claim fails == (not before.points().is_free(point) and before.points().at(ball) != point)
+  claim before.points().is_free(point) or @is_untouched(before)
+
+  // Just that ball moves, and every ball keeps its number and its name.
+  claim if succeeds {
+    @points().has_moved(before.points(), ball, point) and identical(@names, before.names)
+  }
+
+  // No strut is lost, turned or made up. Each is seated or not by where its balls are now.
+  claim if before.points().is_free(point) {
+    @has_other_links_of(before, ball) and every strut: Strut {
+      @misses.has(strut)
+        == ((before.misses.has(strut) or before.holds_at(ball, strut))
+          and not lands(@points(), strut))
+    }
+  }
+
+  claim if before.points().is_free(point) {
+    every other: Int {
+      @frame.links.has(min(ball, other), max(ball, other)) == any strut: Strut {
+        before.holds_at(ball, strut) and seats(@points(), strut, ball, other)
+      }
+    }
+  }
 
   if @frame.find(point) is some(owner) {
     if owner == ball { return }
@@ -384,11 +456,52 @@ pub fn Sculpture.move_ball(edit self, ball: Ball, point: Point) {
   @remove_misses_at(ball)
   @unlink_all(ball)
   @move_bare_ball(ball, point)
-  for strut in struts { @add_strut(strut) }
+  @add_struts(struts)
+}
+
+// Whether a strut lands, and joins these two balls from either end.
+pub spec fn seats(balls: Points, strut: Strut, first: Int, second: Int) -> Bool {
+  lands(balls, strut)
+    and ((strut.from == first and strut.to == second)
+      or (strut.from == second and strut.to == first))
+}
+
+fn Sculpture.add_struts(edit self, struts: [Strut]) {
+  claim @has_added(old self, struts)
+
+  for done, strut in struts {
+    invariant @has_added(old self, struts[..done]) and @goes_on_from(old self)
+
+    @add_strut(strut)
+  }
+}
+
+spec fn Sculpture.has_added(self, before: Sculpture, struts: [Strut]) -> Bool {
+  @points() == before.points()
+    and identical(@names, before.names)
+    and (every strut: Strut {
+      @misses.has(strut)
+        == (before.misses.has(strut) or (struts.has(strut) and not lands(@points(), strut)))
+    })
+    and every low: Int {
+      every high: Int {
+        @frame.links.has(low, high)
+          == (before.frame.links.has(low, high)
+            or (low < high and any strut in struts { seats(@points(), strut, low, high) }))
+      }
+    }
 }
 
 fn Sculpture.move_bare_ball(edit self, ball: Ball, point: Point) {
   proved require @frame.is_loose(ball), @points().is_free(point)
+  proved require every strut: Strut {
+    if @misses.has(strut) { strut.from != ball and strut.to != ball }
+  }
+
+  claim @points().has_moved((old self).points(), ball, point)
+  claim @frame.links == old @frame.links
+    and identical(@misses, old @misses)
+    and identical(@names, old @names)
 
   spec before = @now()
   previous = @point(ball)
@@ -403,6 +516,9 @@ fn Sculpture.move_bare_ball(edit self, ball: Ball, point: Point) {
 // To a check, it's as if the ball was removed, and another with its number was placed.
 fn move_and_note(edit built: Frame, edit noted: News, ball: Ball, point: Vector) {
   proved require built.is_loose(ball), built.sites.points.is_free(point)
+  claim (old built.sites.points).is_ball(ball)
+    and built.sites.points.has_moved(old built.sites.points, ball, point)
+    and built.links == old built.links
 
   note_ball(edit noted, built, ball, false)
   built.move(ball, point)
@@ -680,7 +796,9 @@ fn reverse_rare(
 }
 
 fn Sculpture.unlink(edit self, first: Ball, second: Ball) {
-  claim @points() == (old self).points() and identical(@misses, old @misses)
+  claim @points() == (old self).points()
+    and identical(@misses, old @misses)
+    and identical(@names, old @names)
   claim @frame.links.is_changed_to(old @frame.links, min(first, second), max(first, second), false)
 
   spec before = @now()
@@ -704,7 +822,7 @@ inline fn note_link(edit noted: News, built: Frame, low: Ball, high: Ball, is_ad
 }
 
 fn Sculpture.remove_miss(edit self, strut: Strut) {
-  claim @frame == old @frame
+  claim @frame == old @frame and identical(@names, old @names)
   claim every other: Strut {
     @misses.has(other) == (other != strut and (old @misses).has(other))
   }
