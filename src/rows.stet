@@ -23,8 +23,10 @@ pub fn Frame.repeat_along(edit self, step: Vector, copies: Size) -> ignorable Li
     invariant @has_grown(original, among_old) and first_new <= first
     invariant leads_on(onward, @sites.points, step) and are_linkable(@sites.points, newest_struts)
 
-    // The balls are those of the copies so far, and any not yet moved on are in the last.
+    // The balls are those of the copies so far.
     invariant is_row(@sites.points, original.sites.points, step, count)
+
+    // Any that haven't been moved on yet are in the last copy.
     invariant are_images(@sites.points, onward.size, original.sites.points, step, count - 1)
 
     spec before = @sites.points

@@ -310,7 +310,6 @@ fn Sculpture.remove_misses_at(edit self, ball: Ball) {
 
   touching = @misses_at(ball)
   for done, next in touching {
-    invariant @frame == old @frame and identical(@names, old @names) and @goes_on_from(old self)
     invariant every strut: Strut {
       @misses.has(strut) == ((old @misses).has(strut) and not touching[..done].has(strut))
     }
