@@ -49,6 +49,21 @@ line or after white space. Anywhere else it's part of its word, as in `save towe
     tmp/main samples/spire.txt
     printf 'sample pentagram\ncheck\nview r1\n' | tmp/main
 
+## Moving a ball
+
+`move BALL X Y Z` puts a ball somewhere else, with its number, its name and its struts. It's refused
+if another ball is exactly there.
+
+    > sample spire
+    Starting from 15 balls and 29 struts.
+    > move peak 1+2phi 2+3phi 0
+    Moved peak to (1+2phi, 2+3phi, 0). Struts that land: 5 of 6.
+
+Struts are rigid, so each keeps its kind and its direction. One that landed stays behind in its other
+ball, and now misses the moved one. One that missed still starts from the same ball and is meant for
+the same ball, and may now land. Two that become the very same strut count once. The reply counts the
+struts that start from the ball or are meant for it.
+
 ## Bridges and routes
 
 `bridge` and `join` find the fewest struts between two balls, whatever is in the way. They reach
@@ -120,6 +135,9 @@ everything afresh.
 A route, or finding that there's none, takes up to about 0.15 s in the samples and among 100,000
 struts. The slowest case found took 2 s, beside 100,000 struts that all but coincide.
 
+A move takes under a millisecond among 100,000 struts. It looks through all the struts that miss, so
+it takes about 0.1 s if there are three million of those.
+
 ## How sure it is
 
 A proof covers the calls that return. That no command panics or runs forever is only tested, and so
@@ -133,11 +151,15 @@ reply.
 - No two balls share a point. Placing a ball gives an existing one just when its coordinates are
   exactly equal.
 - Every strut has both of its balls, and lands exactly unless it's on record as missing. That and
-  the rule above hold for every sculpture, including after a `repeat`, an `undo` or any `load`.
+  the rule above hold for every sculpture, including after a `move`, a `repeat`, an `undo` or any
+  `load`.
 - The check's verdict is CLOSED just when every strut lands, and then the struts around every loop
   add up to zero. Each gap that it finds is real and exact, and none is left out.
 - Undo puts back the balls, numbers, names and struts from before the last change. A command that's
   refused changes none of those, and nor does it change what can be undone.
+- A move puts its ball exactly at the point, and changes no other position, and no number or name.
+  It's refused just when another ball is there, and changes nothing if the ball is there itself. Every
+  strut is kept as described above, and none is added.
 - A bridge lands exactly, is within the limit, and has the fewest struts of any. "None within the
   limit" and "no bridge of any length" are true. That takes in the hull and the parity rule.
 - A route lands exactly, is within the limit, and uses only the kinds that were listed. Each of its
@@ -168,6 +190,7 @@ The proofs take the kit's vectors as given. The build tests the tables that are 
 - That a route's struts are new and add no warning, and that nothing else counts as in its way. The
   tests of that are compared with building each chain and counting the warnings, and the whole search
   with one that lists every chain.
+- The counts in a move's reply, and that a move to the same place is no step to undo.
 - That `connect` builds what `route` suggests, and the counts in a `tally`.
 - That nothing is refused as too large if it would fit, and that a `repeat` is refused early.
 - Which of the shortest bridges is chosen, against a search that lists every position up to 8 struts.
@@ -176,7 +199,7 @@ The proofs take the kit's vectors as given. The build tests the tables that are 
 - That the time of a `repeat along`, and of the check after it, follows the size of what it makes.
 - The kit's geometry, the symmetries, the samples and the pictures.
 - The warnings. The full lists are compared with trying every pair. The quick counts, and what a check
-  keeps from the last one, are compared with the full lists.
+  keeps from the last one, are compared with the full lists. That includes after balls have moved.
 
 ## The code
 
