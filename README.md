@@ -140,41 +140,40 @@ it takes about 0.1 s if there are three million of those.
 
 ## How sure it is
 
-A proof covers the calls that return. That no command panics or runs forever is only tested, and so
-are reading a command, passing the balls that it names to the proved code, and the wording of its
-reply.
+The proofs cover commands that finish. They don't rule out a crash, a hang or running out of memory.
+Reading a command, finding the balls that it names, printing its reply and a script's exit code are
+only tested.
 
 **Proved**
-- A position is accepted unchanged if it's within the limit, and is otherwise an overflow. A ball
-  keeps exactly the coordinates that it was given. That `repeat along` tries its last copy against
-  the limit is only tested.
+- A ball keeps exactly the coordinates that it was given, and one with an integer beyond ±10^12 is
+  refused as an overflow. For the copies that `repeat along` makes, that refusal is only tested.
 - No two balls share a point. Placing a ball gives an existing one just when its coordinates are
   exactly equal.
 - Every strut has both of its balls, and lands exactly unless it's on record as missing. That and
   the rule above hold for every sculpture, including after a `move`, a `repeat`, an `undo` or any
   `load`.
 - The check's verdict is CLOSED just when every strut lands, and then the struts around every loop
-  add up to zero. Each gap that it finds is real and exact, and none is left out.
+  add up to zero. Each gap that it finds is real and exact, and none is left out. The loop that it
+  shows for a gap is only tested.
 - Undo puts back the balls, numbers, names and struts from before the last change. A command that's
   refused changes none of those, and nor does it change what can be undone.
 - A move puts its ball exactly at the point, and changes no other position, and no number or name.
-  It's refused just when another ball is there, and changes nothing if the ball is there itself. Every
-  strut is kept as described above, and none is added.
-- A bridge lands exactly, is within the limit, and has the fewest struts of any. "None within the
-  limit" and "no bridge of any length" are true. That takes in the hull and the parity rule.
-- A route lands exactly, is within the limit, and uses only the kinds that were listed. Each of its
-  joints and struts, and each pair of its struts, passes the tests of what's in the way. No chain that
-  passes them has fewer struts or wins the tie, and "no route" means that none within the limit
-  passes. That those tests are right is only tested, and so is the order of colors and axes in a tie.
+  Every strut is kept as "Moving a ball" describes, and none is added. A move onto another ball is
+  refused, and a move to where the ball already is changes nothing.
+- A bridge lands exactly, has no more struts than LIMIT, and has the fewest of any. "No bridge within
+  the limit" and "no bridge of any length" are always true.
+- A route lands exactly, has no more struts than LIMIT, and uses only the kinds that were listed. Of
+  the chains that have nothing in their way, it has the fewest struts and then the smallest sum of
+  sizes, and "no route" means that there's none within LIMIT. Telling what's in the way is only
+  tested, and so are keeping within ±10^12 and the order of struts that settles any further tie.
 - A saved sculpture reloads unchanged. Given the text that `save` wrote, `load` accepts it and gives
   the same balls, numbers, names and struts, unless the file can't be read. That the disk keeps the
-  text, and that the two commands mean the same file by a name, is only tested.
-- The JSON library reads back what it would write for a sculpture's data. It's used only for a file
-  in another layout, such as one that was edited by hand, and loading those is only tested.
-- The quick count's test of two struts in a plane, which uses floats, gives the answer that exact
-  numbers would. Choosing the pairs to try, and passing it their numbers, is only tested.
+  text, and that the two commands mean the same file by a name, is only tested. So is loading a file
+  that was edited by hand, though the JSON library is proved to read back what it writes.
+- Rounding never changes whether two struts count as crossing, though `check` uses floats for speed.
+  That it tries the right pairs of struts, at the right positions, is only tested.
 
-The proofs take the kit's vectors as given. The build tests the tables that are made from them.
+The proofs take the directions and lengths of the kit's struts as given.
 
 **Checked on every call**
 - The integers in an exact calculation never wrap. The limit on coordinates leaves them ample room,
@@ -187,9 +186,9 @@ The proofs take the kit's vectors as given. The build tests the tables that are 
 **Only tested**
 - That `repeat` makes the right copies, `remove` takes no more than it should, and `join` builds the
   bridge that was found. So are the counts of balls, struts, parts and loops.
-- That a route's struts are new and add no warning, and that nothing else counts as in its way. The
-  tests of that are compared with building each chain and counting the warnings, and the whole search
-  with one that lists every chain.
+- That a route's struts are new and add no warning, and that nothing else counts as in its way. That's
+  compared with building each chain and counting the warnings, and the whole search with one that
+  lists every chain.
 - The counts in a move's reply, and that a move to the same place is no step to undo.
 - That `connect` builds what `route` suggests, and the counts in a `tally`.
 - That nothing is refused as too large if it would fit, and that a `repeat` is refused early.
@@ -197,7 +196,7 @@ The proofs take the kit's vectors as given. The build tests the tables that are 
 - That `save` and `draw` replace no file but the one that was named.
 - A save is all or nothing, under simulated crashes and power cuts, and a broken file is refused.
 - That the time of a `repeat along`, and of the check after it, follows the size of what it makes.
-- The kit's geometry, the symmetries, the samples and the pictures.
+- The kit's geometry and the tables made from it, the symmetries, the samples and the pictures.
 - The warnings. The full lists are compared with trying every pair. The quick counts, and what a check
   keeps from the last one, are compared with the full lists. That includes after balls have moved.
 
