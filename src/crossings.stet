@@ -16,6 +16,11 @@ import ./space { Vector }
 pub data Crossing { first: Strut, second: Strut }
 pub data Piercing { strut: Strut, ball: Ball }
 
+// Findings can number far more than the struts do, so a longer list could use up the memory.
+pub const max_listed = 1_000_000
+
+pub type ListLimit = Int where 0 <= it <= max_listed
+
 // All are counted, but there may be far too many to list.
 pub data Findings<T> { count: Int = 0, examples: List<T> = [] }
 
@@ -30,7 +35,7 @@ data Flat { link: Link, fixed: i128, low: i128, high: i128 }
 data Plane { rows: List<Link> = [], columns: List<Link> = [] }
 
 // Returns the pairs of struts that meet at a point which isn't an end of either.
-pub fn crossings(frame: Frame, max_examples: Int) -> Findings<Crossing> {
+pub fn crossings(frame: Frame, max_examples: ListLimit) -> Findings<Crossing> {
   by_axis = struts_by_axis(frame, planes.all_axes)
   found = parallel.map(axis_pairs(by_axis), ((first, second)) => {
     cross_axes(frame, by_axis[first], by_axis[second], max_examples)
@@ -41,7 +46,7 @@ pub fn crossings(frame: Frame, max_examples: Int) -> Findings<Crossing> {
 
 // Returns each ball that's inside a strut. Where two struts overlap, one has the other's end inside
 // it.
-pub fn piercings(frame: Frame, max_examples: Int) -> Findings<Piercing> {
+pub fn piercings(frame: Frame, max_examples: ListLimit) -> Findings<Piercing> {
   by_axis = struts_by_axis(frame, planes.all_axes)
   merged(
     parallel.map(by_axis, links => pierce_along_axis(frame, links, max_examples)),
@@ -95,7 +100,7 @@ fn Link.flattened(self, frame: Frame, along: Vector, across: Vector) -> Flat {
   }
 }
 
-fn merged<T: Copy>(parts: [Findings<T>], max_examples: Int) -> Findings<T> {
+fn merged<T: Copy>(parts: [Findings<T>], max_examples: ListLimit) -> Findings<T> {
   var all = Findings<T> {}
   for part in parts {
     all.count += part.count
@@ -111,7 +116,7 @@ pub fn cross_axes(
   frame: Frame,
   rows: [Link],
   columns: [Link],
-  max_examples: Int,
+  max_examples: ListLimit,
   is_counting: Bool = true,
 ) -> Findings<Crossing> {
   var found = Findings<Crossing> {}
@@ -148,7 +153,7 @@ fn sweep(
   frame: Frame,
   take rows: List<Flat>,
   take columns: List<Flat>,
-  max_examples: Int,
+  max_examples: ListLimit,
   edit found: Findings<Crossing>,
 ) {
   rows.sort_with((a, b) => a.fixed < b.fixed)
@@ -199,7 +204,11 @@ fn bits_below(position: Int) -> u64 {
 
 // The struts all lie along one axis. Points on one line along it have the same cross product with
 // it.
-pub fn pierce_along_axis(frame: Frame, links: [Link], max_examples: Int) -> Findings<Piercing> {
+pub fn pierce_along_axis(
+  frame: Frame,
+  links: [Link],
+  max_examples: ListLimit,
+) -> Findings<Piercing> {
   var found = Findings<Piercing> {}
   if links.is_empty() { return found }
 
@@ -253,7 +262,7 @@ fn balls_in_line(frame: Frame, links: [Link]) -> List<Ball> {
 }
 
 // Returns the first few of what `crossings` would, given a tally of the sculpture.
-pub fn first_crossings(frame: Frame, tally: Tally, max_examples: Int) -> List<Crossing> {
+pub fn first_crossings(frame: Frame, tally: Tally, max_examples: ListLimit) -> List<Crossing> {
   wanted = min(max_examples, tally.crossings)
   var pairs = List<(AxisIndex, AxisIndex)>(), examples = List<Crossing>()
   for first in 0..kit.axis_count {

@@ -1,5 +1,5 @@
 // Finds balls that look like one joint, but aren't.
-import ./crossings { Findings }
+import ./crossings { Findings, ListLimit }
 import ./sculpture { Ball }
 import ./sites { Sites }
 import ./space { Vector }
@@ -14,7 +14,7 @@ const cell_size = 1.25
 pub data NearMiss { ball: Ball, earlier: Ball }
 
 // Returns each ball that's near an earlier one, along with one such ball.
-pub fn find(balls: Sites, max_examples: Int) -> Findings<NearMiss> {
+pub fn find(balls: Sites, max_examples: ListLimit) -> Findings<NearMiss> {
   var grid = Map<[Int; 3], List<Ball>>(), found = Findings<NearMiss> {}
   for ball in 1..balls.end() {
     if not balls.has(ball) { continue }

@@ -56,3 +56,59 @@ awk 'NR <= 5 { next }
   NR > 36 && /^  ball / { listed++; next }
   listed { print listed; listed = 0 }
   { print }' out | cmp - expected
+
+# Fails unless the files have the same lines.
+expect_same() {
+  cmp "$1" "$2" || { echo "$commands: $(diff "$1" "$2" | head -n 20)"; exit 1; }
+}
+
+# Makes a row of copies of a shape that has one finding, and saves both reports. The arguments are
+# the shape and the number of findings. Beside the row are a few that `check` doesn't show all of.
+report_on() {
+  commands="ball 0 0 0; $1; repeat along b1+2 $(($2 - 1)); $few; check; check all"
+  code=0
+  printf '%s\n' "$commands" | tr ';' '\n' | timeout 60 "$PROGRAM" > out || code=$?
+  [ "$code" -le 1 ] || { echo "$commands: exited with $code"; exit 1; }
+  awk '/ independent loop/ { file = file ? "full" : "brief" } file { print > file }' out
+}
+
+# Prints the lines that are under a heading in a report.
+under() { awk -v heading="$1" '/^[^ ]/ { is_in = $0 == heading; next } is_in' "$2"; }
+
+# Expects `check` to show five of a kind, and `check all` to go on from those. The arguments are its
+# heading and its count.
+expect_listed() {
+  under "$1" full | grep -v '^    ' > listed
+  [ "$(grep -vc '^  and ' listed)" = "$2" ] || { echo "$commands: expected $2 in full"; exit 1; }
+  { head -n 5 listed; echo "  and $(($2 - 5)) more, which \`check all\` lists"; } > expected
+  under "$1" brief | grep -v '^    ' > shown
+  expect_same shown expected
+}
+
+# Each kind is listed if it has a million findings, and not if it has one more. The arguments are
+# its title, a shape that has one, and the title of the few others, which are listed either way.
+expect_limit() {
+  report_on "$2" 1000000
+  expect_listed "Warning: $1: 1000000" 1000000
+  { head -n 5 listed; echo '  and 999996 more, too many to list'; } > first
+
+  report_on "$2" 1000001
+  for report in brief full; do
+    under "Warning: $1: 1000001" $report > shown
+    expect_same shown first
+  done
+
+  expect_listed "Warning: $3: 6" 6
+}
+
+few="ball 50 0 0 as a; strut a b4+1$(printf '; ball %s 0 0' 51 52 53 54 55 56)"
+pierced='struts that run through a ball'
+expect_limit 'balls that nearly coincide' 'ball 2-phi 0 0' "$pierced"
+expect_limit 'struts that cross' 'strut 1 b1+2; ball -1 1 0; strut 3 b1+1' "$pierced"
+
+few="$(printf 'ball %s 0 0; ball %s-phi 0 0; ' 50 52 60 62 70 72 80 82 90 92 100 102)"
+expect_limit "$pierced" 'strut 1 b1+2; ball 0 1 0' 'balls that nearly coincide'
+
+# Gaps are listed however many there are.
+report_on 'ball 5 0 0; strut 1 b1+1 to 2' 1000001
+expect_listed 'OPEN: 1,000,001 struts miss their balls.' 1000001
