@@ -23,6 +23,8 @@
 13. A move changes the position of just that ball, which keeps its number, its name and its struts.
     Each strut keeps its kind and its direction.
 14. After a move, `check` gives the gaps and the warnings for where the balls now are.
+15. `check all` never costs the builder the sculpture. It lists no more than 1,000,000 findings of a
+    kind of warning.
 
 ## Other rules
 - Balls are numbered as they're placed, and a removed ball's number isn't used again. A ball has at
@@ -55,8 +57,7 @@
 - If a route would make the sculpture too large, `connect` is refused, and no other is tried. `route`
   still suggests it.
 - `tally` counts a strut that misses as the kind that it is, whatever the distance between its balls.
-- `check` shows five findings of each kind, and `check all` shows them all. Either traces the loops
-  of only the first five gaps.
+- `check` and `check all` trace the loops of only the first five gaps.
 - The warnings treat a strut as a line, and leave out any strut that misses its ball.
 - Past 150 balls, `view` shows an `o` only for those that no strut starts from or lands in, which
   includes any that's only aimed at. It goes over struts and under an `X`. `draw` shows every ball.

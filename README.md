@@ -114,7 +114,9 @@ that would add one and leave more than that is refused, and copies that coincide
 file that was saved earlier still loads, and works with any command that adds nothing.
 
 `check` also warns about struts that cross or run through a ball, and about balls that are less
-than 0.5 apart. A sculpture with warnings can still be closed.
+than 0.5 apart. A sculpture with warnings can still be closed. `check` counts the gaps and each kind
+of warning, and shows five of each. `check all` lists them all, except that a kind of warning with
+more than 1,000,000 findings is too many to list, and gets just its count and those five.
 
 ## How fast it is
 
@@ -199,6 +201,7 @@ The proofs take the directions and lengths of the kit's struts as given.
 - The kit's geometry and the tables made from it, the symmetries, the samples and the pictures.
 - The warnings. The full lists are compared with trying every pair. The quick counts, and what a check
   keeps from the last one, are compared with the full lists. That includes after balls have moved.
+- That a kind of warning is listed at 1,000,000 findings and not at one more, and that gaps still are.
 
 ## The code
 

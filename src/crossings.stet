@@ -24,6 +24,8 @@ pub type ListLimit = Int where 0 <= it <= max_listed
 // All are counted, but there may be far too many to list.
 pub data Findings<T> { count: Int = 0, examples: List<T> = [] }
 
+pub fn Findings.can_be_listed(self) -> Bool { @count <= max_listed }
+
 // A seated strut's two balls.
 pub data Link { from: u32, to: u32 }
 

@@ -1,7 +1,7 @@
 // The report that `check` prints.
 import ./clashes
 import ./closure { Gap }
-import ./crossings { Findings }
+import ./crossings { Findings, max_listed }
 import ./near_misses
 import ./report
 import ./sculpture { Ball, Sculpture }
@@ -70,15 +70,12 @@ fn labels(model: Sculpture, balls: [Ball]) -> Text {
 }
 
 fn warnings_text(model: Sculpture, found: Survey, is_full: Bool) -> Text {
-  (crossing, piercing, nearby) = if is_full {
-    all = Int.max_value()
-    (
-      crossings.crossings(model.frame, all),
-      crossings.piercings(model.frame, all),
-      near_misses.find(model.frame.sites, all),
-    )
-  } else {
-    (found.crossings(), found.piercings(), found.near_misses(model.frame))
+  var crossing = found.crossings(), piercing = found.piercings()
+  var nearby = found.near_misses(model.frame)
+  if is_full {
+    if crossing.can_be_listed() { crossing = crossings.crossings(model.frame, max_listed) }
+    if piercing.can_be_listed() { piercing = crossings.piercings(model.frame, max_listed) }
+    if nearby.can_be_listed() { nearby = near_misses.find(model.frame.sites, max_listed) }
   }
 
   crossed = warning("struts that cross", crossing, pair => {
@@ -101,7 +98,8 @@ fn warning<T>(title: Str, found: Findings<T>, describe: fn(T) -> Text) -> Text {
   if found.count == 0 { return "" }
   var text = "Warning: {title}: {found.count}\n"
   for example in found.examples { text.add("  {describe(example)}\n") }
-  text + omitted_text(found.count, found.examples.size)
+  if found.can_be_listed() { return text + omitted_text(found.count, found.examples.size) }
+  text + "  and {found.count - found.examples.size} more, too many to list\n"
 }
 
 fn omitted_text(count: Int, shown: Int) -> Text {
