@@ -4,6 +4,7 @@ import server/scenarios {
   start_command, write_file,
 }
 import system { FakeDisk }
+import tasks
 
 fn with_tool(scene: fn()) {
   scenarios.run(
@@ -39,6 +40,40 @@ test "a person can go on after a mistake" with scenarios {
     expect toy.terminal_output().contains("there's nothing to undo")
     toy.type_text("quit\n")
     expect toy.wait_for_exit(1s) == 0
+  })
+}
+
+// What a person does next. With `is_hasty`, they don't wait for the program first.
+data Keys { kind: KeysKind, is_hasty: Bool }
+type KeysKind = whole_line | half_line_and_ctrl_c | ctrl_c
+
+test "Ctrl-C costs a person only the half-typed line, whenever it's pressed" (presses: List<Keys>)
+    with scenarios {
+  with_tool(() => {
+    toy = start_command("", has_terminal: true)
+    expect becomes_true(1s, () => toy.terminal_output().ends_with("> "))
+    var balls = 0
+    for keys in presses.first_items(12) {
+      if not keys.is_hasty { _ = tasks.sleep(1s) }
+      if keys.kind is :whole_line {
+        toy.type_text("ball {balls} 0 0\n")
+        balls += 1
+        continue
+      }
+
+      if keys.kind is :half_line_and_ctrl_c {
+        toy.type_text("clear")
+        _ = tasks.sleep(1s)
+      }
+
+      prompts = toy.terminal_output().count("> ")
+      toy.signal(:int)
+      expect keys.is_hasty or becomes_true(1s, () => toy.terminal_output().count("> ") > prompts)
+    }
+
+    toy.type_text("tally\nquit\n")
+    expect toy.wait_for_exit(1s) == 0
+    expect toy.terminal_output().contains("> {balls.with_noun("ball", "balls")} and 0 struts.")
   })
 }
 
