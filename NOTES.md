@@ -23,8 +23,7 @@
 13. A move changes the position of just that ball, which keeps its number, its name and its struts.
     Each strut keeps its kind and its direction.
 14. After a move, `check` gives the gaps and the warnings for where the balls now are.
-15. `check all` never costs the builder the sculpture. It lists no more than 1,000,000 findings of a
-    kind of warning.
+15. Neither `check all` nor Ctrl-C at the prompt costs the builder the sculpture.
 
 ## Other rules
 - Balls are numbered as they're placed, and a removed ball's number isn't used again. A ball has at

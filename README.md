@@ -42,9 +42,13 @@ Type `help` for the commands, `kit` for the struts, or try `sample hyperdodecahe
     > draw petals r1
     Drew 12 balls and 16 struts in petals.svg.
 
+`quit` or Ctrl-D leaves, without saving. Ctrl-C drops the half-typed line and gives a fresh prompt.
+It doesn't stop a command, which runs to its end. To force the program to end, press Ctrl-\ or use
+`kill`, which loses whatever isn't saved.
+
 Commands can also come from a file or a pipe. The samples are such scripts. A script exits with 1 if
-its last `check` found a gap, and stops with 2 at a mistake. A `#` begins a comment at the start of a
-line or after white space. Anywhere else it's part of its word, as in `save tower#2`.
+its last `check` found a gap, and stops with 2 at a mistake. Ctrl-C ends it. A `#` begins a comment at
+the start of a line or after white space. Anywhere else it's part of its word, as in `save tower#2`.
 
     tmp/main samples/spire.txt
     printf 'sample pentagram\ncheck\nview r1\n' | tmp/main
@@ -195,6 +199,7 @@ The proofs take the directions and lengths of the kit's struts as given.
 - That `connect` builds what `route` suggests, and the counts in a `tally`.
 - That nothing is refused as too large if it would fit, and that a `repeat` is refused early.
 - Which of the shortest bridges is chosen, against a search that lists every position up to 8 struts.
+- That Ctrl-C keeps the sculpture, at the prompt and during a command, and that it ends a script.
 - That `save` and `draw` replace no file but the one that was named.
 - A save is all or nothing, under simulated crashes and power cuts, and a broken file is refused.
 - That the time of a `repeat along`, and of the check after it, follows the size of what it makes.

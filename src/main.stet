@@ -4,7 +4,9 @@
 // with 1 if its last check found a gap, and with 2 after a mistake.
 import cli
 import io
+import sockets { SignalQueue }
 import system
+import tasks
 import terminal
 import unix { Terminal }
 import ./buffer { Buffer }
@@ -45,13 +47,38 @@ fn run_line(edit toy: Session, line: [u8], edit reply: Buffer) {
   }
 }
 
+// Asks for a line, and asks again whenever Ctrl-C is pressed. Returns none at the end of the input.
+fn prompt(edit input: io.Reader, interrupts: SignalQueue) -> List<u8>? {
+  _ = interrupts.next(wait: 0s)  // One that came during the last command needs no other prompt.
+  io.write_stdout("> ")
+  while not input.buffered().has('\n') {
+    size = input.buffered().size
+
+    // A read that's canceled loses nothing, and `read_line` reports any other failure.
+    (_, interrupt) = tasks.race(
+      () => {
+        _ = input.fill(size + 1) catch _ {}
+      },
+      () => interrupts.next(),
+    )
+    if (interrupt else interrupts.next(wait: 0s)) is not none {
+      // The terminal drops what it holds of the line, but Ctrl-D may have passed some on.
+      input.skip(size)
+      io.write_stdout("\n> ")
+    } else if input.buffered().size == size {
+      break
+    }
+  }
+
+  input.read_line()
+}
+
 // A person can try again after a mistake.
-fn converse(edit input: io.Reader) -> u8 {
+fn converse(edit input: io.Reader, interrupts: SignalQueue) -> u8 {
   var toy = Session.new()
   io.write_stdout("Golden struts. Type `help` for the commands.\n")
   while not toy.has_quit {
-    io.write_stdout("> ")
-    line = input.read_line() else break
+    line = prompt(edit input, interrupts) else break
     var reply = Buffer()
     run_line(edit toy, line, edit reply) catch Refusal(refusal) {
       _ = io.report(2, "{system.unquoted_line(refusal.message)}")
@@ -101,7 +128,8 @@ fn print(edit replies: Buffer) {
 fn run(options: Options) -> u8 {
   var input = io.reader_or_stdin(options.script?.path())
   is_person = options.script is none and Terminal.is_terminal(:input)
-  if is_person { converse(edit input) } else { run_script(edit input) }
+  if not is_person { return run_script(edit input) }
+  sockets.receive_signals([:int], interrupts => converse(edit input, interrupts))
 }
 
 fn main() -> u8 {
