@@ -95,6 +95,26 @@ test "a sculpture is repeated about the origin or a ball" {
     .contains("ball 1 to the center, so its copies would need halves")
 }
 
+test "a repeat that adds nothing says so, and is no step to undo" {
+  script = """
+    sample pentagram; name 1 top; repeat around r1; undo; repeat inversion; repeat inversion; undo
+    clear; repeat along b1+1 3; undo
+    """
+  expect helpers.transcript(script) == """
+    Starting from 5 balls and 10 struts.
+    Ball 1 is named top.
+    Nothing changed: every copy is already there.
+    Undone, leaving 5 balls and 10 struts.
+    Repeated, making 10 balls and 20 struts.
+    Nothing changed: every copy is already there.
+    Undone, leaving 5 balls and 10 struts.
+    Starting from 0 balls and 0 struts.
+    Nothing changed: every copy is already there.
+    Undone, leaving 5 balls and 10 struts.
+
+    """
+}
+
 test "a suggested bridge is a command, which builds what join does" {
   ends = "ball 0 0 0 as a; ball 9+2phi 1 3+4phi as b"
   suggestion = reply_to("{ends}; bridge a b").lines().map(line => copy line)
