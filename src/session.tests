@@ -115,6 +115,32 @@ test "a repeat that adds nothing says so, and is no step to undo" {
     """
 }
 
+// The same repeat is tried again, and then after an edit, which may leave it just one thing to add.
+test "a repeat says that it worked just if there's something for undo to take back" (
+  steps: List<helpers.Edit>,
+  later_step: helpers.Edit,
+) {
+  set_time_limit(120s)
+  line = "repeat {each("inversion", "around r1", "mirror b4", "along b1+1 2")}"
+  var model = helpers.built(steps.first_items(8))
+  for round in 0..3 {
+    if round == 2 { helpers.apply(edit model, later_step) }
+    var toy = Session { model }
+    reply = toy.run(line)
+    repeated = copy toy.model
+    if contents(repeated) == contents(model) {
+      expect reply == "Nothing changed: every copy is already there.\n"
+      expect toy.run("undo") fails Refusal { .. }
+    } else {
+      expect reply == "Repeated, making {report.totals(repeated)}.\n"
+      _ = toy.run("undo")
+      expect contents(toy.model) == contents(model)
+    }
+
+    model = repeated
+  }
+}
+
 test "a suggested bridge is a command, which builds what join does" {
   ends = "ball 0 0 0 as a; ball 9+2phi 1 3+4phi as b"
   suggestion = reply_to("{ends}; bridge a b").lines().map(line => copy line)
