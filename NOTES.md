@@ -39,6 +39,8 @@
 - A ball may be placed where no struts could lead from the center, such as (1, 0, 0) from the
   origin. A `repeat` that would give it a coordinate with a half is refused.
 - `repeat` copies the whole sculpture, gaps included, about the origin unless a ball is named.
+- A `repeat` that adds no ball and no strut, even to an empty sculpture, replies that nothing changed.
+  It's no mistake, and no step to undo.
 - A `repeat along` that's too large is refused within seconds, whatever its count, and as an overflow
   if it's one too. No refusal takes much more memory than a sculpture of the largest size.
 - `undo` isn't held to the largest size, so it can put back what was cut from a larger file.

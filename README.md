@@ -196,6 +196,7 @@ The proofs take the directions and lengths of the kit's struts as given.
   compared with building each chain and counting the warnings, and the whole search with one that
   lists every chain.
 - The counts in a move's reply, and that a move to the same place is no step to undo.
+- That a `repeat` says that nothing changed just when it added nothing, and is then no step to undo.
 - That `connect` builds what `route` suggests, and the counts in a `tally`.
 - That nothing is refused as too large if it would fit, and that a `repeat` is refused early.
 - Which of the shortest bridges is chosen, against a search that lists every position up to 8 struts.

@@ -142,8 +142,9 @@ fn Session.perform(edit self, order: Command, edit out: Buffer, screen: fn() -> 
       @change((edit model) => remove_struts(edit model, first, second))
     :repeat(group, center) => @change((edit model) => repeat(edit model, group, center, allowed))
     :repeat_along(step, copies) => @change((edit model) => {
+      size = model.size()
       symmetry.repeat_along(edit model, step, copies, allowed)
-      "Repeated, making {report.totals(model)}.\n"
+      repeated_text(model, size)
     })
     :undo => @undo()
     :check(is_full) => @check(is_full)
@@ -372,7 +373,13 @@ fn remove_struts(edit model: Sculpture, first: Str, second: Str) -> Text {
 
 fn repeat(edit model: Sculpture, group: Group, center: Str?, allowed: Size) -> Text {
   point = if center is some(label) { model.point(find_ball(model, label)) } else { space.origin }
+  size = model.size()
   symmetry.repeat(edit model, group, point, allowed)
+  repeated_text(model, size)
+}
+
+fn repeated_text(model: Sculpture, size_before: Size) -> Text {
+  if model.size() == size_before { return "Nothing changed: every copy is already there.\n" }
   "Repeated, making {report.totals(model)}.\n"
 }
 

@@ -71,7 +71,7 @@ remove 2; undo; remove 2; save old; ball 1 0 0' "$too_large" \
 Ball hub is already at (0, 0, 0).
 b1+1 from hub to 3 is already there.
 b1+1 from hub to 3 is already there.
-Repeated, making 10,000,001 balls and 1 strut.
+Nothing changed: every copy is already there.
 10,000,001 balls and 1 strut in 10,000,000 parts, with 0 independent loops.
 CLOSED: every strut lands exactly, so every loop closes.
 Warning: struts that run through a ball: 1
