@@ -555,3 +555,42 @@ test "a large sculpture's picture shows its loose balls, and one that's only aim
     == ["o".pad_start(26), "", "o".pad_start(63), "", "X".pad_start(50), "⠉".repeat(80)]
   expect reply_to("sample hyperdodecahedron; ball 40 0 0; view b3").count("o") == 1
 }
+
+test "a label that another would cover is left out, and listed" {
+  expect reply_to("sample spire; view r1") == """
+                                                ⣀⡠⠤⠒⡺X
+                                         ⢀⣀⡤⠴⠒⠊⠉  ⢀peak
+                                   ⢀⣀⠤⠔⠒⠉⠁       ⡠⠋  ⡇
+                             ⢀⣀⠤⢴15⠁           ⢀⠜⠁   ⡇
+                       ⣀⡠⠤⠒⠚⠉⠁ ⡔⠁  ⠑⠢⡀        ⡠⠊     ⡇
+                    knee     ⢠⠊      ⠈⠑⠤⡀   ⢀⡔⠁      ⡇
+                  ⢠⠊ ⠈⢢     ⡔⠁          ⠈⠒⢄4⠊        ⡇
+                 ⡰⠁    ⠱⡀ ⢀⠎             ⢀⡴⠉⠢⢄       ⡇
+               ⢀⠎       ⠈⣶⠁             ⢠⠎    ⠑⠢⣀    ⡇
+              ⡠⠃       ⢀⠎ ⠣⡀           ⡴⠃        ⠑⠤⡀ ⡇
+            ⢀⠜        ⡰⠁   ⠘⢄        ⢀⠞            ⠈⢒13
+           ⡠⠊       14      ⠈⠢⡀     3⠋             ⡠⠊⡇
+          ⡔⠁  ⢀⣀⠤⠔⠊⠉⢸⠑⠢⡀      ⠑⡄  ⢀⡜⠁             ⡔⠁ ⡇
+        ⢠⣊⡠⠔⠒⠉⠁     ⢸  ⠈⠑⢄⡀    ⠈⢢⣠⠋             ⢠⠊   ⡇
+        foot        ⢸     ⠈⠢⢄  ⢀⡼9⠒⠢⠤⣀⡀        ⡰⠁    ⡇
+         ⠈⢆         ⢸        ⠑⣢⡎      ⠈⠉⠒⠢⠤⣀⣀⢀⠎      ⡇
+           ⠱⡀       ⢸       ⢀⡴⠁⠈⠑⢄⡀         ⡠⠋⠑⠒⠤⢄⣀  ⡇
+            ⠈⢆      ⢸      ⢠2     ⠈⠢⢄     ⢀⠜       ⠉⢱11
+              ⠱⡀    ⢸     ⡴⠃         ⠑⠢⡀ ⡠⠊        ⡔⠁
+               ⠘⢄   ⢸   ⢀⠞           ⣀⡠⠬12       ⢠⠊
+                 ⠣⡀ ⢸  ⡰⠃      ⣀⡠⠤⠒⠊⠉   ⢸       ⡔⠁
+                  ⠘⢄⢸⢀⠜ ⢀⣀⠤⠔⠒⠉⠉         ⢸     ⢀⠎
+                    8⢗⣒⠉⠁               ⢸    ⡰⠁
+                       ⠉⠑⠒⠤⢄⣀           ⢸  ⢀⠎
+                             ⠉⠑⠒⠢⠤⣀⡀    ⢸ ⡰⠁
+                                   ⠈⠉⠒⠢⠤10
+    Not labeled: hub
+
+    """
+}
+
+test "so is one that would touch another, and the nearer ball's is shown" {
+  names = "ball 0 0 0 as background; ball 0 0 2 as front; ball -1+phi 0 -2 as touch"
+  expect reply_to("{names}; ball 1 0 -4 as q; ball 4 0 0 as p; ball 4 0 -6; view b3")
+    == "    front   q                       p\nNot labeled: background touch 6\n"
+}
