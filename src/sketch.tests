@@ -1,7 +1,10 @@
+import system { FakeDisk }
+import ./buffer { Buffer }
 import ./helpers { Edit, apply, built, piece, ring, thicket }
 import ./kit { Axis }
 import ./projection { Line, Scene }
 import ./points
+import ./session { Session }
 import ./space
 
 // The plain version draws each line of a scene in turn.
@@ -109,6 +112,45 @@ test "any sculpture fits any screen" (steps: List<Edit>, columns: u8, rows: u8) 
   text = picture(built(steps), none, screen) else return
   lines = text.lines().map(line => line.char_count())
   expect 1 <= lines.size <= screen.rows and lines.all(width => width <= screen.columns)
+}
+
+// Returns the lines of the picture itself, and the labels that are listed under it.
+fn split_view(text: Str) -> (List<Text>, List<Text>) {
+  (drawn, listed) = text.cut_text("Not labeled: ")
+  (drawn.lines().map(line => copy line), (listed else "").words().map(word => copy word))
+}
+
+// Reads the picture as a builder would. No ball here has an X in its name.
+fn expect_whole_labels(model: Sculpture, axis: Axis?, screen: Screen) {
+  (lines, listed) = split_view(picture(model, axis, screen) else return)
+  spaced: List<u8> = lines.join(" ").bytes.map(byte => if byte < 128 { byte } else { ' ' })
+  shown =
+    spaced.utf8_lossy().words().map(word => copy word).filter(word => word.trim_chars("X") != "")
+  labels = model.balls().map(ball => model.label(ball))
+  expect (shown + listed).sorted() == labels.sorted()
+  expect listed == labels.filter(label => not shown.has(label))
+}
+
+test "each ball's label is either shown whole or listed, and no other is" (
+  steps: List<Edit>,
+  axis: kit.AxisIndex?,
+  columns: u8,
+  rows: u8,
+) {
+  screen = Screen { columns: Int(columns) % 90 + 1, rows: Int(rows) % 30 + 1 }
+  model = built(steps.first_items(max_labeled_balls - 1))
+  expect_whole_labels(model, axis.map(index => kit.axes[index]), screen)
+}
+
+fn sample(name: Str) -> Sculpture {
+  var toy = Session.new(), reply = Buffer()
+  toy.answer("sample {name}", edit reply, () => Screen {})
+  toy.model
+}
+
+test "so it is in every view of the samples" with Fs, Disk, FileInfo, FileControl = FakeDisk.new() {
+  model = sample(each("dodecahedron", "pentagram", "spire"))
+  for index in 0..=kit.axis_count { expect_whole_labels(model, kit.axes.get(index), Screen {}) }
 }
 
 test "it draws what the plain version does" (
