@@ -24,6 +24,7 @@
     Each strut keeps its kind and its direction.
 14. After a move, `check` gives the gaps and the warnings for where the balls now are.
 15. Neither `check all` nor Ctrl-C at the prompt costs the builder the sculpture.
+16. Every label in a view is the whole label of a ball that's there.
 
 ## Other rules
 - Balls are numbered as they're placed, and a removed ball's number isn't used again. A ball has at
@@ -60,6 +61,11 @@
 - `tally` counts a strut that misses as the kind that it is, whatever the distance between its balls.
 - `check` and `check all` trace the loops of only the first five gaps.
 - The warnings treat a strut as a line, and leave out any strut that misses its ball.
+- Up to 24 balls, `view` shows every `X`, and then labels the balls from the nearest to the farthest,
+  by their exact depths, with the higher number first in a tie. It leaves out a label that's wider than
+  the screen, or would cover or touch an `X` or another label in its row.
+- The `Not labeled:` line is in order of ball number. It's one line however long it is, and the picture
+  isn't made smaller for it.
 - Past 150 balls, `view` shows an `o` only for those that no strut starts from or lands in, which
   includes any that's only aimed at. It goes over struts and under an `X`. `draw` shows every ball.
 - `load`, `sample` and `clear` can be undone. The undo history isn't saved.

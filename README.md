@@ -53,6 +53,10 @@ the start of a line or after white space. Anywhere else it's part of its word, a
     tmp/main samples/spire.txt
     printf 'sample pentagram\ncheck\nview r1\n' | tmp/main
 
+`view` labels the balls of a sculpture that has up to 24, and shows an `X` at the tip of each strut
+that misses. A label is shown whole or not at all, and the nearer ball's comes first. Any that there's
+no room for are listed under the picture, as in `Not labeled: hub 9`.
+
 ## Moving a ball
 
 `move BALL X Y Z` puts a ball somewhere else, with its number, its name and its struts. It's refused
@@ -205,6 +209,7 @@ The proofs take the directions and lengths of the kit's struts as given.
 - A save is all or nothing, under simulated crashes and power cuts, and a broken file is refused.
 - That the time of a `repeat along`, and of the check after it, follows the size of what it makes.
 - The kit's geometry and the tables made from it, the symmetries, the samples and the pictures.
+  That includes reading a view's labels back, to see that each is whole or else listed.
 - The warnings. The full lists are compared with trying every pair. The quick counts, and what a check
   keeps from the last one, are compared with the full lists. That includes after balls have moved.
 - That a kind of warning is listed at 1,000,000 findings and not at one more, and that gaps still are.

@@ -1,6 +1,6 @@
 // A sculpture as it's seen from far away. Pictures are approximate, and decide nothing.
 import vectors { Vec3, vec3 }
-import ./golden
+import ./golden { Golden }
 import ./kit { Axis, Color }
 import ./sculpture { Sculpture }
 import ./points
@@ -21,17 +21,22 @@ pub data Scene { dots: List<Dot>, lines: List<Line>, size: Spot }
 // Room around the edge, which also gives a flat sculpture some size.
 const margin = 0.5
 
-data Camera { right: Spot, down: Spot, toward: Spot }
+// `sight` points the way that `toward` does, exactly.
+data Camera { right: Spot, down: Spot, toward: Spot, sight: Vector }
 
 // With no axis, the view is from a little above and to one side, where no mirror or pentagon is
 // edge on, so that few balls hide others.
 fn Camera.new(axis: Axis?) -> Camera {
-  (toward, right) = match axis {
-    some(line) => (line.unit.to_floats(), level_with(line).unit.to_floats())
-    none => (vec3(0.32, 0.34, 1.0), vec3(1.0, 0.0, -0.32))
+  (sight, toward, right) = match axis {
+    some(line) => (line.unit, line.unit.to_floats(), level_with(line).unit.to_floats())
+    none => (
+      Vector(Golden(32, 0), Golden(34, 0), Golden(100, 0)),
+      vec3(0.32, 0.34, 1.0),
+      vec3(1.0, 0.0, -0.32),
+    )
   }
 
-  Camera { right: unit(right), down: unit(right.cross(toward)), toward: unit(toward) }
+  Camera { right: unit(right), down: unit(right.cross(toward)), toward: unit(toward), sight }
 }
 
 // Putting a blue axis across the picture makes a symmetrical sculpture stand upright.
@@ -156,6 +161,9 @@ pub inline fn Viewport.spots(self, balls: Sites, first: Size) -> Batch {
 pub fn Viewport.spot(self, position: Vector) -> Spot {
   @camera.project(position.minus(@anchor)) - @corner
 }
+
+// It's greater for a position that's nearer the viewer. Unlike a spot's z, it isn't rounded.
+pub fn Viewport.rank(self, position: Vector) -> i128 { position.dot(@camera.sight).rank() }
 
 // Returns none if there's nothing to see.
 pub fn Scene.of(model: Sculpture, axis: Axis?) -> Scene? {

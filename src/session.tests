@@ -594,3 +594,20 @@ test "so is one that would touch another, and the nearer ball's is shown" {
   expect reply_to("{names}; ball 1 0 -4 as q; ball 4 0 0 as p; ball 4 0 -6; view b3")
     == "    front   q                       p\nNot labeled: background touch 6\n"
 }
+
+test "a label may be as wide as the screen, and no wider" {
+  name = "w".repeat(80)
+  expect reply_to("ball 0 0 0 as {name}; view") == "{name}\n"
+  expect reply_to("ball 0 0 0 as {name}w; ball 0 0 -2; view b3") == "    2\nNot labeled: {name}w\n"
+}
+
+// Each pair is at the same depth, or all but, and falls on one cell.
+test "the nearer ball is told exactly, and in a tie the higher number is shown" {
+  (balls, axis, left_out) = each(
+    ("ball 0 0 0; ball 13-8phi 0 0", "b3", 1),
+    ("ball 0 0 0; ball -221+136phi 208-128phi 0; ball 0 -999 0", "", 1),
+    ("ball 0 0 -9; ball 0 0 591286729879-365435296162phi; ball 0 0 0; remove 1", "b3", 2),
+    ("ball 0 0 -9; ball 0 0 -591286729879+365435296162phi; ball 0 0 0; remove 1", "b3", 3),
+  )
+  expect reply_to("{balls}; view {axis}").ends_with("\nNot labeled: {left_out}\n")
+}

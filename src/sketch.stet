@@ -5,6 +5,7 @@ import ./projection { Spot, Viewport }
 import ./sculpture { Ball, Sculpture, Strut }
 import ./points
 import ./sites { Sites }
+import ./space { Vector }
 
 // Beyond these counts, labels and then the balls themselves would hide the struts.
 const max_labeled_balls = 24
@@ -40,29 +41,25 @@ data Dot { x: u32, y: u32 }
 type Layer { is_lit: List<Bool>, cells: List<Cell> }
 
 // Balls are shown by their labels or as o, and the tip of a strut that misses is an X. A large
-// sculpture shows only its loose balls, since the struts show where the others are.
+// sculpture shows only its loose balls, since the struts show where the others are. Any labels that
+// there's no room for are listed in a line under the picture.
 pub fn draw(model: Sculpture, view: Viewport, screen: Screen) -> Text {
   fit = min(F64(2 * screen.columns - 1) / view.size.x, F64(4 * screen.rows - 1) / view.size.y)
   canvas = Canvas { view, screen, scale: min(fit, max_scale) }
   misses = model.sorted_misses()
   var cells = canvas.draw_struts(model, misses)
-  if model.ball_count() <= max_marked_balls {
-    spots = model.balls().map(ball => (ball, view.spot(model.point(ball))))
-    for (ball, spot) in spots.sorted_by(((_, at)) => at.z) {
-      text = if spots.size <= max_labeled_balls { model.label(ball) } else { "o" }
-      canvas.write(edit cells, spot, text, :plain)
-    }
-  } else {
-    for ball in loose_balls(model) {
-      canvas.write(edit cells, view.spot(model.point(ball)), "o", :plain)
-    }
+  is_labeled = model.ball_count() <= max_labeled_balls
+  if not is_labeled {
+    marked = if model.ball_count() <= max_marked_balls { model.balls() } else { loose_balls(model) }
+    for ball in marked { canvas.mark(edit cells, model.point(ball), 'o', :plain) }
   }
 
-  for strut in misses {
-    canvas.write(edit cells, view.spot(model.tip(strut)), "X", :alarm)
-  }
+  for strut in misses { canvas.mark(edit cells, model.tip(strut), 'X', :alarm) }
 
-  text_of(cells, screen)
+  left_out = if is_labeled { canvas.label_balls(edit cells, model) } else { List<Ball>() }
+  picture = text_of(cells, screen)
+  if left_out.is_empty() { return picture }
+  picture + "Not labeled: {left_out.map(ball => model.label(ball)).join(" ")}\n"
 }
 
 // The balls that no strut starts from or lands in.
@@ -209,13 +206,33 @@ inline fn advance(edit coordinate: Int, edit remainder: Int, distance: Int, step
   remainder -= carry * 2 * steps
 }
 
-// Text that would run off the right edge is moved left.
-fn Canvas.write(self, edit cells: [Cell], spot: Spot, text: Str, style: Style) {
-  dot = @locate(spot)
+fn Canvas.mark(self, edit cells: [Cell], position: Vector, symbol: Char, style: Style) {
+  dot = @locate(@view.spot(position))
+  cells[@cell_index(dot.x, dot.y)] = Cell { symbol, style }
+}
+
+// Labels the nearest balls first, and in a tie the higher number. Returns those that there's no
+// room for, in order.
+fn Canvas.label_balls(self, edit cells: [Cell], model: Sculpture) -> List<Ball> {
+  var left_out = List<Ball>()
+  for ball in reverse model.balls().sorted_by(ball => (@view.rank(model.point(ball)), ball)) {
+    if not @write_label(edit cells, model.point(ball), model.label(ball)) { left_out.push(ball) }
+  }
+
+  left_out.sorted()
+}
+
+// A label that would run off the right edge is moved left. If it's wider than the screen, or would
+// cover or touch a symbol in its row, this writes nothing and returns false.
+fn Canvas.write_label(self, edit cells: [Cell], position: Vector, label: Str) -> Bool {
+  dot = @locate(@view.spot(position))
   edit row = cells.chunk(dot.y / 4, @screen.columns)
-  shown = text.bytes.first_items(row.size)
-  start = min(Int(dot.x) / 2, row.size - shown.size)
-  for offset, byte in shown { row[start + offset] = Cell { symbol: Char(byte), style } }
+  if label.size > row.size { return false }
+  start = min(Int(dot.x) / 2, row.size - label.size)
+  around = row[max(start - 1, 0)..min(start + label.size + 1, row.size)]
+  if around.any(cell => cell.symbol is not none) { return false }
+  for offset, byte in label.bytes { row[start + offset] = Cell { symbol: Char(byte) } }
+  true
 }
 
 fn row_text(row: [Cell], has_color: Bool) -> Text {

@@ -20,12 +20,8 @@ fn plain_draw(model: Sculpture, axis: Axis?, screen: Screen) -> Text? {
 
   for line in scene.lines { canvas.draw_line(scene, line) }
   if scene.dots.size <= max_marked_balls or scene.lines.is_empty() {
-    for dot in scene.dots.sorted_by(dot => dot.at.z) {
-      canvas.write(
-        dot.at,
-        if scene.dots.size <= max_labeled_balls { dot.label } else { "o" },
-        :plain,
-      )
+    for dot in scene.dots {
+      if scene.dots.size > max_labeled_balls { canvas.write(dot.at, "o", :plain) }
     }
   } else {
     struts = model.struts()
@@ -42,7 +38,42 @@ fn plain_draw(model: Sculpture, axis: Axis?, screen: Screen) -> Text? {
     if line.meant_for is not none { canvas.write(line.tip, "X", :alarm) }
   }
 
-  text_of(canvas.rows.flatten(), screen)
+  listed = if scene.dots.size <= max_labeled_balls { canvas.add_labels(scene) } else { "" }
+  text_of(canvas.rows.flatten(), screen) + listed
+}
+
+// Returns the line that lists the rest. These sculptures are small, so depths that differ by less
+// than a billionth are the same.
+fn PlainCanvas.add_labels(edit self, scene: Scene) -> Text {
+  var order = List.filled_by(scene.dots.size, index => index), shown = Set<Int>()
+  order.sort_with((a, b) => {
+    lead = scene.dots[a].at.z - scene.dots[b].at.z
+    if lead.abs() < 1e-9 { a > b } else { lead > 0.0 }
+  })
+
+  for index in order {
+    dot = scene.dots[index]
+    ((x, y), width) = (@locate(dot.at), @rows[0].size)
+    start = min(x / 2, width - dot.label.size)
+    var has_room = dot.label.size <= width
+    for column, cell in @rows[y / 4] {
+      if cell.symbol is not none and start - 1 <= column <= start + dot.label.size {
+        has_room = false
+      }
+    }
+
+    if has_room {
+      @write(dot.at, dot.label, :plain)
+      shown.add(index)
+    }
+  }
+
+  var listed = ""
+  for index, dot in scene.dots {
+    if not shown.has(index) { listed.add(" {dot.label}") }
+  }
+
+  if listed.is_empty() { "" } else { "Not labeled:{listed}\n" }
 }
 
 // Returns the column and the row of the dot that a spot falls on.
@@ -73,9 +104,8 @@ fn PlainCanvas.draw_line(edit self, scene: Scene, line: Line) {
 fn PlainCanvas.write(edit self, spot: Spot, text: Str, style: Style) {
   (x, y) = @locate(spot)
   edit row = @rows[y / 4]
-  shown = text.bytes.first_items(row.size)
-  start = min(x / 2, row.size - shown.size)
-  for offset, byte in shown { row[start + offset] = Cell { symbol: Char(byte), style } }
+  start = min(x / 2, row.size - text.size)
+  for offset, byte in text.bytes { row[start + offset] = Cell { symbol: Char(byte), style } }
 }
 
 fn picture(model: Sculpture, axis: Axis?, screen: Screen) -> Text? {
@@ -110,7 +140,7 @@ test "color is used only if the screen has it, and is turned off again" {
 test "any sculpture fits any screen" (steps: List<Edit>, columns: u8, rows: u8) {
   screen = Screen { columns: Int(columns) + 1, rows: Int(rows) + 1 }
   text = picture(built(steps), none, screen) else return
-  lines = text.lines().map(line => line.char_count())
+  lines = split_view(text).0.map(line => line.char_count())
   expect 1 <= lines.size <= screen.rows and lines.all(width => width <= screen.columns)
 }
 
@@ -163,6 +193,17 @@ test "it draws what the plain version does" (
   (model, along) = (built(steps), axis.map(index => kit.axes[index]))
   screen = Screen { columns: Int(columns) + 1, rows: Int(rows) + 1, has_color }
   expect picture(model, along, screen) == plain_draw(model, along, screen)
+}
+
+// Many of their balls are equally near, though rounding gives them different depths.
+test "so it does for the samples, on a screen where labels compete"
+    with Fs, Disk, FileInfo, FileControl = FakeDisk.new() {
+  model = sample(each("dodecahedron", "pentagram", "spire"))
+  screen = each(Screen {}, Screen { columns: 9, rows: 3 })
+  for index in 0..=kit.axis_count {
+    axis = kit.axes.get(index)
+    expect picture(model, axis, screen) == plain_draw(model, axis, screen)
+  }
 }
 
 test "so it does for one that's too large to show every ball" (
