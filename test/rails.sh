@@ -1,0 +1,39 @@
+#!/bin/sh
+# The time of a check on a row of copies has to follow its length, whichever way it points. Each run
+# of the built program, $PROGRAM, takes a few seconds at most, and the time limit is there to catch
+# work that has become quadratic.
+set -eu
+
+# Runs the commands in $1, and saves their replies in the file out.
+run() {
+  code=0
+  printf '%s\n' "$1" | tr ';' '\n' | timeout 40 "$PROGRAM" > out || code=$?
+  [ "$code" = 0 ] || { echo "$1: exited with $code (124 means too slow)"; exit 1; }
+}
+
+# A rail along x, with a crossbar over each strut, is of nearly the largest size.
+run 'ball 0 0 0; strut 1 b1+1; ball 1 -1 0; strut 3 b1+2; repeat along b1+1 1999998; check
+  remove 3; check'
+tail -n +5 out > replies
+cmp replies - <<'END'
+Repeated, making 5,999,998 balls and 3,999,998 struts.
+5,999,998 balls and 3,999,998 struts in 2,000,000 parts, with 0 independent loops.
+CLOSED: every strut lands exactly, so every loop closes.
+Warning: struts that cross: 1999999
+  b1+1 from 1 to 2 crosses b1+2 from 3 to 4
+  b1+1 from 2 to 5 crosses b1+2 from 6 to 7
+  b1+1 from 5 to 8 crosses b1+2 from 9 to 10
+  b1+1 from 8 to 11 crosses b1+2 from 12 to 13
+  b1+1 from 11 to 14 crosses b1+2 from 15 to 16
+  and 1999994 more, too many to list
+Removed, leaving 5,999,997 balls and 3,999,997 struts.
+5,999,997 balls and 3,999,997 struts in 2,000,000 parts, with 0 independent loops.
+CLOSED: every strut lands exactly, so every loop closes.
+Warning: struts that cross: 1999998
+  b1+1 from 2 to 5 crosses b1+2 from 6 to 7
+  b1+1 from 5 to 8 crosses b1+2 from 9 to 10
+  b1+1 from 8 to 11 crosses b1+2 from 12 to 13
+  b1+1 from 11 to 14 crosses b1+2 from 15 to 16
+  b1+1 from 14 to 17 crosses b1+2 from 18 to 19
+  and 1999993 more, too many to list
+END
