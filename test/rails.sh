@@ -4,16 +4,16 @@
 # work that has become quadratic.
 set -eu
 
-# Runs the commands in $1, and saves their replies in the file out.
+# Runs the commands in $1 for up to $2 seconds, and saves their replies in the file out.
 run() {
   code=0
-  printf '%s\n' "$1" | tr ';' '\n' | timeout 40 "$PROGRAM" > out || code=$?
+  printf '%s\n' "$1" | tr ';' '\n' | timeout "$2" "$PROGRAM" > out || code=$?
   [ "$code" = 0 ] || { echo "$1: exited with $code (124 means too slow)"; exit 1; }
 }
 
 # A rail along x, with a crossbar over each strut, is of nearly the largest size.
 run 'ball 0 0 0; strut 1 b1+1; ball 1 -1 0; strut 3 b1+2; repeat along b1+1 1999998; check
-  remove 3; check'
+  remove 3; check' 40
 tail -n +5 out > replies
 cmp replies - <<'END'
 Repeated, making 5,999,998 balls and 3,999,998 struts.
@@ -37,3 +37,30 @@ Warning: struts that cross: 1999998
   b1+1 from 14 to 17 crosses b1+2 from 18 to 19
   and 1999993 more, too many to list
 END
+
+# Prints the commands for a rail along the strut $1$2, with a million crossbars along $3$4.
+rail() {
+  echo "ball 0 0 0; strut 1 ${1}4$2; strut 1 ${1}1$2 ${3}1-$4; remove 3; strut 4 ${3}2+$4"
+  echo "repeat along ${1}4$2 999999"
+}
+
+expect_counts() {
+  counts=$(sed -n 's/^Warning: struts that cross: //p' out | xargs)
+  [ "$counts" = "$1" ] || { echo "expected $1 crossings: $(head -n 30 out)"; exit 1; }
+}
+
+# The rail runs along each axis in turn, with its crossbars along the next. Each takes a second.
+color=r
+step=+6
+for next in b:15 y:10 r:6; do
+  for axis in $(seq "${next#*:}"); do
+    run "$(rail "$color" "$step" "${next%:*}" "$axis"); check" 20
+    expect_counts 1000000
+    color=${next%:*}
+    step=$([ $((axis % 2)) = 0 ] && echo "+$axis" || echo "-$axis")
+  done
+done
+
+# The full list, and a check that knows nothing of how the rail was made, have ways of their own.
+run "$(rail y -2 r 3); check all; save rail; load rail; check" 40
+expect_counts '1000000 1000000'
