@@ -25,6 +25,7 @@
 14. After a move, `check` gives the gaps and the warnings for where the balls now are.
 15. Neither `check all` nor Ctrl-C at the prompt costs the builder the sculpture.
 16. Every label in a view is the whole label of a ball that's there.
+17. The time of a check on a row of copies follows its length, whichever way it points.
 
 ## Other rules
 - Balls are numbered as they're placed, and a removed ball's number isn't used again. A ball has at

@@ -142,6 +142,9 @@ edits in between, and then save, load and view it.
 has changed since the last one, unless that's more than 200 balls and struts. `check all` lists
 everything afresh.
 
+A row of the largest size is checked in a few seconds, whichever way it points: a rail with two million
+crossbars takes under 2 s, or 6 s just after `load`. The slowest row found took 13 s after `load`.
+
 A route, or finding that there's none, takes up to about 0.15 s in the samples and among 100,000
 struts. The slowest case found took 2 s, beside 100,000 struts that all but coincide.
 
@@ -207,7 +210,8 @@ The proofs take the directions and lengths of the kit's struts as given.
 - That Ctrl-C keeps the sculpture, at the prompt and during a command, and that it ends a script.
 - That `save` and `draw` replace no file but the one that was named.
 - A save is all or nothing, under simulated crashes and power cuts, and a broken file is refused.
-- That the time of a `repeat along`, and of the check after it, follows the size of what it makes.
+- That the time of a `repeat along`, and of the check after it, follows the size of what it makes,
+  and that a long rail is checked quickly along every axis.
 - The kit's geometry and the tables made from it, the symmetries, the samples and the pictures.
   That includes reading a view's labels back, to see that each is whole or else listed.
 - The warnings. The full lists are compared with trying every pair. The quick counts, and what a check
@@ -224,7 +228,7 @@ The proofs take the directions and lengths of the kit's struts as given.
 | journal, snapshot | Undo, and what it means for two states to be the same |
 | file_format, saved, writing, reading, loading, whole_file, storage | Files |
 | inspection, closure, network | The check's report, its gaps, and its parts and loops |
-| crossings, near_misses | The full lists of warnings |
+| crossings, ranked_set, near_misses | The full lists of warnings |
 | census, layout, planes, plane_count, crossing_test, line_count, crowding, spots | Counting the warnings quickly |
 | tiling, tile_count | Counting them in rows of copies, from one copy or a few |
 | survey, news, clashes, contacts | Keeping a check's findings up to date |

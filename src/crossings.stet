@@ -10,6 +10,7 @@ import ./frame { Frame }
 import ./golden { Golden }
 import ./kit { AxisIndex }
 import ./planes { Axes, Hashes }
+import ./ranked_set { RankedSet }
 import ./sculpture { Ball, Strut }
 import ./space { Vector }
 
@@ -149,8 +150,8 @@ pub fn cross_axes(
   found
 }
 
-// Moves across the plane a column at a time, with a bit set for each row that reaches past it on
-// both sides. The bits are in order of height, so a column crosses those in one run of them.
+// Moves across the plane a column at a time, with a set of the rows that reach past it on both
+// sides. The rows are in order of height, so a column crosses those of the set in one range.
 fn sweep(
   frame: Frame,
   take rows: List<Flat>,
@@ -164,43 +165,27 @@ fn sweep(
   by_low.sort_with((a, b) => rows[a].low < rows[b].low)
   by_high.sort_with((a, b) => rows[a].high < rows[b].high)
 
-  var spanning = List.filled(rows.size.ceil_div(64), u64(0)), begun = 0, ended = 0
+  var spanning = RankedSet(rows.size), begun = 0, ended = 0
   for column in columns {
     while by_low.get(begun) is some(row) and rows[row].low < column.fixed {
-      spanning[row / 64] |= u64(1) << (row % 64)
+      spanning.add(row)
       begun += 1
     }
 
     while by_high.get(ended) is some(row) and rows[row].high <= column.fixed {
-      spanning[row / 64] &= ~(u64(1) << (row % 64))
+      spanning.remove(row)
       ended += 1
     }
 
-    from = rows.partition_point(row => row.fixed <= column.low)
-    to = rows.partition_point(row => row.fixed < column.high)
-    for word in from / 64..to.ceil_div(64) {
-      var crossed = spanning[word] & bits_below(to - 64 * word) & ~bits_below(from - 64 * word)
-      found.count += crossed.count_ones()
-      while crossed != 0 and found.examples.size < max_examples {
-        row = rows[64 * word + crossed.trailing_zeros()]
-        found.examples.push(Crossing {
-          first: row.link.strut(frame),
-          second: column.link.strut(frame),
-        })
-
-        crossed &= crossed - 1
-      }
+    from = spanning.count_below(rows.partition_point(row => row.fixed <= column.low))
+    to = spanning.count_below(rows.partition_point(row => row.fixed < column.high))
+    found.count += to - from
+    for rank in from..min(to, from + max_examples - found.examples.size) {
+      found.examples.push(Crossing {
+        first: rows[spanning.at(rank)].link.strut(frame),
+        second: column.link.strut(frame),
+      })
     }
-  }
-}
-
-fn bits_below(position: Int) -> u64 {
-  if position <= 0 {
-    0
-  } else if position >= 64 {
-    u64.max_value()
-  } else {
-    (u64(1) << position) - 1
   }
 }
 
