@@ -1,9 +1,7 @@
 # Notes
 
 ## Open questions about the spec
-- What should `move` do when another ball is exactly at the new place? The ticket doesn't say. Two
-  balls can't share a point (rule 1), and merging them would lose a number and maybe a name (rule
-  13). So it's refused, and the reply names the ball that's there. Remove or move that one first.
+None.
 
 ## Rules that must always hold
 1. Two balls are one ball when their coordinates are exactly equal, and never otherwise.
@@ -36,6 +34,7 @@
   makes the verdict OPEN, whether or not a loop runs through it, and even if two gaps would cancel.
 - A strut that misses lands only in the ball that it's meant for. Moving another ball to its tip
   changes nothing about it, and its tip may be beyond the limit on coordinates.
+- A move onto another ball is refused, and the reply names the ball that's there.
 - Moving a ball to where it already is gives the usual reply, and is no step to undo.
 - Removing a ball removes its struts.
 - A ball may be placed where no struts could lead from the center, such as (1, 0, 0) from the
