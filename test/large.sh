@@ -102,7 +102,8 @@ bridge 1 3 16
 END
 
 # A million struts, in copies that overlap a little and then a lot. The sums are those of what the
-# program printed and saved before it was tuned, when it checked everything afresh each time.
+# program printed and saved before it was tuned, when it checked everything afresh each time,
+# apart from the words "too many to list".
 expect_sums() {
   expect_output <<END
 sample hyperdodecahedron
@@ -125,4 +126,4 @@ END
 }
 
 expect_sums b4 '2724214143 4134 180984066 58443471'
-expect_sums b1 '1958003836 5506 2574094723 64292027'
+expect_sums b1 '3104489385 5478 2574094723 64292027'
