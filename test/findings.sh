@@ -112,3 +112,52 @@ expect_limit "$pierced" 'strut 1 b1+2; ball 0 1 0' 'balls that nearly coincide'
 # Gaps are listed however many there are.
 report_on 'ball 5 0 0; strut 1 b1+1 to 2' 1000001
 expect_listed 'OPEN: 1,000,001 struts miss their balls.' 1000001
+
+# A few edits after a check take the crossings past the limit, and add six near misses.
+timeout 60 "$PROGRAM" > out <<'END'
+ball 0 0 0
+strut 1 b1+2
+ball -1 1 0
+strut 3 b1+1
+repeat along b1+2 999999
+check
+ball 0 1 -1 as bar
+strut bar b1+3
+ball 50 0 0 as a
+ball 47+2phi 0 0 as b
+ball 52-phi 0 0 as c
+ball 55-3phi 0 0 as d
+ball 42+5phi 0 0 as e
+ball 63-8phi 0 0 as f
+ball 29+13phi 0 0 as g
+check all
+END
+
+sed 1,5d out | grep -v -e '^Ball ' -e 'ends in a new ball' > replies
+cmp replies - <<'END'
+3,000,001 balls and 2,000,000 struts in 1,000,001 parts, with 0 independent loops.
+CLOSED: every strut lands exactly, so every loop closes.
+Warning: struts that cross: 1000000
+  b1+1 from 3 to 4 crosses b1+2 from 1 to 2
+  b1+1 from 6 to 7 crosses b1+2 from 2 to 5
+  b1+1 from 9 to 10 crosses b1+2 from 5 to 8
+  b1+1 from 12 to 13 crosses b1+2 from 8 to 11
+  b1+1 from 15 to 16 crosses b1+2 from 11 to 14
+  and 999995 more, which `check all` lists
+3,000,010 balls and 2,000,001 struts in 1,000,009 parts, with 0 independent loops.
+CLOSED: every strut lands exactly, so every loop closes.
+Warning: balls that nearly coincide: 6
+  ball b misses ball a by (3-2phi, 0, 0), about 0.236
+  ball c misses ball b by (-5+3phi, 0, 0), about 0.146
+  ball d misses ball c by (-3+2phi, 0, 0), about 0.236
+  ball e misses ball d by (13-8phi, 0, 0), about 0.0557
+  ball f misses ball e by (-21+13phi, 0, 0), about 0.0344
+  ball g misses ball f by (34-21phi, 0, 0), about 0.0213
+Warning: struts that cross: 1000002
+  b1+1 from 3 to 4 crosses b1+2 from 1 to 2
+  b1+1 from 6 to 7 crosses b1+2 from 2 to 5
+  b1+1 from 9 to 10 crosses b1+2 from 5 to 8
+  b1+1 from 12 to 13 crosses b1+2 from 8 to 11
+  b1+1 from 15 to 16 crosses b1+2 from 11 to 14
+  and 999997 more, too many to list
+END

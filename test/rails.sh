@@ -38,6 +38,20 @@ Warning: struts that cross: 1999998
   and 1999993 more, too many to list
 END
 
+# A shorter one has few enough crossings to list.
+run 'ball 0 0 0; strut 1 b1+1; ball 1 -1 0; strut 3 b1+2; repeat along b1+1 900000; check
+  remove 3; check' 20
+sed 1,5d out | grep -v -e ' crosses ' -e '^CLOSED' > replies
+cmp replies - <<'END'
+2,700,004 balls and 1,800,002 struts in 900,002 parts, with 0 independent loops.
+Warning: struts that cross: 900001
+  and 899996 more, which `check all` lists
+Removed, leaving 2,700,003 balls and 1,800,001 struts.
+2,700,003 balls and 1,800,001 struts in 900,002 parts, with 0 independent loops.
+Warning: struts that cross: 900000
+  and 899995 more, which `check all` lists
+END
+
 # Prints the commands for a rail along the strut $1$2, with a million crossbars along $3$4.
 rail() {
   echo "ball 0 0 0; strut 1 ${1}4$2; strut 1 ${1}1$2 ${3}1-$4; remove 3; strut 4 ${3}2+$4"
