@@ -139,8 +139,8 @@ edits in between, and then save, load and view it.
 | 260 bridges, of which 10 are searched to the limit of 16 | 0.01 s | 3 MB |
 
 `python3 bench/loads.py FOLDER` writes those scripts, after `stet build`. A check looks only at what
-has changed since the last one, unless that's more than 200 balls and struts. `check all` lists
-everything afresh.
+has changed since the last one, unless that's more than 200 balls and struts. `check all` makes
+its lists afresh, and holds them in memory until they're printed. Ten million gaps took 5 GB in all.
 
 A row of the largest size is checked in a few seconds, whichever way it points: a rail with two million
 crossbars takes under 2 s, or 6 s just after `load`. The slowest row found took 13 s after `load`.
