@@ -13,7 +13,7 @@ import ./plane_count { PlaneCounter }
 import ./planes { Axes, Family }
 
 // The sets say where to look for examples. They may have axes that have none.
-pub data Tally {
+pub data ClashCounts {
   crossings: Int = 0,
   piercings: Int = 0,
   crossed_by: [Axes; kit.axis_count] = [0; kit.axis_count],  // For each axis, some that cross it.
@@ -23,68 +23,68 @@ pub data Tally {
 // Fewer struts than this aren't worth sharing between cores.
 const min_shared_struts = 2000
 
-pub fn Tally.add(edit self, other: Tally, times: Int = 1) {
+pub fn ClashCounts.add(edit self, other: ClashCounts, times: Int = 1) {
   @crossings += times * other.crossings
   @piercings += times * other.piercings
   for axis in 0..kit.axis_count { @crossed_by[axis] |= other.crossed_by[axis] }
   @pierced |= other.pierced
 }
 
-pub fn Tally.add_crossings(edit self, first: AxisIndex, second: AxisIndex, count: Int) {
+pub fn ClashCounts.add_crossings(edit self, first: AxisIndex, second: AxisIndex, count: Int) {
   @crossings += count
   if count != 0 { @crossed_by[first] |= u32(1) << second }
 }
 
-pub fn Tally.add_piercings(edit self, axis: AxisIndex, count: Int) {
+pub fn ClashCounts.add_piercings(edit self, axis: AxisIndex, count: Int) {
   @piercings += count
   if count != 0 { @pierced |= u32(1) << axis }
 }
 
-pub fn Tally.may_cross(self, first: AxisIndex, second: AxisIndex) -> Bool {
+pub fn ClashCounts.may_cross(self, first: AxisIndex, second: AxisIndex) -> Bool {
   planes.has_axis(@crossed_by[first], second) or planes.has_axis(@crossed_by[second], first)
 }
 
-pub fn count(frame: Frame) -> Tally {
-  if frame.links.size == 0 { return Tally {} }
+pub fn count(frame: Frame) -> ClashCounts {
+  if frame.links.size == 0 { return ClashCounts {} }
   sorted = Layout.of(frame) else return count_far(frame)
 
   // Each job takes every so many of the families and the axes, and reuses its lists.
   jobs = if frame.links.size < min_shared_struts { 1 } else { 16 }
   sum(parallel.filled_by(jobs, job => {
-    var tally = Tally {}, in_planes = PlaneCounter(), on_lines = LineCounter()
+    var counts = ClashCounts {}, in_planes = PlaneCounter(), on_lines = LineCounter()
     for index in job..planes.families.size by jobs {
       family = planes.families[index]
-      tally.add(in_planes.count(sorted, family) else count_exactly(frame, family))
+      counts.add(in_planes.count(sorted, family) else count_exactly(frame, family))
     }
 
     for axis in jobs - 1 - job..kit.axis_count by jobs {
-      tally.add_piercings(axis, on_lines.count(sorted, axis))
+      counts.add_piercings(axis, on_lines.count(sorted, axis))
     }
 
-    tally
+    counts
   }))
 }
 
-pub fn sum(parts: [Tally]) -> Tally {
-  var total = Tally {}
+pub fn sum(parts: [ClashCounts]) -> ClashCounts {
+  var total = ClashCounts {}
   for part in parts { total.add(part) }
   total
 }
 
-fn count_far(frame: Frame) -> Tally {
+fn count_far(frame: Frame) -> ClashCounts {
   by_axis = crossings.struts_by_axis(frame, planes.all_axes)
-  var tally = count_pairs(frame, by_axis, crossings.axis_pairs(by_axis))
+  var counts = count_pairs(frame, by_axis, crossings.axis_pairs(by_axis))
   for axis, count in parallel.map(
     by_axis,
     struts => crossings.pierce_along_axis(frame, struts, 0).count,
   ) {
-    tally.add_piercings(axis, count)
+    counts.add_piercings(axis, count)
   }
 
-  tally
+  counts
 }
 
-fn count_exactly(frame: Frame, family: Family) -> Tally {
+fn count_exactly(frame: Frame, family: Family) -> ClashCounts {
   by_axis = crossings.struts_by_axis(frame, family.axes)
   count_pairs(frame, by_axis, crossings.axis_pairs(by_axis))
 }
@@ -93,11 +93,11 @@ fn count_pairs(
   frame: Frame,
   by_axis: [List<crossings.Link>],
   pairs: [(AxisIndex, AxisIndex)],
-) -> Tally {
+) -> ClashCounts {
   sum(parallel.map(pairs, ((first, second)) => {
-    var tally = Tally {}
+    var counts = ClashCounts {}
     count = crossings.cross_axes(frame, by_axis[first], by_axis[second], 0).count
-    tally.add_crossings(first, second, count)
-    tally
+    counts.add_crossings(first, second, count)
+    counts
   }))
 }

@@ -5,11 +5,11 @@ import ./sculpture { Sculpture }
 import ./space { Vector }
 
 fn expect_same_as_listing(model: Sculpture) {
-  tally = count(model.frame)
+  counts = count(model.frame)
   (crossed, pierced) = (crossings.crossings(model.frame, 5), crossings.piercings(model.frame, 5))
-  expect (tally.crossings, tally.piercings) == (crossed.count, pierced.count)
-  expect crossings.first_crossings(model.frame, tally, 5) == crossed.examples
-  expect crossings.first_piercings(model.frame, tally.pierced, 5) == pierced.examples
+  expect (counts.crossings, counts.piercings) == (crossed.count, pierced.count)
+  expect crossings.first_crossings(model.frame, counts, 5) == crossed.examples
+  expect crossings.first_piercings(model.frame, counts.pierced, 5) == pierced.examples
 }
 
 test "it counts what listing them does, whether or not the sculpture is spread out" {

@@ -1,7 +1,7 @@
 // The struts that cross, and those that run through a ball: how many there are, and the first few.
 // It can be kept up to date as the frame changes.
 import parallel
-import ./census { Tally }
+import ./census { ClashCounts }
 import ./contacts { Contact }
 import ./crossings { Crossing, Findings, Piercing }
 import ./frame { Frame }
@@ -16,59 +16,63 @@ pub const example_count = 5
 // A few more are kept, so that losing one seldom means looking for the next.
 const kept_piercings = 8
 
-pub type Clashes { tally: Tally, first_crossings: List<Crossing>, first_piercings: List<Piercing> }
+pub type Clashes {
+  counts: ClashCounts,
+  first_crossings: List<Crossing>,
+  first_piercings: List<Piercing>,
+}
 
 // The contacts that some changes have made, and those that they have broken.
 data Effects { made: List<Contact>, broken: List<Contact> }
 
-pub fn Clashes.new(frame: Frame, tally: Tally) -> Clashes {
+pub fn Clashes.new(frame: Frame, counts: ClashCounts) -> Clashes {
   (first_crossings, first_piercings) = frame.both(
-    () => crossings.first_crossings(frame, tally, example_count),
-    () => find_piercings(frame, tally),
+    () => crossings.first_crossings(frame, counts, example_count),
+    () => find_piercings(frame, counts),
   )
 
-  Clashes { tally, first_crossings, first_piercings }
+  Clashes { counts, first_crossings, first_piercings }
 }
 
-// Takes the tally from before the changes.
-pub fn Clashes.after(frame: Frame, earlier: Tally, places: Spots, changes: News) -> Clashes {
+// Takes the counts from before the changes.
+pub fn Clashes.after(frame: Frame, earlier: ClashCounts, places: Spots, changes: News) -> Clashes {
   effects = Effects(frame, places, changes)
-  tally = effects.applied_to(earlier)
+  counts = effects.applied_to(earlier)
 
   // Any piercings along other axes are among the effects, so there's no need to search those.
-  var found = Clashes(frame, Tally { ..tally, pierced: earlier.pierced })
-  found.tally = tally
+  var found = Clashes(frame, ClashCounts { ..counts, pierced: earlier.pierced })
+  found.counts = counts
   found.add_piercings(frame, effects.made, found.first_piercings.size < kept_piercings)
   found
 }
 
-fn find_piercings(frame: Frame, tally: Tally) -> List<Piercing> {
-  crossings.first_piercings(frame, tally.pierced, min(kept_piercings, tally.piercings))
+fn find_piercings(frame: Frame, counts: ClashCounts) -> List<Piercing> {
+  crossings.first_piercings(frame, counts.pierced, min(kept_piercings, counts.piercings))
 }
 
 pub fn Clashes.crossings(self) -> Findings<Crossing> {
-  Findings { count: @tally.crossings, examples: @first_crossings }
+  Findings { count: @counts.crossings, examples: @first_crossings }
 }
 
 pub fn Clashes.piercings(self) -> Findings<Piercing> {
-  Findings { count: @tally.piercings, examples: @first_piercings.first_items(example_count) }
+  Findings { count: @counts.piercings, examples: @first_piercings.first_items(example_count) }
 }
 
 // Takes account of the changes that have led to this frame.
 pub fn Clashes.update(edit self, frame: Frame, places: Spots, changes: News) {
   effects = Effects(frame, places, changes)
-  had_all_piercings = @first_piercings.size == @tally.piercings
-  @tally = effects.applied_to(@tally)
+  had_all_piercings = @first_piercings.size == @counts.piercings
+  @counts = effects.applied_to(@counts)
 
   if (effects.made + effects.broken).any(contact => @is_among_first_crossings(contact))
       or (changes.added + changes.removed).any(item => @may_reorder_crossings(item)) {
-    @first_crossings = crossings.first_crossings(frame, @tally, example_count)
+    @first_crossings = crossings.first_crossings(frame, @counts, example_count)
   }
 
   @first_piercings.retain(kept => not effects.broken.has(:piercing(kept)))
   @add_piercings(frame, effects.made, had_all_piercings)
-  if @first_piercings.size < min(example_count, @tally.piercings) {
-    @first_piercings = find_piercings(frame, @tally)
+  if @first_piercings.size < min(example_count, @counts.piercings) {
+    @first_piercings = find_piercings(frame, @counts)
   }
 }
 
@@ -123,16 +127,16 @@ fn Effects.new(frame: Frame, places: Spots, changes: News) -> Effects {
   Effects { made: found[..added].flatten(), broken: found[added..].flatten() }
 }
 
-fn Effects.applied_to(self, earlier: Tally) -> Tally {
-  var tally = copy earlier
+fn Effects.applied_to(self, earlier: ClashCounts) -> ClashCounts {
+  var counts = copy earlier
   for (list, change) in [(@made[..], 1), (@broken[..], -1)] {
     for contact in list {
       match contact {
-        :crossing(first, second) => tally.add_crossings(first, second, change)
-        :piercing(hit) => tally.add_piercings(hit.strut.piece.axis, change)
+        :crossing(first, second) => counts.add_crossings(first, second, change)
+        :piercing(hit) => counts.add_piercings(hit.strut.piece.axis, change)
       }
     }
   }
 
-  tally
+  counts
 }

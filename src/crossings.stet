@@ -5,7 +5,7 @@
 // they are. That keeps a crowded sculpture as quick as a sparse one. A strut that misses its ball
 // is left out, since it has to be moved anyway.
 import parallel
-import ./census { Tally }
+import ./census { ClashCounts }
 import ./frame { Frame }
 import ./golden { Golden }
 import ./kit { AxisIndex }
@@ -248,13 +248,17 @@ fn balls_in_line(frame: Frame, links: [Link]) -> List<Ball> {
     .flatten()
 }
 
-// Returns the first few of what `crossings` would, given a tally of the sculpture.
-pub fn first_crossings(frame: Frame, tally: Tally, max_examples: ListLimit) -> List<Crossing> {
-  wanted = min(max_examples, tally.crossings)
+// Returns the first few of what `crossings` would, given the frame's counts.
+pub fn first_crossings(
+  frame: Frame,
+  counts: ClashCounts,
+  max_examples: ListLimit,
+) -> List<Crossing> {
+  wanted = min(max_examples, counts.crossings)
   var pairs = List<(AxisIndex, AxisIndex)>(), examples = List<Crossing>()
   for first in 0..kit.axis_count {
     for second in first + 1..kit.axis_count {
-      if tally.may_cross(first, second) { pairs.push((first, second)) }
+      if counts.may_cross(first, second) { pairs.push((first, second)) }
     }
   }
 

@@ -43,26 +43,26 @@ fn gaps_text(model: Sculpture, edit found: Survey, gaps: [Gap], shown: Int) -> T
     return "CLOSED: every strut lands exactly, so every loop closes.\n"
   }
 
-  routes = found.routes_around(gaps.first_items(brief_count).map(gap => gap.strut))
+  paths = found.paths_around(gaps.first_items(brief_count).map(gap => gap.strut))
   var text = "OPEN: {gaps.size.with_noun("strut misses its ball", "struts miss their balls")}.\n"
   for index, gap in gaps[..min(shown, gaps.size)] {
     text.add("  {report.strut_text(model, gap.strut)} misses by {report.offset_text(gap.offset)}\n")
-    if index < brief_count { text.add("    {loop_text(model, routes[index])}\n") }
+    if index < brief_count { text.add("    {loop_text(model, paths[index])}\n") }
   }
 
   text + omitted_text(gaps.size, shown)
 }
 
 fn loop_text(model: Sculpture, linked: List<Ball>?) -> Text {
-  route = linked else return "no seated struts link those balls"
-  balls = if route.size <= max_balls_shown {
-    labels(model, route)
+  path = linked else return "no seated struts link those balls"
+  balls = if path.size <= max_balls_shown {
+    labels(model, path)
   } else {
     half = max_balls_shown / 2
-    "{labels(model, route.first_items(half))} ... {labels(model, route.last_items(half))}"
+    "{labels(model, path.first_items(half))} ... {labels(model, path.last_items(half))}"
   }
 
-  "in the loop of {route.size} struts through {balls}"
+  "in the loop of {path.size} struts through {balls}"
 }
 
 fn labels(model: Sculpture, balls: [Ball]) -> Text {

@@ -125,37 +125,37 @@ fn Network.smaller_part(edit self, from: Ball, to: Ball) -> List<u32>? {
   if have_met { none } else if first.is_dry() { first.balls } else { second.balls }
 }
 
-// Returns the balls along a shortest route, including both ends, or none if nothing joins them. Of
+// Returns the balls along a shortest path, including both ends, or none if nothing joins them. Of
 // the shortest, it's the one that takes the lowest ball that it can at each step back from the end.
-pub fn Network.route(edit self, start: Ball, end: Ball) -> List<Ball>? {
+pub fn Network.path(edit self, start: Ball, end: Ball) -> List<Ball>? {
   require start != end
 
   if not @are_linked(start, end) { return none }
   var first = Flood(end, first_side, edit @marks), second = Flood(start, second_side, edit @marks)
   if not @spread_both(edit first, edit second) { panic("they're linked") }
 
-  // A flood reaches each layer's balls in the order of their routes, so the first that will do is
+  // A flood reaches each layer's balls in the order of their paths, so the first that will do is
   // the best.
   goal = second.mark(second.depth())
   var ball = first.layer(first.depth())
       .first_where(near => @neighbor_marked(near, goal) is not none)
     else panic("the floods met")
-  var route: List<Ball> = [Int(ball)]
+  var path: List<Ball> = [Int(ball)]
   for depth in reverse 0..first.depth() {
     ball = @first_neighbor_in(first, depth, ball)
-    route.push(Int(ball))
+    path.push(Int(ball))
   }
 
-  route.reverse()
+  path.reverse()
   for depth in reverse 0..=second.depth() {
-    next = @neighbor_marked(u32(route[route.size - 1]), second.mark(depth))
-      else panic("it came this way")
-    route.push(Int(next))
+    next =
+      @neighbor_marked(u32(path[path.size - 1]), second.mark(depth)) else panic("it came this way")
+    path.push(Int(next))
   }
 
   first.erase(edit @marks)
   second.erase(edit @marks)
-  route.reversed()
+  path.reversed()
 }
 
 fn Network.neighbor_marked(self, ball: u32, mark: u8) -> u32? {

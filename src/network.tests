@@ -16,8 +16,8 @@ fn Joints.new(model: Sculpture) -> Joints {
   Joints { neighbors }
 }
 
-// Returns the balls along a shortest route, including both ends, or none if nothing joins them.
-fn Joints.route(self, start: Ball, end: Ball) -> List<Ball>? {
+// Returns the balls along a shortest path, including both ends, or none if nothing joins them.
+fn Joints.path(self, start: Ball, end: Ball) -> List<Ball>? {
   // Searching from the end leaves each ball pointing to the next one on its way there.
   var next: List<Ball?> = List.filled(@neighbors.size, none), queue = Deque<Ball>()
   next[end] = end
@@ -31,13 +31,13 @@ fn Joints.route(self, start: Ball, end: Ball) -> List<Ball>? {
     }
   }
 
-  var route: List<Ball> = [start], at = start
+  var path: List<Ball> = [start], at = start
   while at != end {
     at = next[at] else panic("the search came this way")
-    route.push(at)
+    path.push(at)
   }
 
-  route
+  path
 }
 
 fn plain_part_count(model: Sculpture) -> Int {
@@ -55,9 +55,9 @@ fn loop_count(model: Sculpture) -> Int {
   model.strut_count() - model.ball_count() + part_count(model)
 }
 
-fn route_in(model: Sculpture, start: Ball, end: Ball) -> List<Ball>? {
+fn path_in(model: Sculpture, start: Ball, end: Ball) -> List<Ball>? {
   var joints = Network(model.frame)
-  joints.route(start, end)
+  joints.path(start, end)
 }
 
 test "parts and loops are counted" {
@@ -72,12 +72,12 @@ test "parts and loops are counted" {
   expect (part_count(model), loop_count(model)) == (3, 0)
 }
 
-test "a route is a shortest one, and follows only seated struts" {
-  expect route_in(ring("b1+1 b1+1 b1+2 b1-1 b1-1 b1-2"), 1, 5) == [1, 6, 5]
+test "a path is a shortest one, and follows only seated struts" {
+  expect path_in(ring("b1+1 b1+1 b1+2 b1-1 b1-1 b1-2"), 1, 5) == [1, 6, 5]
   var open = ring("b2+1 b1+2 b1-1 b1-2")
-  expect route_in(open, 1, 4) == [1, 2, 3, 4]
+  expect path_in(open, 1, 4) == [1, 2, 3, 4]
   _ = open.remove_struts(2, 3)
-  expect route_in(open, 1, 4) is none
+  expect path_in(open, 1, 4) is none
 }
 
 test "it counts the parts that the plain version does" (steps: List<Edit>) {
@@ -85,8 +85,8 @@ test "it counts the parts that the plain version does" (steps: List<Edit>) {
   expect part_count(model) == plain_part_count(model)
 }
 
-// A grid has many routes that are equally short, and its balls are numbered at random.
-test "it finds the same routes as the plain search, as struts come and go" {
+// A grid has many paths that are equally short, and its balls are numbered at random.
+test "it finds the same paths as the plain search, as struts come and go" {
   var rng = random.new(each(0..4)), model = Sculpture.new(), cells = List.filled_by(64, n => n)
   rng.shuffle(edit cells)
   for cell in cells {
@@ -107,8 +107,8 @@ test "it finds the same routes as the plain search, as struts come and go" {
     }
 
     (start, end) = (1 + rng.below(32), 33 + rng.below(32))
-    expect joints.route(start, end) == Joints(model).route(start, end)
-    expect route_in(model, end, start) == Joints(model).route(end, start)
+    expect joints.path(start, end) == Joints(model).path(start, end)
+    expect path_in(model, end, start) == Joints(model).path(end, start)
     expect joints.part_count(model.misses) == plain_part_count(model)
   }
 }

@@ -2,7 +2,7 @@
 //
 // The struts are dealt into buckets by a hash of their planes, which keeps them in the layout's
 // order. Each is then tried against those after it in its bucket that begin before it ends.
-import ./census { Tally }
+import ./census { ClashCounts }
 import ./crossing_test { Stick }
 import ./kit
 import ./layout { Layout }
@@ -47,22 +47,22 @@ pub type PlaneCounter {
 pub fn PlaneCounter.new() -> PlaneCounter { PlaneCounter {} }
 
 // Returns none if the planes are too crowded for this method.
-pub fn PlaneCounter.count(edit self, sorted: Layout, family: Family) -> Tally? {
+pub fn PlaneCounter.count(edit self, sorted: Layout, family: Family) -> ClashCounts? {
   sorted.select(family.axes, edit @indexes)
   @flatten(sorted, family)
   @deal()
 
-  var tally = Tally {}, rounds_left = max_rounds_per_strut * @order.size, first = 0
+  var counts = ClashCounts {}, rounds_left = max_rounds_per_strut * @order.size, first = 0
   while first < @order.size {
     var end = min(first + batch_size, @order.size)
     while end < @order.size and @buckets[@order[end]] == @buckets[@order[end - 1]] { end += 1 }
     @batch.fill(@order[first..end], @flats, @buckets, family)
-    rounds_left = @batch.count(edit tally, rounds_left)
+    rounds_left = @batch.count(edit counts, rounds_left)
     if rounds_left < 0 { return none }
     first = end
   }
 
-  tally
+  counts
 }
 
 fn PlaneCounter.flatten(edit self, sorted: Layout, family: Family) {
@@ -169,7 +169,7 @@ inline fn row_at<T: Plain>(list: [T], at: Size) -> [T; lanes] {
 
 // Tries a row of struts against the row that's one further on, then two, and so on. Returns how
 // many of those rounds are left, and gives up if there are too few.
-simd fn Batch.count(self, edit tally: Tally, max_rounds: Int) -> Int {
+simd fn Batch.count(self, edit counts: ClashCounts, max_rounds: Int) -> Int {
   room = @size + 2 * lanes
   (xs, ys, dxs, dys) = (@xs[..room], @ys[..room], @dxs[..room], @dys[..room])
   (sums, begins, ends, axes) = (@planes[..room], @begins[..room], @ends[..room], @axes[..room])
@@ -177,7 +177,7 @@ simd fn Batch.count(self, edit tally: Tally, max_rounds: Int) -> Int {
   for first in 0..@size by lanes {
     (x, y, dx, dy) = (row_at(xs, first), row_at(ys, first), row_at(dxs, first), row_at(dys, first))
     (plane, end) = (row_at(sums, first), row_at(ends, first))
-    var counts = [u64(0); lanes], crossed_by = [u64(0); lanes], other = first + 1
+    var crossings = [u64(0); lanes], crossed_by = [u64(0); lanes], other = first + 1
     while other < room - lanes {
       var is_any_near = false
       for k in 0..lanes { is_any_near |= begins[other + k] < end[k] }
@@ -189,7 +189,7 @@ simd fn Batch.count(self, edit tally: Tally, max_rounds: Int) -> Int {
         later = Stick { x: xs[at], y: ys[at], dx: dxs[at], dy: dys[at] }
         is_crossed =
           (begins[at] < end[k]) & (sums[at] == plane[k]) & crossing_test.do_cross(own, later)
-        counts[k] = if is_crossed { counts[k] +% 1 } else { counts[k] }
+        crossings[k] = if is_crossed { crossings[k] +% 1 } else { crossings[k] }
         crossed_by[k] |= if is_crossed { axes[at] } else { 0 }
       }
 
@@ -197,8 +197,8 @@ simd fn Batch.count(self, edit tally: Tally, max_rounds: Int) -> Int {
     }
 
     for k in 0..min(lanes, @size - first) {
-      tally.crossings += Int(counts[k])
-      tally.crossed_by[axes[first + k].trailing_zeros()] |= u32(crossed_by[k])
+      counts.crossings += Int(crossings[k])
+      counts.crossed_by[axes[first + k].trailing_zeros()] |= u32(crossed_by[k])
     }
 
     rounds_left -= other - first

@@ -19,7 +19,7 @@ pub type Survey {
   crowding: Crowding,
   places: Spots,
   network: Network,
-  routes: Map<(Ball, Ball), List<Ball>> = Map(),  // Those that were asked for lately.
+  paths: Map<(Ball, Ball), List<Ball>> = Map(),  // Those that were asked for lately.
 }
 
 // Takes a survey of the same sculpture from its last check, if there's one.
@@ -60,7 +60,7 @@ fn from_scratch(frame: Frame) -> (Clashes, Crowding, Spots) {
 fn from_tiling(frame: Frame, tiled: Tiling, changes: News) -> (Clashes, Crowding, Spots) {
   places = Spots(frame.sites)
   (found, crowding) = frame.both(
-    () => Clashes.after(frame, tiled.tally(), places, changes),
+    () => Clashes.after(frame, tiled.count_clashes(), places, changes),
     () => {
       var crowded = tiled.crowding()
       update_crowding(edit crowded, frame, places, changes)
@@ -84,14 +84,14 @@ pub fn Survey.near_misses(self, frame: Frame) -> Findings<NearMiss> {
 
 pub fn Survey.part_count(self, misses: Set<Strut>) -> Int { @network.part_count(misses) }
 
-// Returns the route of seated struts between each strut's balls, as `Network.route` gives it.
-pub fn Survey.routes_around(edit self, struts: [Strut]) -> List<List<Ball>?> {
-  earlier = replace(edit @routes, Map())
+// Returns the path of seated struts between each strut's balls, as `Network.path` gives it.
+pub fn Survey.paths_around(edit self, struts: [Strut]) -> List<List<Ball>?> {
+  earlier = replace(edit @paths, Map())
   struts.map(strut => {
     ends = (strut.to, strut.from)
-    route = earlier.get(ends) else try @network.route(strut.to, strut.from)
-    @routes[ends] = route
-    some(route)
+    path = earlier.get(ends) else try @network.path(strut.to, strut.from)
+    @paths[ends] = path
+    some(path)
   })
 }
 
@@ -104,7 +104,7 @@ fn Survey.update(edit self, frame: Frame, changes: News) {
   _ = parallel.both_complete(
     () => @clashes.update(frame, @places, changes),
     () => {
-      update_network(edit @network, edit @routes, frame, changes)
+      update_network(edit @network, edit @paths, frame, changes)
       update_crowding(edit @crowding, frame, @places, changes)
     },
   )
@@ -118,14 +118,14 @@ fn update_crowding(edit crowding: Crowding, frame: Frame, places: Spots, changes
 
 fn update_network(
   edit joints: Network,
-  edit routes: Map<(Ball, Ball), List<Ball>>,
+  edit paths: Map<(Ball, Ball), List<Ball>>,
   frame: Frame,
   changes: News,
 ) {
   for item in changes.removed {
     :strut(strut, _) = item else continue
     joints.remove_strut(strut.from, strut.to)
-    routes.retain((_, route) => not (route.has(strut.from) and route.has(strut.to)))
+    paths.retain((_, path) => not (path.has(strut.from) and path.has(strut.to)))
   }
 
   for item in changes.removed {
@@ -139,21 +139,21 @@ fn update_network(
   for item in changes.added {
     :strut(strut, _) = item else continue
 
-    // A strut that joins two parts is on no route within either.
+    // A strut that joins two parts is on no path within either.
     if joints.are_linked(strut.from, strut.to) {
-      routes.retain((_, route) => is_too_far(frame, strut, route))
+      paths.retain((_, path) => is_too_far(frame, strut, path))
     }
 
     joints.add_strut(strut.from, strut.to)
   }
 }
 
-// Whether any route through a strut would be longer than this one.
-fn is_too_far(frame: Frame, strut: Strut, route: [Ball]) -> Bool {
-  (start, end) = (route[0], route[route.size - 1])
+// Whether any path through a strut would be longer than this one.
+fn is_too_far(frame: Frame, strut: Strut, path: [Ball]) -> Bool {
+  (start, end) = (path[0], path[path.size - 1])
   forward = fewest_struts(frame, start, strut.from) + fewest_struts(frame, strut.to, end)
   backward = fewest_struts(frame, start, strut.to) + fewest_struts(frame, strut.from, end)
-  min(forward, backward) + 1.0 > F64(route.size - 1)
+  min(forward, backward) + 1.0 > F64(path.size - 1)
 }
 
 fn fewest_struts(frame: Frame, from: Ball, to: Ball) -> F64 {

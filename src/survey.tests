@@ -12,7 +12,7 @@ fn Survey.expect_true_of(edit self, model: Sculpture) {
   var joints = Network(model.frame)
   misses = model.sorted_misses()
   expect @part_count(model.misses) == joints.part_count(model.misses)
-  expect @routes_around(misses) == misses.map(strut => joints.route(strut.to, strut.from))
+  expect @paths_around(misses) == misses.map(strut => joints.path(strut.to, strut.from))
 }
 
 // Its struts are along few axes, so that they often cross and close loops.

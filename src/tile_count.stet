@@ -4,7 +4,7 @@
 // pair of their copies that are those steps apart. So each such offset is found once, and its pairs
 // are counted with a bit for each copy.
 import parallel
-import ./census { Tally }
+import ./census { ClashCounts }
 import ./frame { Frame }
 import ./golden { Golden }
 import ./kit { AxisIndex }
@@ -46,7 +46,7 @@ data Extent { depth: i128, low_x: i128, high_x: i128, low_y: i128, high_y: i128 
 const skew = Vector(Golden(1, 0), Golden(3, 0), Golden(2, 5))
 
 // Returns none if it would be quicker to count in the copies themselves, which have `balls` in all.
-pub fn count(frame: Frame, rows: [Row], balls: Size) -> Tally? {
+pub fn count(frame: Frame, rows: [Row], balls: Size) -> ClashCounts? {
   var offsets = 1, bits = 1.0
   for row in rows {
     offsets *= 2 * row.range + 1
@@ -64,15 +64,15 @@ pub fn count(frame: Frame, rows: [Row], balls: Size) -> Tally? {
   tile = Tile(frame, rows)
   jobs = if frame.links.size < 100 { 1 } else { kit.axis_count }
   census.sum(parallel.filled_by(jobs, job => {
-    var tally = Tally {}
+    var counts = ClashCounts {}
     for first in job..kit.axis_count by jobs {
-      tally.add_piercings(first, tile.count_piercings(first))
+      counts.add_piercings(first, tile.count_piercings(first))
       for second in first + 1..kit.axis_count {
-        tally.add_crossings(first, second, tile.count_crossings(first, second))
+        counts.add_crossings(first, second, tile.count_crossings(first, second))
       }
     }
 
-    tally
+    counts
   }))
 }
 

@@ -4,7 +4,7 @@
 // did, so the counts for a long row follow from those for two short ones.
 import parallel
 import vectors { Vec3 }
-import ./census { Tally }
+import ./census { ClashCounts }
 import ./crowding { Crowding }
 import ./frame { Frame }
 import ./near_misses
@@ -37,9 +37,9 @@ pub fn Tiling.add_row(edit self, step: Vector, copies: Size, end: Size) {
 }
 
 // Builds it from a tile with other numbers of copies.
-fn Tiling.build(self, take tile: Frame, counts: [Size]) -> Frame {
+fn Tiling.build(self, take tile: Frame, copies: [Size]) -> Frame {
   var built = tile
-  for index, row in @rows { built.repeat_along(row.step, counts[index]) }
+  for index, row in @rows { built.repeat_along(row.step, copies[index]) }
   built.drop_index()
   built
 }
@@ -88,9 +88,9 @@ fn Tiling.tile_width(self, unit: Vec3<F64>) -> F64 {
   high - low
 }
 
-pub fn Tiling.tally(self) -> Tally { @tally_of_tile() else @tally_of_short_rows() }
+pub fn Tiling.count_clashes(self) -> ClashCounts { @count_in_tile() else @count_in_short_rows() }
 
-fn Tiling.tally_of_tile(self) -> Tally? {
+fn Tiling.count_in_tile(self) -> ClashCounts? {
   rows = List.filled_by(@rows.size, index => tile_count.Row {
     step: @rows[index].step,
     copies: @rows[index].copies,
@@ -100,8 +100,8 @@ fn Tiling.tally_of_tile(self) -> Tally? {
   tile_count.count(@tile, rows, @end)
 }
 
-fn Tiling.tally_of_short_rows(self) -> Tally {
-  // Each is a number of copies for each row, and how many times that frame's tally counts.
+fn Tiling.count_in_short_rows(self) -> ClashCounts {
+  // Each is a number of copies for each row, and how many times its counts are added.
   var terms: List<(List<Size>, Int)> = [([], 1)]
   for index, row in @rows {
     range = @range_of(index, 0.0)
@@ -111,13 +111,13 @@ fn Tiling.tally_of_short_rows(self) -> Tally {
       [(row.copies, 1)]
     }
 
-    terms = terms.flat_map(((counts, times)) => {
-      choices.map(((count, factor)) => (counts + [count], times * factor))
+    terms = terms.flat_map(((copies, times)) => {
+      choices.map(((count, factor)) => (copies + [count], times * factor))
     })
   }
 
-  var total = Tally {}
-  for index, part in parallel.map(terms, ((counts, _)) => census.count(@build(@tile, counts))) {
+  var total = ClashCounts {}
+  for index, part in parallel.map(terms, ((copies, _)) => census.count(@build(@tile, copies))) {
     total.add(part, terms[index].1)
   }
 
@@ -127,11 +127,11 @@ fn Tiling.tally_of_short_rows(self) -> Tally {
 // Which ball is the earlier depends on the order of the rows, so only the last is cut short.
 pub fn Tiling.crowding(self) -> Crowding {
   last = @rows.size - 1
-  var counts = @rows.map(row => row.copies)
-  counts[last] = @range_of(last, near_misses.near_distance)
-  balls = @build(@tile.without_struts(), counts).sites
+  var copies = @rows.map(row => row.copies)
+  copies[last] = @range_of(last, near_misses.near_distance)
+  balls = @build(@tile.without_struts(), copies).sites
   var found = Crowding(balls)
-  copies_left = @rows[last].copies - counts[last]
+  copies_left = @rows[last].copies - copies[last]
   if copies_left > 0 {
     found.continue_row((@end - balls.end()) / copies_left, copies_left)
   }

@@ -46,8 +46,8 @@ test "short rows give the counts of long ones" {
 
   whole = census.count(model.frame)
   for quick in [
-    tiled.tally_of_short_rows(),
-    tiled.tally_of_tile() else panic("the tile is small"),
+    tiled.count_in_short_rows(),
+    tiled.count_in_tile() else panic("the tile is small"),
   ] {
     expect (quick.crossings, quick.piercings) == (whole.crossings, whole.piercings)
     expect quick.pierced == whole.pierced
