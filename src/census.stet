@@ -12,7 +12,8 @@ import ./line_count { LineCounter }
 import ./plane_count { PlaneCounter }
 import ./planes { Axes, Family }
 
-// The sets say where to look for examples. They may have axes that have none.
+// A clash is a crossing or a piercing, which is a strut that runs through a ball. The sets say
+// where to look for examples. They may have axes that have none.
 pub data ClashCounts {
   crossings: Int = 0,
   piercings: Int = 0,

@@ -1,3 +1,4 @@
+import ./first_clashes
 import ./golden { Golden }
 import ./helpers { add_seated, piece, point, thicket }
 import ./kit
@@ -8,8 +9,8 @@ fn expect_same_as_listing(model: Sculpture) {
   counts = count(model.frame)
   (crossed, pierced) = (crossings.crossings(model.frame, 5), crossings.piercings(model.frame, 5))
   expect (counts.crossings, counts.piercings) == (crossed.count, pierced.count)
-  expect crossings.first_crossings(model.frame, counts, 5) == crossed.examples
-  expect crossings.first_piercings(model.frame, counts.pierced, 5) == pierced.examples
+  expect first_clashes.first_crossings(model.frame, counts, 5) == crossed.examples
+  expect first_clashes.first_piercings(model.frame, counts.pierced, 5) == pierced.examples
 }
 
 test "it counts what listing them does, whether or not the sculpture is spread out" {

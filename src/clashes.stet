@@ -3,15 +3,15 @@
 import parallel
 import ./census { ClashCounts }
 import ./contacts { Contact }
-import ./crossings { Crossing, Findings, Piercing }
+import ./crossings { Crossing, Piercing }
+import ./findings { Findings, example_count }
+import ./first_clashes
 import ./frame { Frame }
 import ./kit
 import ./news { Item, News }
+import ./planes { Axes }
 import ./sculpture { Strut }
 import ./spots { Spots }
-
-// How many findings of each kind a brief report shows.
-pub const example_count = 5
 
 // A few more are kept, so that losing one seldom means looking for the next.
 const kept_piercings = 8
@@ -26,28 +26,31 @@ pub type Clashes {
 data Effects { made: List<Contact>, broken: List<Contact> }
 
 pub fn Clashes.new(frame: Frame, counts: ClashCounts) -> Clashes {
-  (first_crossings, first_piercings) = frame.both(
-    () => crossings.first_crossings(frame, counts, example_count),
-    () => find_piercings(frame, counts),
-  )
-
-  Clashes { counts, first_crossings, first_piercings }
+  with_examples(frame, counts, counts.pierced)
 }
 
 // Takes the counts from before the changes.
 pub fn Clashes.after(frame: Frame, earlier: ClashCounts, places: Spots, changes: News) -> Clashes {
   effects = Effects(frame, places, changes)
-  counts = effects.applied_to(earlier)
 
   // Any piercings along other axes are among the effects, so there's no need to search those.
-  var found = Clashes(frame, ClashCounts { ..counts, pierced: earlier.pierced })
-  found.counts = counts
+  var found = with_examples(frame, effects.applied_to(earlier), earlier.pierced)
   found.add_piercings(frame, effects.made, found.first_piercings.size < kept_piercings)
   found
 }
 
-fn find_piercings(frame: Frame, counts: ClashCounts) -> List<Piercing> {
-  crossings.first_piercings(frame, counts.pierced, min(kept_piercings, counts.piercings))
+// It looks for piercings only along the axes in `searched`.
+fn with_examples(frame: Frame, counts: ClashCounts, searched: Axes) -> Clashes {
+  (first_crossings, first_piercings) = frame.both(
+    () => first_clashes.first_crossings(frame, counts, example_count),
+    () => find_piercings(frame, searched, counts.piercings),
+  )
+
+  Clashes { counts, first_crossings, first_piercings }
+}
+
+fn find_piercings(frame: Frame, searched: Axes, count: Int) -> List<Piercing> {
+  first_clashes.first_piercings(frame, searched, min(kept_piercings, count))
 }
 
 pub fn Clashes.crossings(self) -> Findings<Crossing> {
@@ -66,13 +69,13 @@ pub fn Clashes.update(edit self, frame: Frame, places: Spots, changes: News) {
 
   if (effects.made + effects.broken).any(contact => @is_among_first_crossings(contact))
       or (changes.added + changes.removed).any(item => @may_reorder_crossings(item)) {
-    @first_crossings = crossings.first_crossings(frame, @counts, example_count)
+    @first_crossings = first_clashes.first_crossings(frame, @counts, example_count)
   }
 
   @first_piercings.retain(kept => not effects.broken.has(:piercing(kept)))
   @add_piercings(frame, effects.made, had_all_piercings)
   if @first_piercings.size < min(example_count, @counts.piercings) {
-    @first_piercings = find_piercings(frame, @counts)
+    @first_piercings = find_piercings(frame, @counts.pierced, @counts.piercings)
   }
 }
 

@@ -1,11 +1,11 @@
-// Finds struts that cross each other, and struts that run through a ball.
+// The full lists of struts that cross each other, and of struts that run through a ball.
 //
 // Both tests are exact, and treat a strut as a line and a ball as a point. Only struts in one plane
 // can cross, and the kit has few axes, so struts are grouped by their planes and not by how near
 // they are. That keeps a crowded sculpture as quick as a sparse one. A strut that misses its ball
 // is left out, since it has to be moved anyway.
 import parallel
-import ./census { ClashCounts }
+import ./findings { Findings, ListLimit }
 import ./frame { Frame }
 import ./golden { Golden }
 import ./kit { AxisIndex }
@@ -17,16 +17,6 @@ import ./space { Vector }
 pub data Crossing { first: Strut, second: Strut }
 pub data Piercing { strut: Strut, ball: Ball }
 
-// Findings can number far more than the struts do, so a longer list could use up the memory.
-pub const max_listed = 1_000_000
-
-pub type ListLimit = Int where 0 <= it <= max_listed
-
-// All are counted, but there may be far too many to list.
-pub data Findings<T> { count: Int = 0, examples: List<T> = [] }
-
-pub fn Findings.can_be_listed(self) -> Bool { @count <= max_listed }
-
 // A seated strut's two balls.
 pub data Link { from: u32, to: u32 }
 
@@ -36,6 +26,10 @@ data Flat { link: Link, fixed: i128, low: i128, high: i128 }
 
 // The struts in one plane.
 data Plane { rows: List<Link> = [], columns: List<Link> = [] }
+
+// The parallel planes that rows along one axis and columns along another lie in. A dot product with
+// x grows along a row and stays the same along a column, and y is the reverse.
+data Stack { by_depth: Map<Golden, Plane>, x: Vector, y: Vector }
 
 // Returns the pairs of struts that meet at a point which isn't an end of either.
 pub fn crossings(frame: Frame, max_examples: ListLimit) -> Findings<Crossing> {
@@ -64,7 +58,7 @@ pub fn struts_by_axis(frame: Frame, axes: Axes) -> List<List<Link>> {
 }
 
 // The same, for only those that the balls in `first..end` hold.
-fn struts_held(frame: Frame, axes: Axes, first: Int, end: Int) -> List<List<Link>> {
+pub fn struts_held(frame: Frame, axes: Axes, first: Int, end: Int) -> List<List<Link>> {
   var by_axis = List.filled(kit.axis_count, List<Link>())
   for from in first..end {
     for to in frame.links.row(from) {
@@ -113,41 +107,65 @@ fn merged<T: Copy>(parts: [Findings<T>], max_examples: ListLimit) -> Findings<T>
   all
 }
 
-// The rows all lie along one axis, and the columns along another. With `is_counting` off, it stops
-// once it has enough examples.
+// The rows all lie along one axis, and the columns along another.
 pub fn cross_axes(
   frame: Frame,
   rows: [Link],
   columns: [Link],
   max_examples: ListLimit,
-  is_counting: Bool = true,
 ) -> Findings<Crossing> {
   var found = Findings<Crossing> {}
-  if rows.is_empty() or columns.is_empty() { return found }
+  stack = Stack.of(frame, rows, columns) else return found
+  for _, plane in stack.by_depth { stack.cross(frame, plane, max_examples, edit found) }
+  found
+}
 
-  (row_unit, column_unit) = (rows[0].unit(frame), columns[0].unit(frame))
+// Returns the examples that `cross_axes` would, without going on to count the rest.
+pub fn first_across_axes(
+  frame: Frame,
+  rows: [Link],
+  columns: [Link],
+  wanted: ListLimit,
+) -> List<Crossing> {
+  var found = Findings<Crossing> {}
+  stack = Stack.of(frame, rows, columns) else return []
+  for _, plane in stack.by_depth {
+    if found.examples.size == wanted { break }
+    stack.cross(frame, plane, wanted, edit found)
+  }
+
+  found.examples
+}
+
+// Returns none if there are no rows or no columns. The planes are in order of their first rows.
+fn Stack.of(frame: Frame, rows: [Link], columns: [Link]) -> Stack? {
+  (row_unit, column_unit) = ((try rows.first()).unit(frame), (try columns.first()).unit(frame))
   normal = row_unit.cross(column_unit)
-  var by_plane = Map<Golden, Plane>()
+  var by_depth = Map<Golden, Plane>()
   for row in rows {
-    by_plane.get_or_insert(frame.sites.point(row.from).dot(normal), Plane {}).rows.push(row)
+    by_depth.get_or_insert(frame.sites.point(row.from).dot(normal), Plane {}).rows.push(row)
   }
 
   for column in columns {
-    edit plane = by_plane.get(frame.sites.point(column.from).dot(normal)) else continue
+    edit plane = by_depth.get(frame.sites.point(column.from).dot(normal)) else continue
     plane.columns.push(column)
   }
 
-  // A dot product with x grows along a row and stays the same along a column, and y is the reverse.
-  (x, y) = (column_unit.cross(normal), normal.cross(row_unit))
-  for _, plane in by_plane {
-    if plane.columns.is_empty() { continue }
-    flat_rows = plane.rows.map(row => row.flattened(frame, x, y))
-    flat_columns = plane.columns.map(column => column.flattened(frame, y, x))
-    sweep(frame, flat_rows, flat_columns, max_examples, edit found)
-    if not is_counting and found.examples.size == max_examples { break }
-  }
+  Stack { by_depth, x: column_unit.cross(normal), y: normal.cross(row_unit) }
+}
 
-  found
+// Adds the crossings in one of its planes.
+inline fn Stack.cross(
+  self,
+  frame: Frame,
+  plane: Plane,
+  max_examples: ListLimit,
+  edit found: Findings<Crossing>,
+) {
+  if plane.columns.is_empty() { return }
+  rows = plane.rows.map(row => row.flattened(frame, @x, @y))
+  columns = plane.columns.map(column => column.flattened(frame, @y, @x))
+  sweep(frame, rows, columns, max_examples, edit found)
 }
 
 // Moves across the plane a column at a time, with a set of the rows that reach past it on both
@@ -246,51 +264,4 @@ fn balls_in_line(frame: Frame, links: [Link]) -> List<Ball> {
       balls
     })
     .flatten()
-}
-
-// Returns the first few of what `crossings` would, given the frame's counts.
-pub fn first_crossings(
-  frame: Frame,
-  counts: ClashCounts,
-  max_examples: ListLimit,
-) -> List<Crossing> {
-  wanted = min(max_examples, counts.crossings)
-  var pairs = List<(AxisIndex, AxisIndex)>(), examples = List<Crossing>()
-  for first in 0..kit.axis_count {
-    for second in first + 1..kit.axis_count {
-      if counts.may_cross(first, second) { pairs.push((first, second)) }
-    }
-  }
-
-  // The first pair usually has enough, so only its struts are listed to begin with.
-  var by_axis = List<List<Link>>()
-  for index, (first, second) in pairs {
-    if examples.size == wanted { break }
-    if index == 0 {
-      by_axis = struts_by_axis(frame, (u32(1) << first) | (u32(1) << second))
-    }
-
-    if index == 1 { by_axis = struts_by_axis(frame, planes.all_axes) }
-    found = cross_axes(frame, by_axis[first], by_axis[second], wanted - examples.size, false)
-    examples.extend(found.examples)
-  }
-
-  examples
-}
-
-// Returns the first few of what `piercings` would find along some axes.
-pub fn first_piercings(frame: Frame, axes: Axes, wanted: Int) -> List<Piercing> {
-  var examples = List<Piercing>()
-  for axis in planes.list_axes(axes) {
-    // Each try takes a pass over the balls, so each has many more struts than the last.
-    var first = 1
-    while first < frame.sites.end() and examples.size < wanted {
-      end = min(max(2048, 16 * first), frame.sites.end())
-      links = struts_held(frame, u32(1) << axis, first, end)[axis]
-      examples.extend(pierce_along_axis(frame, links, wanted - examples.size).examples)
-      first = end
-    }
-  }
-
-  examples
 }

@@ -1,15 +1,11 @@
 // The report that `check` prints.
-import ./clashes
 import ./closure { Gap }
-import ./crossings { Findings, max_listed }
+import ./crossings
+import ./findings { Findings, example_count, max_listed }
 import ./near_misses
 import ./report
 import ./sculpture { Ball, Sculpture }
 import ./survey { Survey }
-
-// How many findings of each kind a brief report shows. Tracing a gap's loop can visit the whole
-// sculpture, so even a full report traces only this many.
-const brief_count = clashes.example_count
 
 // A longer loop is shown by its ends.
 const max_balls_shown = 12
@@ -21,7 +17,7 @@ pub fn inspect(model: Sculpture, edit found: Survey, is_full: Bool) -> Inspectio
   claim result.closes == closure.is_closed(model)
   claim if result.closes { closure.all_loops_close(model) }
 
-  shown = if is_full { Int.max_value() } else { brief_count }
+  shown = if is_full { Int.max_value() } else { example_count }
   gaps = closure.gaps(model)
   part_count = found.part_count(model.misses)
   parts = part_count.with_noun("part", "parts")
@@ -43,11 +39,12 @@ fn gaps_text(model: Sculpture, edit found: Survey, gaps: [Gap], shown: Int) -> T
     return "CLOSED: every strut lands exactly, so every loop closes.\n"
   }
 
-  paths = found.paths_around(gaps.first_items(brief_count).map(gap => gap.strut))
+  // Tracing a loop can visit the whole sculpture, so even a full report traces only the first few.
+  paths = found.paths_around(gaps.first_items(example_count).map(gap => gap.strut))
   var text = "OPEN: {gaps.size.with_noun("strut misses its ball", "struts miss their balls")}.\n"
   for index, gap in gaps[..min(shown, gaps.size)] {
     text.add("  {report.strut_text(model, gap.strut)} misses by {report.offset_text(gap.offset)}\n")
-    if index < brief_count { text.add("    {loop_text(model, paths[index])}\n") }
+    if index < example_count { text.add("    {loop_text(model, paths[index])}\n") }
   }
 
   text + omitted_text(gaps.size, shown)

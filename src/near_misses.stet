@@ -1,5 +1,5 @@
 // Finds balls that look like one joint, but aren't.
-import ./crossings { Findings, ListLimit }
+import ./findings { Findings, ListLimit }
 import ./sculpture { Ball }
 import ./sites { Sites }
 import ./space { Vector }

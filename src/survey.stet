@@ -2,10 +2,11 @@
 // has changed.
 import parallel
 import ./census
-import ./clashes { Clashes, example_count }
+import ./clashes { Clashes }
 import ./contacts
-import ./crossings { Crossing, Findings, Piercing }
+import ./crossings { Crossing, Piercing }
 import ./crowding { Crowding }
+import ./findings { Findings, example_count }
 import ./frame { Frame }
 import ./near_misses { NearMiss }
 import ./network { Network }
