@@ -1,4 +1,5 @@
-// Counts the struts that cross, and those that run through a ball, without listing them.
+// Counts the struts that cross, and those that run through a ball, without listing them. The top
+// of survey.stet says when a check uses this.
 //
 // The counts are exact, and are the ones that crossings.stet would give. This is far quicker, but
 // needs the sculpture's integers to be within about half a million of each other, and its planes

@@ -1,4 +1,5 @@
-// The report that `check` prints.
+// The report that `check` prints. Its gaps come from closure.stet, and its counts from survey.stet,
+// which says how the rest of the code behind `check` fits together.
 import ./closure { Gap }
 import ./crossings
 import ./findings { Findings, example_count, max_listed }

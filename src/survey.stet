@@ -1,5 +1,20 @@
-// What a check finds out about a frame. It's kept, so that the next check need only look at what
-// has changed.
+// What a check finds out about a frame: its parts, the paths around its gaps, and the count and the
+// first few of each kind of warning. It's kept, so that the next check need only look at what has
+// changed.
+//
+// The counts are the same whichever way they're reached. `refreshed` takes the first way that
+// applies, going by the sculpture's `News`:
+//
+// 1. From the last survey, if there have been only a few edits since. clashes.stet and
+//    crowding.stet add and take away what those touch.
+// 2. From tiling.stet, if there have been only a few edits since a `repeat along`. It has
+//    tile_count.stet count the crossings and piercings in one copy if that's quicker, and otherwise
+//    has census.stet count them in a few short rows. The edits are then allowed for as above.
+// 3. From scratch, as after a `load`, many edits or undoing a `repeat along`. census.stet counts
+//    the crossings and piercings, and crowding.stet the balls that nearly coincide.
+//
+// The full lists aren't part of a survey. `check all` gets them afresh from crossings.stet and
+// near_misses.stet, and the tests compare all three ways with those.
 import parallel
 import ./census
 import ./clashes { Clashes }

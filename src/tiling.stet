@@ -1,4 +1,5 @@
-// A frame that was made by repeating a smaller one in rows.
+// A frame that was made by repeating a smaller one in rows. The top of survey.stet says when a
+// check uses this.
 //
 // A copy can touch only the few before it. Past those, each adds just as many crossings as the last
 // did, so the counts for a long row follow from those for two short ones.
