@@ -4,6 +4,7 @@ import ./buffer { Buffer }
 import ./closure
 import ./command { Command, Ending, Refusal, Request, Span }
 import ./drawing
+import ./history { History, NothingToUndo }
 import ./inspection
 import ./kit { Axis, Piece }
 import ./projection { Scene, Viewport }
@@ -12,65 +13,36 @@ import ./route
 import ./samples
 import ./sculpture { Ball, Name, NameTaken, PointTaken, Sculpture, Strut, TooLarge }
 import ./sketch { Screen }
-import ./snapshot { Snapshot }
 import ./space { Overflow, Point }
 import ./storage
 import ./survey { Survey }
 import ./symmetry { Group, OffLattice }
 
-// How to take back one command.
-type Undo = rewind(mark: Size) | restore
-
 pub type Session {
-  pub readonly model: Sculpture = Sculpture.new(),
+  pub readonly history: History,
   pub readonly has_quit: Bool = false,
   pub readonly is_last_check_open: Bool = false,
   max_size: Size = sculpture.max_size,  // Only tests choose another.
   last_survey: Survey? = none,          // Of this sculpture, at its last check.
-  history: List<Undo> = [],
-  replaced: List<Sculpture> = [],  // One for each `restore` in the history.
 }
-
-// The states that `undo` would go back through, with the next one last.
-spec fn Session.past(self) -> [Snapshot] { past_of(@history, @replaced, @model.journal.states) }
-
-spec fn past_of(history: [Undo], replaced: [Sculpture], states: [Snapshot]) -> [Snapshot] {
-  last = history.last() else return []
-  (others, earlier) = match last {
-    :rewind(mark) => (replaced, states[..min(mark + 1, states.size)])
-    :restore if replaced.size > 0 =>
-      (replaced[..replaced.size - 1], replaced[replaced.size - 1].journal.states[..])
-    :restore => (replaced, states)
-  }
-
-  past_of(history[..history.size - 1], others, earlier) + earlier[max(earlier.size - 1, 0)..]
-}
-
-spec fn Session.is_unchanged(self, before: Session) -> Bool {
-  @model.now().is_same(before.model.now()) and identical(@past(), before.past())
-}
-
-// Whether there's one more thing to undo, which leads back to the sculpture as it was.
-spec fn Session.is_one_change_on(self, before: Session) -> Bool {
-  count = before.past().size
-  @past().size == count + 1
-    and identical(@past()[..count], before.past())
-    and @past()[count].is_same(before.model.now())
-}
-
-spec fn Session.is_one_change_back(self, before: Session) -> Bool { before.is_one_change_on(self) }
 
 // Whether the sculpture is within the largest size, or else has at least not grown.
 spec fn Session.has_kept_to_size(self, before: Session) -> Bool {
-  @model.size() <= before.max_size or @model.size() <= before.model.size()
+  @model().size() <= before.max_size or @model().size() <= before.model().size()
 }
 
-pub fn Session.new() -> Session { Session {} }
+pub fn Session.new(take model: Sculpture = Sculpture.new()) -> Session {
+  Session { history: History(model) }
+}
+
+pub inline fn Session.model(self) -> read Sculpture { @history.model }
 
 // Runs one line, and adds what to print to `out`. A command that's refused changes nothing.
 pub fn Session.answer(edit self, line: Str, edit out: Buffer, screen: fn() -> Screen) {
-  claim if fails { @is_unchanged(old self) }
-  claim @is_unchanged(old self) or @is_one_change_on(old self) or @is_one_change_back(old self)
+  claim if fails { @history.is_unchanged(old @history) }
+  claim @history.is_unchanged(old @history)
+    or @history.is_one_change_on(old @history)
+    or @history.is_one_change_back(old @history)
 
   size = out.size
   {
@@ -79,10 +51,11 @@ pub fn Session.answer(edit self, line: Str, edit out: Buffer, screen: fn() -> Sc
     out.truncate(size)
     fail match error {
       Refusal(refusal) => refusal
+      NothingToUndo(_) => Refusal("there's nothing to undo")
       NameTaken(taken) => Refusal("ball {taken.owner} is already named {taken.name}")
-      PointTaken(taken) => Refusal("ball {@model.label(taken.owner)} is already at {taken.point}")
+      PointTaken(taken) => Refusal("ball {@model().label(taken.owner)} is already at {taken.point}")
       OffLattice(off) => Refusal(
-        "no struts could join ball {@model.label(off.ball)} to the center, so its copies would need halves"
+        "no struts could join ball {@model().label(off.ball)} to the center, so its copies would need halves"
       )
       TooLarge(_) => Refusal(
         "too large: a sculpture can have up to {@max_size.with_commas()} balls and struts in all"
@@ -97,26 +70,25 @@ pub fn Session.answer(edit self, line: Str, edit out: Buffer, screen: fn() -> Sc
 // Does what `answer` would for a line that `command.parse_step` reads. For any other, or one that
 // might be refused, it does nothing and returns false.
 pub fn Session.answer_step(edit self, line: [u8], edit out: Buffer) -> Bool {
-  claim @is_unchanged(old self) or (result and @is_one_change_on(old self))
+  claim @history.is_unchanged(old @history) or (result and @history.is_one_change_on(old @history))
   claim @has_kept_to_size(old self)
 
   (from, piece) = command.parse_step(line) else return false
-  if not @model.has_ball(from) or @model.size() + 2 > @max_size { return false }
-  (mark, ball_count) = (@model.mark(), @model.ball_count())
-  (to, is_new) = @model.grow(from, piece) catch _ { return false }
-  @keep_change(mark, proof_only(old self))
-  report.add_growth(edit out, @model, from, to, piece, is_new, @model.ball_count() > ball_count)
+  if not @model().has_ball(from) or @model().size() + 2 > @max_size { return false }
+  ball_count = @model().ball_count()
+  (to, is_new) = @history.grow(from, piece) catch _ { return false }
+  report.add_growth(edit out, @model(), from, to, piece, is_new, @model().ball_count() > ball_count)
   true
 }
 
 // A long script is mostly balls and struts, so their replies are written straight to `out`.
 fn Session.perform(edit self, order: Command, edit out: Buffer, screen: fn() -> Screen) {
   claim if fails {
-    @is_unchanged(old self)
+    @history.is_unchanged(old @history)
   } else if order is :undo {
-    @is_one_change_back(old self)
+    @history.is_one_change_back(old @history)
   } else {
-    @is_unchanged(old self) or @is_one_change_on(old self)
+    @history.is_unchanged(old @history) or @history.is_one_change_on(old @history)
   }
 
   // These three bring back a whole sculpture, and the rest are all that can add to one.
@@ -148,21 +120,21 @@ fn Session.perform(edit self, order: Command, edit out: Buffer, screen: fn() -> 
     })
     :undo => @undo()
     :check(is_full) => @check(is_full)
-    :bridge(span) => suggest(@model, span, "bridge", find_bridge(@model, span))
-    :route(request) => suggest(@model, request.span, "route", find_route(@model, request))
+    :bridge(span) => suggest(@model(), span, "bridge", find_bridge(@model(), span))
+    :route(request) => suggest(@model(), request.span, "route", find_route(@model(), request))
     :view(axis) =>
-      sketch.draw(@model, Viewport.of(@model, axis) else fail nothing_to_see(), screen())
+      sketch.draw(@model(), Viewport.of(@model(), axis) else fail nothing_to_see(), screen())
     :draw(name, axis) => {
       file = storage.picture_file(name)
-      storage.write(file, drawing.svg(Scene.of(@model, axis) else fail nothing_to_see()))
-      "Drew {report.totals(@model)} in {file}.\n"
+      storage.write(file, drawing.svg(Scene.of(@model(), axis) else fail nothing_to_see()))
+      "Drew {report.totals(@model())} in {file}.\n"
     }
-    :list => report.listing(@model)
-    :tally => report.tally(@model)
+    :list => report.listing(@model())
+    :tally => report.tally(@model())
     :save(name) => {
       file = storage.sculpture_file(name)
-      storage.save(file, @model)
-      "Saved {report.totals(@model)} in {file}.\n"
+      storage.save(file, @model())
+      "Saved {report.totals(@model())} in {file}.\n"
     }
     :load(name) => {
       @free_memory()
@@ -183,11 +155,12 @@ fn Session.perform(edit self, order: Command, edit out: Buffer, screen: fn() -> 
 }
 
 fn Session.check(edit self, is_full: Bool) -> Text {
-  claim @is_unchanged(old self)
-  claim @is_last_check_open != closure.is_closed(@model)
+  claim @history.is_unchanged(old @history)
+  claim @is_last_check_open != closure.is_closed(@model())
 
-  var found = survey.refreshed(@last_survey.take(), edit @model)
-  findings = inspection.inspect(@model, edit found, is_full)
+  changes = @history.take_news()
+  var found = survey.refreshed(@last_survey.take(), @model().frame, changes)
+  findings = inspection.inspect(@model(), edit found, is_full)
   @last_survey = found
   @is_last_check_open = not findings.closes
   findings.text
@@ -195,85 +168,29 @@ fn Session.check(edit self, is_full: Bool) -> Text {
 
 // The size that a change may leave. A sculpture that was loaded with more can stay so, but not
 // grow.
-fn Session.allowed_size(self) -> Size { max(@max_size, @model.size()) }
+fn Session.allowed_size(self) -> Size { max(@max_size, @model().size()) }
 
-// Makes a change as one step to undo. If it fails partway, or leaves too much, it's taken back.
-// One that could add a great deal should also check the size itself, before memory runs out.
 inline fn Session.change<T: Owned, E>(edit self, make: fn(edit Sculpture) -> T fails E) -> T
     fails E | TooLarge {
-  spec before = self
-  (mark, allowed) = (@model.mark(), @allowed_size())
-  reply = {
-    made = make(edit @model)
-    @model.check_size(allowed)
-    made
-  } catch error {
-    @take_back_change(mark, proof_only(before))
-    fail error
-  }
-
-  @keep_change(mark, proof_only(before))
-  reply
-}
-
-// Whether all that has happened since the mark is edits of the sculpture.
-spec fn Session.is_editing(self, before: Session, mark: Int) -> Bool {
-  @model.goes_on_from(before.model)
-    and mark == before.model.journal.states.size - 1
-    and identical(@history, before.history)
-    and identical(@replaced, before.replaced)
-}
-
-fn Session.take_back_change(edit self, mark: Size, before: ProofOnly<Session>) {
-  proved require @is_editing(before, mark)
-  claim @is_unchanged(before)
-
-  @model.rewind(mark)
-  prove identical(@model.journal.states, before.model.journal.states)
-}
-
-inline fn Session.keep_change(edit self, mark: Size, before: ProofOnly<Session>) {
-  proved require @is_editing(before, mark)
-  claim @is_unchanged(before) or @is_one_change_on(before)
-  claim identical(@model, old @model)
-
-  if @model.mark() == mark { return }
-  @history.push(:rewind(mark))
-  prove identical(@past(), before.past() + [before.model.journal.latest()])
+  @history.change(@allowed_size(), make)
 }
 
 fn Session.start_over(edit self, take model: Sculpture) -> Text {
-  claim @is_one_change_on(old self) and identical(@model, model)
+  claim @history.is_one_change_on(old @history) and identical(@model(), model)
 
-  @free_memory()
-  @history.push(:restore)
-  @replaced.push(replace(edit @model, model))
-  "Starting from {report.totals(@model)}.\n"
+  @last_survey = none
+  @history.start_over(model)
+  "Starting from {report.totals(@model())}.\n"
 }
 
 fn Session.free_memory(edit self) {
   @last_survey = none
-  @model.shrink()
+  @history.shrink()
 }
 
 fn Session.undo(edit self) -> Text {
-  claim if (old self).past().is_empty() {
-    fails and @is_unchanged(old self)
-  } else {
-    succeeds and @is_one_change_back(old self)
-  }
-
-  match @history.pop() else fail Refusal("there's nothing to undo") {
-    :rewind(mark) => @model.rewind(mark)
-    :restore => {
-      @last_survey = none
-      @model = @replaced.pop() else panic("it was kept")
-    }
-  }
-
-  // The sculpture is now in the state that was next to go back to.
-  prove identical((old self).past(), @past() + [@model.journal.latest()])
-  "Undone, leaving {report.totals(@model)}.\n"
+  if @history.undo() is :restore { @last_survey = none }
+  "Undone, leaving {report.totals(@model())}.\n"
 }
 
 fn find_ball(model: Sculpture, label: Str) -> Ball {
@@ -437,7 +354,7 @@ fn build_sample(name: Str) -> Sculpture {
   script = samples.script(name) else fail Refusal("there's no sample {name}: try `sample`")
   var scratch = Session.new(), replies = Buffer()
   for line in script.lines() { scratch.answer(line, edit replies, default_screen) }
-  scratch.model
+  scratch.history.model
 }
 
 fn default_screen() -> Screen { Screen {} }

@@ -66,7 +66,7 @@ test "a tally has each kind that's used, including struts that miss" {
 }
 
 test "a tally agrees with the list of struts" (steps: List<helpers.Edit>) {
-  var toy = Session { model: helpers.built(steps) }
+  var toy = Session(helpers.built(steps))
   listed = toy.run("list")
   var expected = "{listed.lines().last() else ""}\n"
   for color in ["blue", "yellow", "red"] {
@@ -125,16 +125,16 @@ test "a repeat says that it worked just if there's something for undo to take ba
   var model = helpers.built(steps.first_items(8))
   for round in 0..3 {
     if round == 2 { helpers.apply(edit model, later_step) }
-    var toy = Session { model }
+    var toy = Session(model)
     reply = toy.run(line)
-    repeated = copy toy.model
+    repeated = copy toy.model()
     if contents(repeated) == contents(model) {
       expect reply == "Nothing changed: every copy is already there.\n"
       expect toy.run("undo") fails Refusal { .. }
     } else {
       expect reply == "Repeated, making {report.totals(repeated)}.\n"
       _ = toy.run("undo")
-      expect contents(toy.model) == contents(model)
+      expect contents(toy.model()) == contents(model)
     }
 
     model = repeated
@@ -163,15 +163,15 @@ test "connect builds what route suggests, as one step that adds no warning" (see
   set_time_limit(120s)
   var rng = random.new(Int(seed)), toy = Session.new()
   _ = toy.run("sample {["spire", "pentagram", "starburst"][rng.below(3)]}")
-  balls = toy.model.balls()
+  balls = toy.model().balls()
   for _ in 0..4 {
     (from, to) = (balls[rng.below(balls.size)], balls[rng.below(balls.size)])
     if from == to { continue }
     request = "{from} {to} 4{["", " using blue", " using red yellow2 red1"][rng.below(3)]}"
-    (before, changes) = (contents(toy.model), toy.history.size)
-    warnings = helpers.warning_count(toy.model)
+    (before, changes) = (contents(toy.model()), toy.history.steps.size)
+    warnings = helpers.warning_count(toy.model())
     suggestion = toy.run("route {request}")
-    expect contents(toy.model) == before
+    expect contents(toy.model()) == before
     line = suggestion.lines().get(2) else {
       expect toy.run("connect {request}") fails Refusal { .. }
       continue
@@ -179,8 +179,9 @@ test "connect builds what route suggests, as one step that adds no warning" (see
 
     var typed = copy toy
     expect toy.run("connect {request}") == typed.run(line)
-    expect contents(toy.model) == contents(typed.model) and toy.history.size == changes + 1
-    expect helpers.warning_count(toy.model) == warnings
+    expect contents(toy.model()) == contents(typed.model())
+      and toy.history.steps.size == changes + 1
+    expect helpers.warning_count(toy.model()) == warnings
   }
 }
 
@@ -271,7 +272,7 @@ test "overflow is reported" {
 test "a command that's refused changes nothing" {
   var toy = Session.new()
   _ = toy.run_all("ball 999999999997 0 0 as edge; strut edge b1+2")
-  before = contents(toy.model)
+  before = contents(toy.model())
   line = each(
     "strut edge b1+1 b1+1 b1+1",
     "strut 2 b1+3 b1+3 as edge",
@@ -322,7 +323,7 @@ test "a command that's refused changes nothing" {
     "repeat along b1+1",
   )
   expect toy.run(line) fails Refusal { .. }
-  expect contents(toy.model) == before
+  expect contents(toy.model()) == before
   expect toy.run("undo") == "Undone, leaving 1 ball and 0 struts.\n"
 }
 
@@ -389,30 +390,30 @@ fn any_command(edit rng: random.Rng, model: Sculpture) -> Text {
 test "after any command, a sculpture can be checked, reloaded and undone" (seed: u32) {
   set_time_limit(120s)
   var rng = random.new(Int(seed)), toy = Session.new(), earlier = List<Text>()
-  earlier.push(contents(toy.model))
+  earlier.push(contents(toy.model()))
   _ = toy.run("ball 0 0 0")
   var last_saved: Text? = none
   for _ in 0..30 {
     (line, before, changes) =
-      (any_command(edit rng, toy.model), contents(toy.model), toy.history.size)
+      (any_command(edit rng, toy.model()), contents(toy.model()), toy.history.steps.size)
     _ = toy.run(line) catch _ {
-      expect contents(toy.model) == before and toy.history.size == changes
+      expect contents(toy.model()) == before and toy.history.steps.size == changes
       expect line != "save earlier" and (line != "load earlier" or last_saved is none)
       continue
     }
 
-    after = contents(toy.model)
+    after = contents(toy.model())
     if line == "save earlier" { last_saved = after }
     if line == "load earlier" { expect after == last_saved }
     if line == "undo" {
       expect after == earlier.pop()
-    } else if toy.history.size > changes {
+    } else if toy.history.steps.size > changes {
       earlier.push(before)
     } else {
       expect after == before
     }
 
-    is_closed = toy.model.struts().all(strut => toy.model.is_seated(strut))
+    is_closed = toy.model().struts().all(strut => toy.model().is_seated(strut))
     expect toy.run("check").contains(if is_closed { "\nCLOSED: " } else { "\nOPEN: " })
     _ = toy.run("save now")
     expect loading.load("now.struts", 200).map(model => contents(model)) == after
@@ -440,7 +441,7 @@ test "a check says the same of a sculpture however it was reached" {
   _ = toy.run_all("ball 0 0 0; ball 2-phi 0 0; strut 1 b2+1; ball 1 -1 0; strut 4 b1+2")
   _ = toy.run(each("check", "repeat along b1+2 2"))
   for _ in 0..4 {
-    newest = toy.model.frame.sites.end() - 1
+    newest = toy.model().frame.sites.end() - 1
     line = each(
       "repeat along b1+3 3",
       "ball 9 9 {newest}",
@@ -493,10 +494,10 @@ test "a command is too large just if it would add something and leave more than 
   _ = roomy.run("ball 0 0 0")
   for _ in 0..20 {
     before = copy roomy
-    line = any_command(edit rng, before.model)
+    line = any_command(edit rng, before.model())
     reply = roomy.reply(line)
-    size = roomy.model.size()
-    is_adding = size > before.model.size() and line != "undo" and line != "load earlier"
+    size = roomy.model().size()
+    is_adding = size > before.model().size() and line != "undo" and line != "load earlier"
     for max_size in [size, max(size - 1, 0), 0] {
       var toy = Session { ..before, max_size }
       answer = toy.reply(line)
@@ -511,7 +512,8 @@ test "a command is too large just if it would add something and leave more than 
       }
 
       expected = if is_refused { before } else { roomy }
-      expect contents(toy.model) == contents(expected.model) and toy.history == expected.history
+      expect contents(toy.model()) == contents(expected.model())
+        and toy.history.steps == expected.history.steps
     }
   }
 }

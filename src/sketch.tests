@@ -175,7 +175,7 @@ test "each ball's label is either shown whole or listed, and no other is" (
 fn sample(name: Str) -> Sculpture {
   var toy = Session.new(), reply = Buffer()
   toy.answer("sample {name}", edit reply, () => Screen {})
-  toy.model
+  toy.model()
 }
 
 test "so it is in every view of the samples" with Fs, Disk, FileInfo, FileControl = FakeDisk.new() {

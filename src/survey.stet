@@ -26,7 +26,7 @@ import ./frame { Frame }
 import ./near_misses { NearMiss }
 import ./network { Network }
 import ./news { News }
-import ./sculpture { Ball, Sculpture, Strut }
+import ./sculpture { Ball, Strut }
 import ./spots { Spots }
 import ./tiling { Tiling }
 
@@ -38,14 +38,12 @@ pub type Survey {
   paths: Map<(Ball, Ball), List<Ball>> = Map(),  // Those that were asked for lately.
 }
 
-// Takes a survey of the same sculpture from its last check, if there's one.
-pub fn refreshed(take earlier: Survey?, edit model: Sculpture) -> Survey {
-  claim identical(model.journal.states, old model.journal.states)
-
-  changes = model.take_news()
+// Takes a survey of the same sculpture from its last check, if there's one, and its news since
+// then.
+pub fn refreshed(take earlier: Survey?, frame: Frame, changes: News) -> Survey {
   if changes.origin is not :checked { earlier = none }  // Its memory is freed before more is taken.
-  var survey = take earlier else return Survey(model.frame, changes)
-  survey.update(model.frame, changes)
+  var survey = take earlier else return Survey(frame, changes)
+  survey.update(frame, changes)
   survey
 }
 

@@ -1,7 +1,13 @@
 import random
 import ./helpers { add_seated, piece, point, thicket }
 import ./kit { Piece }
+import ./sculpture { Sculpture }
 import ./space
+
+fn next_survey(take earlier: Survey?, edit model: Sculpture) -> Survey {
+  changes = model.take_news()
+  refreshed(earlier, model.frame, changes)
+}
 
 // Compares a survey with the full listings, and with a network that's built afresh.
 fn Survey.expect_true_of(edit self, model: Sculpture) {
@@ -39,7 +45,7 @@ test "a survey that's kept up to date stays true, through edits and undos" {
   var rng = random.new(each(0..4)), model = Sculpture.new(), marks = List<Size>()
   _ = model.place_ball(point(each("0 0 0", "999999990000 32760 -999999990000phi")))
   axis_count = each(2, 5)
-  var found = refreshed(none, edit model)
+  var found = next_survey(none, edit model)
   for _ in 0..60 {
     for _ in 0..rng.below(9) {
       if rng.below(5) == 0 and marks.pop() is some(mark) {
@@ -50,7 +56,7 @@ test "a survey that's kept up to date stays true, through edits and undos" {
       }
     }
 
-    found = refreshed(found, edit model)
+    found = next_survey(found, edit model)
     found.expect_true_of(model)
   }
 }
@@ -93,16 +99,16 @@ test "a survey follows the balls as they move, whether it began from a check or 
       }
     }
 
-    var latest = refreshed(found, edit model)
+    var latest = next_survey(found, edit model)
     latest.expect_true_of(model)
     found = latest
   }
 }
 
 test "after many changes, it starts again" {
-  var model = thicket(1, false), found = refreshed(none, edit model)
+  var model = thicket(1, false), found = next_survey(none, edit model)
   model.rewind(9)
-  found = refreshed(found, edit model)
+  found = next_survey(found, edit model)
   found.expect_true_of(model)
 }
 
@@ -118,11 +124,11 @@ test "a survey of rows of copies allows for the edits before, between and after 
   mark = model.mark()
   model.repeat_along(piece("b4+2").vector(), 7)
   for _ in 0..8 { edit_at_random(edit model, edit rng, 5) }
-  var found = refreshed(none, edit model)
+  var found = next_survey(none, edit model)
   found.expect_true_of(model)
 
   model.rewind(mark)
-  found = refreshed(found, edit model)
+  found = next_survey(found, edit model)
   found.expect_true_of(model)
 }
 
@@ -134,6 +140,6 @@ test "there may be any number of rows" {
     model.repeat_along(piece(["b1+1", "b1+2"][row % 2]).vector(), 2)
   }
 
-  var found = refreshed(none, edit model)
+  var found = next_survey(none, edit model)
   found.expect_true_of(model)
 }
