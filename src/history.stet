@@ -51,24 +51,19 @@ pub fn History.new(take model: Sculpture) -> History { History { model } }
 // Makes a change as one step to undo. If it fails partway, or leaves more than `allowed` balls and
 // struts, it's taken back. One that could add a great deal should also check the size itself,
 // before memory runs out.
-pub inline fn History.change<T: Owned, E>(
-  edit self,
-  allowed: Size,
-  make: fn(edit Sculpture) -> T fails E,
-) -> T fails E | TooLarge {
+pub inline fn History.change<E>(edit self, allowed: Size, make: fn(edit Sculpture) fails E)
+    fails E | TooLarge {
   spec before = self
   mark = @model.mark()
-  reply = {
-    made = make(edit @model)
+  {
+    make(edit @model)
     @model.check_size(allowed)
-    made
   } catch error {
     @take_back_change(mark, proof_only(before))
     fail error
   }
 
   @keep_change(mark, proof_only(before))
-  reply
 }
 
 // It's `Sculpture.grow` as one step to undo. This is quicker than `change`, since a failure leaves

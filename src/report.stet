@@ -1,8 +1,7 @@
 // Descriptions of a sculpture and of the kit.
 import unicode
-import ./buffer { Buffer }
-import ./kit { Color, Piece, PieceIndex }
-import ./sculpture { Ball, Sculpture, Strut }
+import ./kit { Color, Piece }
+import ./sculpture { Sculpture, Strut }
 import ./space { Vector }
 
 pub fn totals(model: Sculpture) -> Text {
@@ -12,32 +11,6 @@ pub fn totals(model: Sculpture) -> Text {
 
 pub fn strut_text(model: Sculpture, strut: Strut) -> Text {
   "{strut.piece} from {model.label(strut.from)} to {model.label(strut.to)}"
-}
-
-// Says what came of adding a strut that's either seated or already there.
-pub fn add_growth(
-  edit out: Buffer,
-  model: Sculpture,
-  from: Ball,
-  to: Ball,
-  piece: PieceIndex,
-  is_new: Bool,
-  has_new_ball: Bool,
-) {
-  out.add_piece(piece)
-  out.add(" from ")
-  add_label(edit out, model, from)
-  out.add(" to ")
-  add_label(edit out, model, to)
-  if not is_new { return out.add(" is already there.\n") }
-  if not has_new_ball { return out.add(" lands exactly.\n") }
-  out.add(" ends in a new ball at ")
-  out.add_vector(model.frame.sites.point(to))
-  out.add(".\n")
-}
-
-pub inline fn add_label(edit out: Buffer, model: Sculpture, ball: Ball) {
-  if model.name(ball) is some(name) { out.add(name) } else { out.add_int(ball) }
 }
 
 // An exact vector, with its length to three figures, however small that is.

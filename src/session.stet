@@ -8,6 +8,7 @@ import ./history { History, NothingToUndo }
 import ./inspection
 import ./kit { Axis, Piece }
 import ./projection { Scene, Viewport }
+import ./replies
 import ./report
 import ./route
 import ./samples
@@ -51,18 +52,12 @@ pub fn Session.answer(edit self, line: Str, edit out: Buffer, screen: fn() -> Sc
     out.truncate(size)
     fail match error {
       Refusal(refusal) => refusal
-      NothingToUndo(_) => Refusal("there's nothing to undo")
-      NameTaken(taken) => Refusal("ball {taken.owner} is already named {taken.name}")
-      PointTaken(taken) => Refusal("ball {@model().label(taken.owner)} is already at {taken.point}")
-      OffLattice(off) => Refusal(
-        "no struts could join ball {@model().label(off.ball)} to the center, so its copies would need halves"
-      )
-      TooLarge(_) => Refusal(
-        "too large: a sculpture can have up to {@max_size.with_commas()} balls and struts in all"
-      )
-      Overflow(_) => Refusal(
-        "overflow: each part of a coordinate has to be within ±{space.max_part.with_commas()}"
-      )
+      NothingToUndo(_) => replies.nothing_to_undo()
+      NameTaken(taken) => replies.name_taken(taken)
+      PointTaken(taken) => replies.point_taken(@model(), taken)
+      OffLattice(off) => replies.off_lattice(@model(), off.ball)
+      TooLarge(_) => replies.too_large(@max_size)
+      Overflow(_) => replies.overflow()
     }
   }
 }
@@ -77,11 +72,19 @@ pub fn Session.answer_step(edit self, line: [u8], edit out: Buffer) -> Bool {
   if not @model().has_ball(from) or @model().size() + 2 > @max_size { return false }
   ball_count = @model().ball_count()
   (to, is_new) = @history.grow(from, piece) catch _ { return false }
-  report.add_growth(edit out, @model(), from, to, piece, is_new, @model().ball_count() > ball_count)
+  replies.add_growth(
+    edit out,
+    @model(),
+    from,
+    to,
+    piece,
+    is_new,
+    @model().ball_count() > ball_count,
+  )
   true
 }
 
-// A long script is mostly balls and struts, so their replies are written straight to `out`.
+// Every command adds its own reply to `out`.
 fn Session.perform(edit self, order: Command, edit out: Buffer, screen: fn() -> Screen) {
   claim if fails {
     @history.is_unchanged(old @history)
@@ -95,66 +98,53 @@ fn Session.perform(edit self, order: Command, edit out: Buffer, screen: fn() -> 
   claim fails or order is :load(_) | :sample(_) | :undo or @has_kept_to_size(old self)
 
   allowed = @allowed_size()
-  reply: Text = match order {
-    :ball(point, name) =>
-      return @change((edit model) => place_ball(edit model, point, name, edit out))
-    :strut(from, pieces, ending) => return @change((edit model) => {
+  match order {
+    :ball(point, name) => @change((edit model) => place_ball(edit model, point, name, edit out))
+    :strut(from, pieces, ending) => @change((edit model) => {
       build_chain(edit model, find_ball(model, from), pieces, ending, allowed, edit out)
     })
-    :join(span) => return @change((edit model) => {
+    :join(span) => @change((edit model) => {
       build_found(edit model, span, "bridge", find_bridge(model, span), allowed, edit out)
     })
-    :connect(request) => return @change((edit model) => {
+    :connect(request) => @change((edit model) => {
       build_found(edit model, request.span, "route", find_route(model, request), allowed, edit out)
     })
-    :name(label, name) => @change((edit model) => name_ball(edit model, label, name))
-    :move(label, point) => @change((edit model) => move_ball(edit model, label, point))
-    :remove_ball(label) => @change((edit model) => remove_ball(edit model, label))
+    :name(label, name) => @change((edit model) => name_ball(edit model, label, name, edit out))
+    :move(label, point) => @change((edit model) => move_ball(edit model, label, point, edit out))
+    :remove_ball(label) => @change((edit model) => remove_ball(edit model, label, edit out))
     :remove_struts(first, second) =>
-      @change((edit model) => remove_struts(edit model, first, second))
-    :repeat(group, center) => @change((edit model) => repeat(edit model, group, center, allowed))
+      @change((edit model) => remove_struts(edit model, first, second, edit out))
+    :repeat(group, center) =>
+      @change((edit model) => repeat(edit model, group, center, allowed, edit out))
     :repeat_along(step, copies) => @change((edit model) => {
       size = model.size()
       symmetry.repeat_along(edit model, step, copies, allowed)
-      repeated_text(model, size)
+      out.add(replies.repeated(model, size))
     })
-    :undo => @undo()
-    :check(is_full) => @check(is_full)
-    :bridge(span) => suggest(@model(), span, "bridge", find_bridge(@model(), span))
-    :route(request) => suggest(@model(), request.span, "route", find_route(@model(), request))
-    :view(axis) =>
-      sketch.draw(@model(), Viewport.of(@model(), axis) else fail nothing_to_see(), screen())
-    :draw(name, axis) => {
-      file = storage.picture_file(name)
-      storage.write(file, drawing.svg(Scene.of(@model(), axis) else fail nothing_to_see()))
-      "Drew {report.totals(@model())} in {file}.\n"
-    }
-    :list => report.listing(@model())
-    :tally => report.tally(@model())
-    :save(name) => {
-      file = storage.sculpture_file(name)
-      storage.save(file, @model())
-      "Saved {report.totals(@model())} in {file}.\n"
-    }
+    :undo => @undo(edit out)
+    :check(is_full) => @check(is_full, edit out)
+    :bridge(span) => out.add(suggest(@model(), span, "bridge", find_bridge(@model(), span)))
+    :route(request) =>
+      out.add(suggest(@model(), request.span, "route", find_route(@model(), request)))
+    :view(axis) => view(@model(), axis, screen, edit out)
+    :draw(name, axis) => draw(@model(), name, axis, edit out)
+    :list => out.add(report.listing(@model()))
+    :tally => out.add(report.tally(@model()))
+    :save(name) => save(@model(), name, edit out)
     :load(name) => {
       @free_memory()
-      @start_over(storage.load(storage.sculpture_file(name)))
+      @start_over(storage.load(storage.sculpture_file(name)), edit out)
     }
-    :sample(none) => samples.catalog()
-    :sample(some(name)) => @start_over(build_sample(name))
-    :clear => @start_over(Sculpture.new())
-    :kit => report.kit_guide()
-    :help => command.help()
-    :quit => {
-      @has_quit = true
-      ""
-    }
+    :sample(none) => out.add(samples.catalog())
+    :sample(some(name)) => @start_over(build_sample(name), edit out)
+    :clear => @start_over(Sculpture.new(), edit out)
+    :kit => out.add(report.kit_guide())
+    :help => out.add(command.help())
+    :quit => @has_quit = true
   }
-
-  out.add(reply)
 }
 
-fn Session.check(edit self, is_full: Bool) -> Text {
+fn Session.check(edit self, is_full: Bool, edit out: Buffer) {
   claim @history.is_unchanged(old @history)
   claim @is_last_check_open != closure.is_closed(@model())
 
@@ -163,24 +153,23 @@ fn Session.check(edit self, is_full: Bool) -> Text {
   findings = inspection.inspect(@model(), edit found, is_full)
   @last_survey = found
   @is_last_check_open = not findings.closes
-  findings.text
+  out.add(findings.text)
 }
 
 // The size that a change may leave. A sculpture that was loaded with more can stay so, but not
 // grow.
 fn Session.allowed_size(self) -> Size { max(@max_size, @model().size()) }
 
-inline fn Session.change<T: Owned, E>(edit self, make: fn(edit Sculpture) -> T fails E) -> T
-    fails E | TooLarge {
+inline fn Session.change<E>(edit self, make: fn(edit Sculpture) fails E) fails E | TooLarge {
   @history.change(@allowed_size(), make)
 }
 
-fn Session.start_over(edit self, take model: Sculpture) -> Text {
+fn Session.start_over(edit self, take model: Sculpture, edit out: Buffer) {
   claim @history.is_one_change_on(old @history) and identical(@model(), model)
 
   @last_survey = none
   @history.start_over(model)
-  "Starting from {report.totals(@model())}.\n"
+  out.add(replies.started(@model()))
 }
 
 fn Session.free_memory(edit self) {
@@ -188,25 +177,21 @@ fn Session.free_memory(edit self) {
   @history.shrink()
 }
 
-fn Session.undo(edit self) -> Text {
+fn Session.undo(edit self, edit out: Buffer) {
   if @history.undo() is :restore { @last_survey = none }
-  "Undone, leaving {report.totals(@model())}.\n"
+  out.add(replies.undone(@model()))
 }
 
 fn find_ball(model: Sculpture, label: Str) -> Ball {
   if label.to_int() is some(number) and model.has_ball(number) { return number }
-  model.ball_named(label) else fail Refusal("there's no ball {label}")
+  model.ball_named(label) else fail replies.no_ball(label)
 }
 
 fn place_ball(edit model: Sculpture, point: Point, name: Name?, edit out: Buffer) {
   ball_count = model.ball_count()
   ball = model.place_ball(point)
   if name is some(given) { model.rename(ball, given) }
-  out.add("Ball ")
-  report.add_label(edit out, model, ball)
-  out.add(if model.ball_count() > ball_count { " is at " } else { " is already at " })
-  out.add_vector(point)
-  out.add(".\n")
+  replies.add_placement(edit out, model, ball, model.ball_count() > ball_count)
 }
 
 // Puts a ball at the tip of each strut, unless one is there or the strut is aimed at another.
@@ -232,7 +217,7 @@ fn build_chain(
     (to, is_new) = model.grow(from, piece.index())
     model.check_size(allowed)
     if is_last and ending is :named(name) { model.rename(to, name) }
-    report.add_growth(
+    replies.add_growth(
       edit out,
       model,
       from,
@@ -246,63 +231,50 @@ fn build_chain(
 }
 
 fn aim_strut(edit model: Sculpture, from: Ball, piece: Piece, to: Ball, edit out: Buffer) {
-  if from == to {
-    fail Refusal("{piece} can't begin and end in ball {model.label(to)}")
-  }
-
+  if from == to { fail replies.strut_to_itself(model, to, piece) }
   strut = Strut { from, to, piece }
   is_new = model.add_strut(strut)
   if is_new and not model.is_seated(strut) {
-    gap = report.offset_text(model.point(to).minus(model.tip(strut)))
-    out.add("{report.strut_text(model, strut)} misses by {gap}.\n")
+    out.add(replies.missed(model, strut))
   } else {
-    report.add_growth(edit out, model, from, to, piece.index(), is_new, false)
+    replies.add_growth(edit out, model, from, to, piece.index(), is_new, false)
   }
 }
 
-fn name_ball(edit model: Sculpture, label: Str, name: Name) -> Text {
+fn name_ball(edit model: Sculpture, label: Str, name: Name, edit out: Buffer) {
   ball = find_ball(model, label)
   model.rename(ball, name)
-  "Ball {ball} is named {name}.\n"
+  out.add(replies.named(ball, name))
 }
 
-fn move_ball(edit model: Sculpture, label: Str, point: Point) -> Text {
+fn move_ball(edit model: Sculpture, label: Str, point: Point, edit out: Buffer) {
   ball = find_ball(model, label)
   model.move_ball(ball, point)
   struts = model.struts_at(ball)
-  landing = struts.count(strut => model.is_seated(strut))
-  "Moved {model.label(ball)} to {point}. Struts that land: {landing} of {struts.size}.\n"
+  out.add(replies.moved(model, ball, struts))
 }
 
-fn remove_ball(edit model: Sculpture, label: Str) -> Text {
+fn remove_ball(edit model: Sculpture, label: Str, edit out: Buffer) {
   model.remove_ball(find_ball(model, label))
-  "Removed, leaving {report.totals(model)}.\n"
+  out.add(replies.removed(model))
 }
 
-fn remove_struts(edit model: Sculpture, first: Str, second: Str) -> Text {
+fn remove_struts(edit model: Sculpture, first: Str, second: Str, edit out: Buffer) {
   count = model.remove_struts(find_ball(model, first), find_ball(model, second))
-  if count == 0 {
-    fail Refusal("there's no strut between {first} and {second}")
-  }
-
-  "Removed, leaving {report.totals(model)}.\n"
+  if count == 0 { fail replies.no_strut(first, second) }
+  out.add(replies.removed(model))
 }
 
-fn repeat(edit model: Sculpture, group: Group, center: Str?, allowed: Size) -> Text {
+fn repeat(edit model: Sculpture, group: Group, center: Str?, allowed: Size, edit out: Buffer) {
   point = if center is some(label) { model.point(find_ball(model, label)) } else { space.origin }
   size = model.size()
   symmetry.repeat(edit model, group, point, allowed)
-  repeated_text(model, size)
-}
-
-fn repeated_text(model: Sculpture, size_before: Size) -> Text {
-  if model.size() == size_before { return "Nothing changed: every copy is already there.\n" }
-  "Repeated, making {report.totals(model)}.\n"
+  out.add(replies.repeated(model, size))
 }
 
 fn find_ends(model: Sculpture, span: Span) -> (Point, Point) {
   (from, to) = (find_ball(model, span.from), find_ball(model, span.to))
-  if from == to { fail Refusal("a bridge needs two different balls") }
+  if from == to { fail replies.bridge_to_itself() }
   (model.point(from), model.point(to))
 }
 
@@ -319,13 +291,7 @@ fn find_route(model: Sculpture, request: Request) -> Outcome {
 // The noun says what was searched for, which is a bridge or a route.
 fn suggest(model: Sculpture, span: Span, noun: Str, outcome: Outcome) -> Text {
   (from, to) = find_ends(model, span)
-  heading = "From {span.from} to {span.to} is {report.offset_text(to.minus(from))}.\n"
-  :found(pieces) = outcome else return heading + "There's {none_found(span, noun, outcome)}.\n"
-  heading + """
-    The shortest {noun} has {pieces.size.with_noun("strut", "struts")}:
-      strut {span.from} {pieces.map(piece => "{piece}").join(" ")} to {span.to}
-
-    """
+  replies.suggestion(span, noun, to.minus(from), outcome)
 }
 
 fn build_found(
@@ -336,24 +302,31 @@ fn build_found(
   allowed: Size,
   edit out: Buffer,
 ) {
-  :found(pieces) = outcome else fail Refusal("there's {none_found(span, noun, outcome)}")
+  :found(pieces) = outcome else fail replies.nothing_to_build(span, noun, outcome)
   build_chain(edit model, find_ball(model, span.from), pieces, :aimed(span.to), allowed, edit out)
 }
 
-fn none_found(span: Span, noun: Str, outcome: Outcome) -> Text {
-  if outcome is :impossible {
-    return "no bridge of any length: struts never add up to that"
-  }
-
-  "no {noun} within the limit of {span.limit.with_noun("strut", "struts")}"
+fn view(model: Sculpture, axis: Axis?, screen: fn() -> Screen, edit out: Buffer) {
+  viewport = Viewport.of(model, axis) else fail replies.nothing_to_see()
+  out.add(sketch.draw(model, viewport, screen()))
 }
 
-fn nothing_to_see() -> Refusal { Refusal("there's nothing to see yet") }
+fn draw(model: Sculpture, name: Str, axis: Axis?, edit out: Buffer) {
+  file = storage.picture_file(name)
+  storage.write(file, drawing.svg(Scene.of(model, axis) else fail replies.nothing_to_see()))
+  out.add(replies.drawn(model, file))
+}
+
+fn save(model: Sculpture, name: Str, edit out: Buffer) {
+  file = storage.sculpture_file(name)
+  storage.save(file, model)
+  out.add(replies.saved(model, file))
+}
 
 fn build_sample(name: Str) -> Sculpture {
-  script = samples.script(name) else fail Refusal("there's no sample {name}: try `sample`")
-  var scratch = Session.new(), replies = Buffer()
-  for line in script.lines() { scratch.answer(line, edit replies, default_screen) }
+  script = samples.script(name) else fail replies.no_sample(name)
+  var scratch = Session.new(), unread = Buffer()
+  for line in script.lines() { scratch.answer(line, edit unread, default_screen) }
   scratch.history.model
 }
 
