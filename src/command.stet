@@ -21,10 +21,14 @@ pub type Label = Str
 // What the last strut of a chain ends in.
 pub type Ending = free | named(Name) | aimed(Label)
 
-pub data Span { from: Label, to: Label, limit: Limit }
+// What to search for between two balls. A route may use only these kinds.
+pub type Sought = bridge | route(List<Kind>)
 
-// The route that a builder is asking for.
-pub data Request { span: Span, kinds: List<Kind> } where span.limit <= route.max_limit
+pub data Request { sought: Sought, from: Label, to: Label, limit: Limit }
+  where sought is :bridge or limit <= route.max_limit
+
+// Where a `repeat` puts its copies.
+pub type Pattern = symmetric(Group, center: Label?) | row(Piece, copies: Int)
 
 pub type Command =
   | ball(Point, Name?)
@@ -33,14 +37,11 @@ pub type Command =
   | move(Label, Point)
   | remove_ball(Label)
   | remove_struts(Label, Label)
-  | repeat(Group, center: Label?)
-  | repeat_along(Piece, copies: Int)
+  | repeat(Pattern)
   | undo
   | check(is_full: Bool)
-  | bridge(Span)
-  | join(Span)
-  | route(Request)
-  | connect(Request)
+  | suggest(Request)  // `bridge` or `route`
+  | build(Request)    // `join` or `connect`
   | view(Axis?)
   | draw(Text, Axis?)
   | list
@@ -160,18 +161,14 @@ fn parse_words(words: [Str]) -> Command? {
     (:move, [ball, x, y, z]) => :move(ball, parse_point(x, y, z))
     (:remove, [ball]) => :remove_ball(ball)
     (:remove, [a, b]) => :remove_struts(a, b)
-    (:repeat, ["along", piece, count]) => :repeat_along(parse_piece(piece), parse_count(count))
-    (:repeat, [_, .., "about", ball]) => :repeat(parse_group(words[1..words.size - 2]), ball)
-    (:repeat, [_, ..]) if words[1] != "along" => :repeat(parse_group(words[1..]), none)
+    (:repeat, [_, ..]) => :repeat(parse_pattern(words[1..]))
     (:undo, []) => :undo
     (:check, []) => :check(false)
     (:check, ["all"]) => :check(true)
-    (:bridge, [from, to]) => :bridge(Span { from, to, limit: bridge.default_limit })
-    (:bridge, [from, to, limit]) => :bridge(Span { from, to, limit: parse_limit(limit) })
-    (:join, [from, to]) => :join(Span { from, to, limit: bridge.default_limit })
-    (:join, [from, to, limit]) => :join(Span { from, to, limit: parse_limit(limit) })
-    (:route, [_, _, ..]) => :route(parse_request(verb, words[1..]))
-    (:connect, [_, _, ..]) => :connect(parse_request(verb, words[1..]))
+    (:bridge, [_, _] | [_, _, _]) => :suggest(parse_bridge(words[1..]))
+    (:join, [_, _] | [_, _, _]) => :build(parse_bridge(words[1..]))
+    (:route, [_, _, ..]) => :suggest(parse_route(verb, words[1..]))
+    (:connect, [_, _, ..]) => :build(parse_route(verb, words[1..]))
     (:view, []) => :view(none)
     (:view, [axis]) => :view(parse_axis(axis))
     (:draw, [file]) => :draw(file, none)
@@ -192,8 +189,13 @@ fn parse_words(words: [Str]) -> Command? {
 
 fn misuse(verb: Verb) -> Refusal { Refusal("usage: {verb.usage()}") }
 
+fn parse_bridge(words: [Str]) -> Request {
+  limit = if words.get(2) is some(word) { parse_limit(word) } else { bridge.default_limit }
+  Request { sought: :bridge, from: words[0], to: words[1], limit }
+}
+
 // The first two words are balls, even if one is named `using`.
-fn parse_request(verb: Verb, words: [Str]) -> Request {
+fn parse_route(verb: Verb, words: [Str]) -> Request {
   options = words[2..]
   (limit, rest) = if options.first() is some(word) and word != "using" {
     (parse_limit(word, route.max_limit), options[1..])
@@ -207,7 +209,7 @@ fn parse_request(verb: Verb, words: [Str]) -> Request {
     else => fail misuse(verb)
   }
 
-  Request { span: Span { from: words[0], to: words[1], limit }, kinds }
+  Request { sought: :route(kinds), from: words[0], to: words[1], limit }
 }
 
 fn parse_kinds(word: Str) -> List<Kind> {
@@ -228,6 +230,15 @@ fn parse_chain(from: Str, words: [Str]) -> Command {
 
   struts = if ending is :free { words } else { words[..words.size - 2] }
   :strut(from, struts.map(word => parse_piece(word)), ending)
+}
+
+fn parse_pattern(words: [Str]) -> Pattern {
+  match words {
+    ["along", piece, count] => :row(parse_piece(piece), parse_count(count))
+    [_, .., "about", ball] => :symmetric(parse_group(words[..words.size - 2]), ball)
+    ["along", ..] => fail misuse(:repeat)
+    else => :symmetric(parse_group(words), none)
+  }
 }
 
 fn parse_group(words: [Str]) -> Group {

@@ -3,7 +3,7 @@
 // A long script is mostly balls and struts, so their replies are added straight to a buffer.
 import ./bridge { Outcome }
 import ./buffer { Buffer }
-import ./command { Refusal, Span }
+import ./command { Refusal, Request, Sought }
 import ./kit { PieceIndex, Piece }
 import ./report { offset_text, strut_text, totals }
 import ./sculpture { Ball, Name, NameTaken, PointTaken, Sculpture, Strut }
@@ -72,27 +72,32 @@ pub fn saved(model: Sculpture, file: Str) -> Text { "Saved {totals(model)} in {f
 
 pub fn drawn(model: Sculpture, file: Str) -> Text { "Drew {totals(model)} in {file}.\n" }
 
-// The noun says what was searched for, which is a bridge or a route.
-pub fn suggestion(span: Span, noun: Str, offset: Vector, outcome: Outcome) -> Text {
-  heading = "From {span.from} to {span.to} is {offset_text(offset)}.\n"
-  :found(pieces) = outcome else return heading + "There's {none_found(span, noun, outcome)}.\n"
+// The offset leads from the request's first ball to its second.
+pub fn suggestion(request: Request, offset: Vector, outcome: Outcome) -> Text {
+  heading = "From {request.from} to {request.to} is {offset_text(offset)}.\n"
+  :found(pieces) = outcome else return heading + "There's {none_found(request, outcome)}.\n"
   heading + """
-    The shortest {noun} has {pieces.size.with_noun("strut", "struts")}:
-      strut {span.from} {pieces.map(piece => "{piece}").join(" ")} to {span.to}
+    The shortest {noun(request.sought)} has {pieces.size.with_noun("strut", "struts")}:
+      strut {request.from} {pieces.map(piece => "{piece}").join(" ")} to {request.to}
 
     """
 }
 
-pub fn nothing_to_build(span: Span, noun: Str, outcome: Outcome) -> Refusal {
-  Refusal("there's {none_found(span, noun, outcome)}")
+pub fn nothing_to_build(request: Request, outcome: Outcome) -> Refusal {
+  Refusal("there's {none_found(request, outcome)}")
 }
 
-fn none_found(span: Span, noun: Str, outcome: Outcome) -> Text {
+fn none_found(request: Request, outcome: Outcome) -> Text {
   if outcome is :impossible {
     return "no bridge of any length: struts never add up to that"
   }
 
-  "no {noun} within the limit of {span.limit.with_noun("strut", "struts")}"
+  "no {noun(request.sought)} within the limit of {request.limit.with_noun("strut", "struts")}"
+}
+
+table noun(sought: Sought) -> Str {
+  :bridge   => "bridge"
+  :route(_) => "route"
 }
 
 pub fn nothing_to_undo() -> Refusal { Refusal("there's nothing to undo") }

@@ -1,8 +1,9 @@
-// Carries out a builder's commands on a sculpture.
+// Carries out a builder's commands on a sculpture. What `undo` needs is in history.stet, and the
+// wording of the replies is in replies.stet.
 import ./bridge { Outcome }
 import ./buffer { Buffer }
 import ./closure
-import ./command { Command, Ending, Refusal, Request, Span }
+import ./command { Command, Ending, Label, Pattern, Refusal, Request }
 import ./drawing
 import ./history { History, NothingToUndo }
 import ./inspection
@@ -17,7 +18,7 @@ import ./sketch { Screen }
 import ./space { Overflow, Point }
 import ./storage
 import ./survey { Survey }
-import ./symmetry { Group, OffLattice }
+import ./symmetry { OffLattice }
 
 pub type Session {
   pub readonly history: History,
@@ -72,15 +73,8 @@ pub fn Session.answer_step(edit self, line: [u8], edit out: Buffer) -> Bool {
   if not @model().has_ball(from) or @model().size() + 2 > @max_size { return false }
   ball_count = @model().ball_count()
   (to, is_new) = @history.grow(from, piece) catch _ { return false }
-  replies.add_growth(
-    edit out,
-    @model(),
-    from,
-    to,
-    piece,
-    is_new,
-    @model().ball_count() > ball_count,
-  )
+  has_new_ball = @model().ball_count() > ball_count
+  replies.add_growth(edit out, @model(), from, to, piece, is_new, has_new_ball)
   true
 }
 
@@ -100,32 +94,18 @@ fn Session.perform(edit self, order: Command, edit out: Buffer, screen: fn() -> 
   allowed = @allowed_size()
   match order {
     :ball(point, name) => @change((edit model) => place_ball(edit model, point, name, edit out))
-    :strut(from, pieces, ending) => @change((edit model) => {
-      build_chain(edit model, find_ball(model, from), pieces, ending, allowed, edit out)
-    })
-    :join(span) => @change((edit model) => {
-      build_found(edit model, span, "bridge", find_bridge(model, span), allowed, edit out)
-    })
-    :connect(request) => @change((edit model) => {
-      build_found(edit model, request.span, "route", find_route(model, request), allowed, edit out)
-    })
+    :strut(label, pieces, ending) =>
+      @change((edit model) => build_chain(edit model, label, pieces, ending, allowed, edit out))
+    :build(request) => @change((edit model) => build_found(edit model, request, allowed, edit out))
     :name(label, name) => @change((edit model) => name_ball(edit model, label, name, edit out))
     :move(label, point) => @change((edit model) => move_ball(edit model, label, point, edit out))
     :remove_ball(label) => @change((edit model) => remove_ball(edit model, label, edit out))
     :remove_struts(first, second) =>
       @change((edit model) => remove_struts(edit model, first, second, edit out))
-    :repeat(group, center) =>
-      @change((edit model) => repeat(edit model, group, center, allowed, edit out))
-    :repeat_along(step, copies) => @change((edit model) => {
-      size = model.size()
-      symmetry.repeat_along(edit model, step, copies, allowed)
-      out.add(replies.repeated(model, size))
-    })
+    :repeat(pattern) => @change((edit model) => repeat(edit model, pattern, allowed, edit out))
     :undo => @undo(edit out)
     :check(is_full) => @check(is_full, edit out)
-    :bridge(span) => out.add(suggest(@model(), span, "bridge", find_bridge(@model(), span)))
-    :route(request) =>
-      out.add(suggest(@model(), request.span, "route", find_route(@model(), request)))
+    :suggest(request) => suggest(@model(), request, edit out)
     :view(axis) => view(@model(), axis, screen, edit out)
     :draw(name, axis) => draw(@model(), name, axis, edit out)
     :list => out.add(report.listing(@model()))
@@ -182,7 +162,7 @@ fn Session.undo(edit self, edit out: Buffer) {
   out.add(replies.undone(@model()))
 }
 
-fn find_ball(model: Sculpture, label: Str) -> Ball {
+fn find_ball(model: Sculpture, label: Label) -> Ball {
   if label.to_int() is some(number) and model.has_ball(number) { return number }
   model.ball_named(label) else fail replies.no_ball(label)
 }
@@ -194,116 +174,129 @@ fn place_ball(edit model: Sculpture, point: Point, name: Name?, edit out: Buffer
   replies.add_placement(edit out, model, ball, model.ball_count() > ball_count)
 }
 
-// Puts a ball at the tip of each strut, unless one is there or the strut is aimed at another.
 fn build_chain(
   edit model: Sculpture,
-  start: Ball,
+  label: Label,
   pieces: [Piece],
   ending: Ending,
   allowed: Size,
   edit out: Buffer,
 ) {
-  claim model.goes_on_from(old model)
-
-  target: Ball? = if ending is :aimed(label) { find_ball(model, label) } else { none }
-  var from = start
-  for index, piece in pieces {
-    is_last = index == pieces.size - 1
-    if is_last and target is some(ball) {
-      return aim_strut(edit model, from, piece, ball, edit out)
-    }
-
-    ball_count = model.ball_count()
-    (to, is_new) = model.grow(from, piece.index())
-    model.check_size(allowed)
-    if is_last and ending is :named(name) { model.rename(to, name) }
-    replies.add_growth(
-      edit out,
-      model,
-      from,
-      to,
-      piece.index(),
-      is_new,
-      model.ball_count() > ball_count,
-    )
-    from = to
+  start = find_ball(model, label)
+  match ending {
+    :free => _ = grow_chain(edit model, start, pieces, none, allowed, edit out)
+    :named(name) => _ = grow_chain(edit model, start, pieces, name, allowed, edit out)
+    :aimed(to) => aim_chain(edit model, start, pieces, find_ball(model, to), allowed, edit out)
   }
 }
 
-fn aim_strut(edit model: Sculpture, from: Ball, piece: Piece, to: Ball, edit out: Buffer) {
-  if from == to { fail replies.strut_to_itself(model, to, piece) }
-  strut = Strut { from, to, piece }
+// Puts a ball at the tip of each strut, unless one is there. Returns the last, which gets the name.
+fn grow_chain(
+  edit model: Sculpture,
+  start: Ball,
+  pieces: [Piece],
+  name: Name?,
+  allowed: Size,
+  edit out: Buffer,
+) -> Ball {
+  claim model.goes_on_from(old model)
+
+  var from = start
+  for index, piece in pieces {
+    ball_count = model.ball_count()
+    (to, is_new) = model.grow(from, piece.index())
+    model.check_size(allowed)
+    if index == pieces.size - 1 and name is some(given) { model.rename(to, given) }
+    has_new_ball = model.ball_count() > ball_count
+    replies.add_growth(edit out, model, from, to, piece.index(), is_new, has_new_ball)
+    from = to
+  }
+
+  from
+}
+
+// The last strut is meant for the ball `to`, and may miss it.
+fn aim_chain(
+  edit model: Sculpture,
+  start: Ball,
+  pieces: [Piece],
+  to: Ball,
+  allowed: Size,
+  edit out: Buffer,
+) {
+  claim model.goes_on_from(old model)
+
+  last = pieces.size - 1
+  from = grow_chain(edit model, start, pieces[..last], none, allowed, edit out)
+  if from == to { fail replies.strut_to_itself(model, to, pieces[last]) }
+
+  strut = Strut { from, to, piece: pieces[last] }
   is_new = model.add_strut(strut)
   if is_new and not model.is_seated(strut) {
     out.add(replies.missed(model, strut))
   } else {
-    replies.add_growth(edit out, model, from, to, piece.index(), is_new, false)
+    replies.add_growth(edit out, model, from, to, strut.piece.index(), is_new, false)
   }
 }
 
-fn name_ball(edit model: Sculpture, label: Str, name: Name, edit out: Buffer) {
+fn name_ball(edit model: Sculpture, label: Label, name: Name, edit out: Buffer) {
   ball = find_ball(model, label)
   model.rename(ball, name)
   out.add(replies.named(ball, name))
 }
 
-fn move_ball(edit model: Sculpture, label: Str, point: Point, edit out: Buffer) {
+fn move_ball(edit model: Sculpture, label: Label, point: Point, edit out: Buffer) {
   ball = find_ball(model, label)
   model.move_ball(ball, point)
   struts = model.struts_at(ball)
   out.add(replies.moved(model, ball, struts))
 }
 
-fn remove_ball(edit model: Sculpture, label: Str, edit out: Buffer) {
+fn remove_ball(edit model: Sculpture, label: Label, edit out: Buffer) {
   model.remove_ball(find_ball(model, label))
   out.add(replies.removed(model))
 }
 
-fn remove_struts(edit model: Sculpture, first: Str, second: Str, edit out: Buffer) {
+fn remove_struts(edit model: Sculpture, first: Label, second: Label, edit out: Buffer) {
   count = model.remove_struts(find_ball(model, first), find_ball(model, second))
   if count == 0 { fail replies.no_strut(first, second) }
   out.add(replies.removed(model))
 }
 
-fn repeat(edit model: Sculpture, group: Group, center: Str?, allowed: Size, edit out: Buffer) {
-  point = if center is some(label) { model.point(find_ball(model, label)) } else { space.origin }
+fn repeat(edit model: Sculpture, pattern: Pattern, allowed: Size, edit out: Buffer) {
   size = model.size()
-  symmetry.repeat(edit model, group, point, allowed)
+  match pattern {
+    :symmetric(group, none) => symmetry.repeat(edit model, group, space.origin, allowed)
+    :symmetric(group, some(center)) =>
+      symmetry.repeat(edit model, group, model.point(find_ball(model, center)), allowed)
+    :row(step, copies) => symmetry.repeat_along(edit model, step, copies, allowed)
+  }
+
   out.add(replies.repeated(model, size))
 }
 
-fn find_ends(model: Sculpture, span: Span) -> (Point, Point) {
-  (from, to) = (find_ball(model, span.from), find_ball(model, span.to))
+// Returns the request's two balls, and what was found between them.
+fn search(model: Sculpture, request: Request) -> (Ball, Ball, Outcome) {
+  (from, to) = (find_ball(model, request.from), find_ball(model, request.to))
   if from == to { fail replies.bridge_to_itself() }
-  (model.point(from), model.point(to))
+  (start, end) = (model.point(from), model.point(to))
+  outcome = match request.sought {
+    :bridge => bridge.find(start, end, request.limit)
+    :route(kinds) => route.find(model.frame, start, end, request.limit, kinds)
+  }
+
+  (from, to, outcome)
 }
 
-fn find_bridge(model: Sculpture, span: Span) -> Outcome {
-  (from, to) = find_ends(model, span)
-  bridge.find(from, to, span.limit)
+fn suggest(model: Sculpture, request: Request, edit out: Buffer) {
+  (from, to, outcome) = search(model, request)
+  out.add(replies.suggestion(request, model.point(to).minus(model.point(from)), outcome))
 }
 
-fn find_route(model: Sculpture, request: Request) -> Outcome {
-  (from, to) = find_ends(model, request.span)
-  route.find(model.frame, from, to, request.span.limit, request.kinds)
-}
-
-// The noun says what was searched for, which is a bridge or a route.
-fn suggest(model: Sculpture, span: Span, noun: Str, outcome: Outcome) -> Text {
-  (from, to) = find_ends(model, span)
-  replies.suggestion(span, noun, to.minus(from), outcome)
-}
-
-fn build_found(
-  edit model: Sculpture,
-  span: Span,
-  noun: Str,
-  outcome: Outcome,
-  allowed: Size,
-  edit out: Buffer,
-) {
-  :found(pieces) = outcome else fail replies.nothing_to_build(span, noun, outcome)
-  build_chain(edit model, find_ball(model, span.from), pieces, :aimed(span.to), allowed, edit out)
+fn build_found(edit model: Sculpture, request: Request, allowed: Size, edit out: Buffer) {
+  (from, to, outcome) = search(model, request)
+  :found(pieces) = outcome else fail replies.nothing_to_build(request, outcome)
+  aim_chain(edit model, from, pieces, to, allowed, edit out)
 }
 
 fn view(model: Sculpture, axis: Axis?, screen: fn() -> Screen, edit out: Buffer) {
