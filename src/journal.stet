@@ -1,6 +1,8 @@
 // The changes that have been made to a sculpture, each with what's needed to reverse it.
 //
 // For the proofs, it also holds what the sculpture was like before and after each.
+import ./frame { Frame }
+import ./names { Names }
 import ./sculpture { Ball, Name, Strut }
 import ./snapshot { Snapshot }
 import ./space { Vector }
@@ -126,16 +128,20 @@ pub fn Journal.size(self) -> Size {
   @changes.size
 }
 
+// Adds a change that has just been made, and has left the sculpture with these fields. Only the
+// proofs read them. It can't take the sculpture, or `Sculpture.now`, since a value can't be passed
+// on while a claim on its type is false, and one is that the journal has every change.
 pub inline fn Journal.record(
   edit self,
   change: Change,
-  before: ProofOnly<Snapshot>,
-  after: ProofOnly<Snapshot>,
+  frame: Frame,
+  misses: Set<Strut>,
+  names: Names,
 ) {
-  proved require before.is_same(@latest()), before.is_sound(), is_common_step(before, change, after)
+  spec after = Snapshot { frame, misses, names }
+  proved require @latest().is_sound(), is_common_step(@latest(), change, after)
   claim identical(@states, old @states + [after])
 
-  proof is_step_between_same(before, change, none, after, @latest(), after)
   @changes.push(change)
   @states = proof_only(@states + [after])
 }
@@ -143,13 +149,14 @@ pub inline fn Journal.record(
 pub fn Journal.record_rare(
   edit self,
   take change: RareChange,
-  before: ProofOnly<Snapshot>,
-  after: ProofOnly<Snapshot>,
+  frame: Frame,
+  misses: Set<Strut>,
+  names: Names,
 ) {
-  proved require before.is_same(@latest()), before.is_sound(), is_rare_step(before, change, after)
+  spec after = Snapshot { frame, misses, names }
+  proved require @latest().is_sound(), is_rare_step(@latest(), change, after)
   claim identical(@states, old @states + [after])
 
-  proof is_step_between_same(before, :rare, change, after, @latest(), after)
   @changes.push(:rare)
   @rare_changes.push(change)
   @states = proof_only(@states + [after])

@@ -37,9 +37,9 @@ pub type Sculpture {
   pub readonly journal: Journal,
 }
   // Every strut that misses has both of its balls, as the frame's do.
-  claim Snapshot { frame: @frame, misses: @misses, names: @names }.is_sound()
+  claim @now().is_sound()
   // The journal has every change.
-  claim Snapshot { frame: @frame, misses: @misses, names: @names }.is_same(@journal.latest())
+  claim @now().is_same(@journal.latest())
   // Nothing but `rewind` takes any out of it.
   claim every method except [rewind, take_back] { @goes_on_from(old self) }
 
@@ -258,15 +258,10 @@ pub inline fn Sculpture.place_ball(edit self, point: Point) -> Ball {
     and identical(@misses, old @misses)
     and identical(@names, old @names)
 
-  spec before = @now()
   next = @frame.sites.end()
   ball = @frame.place(point)
   if ball == next {
-    @journal.record(
-      :used_number,
-      proof_only(before),
-      proof_only(Snapshot { frame: @frame, misses: @misses, names: @names }),
-    )
+    @journal.record(:used_number, @frame, @misses, @names)
     note_ball(edit @news, @frame, ball, true)
   }
 
@@ -275,13 +270,8 @@ pub inline fn Sculpture.place_ball(edit self, point: Point) -> Ball {
 
 // Uses up the next number, as a ball that was placed and then removed would.
 pub fn Sculpture.skip_number(edit self) {
-  spec before = @now()
   @frame.skip_number()
-  @journal.record(
-    :used_number,
-    proof_only(before),
-    proof_only(Snapshot { frame: @frame, misses: @misses, names: @names }),
-  )
+  @journal.record(:used_number, @frame, @misses, @names)
 }
 
 // Removes a ball, with the struts that it holds and those that are meant to end in it.
@@ -292,13 +282,8 @@ pub fn Sculpture.remove_ball(edit self, ball: Ball) {
   @unlink_all(ball)
   @set_name(ball, none)
 
-  spec before = @now()
   @frame.remove(ball)
-  @journal.record(
-    :removed_ball(u32(ball)),
-    proof_only(before),
-    proof_only(Snapshot { frame: @frame, misses: @misses, names: @names }),
-  )
+  @journal.record(:removed_ball(u32(ball)), @frame, @misses, @names)
   note_ball(edit @news, @frame, ball, false)
 }
 
@@ -502,14 +487,9 @@ fn Sculpture.move_bare_ball(edit self, ball: Ball, point: Point) {
     and identical(@misses, old @misses)
     and identical(@names, old @names)
 
-  spec before = @now()
   previous = @point(ball)
   move_and_note(edit @frame, edit @news, ball, point)
-  @journal.record_rare(
-    :moved(ball, Box.of(previous)),
-    proof_only(before),
-    proof_only(Snapshot { frame: @frame, misses: @misses, names: @names }),
-  )
+  @journal.record_rare(:moved(ball, Box.of(previous)), @frame, @misses, @names)
 }
 
 // To a check, it's as if the ball was removed, and another with its number was placed.
@@ -552,13 +532,8 @@ fn Sculpture.set_name(edit self, ball: Ball, name: Name?) {
     and identical(@misses, old @misses)
     and @names.is_changed_to(old @names, ball, name)
 
-  spec before = @now()
   previous = @names.swap(ball, name)
-  @journal.record_rare(
-    :renamed(ball, previous),
-    proof_only(before),
-    proof_only(Snapshot { frame: @frame, misses: @misses, names: @names }),
-  )
+  @journal.record_rare(:renamed(ball, previous), @frame, @misses, @names)
 }
 
 // Returns false if the strut is there already.
@@ -581,13 +556,8 @@ pub fn Sculpture.add_strut(edit self, strut: Strut) -> ignorable Bool {
   }
 
   if not @is_seated(strut) {
-    spec before = @now()
     if not @misses.add(strut) { return false }
-    @journal.record_rare(
-      :added_miss(strut),
-      proof_only(before),
-      proof_only(Snapshot { frame: @frame, misses: @misses, names: @names }),
-    )
+    @journal.record_rare(:added_miss(strut), @frame, @misses, @names)
     return true
   }
 
@@ -622,13 +592,8 @@ inline fn Sculpture.link(edit self, low: Ball, high: Ball) -> Bool {
     and identical(@names, old @names)
   claim @frame.links.is_changed_to(old @frame.links, low, high, true)
 
-  spec before = @now()
   if not @frame.link(low, high) { return false }
-  @journal.record(
-    :linked(u32(low), u32(high)),
-    proof_only(before),
-    proof_only(Snapshot { frame: @frame, misses: @misses, names: @names }),
-  )
+  @journal.record(:linked(u32(low), u32(high)), @frame, @misses, @names)
   note_link(edit @news, @frame, low, high, true)
   true
 }
@@ -661,13 +626,8 @@ pub fn Sculpture.repeat_along(edit self, step: Vector, copies: Size) {
 fn Sculpture.repeat_frame(edit self, step: Vector, copies: Size) {
   first_new = @frame.sites.end()
   var tiled = replace(edit @news, News(:unknown)).into_tiling(first_new) else Tiling(@frame)
-  spec before = @now()
   among_old = @frame.repeat_along(step, copies)
-  @journal.record_rare(
-    :repeated(first_new, among_old),
-    proof_only(before),
-    proof_only(Snapshot { frame: @frame, misses: @misses, names: @names }),
-  )
+  @journal.record_rare(:repeated(first_new, among_old), @frame, @misses, @names)
   tiled.add_row(step, copies, @frame.sites.end())
   @news = News(:tiled(tiled))
 }
@@ -800,14 +760,9 @@ fn Sculpture.unlink(edit self, first: Ball, second: Ball) {
     and identical(@names, old @names)
   claim @frame.links.is_changed_to(old @frame.links, min(first, second), max(first, second), false)
 
-  spec before = @now()
   (low, high) = (min(first, second), max(first, second))
   if not @frame.unlink(low, high) { return }
-  @journal.record(
-    :unlinked(u32(low), u32(high)),
-    proof_only(before),
-    proof_only(Snapshot { frame: @frame, misses: @misses, names: @names }),
-  )
+  @journal.record(:unlinked(u32(low), u32(high)), @frame, @misses, @names)
   note_link(edit @news, @frame, low, high, false)
 }
 
@@ -826,11 +781,6 @@ fn Sculpture.remove_miss(edit self, strut: Strut) {
     @misses.has(other) == (other != strut and (old @misses).has(other))
   }
 
-  spec before = @now()
   if not @misses.swap_remove(strut) { return }
-  @journal.record_rare(
-    :removed_miss(strut),
-    proof_only(before),
-    proof_only(Snapshot { frame: @frame, misses: @misses, names: @names }),
-  )
+  @journal.record_rare(:removed_miss(strut), @frame, @misses, @names)
 }
