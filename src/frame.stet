@@ -69,6 +69,13 @@ pub fn Frame.drop_index(edit self) {
   @sites.drop_index()
 }
 
+// Whether a seated strut joins two balls, which may come in either order.
+pub inline fn Frame.has_link(self, first: Int, second: Int) -> Bool {
+  claim result == @links.has(min(first, second), max(first, second))
+
+  @links.row(min(first, second)).has(u32(max(first, second)))
+}
+
 // The piece that leads from one ball to another, which have to be linked.
 pub inline fn Frame.piece_between(self, from: Int, to: Int) -> PieceIndex {
   claim if @links.has(from, to) {

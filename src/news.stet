@@ -1,4 +1,5 @@
 // What has changed in a frame since it was last checked.
+import ./frame { Frame }
 import ./sculpture { Ball, Strut }
 import ./space { Vector }
 import ./tiling { Tiling }
@@ -21,9 +22,6 @@ pub type News {
 
 pub fn News.new(take origin: Origin) -> News { News { origin } }
 
-// If it's false, there's no need to note anything.
-pub inline fn News.is_wanted(self) -> Bool { @origin is not :unknown }
-
 // Returns the tiling that made the frame, if nothing has happened to it since, and it has room for
 // another row. `end` is the number that the frame's next ball will get.
 pub fn News.into_tiling(take self, end: Size) -> Tiling? {
@@ -34,7 +32,21 @@ pub fn News.into_tiling(take self, end: Size) -> Tiling? {
   }
 }
 
-pub fn News.note(edit self, item: Item, is_added: Bool) {
+// It reads the ball's position, so note a removal before the ball is moved or its number dropped.
+pub inline fn News.note_ball(edit self, frame: Frame, ball: Ball, is_added: Bool) {
+  if @is_wanted() { @note(:ball(ball, frame.sites.point(ball)), is_added) }
+}
+
+pub inline fn News.note_link(edit self, frame: Frame, low: Ball, high: Ball, is_added: Bool) {
+  if @is_wanted() {
+    @note(:strut(frame.strut(low, high), frame.sites.point(low)), is_added)
+  }
+}
+
+// If it's false, there's no need to note anything.
+inline fn News.is_wanted(self) -> Bool { @origin is not :unknown }
+
+fn News.note(edit self, item: Item, is_added: Bool) {
   if is_added {
     move(item, edit @removed, edit @added)
   } else {

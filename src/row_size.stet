@@ -21,7 +21,7 @@ pub fn check(edit frame: Frame, misses: Set<Strut>, step: Vector, copies: Size, 
       to = Int(frame.links.row(from)[at])
       row.count_copies(shift => {
         (first, second) = images(edit frame, from, to, shift) else return false
-        frame.links.row(min(first, second)).has(u32(max(first, second)))
+        frame.has_link(first, second)
       })
     }
   }

@@ -262,7 +262,7 @@ pub inline fn Sculpture.place_ball(edit self, point: Point) -> Ball {
   ball = @frame.place(point)
   if ball == next {
     @journal.record(:used_number, @frame, @misses, @names)
-    note_ball(edit @news, @frame, ball, true)
+    @news.note_ball(@frame, ball, true)
   }
 
   ball
@@ -284,7 +284,7 @@ pub fn Sculpture.remove_ball(edit self, ball: Ball) {
 
   @frame.remove(ball)
   @journal.record(:removed_ball(u32(ball)), @frame, @misses, @names)
-  note_ball(edit @news, @frame, ball, false)
+  @news.note_ball(@frame, ball, false)
 }
 
 fn Sculpture.remove_misses_at(edit self, ball: Ball) {
@@ -375,7 +375,7 @@ pub fn Sculpture.struts_at(edit self, ball: Ball) -> List<Strut> {
     }
 
     from = @frame.find(point.minus(kit.vector_of(index))) else continue
-    if @frame.links.row(min(from, ball)).has(u32(max(from, ball))) {
+    if @frame.has_link(from, ball) {
       struts.push(Strut { from, to: ball, piece: kit.piece_at(index) })
     }
   }
@@ -499,9 +499,9 @@ fn move_and_note(edit built: Frame, edit noted: News, ball: Ball, point: Vector)
     and built.sites.points.has_moved(old built.sites.points, ball, point)
     and built.links == old built.links
 
-  note_ball(edit noted, built, ball, false)
+  noted.note_ball(built, ball, false)
   built.move(ball, point)
-  note_ball(edit noted, built, ball, true)
+  noted.note_ball(built, ball, true)
 }
 
 // Gives a ball a name, in place of any that it had.
@@ -594,7 +594,7 @@ inline fn Sculpture.link(edit self, low: Ball, high: Ball) -> Bool {
 
   if not @frame.link(low, high) { return false }
   @journal.record(:linked(u32(low), u32(high)), @frame, @misses, @names)
-  note_link(edit @news, @frame, low, high, true)
+  @news.note_link(@frame, low, high, true)
   true
 }
 
@@ -699,20 +699,20 @@ inline fn reverse(
   match change {
     :used_number => {
       ball = built.sites.end() - 1
-      if built.sites.has(ball) { note_ball(edit noted, built, ball, false) }
+      if built.sites.has(ball) { noted.note_ball(built, ball, false) }
       built.drop_number()
     }
     :removed_ball(ball) => {
       built.restore(ball)
-      note_ball(edit noted, built, Int(ball), true)
+      noted.note_ball(built, Int(ball), true)
     }
     :linked(low, high) => {
       built.unlink(low, high)
-      note_link(edit noted, built, Int(low), Int(high), false)
+      noted.note_link(built, Int(low), Int(high), false)
     }
     :unlinked(low, high) => {
       built.link(low, high)
-      note_link(edit noted, built, Int(low), Int(high), true)
+      noted.note_link(built, Int(low), Int(high), true)
     }
     :rare => panic("it has details")
   }
@@ -763,16 +763,7 @@ fn Sculpture.unlink(edit self, first: Ball, second: Ball) {
   (low, high) = (min(first, second), max(first, second))
   if not @frame.unlink(low, high) { return }
   @journal.record(:unlinked(u32(low), u32(high)), @frame, @misses, @names)
-  note_link(edit @news, @frame, low, high, false)
-}
-
-inline fn note_ball(edit noted: News, built: Frame, ball: Ball, is_added: Bool) {
-  if noted.is_wanted() { noted.note(:ball(ball, built.sites.point(ball)), is_added) }
-}
-
-inline fn note_link(edit noted: News, built: Frame, low: Ball, high: Ball, is_added: Bool) {
-  if not noted.is_wanted() { return }
-  noted.note(:strut(built.strut(low, high), built.sites.point(low)), is_added)
+  @news.note_link(@frame, low, high, false)
 }
 
 fn Sculpture.remove_miss(edit self, strut: Strut) {

@@ -129,7 +129,7 @@ fn Tile.new(frame: Frame, rows: [Row]) -> Tile {
   frame.each_link((from, to) => {
     repeats = twins[from].filter_map(((shift, first)) => {
       (_, second) = try twins[to].first_where(twin => twin.0 == shift)
-      if frame.links.row(min(first, second)).has(u32(max(first, second))) { shift } else { none }
+      if frame.has_link(first, second) { shift } else { none }
     })
 
     (start, end) = (frame.sites.point(from), frame.sites.point(to))
