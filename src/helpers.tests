@@ -142,14 +142,36 @@ pub fn tangle(edit rng: random.Rng, start: Point, choices: [Piece], count: Int) 
   model
 }
 
-// Runs commands that are separated by lines or semicolons, and returns all of their replies.
-pub fn transcript(lines: Str) -> Text {
-  var toy = Session.new(), replies = Buffer()
-  for line in lines.replace("\n", ";").split(';') {
-    toy.answer(line, edit replies, () => Screen {}) catch Refusal(refusal) {
-      replies.add("refused: {refusal.message}\n")
-    }
+// Runs a script's commands as main does, and returns the last one's reply. It fails at a refusal.
+pub fn run(edit toy: Session, script: Str) -> ignorable Text {
+  var reply = Buffer()
+  for line in commands_in(script) {
+    reply.truncate(0)
+    toy.run_line(line, edit reply, () => Screen {})
   }
 
-  replies.contents().utf8_lossy()
+  reply.contents().utf8_lossy()
+}
+
+// What `run` gives in a new session, or else the refusal that stops it.
+pub fn reply_to(script: Str) -> Text {
+  var toy = Session.new()
+  run(edit toy, script) catch Refusal(refusal) { refused(refusal) }
+}
+
+// The reply to every command in a new session, which goes on after a refusal.
+pub fn transcript(script: Str) -> Text {
+  var toy = Session.new(), replies = ""
+  for line in commands_in(script) {
+    replies.add(run(edit toy, line) catch Refusal(refusal) { "{refused(refusal)}\n" })
+  }
+
+  replies
+}
+
+pub fn refused(refusal: Refusal) -> Text { "refused: {refusal.message}" }
+
+// In a test's script, semicolons separate commands as line breaks do.
+fn commands_in(script: Str) -> List<Text> {
+  script.replace("\n", ";").split(';').map(line => copy line.trim())
 }

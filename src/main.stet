@@ -38,15 +38,6 @@ fn measure_screen() -> Screen {
   }
 }
 
-fn run_line(edit toy: Session, line: [u8], edit reply: Buffer) {
-  if toy.answer_step(line, edit reply) { return }
-  if line.utf8() is some(text) {
-    toy.answer(text, edit reply, measure_screen)
-  } else {
-    toy.answer(line.utf8_lossy(), edit reply, measure_screen)
-  }
-}
-
 // Asks for a line, and asks again whenever Ctrl-C is pressed. Returns none at the end of the input.
 fn prompt(edit input: io.Reader, interrupts: SignalQueue) -> List<u8>? {
   _ = interrupts.next(wait: 0s)  // One that came during the last command needs no other prompt.
@@ -80,7 +71,7 @@ fn converse(edit input: io.Reader, interrupts: SignalQueue) -> u8 {
   while not toy.has_quit {
     line = prompt(edit input, interrupts) else break
     var reply = Buffer()
-    run_line(edit toy, line, edit reply) catch Refusal(refusal) {
+    toy.run_line(line, edit reply, measure_screen) catch Refusal(refusal) {
       _ = io.report(2, "{system.unquoted_line(refusal.message)}")
       continue
     }
@@ -105,10 +96,10 @@ fn run_script(edit input: io.Reader) -> u8 {
     line_number += 1
     {
       if is_buffered {
-        run_line(edit toy, input.buffered()[..line_size], edit replies)
+        toy.run_line(input.buffered()[..line_size], edit replies, measure_screen)
         input.skip(line_size + 1)
       } else {
-        run_line(edit toy, input.read_line() else break, edit replies)
+        toy.run_line(input.read_line() else break, edit replies, measure_screen)
       }
     } catch Refusal(refusal) {
       print(edit replies)

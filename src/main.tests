@@ -146,12 +146,12 @@ test "saving and drawing write the file that was named, and no other" (picks: Li
   line = concat([verb, " ", name, each("", " #2", "\t#{" and so on".repeat(9)}")])
 
   var toy = Session.new(), reply = Buffer()
-  run_line(edit toy, "ball 0 0 0", edit reply)
+  toy.run_line("ball 0 0 0", edit reply, measure_screen)
   if name.utf8() is some(text) {
-    run_line(edit toy, line, edit reply)
+    toy.run_line(line, edit reply, measure_screen)
     expect Fs.files.keys() == ["{text}{extension}"]
   } else {
-    expect run_line(edit toy, line, edit reply) fails Refusal { .. }
+    expect toy.run_line(line, edit reply, measure_screen) fails Refusal { .. }
     expect Fs.files.is_empty()
   }
 }

@@ -40,7 +40,17 @@ pub fn Session.new(take model: Sculpture = Sculpture.new()) -> Session {
 pub inline fn Session.model(self) -> read Sculpture { @history.model }
 
 // Runs one line, and adds what to print to `out`. A command that's refused changes nothing.
-pub fn Session.answer(edit self, line: Str, edit out: Buffer, screen: fn() -> Screen) {
+pub fn Session.run_line(edit self, line: [u8], edit out: Buffer, screen: fn() -> Screen) {
+  if @answer_step(line, edit out) { return }
+  if line.utf8() is some(text) {
+    @answer(text, edit out, screen)
+  } else {
+    @answer(line.utf8_lossy(), edit out, screen)
+  }
+}
+
+// The general way to run a line, which suits any.
+fn Session.answer(edit self, line: Str, edit out: Buffer, screen: fn() -> Screen) {
   claim if fails { @history.is_unchanged(old @history) }
   claim @history.is_unchanged(old @history)
     or @history.is_one_change_on(old @history)
@@ -65,7 +75,7 @@ pub fn Session.answer(edit self, line: Str, edit out: Buffer, screen: fn() -> Sc
 
 // Does what `answer` would for a line that `command.parse_step` reads. For any other, or one that
 // might be refused, it does nothing and returns false.
-pub fn Session.answer_step(edit self, line: [u8], edit out: Buffer) -> Bool {
+fn Session.answer_step(edit self, line: [u8], edit out: Buffer) -> Bool {
   claim @history.is_unchanged(old @history) or (result and @history.is_one_change_on(old @history))
   claim @has_kept_to_size(old self)
 

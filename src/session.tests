@@ -1,28 +1,10 @@
 import random
 import system { FakeDisk }
-import ./helpers { contents }
+import ./helpers { contents, refused, reply_to, run }
 import ./kit
 import ./loading
 
 with Fs, Disk, FileInfo, FileControl = FakeDisk.new()
-
-fn Session.run(edit self, line: Str) -> Text {
-  var reply = Buffer()
-  @answer(line, edit reply, default_screen)
-  reply.contents().utf8_lossy()
-}
-
-// Runs commands that are separated by semicolons, and returns the last one's reply.
-fn Session.run_all(edit self, lines: Str) -> Text {
-  var reply = ""
-  for line in lines.split(';') { reply = @run(line) }
-  reply
-}
-
-fn reply_to(lines: Str) -> Text {
-  var toy = Session.new()
-  toy.run_all(lines) catch Refusal(refusal) { "refused: {refusal.message}" }
-}
 
 test "a chain says where each strut ends" {
   expect reply_to("ball 0 0 0 as hub; strut hub b1+1; strut hub b2+1 b1+2 b1-1 to 2; list")
@@ -67,7 +49,7 @@ test "a tally has each kind that's used, including struts that miss" {
 
 test "a tally agrees with the list of struts" (steps: List<helpers.Edit>) {
   var toy = Session(helpers.built(steps))
-  listed = toy.run("list")
+  listed = run(edit toy, "list")
   var expected = "{listed.lines().last() else ""}\n"
   for color in ["blue", "yellow", "red"] {
     for size in 1..=4 {
@@ -76,7 +58,7 @@ test "a tally agrees with the list of struts" (steps: List<helpers.Edit>) {
     }
   }
 
-  expect toy.run("tally") == expected
+  expect run(edit toy, "tally") == expected
 }
 
 test "undo takes back a whole command, and passes over those that changed nothing" {
@@ -126,14 +108,14 @@ test "a repeat says that it worked just if there's something for undo to take ba
   for round in 0..3 {
     if round == 2 { helpers.apply(edit model, later_step) }
     var toy = Session(model)
-    reply = toy.run(line)
+    reply = run(edit toy, line)
     repeated = copy toy.model()
     if contents(repeated) == contents(model) {
       expect reply == "Nothing changed: every copy is already there.\n"
-      expect toy.run("undo") fails Refusal { .. }
+      expect run(edit toy, "undo") fails Refusal { .. }
     } else {
       expect reply == "Repeated, making {report.totals(repeated)}.\n"
-      _ = toy.run("undo")
+      run(edit toy, "undo")
       expect contents(toy.model()) == contents(model)
     }
 
@@ -162,7 +144,7 @@ test "finding no bridge is an answer, but building none is a mistake" {
 test "connect builds what route suggests, as one step that adds no warning" (seed: u32) {
   set_time_limit(120s)
   var rng = random.new(Int(seed)), toy = Session.new()
-  _ = toy.run("sample {["spire", "pentagram", "starburst"][rng.below(3)]}")
+  run(edit toy, "sample {["spire", "pentagram", "starburst"][rng.below(3)]}")
   balls = toy.model().balls()
   for _ in 0..4 {
     (from, to) = (balls[rng.below(balls.size)], balls[rng.below(balls.size)])
@@ -170,15 +152,15 @@ test "connect builds what route suggests, as one step that adds no warning" (see
     request = "{from} {to} 4{["", " using blue", " using red yellow2 red1"][rng.below(3)]}"
     (before, changes) = (contents(toy.model()), toy.history.steps.size)
     warnings = helpers.warning_count(toy.model())
-    suggestion = toy.run("route {request}")
+    suggestion = run(edit toy, "route {request}")
     expect contents(toy.model()) == before
     line = suggestion.lines().get(2) else {
-      expect toy.run("connect {request}") fails Refusal { .. }
+      expect run(edit toy, "connect {request}") fails Refusal { .. }
       continue
     }
 
     var typed = copy toy
-    expect toy.run("connect {request}") == typed.run(line)
+    expect run(edit toy, "connect {request}") == run(edit typed, line)
     expect contents(toy.model()) == contents(typed.model())
       and toy.history.steps.size == changes + 1
     expect helpers.warning_count(toy.model()) == warnings
@@ -202,10 +184,10 @@ test "kinds may overlap or repeat, and a ball may be named using" {
 
 test "a route that would be too large is refused, and is still suggested" {
   var toy = Session.new()
-  _ = toy.run_all("ball 0 0 0; ball 4 0 0")
+  run(edit toy, "ball 0 0 0; ball 4 0 0")
   toy.max_size = 4
-  expect toy.run("route 1 2").ends_with("strut 1 b1+1 b1+1 to 2\n")
-  expect toy.reply("connect 1 2").starts_with("refused: too large")
+  expect run(edit toy, "route 1 2").ends_with("strut 1 b1+1 b1+1 to 2\n")
+  expect run(edit toy, "connect 1 2") fails replies.too_large(4)
 }
 
 test "loading can be undone, and so can what came before it" {
@@ -271,7 +253,7 @@ test "overflow is reported" {
 
 test "a command that's refused changes nothing" {
   var toy = Session.new()
-  _ = toy.run_all("ball 999999999997 0 0 as edge; strut edge b1+2")
+  run(edit toy, "ball 999999999997 0 0 as edge; strut edge b1+2")
   before = contents(toy.model())
   line = each(
     "strut edge b1+1 b1+1 b1+1",
@@ -322,9 +304,9 @@ test "a command that's refused changes nothing" {
     "repeat along b1+1 0",
     "repeat along b1+1",
   )
-  expect toy.run(line) fails Refusal { .. }
+  expect run(edit toy, line) fails Refusal { .. }
   expect contents(toy.model()) == before
-  expect toy.run("undo") == "Undone, leaving 1 ball and 0 struts.\n"
+  expect run(edit toy, "undo") == "Undone, leaving 1 ball and 0 struts.\n"
 }
 
 expect reply_to("kit").contains("red, on the 5-fold axes, in lengths 1.902, 3.078, 4.980, 8.057\n")
@@ -346,15 +328,15 @@ test "a step that's read quickly has the usual answer, and is undone as usual" {
     "strut 99999999999999999999 b1+2",
   )
 
-  start = "ball 999999999997 0 0; strut 1 b1+1"
-  var toy = Session.new(), out = Buffer()
-  _ = toy.run_all(start)
+  var toy = Session.new(), out = Buffer(), usual_out = Buffer()
+  run(edit toy, "ball 999999999997 0 0; strut 1 b1+1")
+  var usual = copy toy
   is_answered = toy.answer_step(line.bytes, edit out)
   expect is_answered
     == ["strut 1 b1+2", "strut 001 y4-10", "strut 2 b1-1", "strut 1 b1+1"].has(line)
-  done = if is_answered { "{start}; {line}" } else { start }
-  expect out.contents() == (if is_answered { reply_to(done) } else { "" }).bytes
-  expect toy.run_all("undo; list") == reply_to("{done}; undo; list")
+  if is_answered { usual.answer(line, edit usual_out, default_screen) }
+  expect out.contents() == usual_out.contents()
+  expect run(edit toy, "undo; list") == run(edit usual, "undo; list")
 }
 
 // Its struts are along few axes, so that they often meet. Many of these will be refused.
@@ -385,18 +367,37 @@ fn any_command(edit rng: random.Rng, model: Sculpture) -> Text {
   }
 }
 
+// The other tests go the way that main does, so their plain steps all take the quick way.
+test "any command does the same by the general way as by main's" (seed: u32) {
+  set_time_limit(120s)
+  var rng = random.new(Int(seed)), toy = Session.new()
+  run(edit toy, "ball 0 0 0")
+  for _ in 0..30 {
+    line = any_command(edit rng, toy.model())
+    var general = copy toy, out = Buffer()
+    general.answer(line, edit out, default_screen) catch Refusal(refusal) {
+      out.add(refused(refusal))
+    }
+
+    reply = run(edit toy, line) catch Refusal(refusal) { refused(refusal) }
+    expect reply.bytes == out.contents()
+    expect contents(toy.model()) == contents(general.model())
+    expect toy.history.steps == general.history.steps
+  }
+}
+
 // The claims say nothing of a panic, or of which file a command means. They'd also allow the quick
 // loader to give up on every file.
 test "after any command, a sculpture can be checked, reloaded and undone" (seed: u32) {
   set_time_limit(120s)
   var rng = random.new(Int(seed)), toy = Session.new(), earlier = List<Text>()
   earlier.push(contents(toy.model()))
-  _ = toy.run("ball 0 0 0")
+  run(edit toy, "ball 0 0 0")
   var last_saved: Text? = none
   for _ in 0..30 {
     (line, before, changes) =
       (any_command(edit rng, toy.model()), contents(toy.model()), toy.history.steps.size)
-    _ = toy.run(line) catch _ {
+    _ = run(edit toy, line) catch _ {
       expect contents(toy.model()) == before and toy.history.steps.size == changes
       expect line != "save earlier" and (line != "load earlier" or last_saved is none)
       continue
@@ -414,8 +415,8 @@ test "after any command, a sculpture can be checked, reloaded and undone" (seed:
     }
 
     is_closed = toy.model().struts().all(strut => toy.model().is_seated(strut))
-    expect toy.run("check").contains(if is_closed { "\nCLOSED: " } else { "\nOPEN: " })
-    _ = toy.run("save now")
+    expect run(edit toy, "check").contains(if is_closed { "\nCLOSED: " } else { "\nOPEN: " })
+    run(edit toy, "save now")
     expect loading.load("now.struts", 200).map(model => contents(model)) == after
   }
 }
@@ -438,8 +439,8 @@ test "a check is right after a ball was placed and removed between two rows" {
 test "a check says the same of a sculpture however it was reached" {
   set_time_limit(120s)
   var toy = Session.new()
-  _ = toy.run_all("ball 0 0 0; ball 2-phi 0 0; strut 1 b2+1; ball 1 -1 0; strut 4 b1+2")
-  _ = toy.run(each("check", "repeat along b1+2 2"))
+  run(edit toy, "ball 0 0 0; ball 2-phi 0 0; strut 1 b2+1; ball 1 -1 0; strut 4 b1+2")
+  run(edit toy, each("check", "repeat along b1+2 2"))
   for _ in 0..4 {
     newest = toy.model().frame.sites.end() - 1
     line = each(
@@ -450,18 +451,18 @@ test "a check says the same of a sculpture however it was reached" {
       "undo",
       "check",
     )
-    _ = toy.run(line) catch _ { return }
+    _ = run(edit toy, line) catch _ { return }
   }
 
-  expect toy.run("check") == toy.run_all("save same; load same; check")
+  expect run(edit toy, "check") == run(edit toy, "save same; load same; check")
 }
 
 // The first move puts ball 4 inside a strut, the second beside ball 1, and the last where it began.
 test "a check says the same of a sculpture however its balls were moved" {
   set_time_limit(120s)
   var toy = Session.new()
-  _ = toy.run_all("ball 0 0 0; strut 1 b2+1 b1+2; ball 1 -1 0; strut 4 b1+2; strut 3 b1-2 to 4")
-  _ = toy.run(each("check", "repeat along b1+3 2"))
+  run(edit toy, "ball 0 0 0; strut 1 b2+1 b1+2; ball 1 -1 0; strut 4 b1+2; strut 3 b1-2 to 4")
+  run(edit toy, each("check", "repeat along b1+3 2"))
   for _ in 0..4 {
     line = each(
       "move 4 2 0 0",
@@ -471,17 +472,10 @@ test "a check says the same of a sculpture however its balls were moved" {
       "undo",
       "check",
     )
-    _ = toy.run(line) catch _ { return }
+    _ = run(edit toy, line) catch _ { return }
   }
 
-  expect toy.run("check") == toy.run_all("save same; load same; check")
-}
-
-// It runs a line as main does, and gives a refusal as its reply.
-fn Session.reply(edit self, line: Str) -> Text {
-  var out = Buffer()
-  if @answer_step(line.bytes, edit out) { return out.contents().utf8_lossy() }
-  @run(line) catch Refusal(refusal) { "refused: {refusal.message}" }
+  expect run(edit toy, "check") == run(edit toy, "save same; load same; check")
 }
 
 // Each command is tried with room for just its result, with room for one less, and on a sculpture
@@ -491,16 +485,16 @@ test "a command is too large just if it would add something and leave more than 
 ) {
   set_time_limit(120s)
   var rng = random.new(Int(seed)), roomy = Session.new()
-  _ = roomy.run("ball 0 0 0")
+  run(edit roomy, "ball 0 0 0")
   for _ in 0..20 {
     before = copy roomy
     line = any_command(edit rng, before.model())
-    reply = roomy.reply(line)
+    reply = run(edit roomy, line) catch Refusal(refusal) { refused(refusal) }
     size = roomy.model().size()
     is_adding = size > before.model().size() and line != "undo" and line != "load earlier"
     for max_size in [size, max(size - 1, 0), 0] {
       var toy = Session { ..before, max_size }
-      answer = toy.reply(line)
+      answer = run(edit toy, line) catch Refusal(refusal) { refused(refusal) }
       is_refused = reply.starts_with("refused") or (is_adding and size > max_size)
       if reply.starts_with("refused") and not line.starts_with("repeat along") {
         expect answer == reply or answer.starts_with("refused: too large")
@@ -530,7 +524,7 @@ test "a # within a file's name is part of it" {
     "load tower",
     "load tower#2",
   ]
-      .map(line => toy.run(line))
+      .map(line => run(edit toy, line))
       .join("")
     == """
       Starting from 5 balls and 10 struts.

@@ -1,6 +1,5 @@
 import system { FakeDisk }
-import ./buffer { Buffer }
-import ./helpers { Edit, apply, built, piece, ring, thicket }
+import ./helpers { Edit, apply, built, piece, ring, run, thicket }
 import ./kit { Axis }
 import ./projection { Line, Scene }
 import ./points
@@ -173,8 +172,8 @@ test "each ball's label is either shown whole or listed, and no other is" (
 }
 
 fn sample(name: Str) -> Sculpture {
-  var toy = Session.new(), reply = Buffer()
-  toy.answer("sample {name}", edit reply, () => Screen {})
+  var toy = Session.new()
+  run(edit toy, "sample {name}")
   toy.model()
 }
 
