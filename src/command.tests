@@ -1,3 +1,8 @@
+import system { FakeDisk }
+import ./helpers { reply_to }
+
+with Fs, Disk, FileInfo, FileControl = FakeDisk.new()
+
 test "a line is split into words as usual" (picks: List<u8>) {
   parts = ["a", "strut", " ", " ", "\t", "\r", "\u{c}", "\u{b}", "φ", "1", "2", "#"]
   line = picks.map(pick => parts[Int(pick) % parts.size]).join("").first_bytes(63)
@@ -26,3 +31,13 @@ test "a line may be long, or have many words" {
   line = "strut 1{" b1+1".repeat(each(6, 7, 11, 12))}{" ".repeat(each(0, 1, 2, 30))}"
   expect Command.parse(line) is some(:strut("1", pieces, :free)) and pieces.size == line.count("+")
 }
+
+test "a # within a ball's number or name is a mistake" {
+  expect reply_to("ball 0 0 0; strut 1 b1+1; remove 1#2") == "refused: there's no ball 1#2"
+  expect reply_to("ball 0 0 0 as a#1")
+    == "refused: a name is a letter, and then letters, digits or underscores"
+}
+
+expect reply_to("help").contains("ball X Y Z [as NAME]")
+expect reply_to("help").contains("move BALL X Y Z")
+expect reply_to("help").contains("connect BALL BALL [LIMIT] [using KIND...]")

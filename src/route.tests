@@ -1,3 +1,4 @@
+// The search for a route, compared with one that lists every chain.
 import random
 import ./helpers { add_seated, piece, point, tangle, warning_count }
 import ./kit { Color, Piece }

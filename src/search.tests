@@ -1,5 +1,5 @@
 import random
-import ./reach
+import ./slow_bridge_search
 
 test "it chooses the same bridge as listing every position does" {
   set_time_limit(120s)
@@ -10,7 +10,7 @@ test "it chooses the same bridge as listing every position does" {
       target = target.plus(kit.pieces[rng.below(kit.piece_count)].vector())
     }
 
-    expected = reach.shortest(target, 8)
+    expected = slow_bridge_search.shortest(target, 8)
     expect shortest(target, 8) == expected
     lengths.add(expected?.size)
   }

@@ -24,8 +24,8 @@ pub type Session {
   pub readonly history: History,
   pub readonly has_quit: Bool = false,
   pub readonly is_last_check_open: Bool = false,
-  max_size: Size = sculpture.max_size,  // Only tests choose another.
-  last_survey: Survey? = none,          // Of this sculpture, at its last check.
+  max_size: Size,
+  last_survey: Survey? = none,  // Of this sculpture, at its last check.
 }
 
 // Whether the sculpture is within the largest size, or else has at least not grown.
@@ -33,8 +33,12 @@ spec fn Session.has_kept_to_size(self, before: Session) -> Bool {
   @model().size() <= before.max_size or @model().size() <= before.model().size()
 }
 
-pub fn Session.new(take model: Sculpture = Sculpture.new()) -> Session {
-  Session { history: History(model) }
+// Only tests start from another sculpture, or choose another size.
+pub fn Session.new(
+  take model: Sculpture = Sculpture.new(),
+  max_size: Size = sculpture.max_size,
+) -> Session {
+  Session { history: History(model), max_size }
 }
 
 pub inline fn Session.model(self) -> read Sculpture { @history.model }

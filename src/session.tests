@@ -1,3 +1,5 @@
+// What holds for every command, and the replies to the simplest. The tests of each other command
+// are with its module, or in a file whose name ends in _commands.tests.
 import random
 import system { FakeDisk }
 import ./helpers { contents, refused, reply_to, run }
@@ -31,214 +33,6 @@ test "balls can be named, removed and listed" {
     3 balls and 1 strut.
 
     """
-}
-
-test "a tally has each kind that's used, including struts that miss" {
-  expect reply_to("tally") == "0 balls and 0 struts.\n"
-  expect reply_to("sample spire; tally") == """
-    15 balls and 29 struts.
-      blue2 10
-      yellow3 5
-      red1 4
-      red2 10
-
-    """
-  expect reply_to("ball 0 0 0; strut 1 r4+1; strut 1 b4-2 to 2; repeat along y1+1 999; tally")
-    == "2,000 balls and 2,000 struts.\n  blue4 1,000\n  red4 1,000\n"
-}
-
-test "a tally agrees with the list of struts" (steps: List<helpers.Edit>) {
-  var toy = Session(helpers.built(steps))
-  listed = run(edit toy, "list")
-  var expected = "{listed.lines().last() else ""}\n"
-  for color in ["blue", "yellow", "red"] {
-    for size in 1..=4 {
-      count = listed.count("strut {color[..1]}{size}")
-      if count > 0 { expected.add("  {color}{size} {count}\n") }
-    }
-  }
-
-  expect run(edit toy, "tally") == expected
-}
-
-test "undo takes back a whole command, and passes over those that changed nothing" {
-  expect reply_to("ball 0 0 0; strut 1 b1+1 b1+2; ball 0 0 0; list; undo")
-    == "Undone, leaving 1 ball and 0 struts.\n"
-  expect reply_to("ball 0 0 0; undo; undo") == "refused: there's nothing to undo"
-}
-
-test "a sculpture is repeated about the origin or a ball" {
-  expect reply_to("ball 0 1 phi; strut 1 b1-2; repeat icosahedral")
-    == "Repeated, making 12 balls and 30 struts.\n"
-  expect reply_to("ball 1 0 0; strut 1 y1+1; repeat around r1 about 1")
-    == "Repeated, making 6 balls and 5 struts.\n"
-  expect reply_to("ball 1 0 0; repeat along y1+1 9") == "Repeated, making 10 balls and 0 struts.\n"
-  expect reply_to("ball 1 0 0; repeat full")
-    .contains("ball 1 to the center, so its copies would need halves")
-}
-
-test "a repeat that adds nothing says so, and is no step to undo" {
-  script = """
-    sample pentagram; name 1 top; repeat around r1; undo; repeat inversion; repeat inversion; undo
-    clear; repeat along b1+1 3; undo
-    """
-  expect helpers.transcript(script) == """
-    Starting from 5 balls and 10 struts.
-    Ball 1 is named top.
-    Nothing changed: every copy is already there.
-    Undone, leaving 5 balls and 10 struts.
-    Repeated, making 10 balls and 20 struts.
-    Nothing changed: every copy is already there.
-    Undone, leaving 5 balls and 10 struts.
-    Starting from 0 balls and 0 struts.
-    Nothing changed: every copy is already there.
-    Undone, leaving 5 balls and 10 struts.
-
-    """
-}
-
-// The same repeat is tried again, and then after an edit, which may leave it just one thing to add.
-test "a repeat says that it worked just if there's something for undo to take back" (
-  steps: List<helpers.Edit>,
-  later_step: helpers.Edit,
-) {
-  set_time_limit(120s)
-  line = "repeat {each("inversion", "around r1", "mirror b4", "along b1+1 2")}"
-  var model = helpers.built(steps.first_items(8))
-  for round in 0..3 {
-    if round == 2 { helpers.apply(edit model, later_step) }
-    var toy = Session(model)
-    reply = run(edit toy, line)
-    repeated = copy toy.model()
-    if contents(repeated) == contents(model) {
-      expect reply == "Nothing changed: every copy is already there.\n"
-      expect run(edit toy, "undo") fails Refusal { .. }
-    } else {
-      expect reply == "Repeated, making {report.totals(repeated)}.\n"
-      run(edit toy, "undo")
-      expect contents(toy.model()) == contents(model)
-    }
-
-    model = repeated
-  }
-}
-
-test "a suggested bridge is a command, which builds what join does" {
-  ends = "ball 0 0 0 as a; ball 9+2phi 1 3+4phi as b"
-  suggestion = reply_to("{ends}; bridge a b").lines().map(line => copy line)
-  expect suggestion[0] == "From a to b is (9+2phi, 1, 3+4phi), about 15.51."
-  expect suggestion[1] == "The shortest bridge has 6 struts:"
-  expect reply_to("{ends}; {suggestion[2]}") == reply_to("{ends}; join a b")
-  expect reply_to("{ends}; join a b; check").contains("7 balls and 6 struts in 1 part")
-  expect reply_to("{ends}; join a b").ends_with("to b lands exactly.\n")
-}
-
-test "finding no bridge is an answer, but building none is a mistake" {
-  ends = "ball 0 0 0; ball 100 0 0; ball 1 0 0"
-  expect reply_to("{ends}; bridge 1 2 3")
-    .ends_with("There's no bridge within the limit of 3 struts.\n")
-  expect reply_to("{ends}; join 1 2") == "refused: there's no bridge within the limit of 12 struts"
-  expect reply_to("{ends}; bridge 1 3").contains("no bridge of any length")
-}
-
-test "connect builds what route suggests, as one step that adds no warning" (seed: u32) {
-  set_time_limit(120s)
-  var rng = random.new(Int(seed)), toy = Session.new()
-  run(edit toy, "sample {["spire", "pentagram", "starburst"][rng.below(3)]}")
-  balls = toy.model().balls()
-  for _ in 0..4 {
-    (from, to) = (balls[rng.below(balls.size)], balls[rng.below(balls.size)])
-    if from == to { continue }
-    request = "{from} {to} 4{["", " using blue", " using red yellow2 red1"][rng.below(3)]}"
-    (before, changes) = (contents(toy.model()), toy.history.steps.size)
-    warnings = helpers.warning_count(toy.model())
-    suggestion = run(edit toy, "route {request}")
-    expect contents(toy.model()) == before
-    line = suggestion.lines().get(2) else {
-      expect run(edit toy, "connect {request}") fails Refusal { .. }
-      continue
-    }
-
-    var typed = copy toy
-    expect run(edit toy, "connect {request}") == run(edit typed, line)
-    expect contents(toy.model()) == contents(typed.model())
-      and toy.history.steps.size == changes + 1
-    expect helpers.warning_count(toy.model()) == warnings
-  }
-}
-
-test "a route's balls and offsets are refused as a bridge's are" {
-  (start, balls) = ("ball 0 0 0; ball 1 0 0", each("1 1", "1 3", "3 4", "1 2"))
-  expect reply_to("{start}; route {balls} using red") == reply_to("{start}; bridge {balls}")
-  expect reply_to("{start}; connect {balls}") == reply_to("{start}; join {balls}")
-}
-
-test "kinds may overlap or repeat, and a ball may be named using" {
-  ends = "ball 0 0 0 as a; ball 2 0 0 as using"
-  expect reply_to("{ends}; route a using 6 using yellow1 yellow yellow red2")
-    .ends_with("2 struts:\n  strut a y1+1 y1+4 to using\n")
-  expect reply_to("{ends}; route using a").ends_with("1 strut:\n  strut using b1-1 to a\n")
-  expect reply_to("{ends}; route a using using")
-    == "refused: usage: route BALL BALL [LIMIT] [using KIND...]"
-}
-
-test "a route that would be too large is refused, and is still suggested" {
-  var toy = Session.new()
-  run(edit toy, "ball 0 0 0; ball 4 0 0")
-  toy.max_size = 4
-  expect run(edit toy, "route 1 2").ends_with("strut 1 b1+1 b1+1 to 2\n")
-  expect run(edit toy, "connect 1 2") fails replies.too_large(4)
-}
-
-test "loading can be undone, and so can what came before it" {
-  steps = "ball 0 0 0; save one; strut 1 b1+1; load one.struts"
-  expect reply_to(steps) == "Starting from 1 ball and 0 struts.\n"
-  expect reply_to("{steps}; undo") == "Undone, leaving 2 balls and 1 strut.\n"
-  expect reply_to("{steps}; undo; undo") == "Undone, leaving 1 ball and 0 struts.\n"
-  expect reply_to("{steps}; undo; undo; undo") == "Undone, leaving 0 balls and 0 struts.\n"
-}
-
-test "a picture needs something to show" {
-  expect reply_to(each("view", "draw empty r1")) == "refused: there's nothing to see yet"
-  expect reply_to("ball 0 0 0 as hub; view y1").trim() == "hub"
-  expect reply_to("ball 0 0 0; draw dot") == "Drew 1 ball and 0 struts in dot.svg.\n"
-  expect Fs.files.get("dot.svg")?.starts_with("<svg ") == true
-}
-
-test "each sample has the counts that its solid should, and only two have faults" {
-  (name, counts, fault) = each(
-    ("buckyball", "60 balls and 90 struts", none),
-    ("dodecahedron", "20 balls and 30 struts", none),
-    ("hyperdodecahedron", "330 balls and 620 struts", none),
-    ("starburst", "33 balls and 102 struts", none),
-    ("triacontahedron", "32 balls and 60 struts", none),
-    ("pentagram", "5 balls and 10 struts", some("Warning: struts that cross: 5\n")),
-    ("spire", "15 balls and 29 struts", some("OPEN: 5 struts miss their balls.\n")),
-  )
-  findings = reply_to("sample {name}; check")
-  expect findings.starts_with("{counts} in 1 part,") and reply_to("sample").contains(name)
-  if fault is some(text) {
-    expect findings.contains(text)
-  } else {
-    expect findings.ends_with("every loop closes.\n")
-  }
-}
-
-test "clearing can be undone" {
-  expect reply_to("sample spire; clear") == "Starting from 0 balls and 0 struts.\n"
-  expect reply_to("sample spire; clear; undo") == "Undone, leaving 15 balls and 29 struts.\n"
-}
-
-test "a file has to be inside the working folder" {
-  (verb, name) = (each("save", "load"), each("../up", "/top"))
-  expect reply_to("{verb} {name}") == "refused: {name}.struts isn't inside the working folder"
-}
-
-test "a file in the working folder may be named with a dot for that folder" {
-  expect reply_to("ball 0 0 0; save ./here") == "Saved 1 ball and 0 struts in ./here.struts.\n"
-  expect reply_to("load {each("here", "./here", ".//here")}")
-    == "Starting from 1 ball and 0 struts.\n"
-  expect reply_to("ball 0 0 0; draw ./here") == "Drew 1 ball and 0 struts in ./here.svg.\n"
 }
 
 test "overflow is reported" {
@@ -308,11 +102,6 @@ test "a command that's refused changes nothing" {
   expect contents(toy.model()) == before
   expect run(edit toy, "undo") == "Undone, leaving 1 ball and 0 struts.\n"
 }
-
-expect reply_to("kit").contains("red, on the 5-fold axes, in lengths 1.902, 3.078, 4.980, 8.057\n")
-expect reply_to("help").contains("ball X Y Z [as NAME]")
-expect reply_to("help").contains("move BALL X Y Z")
-expect reply_to("help").contains("connect BALL BALL [LIMIT] [using KIND...]")
 
 test "a step that's read quickly has the usual answer, and is undone as usual" {
   line = each(
@@ -421,63 +210,6 @@ test "after any command, a sculpture can be checked, reloaded and undone" (seed:
   }
 }
 
-test "a check is right after a ball was placed and removed between two rows" {
-  findings = reply_to(
-    "ball 0 0 0; ball 2-phi 0 0; repeat along b1+2 1; ball 9 9 9; remove 5; repeat along b1+3 1; check"
-  )
-  expect findings.ends_with("""
-    Warning: balls that nearly coincide: 4
-      ball 2 misses ball 1 by (-2+phi, 0, 0), about 0.382
-      ball 4 misses ball 3 by (-2+phi, 0, 0), about 0.382
-      ball 7 misses ball 6 by (-2+phi, 0, 0), about 0.382
-      ball 9 misses ball 8 by (-2+phi, 0, 0), about 0.382
-
-    """)
-}
-
-// A check starts from what earlier commands have left for it, so here they run with none between.
-test "a check says the same of a sculpture however it was reached" {
-  set_time_limit(120s)
-  var toy = Session.new()
-  run(edit toy, "ball 0 0 0; ball 2-phi 0 0; strut 1 b2+1; ball 1 -1 0; strut 4 b1+2")
-  run(edit toy, each("check", "repeat along b1+2 2"))
-  for _ in 0..4 {
-    newest = toy.model().frame.sites.end() - 1
-    line = each(
-      "repeat along b1+3 3",
-      "ball 9 9 {newest}",
-      "strut 2 b1+2",
-      "remove {newest}",
-      "undo",
-      "check",
-    )
-    _ = run(edit toy, line) catch _ { return }
-  }
-
-  expect run(edit toy, "check") == run(edit toy, "save same; load same; check")
-}
-
-// The first move puts ball 4 inside a strut, the second beside ball 1, and the last where it began.
-test "a check says the same of a sculpture however its balls were moved" {
-  set_time_limit(120s)
-  var toy = Session.new()
-  run(edit toy, "ball 0 0 0; strut 1 b2+1 b1+2; ball 1 -1 0; strut 4 b1+2; strut 3 b1-2 to 4")
-  run(edit toy, each("check", "repeat along b1+3 2"))
-  for _ in 0..4 {
-    line = each(
-      "move 4 2 0 0",
-      "move 4 2-phi 0 0",
-      "move 4 1 -1 0",
-      "repeat along b1+3 3",
-      "undo",
-      "check",
-    )
-    _ = run(edit toy, line) catch _ { return }
-  }
-
-  expect run(edit toy, "check") == run(edit toy, "save same; load same; check")
-}
-
 // Each command is tried with room for just its result, with room for one less, and on a sculpture
 // that's too large already. What it does with plenty of room says what's right.
 test "a command is too large just if it would add something and leave more than the limit" (
@@ -510,100 +242,4 @@ test "a command is too large just if it would add something and leave more than 
         and toy.history.steps == expected.history.steps
     }
   }
-}
-
-test "a # within a file's name is part of it" {
-  var toy = Session.new()
-  expect [
-    "#Two towers",
-    "sample pentagram",
-    "save tower #2",
-    "sample dodecahedron\t# the second",
-    "save tower#2",
-    "draw tower#2 r1",
-    "load tower",
-    "load tower#2",
-  ]
-      .map(line => run(edit toy, line))
-      .join("")
-    == """
-      Starting from 5 balls and 10 struts.
-      Saved 5 balls and 10 struts in tower.struts.
-      Starting from 20 balls and 30 struts.
-      Saved 20 balls and 30 struts in tower#2.struts.
-      Drew 20 balls and 30 struts in tower#2.svg.
-      Starting from 5 balls and 10 struts.
-      Starting from 20 balls and 30 struts.
-
-      """
-}
-
-test "a # within a ball's number or name is a mistake" {
-  expect reply_to("ball 0 0 0; strut 1 b1+1; remove 1#2") == "refused: there's no ball 1#2"
-  expect reply_to("ball 0 0 0 as a#1")
-    == "refused: a name is a letter, and then letters, digits or underscores"
-}
-
-test "a large sculpture's picture shows its loose balls, and one that's only aimed at" {
-  row = "ball 0 0 0; strut 1 b1+1; repeat along b1+1 159"
-  loose = "ball 100 40 0 as far; ball 250 20 0 as aim; strut 101 b4+2 to aim"
-  expect reply_to("{row}; {loose}; view b3").lines()
-    == ["o".pad_start(26), "", "o".pad_start(63), "", "X".pad_start(50), "⠉".repeat(80)]
-  expect reply_to("sample hyperdodecahedron; ball 40 0 0; view b3").count("o") == 1
-}
-
-test "a label that another would cover is left out, and listed" {
-  expect reply_to("sample spire; view r1") == """
-                                                ⣀⡠⠤⠒⡺X
-                                         ⢀⣀⡤⠴⠒⠊⠉  ⢀peak
-                                   ⢀⣀⠤⠔⠒⠉⠁       ⡠⠋  ⡇
-                             ⢀⣀⠤⢴15⠁           ⢀⠜⠁   ⡇
-                       ⣀⡠⠤⠒⠚⠉⠁ ⡔⠁  ⠑⠢⡀        ⡠⠊     ⡇
-                    knee     ⢠⠊      ⠈⠑⠤⡀   ⢀⡔⠁      ⡇
-                  ⢠⠊ ⠈⢢     ⡔⠁          ⠈⠒⢄4⠊        ⡇
-                 ⡰⠁    ⠱⡀ ⢀⠎             ⢀⡴⠉⠢⢄       ⡇
-               ⢀⠎       ⠈⣶⠁             ⢠⠎    ⠑⠢⣀    ⡇
-              ⡠⠃       ⢀⠎ ⠣⡀           ⡴⠃        ⠑⠤⡀ ⡇
-            ⢀⠜        ⡰⠁   ⠘⢄        ⢀⠞            ⠈⢒13
-           ⡠⠊       14      ⠈⠢⡀     3⠋             ⡠⠊⡇
-          ⡔⠁  ⢀⣀⠤⠔⠊⠉⢸⠑⠢⡀      ⠑⡄  ⢀⡜⠁             ⡔⠁ ⡇
-        ⢠⣊⡠⠔⠒⠉⠁     ⢸  ⠈⠑⢄⡀    ⠈⢢⣠⠋             ⢠⠊   ⡇
-        foot        ⢸     ⠈⠢⢄  ⢀⡼9⠒⠢⠤⣀⡀        ⡰⠁    ⡇
-         ⠈⢆         ⢸        ⠑⣢⡎      ⠈⠉⠒⠢⠤⣀⣀⢀⠎      ⡇
-           ⠱⡀       ⢸       ⢀⡴⠁⠈⠑⢄⡀         ⡠⠋⠑⠒⠤⢄⣀  ⡇
-            ⠈⢆      ⢸      ⢠2     ⠈⠢⢄     ⢀⠜       ⠉⢱11
-              ⠱⡀    ⢸     ⡴⠃         ⠑⠢⡀ ⡠⠊        ⡔⠁
-               ⠘⢄   ⢸   ⢀⠞           ⣀⡠⠬12       ⢠⠊
-                 ⠣⡀ ⢸  ⡰⠃      ⣀⡠⠤⠒⠊⠉   ⢸       ⡔⠁
-                  ⠘⢄⢸⢀⠜ ⢀⣀⠤⠔⠒⠉⠉         ⢸     ⢀⠎
-                    8⢗⣒⠉⠁               ⢸    ⡰⠁
-                       ⠉⠑⠒⠤⢄⣀           ⢸  ⢀⠎
-                             ⠉⠑⠒⠢⠤⣀⡀    ⢸ ⡰⠁
-                                   ⠈⠉⠒⠢⠤10
-    Not labeled: hub
-
-    """
-}
-
-test "so is one that would touch another, and the nearer ball's is shown" {
-  names = "ball 0 0 0 as background; ball 0 0 2 as front; ball -1+phi 0 -2 as touch"
-  expect reply_to("{names}; ball 1 0 -4 as q; ball 4 0 0 as p; ball 4 0 -6; view b3")
-    == "    front   q                       p\nNot labeled: background touch 6\n"
-}
-
-test "a label may be as wide as the screen, and no wider" {
-  name = "w".repeat(80)
-  expect reply_to("ball 0 0 0 as {name}; view") == "{name}\n"
-  expect reply_to("ball 0 0 0 as {name}w; ball 0 0 -2; view b3") == "    2\nNot labeled: {name}w\n"
-}
-
-// Each pair is at the same depth, or all but, and falls on one cell.
-test "the nearer ball is told exactly, and in a tie the higher number is shown" {
-  (balls, axis, left_out) = each(
-    ("ball 0 0 0; ball 13-8phi 0 0", "b3", 1),
-    ("ball 0 0 0; ball -221+136phi 208-128phi 0; ball 0 -999 0", "", 1),
-    ("ball 0 0 -9; ball 0 0 591286729879-365435296162phi; ball 0 0 0; remove 1", "b3", 2),
-    ("ball 0 0 -9; ball 0 0 -591286729879+365435296162phi; ball 0 0 0; remove 1", "b3", 3),
-  )
-  expect reply_to("{balls}; view {axis}").ends_with("\nNot labeled: {left_out}\n")
 }

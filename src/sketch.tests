@@ -1,10 +1,12 @@
 import system { FakeDisk }
-import ./helpers { Edit, apply, built, piece, ring, run, thicket }
+import ./helpers { Edit, apply, built, piece, reply_to, ring, run, thicket }
 import ./kit { Axis }
 import ./projection { Line, Scene }
 import ./points
 import ./session { Session }
 import ./space
+
+with Fs, Disk, FileInfo, FileControl = FakeDisk.new()
 
 // The plain version draws each line of a scene in turn.
 type PlainCanvas { rows: List<List<Cell>>, scale: F64 }
@@ -177,7 +179,7 @@ fn sample(name: Str) -> Sculpture {
   toy.model()
 }
 
-test "so it is in every view of the samples" with Fs, Disk, FileInfo, FileControl = FakeDisk.new() {
+test "so it is in every view of the samples" {
   model = sample(each("dodecahedron", "pentagram", "spire"))
   for index in 0..=kit.axis_count { expect_whole_labels(model, kit.axes.get(index), Screen {}) }
 }
@@ -195,8 +197,7 @@ test "it draws what the plain version does" (
 }
 
 // Many of their balls are equally near, though rounding gives them different depths.
-test "so it does for the samples, on a screen where labels compete"
-    with Fs, Disk, FileInfo, FileControl = FakeDisk.new() {
+test "so it does for the samples, on a screen where labels compete" {
   model = sample(each("dodecahedron", "pentagram", "spire"))
   screen = each(Screen {}, Screen { columns: 9, rows: 3 })
   for index in 0..=kit.axis_count {
@@ -231,4 +232,75 @@ test "so it does for a sculpture that's shared between jobs" {
   screen = Screen { has_color: true }
   expect model.ball_count() > points.job_size
   expect picture(model, none, screen) == plain_draw(model, none, screen)
+}
+
+test "a picture needs something to show" {
+  expect reply_to(each("view", "draw empty r1")) == "refused: there's nothing to see yet"
+  expect reply_to("ball 0 0 0 as hub; view y1").trim() == "hub"
+  expect reply_to("ball 0 0 0; draw dot") == "Drew 1 ball and 0 struts in dot.svg.\n"
+  expect Fs.files.get("dot.svg")?.starts_with("<svg ") == true
+}
+
+test "a large sculpture's picture shows its loose balls, and one that's only aimed at" {
+  row = "ball 0 0 0; strut 1 b1+1; repeat along b1+1 159"
+  loose = "ball 100 40 0 as far; ball 250 20 0 as aim; strut 101 b4+2 to aim"
+  expect reply_to("{row}; {loose}; view b3").lines()
+    == ["o".pad_start(26), "", "o".pad_start(63), "", "X".pad_start(50), "⠉".repeat(80)]
+  expect reply_to("sample hyperdodecahedron; ball 40 0 0; view b3").count("o") == 1
+}
+
+test "a label that another would cover is left out, and listed" {
+  expect reply_to("sample spire; view r1") == """
+                                                ⣀⡠⠤⠒⡺X
+                                         ⢀⣀⡤⠴⠒⠊⠉  ⢀peak
+                                   ⢀⣀⠤⠔⠒⠉⠁       ⡠⠋  ⡇
+                             ⢀⣀⠤⢴15⠁           ⢀⠜⠁   ⡇
+                       ⣀⡠⠤⠒⠚⠉⠁ ⡔⠁  ⠑⠢⡀        ⡠⠊     ⡇
+                    knee     ⢠⠊      ⠈⠑⠤⡀   ⢀⡔⠁      ⡇
+                  ⢠⠊ ⠈⢢     ⡔⠁          ⠈⠒⢄4⠊        ⡇
+                 ⡰⠁    ⠱⡀ ⢀⠎             ⢀⡴⠉⠢⢄       ⡇
+               ⢀⠎       ⠈⣶⠁             ⢠⠎    ⠑⠢⣀    ⡇
+              ⡠⠃       ⢀⠎ ⠣⡀           ⡴⠃        ⠑⠤⡀ ⡇
+            ⢀⠜        ⡰⠁   ⠘⢄        ⢀⠞            ⠈⢒13
+           ⡠⠊       14      ⠈⠢⡀     3⠋             ⡠⠊⡇
+          ⡔⠁  ⢀⣀⠤⠔⠊⠉⢸⠑⠢⡀      ⠑⡄  ⢀⡜⠁             ⡔⠁ ⡇
+        ⢠⣊⡠⠔⠒⠉⠁     ⢸  ⠈⠑⢄⡀    ⠈⢢⣠⠋             ⢠⠊   ⡇
+        foot        ⢸     ⠈⠢⢄  ⢀⡼9⠒⠢⠤⣀⡀        ⡰⠁    ⡇
+         ⠈⢆         ⢸        ⠑⣢⡎      ⠈⠉⠒⠢⠤⣀⣀⢀⠎      ⡇
+           ⠱⡀       ⢸       ⢀⡴⠁⠈⠑⢄⡀         ⡠⠋⠑⠒⠤⢄⣀  ⡇
+            ⠈⢆      ⢸      ⢠2     ⠈⠢⢄     ⢀⠜       ⠉⢱11
+              ⠱⡀    ⢸     ⡴⠃         ⠑⠢⡀ ⡠⠊        ⡔⠁
+               ⠘⢄   ⢸   ⢀⠞           ⣀⡠⠬12       ⢠⠊
+                 ⠣⡀ ⢸  ⡰⠃      ⣀⡠⠤⠒⠊⠉   ⢸       ⡔⠁
+                  ⠘⢄⢸⢀⠜ ⢀⣀⠤⠔⠒⠉⠉         ⢸     ⢀⠎
+                    8⢗⣒⠉⠁               ⢸    ⡰⠁
+                       ⠉⠑⠒⠤⢄⣀           ⢸  ⢀⠎
+                             ⠉⠑⠒⠢⠤⣀⡀    ⢸ ⡰⠁
+                                   ⠈⠉⠒⠢⠤10
+    Not labeled: hub
+
+    """
+}
+
+test "so is one that would touch another, and the nearer ball's is shown" {
+  names = "ball 0 0 0 as background; ball 0 0 2 as front; ball -1+phi 0 -2 as touch"
+  expect reply_to("{names}; ball 1 0 -4 as q; ball 4 0 0 as p; ball 4 0 -6; view b3")
+    == "    front   q                       p\nNot labeled: background touch 6\n"
+}
+
+test "a label may be as wide as the screen, and no wider" {
+  name = "w".repeat(80)
+  expect reply_to("ball 0 0 0 as {name}; view") == "{name}\n"
+  expect reply_to("ball 0 0 0 as {name}w; ball 0 0 -2; view b3") == "    2\nNot labeled: {name}w\n"
+}
+
+// Each pair is at the same depth, or all but, and falls on one cell.
+test "the nearer ball is told exactly, and in a tie the higher number is shown" {
+  (balls, axis, left_out) = each(
+    ("ball 0 0 0; ball 13-8phi 0 0", "b3", 1),
+    ("ball 0 0 0; ball -221+136phi 208-128phi 0; ball 0 -999 0", "", 1),
+    ("ball 0 0 -9; ball 0 0 591286729879-365435296162phi; ball 0 0 0; remove 1", "b3", 2),
+    ("ball 0 0 -9; ball 0 0 -591286729879+365435296162phi; ball 0 0 0; remove 1", "b3", 3),
+  )
+  expect reply_to("{balls}; view {axis}").ends_with("\nNot labeled: {left_out}\n")
 }

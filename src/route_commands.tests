@@ -1,6 +1,10 @@
-// Whole sessions with `route`, `connect` and `tally`.
+// Whole sessions with `route` and `connect`.
+import random
 import system { FakeDisk }
-import ./helpers { transcript }
+import ./command { Refusal }
+import ./helpers { contents, reply_to, run, transcript }
+import ./replies
+import ./session { Session }
 
 with Fs, Disk, FileInfo, FileControl = FakeDisk.new()
 
@@ -219,4 +223,52 @@ test "routes are found among 100,000 struts" {
       strut 50 b3-8 y3+8 r3-1 to 300
 
     """
+}
+
+test "connect builds what route suggests, as one step that adds no warning" (seed: u32) {
+  set_time_limit(120s)
+  var rng = random.new(Int(seed)), toy = Session.new()
+  run(edit toy, "sample {["spire", "pentagram", "starburst"][rng.below(3)]}")
+  balls = toy.model().balls()
+  for _ in 0..4 {
+    (from, to) = (balls[rng.below(balls.size)], balls[rng.below(balls.size)])
+    if from == to { continue }
+    request = "{from} {to} 4{["", " using blue", " using red yellow2 red1"][rng.below(3)]}"
+    (before, changes) = (contents(toy.model()), toy.history.steps.size)
+    warnings = helpers.warning_count(toy.model())
+    suggestion = run(edit toy, "route {request}")
+    expect contents(toy.model()) == before
+    line = suggestion.lines().get(2) else {
+      expect run(edit toy, "connect {request}") fails Refusal { .. }
+      continue
+    }
+
+    var typed = copy toy
+    expect run(edit toy, "connect {request}") == run(edit typed, line)
+    expect contents(toy.model()) == contents(typed.model())
+      and toy.history.steps.size == changes + 1
+    expect helpers.warning_count(toy.model()) == warnings
+  }
+}
+
+test "a route's balls and offsets are refused as a bridge's are" {
+  (start, balls) = ("ball 0 0 0; ball 1 0 0", each("1 1", "1 3", "3 4", "1 2"))
+  expect reply_to("{start}; route {balls} using red") == reply_to("{start}; bridge {balls}")
+  expect reply_to("{start}; connect {balls}") == reply_to("{start}; join {balls}")
+}
+
+test "kinds may overlap or repeat, and a ball may be named using" {
+  ends = "ball 0 0 0 as a; ball 2 0 0 as using"
+  expect reply_to("{ends}; route a using 6 using yellow1 yellow yellow red2")
+    .ends_with("2 struts:\n  strut a y1+1 y1+4 to using\n")
+  expect reply_to("{ends}; route using a").ends_with("1 strut:\n  strut using b1-1 to a\n")
+  expect reply_to("{ends}; route a using using")
+    == "refused: usage: route BALL BALL [LIMIT] [using KIND...]"
+}
+
+test "a route that would be too large is refused, and is still suggested" {
+  var toy = Session(max_size: 4)
+  run(edit toy, "ball 0 0 0; ball 4 0 0")
+  expect run(edit toy, "route 1 2").ends_with("strut 1 b1+1 b1+1 to 2\n")
+  expect run(edit toy, "connect 1 2") fails replies.too_large(4)
 }

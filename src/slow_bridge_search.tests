@@ -1,5 +1,5 @@
-// The search that search.stet is compared with. It lists every position that a few struts can reach
-// from a ball, one strut at a time, and doesn't use the hull.
+// The slow search for a bridge that search.stet is compared with. It lists every position that a
+// few struts can reach from a ball, one strut at a time, and doesn't use the hull.
 //
 // Three things make it fast enough.
 // - A coordinate's two parts are packed into one integer, so that adding a strut takes three sums.

@@ -1,6 +1,7 @@
 // Whole sessions with `move`.
 import system { FakeDisk }
-import ./helpers { transcript }
+import ./helpers { run, transcript }
+import ./session { Session }
 
 with Fs, Disk, FileInfo, FileControl = FakeDisk.new()
 
@@ -263,4 +264,25 @@ test "a warning comes and goes as a ball moves" {
     """)
   expect transcript("{start}; move c 2 0 0; check; move c 1 -1 0; check")
     .ends_with(closed + crossed)
+}
+
+// The first move puts ball 4 inside a strut, the second beside ball 1, and the last where it began.
+test "a check says the same of a sculpture however its balls were moved" {
+  set_time_limit(120s)
+  var toy = Session.new()
+  run(edit toy, "ball 0 0 0; strut 1 b2+1 b1+2; ball 1 -1 0; strut 4 b1+2; strut 3 b1-2 to 4")
+  run(edit toy, each("check", "repeat along b1+3 2"))
+  for _ in 0..4 {
+    line = each(
+      "move 4 2 0 0",
+      "move 4 2-phi 0 0",
+      "move 4 1 -1 0",
+      "repeat along b1+3 3",
+      "undo",
+      "check",
+    )
+    _ = run(edit toy, line) catch _ { return }
+  }
+
+  expect run(edit toy, "check") == run(edit toy, "save same; load same; check")
 }
