@@ -24,7 +24,7 @@ fn plain_length(distances: Map<Vector, Int>, target: Vector) -> Int? {
   best
 }
 
-test "it agrees with the plain search, at every limit up to six" {
+test "a bridge is as short as the plain search's, at every limit up to six" {
   set_time_limit(120s)
   distances = plain_distances(3)
   var rng = random.new(1), lengths = Set<Int?>()

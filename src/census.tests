@@ -13,7 +13,7 @@ fn expect_same_as_listing(model: Sculpture) {
   expect first_clashes.first_piercings(model.frame, counts.pierced, 5) == pierced.examples
 }
 
-test "it counts what listing them does, whether or not the sculpture is spread out" {
+test "the quick counts match the full lists, whether or not the sculpture is spread out" {
   var model = thicket(each(0..4), each(false, true))
   _ = model.place_ball(
     point(each("1 0 0", "500000+500000phi 0 0", "1000000+1000000phi 0 0", "0 2000000phi 0"))
@@ -40,7 +40,7 @@ test "a strut that stops just short of another, or just past it, is told from on
 }
 
 // Rounding is worst far from the middle of the sculpture, which another ball pulls away from here.
-test "so is one at the edge of the limit on spread, in a plane that faces any way" {
+test "a near touch is told from a crossing at the limit on spread, in a plane that faces any way" {
   set_time_limit(120s)
   edge = planes.max_spread - 20
   corner = Vector.of_parts([edge, edge, edge, edge, edge, edge])
@@ -68,7 +68,7 @@ test "so is one at the edge of the limit on spread, in a plane that faces any wa
   }
 }
 
-test "a plane that's too crowded is counted the other way" {
+test "a plane that's too crowded for the quick count is still counted" {
   set_time_limit(120s)
   var model = Sculpture.new()
   for n in 0..1200 {

@@ -25,7 +25,7 @@ fn plain_pierces(model: Sculpture, strut: Strut, ball: Ball) -> Bool {
   apart.cross(u).length() < tolerance and is_inside(apart.dot(u) / u.length_squared())
 }
 
-test "it finds the same as trying every pair" {
+test "the full lists have the crossings and piercings that trying every pair finds" {
   model = thicket(each(0..6), each(false, true))
   struts = model.struts()
   var crossed = Set<Crossing>(), pierced = Set<Piercing>()

@@ -14,7 +14,7 @@ fn expect_same_as_listing(crowding: Crowding, balls: Sites, places: Spots) {
   expect crowding.examples(balls, places, balls.end()) == listed.examples
 }
 
-test "it finds what listing them does, as balls come and go" {
+test "the count of near misses matches their full list, as balls come and go" {
   center = point(each("0 0 0", "999999999990+999999999990phi -999999999990 -999999999990phi"))
   var rng = random.new(each(0..2)), balls = Sites()
   for _ in 0..600 { _ = balls.place(scattered(edit rng, center)) }

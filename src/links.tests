@@ -2,7 +2,7 @@ fn Links.rows(self, count: Int) -> List<List<u32>> {
   List.filled_by(count, ball => copy @row(ball))
 }
 
-test "it agrees with plain sorted lists" (steps: List<(u8, u8, Bool)>) {
+test "links agree with plain sorted lists" (steps: List<(u8, u8, Bool)>) {
   var links = Links(), plain = List.filled(3, List<u32>())
   for (pick, item, is_added) in steps {
     (ball, other) = (Int(pick) % 3, u32(item % 16))

@@ -53,7 +53,7 @@ const sample = concat([
   "\n",
 ])
 
-test "with any byte changed, added or dropped, it gives what the JSON library does, or nothing" {
+test "with any byte changed, added or dropped, a quick reader agrees with JSON's or gives up" {
   set_time_limit(120s)
   expect loaded(sample, 50) is not none
   for at in 0..sample.size {

@@ -3,7 +3,7 @@ import ./golden { Golden }
 import ./helpers { point }
 import ./sculpture { Sculpture }
 
-test "it finds the same balls as trying every pair" {
+test "the near misses are those that trying every pair finds" {
   center = point(each("0 0 0", "999999999990+999999999990phi -999999999990 -999999999990phi"))
   var rng = random.new(each(0..3)), model = Sculpture.new()
   for _ in 0..400 {

@@ -80,13 +80,13 @@ test "a path is a shortest one, and follows only seated struts" {
   expect path_in(open, 1, 4) is none
 }
 
-test "it counts the parts that the plain version does" (steps: List<Edit>) {
+test "a network has as many parts as the plain version counts" (steps: List<Edit>) {
   model = built(steps)
   expect part_count(model) == plain_part_count(model)
 }
 
 // A grid has many paths that are equally short, and its balls are numbered at random.
-test "it finds the same paths as the plain search, as struts come and go" {
+test "a network's paths are the plain search's, as struts come and go" {
   var rng = random.new(each(0..4)), model = Sculpture.new(), cells = List.filled_by(64, n => n)
   rng.shuffle(edit cells)
   for cell in cells {

@@ -1,4 +1,4 @@
-test "it counts and finds what a sorted list does" (size: u8, toggles: List<u8>) {
+test "a ranked set counts and finds what a sorted list does" (size: u8, toggles: List<u8>) {
   var set = RankedSet(Int(size)), numbers = List<Int>()
   for toggle in toggles {
     if size == 0 { break }

@@ -98,14 +98,14 @@ fn compare(edit rng: random.Rng, kinds: [Kind], limit: Limit, rounds: Int) -> Se
   lengths
 }
 
-test "it agrees with the plain search, for any kinds" (seed: u32) {
+test "a route is the one that the plain search finds, for any kinds" (seed: u32) {
   set_time_limit(120s)
   var rng = random.new(Int(seed))
   kinds = List.filled_by(1 + rng.below(5), _ => kit.kinds[rng.below(kit.kinds.size)])
   _ = compare(edit rng, kinds, 3, 8)
 }
 
-test "it agrees with the plain search, at every length up to six" {
+test "a route is the one that the plain search finds, at every length up to six" {
   set_time_limit(120s)
   reds = each([1, 2], [1, 4], [2, 2]).map(size => Kind { color: :red, size })
   var rng = random.new(1), lengths = Set<Int>()

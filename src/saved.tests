@@ -44,7 +44,7 @@ test "a saved sculpture reloads unchanged" (steps: List<Edit>) {
   expect contents(decode(encode(model))) == contents(model)
 }
 
-test "it writes just what the JSON library would" (
+test "a saved file is just what the JSON library would write" (
   steps: List<Edit>,
   point: Point,
   name: Name,

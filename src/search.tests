@@ -1,7 +1,7 @@
 import random
 import ./slow_bridge_search
 
-test "it chooses the same bridge as listing every position does" {
+test "the search chooses the same bridge as listing every position does" {
   set_time_limit(120s)
   var rng = random.new(each(0..4)), lengths = Set<Int?>()
   for round in 0..45 {

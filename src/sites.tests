@@ -6,7 +6,7 @@ fn any_point(edit rng: random.Rng, is_far: Bool) -> Vector {
   Vector.of_parts([rng.below(5), 0, far, rng.below(5) - 2, 0, -rng.below(5)])
 }
 
-test "it agrees with a plain list of points" {
+test "sites agree with a plain list of points" {
   var rng = random.new(each(0..4)), sites = Sites(), plain: List<Vector?> = [none]
   for round in 0..1500 {
     ball = 1 + rng.below(plain.size)

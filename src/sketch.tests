@@ -117,7 +117,7 @@ fn front_view(struts: Str, screen: Screen) -> Text {
   picture(ring(struts), Axis.parse("b3"), screen) else panic("it has balls")
 }
 
-test "an open square" {
+test "an open square is shown with its labels and an X at the gap" {
   expect front_view("b2+1 b1+2 b1-1 b1-2", Screen { columns: 20, rows: 7 }) == """
             4⠒⠒⠒⠒⠒⠒⠒⠒3
             ⡇        ⡇
@@ -179,12 +179,12 @@ fn sample(name: Str) -> Sculpture {
   toy.model()
 }
 
-test "so it is in every view of the samples" {
+test "each label is shown whole or listed, in every view of the samples" {
   model = sample(each("dodecahedron", "pentagram", "spire"))
   for index in 0..=kit.axis_count { expect_whole_labels(model, kit.axes.get(index), Screen {}) }
 }
 
-test "it draws what the plain version does" (
+test "a view is the same as the plain version's" (
   steps: List<Edit>,
   axis: kit.AxisIndex?,
   columns: u8,
@@ -197,7 +197,7 @@ test "it draws what the plain version does" (
 }
 
 // Many of their balls are equally near, though rounding gives them different depths.
-test "so it does for the samples, on a screen where labels compete" {
+test "a sample's view is the plain version's, even on a screen where labels compete" {
   model = sample(each("dodecahedron", "pentagram", "spire"))
   screen = each(Screen {}, Screen { columns: 9, rows: 3 })
   for index in 0..=kit.axis_count {
@@ -206,7 +206,7 @@ test "so it does for the samples, on a screen where labels compete" {
   }
 }
 
-test "so it does for one that's too large to show every ball" (
+test "a view that's too large to show every ball is the plain version's" (
   steps: List<Edit>,
   later_steps: List<Edit>,
   axis: kit.AxisIndex?,
@@ -223,7 +223,7 @@ test "so it does for one that's too large to show every ball" (
   expect picture(model, along, screen) == plain_draw(model, along, screen)
 }
 
-test "so it does for a sculpture that's shared between jobs" {
+test "a view that's shared between jobs is the plain version's" {
   set_time_limit(120s)
   var model = thicket(1, false)
   model.add_strut(Strut { from: 9, to: 1, piece: piece("r4+1") })
@@ -282,7 +282,7 @@ test "a label that another would cover is left out, and listed" {
     """
 }
 
-test "so is one that would touch another, and the nearer ball's is shown" {
+test "of two labels that would touch, the nearer ball's is shown and the other is listed" {
   names = "ball 0 0 0 as background; ball 0 0 2 as front; ball -1+phi 0 -2 as touch"
   expect reply_to("{names}; ball 1 0 -4 as q; ball 4 0 0 as p; ball 4 0 -6; view b3")
     == "    front   q                       p\nNot labeled: background touch 6\n"

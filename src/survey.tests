@@ -105,7 +105,7 @@ test "a survey follows the balls as they move, whether it began from a check or 
   }
 }
 
-test "after many changes, it starts again" {
+test "after many changes, a survey starts again" {
   var model = thicket(1, false), found = next_survey(none, edit model)
   model.rewind(9)
   found = next_survey(found, edit model)
@@ -132,7 +132,7 @@ test "a survey of rows of copies allows for the edits before, between and after 
   found.expect_true_of(model)
 }
 
-test "there may be any number of rows" {
+test "a survey is true of any number of rows" {
   var model = Sculpture.new()
   _ = add_seated(edit model, point("-1 0 0"), piece("b2+1"))
   _ = add_seated(edit model, point("0 -1 0"), piece("b2+2"))

@@ -121,7 +121,9 @@ test "a stretched row is the same as one that's built a copy at a time" (
   expect contents(model) == before
 }
 
-test "so is one whose shape is too long for every overlap to be tried" (steps: List<Edit>) {
+test "a row is the same as the plain way's, even if its shape is too long to try every overlap" (
+  steps: List<Edit>,
+) {
   var model = built(steps.first_items(4))
   for start in ["0 0 0", "6 0 0", "150 1 0"] {
     _ = add_seated(edit model, point(start), piece("r1+1"))
