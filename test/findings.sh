@@ -1,9 +1,10 @@
 #!/bin/sh
 # Runs the built program, $PROGRAM, on sculptures that have a million findings or more.
-set -eu
+. "$(dirname "$0")/helpers.sh"
+time_limit=60
 
 # A flat pattern of 100,000 struts has 48 million crossings, and is still there to save.
-timeout 60 "$PROGRAM" > out <<'END'
+run_input 0 <<'END'
 sample pentagram
 repeat along b1+1 9
 repeat along b2+1 9
@@ -59,16 +60,15 @@ awk 'NR <= 5 { next }
 
 # Fails unless the files have the same lines.
 expect_same() {
-  cmp "$1" "$2" || { echo "$commands: $(diff "$1" "$2" | head -n 20)"; exit 1; }
+  cmp "$1" "$2" || fail "$commands: $(diff "$1" "$2" | head -n 20)"
 }
 
 # Makes a row of copies of a shape that has one finding, and saves both reports. The arguments are
-# the shape and the number of findings. Beside the row are a few that `check` doesn't show all of.
+# the shape, the number of findings, and the exit code if it isn't 0. Beside the row are a few that
+# `check` doesn't show all of.
 report_on() {
   commands="ball 0 0 0; $1; repeat along b1+2 $(($2 - 1)); $few; check; check all"
-  code=0
-  printf '%s\n' "$commands" | tr ';' '\n' | timeout 60 "$PROGRAM" > out || code=$?
-  [ "$code" -le 1 ] || { echo "$commands: exited with $code"; exit 1; }
+  run "${3:-0}" "$commands"
   awk '/ independent loop/ { file = file ? "full" : "brief" } file { print > file }' out
 }
 
@@ -79,7 +79,7 @@ under() { awk -v heading="$1" '/^[^ ]/ { is_in = $0 == heading; next } is_in' "$
 # heading and its count.
 expect_listed() {
   under "$1" full | grep -v '^    ' > listed
-  [ "$(grep -vc '^  and ' listed)" = "$2" ] || { echo "$commands: expected $2 in full"; exit 1; }
+  [ "$(grep -vc '^  and ' listed)" = "$2" ] || fail "$commands: expected $2 in full"
   { head -n 5 listed; echo "  and $(($2 - 5)) more, which \`check all\` lists"; } > expected
   under "$1" brief | grep -v '^    ' > shown
   expect_same shown expected
@@ -110,11 +110,11 @@ few="$(printf 'ball %s 0 0; ball %s-phi 0 0; ' 50 52 60 62 70 72 80 82 90 92 100
 expect_limit "$pierced" 'strut 1 b1+2; ball 0 1 0' 'balls that nearly coincide'
 
 # Gaps are listed however many there are.
-report_on 'ball 5 0 0; strut 1 b1+1 to 2' 1000001
+report_on 'ball 5 0 0; strut 1 b1+1 to 2' 1000001 1
 expect_listed 'OPEN: 1,000,001 struts miss their balls.' 1000001
 
 # A few edits after a check take the crossings past the limit, and add six near misses.
-timeout 60 "$PROGRAM" > out <<'END'
+run_input 0 <<'END'
 ball 0 0 0
 strut 1 b1+2
 ball -1 1 0

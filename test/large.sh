@@ -1,14 +1,13 @@
 #!/bin/sh
 # Runs the built program, $PROGRAM, on the sizes that SPEC.md speaks of. Each run takes a second at
 # most, and the time limit is there to catch work that has become quadratic.
-set -eu
+. "$(dirname "$0")/helpers.sh"
+time_limit=40
 
 # Runs the commands on standard input, and checks that the output has each of the arguments.
 expect_output() {
-  timeout 40 "$PROGRAM" > out
-  for text in "$@"; do
-    grep -qF -- "$text" out || { echo "expected '$text', but got: $(tail -n 30 out)"; exit 1; }
-  done
+  run_input 0
+  expect_text out "$@"
 }
 
 # A cubic frame has 33 * 33 * 33 corners, with three struts from each.
@@ -122,7 +121,7 @@ undo
 check
 END
   sums="$(cksum < out) $(cksum < tiles.struts)"
-  [ "$sums" = "$2" ] || { echo "steps of $1: got the sums $sums, from: $(cat out)"; exit 1; }
+  [ "$sums" = "$2" ] || fail "steps of $1: got the sums $sums, from: $(cat out)"
 }
 
 expect_sums b4 '2724214143 4134 180984066 58443471'

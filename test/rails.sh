@@ -2,18 +2,12 @@
 # The time of a check on a row of copies has to follow its length, whichever way it points. Each run
 # of the built program, $PROGRAM, takes a few seconds at most, and the time limit is there to catch
 # work that has become quadratic.
-set -eu
-
-# Runs the commands in $1 for up to $2 seconds, and saves their replies in the file out.
-run() {
-  code=0
-  printf '%s\n' "$1" | tr ';' '\n' | timeout "$2" "$PROGRAM" > out || code=$?
-  [ "$code" = 0 ] || { echo "$1: exited with $code (124 means too slow)"; exit 1; }
-}
+. "$(dirname "$0")/helpers.sh"
+time_limit=40
 
 # A rail along x, with a crossbar over each strut, is of nearly the largest size.
-run 'ball 0 0 0; strut 1 b1+1; ball 1 -1 0; strut 3 b1+2; repeat along b1+1 1999998; check
-  remove 3; check' 40
+run 0 'ball 0 0 0; strut 1 b1+1; ball 1 -1 0; strut 3 b1+2; repeat along b1+1 1999998; check
+  remove 3; check'
 tail -n +5 out > replies
 cmp replies - <<'END'
 Repeated, making 5,999,998 balls and 3,999,998 struts.
@@ -39,8 +33,9 @@ Warning: struts that cross: 1999998
 END
 
 # A shorter one has few enough crossings to list.
-run 'ball 0 0 0; strut 1 b1+1; ball 1 -1 0; strut 3 b1+2; repeat along b1+1 900000; check
-  remove 3; check' 20
+time_limit=20
+run 0 'ball 0 0 0; strut 1 b1+1; ball 1 -1 0; strut 3 b1+2; repeat along b1+1 900000; check
+  remove 3; check'
 sed 1,5d out | grep -v -e ' crosses ' -e '^CLOSED' > replies
 cmp replies - <<'END'
 2,700,004 balls and 1,800,002 struts in 900,002 parts, with 0 independent loops.
@@ -60,7 +55,7 @@ rail() {
 
 expect_counts() {
   counts=$(sed -n 's/^Warning: struts that cross: //p' out | xargs)
-  [ "$counts" = "$1" ] || { echo "expected $1 crossings: $(head -n 30 out)"; exit 1; }
+  [ "$counts" = "$1" ] || fail "expected $1 crossings: $(head -n 30 out)"
 }
 
 # The rail runs along each axis in turn, with its crossbars along the next. Each takes a second.
@@ -68,7 +63,7 @@ color=r
 step=+6
 for next in b:15 y:10 r:6; do
   for axis in $(seq "${next#*:}"); do
-    run "$(rail "$color" "$step" "${next%:*}" "$axis"); check" 20
+    run 0 "$(rail "$color" "$step" "${next%:*}" "$axis"); check"
     expect_counts 1000000
     color=${next%:*}
     step=$([ $((axis % 2)) = 0 ] && echo "+$axis" || echo "-$axis")
@@ -76,5 +71,6 @@ for next in b:15 y:10 r:6; do
 done
 
 # The full list, and a check that knows nothing of how the rail was made, have ways of their own.
-run "$(rail y -2 r 3); check all; save rail; load rail; check" 40
+time_limit=40
+run 0 "$(rail y -2 r 3); check all; save rail; load rail; check"
 expect_counts '1000000 1000000'

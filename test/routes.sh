@@ -1,12 +1,13 @@
 #!/bin/sh
 # Runs the built program, $PROGRAM, on routes that are hard to find or to rule out. Each run takes a
 # second or two at most, and the time limit is there to catch a search that tries every chain.
-set -eu
+. "$(dirname "$0")/helpers.sh"
+time_limit=40
 
 # Runs the commands on standard input, and checks that $1 lines of the output have the text $2.
 expect_lines() {
-  timeout 40 "$PROGRAM" > out
-  [ "$(grep -cF -- "$2" out)" = "$1" ] || { echo "expected $1 of '$2': $(tail -n 30 out)"; exit 1; }
+  run_input 0
+  [ "$(grep -cF -- "$2" out)" = "$1" ] || fail "expected $1 of '$2': $(tail -n 30 out)"
 }
 
 # Fills each hole of the ball $1, apart from those of the struts in $2.

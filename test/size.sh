@@ -1,18 +1,17 @@
 #!/bin/sh
 # Tests the largest size with the built program, $PROGRAM. Each run takes some seconds at most.
-set -eu
+. "$(dirname "$0")/helpers.sh"
+time_limit=60
 
 too_large='too large: a sculpture can have up to 10,000,000 balls and struts in all'
 
 # Runs the commands in $1, and expects the last to be refused for the reason in $2. If there's a $3,
 # it's all that the earlier ones should print.
 expect_refused() {
-  printf '%s\n' "$1" | tr ';' '\n' > in
-  code=0
-  timeout 60 "$PROGRAM" in > out 2> err || code=$?
-  [ "$code" = 2 ] || { echo "$1: exited with $code (124 means too slow)"; exit 1; }
-  grep -qF "line $(grep -c '' in): $2" err || { echo "$1: expected '$2', but got: $(cat err)"; exit 1; }
-  [ $# = 2 ] || [ "$(cat out)" = "$3" ] || { echo "$1: printed $(cat out)"; exit 1; }
+  lines "$1" > in
+  (run_input 2 in) || fail "that was from: $1"
+  expect_text err "line $(grep -c '' in): $2"
+  [ $# = 2 ] || [ "$(cat out)" = "$3" ] || fail "$1: printed $(cat out)"
 }
 
 # The largest size is itself allowed, and so are commands that add nothing to it.
