@@ -77,11 +77,12 @@ fn read_sculpture(file: io.File, chunk_size: Size) -> Sculpture {
   }
 
   (ball_list, strut_list) = find_lists(file)
-  balls = read_balls(file, ball_list, chunk_size)
+  balls = read_list(file, ball_list, chunk_size, Points(), Balls(ball_list.most_records()))
   spec ball_records = balls.records
   (numbered, names) = balls.into_parts()
   placed = Sites.of(numbered) else fail Unusual {}
-  struts = read_struts(file, strut_list, chunk_size, placed.points)
+  no_struts = Struts(placed.points.end(), strut_list.most_records())
+  struts = read_list(file, strut_list, chunk_size, placed.points, no_struts)
   spec records = Records { balls: ball_records, struts: struts.records }
   assemble(placed, names, struts, proof_only(records))
 }
@@ -141,6 +142,8 @@ fn assemble(
 }
 
 fn Span.size(self) -> Size { @end - @start }
+
+fn Span.most_records(self) -> Size { @size() / min_record_size }
 
 fn Span.chunks(self, size: Size) -> List<Span> {
   List.filled_by(@size().ceil_div(size), index => {
@@ -218,33 +221,90 @@ spec fn is_listed(contents: [u8], list: Span, start: Int, end: Int, text: [u8]) 
   listed(contents, list, end) == listed(contents, list, start) + text
 }
 
+// What has been read of either of a file's lists. `placed` is the balls that came before that list,
+// which its struts have to be among.
+trait Listed: Copy + Owned {
+  // Its records as they're written, each after a comma.
+  spec text(self) -> [u8]
+
+  // What `add` needs of a stretch, and of all that came before it.
+  spec is_stretch(self, placed: Points) -> Bool
+  spec is_beginning(self, placed: Points) -> Bool
+
+  // Returns the records in `bytes[start..end]`, and where they stopped.
+  parse(bytes: [u8], start: Size, end: Size, placed: Points) -> (Self, Size)?
+    require start <= bytes.size
+
+  // Returns false if the stretch can't come next.
+  add(edit self, more: Self, placed: Points) -> Bool
+    proved require @is_beginning(placed), more.is_stretch(placed)
+}
+
+Balls is Listed {
+  spec fn text(self) -> [u8] { balls_text(@records) }
+  spec fn is_stretch(self, _placed: Points) -> Bool { true }
+  spec fn is_beginning(self, _placed: Points) -> Bool { true }
+
+  fn parse(bytes: [u8], start: Size, end: Size, _placed: Points) -> (Balls, Size)? {
+    reading.balls(bytes, start, end)
+  }
+
+  fn add(edit self, more: Balls, _placed: Points) -> Bool {
+    @append(more)
+    true
+  }
+}
+
+Struts is Listed {
+  spec fn text(self) -> [u8] { struts_text(@records) }
+  spec fn is_stretch(self, placed: Points) -> Bool { @are_among(placed) }
+  spec fn is_beginning(self, placed: Points) -> Bool { @are_among(placed) and @seated.first == 0 }
+
+  fn parse(bytes: [u8], start: Size, end: Size, placed: Points) -> (Struts, Size)? {
+    reading.struts(bytes, start, end, placed)
+  }
+
+  fn add(edit self, more: Struts, placed: Points) -> Bool { @append(more, proof_only(placed)) }
+}
+
 // The records that one chunk has, from the comma or the bracket before them.
-data Part<T> { start: Int, end: Int, found: T }
+data Stretch<T> { start: Int, end: Int, found: T }
 
-fn read_balls(file: io.File, list: Span, chunk_size: Size) -> Balls {
+// Reads a list into `empty`, which has room for it.
+fn read_list<T: Listed>(
+  file: io.File,
+  list: Span,
+  chunk_size: Size,
+  placed: Points,
+  take empty: T,
+) -> T {
+  proved require empty.is_beginning(placed), empty.text().is_empty()
+  claim if succeeds { result.is_beginning(placed) }
   claim every contents: List<u8> {
     if succeeds and io.holds(file.name, contents) and list.start <= list.end <= contents.size {
-      contents[list.start..list.end] == file_format.without_first(balls_text(result.records))
+      contents[list.start..list.end] == file_format.without_first(result.text())
     }
   }
 
-  var all = Balls(list.size() / min_record_size), end = list.start - 1
+  var all = empty, end = list.start - 1
   chunks = list.chunks(chunk_size)
   for first in 0..chunks.size by chunks_per_batch {
+    invariant all.is_beginning(placed)
     invariant every contents: List<u8> {
-      if io.holds(file.name, contents) { listed(contents, list, end) == balls_text(all.records) }
+      if io.holds(file.name, contents) { listed(contents, list, end) == all.text() }
     }
 
-    parts = read_ball_parts(file, list, chunks[first..min(first + chunks_per_batch, chunks.size)])
-    for found in parts {
+    batch = chunks[first..min(first + chunks_per_batch, chunks.size)]
+    stretches = read_stretches<T>(file, list, batch, placed)
+    for found in stretches {
+      invariant all.is_beginning(placed)
       invariant every contents: List<u8> {
-        if io.holds(file.name, contents) { listed(contents, list, end) == balls_text(all.records) }
+        if io.holds(file.name, contents) { listed(contents, list, end) == all.text() }
       }
 
-      part = found else continue
-      if part.start != end { fail Unusual {} }
-      all.append(part.found)
-      end = part.end
+      stretch = found else continue
+      if stretch.start != end or not all.add(stretch.found, placed) { fail Unusual {} }
+      end = stretch.end
     }
   }
 
@@ -252,108 +312,45 @@ fn read_balls(file: io.File, list: Span, chunk_size: Size) -> Balls {
   all
 }
 
-fn read_ball_parts(file: io.File, list: Span, chunks: [Span]) -> List<Part<Balls>?> {
-  claim every contents: List<u8> {
-    if succeeds and io.holds(file.name, contents) {
-      every found in result {
-        if found is some(part) {
-          is_listed(contents, list, part.start, part.end, balls_text(part.found.records))
-        }
-      }
-    }
-  }
-
-  cores.map(chunks, chunk => read_ball_part(file, list, chunk))
-}
-
-fn read_ball_part(file: io.File, list: Span, chunk: Span) -> Part<Balls>? {
-  claim every contents: List<u8> {
-    if succeeds and io.holds(file.name, contents) and result is some(part) {
-      is_listed(contents, list, part.start, part.end, balls_text(part.found.records))
-    }
-  }
-
-  Window { bytes, start, end } = try read_window(file, list, chunk)
-  (found, reached) = reading.balls(bytes, start, end) else fail Unusual {}
-  if reached != end { fail Unusual {} }
-  Part { start: chunk.start + start - 1, end: chunk.start + end, found }
-}
-
-fn read_struts(file: io.File, list: Span, chunk_size: Size, placed: Points) -> Struts {
-  claim if succeeds { result.are_among(placed) and result.seated.first == 0 }
-  claim every contents: List<u8> {
-    if succeeds and io.holds(file.name, contents) and list.start <= list.end <= contents.size {
-      contents[list.start..list.end] == file_format.without_first(struts_text(result.records))
-    }
-  }
-
-  var all = Struts(placed.end(), list.size() / min_record_size), end = list.start - 1
-  chunks = list.chunks(chunk_size)
-  for first in 0..chunks.size by chunks_per_batch {
-    invariant all.are_among(placed) and all.seated.first == 0
-    invariant every contents: List<u8> {
-      if io.holds(file.name, contents) { listed(contents, list, end) == struts_text(all.records) }
-    }
-
-    parts = read_strut_parts(
-      file,
-      list,
-      chunks[first..min(first + chunks_per_batch, chunks.size)],
-      placed,
-    )
-    for found in parts {
-      invariant all.are_among(placed) and all.seated.first == 0
-      invariant every contents: List<u8> {
-        if io.holds(file.name, contents) { listed(contents, list, end) == struts_text(all.records) }
-      }
-
-      part = found else continue
-      if part.start != end or not all.append(part.found, proof_only(placed)) { fail Unusual {} }
-      end = part.end
-    }
-  }
-
-  if max(end, list.start) != list.end { fail Unusual {} }
-  all
-}
-
-fn read_strut_parts(
+// It's a function of its own for the sake of its claims. The proof of `read_list` can't find them
+// in a `cores.map` that's inside its loop.
+fn read_stretches<T: Listed>(
   file: io.File,
   list: Span,
   chunks: [Span],
   placed: Points,
-) -> List<Part<Struts>?> {
+) -> List<Stretch<T>?> {
   claim if succeeds {
     every found in result {
-      if found is some(part) { part.found.are_among(placed) }
+      if found is some(stretch) { stretch.found.is_stretch(placed) }
     }
   }
 
   claim every contents: List<u8> {
     if succeeds and io.holds(file.name, contents) {
       every found in result {
-        if found is some(part) {
-          is_listed(contents, list, part.start, part.end, struts_text(part.found.records))
+        if found is some(stretch) {
+          is_listed(contents, list, stretch.start, stretch.end, stretch.found.text())
         }
       }
     }
   }
 
-  cores.map(chunks, chunk => read_strut_part(file, list, chunk, placed))
+  cores.map(chunks, chunk => read_stretch<T>(file, list, chunk, placed))
 }
 
-fn read_strut_part(file: io.File, list: Span, chunk: Span, placed: Points) -> Part<Struts>? {
-  claim if succeeds and result is some(part) { part.found.are_among(placed) }
+fn read_stretch<T: Listed>(file: io.File, list: Span, chunk: Span, placed: Points) -> Stretch<T>? {
+  claim if succeeds and result is some(stretch) { stretch.found.is_stretch(placed) }
   claim every contents: List<u8> {
-    if succeeds and io.holds(file.name, contents) and result is some(part) {
-      is_listed(contents, list, part.start, part.end, struts_text(part.found.records))
+    if succeeds and io.holds(file.name, contents) and result is some(stretch) {
+      is_listed(contents, list, stretch.start, stretch.end, stretch.found.text())
     }
   }
 
   Window { bytes, start, end } = try read_window(file, list, chunk)
-  (found, reached) = reading.struts(bytes, start, end, placed) else fail Unusual {}
+  (found, reached) = T.parse(bytes, start, end, placed) else fail Unusual {}
   if reached != end { fail Unusual {} }
-  Part { start: chunk.start + start - 1, end: chunk.start + end, found }
+  Stretch { start: chunk.start + start - 1, end: chunk.start + end, found }
 }
 
 // The bytes from a chunk's start on, and where its records are in them.
