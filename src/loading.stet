@@ -1,4 +1,5 @@
-// Loads a file on all cores, without holding it in memory, if it's just as it was saved.
+// Loads a file on all cores, without holding it in memory, if it's just as it was saved. It's the
+// first of the three readers that storage.stet describes.
 part whole_file
 
 import cores
@@ -22,7 +23,7 @@ const min_record_size = 32
 // The bytes of a file from `start` up to `end`.
 data Span { start: Size, end: Size }
 
-// It may not be damaged, and is left to `saved.decode`.
+// The file may not be damaged, and is left to the next reader.
 data Unusual {}
 
 // Returns none for any other file, and for one that can't be read.

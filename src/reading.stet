@@ -1,6 +1,6 @@
-// Reads a file that's just as writing.stet would have written it, in pieces that don't depend on
-// each other. Everything here gives none for any other file, valid or not, and `saved.decode` then
-// has the last word.
+// Reads the records of a file that's just as writing.stet would have written it, in pieces that
+// don't depend on each other. Everything here gives none for any other file, valid or not. It
+// serves the first two of the three readers that storage.stet describes.
 //
 // Each function claims that what it read is exactly the text of what it returns, and that it
 // returns any value whose text comes next.

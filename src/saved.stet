@@ -1,5 +1,5 @@
-// A sculpture as a JSON file. This says what any file means. writing.stet writes one, and
-// loading.stet reads one quickly if it's still just as it was written.
+// A sculpture as a JSON file. This says what any file means, and is the last of the three readers
+// that storage.stet describes. writing.stet writes one.
 import json { Json }
 import ./golden { Golden }
 import ./kit { Piece }

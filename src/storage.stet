@@ -1,5 +1,15 @@
 // The files that commands name. They're all in or below the working folder, and each kind has its
 // own extension, so that a slip can't overwrite some other kind of file.
+//
+// A saved file has three readers, which `load` tries in turn. The first two take only a file that's
+// just as `save` could have written it, and give up on any other without saying why.
+//
+// 1. `loading.load` is for speed. It reads on all cores, and doesn't hold the file in memory. It
+//    may give up even on a file that was saved, as it does on a pipe or a very long name.
+// 2. `loading.decode`, in whole_file.stet, is for the proof that a saved sculpture reloads. It
+//    holds the file in memory, and never gives up on one that was saved.
+// 3. `saved.decode` is for files that were edited or damaged. It uses the JSON library, so it takes
+//    any layout, and it's the only one that refuses a file, with the reason.
 import io
 import ./command { Refusal }
 import ./file_format

@@ -1,5 +1,5 @@
-// Reads a file that's all in memory, from its start to its end. `load` is quicker, but may give up
-// on a file that was saved, and this never does.
+// Reads a file that's all in memory, from its start to its end. It's the second of the three
+// readers that storage.stet describes.
 part of loading
 
 // Returns none unless the file is just as it could have been saved.
@@ -77,6 +77,8 @@ fn decode_padded(bytes: [u8]) -> Sculpture? {
   assemble(placed, names, struts, proof_only(records)) catch _ { return none }
 }
 
+// This and `all_struts` are kept apart, unlike the lists in `read_list`, because they also claim to
+// succeed on a saved file. That takes different conditions and lemmas for each kind of record.
 fn all_balls(bytes: [u8], edit at: Size) -> Balls? {
   require at <= bytes.size
   claim if result is some(found) {
