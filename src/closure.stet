@@ -14,9 +14,9 @@ pub data Gap { strut: Strut, offset: Vector }
 pub data Step { strut: Strut, is_backward: Bool }
 
 // A vector's six integers, so that the claims here don't depend on the code's vector arithmetic.
-pub type Part = x_ones | x_phis | y_ones | y_phis | z_ones | z_phis
+pub type Component = x_ones | x_phis | y_ones | y_phis | z_ones | z_phis
 
-spec fn part_of(vector: Vector, part: Part) -> Int {
+spec fn part_of(vector: Vector, part: Component) -> Int {
   match part {
     :x_ones => vector.x.ones
     :x_phis => vector.x.phis
@@ -27,18 +27,18 @@ spec fn part_of(vector: Vector, part: Part) -> Int {
   }
 }
 
-spec fn position(model: Sculpture, ball: Int, part: Part) -> Int {
+spec fn position(model: Sculpture, ball: Int, part: Component) -> Int {
   part_of(model.points().at(ball), part)
 }
 
-spec fn shortfall(model: Sculpture, strut: Strut, part: Part) -> Int {
+spec fn shortfall(model: Sculpture, strut: Strut, part: Component) -> Int {
   position(model, strut.to, part)
     - position(model, strut.from, part)
     - part_of(span_of(strut.piece.index()), part)
 }
 
 spec fn lands(model: Sculpture, strut: Strut) -> Bool {
-  every part: Part { shortfall(model, strut, part) == 0 }
+  every part: Component { shortfall(model, strut, part) == 0 }
 }
 
 // Whether every one of its struts lands.
@@ -55,7 +55,7 @@ pub fn gaps(model: Sculpture) -> List<Gap> {
   // Each gap is a real one, and is exact.
   claim every gap in result { model.holds(gap.strut) and gap.offset != space.origin }
   claim every gap in result {
-    every part: Part {
+    every part: Component {
       part_of(gap.offset, part) == shortfall(model, gap.strut, part)
     }
   }
@@ -101,7 +101,7 @@ spec fn end(step: Step) -> Int {
   if step.is_backward { step.strut.from } else { step.strut.to }
 }
 
-spec fn travel(step: Step, part: Part) -> Int {
+spec fn travel(step: Step, part: Component) -> Int {
   forward = part_of(span_of(step.strut.piece.index()), part)
   if step.is_backward { -forward } else { forward }
 }
@@ -119,7 +119,7 @@ spec fn is_loop(model: Sculpture, steps: [Step]) -> Bool {
 // Whether the struts around each of the sculpture's loops add up to exactly zero.
 pub spec fn all_loops_close(model: Sculpture) -> Bool {
   every steps: List<Step> {
-    every part: Part {
+    every part: Component {
       if is_loop(model, steps) { steps.sum(step => travel(step, part)) == 0 }
     }
   }
@@ -129,7 +129,7 @@ pub proof fn every_loop_closes(model: Sculpture) {
   claim if is_closed(model) { all_loops_close(model) }
 
   prove every steps: List<Step> {
-    every part: Part {
+    every part: Component {
       if is_closed(model) and is_loop(model, steps) { steps.sum(step => travel(step, part)) == 0 }
     }
   } by {
@@ -137,7 +137,7 @@ pub proof fn every_loop_closes(model: Sculpture) {
   }
 }
 
-proof fn walk_spans_its_ends(model: Sculpture, steps: [Step], part: Part) {
+proof fn walk_spans_its_ends(model: Sculpture, steps: [Step], part: Component) {
   require is_walk(steps), every step in steps { shortfall(model, step.strut, part) == 0 }
   claim steps.sum(step => travel(step, part))
     == position(model, end(steps[steps.size - 1]), part) - position(model, start(steps[0]), part)

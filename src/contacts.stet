@@ -8,7 +8,7 @@ import ./news { Item }
 import ./planes { Axes, Sieve }
 import ./points { Low }
 import ./space { Vector }
-import ./spots { Extent, Spots }
+import ./spots { Region, Spots }
 
 // The lower axis comes first.
 pub type Contact = crossing(AxisIndex, AxisIndex) | piercing(Piercing)
@@ -58,8 +58,8 @@ pub fn each(frame: Frame, places: Spots, item: Item, visit: fn(Item, Contact)) {
   }
 
   // A strut is held by a ball that's within its length of any point on it.
-  nearby = places.inside(Extent(start, tip, max_length), frame.sites.end())
-  own = Extent(start, tip, 0.0)
+  nearby = places.inside(Region(start, tip, max_length), frame.sites.end())
+  own = Region(start, tip, 0.0)
   for (ball, axes) in sift(frame.sites.points.lows, nearby, points.low_of(start), sieve) {
     if not frame.sites.has(ball) { continue }
     if item is :strut(strut, _)

@@ -6,7 +6,7 @@ import ./near_misses { NearMiss }
 import ./sculpture { Ball }
 import ./sites { Sites }
 import ./space { Vector }
-import ./spots { Extent, Spots, lanes }
+import ./spots { Region, Spots, lanes }
 
 // Two balls that are near each other are at most this far apart by their rough positions.
 const reach = spots.scale / 2 + spots.error
@@ -152,7 +152,7 @@ pub fn Crowding.update(edit self, balls: Sites, places: Spots, changed: Ball, po
   // Only the balls near it can be affected, and only by those near them.
   local = present(
     balls,
-    places.inside(Extent(point, point, 2.0 * near_misses.near_distance), balls.end()),
+    places.inside(Region(point, point, 2.0 * near_misses.near_distance), balls.end()),
   )
   for index, ball in local {
     if ball < changed or not near_misses.is_short(balls.point(ball).minus(point)) { continue }
@@ -178,7 +178,7 @@ pub fn Crowding.examples(self, balls: Sites, places: Spots, max_examples: Int) -
   while examples.size < min(max_examples, @count) {
     ball += 1 + (@is_crowded[ball + 1..].find(true) else panic("they were counted"))
     point = balls.point(ball)
-    earlier = present(balls, places.inside(Extent(point, point, near_misses.near_distance), ball))
+    earlier = present(balls, places.inside(Region(point, point, near_misses.near_distance), ball))
     examples.push(near_misses.choose(balls, ball, earlier))
   }
 

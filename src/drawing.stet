@@ -1,4 +1,4 @@
-// Draws a scene as an SVG picture.
+// The SVG picture that `draw` saves.
 import markup
 import ./kit { Color }
 import ./projection { Dot, Line, Scene, Spot }

@@ -20,7 +20,7 @@ const max_part = 4 * (max_struts + 1)
 pub type Count = Int where 0 <= it <= max_struts
 
 // With these ranges, a measure fits in 16 bits, and 32 of them are worked out at once.
-pub type Part = i16 where -max_part <= it <= max_part
+pub type NarrowPart = i16 where -max_part <= it <= max_part
 type Weight = i16 where -80 <= it <= 80
 type Reach = i16 where 0 <= it <= 120
 
@@ -39,7 +39,7 @@ type FacetBlocks = List<FacetBlock>
     }
   }
 
-type PieceBlocks = [[[Part; 32]; 6]; 8]
+type PieceBlocks = [[[NarrowPart; 32]; 6]; 8]
   where every piece in 0..kit.piece_count {
     every i in 0..6 {
       it[piece / 32][i][piece % 32] == kit.vector_of(piece).parts()[i]
@@ -172,8 +172,8 @@ fn block_of(chunk: [Facet]) -> FacetBlock {
   block
 }
 
-fn make_piece_blocks() -> [[[Part; 32]; 6]; 8] {
-  var blocks: [[[Part; 32]; 6]; 8] = [[[0; 32]; 6]; 8]
+fn make_piece_blocks() -> [[[NarrowPart; 32]; 6]; 8] {
+  var blocks: [[[NarrowPart; 32]; 6]; 8] = [[[0; 32]; 6]; 8]
   for index, piece in kit.pieces {
     for i, part in narrowed(piece.vector()) { blocks[index / 32][i][index % 32] = part }
   }
@@ -187,10 +187,10 @@ fn make_all_pieces() -> PieceSet {
   all
 }
 
-inline fn narrowed(vector: Vector) -> [Part; 6] {
+inline fn narrowed(vector: Vector) -> [NarrowPart; 6] {
   claim every i in 0..6 { result[i] == vector.parts()[i] }
 
-  var parts: [Part; 6] = [0; 6]
+  var parts: [NarrowPart; 6] = [0; 6]
   for i, part in vector.parts() { parts[i] = i16(part) }
   parts
 }
@@ -329,7 +329,7 @@ inline fn Slab.inside(self, index: Int) -> u32 {
   inside
 }
 
-spec fn lane_measure(w: [i16; 6], parts: [[Part; 32]; 6], k: Int) -> Int {
+spec fn lane_measure(w: [i16; 6], parts: [[NarrowPart; 32]; 6], k: Int) -> Int {
   require 0 <= k < 32
 
   Int(w[0]) * parts[0][k]
@@ -341,7 +341,11 @@ spec fn lane_measure(w: [i16; 6], parts: [[Part; 32]; 6], k: Int) -> Int {
 }
 
 // Up to 32 values of one coordinate, with a bit in `used` for each.
-pub data Choices { ones: [Part; 32] = [0; 32], phis: [Part; 32] = [0; 32], used: u32 = 0 }
+pub data Choices {
+  ones: [NarrowPart; 32] = [0; 32],
+  phis: [NarrowPart; 32] = [0; 32],
+  used: u32 = 0,
+}
 
 pub fn Choices.get(self, lane: Int) -> Golden { Golden(@ones[lane], @phis[lane]) }
 

@@ -3,7 +3,7 @@
 import parallel
 import ./frame { Frame }
 import ./kit
-import ./planes { Axes, Part }
+import ./planes { Axes, CenteredPart }
 import ./space { Vector }
 
 // Balls are sorted along this direction, which no axis is at right angles to.
@@ -18,7 +18,7 @@ const next_fibonacci = 267_914_296
 pub data Segment { low: u32, high: u32, piece: u8 }
 
 pub type Layout {
-  pub readonly points: List<[Part; 6]>,
+  pub readonly points: List<[CenteredPart; 6]>,
   pub readonly columns: [List<i16>; 6],  // The same integers, modulo 2^16.
   pub readonly segments: List<Segment>,  // In order of their low ends.
   members: List<List<u64>>,              // For each axis, a bit for each of the segments.
@@ -45,8 +45,8 @@ pub fn Layout.of(frame: Frame) -> Layout? {
   for place, (_, ball) in order { places[ball] = u32(place) }
   ((points, columns), (segments, members)) = parallel.both_complete(
     () => {
-      points: List<[Part; 6]> = order.map(((_, ball)) => {
-        var parts: [Part; 6] = [0; 6]
+      points: List<[CenteredPart; 6]> = order.map(((_, ball)) => {
+        var parts: [CenteredPart; 6] = [0; 6]
         for i, part in frame.sites.point(ball).minus(middle).parts() { parts[i] = i32(part) }
         parts
       })

@@ -3,7 +3,7 @@
 // The struts are dealt into buckets by a hash of their planes, which keeps them in the layout's
 // order. Each is then tried against those after it in its bucket that begin before it ends.
 import ./census { ClashCounts }
-import ./crossing_test { Stick }
+import ./float_crossing { Stick }
 import ./kit
 import ./layout { Layout }
 import ./planes { Axes, Family }
@@ -73,8 +73,8 @@ fn PlaneCounter.flatten(edit self, sorted: Layout, family: Family) {
     segment = sorted.segments[index]
     point = sorted.points[segment.low]
     @flats.push(Flat {
-      x: crossing_test.position_of(point, family.across),
-      y: crossing_test.position_of(point, family.along),
+      x: float_crossing.position_of(point, family.across),
+      y: float_crossing.position_of(point, family.along),
       tag: 256 * family.plane_of(point) + segment.piece,
       low: segment.low,
       high: segment.high,
@@ -143,10 +143,10 @@ fn Batch.fill(edit self, order: [u32], flats: [Flat], buckets: [u32], family: Fa
   for at, index in order {
     flat = flats[index]
     piece = u8.wrap(flat.tag)
-    dx = crossing_test.step_of(piece, family.across)
-    dy = crossing_test.step_of(piece, family.along)
-    @xs[at] = crossing_test.middle_of(flat.x, dx)
-    @ys[at] = crossing_test.middle_of(flat.y, dy)
+    dx = float_crossing.step_of(piece, family.across)
+    dy = float_crossing.step_of(piece, family.along)
+    @xs[at] = float_crossing.middle_of(flat.x, dx)
+    @ys[at] = float_crossing.middle_of(flat.y, dy)
     @dxs[at] = dx
     @dys[at] = dy
     @planes[at] = flat.tag >> 8
@@ -188,7 +188,7 @@ simd fn Batch.count(self, edit counts: ClashCounts, max_rounds: Int) -> Int {
         own = Stick { x: x[k], y: y[k], dx: dx[k], dy: dy[k] }
         later = Stick { x: xs[at], y: ys[at], dx: dxs[at], dy: dys[at] }
         is_crossed =
-          (begins[at] < end[k]) & (sums[at] == plane[k]) & crossing_test.do_cross(own, later)
+          (begins[at] < end[k]) & (sums[at] == plane[k]) & float_crossing.do_cross(own, later)
         crossings[k] = if is_crossed { crossings[k] +% 1 } else { crossings[k] }
         crossed_by[k] |= if is_crossed { axes[at] } else { 0 }
       }

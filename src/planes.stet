@@ -25,7 +25,7 @@ pub data Family {
 pub const max_spread = 1 << 19
 
 // An integer of a point that's measured from the middle of such a sculpture.
-pub type Part = i32 where -max_spread / 2 <= it <= max_spread / 2
+pub type CenteredPart = i32 where -max_spread / 2 <= it <= max_spread / 2
 
 type Weight = Int where -(1 << 32) <= it <= 1 << 32
 
@@ -66,7 +66,7 @@ fn sieve_of(hashes: [Low]) -> Sieve {
   sieve
 }
 
-pub inline fn Family.plane_of(self, point: [Part; 6]) -> Int {
+pub inline fn Family.plane_of(self, point: [CenteredPart; 6]) -> Int {
   var sum = 0
   for i in 0..6 { sum += @weights[i] * point[i] }
   sum

@@ -7,19 +7,20 @@ import ./frame { Frame }
 import ./sculpture { Strut, TooLarge }
 import ./space { Vector }
 
-type Row { step: Vector, copies: Size, room: Size }
+// `room` is how many more balls and struts the copies may add.
+type Allowance { step: Vector, copies: Size, room: Size }
 
 // Fails if the copies would add more than `room` balls and struts. It edits only the frame's index.
 pub fn check(edit frame: Frame, misses: Set<Strut>, step: Vector, copies: Size, room: Size) {
   claim frame.sites.points == old frame.sites.points and frame.links == old frame.links
 
-  var row = Row { step, copies, room }
+  var allowance = Allowance { step, copies, room }
   for from in 1..frame.sites.end() {
     if not frame.sites.has(from) { continue }
-    row.count_copies(shift => image(edit frame, from, shift) is not none)
+    allowance.count_copies(shift => image(edit frame, from, shift) is not none)
     for at in 0..frame.links.row(from).size {
       to = Int(frame.links.row(from)[at])
-      row.count_copies(shift => {
+      allowance.count_copies(shift => {
         (first, second) = images(edit frame, from, to, shift) else return false
         frame.has_link(first, second)
       })
@@ -27,7 +28,7 @@ pub fn check(edit frame: Frame, misses: Set<Strut>, step: Vector, copies: Size, 
   }
 
   for miss in misses {
-    row.count_copies(shift => {
+    allowance.count_copies(shift => {
       (from, to) = images(edit frame, miss.from, miss.to, shift) else return false
       misses.has(Strut { from, to, piece: miss.piece })
     })
@@ -35,7 +36,7 @@ pub fn check(edit frame: Frame, misses: Set<Strut>, step: Vector, copies: Size, 
 }
 
 // Uses up room for each copy of one ball or strut, up to the first that's there already.
-inline fn Row.count_copies(edit self, is_there: fn(Vector) -> Bool) {
+inline fn Allowance.count_copies(edit self, is_there: fn(Vector) -> Bool) {
   var shift = @step
   for _ in 0..@copies {
     if is_there(shift) { return }

@@ -315,7 +315,7 @@ fn build_found(edit model: Sculpture, request: Request, allowed: Size, edit out:
 
 fn view(model: Sculpture, axis: Axis?, screen: fn() -> Screen, edit out: Buffer) {
   viewport = Viewport.of(model, axis) else fail replies.nothing_to_see()
-  out.add(sketch.draw(model, viewport, screen()))
+  out.add(sketch.render(model, viewport, screen()))
 }
 
 fn draw(model: Sculpture, name: Str, axis: Axis?, edit out: Buffer) {

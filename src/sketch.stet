@@ -1,4 +1,4 @@
-// Draws a sculpture in a terminal, with Braille characters as blocks of 2 by 4 dots.
+// The picture that `view` shows in a terminal, with Braille characters as blocks of 2 by 4 dots.
 import parallel
 import ./kit { Color }
 import ./projection { Spot, Viewport }
@@ -24,9 +24,9 @@ const balls_per_batch = 1024
 const dot_bits: [[u32; 2]; 4] = [[0x01, 0x08], [0x02, 0x10], [0x04, 0x20], [0x40, 0x80]]
 const blank_braille: u32 = 0x2800
 
-pub type Extent = Int where it >= 1
+pub type CellCount = Int where it >= 1
 
-pub data Screen { columns: Extent = 80, rows: Extent = 30, has_color: Bool = false }
+pub data Screen { columns: CellCount = 80, rows: CellCount = 30, has_color: Bool = false }
 
 // A symbol hides the dots, and the nearest strut gives them their color.
 type Cell { dots: u32 = 0, symbol: Char? = none, style: Style = :plain, nearness: F64 = -1.0 }
@@ -43,7 +43,7 @@ type Layer { is_lit: List<Bool>, cells: List<Cell> }
 // Balls are shown by their labels or as o, and the tip of a strut that misses is an X. A large
 // sculpture shows only its loose balls, since the struts show where the others are. Any labels that
 // there's no room for are listed in a line under the picture.
-pub fn draw(model: Sculpture, view: Viewport, screen: Screen) -> Text {
+pub fn render(model: Sculpture, view: Viewport, screen: Screen) -> Text {
   fit = min(F64(2 * screen.columns - 1) / view.size.x, F64(4 * screen.rows - 1) / view.size.y)
   canvas = Canvas { view, screen, scale: min(fit, max_scale) }
   misses = model.sorted_misses()

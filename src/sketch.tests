@@ -11,7 +11,7 @@ with Fs, Disk, FileInfo, FileControl = FakeDisk.new()
 // The plain version draws each line of a scene in turn.
 type PlainCanvas { rows: List<List<Cell>>, scale: F64 }
 
-fn plain_draw(model: Sculpture, axis: Axis?, screen: Screen) -> Text? {
+fn plain_render(model: Sculpture, axis: Axis?, screen: Screen) -> Text? {
   scene = try Scene.of(model, axis)
   fit = min(F64(2 * screen.columns - 1) / scene.size.x, F64(4 * screen.rows - 1) / scene.size.y)
   var canvas = PlainCanvas {
@@ -110,7 +110,7 @@ fn PlainCanvas.write(edit self, spot: Spot, text: Str, style: Style) {
 }
 
 fn picture(model: Sculpture, axis: Axis?, screen: Screen) -> Text? {
-  draw(model, try Viewport.of(model, axis), screen)
+  render(model, try Viewport.of(model, axis), screen)
 }
 
 fn front_view(struts: Str, screen: Screen) -> Text {
@@ -193,7 +193,7 @@ test "a view is the same as the plain version's" (
 ) {
   (model, along) = (built(steps), axis.map(index => kit.axes[index]))
   screen = Screen { columns: Int(columns) + 1, rows: Int(rows) + 1, has_color }
-  expect picture(model, along, screen) == plain_draw(model, along, screen)
+  expect picture(model, along, screen) == plain_render(model, along, screen)
 }
 
 // Many of their balls are equally near, though rounding gives them different depths.
@@ -202,7 +202,7 @@ test "a sample's view is the plain version's, even on a screen where labels comp
   screen = each(Screen {}, Screen { columns: 9, rows: 3 })
   for index in 0..=kit.axis_count {
     axis = kit.axes.get(index)
-    expect picture(model, axis, screen) == plain_draw(model, axis, screen)
+    expect picture(model, axis, screen) == plain_render(model, axis, screen)
   }
 }
 
@@ -220,7 +220,7 @@ test "a view that's too large to show every ball is the plain version's" (
   expect model.ball_count() > max_marked_balls
 
   (along, screen) = (axis.map(index => kit.axes[index]), Screen { has_color })
-  expect picture(model, along, screen) == plain_draw(model, along, screen)
+  expect picture(model, along, screen) == plain_render(model, along, screen)
 }
 
 test "a view that's shared between jobs is the plain version's" {
@@ -231,7 +231,7 @@ test "a view that's shared between jobs is the plain version's" {
   model.repeat_along(piece("b4+2").vector(), 7)
   screen = Screen { has_color: true }
   expect model.ball_count() > points.job_size
-  expect picture(model, none, screen) == plain_draw(model, none, screen)
+  expect picture(model, none, screen) == plain_render(model, none, screen)
 }
 
 test "a picture needs something to show" {

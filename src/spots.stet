@@ -52,10 +52,10 @@ pub fn Spots.set(edit self, ball: Ball, point: Vector) {
 }
 
 // A box in rough positions, modulo 2^16.
-pub type Extent { low: [i16; 3], sizes: [u16; 3] }
+pub type Region { low: [i16; 3], sizes: [u16; 3] }
 
 // It has everything that's within a margin of the line between two nearby points.
-pub fn Extent.new(first: Vector, second: Vector, margin: F64) -> Extent {
+pub fn Region.new(first: Vector, second: Vector, margin: F64) -> Region {
   (a, b) = (rough_position(first), rough_position(second))
   reach = (margin * F64(scale)).ceil().to_int_clamped(0, 1000) + error
   var low = [i16(0); 3], sizes = [u16(0); 3]
@@ -64,11 +64,11 @@ pub fn Extent.new(first: Vector, second: Vector, margin: F64) -> Extent {
     sizes[i] = u16((a[i] - b[i]).abs() + 2 * reach)
   }
 
-  Extent { low, sizes }
+  Region { low, sizes }
 }
 
 // It's false only if the line between two nearby balls misses the box.
-pub inline fn Spots.may_touch(self, box: Extent, first: Int, second: Int) -> Bool {
+pub inline fn Spots.may_touch(self, box: Region, first: Int, second: Int) -> Bool {
   var overlaps = true
   for i in 0..3 {
     (a, b) = (@columns[i][first] -% box.low[i], @columns[i][second] -% box.low[i])
@@ -80,7 +80,7 @@ pub inline fn Spots.may_touch(self, box: Extent, first: Int, second: Int) -> Boo
 
 // Returns the numbers below `end` of all the balls in a box, in order. It may add a few others,
 // including those of removed balls.
-pub fn Spots.inside(self, box: Extent, end: Size) -> List<u32> {
+pub fn Spots.inside(self, box: Region, end: Size) -> List<u32> {
   var found = scan(@columns, box.low, box.sizes, min(end, @columns[0].size - lanes + 1))
   while found.last() is some(number) and number >= end { _ = found.pop() }
   found

@@ -18,7 +18,7 @@ const max_offsets = 20_000
 const max_steps_per_ball = 4096.0
 
 // `range` is the most steps that can separate two copies that touch.
-pub data Row { step: Vector, copies: Size, range: Size }
+pub data RangedRow { step: Vector, copies: Size, range: Size }
 
 // A bit for each copy of the tile. A row's bits are followed by its range of spare ones, so that an
 // offset which leads out of the row leads to no copy.
@@ -30,7 +30,7 @@ data Member { start: Vector, end: Vector, copies: Copies }
 // The offsets are in order, and each has a choice of steps for each row, the first changing
 // fastest.
 type Tile {
-  rows: List<Row>,
+  rows: List<RangedRow>,
   shifts: List<Int>,  // How many bits each offset moves a copy by.
   balls: List<Member>,
   struts: List<List<Member>>,  // By axis.
@@ -40,13 +40,13 @@ type Tile {
 data Measures { depth: i128, x: i128, y: i128 }
 
 // A member's measures. Its depth is the same from end to end.
-data Extent { depth: i128, low_x: i128, high_x: i128, low_y: i128, high_y: i128 }
+data Bounds { depth: i128, low_x: i128, high_x: i128, low_y: i128, high_y: i128 }
 
 // It's in few of the planes that struts lie in. That matters only for speed.
 const skew = Vector(Golden(1, 0), Golden(3, 0), Golden(2, 5))
 
 // Returns none if it would be quicker to count in the copies themselves, which have `balls` in all.
-pub fn count(frame: Frame, rows: [Row], balls: Size) -> ClashCounts? {
+pub fn count(frame: Frame, rows: [RangedRow], balls: Size) -> ClashCounts? {
   var offsets = 1, bits = 1.0
   for row in rows {
     offsets *= 2 * row.range + 1
@@ -77,7 +77,7 @@ pub fn count(frame: Frame, rows: [Row], balls: Size) -> ClashCounts? {
 }
 
 // Lists `zero` plus each choice of steps, in the order of the offsets.
-inline fn each_offset<T: Plain>(rows: [Row], zero: T, add: fn(T, Int, Int) -> T) -> List<T> {
+inline fn each_offset<T: Plain>(rows: [RangedRow], zero: T, add: fn(T, Int, Int) -> T) -> List<T> {
   var sums: List<T> = [zero]
   for index, row in rows {
     earlier = replace(edit sums, [])
@@ -90,7 +90,7 @@ inline fn each_offset<T: Plain>(rows: [Row], zero: T, add: fn(T, Int, Int) -> T)
   sums
 }
 
-fn Tile.new(frame: Frame, rows: [Row]) -> Tile {
+fn Tile.new(frame: Frame, rows: [RangedRow]) -> Tile {
   var strides: List<Int> = [1], places: List<Int> = [0]
   for index, row in rows {
     strides.push(strides[index] * (row.copies + 1 + row.range))
@@ -198,7 +198,7 @@ inline fn Tile.count(
   firsts: [Member],
   seconds: [Member],
   directions: [Vector; 3],
-  meet: fn(Extent, Extent, Measures) -> Bool,
+  meet: fn(Bounds, Bounds, Measures) -> Bool,
 ) -> Int {
   if firsts.is_empty() or seconds.is_empty() { return 0 }
   steps = @rows.map(row => measure(row.step, directions))
@@ -216,10 +216,10 @@ inline fn Tile.count(
   }
 
   var count = 0
-  extents = seconds.map(member => extent_of(member, directions))
+  second_bounds = seconds.map(member => bounds_of(member, directions))
   for first in firsts {
-    a = extent_of(first, directions)
-    for second, b in extents {
+    a = bounds_of(first, directions)
+    for second, b in second_bounds {
       var link = Int(heads[bucket_of(a.depth - b.depth, bits)])
       while link != 0 {
         move = moves[link - 1]
@@ -244,9 +244,9 @@ fn measure(vector: Vector, directions: [Vector; 3]) -> Measures {
   Measures { depth: vector.dot(depth).rank(), x: vector.dot(x).rank(), y: vector.dot(y).rank() }
 }
 
-fn extent_of(member: Member, directions: [Vector; 3]) -> Extent {
+fn bounds_of(member: Member, directions: [Vector; 3]) -> Bounds {
   (start, end) = (measure(member.start, directions), measure(member.end, directions))
-  Extent {
+  Bounds {
     depth: start.depth,
     low_x: min(start.x, end.x),
     high_x: max(start.x, end.x),

@@ -92,7 +92,7 @@ fn Tiling.tile_width(self, unit: Vec3<F64>) -> F64 {
 pub fn Tiling.count_clashes(self) -> ClashCounts { @count_in_tile() else @count_in_short_rows() }
 
 fn Tiling.count_in_tile(self) -> ClashCounts? {
-  rows = List.filled_by(@rows.size, index => tile_count.Row {
+  rows = List.filled_by(@rows.size, index => tile_count.RangedRow {
     step: @rows[index].step,
     copies: @rows[index].copies,
     range: @range_of(index, 0.0),

@@ -1,11 +1,11 @@
 // Whether two struts in one plane cross, worked out in floats, and the proof that it's exact.
 //
-// The test compares golden numbers. Within `planes.max_spread`, two that aren't equal differ by at
+// It compares golden numbers. Within `planes.max_spread`, two that aren't equal differ by at
 // least 6e-7, and rounding moves them by less than half of that. So with a margin in between,
 // floats give the exact answer.
 import ./golden { Golden }
 import ./kit { PieceIndex }
-import ./planes { Part }
+import ./planes { CenteredPart }
 
 const tolerance = 3e-7
 
@@ -38,7 +38,7 @@ fn is_step(step: F64, ones: Int, phis: Int) -> Bool {
 
 pub inline fn step_of(piece: Int, axis: Axis) -> F64 { steps[piece][axis] }
 
-pub inline fn position_of(point: [Part; 6], axis: Axis) -> F64 {
+pub inline fn position_of(point: [CenteredPart; 6], axis: Axis) -> F64 {
   F64(point[2 * axis]) + F64(point[2 * axis + 1]) * golden.phi_as_float
 }
 
@@ -56,7 +56,7 @@ pub inline fn do_cross(first: Stick, second: Stick) -> Bool {
 }
 
 // The same strut in exact numbers, with where it begins.
-pub data Placed { start: [Part; 6], piece: PieceIndex }
+pub data Placed { start: [CenteredPart; 6], piece: PieceIndex }
 
 fn Placed.stick(self, across: Axis, along: Axis) -> Stick {
   (dx, dy) = (step_of(@piece, across), step_of(@piece, along))
