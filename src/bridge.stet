@@ -1,4 +1,5 @@
-// Finds the fewest struts that lead from one point to another, by searching from both ends.
+// Finds the fewest struts that lead from one point to another. `search.shortest` finds how many
+// from one end, pruned by the hull, and only then chooses among those bridges by a halfway point.
 import ./chains
 import ./golden { Golden }
 import ./hull

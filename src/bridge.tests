@@ -51,8 +51,8 @@ test "a chain that exists is never missed or beaten by its limit" (
   expect bridge.size <= struts.size and end_of(start, bridge) == end
 }
 
-// Nothing is longer than a blue 4, so a straight row of them can't be beaten. These run along the
-// very edge of the search's box.
+// Nothing is longer than a blue 4, so a straight row of them can't be beaten. These end on the
+// very edge of the hull that prunes the search.
 test "a row of the longest struts needs them all" {
   count = each(2..=8)
   target = piece(each("b4+1", "b4-3", "b4+9")).vector().scaled(Golden(count, 0))

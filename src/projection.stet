@@ -25,15 +25,16 @@ const margin = 0.5
 data Camera { right: Spot, down: Spot, toward: Spot, sight: Vector }
 
 // With no axis, the view is from a little above and to one side, where no mirror or pentagon is
-// edge on, so that few balls hide others.
+// edge on, so that few balls hide others. It's in hundredths, which keeps it exact.
+const usual_sight = Vector(Golden(32, 0), Golden(34, 0), Golden(100, 0))
+
 fn Camera.new(axis: Axis?) -> Camera {
   (sight, toward, right) = match axis {
     some(line) => (line.unit, line.unit.to_floats(), level_with(line).unit.to_floats())
-    none => (
-      Vector(Golden(32, 0), Golden(34, 0), Golden(100, 0)),
-      vec3(0.32, 0.34, 1.0),
-      vec3(1.0, 0.0, -0.32),
-    )
+    none => {
+      usual = usual_sight.to_floats() / 100.0
+      (usual_sight, usual, vec3(usual.z, 0.0, -usual.x))
+    }
   }
 
   Camera { right: unit(right), down: unit(right.cross(toward)), toward: unit(toward), sight }

@@ -4,8 +4,8 @@ import ./helpers { add_seated, piece, point, tangle, warning_count }
 import ./kit { Color, Piece }
 import ./sculpture { Sculpture }
 
-// The plain search, which was written from the ticket. It lists every chain between the two points,
-// and takes the first that can be built without a new warning.
+// The plain search, which follows the rules for a route in README.md. It lists every chain between
+// the two points, and takes the first that can be built without a new warning.
 fn plain_route(
   model: Sculpture,
   from: Point,

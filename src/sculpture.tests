@@ -61,7 +61,8 @@ test "no two balls share a point" (steps: List<Edit>) {
   expect Set.of(model.balls().map(ball => model.point(ball))).size == model.ball_count()
 }
 
-// The plain move, which was written from the ticket. It builds the whole sculpture again.
+// The plain move, which follows the rules for a move in README.md. It builds the whole sculpture
+// again.
 fn rebuilt_with_move(model: Sculpture, moved: Ball, place: Point) -> Sculpture {
   var rebuilt = Sculpture.new()
   for ball in model.balls() {
