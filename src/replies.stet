@@ -9,11 +9,17 @@ import ./report { offset_text, strut_text, totals }
 import ./sculpture { Ball, Name, NameTaken, PointTaken, Sculpture, Strut }
 import ./space { Vector }
 
-pub inline fn add_placement(edit out: Buffer, model: Sculpture, ball: Ball, is_new: Bool) {
+pub inline fn add_placement(
+  edit out: Buffer,
+  model: Sculpture,
+  ball: Ball,
+  point: Vector,
+  is_new: Bool,
+) {
   out.add("Ball ")
   add_label(edit out, model, ball)
   out.add(if is_new { " is at " } else { " is already at " })
-  out.add_vector(model.frame.sites.point(ball))
+  out.add_vector(point)
   out.add(".\n")
 }
 

@@ -185,7 +185,7 @@ fn place_ball(edit model: Sculpture, point: Point, name: Name?, edit out: Buffer
   ball_count = model.ball_count()
   ball = model.place_ball(point)
   if name is some(given) { model.rename(ball, given) }
-  replies.add_placement(edit out, model, ball, model.ball_count() > ball_count)
+  replies.add_placement(edit out, model, ball, point, model.ball_count() > ball_count)
 }
 
 fn build_chain(
