@@ -31,9 +31,9 @@ None.
 - A ball has at most one name, so a new one replaces the old.
 - A chain's struts end in whatever balls are exactly at their tips. The ball after `to` has to exist
   before the chain is built.
-- A strut that misses its ball is kept, and the gap is blamed on it. It lands only in the ball that
-  it's meant for, so moving another to its tip changes nothing about it. Its tip may be beyond the
-  limit on coordinates, and `tally` counts it as the kind that it is.
+- Only `move` moves a ball, so a strut that misses its ball is kept, and the gap is blamed on it. It
+  lands only in the ball that it's meant for, so moving another to its tip changes nothing about it.
+  Its tip may be beyond the limit on coordinates, and `tally` counts it as the kind that it is.
 - The refusal of a move onto another ball names the ball that's there.
 
 ### Repeats
