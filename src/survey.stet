@@ -5,8 +5,8 @@
 // The counts are the same whichever way they're reached. `refreshed` takes the first way that
 // applies, going by the sculpture's `News`:
 //
-// 1. From the last survey, if there have been only a few edits since. clashes.stet and
-//    crowding.stet add and take away what those touch.
+// 1. From the last survey, if there have been only a few edits since, and no `repeat along`.
+//    clashes.stet and crowding.stet add and take away what those edits touch.
 // 2. From tiling.stet, if there have been only a few edits since a `repeat along`. It has
 //    tile_count.stet count the crossings and piercings in one copy if that's quicker, and otherwise
 //    has census.stet count them in a few short rows. The edits are then allowed for as above.
